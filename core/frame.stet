@@ -1,0 +1,68 @@
+// A caller's picture, and positions in it.
+
+// Keeps every position exact to far less than a thousandth of a pixel, and every index in an Int.
+pub const max_side = 1 << 24
+
+pub type Side = Int where 0 <= it <= max_side
+
+// An 8-bit gray picture. It borrows its pixels.
+pub type Frame { pixels: [u8], pub readonly width: Side, pub readonly height: Side, stride: Size }
+
+// Why some bytes aren't a frame.
+pub type FrameError =
+  | bad_size(width: Int, height: Int)
+  | short_stride(stride: Int, width: Int)
+  | wrong_length(length: Int)
+
+FrameError is Shown {
+  fn text(self) -> Text {
+    match self {
+      :bad_size(width, height) => "a frame is {width} by {height}, but a side is 1 to {max_side}"
+      :short_stride(stride, width) => "rows of {width} pixels can't be {stride} bytes apart"
+      :wrong_length(length) => "{length} bytes is the wrong length for a frame of that size"
+    }
+  }
+}
+
+// Takes exactly `width * height` bytes, row by row from the top. Extra bytes are refused, because a
+// color picture would otherwise be read as a scrambled gray one.
+pub fn Frame.new(pixels: [u8], width: Int, height: Int) -> Frame fails FrameError {
+  frame = Frame.with_stride(pixels, width, height, width)
+  if pixels.size != frame.width * frame.height { fail :wrong_length(pixels.size) }
+  frame
+}
+
+// Takes rows that start `stride` bytes apart, as in a decoder's buffer or a part of a larger
+// picture. Whatever lies between the rows or after the last one is ignored.
+pub fn Frame.with_stride(pixels: [u8], width: Int, height: Int, stride: Int) -> Frame
+    fails FrameError {
+  if not (1 <= width <= max_side and 1 <= height <= max_side) { fail :bad_size(width, height) }
+  if stride < width { fail :short_stride(stride, width) }
+  if i128(stride) * (height - 1) + width > pixels.size { fail :wrong_length(pixels.size) }
+
+  // A frame of one row never uses its stride, which can then be any number.
+  Frame { pixels, width, height, stride: if height == 1 { width } else { stride } }
+}
+
+pub fn Frame.row(self, y: Int) -> [u8] {
+  require 0 <= y < @height
+  claim result.size == @width
+
+  start = y * @stride
+  @pixels[start..start + @width]
+}
+
+pub fn Frame.pixel(self, x: Int, y: Int) -> u8 {
+  require 0 <= x < @width, 0 <= y < @height
+
+  @pixels[y * @stride + x]
+}
+
+// A position in pixels. The center of the top left pixel is (0, 0), and y grows downward.
+pub data Point { x: F64, y: F64 }
+
+pub fn Point.distance_to(self, other: Point) -> F64 {
+  across = @x - other.x
+  down = @y - other.y
+  (across * across + down * down).sqrt()
+}
