@@ -2,7 +2,7 @@ import math { tau }
 import ./pictures { draw, in_square }
 
 // How far (x, y) is from the middle of a 7 by 7 picture, in the direction of an angle.
-fn along(angle: F64, x: F64, y: F64) -> F64 { (x - 3.0) * angle.cos() + (y - 3.0) * angle.sin() }
+fn ahead(angle: F64, x: F64, y: F64) -> F64 { (x - 3.0) * angle.cos() + (y - 3.0) * angle.sin() }
 
 test "a straight edge has one direction, wherever it is and however it's blurred" {
   blur = each(0.001, 1.0, 3.0)
@@ -10,7 +10,7 @@ test "a straight edge has one direction, wherever it is and however it's blurred
   for turn in 0..90 {
     for offset in -12..=12 {
       picture = draw(7, 7, (x, y) => {
-        past_edge = along(tau * F64(turn) / 90.0, x, y) - F64(offset) / 3.0
+        past_edge = ahead(tau * F64(turn) / 90.0, x, y) - F64(offset) / 3.0
         contrast * (0.5 + past_edge / blur).clamp(0.0, 1.0)
       })
 
@@ -23,7 +23,7 @@ test "a right angle has two directions, however it's turned" {
   for turn in 0..72 {
     angle = tau * F64(turn) / 72.0
     picture = draw(7, 7, (x, y) => {
-      200.0 * in_square(along(angle, x, y), along(angle + tau / 4.0, x, y), -1.0, -1.0, 20.0)
+      200.0 * in_square(ahead(angle, x, y), ahead(angle + tau / 4.0, x, y), -1.0, -1.0, 20.0)
     })
 
     expect has_two_directions(picture.frame(), 3, 3)

@@ -3,10 +3,11 @@
 // Keeps every position exact to far less than a thousandth of a pixel, and every index in an Int.
 pub const max_side = 1 << 24
 
-pub type Side = Int where 0 <= it <= max_side
+pub type Side = Int where 1 <= it <= max_side
 
 // An 8-bit gray picture. It borrows its pixels.
 pub type Frame { pixels: [u8], pub readonly width: Side, pub readonly height: Side, stride: Size }
+  claim @stride * (@height - 1) + @width <= @pixels.size
 
 // Why some bytes aren't a frame.
 pub type FrameError =
@@ -54,6 +55,7 @@ pub fn Frame.row(self, y: Int) -> [u8] {
 
 pub fn Frame.pixel(self, x: Int, y: Int) -> u8 {
   require 0 <= x < @width, 0 <= y < @height
+  claim never panics
 
   @pixels[y * @stride + x]
 }
