@@ -4,6 +4,8 @@ pub module
 
 import ./core/frame
 
+pub type Coordinate = frame.Coordinate
+
 pub type Side = frame.Side
 
 pub type Frame = frame.Frame

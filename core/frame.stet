@@ -60,8 +60,10 @@ pub fn Frame.pixel(self, x: Int, y: Int) -> u8 {
   @pixels[y * @stride + x]
 }
 
+pub type Coordinate = F64 where 0.0 <= it <= F64(max_side)
+
 // A position in pixels. The center of the top left pixel is (0, 0), and y grows downward.
-pub data Point { x: F64, y: F64 }
+pub data Point { x: Coordinate, y: Coordinate }
 
 pub fn Point.distance_to(self, other: Point) -> F64 {
   across = @x - other.x
