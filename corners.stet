@@ -3,6 +3,12 @@
 pub module
 
 import ./core/frame
+import ./core/options as settings
+import ./core/score
+import ./core/select
+import ./core/spacing { Grid }
+
+pub type MinScore = settings.MinScore
 
 pub type Coordinate = frame.Coordinate
 
@@ -11,3 +17,14 @@ pub type Side = frame.Side
 pub type Frame = frame.Frame
 pub type FrameError = frame.FrameError
 pub type Point = frame.Point
+pub type Corner = select.Corner
+pub type Options = settings.Options
+
+// Returns a frame's corners, strongest first, and at least `options.min_spacing` apart.
+pub fn find(picture: Frame, options: Options = Options {}) -> List<Corner> {
+  var taken = Grid.new(picture.width, picture.height, options.min_spacing)
+  select.fill(picture, options.min_score, edit taken)
+}
+
+// Returns every pixel's corner score, row by row. Pixels within 3 of the border score 0.
+pub fn scores(picture: Frame) -> List<F32> { score.all(picture) }
