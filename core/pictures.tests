@@ -34,3 +34,26 @@ pub fn in_square(x: F64, y: F64, left: F64, top: F64, side: F64) -> F64 {
 fn overlap(center: F64, from: F64, to: F64) -> F64 {
   max(min(center + 0.5, to) - max(center - 0.5, from), 0.0)
 }
+
+// An endless landscape with detail from 3 to 48 pixels wide, which can be sampled anywhere. Its
+// brightness is from 30 to 210.
+pub fn terrain(x: F64, y: F64) -> F64 {
+  var sum = 30.0
+  for cell in [3.0, 7.0, 19.0, 48.0] { sum += 45.0 * bumps(x / cell + cell, y / cell - cell) }
+  sum
+}
+
+// Passes smoothly through a random height from 0 to 1 at each whole position.
+fn bumps(x: F64, y: F64) -> F64 {
+  (column, row) = (x.floor().to_int_clamped(), y.floor().to_int_clamped())
+  upper = ease(height_at(column, row), height_at(column + 1, row), x - x.floor())
+  lower = ease(height_at(column, row + 1), height_at(column + 1, row + 1), x - x.floor())
+  ease(upper, lower, y - y.floor())
+}
+
+fn ease(from: F64, to: F64, t: F64) -> F64 { from + (to - from) * t * t * (3.0 - 2.0 * t) }
+
+fn height_at(column: Int, row: Int) -> F64 {
+  mixed = u32.wrap(column) *% 0x9e37_79b1 +% u32.wrap(row) *% 0x85eb_ca77
+  F64(((mixed ^ (mixed >> 15)) *% 0x2c1b_3c6d) >> 24) / 255.0
+}
