@@ -1,0 +1,62 @@
+import ./pictures { Picture, draw, in_square, terrain }
+
+fn pyramid_of(picture: Picture, levels: Int = 5) -> Pyramid {
+  var pyramid = Pyramid.new()
+  pyramid.load(picture.frame(), levels)
+  pyramid
+}
+
+fn shifted(shift_x: F64, shift_y: F64) -> Picture {
+  draw(160, 128, (x, y) => terrain(x - shift_x, y - shift_y))
+}
+
+fn is_found_at(outcome: Search, x: F64, y: F64) -> Bool {
+  outcome is :found(end) and end.distance_to(Point { x, y }) < 0.1
+}
+
+const middle = Point { x: 80.0, y: 64.0 }
+
+test "a point is found to a tenth of a pixel" {
+  (shift_x, shift_y) = each((0.25, -0.4), (3.3, 1.5), (-9.6, 6.25), (14.1, -12.0))
+  outcome = search(pyramid_of(shifted(0.0, 0.0)), pyramid_of(shifted(shift_x, shift_y)), middle)
+  expect is_found_at(outcome, 80.0 + shift_x, 64.0 + shift_y)
+}
+
+test "a point in a still picture doesn't move at all" {
+  still = pyramid_of(shifted(0.0, 0.0))
+  start = Point { x: 31.37, y: 90.81 }
+  expect search(still, still, start) == :found(start)
+}
+
+test "a long move takes the coarse copies" {
+  (first, second) = (shifted(0.0, 0.0), shifted(14.0, -12.0))
+  expect not is_found_at(search(pyramid_of(first, 1), pyramid_of(second, 1), middle), 94.0, 52.0)
+  expect is_found_at(search(pyramid_of(first), pyramid_of(second), middle), 94.0, 52.0)
+}
+
+test "a dot that's too small for the coarse copies is still found" {
+  first = draw(160, 128, (x, y) => 40.0 * in_square(x, y, 78.5, 62.5, 3.0))
+  second = draw(160, 128, (x, y) => 40.0 * in_square(x, y, 79.5, 61.5, 3.0))
+  expect is_found_at(search(pyramid_of(first), pyramid_of(second), middle), 81.0, 63.0)
+}
+
+test "a point has left once its window crosses any border" {
+  (x, y, outward_x, outward_y) = each(
+    (10.0, 64.0, -1.0, 0.0),
+    (149.0, 64.0, 1.0, 0.0),
+    (80.0, 10.0, 0.0, -1.0),
+    (80.0, 117.0, 0.0, 1.0),
+  )
+
+  first = pyramid_of(shifted(0.0, 0.0))
+  near = search(first, pyramid_of(shifted(2.0 * outward_x, 2.0 * outward_y)), Point { x, y })
+  past = search(first, pyramid_of(shifted(3.0 * outward_x, 3.0 * outward_y)), Point { x, y })
+  expect is_found_at(near, x + 2.0 * outward_x, y + 2.0 * outward_y)
+  expect past == :left_frame
+}
+
+test "a flat area or a lone edge gives nothing to follow" {
+  contrast = each(0.0, 100.0)
+  picture = pyramid_of(draw(160, 128, (x, _) => if x > 80.0 { contrast } else { 0.0 }))
+  expect search(picture, picture, middle) == :featureless
+}
