@@ -8,6 +8,12 @@ import ./core/score
 import ./core/select
 import ./core/spacing { Grid }
 
+pub type Similarity = settings.Similarity
+
+pub type Distance = settings.Distance
+
+pub type Levels = settings.Levels
+
 pub type MinScore = settings.MinScore
 
 pub type Coordinate = frame.Coordinate

@@ -1,14 +1,4 @@
-import ./pictures { Picture, draw, in_square, terrain }
-
-fn pyramid_of(picture: Picture, levels: Int = 5) -> Pyramid {
-  var pyramid = Pyramid.new()
-  pyramid.load(picture.frame(), levels)
-  pyramid
-}
-
-fn shifted(shift_x: F64, shift_y: F64) -> Picture {
-  draw(160, 128, (x, y) => terrain(x - shift_x, y - shift_y))
-}
+import ./pictures { draw, in_square, pyramid_of, shifted }
 
 fn is_found_at(outcome: Search, x: F64, y: F64) -> Bool {
   outcome is :found(end) and end.distance_to(Point { x, y }) < 0.1

@@ -2,6 +2,7 @@
 
 import random
 import ./frame { Frame }
+import ./pyramid { Pyramid }
 
 pub data Picture { width: Int, height: Int, pixels: List<u8> }
 
@@ -56,4 +57,15 @@ fn ease(from: F64, to: F64, t: F64) -> F64 { from + (to - from) * t * t * (3.0 -
 fn height_at(column: Int, row: Int) -> F64 {
   mixed = u32.wrap(column) *% 0x9e37_79b1 +% u32.wrap(row) *% 0x85eb_ca77
   F64(((mixed ^ (mixed >> 15)) *% 0x2c1b_3c6d) >> 24) / 255.0
+}
+
+pub fn pyramid_of(picture: Picture, levels: Int = 5) -> Pyramid {
+  var pyramid = Pyramid.new()
+  pyramid.load(picture.frame(), levels)
+  pyramid
+}
+
+// A view of the terrain, which has moved right and down by so many pixels.
+pub fn shifted(shift_x: F64, shift_y: F64) -> Picture {
+  draw(160, 128, (x, y) => terrain(x - shift_x, y - shift_y))
 }

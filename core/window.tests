@@ -1,11 +1,6 @@
-import ./pictures { Picture, draw, noise, terrain }
-import ./pyramid { Pyramid }
+import ./pictures { Picture, draw, noise, pyramid_of, terrain }
 
-fn level_of(picture: Picture) -> Level {
-  var pyramid = Pyramid.new()
-  pyramid.load(picture.frame(), 1)
-  pyramid.levels[0]
-}
+fn level_of(picture: Picture) -> Level { pyramid_of(picture, 1).levels[0] }
 
 fn window_at(picture: Picture, x: F64, y: F64) -> Window {
   var window = Window.new()

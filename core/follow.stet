@@ -1,0 +1,38 @@
+// Decides whether a point carries on into the next frame.
+
+import ./flow
+import ./frame { Point }
+import ./options { Options }
+import ./pyramid { Pyramid }
+import ./window { Window }
+
+// Why a track ended.
+pub type Reason =
+  | left_frame     // It came within 7.5 pixels of the border, or went past it.
+  | featureless    // What's around it had become too flat, or just an edge.
+  | failed_return  // Tracking it backward didn't lead to near where it started.
+  | changed        // Its best match doesn't look like it, as when something covers it.
+
+pub type Outcome = moved(Point) | lost(Reason)
+
+pub fn follow(earlier: Pyramid, later: Pyramid, start: Point, options: Options) -> Outcome {
+  end = match flow.search(earlier, later, start) {
+    :found(point) => point
+    :left_frame => return :lost(:left_frame)
+    :featureless => return :lost(:featureless)
+  }
+
+  :found(back) = flow.search(later, earlier, end) else return :lost(:failed_return)
+  if not (back.distance_to(start) <= options.max_return_error) { return :lost(:failed_return) }
+
+  // Two unrelated patches can each be the other's best match, and so pass the backward check.
+  if similarity(earlier, start, later, end) < options.min_similarity { return :lost(:changed) }
+  :moved(end)
+}
+
+fn similarity(earlier: Pyramid, start: Point, later: Pyramid, end: Point) -> F64 {
+  var first = Window.new(), second = Window.new()
+  first.load(earlier.levels[0], start.x, start.y)
+  second.load(later.levels[0], end.x, end.y)
+  first.similarity(second)
+}

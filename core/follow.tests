@@ -1,0 +1,44 @@
+import ./pictures { draw, pyramid_of, shifted }
+
+const middle = Point { x: 80.0, y: 64.0 }
+
+test "a point that tracks back to where it started carries on" {
+  (first, second) = (pyramid_of(shifted(0.0, 0.0)), pyramid_of(shifted(4.5, -2.25)))
+  outcome = follow(first, second, middle, Options {})
+  expect outcome is :moved(end) and end.distance_to(Point { x: 84.5, y: 61.75 }) < 0.1
+}
+
+test "the limit on the way back is exact" {
+  (first, second) = (pyramid_of(shifted(0.0, 0.0)), pyramid_of(shifted(4.3, -2.6)))
+  :found(end) = flow.search(first, second, middle) else panic("it's easy to find")
+  :found(back) = flow.search(second, first, end) else panic("it's easy to find")
+  miss = back.distance_to(middle)
+  expect follow(first, second, middle, Options { max_return_error: miss }) == :moved(end)
+  expect follow(first, second, middle, Options { max_return_error: 0.99 * miss })
+    == :lost(:failed_return)
+}
+
+test "a point can't return from a blank frame" {
+  blank = pyramid_of(draw(160, 128, (_, _) => 120.0))
+  outcome = follow(pyramid_of(shifted(0.0, 0.0)), blank, middle, Options { min_similarity: -1.0 })
+  expect outcome == :lost(:failed_return)
+}
+
+test "a point on a blank frame is featureless" {
+  blank = pyramid_of(draw(160, 128, (_, _) => 120.0))
+  expect follow(blank, blank, middle, Options {}) == :lost(:featureless)
+}
+
+test "after a cut, the few points that return by chance are seen to have changed" {
+  (first, second) = (pyramid_of(shifted(0.0, 0.0), 2), pyramid_of(shifted(900.0, 500.0), 2))
+  var reasons = List<Reason>()
+  for y in 16..112 by 8 {
+    for x in 16..144 by 8 {
+      outcome = follow(first, second, Point { x: F64(x), y: F64(y) }, Options {})
+      expect outcome is :lost(_)
+      if outcome is :lost(reason) { reasons.push(reason) }
+    }
+  }
+
+  expect reasons.has(:changed) and reasons.has(:failed_return)
+}
