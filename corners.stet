@@ -2,29 +2,32 @@
 
 pub module
 
+import ./core/follow
 import ./core/frame
 import ./core/options as settings
 import ./core/score
 import ./core/select
 import ./core/spacing { Grid }
-
-pub type Similarity = settings.Similarity
-
-pub type Distance = settings.Distance
-
-pub type Levels = settings.Levels
-
-pub type MinScore = settings.MinScore
-
-pub type Coordinate = frame.Coordinate
-
-pub type Side = frame.Side
+import ./core/tracker
 
 pub type Frame = frame.Frame
 pub type FrameError = frame.FrameError
 pub type Point = frame.Point
 pub type Corner = select.Corner
 pub type Options = settings.Options
+
+pub type Tracker = tracker.Tracker
+pub type Track = tracker.Track
+pub type Ending = tracker.Ending
+pub type Reason = follow.Reason
+
+// The ranges of the numbers in those.
+pub type Side = frame.Side
+pub type Coordinate = frame.Coordinate
+pub type MinScore = settings.MinScore
+pub type Levels = settings.Levels
+pub type Distance = settings.Distance
+pub type Similarity = settings.Similarity
 
 // Returns a frame's corners, strongest first, and at least `options.min_spacing` apart.
 pub fn find(picture: Frame, options: Options = Options {}) -> List<Corner> {

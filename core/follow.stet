@@ -12,6 +12,9 @@ pub type Reason =
   | featureless    // What's around it had become too flat, or just an edge.
   | failed_return  // Tracking it backward didn't lead to near where it started.
   | changed        // Its best match doesn't look like it, as when something covers it.
+  | crowded        // It came closer to an older track than half the minimum spacing.
+  | resized        // The frames changed size.
+  | stopped        // The caller ended it.
 
 pub type Outcome = moved(Point) | lost(Reason)
 

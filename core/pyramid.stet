@@ -26,6 +26,10 @@ pub type Pyramid { pub readonly levels: List<Level> = [] }
 
 pub fn Pyramid.new() -> Pyramid { Pyramid {} }
 
+pub fn Pyramid.has_size_of(self, frame: Frame) -> Bool {
+  @levels.first() is some(finest) and finest.width == frame.width and finest.height == frame.height
+}
+
 // Replaces the contents with a frame's, in the same memory where it can.
 pub fn Pyramid.load(edit self, frame: Frame, max_levels: Int) {
   var count = 1, side: Int = min(frame.width, frame.height)
