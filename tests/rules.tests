@@ -1,0 +1,167 @@
+// Checks the rules in NOTES.md over whole videos, by what a caller sees.
+
+import corners { Ending, Options, Point, Track, Tracker }
+import random
+import ../core/flow
+import ../core/pictures { Picture, draw, pyramid_of, terrain }
+
+type Pixels = Int where -12 <= it <= 12
+type Event = pan(Pixels, Pixels) | zoom_out | cover | cut | resize | stop
+type Events = List<Event> where it.size <= 6
+type Spacing = Int where 4 <= it <= 30
+
+data Camera {
+  x: F64 = 0.0,
+  y: F64 = 0.0,
+  zoom: F64 = 1.0,
+  width: Int = 80,
+  is_covered: Bool = false,
+}
+
+fn Camera.shoot(self) -> Picture {
+  draw(@width, 64, (x, y) => {
+    if @is_covered and x > 40.0 { 15.0 } else { terrain(@x + x * @zoom, @y + y * @zoom) }
+  })
+}
+
+fn Camera.apply(edit self, event: Event) {
+  match event {
+    :pan(across, down) => (@x, @y) = (@x + 0.7 * F64(across), @y + 0.7 * F64(down))
+    :zoom_out => @zoom *= 1.08
+    :cover => @is_covered = not @is_covered
+    :cut => @x += 1000.0
+    :resize => @width = 150 - @width
+    :stop => {}
+  }
+}
+
+// What a caller who keeps its own books would know.
+data Books { live: List<Track> = [], seen: Set<Int> = Set() }
+
+fn Books.record(edit self, tracks: [Track], endings: [Ending]) {
+  for track in @live {
+    expect tracks.count(t => t.number == track.number) + endings.count(e => e.track == track) == 1
+  }
+
+  for ending in endings { expect @live.has(ending.track) }
+  for track in tracks {
+    if @live.first_where(t => t.number == track.number) is some(was) {
+      expect track.previous == was.position and track.age == was.age + 1
+    } else {
+      expect not @seen.has(track.number) and track.previous is none and track.age == 0
+      @seen.add(track.number)
+    }
+  }
+
+  @live = copy tracks
+}
+
+fn expect_returns(tracks: [Track], earlier: Picture, later: Picture) {
+  (from, to) = (pyramid_of(later), pyramid_of(earlier))
+  for track in tracks {
+    start = track.previous else continue
+    expect flow.search(from, to, track.position) is :found(back) and back.distance_to(start) <= 0.5
+  }
+}
+
+fn expect_spaced_and_full(tracks: [Track], picture: Picture, spacing: F64) {
+  for track in tracks {
+    least = if track.age == 0 { spacing } else { spacing / 2.0 }
+    expect tracks.count(other => other.position.distance_to(track.position) < least) == 1
+  }
+
+  for corner in corners.find(picture.frame(), Options { min_spacing: 1 }) {
+    expect tracks.any(track => track.position.distance_to(corner.position) < spacing)
+  }
+}
+
+fn play(events: [Event], spacing: Spacing) {
+  var tracker = Tracker.new(Options { min_spacing: spacing })
+  var camera = Camera {}, books = Books {}, earlier = camera.shoot()
+  for event in [Event.stop] + events {
+    if event == :stop {
+      endings = tracker.stop()
+      books.record(tracker.tracks, endings)
+    }
+
+    camera.apply(event)
+    picture = camera.shoot()
+    endings = tracker.advance(picture.frame())
+    books.record(tracker.tracks, endings)
+    expect_returns(tracker.tracks, earlier, picture)
+    expect_spaced_and_full(tracker.tracks, picture, F64(spacing))
+    earlier = picture
+  }
+
+  expect books.seen.size == tracker.started
+}
+
+test "the rules hold through any video" (events: Events, spacing: Spacing) {
+  set_time_limit(120s)
+  play(events, spacing)
+}
+
+test "the rules hold through every kind of event" {
+  play([:pan(5, -3), :cover, :zoom_out, :cover, :cut, :pan(-12, 12), :resize, :stop, :pan(1, 1)], 8)
+}
+
+// Where the point (x, y) of a shaky video's frame is in the terrain. The camera sways, rolls and
+// breathes.
+fn in_terrain(step: Int, x: F64, y: F64) -> (F64, F64) {
+  t = F64(step)
+  (angle, zoom) = (0.03 * (0.5 * t).sin(), 1.0 + 0.03 * (0.3 * t).sin())
+  (u, v) = (zoom * (x - 80.0), zoom * (y - 64.0))
+  (
+    u * angle.cos() - v * angle.sin() + 7.0 * (1.3 * t).sin(),
+    u * angle.sin() + v * angle.cos() + 5.0 * (0.9 * t).cos(),
+  )
+}
+
+test "tracks stay on their features through shake, noise and flicker" {
+  set_time_limit(120s)
+  var tracker = Tracker.new(Options { min_spacing: 16 }), rng = random.new(7)
+  var features = Map<Int, (F64, F64)>()
+  for step in 0..60 {
+    (gain, glare) = (0.95 + 0.1 * rng.float(), 10.0 * rng.float())
+    picture = draw(160, 128, (x, y) => {
+      (u, v) = in_terrain(step, x, y)
+      gain * terrain(u, v) + glare + 1.5 * rng.normal()
+    })
+
+    for ending in tracker.advance(picture.frame()) { expect ending.reason == :left_frame }
+    for track in tracker.tracks {
+      here = in_terrain(step, track.position.x, track.position.y)
+      feature = features.get_or_insert(track.number, here)
+      expect (here.0 - feature.0).hypot(here.1 - feature.1) < 0.6
+    }
+  }
+
+  expect tracker.tracks.count(track => track.age == 59) >= 20
+}
+
+test "a moving thing and the scene behind it each keep their own tracks" {
+  var tracker = Tracker.new(Options { min_spacing: 12 })
+  for step in 0..8 {
+    (left, top) = (30.0 + 3.0 * F64(step), 30.0 + F64(step))
+    picture = draw(192, 128, (x, y) => {
+      is_on_card = left <= x < left + 64.0 and top <= y < top + 64.0
+      if is_on_card { terrain(x - left + 500.0, y - top) } else { terrain(x + F64(step), y) }
+    })
+
+    _ = tracker.advance(picture.frame())
+    for track in tracker.tracks {
+      was = track.previous else continue
+      (x, y) = (track.position.x, track.position.y)
+
+      // A window that holds some of each can go either way.
+      depth = min(min(x - left, left + 64.0 - x), min(y - top, top + 64.0 - y))
+      if depth.abs() < 14.0 { continue }
+      (across, down) = if depth > 0.0 { (3.0, 1.0) } else { (-1.0, 0.0) }
+      expect track.position.distance_to(Point { x: was.x + across, y: was.y + down }) < 0.1
+    }
+  }
+
+  veterans = tracker.tracks.filter(track => track.age == 7)
+  expect veterans.count(track => track.previous is some(was) and track.position.x > was.x) >= 5
+  expect veterans.count(track => track.previous is some(was) and track.position.x < was.x) >= 20
+}
