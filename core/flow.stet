@@ -2,7 +2,7 @@
 
 import ./frame { Point }
 import ./pyramid { Level, Pyramid }
-import ./window { Window, radius }
+import ./window { Window, prefetch, radius }
 
 // With less, just rounding the pixels to whole numbers would move a match by 0.1 pixels.
 const min_texture = 16.0
@@ -25,6 +25,10 @@ pub fn search(from: Pyramid, to: Pyramid, start: Point) -> Search {
     scale = 1.0 / F64(1 << at)
     (x, y) = (start.x * scale, start.y * scale)
     window.load(from.levels[at], x, y)
+
+    // The next level's pixels arrive while this one is searched.
+    prefetch(from.levels[at - 1], 2.0 * x, 2.0 * y)
+    prefetch(to.levels[at - 1], 2.0 * (x + shift_x), 2.0 * (y + shift_y))
 
     // Small things vanish from a coarse copy, and then it has nothing to add.
     if window.texture() >= min_texture

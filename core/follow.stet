@@ -4,7 +4,7 @@ import ./flow
 import ./frame { Point }
 import ./options { Options }
 import ./pyramid { Pyramid }
-import ./window { Window }
+import ./window
 
 // Why a track ended.
 pub type Reason =
@@ -29,13 +29,6 @@ pub fn follow(earlier: Pyramid, later: Pyramid, start: Point, options: Options) 
   if not (back.distance_to(start) <= options.max_return_error) { return :lost(:failed_return) }
 
   // Two unrelated patches can each be the other's best match, and so pass the backward check.
-  if similarity(earlier, start, later, end) < options.min_similarity { return :lost(:changed) }
-  :moved(end)
-}
-
-fn similarity(earlier: Pyramid, start: Point, later: Pyramid, end: Point) -> F64 {
-  var first = Window.new(), second = Window.new()
-  first.load(earlier.levels[0], start.x, start.y)
-  second.load(later.levels[0], end.x, end.y)
-  first.similarity(second)
+  similarity = window.similarity(earlier.levels[0], start.x, start.y, later.levels[0], end.x, end.y)
+  if similarity < options.min_similarity { :lost(:changed) } else { :moved(end) }
 }

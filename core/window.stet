@@ -1,4 +1,9 @@
 // The 16 by 16 pixels around a point, and the vector loops that compare them with another frame.
+//
+// A row of a window is one vector of 16-bit numbers. A brightness is kept in 32nds of a gray level,
+// so it and any difference of two are at most 8,160. Products are added up in eight 32-bit lanes,
+// which each get 32 of them, and 32 * 8160^2 is just under 2^31. So nothing here can wrap, and the
+// wrapping operators only spare the vector code its guards.
 
 import ./pyramid { Level }
 
@@ -8,12 +13,18 @@ const area: F64 = 256.0
 // From a window's center to the centers of its outermost pixels.
 pub const radius = 7.5
 
-type Row = [F32; side]
+// A slope is kept as the difference between the samples on either side, which is 64 times as much.
+const slope_scale: F64 = 64.0
+
+type Row = [i16; side]
+type Sums = [i32; 8]
+
+const ones: Row = [1; side]
 
 pub type Window {
   brightness: [Row; side],
 
-  // The slopes of the brightness, in gray levels per pixel.
+  // The slopes of the brightness.
   across: [Row; side],
   down: [Row; side],
 
@@ -27,7 +38,7 @@ pub type Window {
 }
 
 pub fn Window.new() -> Window {
-  blank = [[F32(0); side]; side]
+  blank = [[i16(0); side]; side]
   Window {
     brightness: blank,
     across: blank,
@@ -42,31 +53,27 @@ pub fn Window.new() -> Window {
 
 // Takes the pixels around (x, y), which may be up to 8 pixels outside the level.
 pub simd fn Window.load(edit self, level: Level, x: F64, y: F64) {
-  // The slopes need one more pixel on each side. The rest only fills out the last vector.
-  var patch = [[F32(0); 24]; side + 2]
-  spot = spot_at(level, x - radius - 1.0, y - radius - 1.0)
-  var upper = blend_across<24>(level.pixels, spot, 0)
-  for v in 0..side + 2 {
-    lower = blend_across<24>(level.pixels, spot, v + 1)
-    for k in 0..24 { patch[v][k] = blend(upper[k], lower[k], spot.down) }
-    upper = lower
+  spot = spot_at(level, x, y)
+  var left = Reader.new(level.pixels, spot, -1, 0), right = Reader.new(level.pixels, spot, 1, 0)
+  for v in 0..side { @across[v] = minus(right.next(), left.next()) }
+
+  var middle = Reader.new(level.pixels, spot, 0, -1)
+  var above = middle.next(), row = middle.next()
+  for v in 0..side {
+    below = middle.next()
+    @brightness[v] = row
+    @down[v] = minus(below, above)
+    (above, row) = (row, below)
   }
 
-  var sum_x = [F32(0); side], sum_y = [F32(0); side]
-  var xx = [F32(0); side], xy = [F32(0); side], yy = [F32(0); side]
+  var sum_x: Sums = [0; 8], sum_y: Sums = [0; 8]
+  var xx: Sums = [0; 8], xy: Sums = [0; 8], yy: Sums = [0; 8]
   for v in 0..side {
-    for k in 0..side {
-      across = 0.5 * (patch[v + 1][k + 2] - patch[v + 1][k])
-      down = 0.5 * (patch[v + 2][k + 1] - patch[v][k + 1])
-      @brightness[v][k] = patch[v + 1][k + 1]
-      @across[v][k] = across
-      @down[v][k] = down
-      sum_x[k] += across
-      sum_y[k] += down
-      xx[k] += across * across
-      xy[k] += across * down
-      yy[k] += down * down
-    }
+    add_products(edit sum_x, @across[v], ones)
+    add_products(edit sum_y, @down[v], ones)
+    add_products(edit xx, @across[v], @across[v])
+    add_products(edit xy, @across[v], @down[v])
+    add_products(edit yy, @down[v], @down[v])
   }
 
   @mean_across = total(sum_x) / area
@@ -76,98 +83,137 @@ pub simd fn Window.load(edit self, level: Level, x: F64, y: F64) {
   @yy = total(yy) - area * @mean_down * @mean_down
 }
 
-// The sum of the squared slopes in the direction where that's least.
+// The sum of the squared slopes, in gray levels per pixel, in the direction where that's least.
 pub fn Window.texture(self) -> F64 {
-  (@xx + @yy - ((@xx - @yy) * (@xx - @yy) + 4.0 * @xy * @xy).sqrt()) / 2.0
+  gap = ((@xx - @yy) * (@xx - @yy) + 4.0 * @xy * @xy).sqrt()
+  (@xx + @yy - gap) / (2.0 * slope_scale * slope_scale)
 }
 
 // Estimates the way from (x, y) to where a level best matches this window (Lucas and Kanade). The
 // window has to have some texture.
 pub simd fn Window.step(self, level: Level, x: F64, y: F64) -> (F64, F64) {
-  var sum = [F32(0); side], sum_x = [F32(0); side], sum_y = [F32(0); side]
-  spot = spot_at(level, x - radius, y - radius)
-  var upper = blend_across<side>(level.pixels, spot, 0)
+  var sum: Sums = [0; 8], sum_x: Sums = [0; 8], sum_y: Sums = [0; 8]
+  var other = Reader.new(level.pixels, spot_at(level, x, y), 0, 0)
   for v in 0..side {
-    lower = blend_across<side>(level.pixels, spot, v + 1)
-    for k in 0..side {
-      error = @brightness[v][k] - blend(upper[k], lower[k], spot.down)
-      sum[k] += error
-      sum_x[k] += error * @across[v][k]
-      sum_y[k] += error * @down[v][k]
-    }
-
-    upper = lower
+    error = minus(@brightness[v], other.next())
+    add_products(edit sum, error, ones)
+    add_products(edit sum_x, error, @across[v])
+    add_products(edit sum_y, error, @down[v])
   }
 
   pull_x = total(sum_x) - total(sum) * @mean_across
   pull_y = total(sum_y) - total(sum) * @mean_down
-  scale = 1.0 / (@xx * @yy - @xy * @xy)
+
+  // The 2 is because the slopes are on twice the scale of the errors.
+  scale = 2.0 / (@xx * @yy - @xy * @xy)
   ((@yy * pull_x - @xy * pull_y) * scale, (@xx * pull_y - @xy * pull_x) * scale)
 }
 
-// The correlation of two windows: 1 if they differ only in brightness and contrast, and 0 if they
-// have nothing in common or one is flat.
-pub simd fn Window.similarity(self, other: Window) -> F64 {
-  mine = mean(@brightness)
-  theirs = mean(other.brightness)
-  var aa = [F32(0); side], ab = [F32(0); side], bb = [F32(0); side]
-  for v in 0..side {
-    for k in 0..side {
-      a = @brightness[v][k] - mine
-      b = other.brightness[v][k] - theirs
-      aa[k] += a * a
-      ab[k] += a * b
-      bb[k] += b * b
-    }
+// The correlation of the windows around two points: 1 if they differ only in brightness and
+// contrast, and 0 if they have nothing in common or one is flat.
+pub simd fn similarity(first: Level, x: F64, y: F64, second: Level, x2: F64, y2: F64) -> F64 {
+  var rows_a = Reader.new(first.pixels, spot_at(first, x, y), 0, 0)
+  var rows_b = Reader.new(second.pixels, spot_at(second, x2, y2), 0, 0)
+  var sum_a: Sums = [0; 8], sum_b: Sums = [0; 8]
+  var aa: Sums = [0; 8], ab: Sums = [0; 8], bb: Sums = [0; 8]
+  for _ in 0..side {
+    (a, b) = (rows_a.next(), rows_b.next())
+    add_products(edit sum_a, a, ones)
+    add_products(edit sum_b, b, ones)
+    add_products(edit aa, a, a)
+    add_products(edit ab, a, b)
+    add_products(edit bb, b, b)
   }
 
-  spread = (total(aa) * total(bb)).sqrt()
-  if spread > 0.0 { total(ab) / spread } else { 0.0 }
+  spread_a = total(aa) - total(sum_a) * total(sum_a) / area
+  spread_b = total(bb) - total(sum_b) * total(sum_b) / area
+  if spread_a == 0.0 or spread_b == 0.0 { return 0.0 }
+  (total(ab) - total(sum_a) * total(sum_b) / area) / (spread_a * spread_b).sqrt()
 }
 
-inline fn mean(rows: [Row; side]) -> F32 {
-  var sum = [F32(0); side]
-  for v in 0..side {
-    for k in 0..side { sum[k] += rows[v][k] }
+// Asks for the pixels around (x, y) to be brought into the cache. It's harmless anywhere.
+pub fn prefetch(level: Level, x: F64, y: F64) {
+  left = (x - radius).to_int_clamped(0, level.width)
+  top = (y - radius).to_int_clamped(0, level.height)
+  for v in -1..side + 2 {
+    start = level.index(left, top + v)
+    level.pixels.prefetch(start - 1)
+    level.pixels.prefetch(start + side + 1)
   }
-
-  F32(total(sum) / area)
 }
 
-// A position between pixels: the index of the one above and left of it, and how far it is past
-// that.
-type Spot { index: Int, stride: Int, across: F32, down: F32 }
+type Stride = Int where 0 <= it < 1 << 25
+
+// Where a window's top left sample is: the index of the pixel above and left of it, and how many
+// 256ths of a pixel it is past that.
+type Spot { index: Size, stride: Stride, across: u8, down: u8 }
 
 inline fn spot_at(level: Level, x: F64, y: F64) -> Spot {
-  column = x.floor().to_int() else panic("a window is far outside its frame")
-  row = y.floor().to_int() else panic("a window is far outside its frame")
+  (left, top) = (in_256ths(x - radius), in_256ths(y - radius))
   Spot {
-    index: level.index(column, row),
+    index: level.index(left >> 8, top >> 8),
     stride: level.stride(),
-    across: F32(x - x.floor()),
-    down: F32(y - y.floor()),
+    across: u8(left & 255),
+    down: u8(top & 255),
   }
 }
 
-// The brightness at n places that are a pixel apart, on the row of pixels that's v below the
-// spot's.
-inline fn blend_across<n>(pixels: [u8], spot: Spot, v: Int) -> [F32; n] {
-  start = spot.index + v * spot.stride
-  row = pixels[start..start + n + 1]
-  var blended = [F32(0); n]
-  for k in 0..n {
-    blended[k] = blend(F32(row[k]), F32(row[k + 1]), spot.across)
+inline fn in_256ths(pixels: F64) -> Int {
+  (256.0 * pixels).round_half_even().to_int(-1 << 40, 1 << 40)
+    else panic("a window is far outside its frame")
+}
+
+// Reads rows of samples from the top down. Each sample is a blend of the four pixels around it.
+type Reader { pixels: [u8], spot: Spot, row: Int, upper: [u16; side] }
+
+// Starts at an offset in whole pixels from a spot. One check here covers every row that it can
+// read.
+inline fn Reader.new(pixels: [u8], spot: Spot, right: Int, down: Int) -> Reader {
+  block = pixels[spot.index + down * spot.stride + right..][..(side + 2) * spot.stride + side + 1]
+  Reader { pixels: block, spot, row: 0, upper: blend_across(block, spot.across) }
+}
+
+inline fn Reader.next(edit self) -> Row {
+  @row += 1
+  lower = blend_across(@pixels[@row * @spot.stride..], @spot.across)
+  lower_share = 32 * u16(@spot.down)
+  upper_share = 32 * 256 - lower_share
+  var row: Row = [0; side]
+  for k in 0..side {
+    row[k] = i16.wrap(high_product(@upper[k], upper_share) +% high_product(lower[k], lower_share))
+  }
+
+  @upper = lower
+  row
+}
+
+// In 256ths of a gray level.
+inline fn blend_across(pixels: [u8], share: u8) -> [u16; side] {
+  var blended = [u16(0); side]
+  for k in 0..side {
+    blended[k] = u16(pixels[k]) * (256 - u16(share)) +% u16(pixels[k + 1]) * u16(share)
   }
 
   blended
 }
 
-inline fn blend(from: F32, to: F32, share: F32) -> F32 { from + (to - from) * share }
+inline fn high_product(a: u16, b: u16) -> u16 { u16((u32(a) * u32(b)) >> 16) }
 
-// Adds halves together, which takes four steps where a running sum would take fifteen.
-inline fn total(row: Row) -> F64 {
-  var eight = [F32(0); 8], four = [F32(0); 4]
-  for k in 0..8 { eight[k] = row[k] + row[k + 8] }
-  for k in 0..4 { four[k] = eight[k] + eight[k + 4] }
-  F64((four[0] + four[2]) + (four[1] + four[3]))
+inline fn minus(a: Row, b: Row) -> Row {
+  var difference: Row = [0; side]
+  for k in 0..side { difference[k] = a[k] -% b[k] }
+  difference
+}
+
+inline fn add_products(edit sums: Sums, a: Row, b: Row) {
+  for k in 0..8 {
+    sums[k] = sums[k] +% (i32(a[2 * k]) * i32(b[2 * k]) +% i32(a[2 * k + 1]) * i32(b[2 * k + 1]))
+  }
+}
+
+// This is exact, since an F64 holds 53 bits.
+inline fn total(sums: Sums) -> F64 {
+  var halves = [0.0; 4]
+  for k in 0..4 { halves[k] = F64(sums[k]) + F64(sums[k + 4]) }
+  (halves[0] + halves[2]) + (halves[1] + halves[3])
 }

@@ -8,16 +8,21 @@ fn window_at(picture: Picture, x: F64, y: F64) -> Window {
   window
 }
 
-// The brightness between pixels, where the outermost ones go on forever.
-fn sample(picture: Picture, x: F64, y: F64) -> F64 {
+// The brightness between pixels, where the outermost ones go on forever. The position is rounded to
+// 256ths of a pixel, and each row's share is rounded down to 32nds of a gray level.
+fn sample(picture: Picture, exact_x: F64, exact_y: F64) -> F64 {
+  (x, y) = ((exact_x * 256.0).round() / 256.0, (exact_y * 256.0).round() / 256.0)
   var sum = 0.0
   for v in [y.floor(), y.floor() + 1.0] {
+    var share = 0.0
     for u in [x.floor(), x.floor() + 1.0] {
       column = u.to_int_clamped(0, picture.width - 1)
       row = v.to_int_clamped(0, picture.height - 1)
       weight = (1.0 - (x - u).abs()) * (1.0 - (y - v).abs())
-      sum += weight * F64(picture.pixels[row * picture.width + column])
+      share += weight * F64(picture.pixels[row * picture.width + column])
     }
+
+    sum += (share * 32.0).floor() / 32.0
   }
 
   sum
@@ -30,37 +35,43 @@ fn plain_window(picture: Picture, x: F64, y: F64) -> List<F64> {
   samples.map(value => value - average)
 }
 
-fn minus(a: [F64], b: [F64]) -> List<F64> { List.filled_by(a.size, i => a[i] - b[i]) }
+fn minus_all(a: [F64], b: [F64]) -> List<F64> { List.filled_by(a.size, i => a[i] - b[i]) }
 
 fn dot(a: [F64], b: [F64]) -> F64 { List.filled_by(a.size, i => a[i] * b[i]).sum() }
+
+// Compares the window at (x, y) in the first picture with the one at (y, x) in the second.
+fn expect_plain_answers(first: Picture, second: Picture, x: F64, y: F64) {
+  across = minus_all(plain_window(first, x + 1.0, y), plain_window(first, x - 1.0, y))
+  down = minus_all(plain_window(first, x, y + 1.0), plain_window(first, x, y - 1.0))
+  (xx, xy, yy) = (dot(across, across) / 4.0, dot(across, down) / 4.0, dot(down, down) / 4.0)
+  determinant = xx * yy - xy * xy
+  weakest = (xx + yy) / 2.0 - max((xx + yy) * (xx + yy) / 4.0 - determinant, 0.0).sqrt()
+  window = window_at(first, x, y)
+  expect (window.texture() - weakest).abs() <= 0.01
+  if weakest < 16.0 { return }
+
+  (a, b) = (plain_window(first, x, y), plain_window(second, y, x))
+  (pull_x, pull_y) = (dot(across, minus_all(a, b)) / 2.0, dot(down, minus_all(a, b)) / 2.0)
+  (step_x, step_y) = window.step(level_of(second), y, x)
+  expect (step_x - (yy * pull_x - xy * pull_y) / determinant).abs() < 1e-9
+  expect (step_y - (xx * pull_y - xy * pull_x) / determinant).abs() < 1e-9
+
+  correlation = if dot(b, b) == 0.0 { 0.0 } else { dot(a, b) / (dot(a, a) * dot(b, b)).sqrt() }
+  expect (similarity(level_of(first), x, y, level_of(second), y, x) - correlation).abs() < 1e-9
+}
 
 // In sevenths of a pixel, from 8 pixels before a 30 by 30 picture to 8 after it.
 type Sevenths = Int where -56 <= it <= 259
 
-test "a window agrees with plain least squares" (seed: u16, at: (Sevenths, Sevenths)) {
+test "a window agrees with plain least squares" (seed: u16, x: Sevenths, y: Sevenths) {
   (first, second) = (noise(30, 30, seed), noise(30, 30, Int(seed) + 1))
-  (x, y) = (F64(at.0) / 7.0, F64(at.1) / 7.0)
-  (x2, y2) = (y, x)
-  across = minus(plain_window(first, x + 1.0, y), plain_window(first, x - 1.0, y)).map(n => n / 2.0)
-  down = minus(plain_window(first, x, y + 1.0), plain_window(first, x, y - 1.0)).map(n => n / 2.0)
-  (xx, xy, yy) = (dot(across, across), dot(across, down), dot(down, down))
-  determinant = xx * yy - xy * xy
+  expect_plain_answers(first, second, F64(x) / 7.0, F64(y) / 7.0)
+}
 
-  // An F32 sum is good to a few parts in ten million of its largest term.
-  window = window_at(first, x, y)
-  weakest = (xx + yy) / 2.0 - max((xx + yy) * (xx + yy) / 4.0 - determinant, 0.0).sqrt()
-  expect (window.texture() - weakest).abs() <= 0.01 + 1e-6 * (xx + yy)
-  if weakest < 1000.0 { return }
-
-  (a, b) = (plain_window(first, x, y), plain_window(second, x2, y2))
-  (pull_x, pull_y) = (dot(across, minus(a, b)), dot(down, minus(a, b)))
-  (step_x, step_y) = window.step(level_of(second), x2, y2)
-  expect (step_x - (yy * pull_x - xy * pull_y) / determinant).abs() < 1e-3
-  expect (step_y - (xx * pull_y - xy * pull_x) / determinant).abs() < 1e-3
-  if dot(b, b) < 1000.0 { return }
-
-  similarity = window.similarity(window_at(second, x2, y2))
-  expect (similarity - dot(a, b) / (dot(a, a) * dot(b, b)).sqrt()).abs() < 1e-4
+test "the steepest checks don't overflow the sums, against their negative or against white" {
+  checks = draw(30, 30, (x, y) => 255.0 * ((x / 2.0).floor() + (y / 2.0).floor()).floor_mod(2.0))
+  expect_plain_answers(checks, Picture { ..checks, pixels: checks.pixels.map(p => ~p) }, 14.5, 14.5)
+  expect_plain_answers(checks, draw(30, 30, (_, _) => 255.0), 14.5, 14.5)
 }
 
 test "a step points at the match, even in a brighter frame" {
@@ -71,7 +82,7 @@ test "a step points at the match, even in a brighter frame" {
 }
 
 test "a flat window has no texture, and is like nothing" {
-  flat = window_at(draw(40, 40, (_, _) => 77.0), 20.3, 20.6)
-  expect flat.texture() == 0.0
-  expect flat.similarity(window_at(draw(40, 40, terrain), 20.0, 20.0)) == 0.0
+  flat = draw(40, 40, (_, _) => 77.0)
+  expect window_at(flat, 20.3, 20.6).texture() == 0.0
+  expect similarity(level_of(flat), 20.3, 20.6, level_of(draw(40, 40, terrain)), 20.0, 20.0) == 0.0
 }
