@@ -17,51 +17,76 @@ const max_steps = 20
 
 pub type Search = found(Point) | left_frame | featureless
 
+// A position or a shift in one level's pixels. Unlike a Point, it can be outside the frame.
+data Pair { x: F64, y: F64 }
+
+fn Pair.plus(self, other: Pair) -> Pair { Pair { x: @x + other.x, y: @y + other.y } }
+
+fn Pair.times(self, factor: F64) -> Pair { Pair { x: @x * factor, y: @y * factor } }
+
+fn Pair.is_shorter_than(self, length: F64) -> Bool { @x * @x + @y * @y < length * length }
+
+const no_shift = Pair { x: 0.0, y: 0.0 }
+
 // Both frames have the same size and number of levels, and `start` is in them. The search knows
 // nothing else about where to look, so one in the other direction is a fair check of it.
 pub fn search(from: Pyramid, to: Pyramid, start: Point) -> Search {
-  var window = Window.new(), shift_x = 0.0, shift_y = 0.0
+  origin = Pair { x: start.x, y: start.y }
+  var window = Window.new(), shift = no_shift
   for at in reverse 1..from.levels.size {
-    scale = 1.0 / F64(1 << at)
-    (x, y) = (start.x * scale, start.y * scale)
-    window.load(from.levels[at], x, y)
+    here = origin.times(1.0 / F64(1 << at))
+    window.load(from.levels[at], here.x, here.y)
 
     // The next level's pixels arrive while this one is searched.
-    prefetch(from.levels[at - 1], 2.0 * x, 2.0 * y)
-    prefetch(to.levels[at - 1], 2.0 * (x + shift_x), 2.0 * (y + shift_y))
+    prefetch(from.levels[at - 1], 2.0 * here.x, 2.0 * here.y)
+    prefetch(to.levels[at - 1], 2.0 * (here.x + shift.x), 2.0 * (here.y + shift.y))
 
     // Small things vanish from a coarse copy, and then it has nothing to add.
-    if window.texture() >= min_texture
-        and settle(window, to.levels[at], x + shift_x, y + shift_y, coarse_enough) is some(end) {
-      (shift_x, shift_y) = (end.0 - x, end.1 - y)
+    if window.texture() >= min_texture {
+      shift = refine(window, to.levels[at], here, shift, coarse_enough) else shift
     }
 
-    (shift_x, shift_y) = (2.0 * shift_x, 2.0 * shift_y)
+    shift = shift.times(2.0)
   }
 
-  window.load(from.levels[0], start.x, start.y)
+  window.load(from.levels[0], origin.x, origin.y)
   if window.texture() < min_texture { return :featureless }
 
-  finest = to.levels[0]
-  (x, y) = settle(window, finest, start.x + shift_x, start.y + shift_y, fine_enough)
-    else return :left_frame
-
-  if is_inside(finest, x, y, radius) { :found(Point { x, y }) } else { :left_frame }
+  shift = refine(window, to.levels[0], origin, shift, fine_enough) else return :left_frame
+  end = origin.plus(shift)
+  if is_inside(to.levels[0], end, radius) {
+    :found(Point { x: end.x, y: end.y })
+  } else {
+    :left_frame
+  }
 }
 
-// Steps from a guess to the best match nearby. Returns none if that leads off the level.
-fn settle(window: Window, level: Level, guess_x: F64, guess_y: F64, enough: F64) -> (F64, F64)? {
-  var x = guess_x, y = guess_y
+// Improves on the coarser levels' guess at how far the window at `here` has shifted. Returns none
+// if that leads off the level.
+fn refine(window: Window, level: Level, here: Pair, guess: Pair, enough: F64) -> Pair? {
+  if not is_inside(level, here.plus(guess), -radius) { return none }
+
+  var shift = if is_misleading(window, level, here, guess) { no_shift } else { guess }
   for _ in 0..max_steps {
-    if not is_inside(level, x, y, -radius) { return none }
-    (step_x, step_y) = window.step(level, x, y)
-    (x, y) = (x + step_x, y + step_y)
-    if step_x * step_x + step_y * step_y < enough * enough { break }
+    (x, y) = window.step(level, here.x + shift.x, here.y + shift.y)
+    step = Pair { x, y }
+    shift = shift.plus(step)
+    if not is_inside(level, here.plus(shift), -radius) { return none }
+    if step.is_shorter_than(enough) { break }
   }
 
-  (x, y)
+  shift
 }
 
-fn is_inside(level: Level, x: F64, y: F64, margin: F64) -> Bool {
-  margin <= x <= F64(level.width - 1) - margin and margin <= y <= F64(level.height - 1) - margin
+// In a coarse copy, a repeating pattern such as a brick wall can turn into one that moves another
+// way. So a guess has to match at least as well as staying put, unless the two are much the same.
+fn is_misleading(window: Window, level: Level, here: Pair, guess: Pair) -> Bool {
+  there = here.plus(guess)
+  not guess.is_shorter_than(0.5)
+    and window.mismatch(level, here.x, here.y) < window.mismatch(level, there.x, there.y)
+}
+
+fn is_inside(level: Level, place: Pair, margin: F64) -> Bool {
+  margin <= place.x <= F64(level.width - 1) - margin
+    and margin <= place.y <= F64(level.height - 1) - margin
 }

@@ -109,6 +109,20 @@ pub simd fn Window.step(self, level: Level, x: F64, y: F64) -> (F64, F64) {
   ((@yy * pull_x - @xy * pull_y) * scale, (@xx * pull_y - @xy * pull_x) * scale)
 }
 
+// How badly this window matches a level at (x, y): the variance of their difference, in gray levels
+// squared.
+pub simd fn Window.mismatch(self, level: Level, x: F64, y: F64) -> F64 {
+  var sum: Sums = [0; 8], squares: Sums = [0; 8]
+  var other = Reader.new(level.pixels, spot_at(level, x, y), 0, 0)
+  for v in 0..side {
+    error = minus(@brightness[v], other.next())
+    add_products(edit sum, error, ones)
+    add_products(edit squares, error, error)
+  }
+
+  (total(squares) - total(sum) * total(sum) / area) / (area * 32.0 * 32.0)
+}
+
 // The correlation of the windows around two points: 1 if they differ only in brightness and
 // contrast, and 0 if they have nothing in common or one is flat.
 pub simd fn similarity(first: Level, x: F64, y: F64, second: Level, x2: F64, y2: F64) -> F64 {

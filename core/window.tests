@@ -56,6 +56,9 @@ fn expect_plain_answers(first: Picture, second: Picture, x: F64, y: F64) {
   expect (step_x - (yy * pull_x - xy * pull_y) / determinant).abs() < 1e-9
   expect (step_y - (xx * pull_y - xy * pull_x) / determinant).abs() < 1e-9
 
+  mismatch = dot(minus_all(a, b), minus_all(a, b)) / 256.0
+  expect (window.mismatch(level_of(second), y, x) - mismatch).abs() < 1e-9
+
   correlation = if dot(b, b) == 0.0 { 0.0 } else { dot(a, b) / (dot(a, a) * dot(b, b)).sqrt() }
   expect (similarity(level_of(first), x, y, level_of(second), y, x) - correlation).abs() < 1e-9
 }

@@ -1,6 +1,7 @@
 // Checks the rules in NOTES.md over whole videos, by what a caller sees.
 
 import corners { Ending, Options, Point, Track, Tracker }
+import math { pi }
 import random
 import ../core/flow
 import ../core/pictures { Picture, draw, pyramid_of, terrain }
@@ -164,4 +165,28 @@ test "a moving thing and the scene behind it each keep their own tracks" {
   veterans = tracker.tracks.filter(track => track.age == 7)
   expect veterans.count(track => track.previous is some(was) and track.position.x > was.x) >= 5
   expect veterans.count(track => track.previous is some(was) and track.position.x < was.x) >= 20
+}
+
+// A tilted checkerboard whose squares are 9 pixels wide.
+fn tiles(x: F64, y: F64) -> F64 {
+  128.0 + 90.0 * stripes(0.96 * x + 0.28 * y) * stripes(0.96 * y - 0.28 * x)
+}
+
+fn stripes(x: F64) -> F64 { (4.5 * (pi * x / 9.0).sin()).clamp(-1.0, 1.0) }
+
+test "tracks on a tiled floor don't jump from one tile to another" {
+  var tracker = Tracker.new(Options { min_spacing: 16 }), rng = random.new(1)
+  for step in 0..4 {
+    picture = draw(320, 256, (x, y) => {
+      tiles(x - 1.3 * F64(step), y - 0.6 * F64(step)) + 2.0 * rng.normal()
+    })
+
+    _ = tracker.advance(picture.frame())
+    for track in tracker.tracks {
+      was = track.previous else continue
+      expect track.position.distance_to(Point { x: was.x + 1.3, y: was.y + 0.6 }) < 0.2
+    }
+  }
+
+  expect 4 * tracker.tracks.count(track => track.age == 3) > 3 * tracker.tracks.size
 }
