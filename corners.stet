@@ -31,6 +31,20 @@ pub type Similarity = settings.Similarity
 
 // Returns a frame's corners, strongest first, and at least `options.min_spacing` apart.
 pub fn find(picture: Frame, options: Options = Options {}) -> List<Corner> {
+  claim every at, corner in result {
+    every earlier in result[..at] {
+      earlier.position.distance_to(corner.position) >= F64(options.min_spacing)
+    }
+  }
+
+  claim every corner in result { select.is_off_edges(picture, corner.position) }
+  claim select.is_full(
+    picture,
+    options.min_score,
+    result.map(corner => corner.position),
+    options.min_spacing,
+  )
+
   var taken = Grid.new(picture.width, picture.height, options.min_spacing)
   select.fill(picture, options.min_score, edit taken)
 }

@@ -18,7 +18,26 @@ pub type Reason =
 
 pub type Outcome = moved(Point) | lost(Reason)
 
+// A search from `end` back into the earlier frame comes to within `limit` of `start`.
+pub spec fn tracks_back(
+  earlier: Pyramid,
+  later: Pyramid,
+  start: Point,
+  end: Point,
+  limit: F64,
+) -> Bool {
+  flow.search(later, earlier, end) is :found(back) and back.distance_to(start) <= limit
+}
+
 pub fn follow(earlier: Pyramid, later: Pyramid, start: Point, options: Options) -> Outcome {
+  claim if result is :moved(end) {
+    tracks_back(earlier, later, start, end, options.max_return_error)
+  }
+
+  claim (result is :lost(:failed_return))
+    == (flow.search(earlier, later, start) is :found(end)
+      and not tracks_back(earlier, later, start, end, options.max_return_error))
+
   end = match flow.search(earlier, later, start) {
     :found(point) => point
     :left_frame => return :lost(:left_frame)
