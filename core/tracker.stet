@@ -1,7 +1,7 @@
 // Keeps numbered tracks from one frame to the next.
 
 import ./follow { Reason }
-import ./frame { Frame, Point }
+import ./frame { Frame, Point, Side }
 import ./options { Options }
 import ./pyramid { Pyramid }
 import ./select
@@ -31,14 +31,36 @@ pub unique type Tracker {
   earlier: Pyramid,
   latest: Pyramid,
 }
+  claim @started >= 0 and are_in_order(@tracks, @started)
 
 pub fn Tracker.new(options: Options = Options {}) -> Tracker {
+  claim result.tracks.is_empty() and result.started == 0 and identical(result.options, options)
+
   Tracker { options, tracks: [], started: 0, earlier: Pyramid.new(), latest: Pyramid.new() }
 }
 
 // Follows each live track into the next frame, and starts new ones wherever there's room. Returns
 // the tracks that ended, oldest first.
 pub fn Tracker.advance(edit self, frame: Frame) -> List<Ending> {
+  claim are_accounted_for(old @tracks, @tracks, result)
+  claim every ending in result {
+    if (old @latest).has_size_of(frame) { @explains(ending) } else { ending.reason == :resized }
+  }
+
+  // Each track is either new, with a number that has never been used, or passed the backward check.
+  claim @started >= old @started and identical(@options, old @options)
+  claim every track in @tracks {
+    if track.previous is none {
+      track.number > old @started and select.is_off_edges(frame, track.position)
+    } else {
+      any was in old @tracks { @carries_on(was, track) }
+    }
+  }
+
+  claim new_ones_are_spaced(@tracks, @options.min_spacing)
+  claim select.is_full(frame, @options.min_score, positions(@tracks), @options.min_spacing)
+  claim identical(@earlier, old @latest)
+
   is_same_size = @latest.has_size_of(frame)
   swap(edit @earlier, edit @latest)
   @latest.load(frame, @options.levels)
@@ -51,7 +73,12 @@ pub fn Tracker.advance(edit self, frame: Frame) -> List<Ending> {
 
 // Ends every live track, as at a cut or at the end of a video. The tracker can go on to more
 // frames, and its numbers carry on from where they were.
-pub fn Tracker.stop(edit self) -> List<Ending> { @end_all(:stopped) }
+pub fn Tracker.stop(edit self) -> List<Ending> {
+  claim identical(result, (old @tracks).map(track => Ending { track, reason: :stopped }))
+  claim @tracks.is_empty() and @started == old @started and identical(@options, old @options)
+
+  @end_all(:stopped)
+}
 
 fn Tracker.end_all(edit self, reason: Reason) -> List<Ending> {
   endings = @tracks.map(track => Ending { track, reason })
@@ -61,12 +88,29 @@ fn Tracker.end_all(edit self, reason: Reason) -> List<Ending> {
 
 // Adds the positions of the tracks that carry on to `taken`.
 fn Tracker.follow_tracks(edit self, edit taken: Grid) -> List<Ending> {
+  proved require taken.points.is_empty()
+  claim are_accounted_for(old @tracks, @tracks, result)
+  claim every track in @tracks {
+    any was in old @tracks { @carries_on(was, track) }
+  }
+
+  claim identical(taken.points, positions(@tracks)) and taken.max_distance == old taken.max_distance
+
   // Without this limit, a scene that keeps shrinking would pile up tracks without end. It's well
   // under the spacing, so that new neighbors don't end each other as soon as they move.
   elbow_room = F64(taken.max_distance) / 2.0
 
   var live = List<Track>(), endings = List<Ending>()
-  for track in @tracks {
+  for at, track in @tracks {
+    invariant are_accounted_for(@tracks[..at], live, endings)
+    invariant every ending in endings { @explains(ending) }
+    invariant every kept in live {
+      any was in @tracks[..at] { @carries_on(was, kept) }
+    }
+
+    invariant are_in_order(live, @started)
+    invariant identical(taken.points, positions(live))
+
     match follow.follow(@earlier, @latest, track.position, @options) {
       :moved(position) if taken.is_clear(position, elbow_room) => {
         taken.add(position)
@@ -82,8 +126,90 @@ fn Tracker.follow_tracks(edit self, edit taken: Grid) -> List<Ending> {
 }
 
 fn Tracker.start_tracks(edit self, frame: Frame, edit taken: Grid) {
-  for corner in select.fill(frame, @options.min_score, edit taken) {
+  proved require identical(taken.points, positions(@tracks))
+  proved require taken.max_distance == @options.min_spacing
+  proved require every track in @tracks { track.previous is not none }
+  claim @started >= old @started and @tracks.size >= old @tracks.size
+  claim identical(@tracks[..old @tracks.size], old @tracks)
+  claim every at in old @tracks.size..@tracks.size {
+    track = @tracks[at]
+    track.previous is none
+      and track.number > old @started
+      and select.is_off_edges(frame, track.position)
+  }
+
+  claim new_ones_are_spaced(@tracks, @options.min_spacing)
+  claim select.is_full(frame, @options.min_score, positions(@tracks), @options.min_spacing)
+
+  corners = select.fill(frame, @options.min_score, edit taken)
+  for at, corner in corners {
+    invariant @started == old @started + at and @tracks.size == old @tracks.size + at
+    invariant are_in_order(@tracks, @started)
+    invariant identical(@tracks[..old @tracks.size], old @tracks)
+    invariant every k in 0..at {
+      track = @tracks[old @tracks.size + k]
+      track.previous is none
+        and track.number > old @started
+        and identical(track.position, corners[k].position)
+    }
+
     @started += 1
     @tracks.push(Track { number: @started, position: corner.position, previous: none, age: 0 })
   }
+
+  prove identical(positions(@tracks), taken.points)
 }
+
+// What follows are the terms that the claims use.
+
+// The numbers are from 1 to `highest`, and each is higher than the one before.
+spec fn are_in_order(tracks: [Track], highest: Int) -> Bool {
+  every at, track in tracks {
+    1 <= track.number <= highest and every before in 0..at { tracks[before].number < track.number }
+  }
+}
+
+// Each track from before is either still live or has ended, and not both. Nothing else has ended,
+// and nothing has ended twice.
+spec fn are_accounted_for(before: [Track], live: [Track], endings: [Ending]) -> Bool {
+  (every was in before {
+    (any track in live { track.number == was.number })
+      != (any ending in endings { ending.track.number == was.number })
+  })
+    and every at, ending in endings {
+      (any was in before { identical(ending.track, was) })
+        and every other in 0..at { endings[other].track.number < ending.track.number }
+    }
+}
+
+// `track` is `was` a frame later, and has passed the backward check.
+spec fn Tracker.carries_on(self, was: Track, track: Track) -> Bool {
+  track.number == was.number
+    and identical(track.previous, some(was.position))
+    and follow.tracks_back(
+      @earlier, @latest, was.position, track.position, @options.max_return_error,
+    )
+}
+
+// The reason for an ending is the one that following the track gave.
+spec fn Tracker.explains(self, ending: Ending) -> Bool {
+  match follow.follow(@earlier, @latest, ending.track.position, @options) {
+    :lost(reason) => ending.reason == reason
+    :moved(_) => ending.reason == :crowded
+  }
+}
+
+// New tracks come last, and each is at the full spacing from all that are before it.
+spec fn new_ones_are_spaced(tracks: [Track], spacing: Side) -> Bool {
+  every at, track in tracks {
+    every before in 0..at {
+      if track.previous is none {
+        tracks[before].position.distance_to(track.position) >= F64(spacing)
+      } else {
+        tracks[before].previous is not none
+      }
+    }
+  }
+}
+
+spec fn positions(tracks: [Track]) -> [Point] { tracks.map(track => track.position) }
