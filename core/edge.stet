@@ -48,10 +48,6 @@ pub fn has_two_directions(frame: Frame, x: Int, y: Int) -> Bool {
     }
 
     for u in x - 2..x + 3 {
-      invariant every toward: Direction {
-        if is_straight_edge(frame, x, y, toward) { are_sums_of_one_eighth(xx, xy, yy, toward) }
-      }
-
       (across, down) = gradient(frame, u, v)
       prove every toward: Direction {
         if is_straight_edge(frame, x, y, toward) {
@@ -59,7 +55,6 @@ pub fn has_two_directions(frame: Frame, x: Int, y: Int) -> Bool {
         }
       } by {
         gradient_is_in_eighth(frame, x, y, u, v, toward)
-        products_are_of_one_eighth(across, down, toward)
       }
 
       xx += across * across

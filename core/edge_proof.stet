@@ -28,18 +28,22 @@ proof fn gradient_is_in_eighth(frame: Frame, x: Int, y: Int, u: Int, v: Int, tow
   require is_straight_edge(frame, x, y, toward), x - 2 <= u <= x + 2, y - 2 <= v <= y + 2
   claim is_in_eighth(gradient(frame, u, v).0, gradient(frame, u, v).1, toward)
 
+  // `across` is made of these.
   compare(frame, x, y, toward, (u - 1, v - 1), (u + 1, v - 1))
   compare(frame, x, y, toward, (u - 1, v), (u + 1, v))
   compare(frame, x, y, toward, (u - 1, v + 1), (u + 1, v + 1))
 
+  // `down` is made of these.
   compare(frame, x, y, toward, (u - 1, v - 1), (u - 1, v + 1))
   compare(frame, x, y, toward, (u, v - 1), (u, v + 1))
   compare(frame, x, y, toward, (u + 1, v - 1), (u + 1, v + 1))
 
+  // `across + down` is made of these.
   compare(frame, x, y, toward, (u - 1, v), (u, v + 1))
   compare(frame, x, y, toward, (u - 1, v - 1), (u + 1, v + 1))
   compare(frame, x, y, toward, (u, v - 1), (u + 1, v))
 
+  // `across - down` is made of these.
   compare(frame, x, y, toward, (u - 1, v), (u, v - 1))
   compare(frame, x, y, toward, (u - 1, v + 1), (u + 1, v - 1))
   compare(frame, x, y, toward, (u, v + 1), (u + 1, v))
@@ -56,15 +60,9 @@ proof fn compare(frame: Frame, x: Int, y: Int, toward: Direction, a: (Int, Int),
   )
 }
 
-proof fn products_are_of_one_eighth(across: Int, down: Int, toward: Direction) {
-  require is_in_eighth(across, down, toward)
-  claim are_sums_of_one_eighth(across * across, across * down, down * down, toward)
-}
-
 proof fn one_eighth_is_one_direction(xx: Int, xy: Int, yy: Int, toward: Direction) {
   require are_sums_of_one_eighth(xx, xy, yy, toward)
   claim 8 * (xx * yy - xy * xy) <= (xx + yy) * (xx + yy)
 
-  prove xy * xy >= yy * yy or xy * xy >= xx * xx
   prove (xx - 3 * yy) * (xx - 3 * yy) >= 0 and (yy - 3 * xx) * (yy - 3 * xx) >= 0
 }

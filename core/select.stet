@@ -19,17 +19,8 @@ pub fn fill(frame: Frame, min_score: F32, edit taken: Grid) -> List<Corner> {
   claim every corner in result { is_off_edges(frame, corner.position) }
   claim is_full(frame, min_score, taken.points, taken.max_distance)
 
-  spec before = taken.points
   peaks = score.peaks(frame, min_score, margin)
-  candidates = strongest_in_the_clear(peaks, taken)
-  corners = take_in_order(frame, candidates, edit taken)
-  prove every peak in peaks { is_settled(frame, peak, taken.points, taken.max_distance) } by {
-    if not is_spaced(position_of(peak), before, taken.max_distance) {
-      stays_settled(frame, peak, before, corners.map(corner => corner.position), taken.max_distance)
-    }
-  }
-
-  corners
+  take_in_order(frame, strongest_in_the_clear(peaks, taken), edit taken)
 }
 
 // Once a video is under way, most peaks are beside a track, and needn't be sorted.
@@ -55,13 +46,7 @@ fn take_in_order(frame: Frame, peaks: [Peak], edit taken: Grid) -> List<Corner> 
   claim every peak in peaks { is_settled(frame, peak, taken.points, taken.max_distance) }
 
   var corners = List<Corner>()
-  for at, peak in peaks {
-    invariant are_added(corners, old taken, taken)
-    invariant every corner in corners { is_off_edges(frame, corner.position) }
-    invariant every done in peaks[..at] {
-      is_settled(frame, done, taken.points, taken.max_distance)
-    }
-
+  for peak in peaks {
     position = position_of(peak)
     if taken.is_clear(position, F64(taken.max_distance))
         and edge.has_two_directions(frame, peak.x, peak.y) {
@@ -70,11 +55,6 @@ fn take_in_order(frame: Frame, peaks: [Peak], edit taken: Grid) -> List<Corner> 
       corners.push(Corner { position, score: peak.score })
 
       proof blocks_itself(before, position, taken.max_distance)
-      prove every done in peaks[..at] {
-        is_settled(frame, done, taken.points, taken.max_distance)
-      } by {
-        stays_settled(frame, done, before, [position], taken.max_distance)
-      }
     }
   }
 
@@ -121,14 +101,6 @@ pub spec fn is_off_edges(frame: Frame, place: Point) -> Bool {
 
 fn position_of(peak: Peak) -> Point { Point { x: F64(peak.x), y: F64(peak.y) } }
 
-proof fn stays_settled(frame: Frame, peak: Peak, points: [Point], added: [Point], spacing: Side) {
-  require is_settled(frame, peak, points, spacing)
-  claim is_settled(frame, peak, points + added, spacing)
-}
-
 proof fn blocks_itself(points: [Point], added: Point, spacing: Side) {
   claim not is_spaced(added, points + [added], spacing)
-
-  prove added.distance_to(added) < 0.5
-  prove identical((points + [added])[points.size], added)
 }

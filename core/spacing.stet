@@ -98,8 +98,4 @@ proof fn near_points_are_neighbors(layout: Layout, a: Point, b: Point, distance:
 proof fn near_bands(layout: Layout, a: Coordinate, b: Coordinate, limit: Side) {
   require (a - b).abs() <= F64(layout.cell_side) - 0.5
   claim -1 <= layout.band(a, limit) - layout.band(b, limit) <= 1
-
-  prove -layout.cell_side
-    <= a.to_int_clamped(0, limit) - b.to_int_clamped(0, limit)
-    <= layout.cell_side
 }

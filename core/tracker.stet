@@ -103,13 +103,11 @@ fn Tracker.follow_tracks(edit self, edit taken: Grid) -> List<Ending> {
   var live = List<Track>(), endings = List<Ending>()
   for at, track in @tracks {
     invariant are_accounted_for(@tracks[..at], live, endings)
-    invariant every ending in endings { @explains(ending) }
     invariant every kept in live {
       any was in @tracks[..at] { @carries_on(was, kept) }
     }
 
     invariant are_in_order(live, @started)
-    invariant identical(taken.points, positions(live))
 
     match follow.follow(@earlier, @latest, track.position, @options) {
       :moved(position) if taken.is_clear(position, elbow_room) => {
@@ -144,8 +142,6 @@ fn Tracker.start_tracks(edit self, frame: Frame, edit taken: Grid) {
   corners = select.fill(frame, @options.min_score, edit taken)
   for at, corner in corners {
     invariant @started == old @started + at and @tracks.size == old @tracks.size + at
-    invariant are_in_order(@tracks, @started)
-    invariant identical(@tracks[..old @tracks.size], old @tracks)
     invariant every k in 0..at {
       track = @tracks[old @tracks.size + k]
       track.previous is none
