@@ -28,3 +28,9 @@ test "every row of an accepted frame can be read" (width: Int, height: Int, stri
 }
 
 expect Point { x: 1.0, y: 6.0 }.distance_to(Point { x: 4.0, y: 2.0 }) == 5.0
+
+test "a refusal says what's wrong" {
+  expect "{FrameError.bad_size(0, 8)}" == "a frame is 0 by 8, but a side is 1 to 16777216"
+  expect "{FrameError.short_stride(3, 4)}" == "rows of 4 pixels can't be 3 bytes apart"
+  expect "{FrameError.wrong_length(8)}" == "8 bytes is the wrong length for a frame of that size"
+}

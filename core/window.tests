@@ -59,7 +59,8 @@ fn expect_plain_answers(first: Picture, second: Picture, x: F64, y: F64) {
   mismatch = dot(minus_all(a, b), minus_all(a, b)) / 256.0
   expect (window.mismatch(level_of(second), y, x) - mismatch).abs() < 1e-9
 
-  correlation = if dot(b, b) == 0.0 { 0.0 } else { dot(a, b) / (dot(a, a) * dot(b, b)).sqrt() }
+  spread = (dot(a, a) * dot(b, b)).sqrt()
+  correlation = if spread == 0.0 { 0.0 } else { dot(a, b) / spread }
   expect (similarity(level_of(first), x, y, level_of(second), y, x) - correlation).abs() < 1e-9
 }
 
@@ -69,6 +70,10 @@ type Sevenths = Int where -56 <= it <= 259
 test "a window agrees with plain least squares" (seed: u16, x: Sevenths, y: Sevenths) {
   (first, second) = (noise(30, 30, seed), noise(30, 30, Int(seed) + 1))
   expect_plain_answers(first, second, F64(x) / 7.0, F64(y) / 7.0)
+}
+
+test "a window can be flat and still have slopes along its rim" {
+  expect_plain_answers(noise(30, 30, 13), noise(30, 30, 14), 249.0 / 7.0, -53.0 / 7.0)
 }
 
 test "the steepest checks don't overflow the sums, against their negative or against white" {

@@ -1,5 +1,5 @@
-import corners { Ending, Options, Point, Track, Tracker }
-import ../core/pictures { Picture, draw, shifted, terrain }
+import corners { Ending, Frame, Options, Track, Tracker }
+import ../core/pictures { Picture, draw, noise, shifted, terrain }
 
 fn started_on(picture: Picture, options: Options = Options {}) -> Tracker {
   var tracker = Tracker.new(options)
@@ -96,4 +96,23 @@ test "stopping ends every track, and the numbers carry on afterward" {
   expect tracker.stop().is_empty()
   expect tracker.advance(picture.frame()).is_empty()
   expect tracker.tracks[0].number == first.size + 1
+}
+
+type Length = Int where 1 <= it <= 70
+
+test "any options and any size of frame can be used" (options: Options, size: (Length, Length)) {
+  var tracker = started_on(noise(size.0, size.1, 1), options)
+  count = tracker.tracks.size
+  endings = tracker.advance(noise(size.0, size.1, 2).frame())
+  expect endings.size + tracker.tracks.count(track => track.age == 1) == count
+}
+
+test "a part of a larger picture is tracked like a copy of it" {
+  whole = draw(200, 150, terrain)
+  var borrowing = Tracker.new(), copying = Tracker.new()
+  for (left, top) in [(0, 0), (7, 3), (40, 22)] {
+    part = Frame.with_stride(whole.pixels[top * 200 + left..], 160, 128, 200)
+    expect borrowing.advance(part) == copying.advance(shifted(F64(-left), F64(-top)).frame())
+    expect borrowing.tracks == copying.tracks
+  }
 }
