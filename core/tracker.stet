@@ -182,6 +182,8 @@ spec fn are_accounted_for(before: [Track], live: [Track], endings: [Ending]) -> 
 spec fn Tracker.carries_on(self, was: Track, track: Track) -> Bool {
   track.number == was.number
     and identical(track.previous, some(was.position))
+    and follow.follow(@earlier, @latest, was.position, @options) is :moved(end)
+    and identical(end, track.position)
     and follow.tracks_back(
       @earlier, @latest, was.position, track.position, @options.max_return_error,
     )
