@@ -3,6 +3,8 @@
 ## Open questions
 - SPEC.md gives no pixel format. Frames are 8-bit gray, such as the Y plane of a video.
 - SPEC.md doesn't say how near is "near where it started", or what the minimum spacing is. Both are options.
+- SPEC.md only speaks of retiring lost points. A track that comes closer to an older one than half the spacing is retired too, since a long zoom out would otherwise pile up tracks without end. Should a caller be able to turn that off?
+- SPEC.md gives no most tracks, so there's none, and the spacing alone sets their number. With a cap, a busy area could use it up and leave an empty one unfilled.
 
 ## Rules that must always hold
 1. A track number is never reused.
@@ -10,5 +12,16 @@
 3. A point that fails to track backward to near where it started is retired in that frame.
 4. A new corner keeps the minimum spacing from every other new corner and every live track.
 5. A straight edge alone never qualifies as a corner, at any angle, contrast or blur.
-6. A track stays on the thing that it started on.
+6. A track stays on the thing that it started on, wherever that can be told from its look-alikes.
 7. An empty area gets a track as soon as it has a corner.
+
+## Other rules
+- A frame's sides are from 1 to 2^24 pixels.
+- A new corner is at least 10 pixels from every border, so a frame under 21 pixels a side has none.
+- A new corner is at a whole pixel, which is one or two pixels inside the tip of a sharp one.
+- A corner's weaker direction needs over 17% of the stronger one's energy. So a shallow bend doesn't qualify, and nor does a faint edge that meets a much stronger one.
+- Of two corners that are too close, the stronger wins, and in a tie the upper and then the left one. A live track always wins over a new corner.
+- Each tracker numbers its tracks from 1, and a tracker can't be copied.
+- An ending holds the track as it was in the last frame in which it was live.
+- A new track may start in the frame in which another ended at the same place. It has a new number.
+- No coarse copy is under 16 pixels a side, so a small frame gets fewer levels than `levels` asks for.
