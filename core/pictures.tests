@@ -59,6 +59,9 @@ fn height_at(column: Int, row: Int) -> F64 {
   F64(((mixed ^ (mixed >> 15)) *% 0x2c1b_3c6d) >> 24) / 255.0
 }
 
+// An endless pattern in which no pixel says anything about the next.
+pub fn gravel(x: Int, y: Int) -> Int { (255.0 * height_at(x, y)).to_int_clamped() }
+
 pub fn pyramid_of(picture: Picture, levels: Int = 5) -> Pyramid {
   var pyramid = Pyramid.new()
   pyramid.load(picture.frame(), levels)
@@ -68,4 +71,27 @@ pub fn pyramid_of(picture: Picture, levels: Int = 5) -> Pyramid {
 // A view of the terrain, which has moved right and down by so many pixels.
 pub fn shifted(shift_x: F64, shift_y: F64) -> Picture {
   draw(160, 128, (x, y) => terrain(x - shift_x, y - shift_y))
+}
+
+// Draws a pattern of whole pixels that has moved right and down. After a move by part of a pixel,
+// each pixel has a share of four of the pattern's.
+pub fn draw_moved(
+  width: Int,
+  height: Int,
+  move: (F64, F64),
+  pattern: fn(Int, Int) -> Int,
+) -> Picture {
+  (right, down) = (move.0.ceil().to_int_clamped(), move.1.ceil().to_int_clamped())
+  (share_x, share_y) = (F64(right) - move.0, F64(down) - move.1)
+  stride = width + 1
+  grays =
+    List.filled_by(stride * (height + 1), i => F64(pattern(i % stride - right, i / stride - down)))
+  pixels = List.filled_by(width * height, i => {
+    at = i + i / width
+    upper = grays[at] + share_x * (grays[at + 1] - grays[at])
+    lower = grays[at + stride] + share_x * (grays[at + stride + 1] - grays[at + stride])
+    u8((upper + share_y * (lower - upper)).round().to_int_clamped(0, 255))
+  })
+
+  Picture { width, height, pixels }
 }
