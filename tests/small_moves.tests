@@ -24,3 +24,18 @@ test "no track is lost on detail that's a pixel wide" {
   expect fates.endings.is_empty()
   expect fates.live.size >= 15 and fates.live.all(track => follows(track, move))
 }
+
+type Grain = Int where 1 <= it <= 4
+type Eighths = Int where -4 <= it <= 4
+
+// With one level and so short a move, a search starts beside the match, and only has to settle.
+test "a search settles on detail of any size" (grain: Grain, seed: u16, by: (Eighths, Eighths)) {
+  move = (F64(by.0) / 8.0, F64(by.1) / 8.0)
+  first = draw_moved(64, 64, (0.0, 0.0), (x, y) => stones(x + seed, y, grain))
+  second = draw_moved(64, 64, move, (x, y) => stones(x + seed, y, grain))
+  fates = fates_of(first, second, Options { levels: 1, min_spacing: 8 })
+  expect fates.endings.is_empty()
+  expect fates.live.size >= 10 and fates.live.all(track => follows(track, move))
+}
+
+fn stones(x: Int, y: Int, grain: Grain) -> Int { gravel(x.floor_div(grain), y.floor_div(grain)) }
