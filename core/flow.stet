@@ -7,10 +7,13 @@ import ./window { Window, prefetch, radius }
 // With less, just rounding the pixels to whole numbers would move a match by 0.1 pixels.
 const min_texture = 16.0
 
-// A level is done once a step is this short, in its own pixels. A coarse one only has to bring the
-// next one close.
-const fine_enough = 0.01
-const coarse_enough = 0.1
+// A level is done once a step is `short_enough`, in its own pixels. A coarse one only has to bring
+// the next one close. On detail that's a pixel wide, a step can be twice as long as it should be,
+// so a search would swing to and fro for good. A step that swings back is scaled by `damping`.
+table Pass | short_enough: F64 | damping: F64 {
+  coarse   | 0.1               | 1.0
+  fine     | 0.01              | 0.5
+}
 
 // A search that hasn't settled by then is left for the backward check to judge.
 const max_steps = 20
@@ -24,7 +27,12 @@ fn Pair.plus(self, other: Pair) -> Pair { Pair { x: @x + other.x, y: @y + other.
 
 fn Pair.times(self, factor: F64) -> Pair { Pair { x: @x * factor, y: @y * factor } }
 
-fn Pair.is_shorter_than(self, length: F64) -> Bool { @x * @x + @y * @y < length * length }
+fn Pair.dot(self, other: Pair) -> F64 { @x * other.x + @y * other.y }
+
+fn Pair.is_shorter_than(self, length: F64) -> Bool { @dot(self) < length * length }
+
+// Whether this step takes back over half of the one before.
+fn Pair.swings_back(self, before: Pair) -> Bool { @dot(before) < -0.5 * before.dot(before) }
 
 const no_shift = Pair { x: 0.0, y: 0.0 }
 
@@ -43,7 +51,7 @@ pub fn search(from: Pyramid, to: Pyramid, start: Point) -> Search {
 
     // Small things vanish from a coarse copy, and then it has nothing to add.
     if window.texture() >= min_texture {
-      shift = refine(window, to.levels[at], here, shift, coarse_enough) else shift
+      shift = refine(window, to.levels[at], here, shift, :coarse) else shift
     }
 
     shift = shift.times(2.0)
@@ -52,7 +60,7 @@ pub fn search(from: Pyramid, to: Pyramid, start: Point) -> Search {
   window.load(from.levels[0], origin.x, origin.y)
   if window.texture() < min_texture { return :featureless }
 
-  shift = refine(window, to.levels[0], origin, shift, fine_enough) else return :left_frame
+  shift = refine(window, to.levels[0], origin, shift, :fine) else return :left_frame
   end = origin.plus(shift)
   if is_inside(to.levels[0], end, radius) {
     :found(Point { x: end.x, y: end.y })
@@ -63,16 +71,18 @@ pub fn search(from: Pyramid, to: Pyramid, start: Point) -> Search {
 
 // Improves on the coarser levels' guess at how far the window at `here` has shifted. Returns none
 // if that leads off the level.
-fn refine(window: Window, level: Level, here: Pair, guess: Pair, enough: F64) -> Pair? {
+fn refine(window: Window, level: Level, here: Pair, guess: Pair, pass: Pass) -> Pair? {
   if not is_inside(level, here.plus(guess), -radius) { return none }
 
   var shift = if is_misleading(window, level, here, guess) { no_shift } else { guess }
+  var step = no_shift
   for _ in 0..max_steps {
     (x, y) = window.step(level, here.x + shift.x, here.y + shift.y)
-    step = Pair { x, y }
+    estimate = Pair { x, y }
+    step = if estimate.swings_back(step) { estimate.times(pass.damping) } else { estimate }
     shift = shift.plus(step)
     if not is_inside(level, here.plus(shift), -radius) { return none }
-    if step.is_shorter_than(enough) { break }
+    if step.is_shorter_than(pass.short_enough) { break }
   }
 
   shift
