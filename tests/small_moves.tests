@@ -1,6 +1,7 @@
 // Checks that a point which has barely moved is followed, whatever the picture shows.
 
 import corners { Ending, Options, Point, Reason, Track, Tracker }
+import random
 import ../core/pictures { Picture, draw_moved, gravel }
 
 // What became of the tracks that started in one picture, after a second one.
@@ -110,4 +111,102 @@ test "the side of a square that reaches the border has left" {
   expect fates.live.map(track => track.number) == [2, 4]
   expect fates.endings.map(ending => (ending.track.number, ending.track.position.x, ending.reason))
     == [(1, 21.0, Reason.left_frame), (3, 21.0, Reason.left_frame)]
+}
+
+// How far a point is from the nearest border once it has moved.
+fn depth_after(start: Point, move: (F64, F64), picture: Picture) -> F64 {
+  (x, y) = (start.x + move.0, start.y + move.1)
+  min(min(x, F64(picture.width - 1) - x), min(y, F64(picture.height - 1) - y))
+}
+
+// When the whole picture has moved, every track follows it, unless it has reached the border. The
+// limit is at 7.5 pixels, and a point that's right on it can go either way.
+fn Fates.expect_true_to(self, move: (F64, F64), picture: Picture) {
+  for track in @live {
+    expect follows(track, move)
+    expect track.previous is some(was) and depth_after(was, move, picture) >= 7.25
+  }
+
+  for ending in @endings {
+    expect depth_after(ending.track.position, move, picture) <= 7.75
+    expect ending.reason == :left_frame
+  }
+}
+
+fn with_noise(picture: Picture, level: Int, edit rng: random.Rng) -> Picture {
+  pixels = picture.pixels.map(gray => u8((Int(gray) + rng.between(-level, level)).clamp(0, 255)))
+  Picture { ..picture, pixels }
+}
+
+type Motif = tiles | bricks | checks | studs | weave
+type Period = Int where 16 <= it <= 40
+type Thickness = Int where 1 <= it <= 4
+
+// Its look-alikes are at least 16 pixels apart.
+data Pattern { motif: Motif, across: Period, down: Period, line: Thickness, offset: (u8, u8) }
+
+fn Pattern.gray(self, column: Int, row: Int) -> Int {
+  (x, y) = (column + @offset.0, row + @offset.1)
+  (u, v) = (x.floor_mod(@across), y.floor_mod(@down))
+  is_light = match @motif {
+    :tiles => u < @line or v < @line
+    :bricks => v < @line or (x + @across * y.floor_div(@down)).floor_mod(2 * @across) < @line
+    :checks => (x.floor_div(@across - 4) + y.floor_div(@down - 4)).floor_mod(2) == 1
+    :studs => u <= @line and v <= @line
+    :weave => return stones(u, v, @line)
+  }
+
+  if is_light { 190 } else { 80 }
+}
+
+type Quarters = Int where -12 <= it <= 12
+type LevelCount = Int where 1 <= it <= 7
+type NoiseLevel = Int where 0 <= it <= 3
+
+test "every point in plain view follows a small move of any repeating pattern" (
+  pattern: Pattern,
+  by: (Quarters, Quarters),
+  levels: LevelCount,
+  noise: NoiseLevel,
+) {
+  set_time_limit(120s)
+  move = (F64(by.0) / 4.0, F64(by.1) / 4.0)
+  var rng = random.new(1)
+  first =
+    with_noise(draw_moved(320, 256, (0.0, 0.0), (x, y) => pattern.gray(x, y)), noise, edit rng)
+  second = with_noise(draw_moved(320, 256, move, (x, y) => pattern.gray(x, y)), noise, edit rng)
+  fates = fates_of(first, second, Options { levels })
+  fates.expect_true_to(move, first)
+  expect fates.live.size >= 20
+}
+
+test "in a hand-held shot of a brick wall, a track ends only at the border" {
+  var tracker = Tracker.new(), rng = random.new(1), camera = (0.0, 0.0)
+  for _ in 0..40 {
+    move = (6.0 * rng.float() - 3.0, 6.0 * rng.float() - 3.0)
+    camera = (camera.0 + move.0, camera.1 + move.1)
+    picture = with_noise(draw_moved(320, 256, camera, bricks), 3, edit rng)
+    endings = tracker.advance(picture.frame())
+    Fates { live: tracker.tracks.filter(track => track.age > 0), endings }.expect_true_to(
+      move, picture,
+    )
+  }
+
+  expect tracker.tracks.count(track => track.age == 39) >= 40
+}
+
+type Speed = Int where -45 <= it <= 45
+
+// The coarse copies show the van's move, and not the wall's.
+test "a still point hasn't left the frame, whatever goes by" (pattern: Pattern, speed: Speed) {
+  set_time_limit(120s)
+  first = draw_moved(320, 256, (0.0, 0.0), (x, y) => behind_van(pattern, x, y, 0))
+  second = draw_moved(320, 256, (0.0, 0.0), (x, y) => behind_van(pattern, x, y, speed))
+  for ending in fates_of(first, second).endings {
+    expect ending.reason != :left_frame or 88.0 <= ending.track.position.y < 172.0
+  }
+}
+
+fn behind_van(wall: Pattern, x: Int, y: Int, van_at: Int) -> Int {
+  if 100 <= y < 160 { gravel((x - van_at).floor_div(50), y / 20) } else { wall.gray(x, y) }
 }
