@@ -8,7 +8,7 @@
 import ./pyramid { Level }
 
 const side = 16
-const area: F64 = 256.0
+pub const area: F64 = 256.0
 
 // From a window's center to the centers of its outermost pixels.
 pub const radius = 7.5
@@ -89,6 +89,10 @@ pub fn Window.texture(self) -> F64 {
   (@xx + @yy - gap) / (2.0 * slope_scale * slope_scale)
 }
 
+// The mean squared slope, in gray levels per pixel. It's about the mismatch of being a pixel out of
+// place along each axis.
+pub fn Window.steepness(self) -> F64 { (@xx + @yy) / (area * slope_scale * slope_scale) }
+
 // Estimates the way from (x, y) to where a level best matches this window (Lucas and Kanade). The
 // window has to have some texture.
 pub simd fn Window.step(self, level: Level, x: F64, y: F64) -> (F64, F64) {
@@ -143,6 +147,57 @@ pub simd fn similarity(first: Level, x: F64, y: F64, second: Level, x2: F64, y2:
   spread_b = total(bb) - total(sum_b) * total(sum_b) / area
   if spread_a == 0.0 or spread_b == 0.0 { return 0.0 }
   (total(ab) - total(sum_a) * total(sum_b) / area) / (spread_a * spread_b).sqrt()
+}
+
+// How far `mismatches_nearby` looks along each axis, in pixels.
+pub const reach = 3
+const span = 2 * reach + 1
+
+// The mismatch of the window at the pixel nearest (x, y) with another level of the same size, for
+// every shift by whole pixels that's within reach. It's at `[down + reach][across + reach]`.
+pub simd fn mismatches_nearby(first: Level, second: Level, x: F64, y: F64) -> [[F64; span]; span] {
+  spot = spot_at(first, x.round(), y.round())
+  var wanted = [[i16(0); side]; side], strip = [[i16(0); side]; side + 2 * reach]
+  read_quarters(first.pixels[spot.index..], spot.stride, edit wanted)
+
+  var mismatches = [[0.0; span]; span]
+  for left in 0..span {
+    corner = spot.index - reach * spot.stride - reach + left
+    read_quarters(second.pixels[corner..], spot.stride, edit strip)
+    for top in 0..span {
+      var errors: Row = [0; side], sum: Sums = [0; 8], squares: Sums = [0; 8]
+      for v in 0..side {
+        error = minus(wanted[v], strip[top + v])
+        errors = plus(errors, error)
+        add_products(edit squares, error, error)
+      }
+
+      add_products(edit sum, errors, ones)
+      (whole_sum, whole_squares) = (F64(small_total(sum)), F64(small_total(squares)))
+      mismatches[top][left] = (whole_squares - whole_sum * whole_sum / area) / (area * 4.0 * 4.0)
+    }
+  }
+
+  mismatches
+}
+
+// Reads rows of samples that lie midway between four pixels, in quarters of a gray level. Those are
+// at most 1,020, so a column of 16 fits in 16 bits, and the squares of a whole window fit in 32.
+inline fn read_quarters<n>(pixels: [u8], stride: Stride, edit rows: [Row; n]) {
+  require pixels.size > n * stride + side
+
+  var upper = add_neighbors(pixels)
+  for v in 0..n {
+    lower = add_neighbors(pixels[(v + 1) * stride..])
+    rows[v] = plus(upper, lower)
+    upper = lower
+  }
+}
+
+inline fn add_neighbors(pixels: [u8]) -> Row {
+  var row: Row = [0; side]
+  for k in 0..side { row[k] = i16(pixels[k]) + i16(pixels[k + 1]) }
+  row
 }
 
 // Asks for the pixels around (x, y) to be brought into the cache. It's harmless anywhere.
@@ -213,6 +268,12 @@ inline fn blend_across(pixels: [u8], share: u8) -> [u16; side] {
 
 inline fn high_product(a: u16, b: u16) -> u16 { u16((u32(a) * u32(b)) >> 16) }
 
+inline fn plus(a: Row, b: Row) -> Row {
+  var sum: Row = [0; side]
+  for k in 0..side { sum[k] = a[k] +% b[k] }
+  sum
+}
+
 inline fn minus(a: Row, b: Row) -> Row {
   var difference: Row = [0; side]
   for k in 0..side { difference[k] = a[k] -% b[k] }
@@ -230,4 +291,11 @@ inline fn total(sums: Sums) -> F64 {
   var halves = [0.0; 4]
   for k in 0..4 { halves[k] = F64(sums[k]) + F64(sums[k + 4]) }
   (halves[0] + halves[2]) + (halves[1] + halves[3])
+}
+
+// This is quicker, for a total that fits in 32 bits.
+inline fn small_total(sums: Sums) -> i32 {
+  var sum: i32 = 0
+  for k in 0..8 { sum = sum +% sums[k] }
+  sum
 }

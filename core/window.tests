@@ -48,6 +48,7 @@ fn expect_plain_answers(first: Picture, second: Picture, x: F64, y: F64) {
   weakest = (xx + yy) / 2.0 - max((xx + yy) * (xx + yy) / 4.0 - determinant, 0.0).sqrt()
   window = window_at(first, x, y)
   expect (window.texture() - weakest).abs() <= 0.01
+  expect (window.steepness() - (xx + yy) / 256.0).abs() < 1e-9
   if weakest < 16.0 { return }
 
   (a, b) = (plain_window(first, x, y), plain_window(second, y, x))
@@ -80,6 +81,32 @@ test "the steepest checks don't overflow the sums, against their negative or aga
   checks = draw(30, 30, (x, y) => 255.0 * ((x / 2.0).floor() + (y / 2.0).floor()).floor_mod(2.0))
   expect_plain_answers(checks, Picture { ..checks, pixels: checks.pixels.map(p => ~p) }, 14.5, 14.5)
   expect_plain_answers(checks, draw(30, 30, (_, _) => 255.0), 14.5, 14.5)
+}
+
+fn expect_plain_mismatches(first: Picture, second: Picture, x: F64, y: F64) {
+  wanted = plain_window(first, x.round(), y.round())
+  for top, row in mismatches_nearby(level_of(first), level_of(second), x, y) {
+    for left, mismatch in row {
+      found = plain_window(second, x.round() + F64(left - 3), y.round() + F64(top - 3))
+      errors = minus_all(wanted, found)
+      expect (mismatch - dot(errors, errors) / 256.0).abs() < 1e-9
+    }
+  }
+}
+
+test "the mismatches nearby agree with plain ones" (seed: u16, x: Sevenths, y: Sevenths) {
+  (first, second) = (noise(30, 30, seed), noise(30, 30, Int(seed) + 1))
+  expect_plain_mismatches(first, second, F64(x) / 7.0, F64(y) / 7.0)
+}
+
+test "black against white doesn't overflow the mismatches nearby" {
+  gray = each(0.0, 255.0)
+  expect_plain_mismatches(
+    draw(30, 30, (_, _) => gray),
+    draw(30, 30, (_, _) => 255.0 - gray),
+    15.0,
+    15.0,
+  )
 }
 
 test "a step points at the match, even in a brighter frame" {
