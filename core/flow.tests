@@ -1,4 +1,4 @@
-import ./pictures { draw, in_square, pyramid_of, shifted }
+import ./pictures { Picture, draw, in_square, noise, pyramid_of, shifted }
 
 fn is_found_at(outcome: Search, x: F64, y: F64) -> Bool {
   outcome is :found(end) and end.distance_to(Point { x, y }) < 0.1
@@ -49,4 +49,22 @@ test "a flat area or a lone edge gives nothing to follow" {
   contrast = each(0.0, 100.0)
   picture = pyramid_of(draw(160, 128, (x, _) => if x > 80.0 { contrast } else { 0.0 }))
   expect search(picture, picture, middle) == :featureless
+}
+
+// Tries 1,000 places.
+fn count_matches_nearby(first: Picture, second: Picture) -> Int {
+  (from, to) = (pyramid_of(first, 1), pyramid_of(second, 1))
+  var window = Window.new(), count = 0
+  for at in 0..1000 {
+    here = Pair { x: F64(20 + 3 * (at % 40)), y: F64(14 + 4 * (at / 40)) }
+    window.load(from.levels[0], here.x, here.y)
+    if look_nearby(window, from.levels[0], to.levels[0], here) is not none { count += 1 }
+  }
+
+  count
+}
+
+test "an unrelated picture seldom has a match nearby, and never if it's grainy" {
+  expect count_matches_nearby(shifted(0.0, 0.0), shifted(900.0, 500.0)) <= 10
+  expect count_matches_nearby(noise(160, 128, 1), noise(160, 128, 2)) == 0
 }

@@ -197,11 +197,20 @@ test "in a hand-held shot of a brick wall, a track ends only at the border" {
 
 type Speed = Int where -45 <= it <= 45
 
-// The coarse copies show the van's move, and not the wall's.
 test "a still point hasn't left the frame, whatever goes by" (pattern: Pattern, speed: Speed) {
   set_time_limit(120s)
+  drive_past(pattern, speed, (0.0, 0.0))
+}
+
+test "a point that has barely moved hasn't left the frame, though a van moves by whole tiles" {
+  pattern = Pattern { motif: each(Motif.all), across: 20, down: 20, line: 2, offset: (5, 0) }
+  drive_past(pattern, each(-40, -20, 20, 40), (2.0, 2.0))
+}
+
+// The coarse copies show the van's move, and not the wall's.
+fn drive_past(pattern: Pattern, speed: Speed, move: (F64, F64)) {
   first = draw_moved(320, 256, (0.0, 0.0), (x, y) => behind_van(pattern, x, y, 0))
-  second = draw_moved(320, 256, (0.0, 0.0), (x, y) => behind_van(pattern, x, y, speed))
+  second = draw_moved(320, 256, move, (x, y) => behind_van(pattern, x, y, speed))
   for ending in fates_of(first, second).endings {
     expect ending.reason != :left_frame or 88.0 <= ending.track.position.y < 172.0
   }
@@ -210,3 +219,44 @@ test "a still point hasn't left the frame, whatever goes by" (pattern: Pattern, 
 fn behind_van(wall: Pattern, x: Int, y: Int, van_at: Int) -> Int {
   if 100 <= y < 160 { gravel((x - van_at).floor_div(50), y / 20) } else { wall.gray(x, y) }
 }
+
+// The tests from here on check that a look-alike nearby doesn't pass for a small move.
+
+test "a patch of tiles is followed by its outline through a move of about a tile" {
+  move = (-19.0, 22.0)
+  fates = fates_in_vga(move, (x, y) => {
+    if 200 <= x < 302 and 160 <= y < 262 { tiles(x, y) } else { 80 }
+  })
+
+  expect fates.endings.is_empty()
+  expect fates.live.size >= 10 and fates.live.all(track => follows(track, move))
+}
+
+test "a square has left, though a dimmer one has taken its place" {
+  fates = fates_in_vga((-30.0, 0.0), (x, y) => {
+    if not (200 <= y < 240) {
+      30
+    } else if 32 <= x < 52 {
+      200
+    } else if 62 <= x < 82 {
+      130
+    } else {
+      30
+    }
+  })
+
+  gone = fates.endings.filter(ending => ending.track.position.x < 37.5)
+  expect gone.size >= 1 and gone.all(ending => ending.reason == :left_frame)
+  expect fates.live.all(track => follows(track, (-30.0, 0.0)))
+}
+
+test "on a fine weave, a track takes the nearest of its look-alikes" {
+  var rng = random.new(1)
+  first = with_noise(draw_moved(160, 128, (0.0, 0.0), fine_weave), 20, edit rng)
+  second = with_noise(draw_moved(160, 128, (1.0, 1.0), fine_weave), 20, edit rng)
+  fates = fates_of(first, second, Options { levels: 1 })
+  expect fates.endings.is_empty()
+  expect fates.live.size >= 10 and fates.live.all(track => follows(track, (1.0, 1.0)))
+}
+
+fn fine_weave(x: Int, y: Int) -> Int { 30 + 30 * x.floor_mod(4) + 30 * y.floor_mod(4) }
