@@ -1,6 +1,8 @@
 # Notes
 
 ## Open questions
+- A point may have barely moved, or may have left the frame while a look-alike took its place. Where the 16 by 16 pixels around it can't tell, it's taken to have stayed, since rule 8 has to hold. Its track then jumps or ends as `failed_return`, and not as `left_frame`. Is that the right way round?
+- "Barely moved" is taken as up to 3 pixels along each axis, and "in plain view" as at least 10 pixels from every border in both frames.
 - SPEC.md gives no pixel format. Frames are 8-bit gray, such as the Y plane of a video.
 - SPEC.md doesn't say how near is "near where it started", or what the minimum spacing is. Both are options.
 - SPEC.md only speaks of retiring lost points. A track that comes closer to an older one than half the spacing is retired too, since a long zoom out would otherwise pile up tracks without end. Should a caller be able to turn that off?
@@ -14,6 +16,7 @@
 5. A straight edge alone never qualifies as a corner, at any angle, contrast or blur.
 6. A track stays on the thing that it started on, wherever that can be told from its look-alikes.
 7. An empty area gets a track as soon as it has a corner.
+8. A point in plain view that has barely moved is never said to have left the frame.
 
 ## Other rules
 - A frame's sides are from 1 to 2^24 pixels.
@@ -21,6 +24,7 @@
 - A new corner is at a whole pixel, which is one or two pixels inside the tip of a sharp one.
 - A corner's weaker direction needs over 17% of the stronger one's energy. So a shallow bend doesn't qualify, and nor does a faint edge that meets a much stronger one.
 - Of two corners that are too close, the stronger wins, and in a tie the upper and then the left one. A live track always wins over a new corner.
+- Of look-alikes that are all within 3 pixels of where a point was, its track tends to take the nearest.
 - Each tracker numbers its tracks from 1, and a tracker can't be copied.
 - An ending holds the track as it was in the last frame in which it was live.
 - A new track may start in the frame in which another ended at the same place. It has a new number.

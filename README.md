@@ -53,7 +53,7 @@ Positions are in pixels, and (0, 0) is the center of the top left one.
 
 | Reason | The track ended because |
 |-|-|
-| `left_frame` | the search for it led to within 7.5 pixels of the border, or past it |
+| `left_frame` | the search for it led to within 7.5 pixels of the border, or past it, and it wasn't found nearby |
 | `featureless` | its surroundings had too little detail to search for |
 | `failed_return` | tracking it backward didn't lead to near where it started |
 | `changed` | its best match didn't look like it, as when something covers it |
@@ -62,18 +62,25 @@ Positions are in pixels, and (0, 0) is the center of the top left one.
 | `stopped` | you called `stop` |
 
 ## How well it works
-The score is Shi and Tomasi's, over 5 by 5 pixels. The search is Lucas and Kanade's, over 16 by 16, and ignores changes in overall brightness.
+The score is Shi and Tomasi's, over 5 by 5 pixels. The search is Lucas and Kanade's, over 16 by 16, and ignores changes in overall brightness. It goes from coarse copies down to fine ones, and also tries every place within 3 pixels. A match that near wins unless one farther off is clearly better.
 
 - A move is typically measured to 0.05 pixels, or 0.1 on razor-sharp edges. Each frame is matched to the one before, so errors add up slowly over a long track.
-- On a repeating pattern, a track can jump to another copy of its corner and still track backward, most of all when the pattern moves by a good part of its own period. After a cut, a few tracks in a thousand can find a look-alike, so call `stop` at cuts that you know of. Fit motion with a median or RANSAC.
+- When the picture moves by up to 3 pixels along each axis, a track follows its point, with any number of `levels`, so long as the point is at least 10 pixels from every border in both frames. That goes for tiles, bricks and other repeating patterns too, if their look-alikes are at least 16 pixels apart. A line that's one pixel wide looks different after a move by part of a pixel, and now and then that ends a track on it.
+- After a larger move over a repeating pattern, two frames can't settle which copy is the right one. A track can end, or jump to another copy of its corner and still track backward. The same can happen beside something that moves over the pattern by about its period. Fit motion with a median or RANSAC.
+- `left_frame` can still be given for a point that's in view:
+  - if it moved by more than 3 pixels along an axis, over a repeating pattern or too fast for `levels`
+  - if it no longer looks like itself, as after a cut, under a cover or in heavy noise
+  - if it's near the border on a weave so fine that a look-alike is within 3 pixels of where it was
+- A point that leaves the frame in a larger move can end for another reason, if the search loses it first. If a look-alike takes its place, its track can jump to that.
+- After a cut, a few tracks in a thousand can find a look-alike, and more can among plain or repeating shapes. So call `stop` at cuts that you know of.
 
-These are the times for a frame on one core of a recent Xeon, with the default options. bench/main.stet measures them, and is built like the demo.
+These are the times for a frame on one core of a recent Xeon, with the default options. bench/main.stet measures them, and is built like the demo. Its video moves fast, and a steady shot takes less.
 
 | Frames | Tracks | `find` | `advance` |
 |-|-:|-:|-:|
-| 640 × 480 | 280 | 1 ms | 2 ms |
-| 1920 × 1080 | 2,000 | 7 ms | 18 ms |
-| 3840 × 2160 | 8,000 | 31 ms | 80 ms |
+| 640 × 480 | 280 | 1 ms | 3 ms |
+| 1920 × 1080 | 2,000 | 7 ms | 23 ms |
+| 3840 × 2160 | 8,000 | 31 ms | 110 ms |
 | 1920 × 1080, where every pixel ties for best | 4,000 | 100 ms | 60 to 90 ms |
 
 ## What's proved
@@ -88,6 +95,7 @@ These hold for any frames and options, in every call that returns.
 ## What's only tested
 - The scores, their peaks, the coarse copies and the window sums agree with plain versions. That includes their not overflowing.
 - Searches, forward and backward, find the right place: tracks stay on their features through shake, roll, zoom, noise and flicker, and on an object that moves by itself. The videos are synthetic.
+- On repeating patterns, tracks follow small moves, and a point in plain view that has barely moved isn't said to have left the frame, even while something else goes by.
 - Right angles pass the test for two directions, and stripes and noisy edges give no corners.
 - Pixels are read and distances are measured rightly, corners come strongest first, and each other reason is given when it should be.
 
