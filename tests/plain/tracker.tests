@@ -1,0 +1,80 @@
+// The plain version of a tracker. It follows one point at a time, looks at every pixel's score, and
+// measures the distance to every track.
+
+import corners { Ending, Options, Point, Reason, Track }
+import ../../core/edge
+import ../../core/pictures { Picture }
+import ./flow
+import ./window { Window, levels_of }
+
+pub data PlainTracker {
+  options: Options,
+  tracks: List<Track> = [],
+  started: Int = 0,
+  latest: List<Picture> = [],
+}
+
+pub fn PlainTracker.advance(edit self, picture: Picture) -> List<Ending> {
+  earlier = replace(edit @latest, levels_of(picture, @options.levels))
+  var endings = List<Ending>()
+  for track in replace(edit @tracks, []) {
+    position = @follow(earlier, track.position) catch reason {
+      endings.push(Ending { track, reason })
+      continue
+    }
+
+    @tracks.push(Track { ..track, position, previous: track.position, age: track.age + 1 })
+  }
+
+  for (x, y) in peaks_strongest_first(picture, @options.min_score) {
+    position = Point { x: F64(x), y: F64(y) }
+    if @is_clear(position, F64(@options.min_spacing))
+        and edge.has_two_directions(picture.frame(), x, y) {
+      @started += 1
+      @tracks.push(Track { number: @started, position, previous: none, age: 0 })
+    }
+  }
+
+  endings
+}
+
+fn PlainTracker.follow(self, earlier: [Picture], start: Point) -> Point fails Reason {
+  if (earlier[0].width, earlier[0].height) != (@latest[0].width, @latest[0].height) {
+    fail :resized
+  }
+
+  end = match flow.search(earlier, @latest, start) {
+    :found(point) => point
+    :left_frame => fail :left_frame
+    :featureless => fail :featureless
+  }
+
+  :found(back) = flow.search(@latest, earlier, end) else fail :failed_return
+  if back.distance_to(start) > @options.max_return_error { fail :failed_return }
+
+  similarity = Window.new(earlier[0], start.x, start.y).similarity(@latest[0], end.x, end.y)
+  if similarity < @options.min_similarity { fail :changed }
+  if not @is_clear(end, F64(@options.min_spacing) / 2.0) { fail :crowded }
+  end
+}
+
+fn PlainTracker.is_clear(self, place: Point, distance: F64) -> Bool {
+  @tracks.all(track => track.position.distance_to(place) >= distance)
+}
+
+fn peaks_strongest_first(picture: Picture, min_score: F32) -> List<(Int, Int)> {
+  scores = corners.scores(picture.frame())
+  var peaks = List<(Int, Int)>()
+  for y in 10..picture.height - 10 {
+    for x in 10..picture.width - 10 {
+      score = scores[y * picture.width + x]
+      is_peak = score >= min_score and [y - 1, y, y + 1].all(v => {
+        [x - 1, x, x + 1].all(u => scores[v * picture.width + u] <= score)
+      })
+
+      if is_peak { peaks.push((x, y)) }
+    }
+  }
+
+  peaks.sorted_by(((x, y)) => -scores[y * picture.width + x])
+}
