@@ -53,6 +53,9 @@ pub fn Frame.row(self, y: Int) -> [u8] {
   @pixels[start..start + @width]
 }
 
+// The bytes from a pixel to the end of the frame, with whatever lies between the rows.
+internal inline fn Frame.bytes_from(self, x: Int, y: Int) -> [u8] { @pixels[y * @stride + x..] }
+
 pub fn Frame.pixel(self, x: Int, y: Int) -> u8 {
   require 0 <= x < @width, 0 <= y < @height
   claim never panics

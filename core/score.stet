@@ -5,7 +5,6 @@
 //
 // Rows are scored from the top down, and only a few are kept, so the work stays in the cache.
 
-import masks
 import ./frame { Frame }
 
 // How far from a pixel its score looks: two pixels for the window, and one more for the gradients.
@@ -27,69 +26,8 @@ pub fn all(frame: Frame) -> List<F32> {
   scores
 }
 
-// A pixel that scores at least as high as the eight around it.
-pub data Peak { x: Int, y: Int, score: F32 }
-
-// Returns the peaks that score at least `min_score` and are at least `margin` pixels from every
-// border, row by row.
-pub fn peaks(frame: Frame, min_score: F32, margin: Int) -> List<Peak> {
-  require margin > reach
-
-  var found = List<Peak>()
-  if min(frame.width, frame.height) <= 2 * margin { return found }
-
-  var scorer = Scorer.new(frame)
-  var above = List.filled(frame.width, F32(0)), row = copy above, below = copy above
-  for y in reach..=frame.height - margin {
-    swap(edit above, edit row)
-    swap(edit row, edit below)
-    scorer.score_next_row(frame, edit below)
-    if y > margin {
-      add_peaks(above, row, below, y - 1, min_score, margin, edit found)
-    }
-  }
-
-  found
-}
-
-simd fn add_peaks(
-  above: [F32],
-  row: [F32],
-  below: [F32],
-  y: Int,
-  min_score: F32,
-  margin: Int,
-  edit found: List<Peak>,
-) {
-  require above.size == row.size, below.size == row.size, margin >= 1
-
-  end = row.size - margin
-  var at = margin
-  while at + 32 <= end {
-    var mask = u64(masks.bitmask_x32(k => is_peak(above, row, below, at + k, min_score)))
-    while mask != 0 {
-      x = at + masks.first_set_bit(mask)
-      found.push(Peak { x, y, score: row[x] })
-      mask = masks.clear_first_set_bit(mask)
-    }
-
-    at += 32
-  }
-
-  for x in at..end {
-    if is_peak(above, row, below, x, min_score) { found.push(Peak { x, y, score: row[x] }) }
-  }
-}
-
-inline fn is_peak(above: [F32], row: [F32], below: [F32], x: Int, min_score: F32) -> Bool {
-  left = higher(higher(above[x - 1], row[x - 1]), below[x - 1])
-  middle = higher(higher(above[x], min_score), below[x])
-  right = higher(higher(above[x + 1], row[x + 1]), below[x + 1])
-  row[x] >= higher(higher(left, middle), right)
-}
-
 // This is one instruction, where `max` would also have to look for NaN.
-inline fn higher(a: F32, b: F32) -> F32 {
+pub inline fn higher(a: F32, b: F32) -> F32 {
   if a > b { a } else { b }
 }
 
@@ -190,7 +128,7 @@ inline fn window_sum(columns: [i32], x: Int) -> F32 {
 }
 
 // The smaller eigenvalue of [xx xy; xy yy], scaled. Rounding could take it just below 0.
-inline fn weakest_direction(xx: F32, xy: F32, yy: F32) -> F32 {
+pub inline fn weakest_direction(xx: F32, xy: F32, yy: F32) -> F32 {
   gap = ((xx - yy) * (xx - yy) + 4.0 * xy * xy).sqrt()
   score = (xx + yy - gap) * scale
   higher(score, 0.0)

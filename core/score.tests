@@ -62,35 +62,3 @@ test "a square scores at its corners, and not on its sides or inside it" {
   expect scores[10 * 40 + 20] == 0.0
   expect scores[20 * 40 + 20] == 0.0
 }
-
-fn plain_peaks(frame: Frame, min_score: F32, margin: Int) -> List<Peak> {
-  scores = all(frame)
-  var found = List<Peak>()
-  for y in margin..frame.height - margin {
-    for x in margin..frame.width - margin {
-      score = scores[y * frame.width + x]
-      is_highest = [-1, 0, 1].all(down => {
-        [-1, 0, 1].all(across => scores[(y + down) * frame.width + x + across] <= score)
-      })
-
-      if is_highest and score >= min_score { found.push(Peak { x, y, score }) }
-    }
-  }
-
-  found
-}
-
-test "peaks agree with a plain search of the scores" (width: Width, height: Height, seed: Int) {
-  picture = noise(width + 10, height + 6, seed)
-  for (min_score, margin) in [(F32(1), 4), (800.0, 4), (1.0, 8)] {
-    expect peaks(picture.frame(), min_score, margin)
-      == plain_peaks(picture.frame(), min_score, margin)
-  }
-}
-
-test "pixels that tie for the top are all peaks, even at exactly the least score" {
-  dot = draw(60, 21, (x, y) => 80.0 * in_square(x, y, 19.5, 9.5, 1.0))
-  top = all(dot.frame())[10 * 60 + 20]
-  expect peaks(dot.frame(), top, 4).size == 9
-  expect peaks(dot.frame(), top + 0.01, 4).is_empty()
-}

@@ -54,6 +54,15 @@ pub fn Grid.is_clear(self, place: Point, distance: F64) -> Bool {
     and @is_row_clear(own + @layout.columns, place, distance)
 }
 
+// Visits each point whose y is from `top` to `bottom`, and some others near those.
+pub inline fn Grid.each_in_rows(self, top: Int, bottom: Int, visit: fn(Point)) {
+  first = @layout.band(F64(top), @layout.height) * @layout.columns
+  end = (@layout.band(F64(bottom), @layout.height) + 1) * @layout.columns
+  for cell in @cells[first..end] {
+    for at in cell { visit(@points[at]) }
+  }
+}
+
 fn Grid.is_row_clear(self, middle: Int, place: Point, distance: F64) -> Bool {
   @is_cell_clear(middle, place, distance)
     and @is_cell_clear(middle - 1, place, distance)
