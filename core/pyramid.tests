@@ -22,7 +22,7 @@ fn plain_shrink(fine: Picture) -> Picture {
 fn shows(level: Level, picture: Picture) -> Bool {
   for y in -border..picture.height + border {
     for x in -border..picture.width + border {
-      if level.pixels[level.index(x, y)] != nearest_pixel(picture, x, y) { return false }
+      if Int(level.pixels[level.index(x, y)]) + 128 != nearest_pixel(picture, x, y) { return false }
     }
   }
 
@@ -47,7 +47,7 @@ test "each level is a plain shrinking of the last, whatever was loaded before" (
 test "white doesn't overflow" {
   var pyramid = Pyramid.new()
   pyramid.load(draw(90, 32, (_, _) => 255.0).frame(), 2)
-  expect pyramid.levels[1].pixels.all(pixel => pixel == 255)
+  expect pyramid.levels[1].pixels.all(pixel => pixel == 127)
 }
 
 fn level_count(width: Int, height: Int, max_levels: Int) -> Int {

@@ -1,11 +1,7 @@
 // The 16 by 16 pixels around a point, and the vector loops that compare them with another frame.
-//
-// A row of a window is one vector of 16-bit numbers. A brightness is kept in 32nds of a gray level,
-// so it and any difference of two are at most 8,160. Products are added up in eight 32-bit lanes,
-// which each get 32 of them, and 32 * 8160^2 is just under 2^31. So nothing here can wrap, and the
-// wrapping operators only spare the vector code its guards.
 
-import ./pyramid { Level }
+import ./patch { Patch, Spot }
+import ./pyramid { Level, Stride }
 
 const side = 16
 pub const area: F64 = 256.0
@@ -22,11 +18,7 @@ type Sums = [i32; 8]
 const ones: Row = [1; side]
 
 pub type Window {
-  brightness: [Row; side],
-
-  // The slopes of the brightness.
-  across: [Row; side],
-  down: [Row; side],
+  patch: Patch,
 
   // The slopes' means, and the sums of their products once the means are taken away. That makes a
   // match blind to a change in the overall brightness.
@@ -38,49 +30,16 @@ pub type Window {
 }
 
 pub fn Window.new() -> Window {
-  blank = [[i16(0); side]; side]
-  Window {
-    brightness: blank,
-    across: blank,
-    down: blank,
-    mean_across: 0.0,
-    mean_down: 0.0,
-    xx: 0.0,
-    xy: 0.0,
-    yy: 0.0,
-  }
+  Window { patch: patch.blank, mean_across: 0.0, mean_down: 0.0, xx: 0.0, xy: 0.0, yy: 0.0 }
 }
 
 // Takes the pixels around (x, y), which may be up to 8 pixels outside the level.
 pub simd fn Window.load(edit self, level: Level, x: F64, y: F64) {
-  spot = spot_at(level, x, y)
-  var left = Reader.new(level.pixels, spot, -1, 0), right = Reader.new(level.pixels, spot, 1, 0)
-  for v in 0..side { @across[v] = minus(right.next(), left.next()) }
-
-  var middle = Reader.new(level.pixels, spot, 0, -1)
-  var above = middle.next(), row = middle.next()
-  for v in 0..side {
-    below = middle.next()
-    @brightness[v] = row
-    @down[v] = minus(below, above)
-    (above, row) = (row, below)
-  }
-
-  var sum_x: Sums = [0; 8], sum_y: Sums = [0; 8]
-  var xx: Sums = [0; 8], xy: Sums = [0; 8], yy: Sums = [0; 8]
-  for v in 0..side {
-    add_products(edit sum_x, @across[v], ones)
-    add_products(edit sum_y, @down[v], ones)
-    add_products(edit xx, @across[v], @across[v])
-    add_products(edit xy, @across[v], @down[v])
-    add_products(edit yy, @down[v], @down[v])
-  }
-
-  @mean_across = total(sum_x) / area
-  @mean_down = total(sum_y) / area
-  @xx = total(xx) - area * @mean_across * @mean_across
-  @xy = total(xy) - area * @mean_across * @mean_down
-  @yy = total(yy) - area * @mean_down * @mean_down
+  slopes = @patch.load(level, spot_at(x, y))
+  (@mean_across, @mean_down) = (slopes.x / area, slopes.y / area)
+  @xx = slopes.xx - area * @mean_across * @mean_across
+  @xy = slopes.xy - area * @mean_across * @mean_down
+  @yy = slopes.yy - area * @mean_down * @mean_down
 }
 
 // The sum of the squared slopes, in gray levels per pixel, in the direction where that's least.
@@ -96,17 +55,8 @@ pub fn Window.steepness(self) -> F64 { (@xx + @yy) / (area * slope_scale * slope
 // Estimates the way from (x, y) to where a level best matches this window (Lucas and Kanade). The
 // window has to have some texture.
 pub simd fn Window.step(self, level: Level, x: F64, y: F64) -> (F64, F64) {
-  var sum: Sums = [0; 8], sum_x: Sums = [0; 8], sum_y: Sums = [0; 8]
-  var other = Reader.new(level.pixels, spot_at(level, x, y), 0, 0)
-  for v in 0..side {
-    error = minus(@brightness[v], other.next())
-    add_products(edit sum, error, ones)
-    add_products(edit sum_x, error, @across[v])
-    add_products(edit sum_y, error, @down[v])
-  }
-
-  pull_x = total(sum_x) - total(sum) * @mean_across
-  pull_y = total(sum_y) - total(sum) * @mean_down
+  [by_across, by_down, sum, _] = @patch.errors(level, spot_at(x, y), true, false)
+  (pull_x, pull_y) = (by_across - sum * @mean_across, by_down - sum * @mean_down)
 
   // The 2 is because the slopes are on twice the scale of the errors.
   scale = 2.0 / (@xx * @yy - @xy * @xy)
@@ -116,37 +66,16 @@ pub simd fn Window.step(self, level: Level, x: F64, y: F64) -> (F64, F64) {
 // How badly this window matches a level at (x, y): the variance of their difference, in gray levels
 // squared.
 pub simd fn Window.mismatch(self, level: Level, x: F64, y: F64) -> F64 {
-  var sum: Sums = [0; 8], squares: Sums = [0; 8]
-  var other = Reader.new(level.pixels, spot_at(level, x, y), 0, 0)
-  for v in 0..side {
-    error = minus(@brightness[v], other.next())
-    add_products(edit sum, error, ones)
-    add_products(edit squares, error, error)
-  }
-
-  (total(squares) - total(sum) * total(sum) / area) / (area * 32.0 * 32.0)
+  [_, _, sum, squares] = @patch.errors(level, spot_at(x, y), false, true)
+  (squares - sum * sum / area) / (area * 32.0 * 32.0)
 }
 
 // The correlation of the windows around two points: 1 if they differ only in brightness and
 // contrast, and 0 if they have nothing in common or one is flat.
 pub simd fn similarity(first: Level, x: F64, y: F64, second: Level, x2: F64, y2: F64) -> F64 {
-  var rows_a = Reader.new(first.pixels, spot_at(first, x, y), 0, 0)
-  var rows_b = Reader.new(second.pixels, spot_at(second, x2, y2), 0, 0)
-  var sum_a: Sums = [0; 8], sum_b: Sums = [0; 8]
-  var aa: Sums = [0; 8], ab: Sums = [0; 8], bb: Sums = [0; 8]
-  for _ in 0..side {
-    (a, b) = (rows_a.next(), rows_b.next())
-    add_products(edit sum_a, a, ones)
-    add_products(edit sum_b, b, ones)
-    add_products(edit aa, a, a)
-    add_products(edit ab, a, b)
-    add_products(edit bb, b, b)
-  }
-
-  spread_a = total(aa) - total(sum_a) * total(sum_a) / area
-  spread_b = total(bb) - total(sum_b) * total(sum_b) / area
-  if spread_a == 0.0 or spread_b == 0.0 { return 0.0 }
-  (total(ab) - total(sum_a) * total(sum_b) / area) / (spread_a * spread_b).sqrt()
+  var around = patch.blank
+  _ = around.load(first, spot_at(x, y))
+  around.similarity(second, spot_at(x2, y2))
 }
 
 // How far `mismatches_nearby` looks along each axis, in pixels.
@@ -156,14 +85,15 @@ const span = 2 * reach + 1
 // The mismatch of the window at the pixel nearest (x, y) with another level of the same size, for
 // every shift by whole pixels that's within reach. It's at `[down + reach][across + reach]`.
 pub simd fn mismatches_nearby(first: Level, second: Level, x: F64, y: F64) -> [[F64; span]; span] {
-  spot = spot_at(first, x.round(), y.round())
+  spot = spot_at(x.round(), y.round())
+  start = first.index(spot.left >> 8, spot.top >> 8)
   var wanted = [[i16(0); side]; side], strip = [[i16(0); side]; side + 2 * reach]
-  read_quarters(first.pixels[spot.index..], spot.stride, edit wanted)
+  read_quarters(first.pixels[start..], first.stride, edit wanted)
 
   var mismatches = [[0.0; span]; span]
   for left in 0..span {
-    corner = spot.index - reach * spot.stride - reach + left
-    read_quarters(second.pixels[corner..], spot.stride, edit strip)
+    corner = start - reach * first.stride - reach + left
+    read_quarters(second.pixels[corner..], first.stride, edit strip)
     for top in 0..span {
       var errors: Row = [0; side], sum: Sums = [0; 8], squares: Sums = [0; 8]
       for v in 0..side {
@@ -183,7 +113,7 @@ pub simd fn mismatches_nearby(first: Level, second: Level, x: F64, y: F64) -> [[
 
 // Reads rows of samples that lie midway between four pixels, in quarters of a gray level. Those are
 // at most 1,020, so a column of 16 fits in 16 bits, and the squares of a whole window fit in 32.
-inline fn read_quarters<n>(pixels: [u8], stride: Stride, edit rows: [Row; n]) {
+inline fn read_quarters<n>(pixels: [i8], stride: Stride, edit rows: [Row; n]) {
   require pixels.size > n * stride + side
 
   var upper = add_neighbors(pixels)
@@ -194,7 +124,7 @@ inline fn read_quarters<n>(pixels: [u8], stride: Stride, edit rows: [Row; n]) {
   }
 }
 
-inline fn add_neighbors(pixels: [u8]) -> Row {
+inline fn add_neighbors(pixels: [i8]) -> Row {
   var row: Row = [0; side]
   for k in 0..side { row[k] = i16(pixels[k]) + i16(pixels[k + 1]) }
   row
@@ -211,62 +141,14 @@ pub fn prefetch(level: Level, x: F64, y: F64) {
   }
 }
 
-type Stride = Int where 0 <= it < 1 << 25
-
-// Where a window's top left sample is: the index of the pixel above and left of it, and how many
-// 256ths of a pixel it is past that.
-type Spot { index: Size, stride: Stride, across: u8, down: u8 }
-
-inline fn spot_at(level: Level, x: F64, y: F64) -> Spot {
-  (left, top) = (in_256ths(x - radius), in_256ths(y - radius))
-  Spot {
-    index: level.index(left >> 8, top >> 8),
-    stride: level.stride(),
-    across: u8(left & 255),
-    down: u8(top & 255),
-  }
+inline fn spot_at(x: F64, y: F64) -> Spot {
+  Spot { left: in_256ths(x - radius), top: in_256ths(y - radius) }
 }
 
 inline fn in_256ths(pixels: F64) -> Int {
-  (256.0 * pixels).round_half_even().to_int(-1 << 40, 1 << 40)
+  (256.0 * pixels).round_half_even().to_int(-1 << 36, 1 << 36)
     else panic("a window is far outside its frame")
 }
-
-// Reads rows of samples from the top down. Each sample is a blend of the four pixels around it.
-type Reader { pixels: [u8], spot: Spot, row: Int, upper: [u16; side] }
-
-// Starts at an offset in whole pixels from a spot. One check here covers every row that it can
-// read.
-inline fn Reader.new(pixels: [u8], spot: Spot, right: Int, down: Int) -> Reader {
-  block = pixels[spot.index + down * spot.stride + right..][..(side + 2) * spot.stride + side + 1]
-  Reader { pixels: block, spot, row: 0, upper: blend_across(block, spot.across) }
-}
-
-inline fn Reader.next(edit self) -> Row {
-  @row += 1
-  lower = blend_across(@pixels[@row * @spot.stride..], @spot.across)
-  lower_share = 32 * u16(@spot.down)
-  upper_share = 32 * 256 - lower_share
-  var row: Row = [0; side]
-  for k in 0..side {
-    row[k] = i16.wrap(high_product(@upper[k], upper_share) +% high_product(lower[k], lower_share))
-  }
-
-  @upper = lower
-  row
-}
-
-// In 256ths of a gray level.
-inline fn blend_across(pixels: [u8], share: u8) -> [u16; side] {
-  var blended = [u16(0); side]
-  for k in 0..side {
-    blended[k] = u16(pixels[k]) * (256 - u16(share)) +% u16(pixels[k + 1]) * u16(share)
-  }
-
-  blended
-}
-
-inline fn high_product(a: u16, b: u16) -> u16 { u16((u32(a) * u32(b)) >> 16) }
 
 inline fn plus(a: Row, b: Row) -> Row {
   var sum: Row = [0; side]
@@ -284,13 +166,6 @@ inline fn add_products(edit sums: Sums, a: Row, b: Row) {
   for k in 0..8 {
     sums[k] = sums[k] +% (i32(a[2 * k]) * i32(b[2 * k]) +% i32(a[2 * k + 1]) * i32(b[2 * k + 1]))
   }
-}
-
-// This is exact, since an F64 holds 53 bits.
-inline fn total(sums: Sums) -> F64 {
-  var halves = [0.0; 4]
-  for k in 0..4 { halves[k] = F64(sums[k]) + F64(sums[k + 4]) }
-  (halves[0] + halves[2]) + (halves[1] + halves[3])
 }
 
 // This is quicker, for a total that fits in 32 bits.

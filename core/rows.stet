@@ -1,0 +1,137 @@
+// The vectors that windows are made of, and how they're read from a level and added up.
+//
+// A vector holds two rows of a window, which are 8 apart, a column at a time. So the rows below
+// those are in the next vector, and neither blending down nor taking a slope has to move a lane.
+//
+// A brightness is kept in 32nds of a gray level from mid gray, so it's from -4,096 to 4,064, and a
+// difference of two is at most 8,160. A 32-bit lane gets at most 32 products, and 32 * 8160^2 is
+// just under 2^31. So nothing can wrap, and the wrapping operators only spare the vector code its
+// guards.
+
+import ./pyramid { Level, Stride }
+
+pub const side = 16
+pub const area: F64 = 256.0
+
+// How many vectors a window takes.
+pub const depth = 8
+
+pub type Rows = [i16; 32]
+
+// A sum for each column.
+pub type Sums = [i32; side]
+
+pub const ones: Rows = [1; 32]
+pub const no_sums: Sums = [0; side]
+
+// A level's pixels from some corner on, which are enough for `n` vectors.
+pub type Block<n> { upper: [i8], lower: [i8], stride: Stride }
+
+pub inline fn Block.new(level: Level, left: Int, top: Int) -> Block<n> {
+  size = (n - 1) * level.stride + 32
+  pixels = level.pixels[level.index(left, top)..][..depth * level.stride + size]
+  Block { upper: pixels[..size], lower: pixels[depth * level.stride..], stride: level.stride }
+}
+
+// The first 32 pixels of one row, and then of the row that shares its vector.
+pub type Pixels = [i8; 64]
+
+pub inline fn Block.pixels(self, v: Int) -> Pixels {
+  var pixels: Pixels = [0; 64]
+  for k in 0..32 { pixels[k] = @upper[v * @stride + k] }
+  for k in 0..32 { pixels[32 + k] = @lower[v * @stride + k] }
+  pixels
+}
+
+// The weights of a pixel and of its neighbor, over and over. They add up to at most 256.
+pub type Weights = [u8; 64]
+
+pub inline fn weights(own: u8, neighbor: u8) -> Weights {
+  both = [u16(own) | (u16(neighbor) << 8); 32]
+  var bytes: Weights = [0; 64]
+  for k in 0..32 {
+    (bytes[2 * k], bytes[2 * k + 1]) = (u8.wrap(both[k]), u8(both[k] >> 8))
+  }
+
+  bytes
+}
+
+// Blends each of 16 columns from `first` on with the one that's `apart` to its right. The clamp
+// never acts, but with it this is one instruction.
+pub inline fn blend_across(pixels: Pixels, first: Int, apart: Int, by: Weights) -> Rows {
+  var pairs: Pixels = [0; 64], blended = ones
+  for k in 0..64 {
+    pairs[k] = pixels[k / 2 % 2 * 32 + first + k / 4 + k % 2 * apart]
+  }
+
+  for k in 0..32 {
+    sum = i32(by[2 * k]) * i32(pairs[2 * k]) + i32(by[2 * k + 1]) * i32(pairs[2 * k + 1])
+    blended[k] = i16(sum.clamp(-32_768, 32_767))
+  }
+
+  blended
+}
+
+pub inline fn plus(a: Rows, b: Rows) -> Rows {
+  var sum = a
+  for k in 0..32 { sum[k] = a[k] +% b[k] }
+  sum
+}
+
+pub inline fn minus(a: Rows, b: Rows) -> Rows {
+  var difference = a
+  for k in 0..32 { difference[k] = a[k] -% b[k] }
+  difference
+}
+
+pub inline fn add_products(edit sums: Sums, a: Rows, b: Rows) {
+  for k in 0..side {
+    sums[k] = sums[k] +% (i32(a[2 * k]) * i32(b[2 * k]) +% i32(a[2 * k + 1]) * i32(b[2 * k + 1]))
+  }
+}
+
+// Packs two vectors into one, by adding up lanes that are `run` apart. The result has `run` lanes
+// from `a`, then as many from `b`, and so on.
+pub inline fn fold(a: Sums, b: Sums, run: Int) -> Sums {
+  var kept = no_sums, moved = no_sums
+  for k in 0..side {
+    kept[k] = if k / run % 2 == 0 { a[k] } else { b[k] }
+  }
+
+  for k in 0..side {
+    moved[k] = if k / run % 2 == 0 { a[k ^ run] } else { b[k ^ run] }
+  }
+
+  for k in 0..side { kept[k] = kept[k] +% moved[k] }
+  kept
+}
+
+// The totals of four vectors. They're exact, since an F64 holds 53 bits.
+pub inline fn totals(a: Sums, b: Sums, c: Sums, d: Sums) -> [F64; 4] {
+  (first, second) = (widen(fold(a, b, 1)), widen(fold(c, d, 1)))
+  var kept = [0.0; 8], moved = [0.0; 8], all = [0.0; 4]
+  for k in 0..8 {
+    kept[k] = if k / 2 % 2 == 0 { first[k] } else { second[k] }
+  }
+
+  for k in 0..8 {
+    moved[k] = if k / 2 % 2 == 0 { first[k ^ 2] } else { second[k ^ 2] }
+  }
+
+  for k in 0..8 { kept[k] += moved[k] }
+  for k in 0..4 { all[k] = kept[k] + kept[k + 4] }
+  all
+}
+
+inline fn widen(sums: Sums) -> [F64; 8] {
+  var halves = [0.0; 8]
+  for k in 0..8 { halves[k] = F64(sums[k]) + F64(sums[k + 8]) }
+  halves
+}
+
+// This is for a total that fits in 32 bits.
+pub inline fn small_total(sums: Sums) -> i32 {
+  var sum: i32 = 0
+  for k in 0..side { sum = sum +% sums[k] }
+  sum
+}
