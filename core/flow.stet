@@ -4,8 +4,9 @@
 // unless the far one is clearly better.
 
 import ./frame { Point }
+import ./nearby { reach }
 import ./pyramid { Level, Pyramid }
-import ./window { Window, area, mismatches_nearby, prefetch, radius, reach, similarity }
+import ./window { Window, area, prefetch, radius, similarity }
 
 // With less, just rounding the pixels to whole numbers would move a match by 0.1 pixels.
 const min_texture = 16.0
@@ -108,17 +109,9 @@ fn is_short_and_exact(window: Window, level: Level, here: Pair, shift: Pair) -> 
 fn look_nearby(window: Window, from: Level, to: Level, here: Pair) -> Pair? {
   // A fine weave has look-alikes even within reach. This breaks their tie for the nearest.
   toll = 0.01 * window.texture() / area
-  var best = no_shift, least = F64.infinity()
-  for top, row in mismatches_nearby(from, to, here.x, here.y) {
-    for left, mismatch in row {
-      whole = Pair { x: F64(left - reach), y: F64(top - reach) }
-      cost = mismatch + toll * whole.dot(whole)
-      if cost < least { (best, least) = (whole, cost) }
-    }
-  }
-
-  if least > max_near_mismatch * window.steepness() { return none }
-
+  limit = max_near_mismatch * window.steepness()
+  (across, down) = try nearby.cheapest_shift(from, to, here.x, here.y, toll, limit)
+  best = Pair { x: F64(across), y: F64(down) }
   shift = try refine(window, to, here, best, :fine)
   there = here.plus(shift)
   is_match = shift.is_within_reach()

@@ -1,7 +1,7 @@
 // The 16 by 16 pixels around a point, and the vector loops that compare them with another frame.
 
 import ./patch { Patch, Spot }
-import ./pyramid { Level, Stride }
+import ./pyramid { Level }
 
 const side = 16
 pub const area: F64 = 256.0
@@ -11,11 +11,6 @@ pub const radius = 7.5
 
 // A slope is kept as the difference between the samples on either side, which is 64 times as much.
 const slope_scale: F64 = 64.0
-
-type Row = [i16; side]
-type Sums = [i32; 8]
-
-const ones: Row = [1; side]
 
 pub type Window {
   patch: Patch,
@@ -78,58 +73,6 @@ pub simd fn similarity(first: Level, x: F64, y: F64, second: Level, x2: F64, y2:
   around.similarity(second, spot_at(x2, y2))
 }
 
-// How far `mismatches_nearby` looks along each axis, in pixels.
-pub const reach = 3
-const span = 2 * reach + 1
-
-// The mismatch of the window at the pixel nearest (x, y) with another level of the same size, for
-// every shift by whole pixels that's within reach. It's at `[down + reach][across + reach]`.
-pub simd fn mismatches_nearby(first: Level, second: Level, x: F64, y: F64) -> [[F64; span]; span] {
-  spot = spot_at(x.round(), y.round())
-  start = first.index(spot.left >> 8, spot.top >> 8)
-  var wanted = [[i16(0); side]; side], strip = [[i16(0); side]; side + 2 * reach]
-  read_quarters(first.pixels[start..], first.stride, edit wanted)
-
-  var mismatches = [[0.0; span]; span]
-  for left in 0..span {
-    corner = start - reach * first.stride - reach + left
-    read_quarters(second.pixels[corner..], first.stride, edit strip)
-    for top in 0..span {
-      var errors: Row = [0; side], sum: Sums = [0; 8], squares: Sums = [0; 8]
-      for v in 0..side {
-        error = minus(wanted[v], strip[top + v])
-        errors = plus(errors, error)
-        add_products(edit squares, error, error)
-      }
-
-      add_products(edit sum, errors, ones)
-      (whole_sum, whole_squares) = (F64(small_total(sum)), F64(small_total(squares)))
-      mismatches[top][left] = (whole_squares - whole_sum * whole_sum / area) / (area * 4.0 * 4.0)
-    }
-  }
-
-  mismatches
-}
-
-// Reads rows of samples that lie midway between four pixels, in quarters of a gray level. Those are
-// at most 1,020, so a column of 16 fits in 16 bits, and the squares of a whole window fit in 32.
-inline fn read_quarters<n>(pixels: [i8], stride: Stride, edit rows: [Row; n]) {
-  require pixels.size > n * stride + side
-
-  var upper = add_neighbors(pixels)
-  for v in 0..n {
-    lower = add_neighbors(pixels[(v + 1) * stride..])
-    rows[v] = plus(upper, lower)
-    upper = lower
-  }
-}
-
-inline fn add_neighbors(pixels: [i8]) -> Row {
-  var row: Row = [0; side]
-  for k in 0..side { row[k] = i16(pixels[k]) + i16(pixels[k + 1]) }
-  row
-}
-
 // Asks for the pixels around (x, y) to be brought into the cache. It's harmless anywhere.
 pub fn prefetch(level: Level, x: F64, y: F64) {
   left = (x - radius).to_int_clamped(0, level.width)
@@ -148,29 +91,4 @@ inline fn spot_at(x: F64, y: F64) -> Spot {
 inline fn in_256ths(pixels: F64) -> Int {
   (256.0 * pixels).round_half_even().to_int(-1 << 36, 1 << 36)
     else panic("a window is far outside its frame")
-}
-
-inline fn plus(a: Row, b: Row) -> Row {
-  var sum: Row = [0; side]
-  for k in 0..side { sum[k] = a[k] +% b[k] }
-  sum
-}
-
-inline fn minus(a: Row, b: Row) -> Row {
-  var difference: Row = [0; side]
-  for k in 0..side { difference[k] = a[k] -% b[k] }
-  difference
-}
-
-inline fn add_products(edit sums: Sums, a: Row, b: Row) {
-  for k in 0..8 {
-    sums[k] = sums[k] +% (i32(a[2 * k]) * i32(b[2 * k]) +% i32(a[2 * k + 1]) * i32(b[2 * k + 1]))
-  }
-}
-
-// This is quicker, for a total that fits in 32 bits.
-inline fn small_total(sums: Sums) -> i32 {
-  var sum: i32 = 0
-  for k in 0..8 { sum = sum +% sums[k] }
-  sum
 }

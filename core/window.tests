@@ -1,3 +1,4 @@
+import ./nearby
 import ./pictures { Picture, draw, noise, pyramid_of, terrain }
 
 fn level_of(picture: Picture) -> Level { pyramid_of(picture, 1).levels[0] }
@@ -85,8 +86,8 @@ test "the steepest checks don't overflow the sums, against their negative or aga
 
 fn expect_plain_mismatches(first: Picture, second: Picture, x: F64, y: F64) {
   wanted = plain_window(first, x.round(), y.round())
-  for top, row in mismatches_nearby(level_of(first), level_of(second), x, y) {
-    for left, mismatch in row {
+  for top, row in nearby.mismatches(level_of(first), level_of(second), x, y) {
+    for left, mismatch in row[..7] {
       found = plain_window(second, x.round() + F64(left - 3), y.round() + F64(top - 3))
       errors = minus_all(wanted, found)
       expect (mismatch - dot(errors, errors) / 256.0).abs() < 1e-9
