@@ -3,6 +3,7 @@
 ## Open questions
 - A point may have barely moved, or may have left the frame while a look-alike took its place. Where the 16 by 16 pixels around it can't tell, it's taken to have stayed, since rule 8 has to hold. Its track then jumps or ends as `failed_return`, and not as `left_frame`. Is that the right way round?
 - "Barely moved" is taken as up to 3 pixels along each axis, and "in plain view" as at least 10 pixels from every border in both frames.
+- SPEC.md says that every pixel is scored. `scores` does that, but a tracker skips the pixels that are too near a track to become corners, which changes no answer. Is that all right?
 - SPEC.md gives no pixel format. Frames are 8-bit gray, such as the Y plane of a video.
 - SPEC.md doesn't say how near is "near where it started", or what the minimum spacing is. Both are options.
 - SPEC.md only speaks of retiring lost points. A track that comes closer to an older one than half the spacing is retired too, since a long zoom out would otherwise pile up tracks without end. Should a caller be able to turn that off?

@@ -74,25 +74,20 @@ The score is Shi and Tomasi's, over 5 by 5 pixels. The search is Lucas and Kanad
 - A point that leaves the frame in a larger move can end for another reason, if the search loses it first. If a look-alike takes its place, its track can jump to that.
 - After a cut, a few tracks in a thousand can find a look-alike, and more can among plain or repeating shapes. So call `stop` at cuts that you know of.
 
-These are the times for a frame on one core of a recent Xeon, with the default options. bench/main.stet measures them, and is built like the demo. Its video moves fast, and a steady shot takes less.
-
-| Frames | Tracks | `find` | `advance` |
-|-|-:|-:|-:|
-| 640 × 480 | 280 | 1 ms | 3 ms |
-| 1920 × 1080 | 2,000 | 7 ms | 23 ms |
-| 3840 × 2160 | 8,000 | 31 ms | 110 ms |
-| 1920 × 1080, where every pixel ties for best | 4,000 | 100 ms | 60 to 90 ms |
+The work is spread over all cores, and the answers are the same on any number. `STET_CORES=1` keeps it to one. On four cores of a recent Xeon, with the default options, `advance` takes about 5 ms for a hand-held frame of 1920 × 1080 with 2,000 tracks. bench/handheld.stet measures that, and bench/main.stet times `find` and the costliest pictures. They're built like the demo.
 
 ## What's proved
 These hold for any frames and options, in every call that returns.
 - A tracker never reuses a track number.
 - After each frame, a track that was live is either still live or is reported as ended, once.
-- A track stays live only if the backward search came to within `max_return_error` of where it started. One that was found ahead and failed that check ends in the same frame, as `failed_return`.
+- Given a point's two searches, it's judged to have moved only if the backward one came to within `max_return_error` of where it started, and as `failed_return` if it was found ahead and failed that check. That each track gets its own searches and verdict is only tested.
 - A new corner is at least `min_spacing` from every other new corner and every live track.
 - A new corner is never on a lone straight edge, meaning that the 7 by 7 pixels around it only get brighter along one direction. That covers any angle, contrast, blur or jaggedness.
-- Every peak of the score that passes the test for two directions either becomes a corner, or is within `min_spacing` of a corner or a track.
 
 ## What's only tested
+- A tracker's tracks and endings are those of the plain version in tests/plain, to the last bit.
+- A track stays live only if the backward search came to within `max_return_error` of where it started. One that was found ahead and failed that check ends in the same frame, as `failed_return`.
+- Every peak of the score that passes the test for two directions either becomes a corner, or is within `min_spacing` of a corner or a track.
 - The scores, their peaks, the coarse copies and the window sums agree with plain versions. That includes their not overflowing.
 - Searches, forward and backward, find the right place: tracks stay on their features through shake, roll, zoom, noise and flicker, and on an object that moves by itself. The videos are synthetic.
 - On repeating patterns, tracks follow small moves, and a point in plain view that has barely moved isn't said to have left the frame, even while something else goes by.

@@ -54,11 +54,11 @@ test "a flat area or a lone edge gives nothing to follow" {
 // Tries 1,000 places.
 fn count_matches_nearby(first: Picture, second: Picture) -> Int {
   (from, to) = (pyramid_of(first, 1), pyramid_of(second, 1))
-  var window = Window.new(), count = 0
+  var windows = Windows.new(), here = Pairs {}, count = 0
   for at in 0..1000 {
-    here = Pair { x: F64(20 + 3 * (at % 40)), y: F64(14 + 4 * (at / 40)) }
-    window.load(from.levels[0], here.x, here.y)
-    if look_nearby(window, from.levels[0], to.levels[0], here) is not none { count += 1 }
+    here.set(0, Pair { x: F64(20 + 3 * (at % 40)), y: F64(14 + 4 * (at / 40)) })
+    windows.load(from.levels[0], here, 1)
+    if look_nearby(edit windows, from.levels[0], to.levels[0], here, 1).found != 0 { count += 1 }
   }
 
   count

@@ -20,10 +20,7 @@ pub const blank = Patch {
   down: [[0; 32]; depth],
 }
 
-// The sums of a patch's slopes, and of their products.
-pub data Slopes { xx: F64, xy: F64, yy: F64, x: F64, y: F64 }
-
-pub inline fn Patch.load(edit self, level: Level, spot: Spot) -> Slopes {
+pub inline fn Patch.load(edit self, level: Level, spot: Spot) -> ([F64; 4], F64) {
   block = Block<depth + 3>.new(level, (spot.left >> 8) - 1, (spot.top >> 8) - 1)
   var xx = no_sums, xy = no_sums, yy = no_sums, sum_x = no_sums, sum_y = no_sums
   blend_at(spot, blend => {
@@ -53,8 +50,7 @@ pub inline fn Patch.load(edit self, level: Level, spot: Spot) -> Slopes {
     }
   })
 
-  sums = totals(xx, xy, yy, sum_x)
-  Slopes { xx: sums[0], xy: sums[1], yy: sums[2], x: sums[3], y: F64(small_total(sum_y)) }
+  (totals(xx, xy, yy, sum_x), F64(small_total(sum_y)))
 }
 
 // The columns that are one after those of `left`, and one before those of `right`.

@@ -43,18 +43,23 @@ pub fn Tracker.new(options: Options = Options {}) -> Tracker {
 // the tracks that ended, oldest first.
 pub fn Tracker.advance(edit self, frame: Frame) -> List<Ending> {
   claim are_accounted_for(old @tracks, @tracks, result)
-  claim every ending in result {
+  tested claim every ending in result {
     if (old @latest).has_size_of(frame) { @explains(ending) } else { ending.reason == :resized }
   }
 
-  // Each track is either new, with a number that has never been used, or passed the backward check.
+  // Each track is either new, with a number that has never been used, or continues an old one.
   claim @started >= old @started and identical(@options, old @options)
   claim every track in @tracks {
     if track.previous is none {
       track.number > old @started and select.is_off_edges(frame, track.position)
     } else {
-      any was in old @tracks { @carries_on(was, track) }
+      any was in old @tracks { continues(was, track) }
     }
+  }
+
+  // One that continues has passed the backward check.
+  tested claim every track in @tracks {
+    track.previous is none or any was in old @tracks { @carries_on(was, track) }
   }
 
   claim new_ones_are_spaced(@tracks, @options.min_spacing)
@@ -91,7 +96,7 @@ fn Tracker.follow_tracks(edit self, edit taken: Grid) -> List<Ending> {
   proved require taken.points.is_empty()
   claim are_accounted_for(old @tracks, @tracks, result)
   claim every track in @tracks {
-    any was in old @tracks { @carries_on(was, track) }
+    any was in old @tracks { continues(was, track) }
   }
 
   claim identical(taken.points, positions(@tracks)) and taken.max_distance == old taken.max_distance
@@ -100,16 +105,17 @@ fn Tracker.follow_tracks(edit self, edit taken: Grid) -> List<Ending> {
   // under the spacing, so that new neighbors don't end each other as soon as they move.
   elbow_room = F64(taken.max_distance) / 2.0
 
+  outcomes = follow.follow_all(@earlier, @latest, @tracks.map(track => track.position), @options)
   var live = List<Track>(), endings = List<Ending>()
   for at, track in @tracks {
     invariant are_accounted_for(@tracks[..at], live, endings)
     invariant every kept in live {
-      any was in @tracks[..at] { @carries_on(was, kept) }
+      any was in @tracks[..at] { continues(was, kept) }
     }
 
     invariant are_in_order(live, @started)
 
-    match follow.follow(@earlier, @latest, track.position, @options) {
+    match outcomes[at] {
       :moved(position) if taken.is_clear(position, elbow_room) => {
         taken.add(position)
         live.push(Track { ..track, position, previous: track.position, age: track.age + 1 })
@@ -178,10 +184,13 @@ spec fn are_accounted_for(before: [Track], live: [Track], endings: [Ending]) -> 
     }
 }
 
+spec fn continues(was: Track, track: Track) -> Bool {
+  track.number == was.number and identical(track.previous, some(was.position))
+}
+
 // `track` is `was` a frame later, and has passed the backward check.
 spec fn Tracker.carries_on(self, was: Track, track: Track) -> Bool {
-  track.number == was.number
-    and identical(track.previous, some(was.position))
+  continues(was, track)
     and follow.follow(@earlier, @latest, was.position, @options) is :moved(end)
     and identical(end, track.position)
     and follow.tracks_back(

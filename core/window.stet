@@ -1,10 +1,12 @@
-// The 16 by 16 pixels around a point, and the vector loops that compare them with another frame.
+// The 16 by 16 pixels around a point in each lane, and how they match another frame.
+//
+// Each call works on the lanes that it's given, whose places may be up to 8 pixels outside the
+// level.
 
-import ./patch { Patch, Spot }
+import ./lanes { Lane, Lanes, Numbers, Pair, Pairs }
+import ./patch { Errors, Patch, Spot, Subpixels }
 import ./pyramid { Level }
-
-const side = 16
-pub const area: F64 = 256.0
+import ./rows { area }
 
 // From a window's center to the centers of its outermost pixels.
 pub const radius = 7.5
@@ -12,83 +14,130 @@ pub const radius = 7.5
 // A slope is kept as the difference between the samples on either side, which is 64 times as much.
 const slope_scale: F64 = 64.0
 
-pub type Window {
-  patch: Patch,
+pub type Windows {
+  patches: [Patch; lanes.count],
+
+  // What the last comparison found.
+  errors: [Errors; lanes.count] = [[0.0; 4]; lanes.count],
 
   // The slopes' means, and the sums of their products once the means are taken away. That makes a
   // match blind to a change in the overall brightness.
-  mean_across: F64,
-  mean_down: F64,
-  xx: F64,
-  xy: F64,
-  yy: F64,
+  mean_across: Numbers = lanes.zeros,
+  mean_down: Numbers = lanes.zeros,
+  xx: Numbers = lanes.zeros,
+  xy: Numbers = lanes.zeros,
+  yy: Numbers = lanes.zeros,
+  step_scale: Numbers = lanes.zeros,
+
+  // The sum of the squared slopes, in gray levels per pixel, in the direction where that's least.
+  pub readonly texture: Numbers = lanes.zeros,
 }
 
-pub fn Window.new() -> Window {
-  Window { patch: patch.blank, mean_across: 0.0, mean_down: 0.0, xx: 0.0, xy: 0.0, yy: 0.0 }
-}
+pub inline fn Windows.new() -> Windows { Windows { patches: [patch.blank; lanes.count] } }
 
-// Takes the pixels around (x, y), which may be up to 8 pixels outside the level.
-pub simd fn Window.load(edit self, level: Level, x: F64, y: F64) {
-  slopes = @patch.load(level, spot_at(x, y))
-  (@mean_across, @mean_down) = (slopes.x / area, slopes.y / area)
-  @xx = slopes.xx - area * @mean_across * @mean_across
-  @xy = slopes.xy - area * @mean_across * @mean_down
-  @yy = slopes.yy - area * @mean_down * @mean_down
-}
+// Takes the pixels around each place.
+pub simd fn Windows.load(edit self, level: Level, places: Pairs, chosen: Lanes) {
+  spots = Spots.new(places)
+  lanes.visit(chosen, k => {
+    slopes = @patches[k].load(level, spots.at(k))
+    (@errors[k], @mean_down[k]) = (slopes.0, slopes.1 / area)
+  })
 
-// The sum of the squared slopes, in gray levels per pixel, in the direction where that's least.
-pub fn Window.texture(self) -> F64 {
-  gap = ((@xx - @yy) * (@xx - @yy) + 4.0 * @xy * @xy).sqrt()
-  (@xx + @yy - gap) / (2.0 * slope_scale * slope_scale)
+  for k in 0..lanes.count {
+    (across, down) = (@errors[k][3] / area, @mean_down[k])
+    xx = @errors[k][0] - area * across * across
+    xy = @errors[k][1] - area * across * down
+    yy = @errors[k][2] - area * down * down
+    (@mean_across[k], @xx[k], @xy[k], @yy[k]) = (across, xx, xy, yy)
+
+    // The 2 is because the slopes are on twice the scale of the errors.
+    @step_scale[k] = 2.0 / (xx * yy - xy * xy)
+    gap = ((xx - yy) * (xx - yy) + 4.0 * xy * xy).sqrt()
+    @texture[k] = (xx + yy - gap) / (2.0 * slope_scale * slope_scale)
+  }
 }
 
 // The mean squared slope, in gray levels per pixel. It's about the mismatch of being a pixel out of
 // place along each axis.
-pub fn Window.steepness(self) -> F64 { (@xx + @yy) / (area * slope_scale * slope_scale) }
-
-// Estimates the way from (x, y) to where a level best matches this window (Lucas and Kanade). The
-// window has to have some texture.
-pub simd fn Window.step(self, level: Level, x: F64, y: F64) -> (F64, F64) {
-  [by_across, by_down, sum, _] = @patch.errors(level, spot_at(x, y), true, false)
-  (pull_x, pull_y) = (by_across - sum * @mean_across, by_down - sum * @mean_down)
-
-  // The 2 is because the slopes are on twice the scale of the errors.
-  scale = 2.0 / (@xx * @yy - @xy * @xy)
-  ((@yy * pull_x - @xy * pull_y) * scale, (@xx * pull_y - @xy * pull_x) * scale)
+pub inline fn Windows.steepness(self, k: Lane) -> F64 {
+  (@xx[k] + @yy[k]) / (area * slope_scale * slope_scale)
 }
 
-// How badly this window matches a level at (x, y): the variance of their difference, in gray levels
-// squared.
-pub simd fn Window.mismatch(self, level: Level, x: F64, y: F64) -> F64 {
-  [_, _, sum, squares] = @patch.errors(level, spot_at(x, y), false, true)
-  (squares - sum * sum / area) / (area * 32.0 * 32.0)
-}
+// Which of `step` and `mismatch` will be asked after a comparison.
+pub type Purpose = step | mismatch | both
 
-// The correlation of the windows around two points: 1 if they differ only in brightness and
-// contrast, and 0 if they have nothing in common or one is flat.
-pub simd fn similarity(first: Level, x: F64, y: F64, second: Level, x2: F64, y2: F64) -> F64 {
-  var around = patch.blank
-  _ = around.load(first, spot_at(x, y))
-  around.similarity(second, spot_at(x2, y2))
-}
-
-// Asks for the pixels around (x, y) to be brought into the cache. It's harmless anywhere.
-pub fn prefetch(level: Level, x: F64, y: F64) {
-  left = (x - radius).to_int_clamped(0, level.width)
-  top = (y - radius).to_int_clamped(0, level.height)
-  for v in -1..side + 2 {
-    start = level.index(left, top + v)
-    level.pixels.prefetch(start - 1)
-    level.pixels.prefetch(start + side + 1)
+// Compares each window with a level, at its own place.
+pub simd fn Windows.compare(
+  edit self,
+  level: Level,
+  places: Pairs,
+  chosen: Lanes,
+  purpose: Purpose,
+) {
+  spots = Spots.new(places)
+  match purpose {
+    :step => lanes.visit(chosen, k => {
+      @errors[k] = @patches[k].errors(level, spots.at(k), true, false)
+    })
+    :mismatch => lanes.visit(chosen, k => {
+      @errors[k] = @patches[k].errors(level, spots.at(k), false, true)
+    })
+    :both => lanes.visit(chosen, k => {
+      @errors[k] = @patches[k].errors(level, spots.at(k), true, true)
+    })
   }
 }
 
-inline fn spot_at(x: F64, y: F64) -> Spot {
-  Spot { left: in_256ths(x - radius), top: in_256ths(y - radius) }
+// Estimates the way from where a window was compared to where it matches best (Lucas and Kanade).
+// It has to have some texture.
+pub inline fn Windows.step(self, k: Lane) -> Pair {
+  pull_x = @errors[k][0] - @errors[k][2] * @mean_across[k]
+  pull_y = @errors[k][1] - @errors[k][2] * @mean_down[k]
+  Pair { x: @yy[k] * pull_x - @xy[k] * pull_y, y: @xx[k] * pull_y - @xy[k] * pull_x }.times(
+    @step_scale[k]
+  )
 }
 
-inline fn in_256ths(pixels: F64) -> Int {
-  (256.0 * pixels).round_half_even().to_int(-1 << 36, 1 << 36)
-    else panic("a window is far outside its frame")
+// How badly a window matched where it was compared: the variance of the difference, in gray levels
+// squared.
+pub inline fn Windows.mismatch(self, k: Lane) -> F64 {
+  (@errors[k][3] - @errors[k][2] * @errors[k][2] / area) / (area * 32.0 * 32.0)
+}
+
+pub simd fn Windows.mismatches(edit self, level: Level, places: Pairs, chosen: Lanes) -> Numbers {
+  @compare(level, places, chosen, :mismatch)
+  var found = lanes.zeros
+  for k in 0..lanes.count { found[k] = @mismatch(k) }
+  found
+}
+
+// The correlation of each window with a level, at its own place.
+pub simd fn Windows.similarities(self, level: Level, places: Pairs, chosen: Lanes) -> Numbers {
+  spots = Spots.new(places)
+  var found = lanes.zeros
+  lanes.visit(chosen, k => { found[k] = @patches[k].similarity(level, spots.at(k)) })
+  found
+}
+
+// Each window's top left sample, in whole 256ths of a pixel.
+type Spots { corners: Pairs }
+
+inline fn Spots.new(places: Pairs) -> Spots {
+  var corners = Pairs {}
+  corners.set_all(k => Pair {
+    x: in_256ths(places.x[k] - radius),
+    y: in_256ths(places.y[k] - radius),
+  })
+
+  Spots { corners }
+}
+
+inline fn in_256ths(pixels: F64) -> F64 { (256.0 * pixels).round_half_even() }
+
+inline fn Spots.at(self, k: Lane) -> Spot {
+  Spot { left: whole(@corners.x[k]), top: whole(@corners.y[k]) }
+}
+
+inline fn whole(number: F64) -> Subpixels {
+  number.to_int(-1 << 36, 1 << 36) else panic("a window is far outside its frame")
 }

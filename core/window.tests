@@ -3,10 +3,47 @@ import ./pictures { Picture, draw, noise, pyramid_of, terrain }
 
 fn level_of(picture: Picture) -> Level { pyramid_of(picture, 1).levels[0] }
 
+const lane = 21
+
+fn place(x: F64, y: F64) -> Pairs {
+  var places = Pairs {}
+  places.set(lane, Pair { x, y })
+  places
+}
+
+// One window, in that lane.
+type Window { all: Windows }
+
 fn window_at(picture: Picture, x: F64, y: F64) -> Window {
-  var window = Window.new()
-  window.load(level_of(picture), x, y)
-  window
+  var all = Windows.new()
+  all.load(level_of(picture), place(x, y), lanes.only(lane))
+  Window { all }
+}
+
+fn Window.texture(self) -> F64 { @all.texture[lane] }
+
+fn Window.steepness(self) -> F64 { @all.steepness(lane) }
+
+fn Window.compared(self, level: Level, x: F64, y: F64, purpose: Purpose) -> Windows {
+  var all = @all
+  all.compare(level, place(x, y), lanes.only(lane), purpose)
+  all
+}
+
+fn Window.step(self, level: Level, x: F64, y: F64) -> (F64, F64) {
+  step = @compared(level, x, y, :step).step(lane)
+  expect @compared(level, x, y, :both).step(lane) == step
+  (step.x, step.y)
+}
+
+fn Window.mismatch(self, level: Level, x: F64, y: F64) -> F64 {
+  mismatch = @compared(level, x, y, :mismatch).mismatch(lane)
+  expect @compared(level, x, y, :both).mismatch(lane) == mismatch
+  mismatch
+}
+
+fn Window.similarity(self, level: Level, x: F64, y: F64) -> F64 {
+  @all.similarities(level, place(x, y), lanes.only(lane))[lane]
 }
 
 // The brightness between pixels, where the outermost ones go on forever. The position is rounded to
@@ -63,7 +100,7 @@ fn expect_plain_answers(first: Picture, second: Picture, x: F64, y: F64) {
 
   spread = (dot(a, a) * dot(b, b)).sqrt()
   correlation = if spread == 0.0 { 0.0 } else { dot(a, b) / spread }
-  expect (similarity(level_of(first), x, y, level_of(second), y, x) - correlation).abs() < 1e-9
+  expect (window.similarity(level_of(second), y, x) - correlation).abs() < 1e-9
 }
 
 // In sevenths of a pixel, from 8 pixels before a 30 by 30 picture to 8 after it.
@@ -120,5 +157,5 @@ test "a step points at the match, even in a brighter frame" {
 test "a flat window has no texture, and is like nothing" {
   flat = draw(40, 40, (_, _) => 77.0)
   expect window_at(flat, 20.3, 20.6).texture() == 0.0
-  expect similarity(level_of(flat), 20.3, 20.6, level_of(draw(40, 40, terrain)), 20.0, 20.0) == 0.0
+  expect window_at(flat, 20.3, 20.6).similarity(level_of(draw(40, 40, terrain)), 20.0, 20.0) == 0.0
 }
