@@ -9,6 +9,9 @@ pub const border = 32
 // A copy that's smaller than the window of a search would be mostly border.
 const min_side = 16
 
+// About how much of a level is a job for one core.
+const band_bytes: Int = 32 * 1024
+
 pub type Stride = Int where 0 <= it < 1 << 25
 
 // Pixel (x, y) of one level lies at (2x, 2y) in the level before it. A pixel is kept as its
@@ -50,12 +53,33 @@ fn half(side: Int) -> Int { (side + 1) / 2 }
 
 fn Level.copy_frame(edit self, frame: Frame) {
   @resize(frame.width, frame.height)
-  for y in 0..@height {
-    start = @index(0, y)
-    center(frame.row(y), edit @pixels[start..start + @width])
-  }
+  @draw_bands((top, edit band) => {
+    stride = stride_for(frame.width)
+    for v in 0..band.size / stride {
+      center(frame.row(top + v), edit band.chunk(v, stride)[border..border + frame.width])
+    }
+  })
+}
 
-  @fill_border()
+// Has `draw` fill in bands of whole rows, on all cores, and adds the border. It's told the y of
+// each band's first row.
+fn Level.draw_bands(edit self, draw: pure fn(Int, edit [i8])) {
+  (width, stride) = (@width, @stride)
+  edit inner = @pixels[border * stride..(border + @height) * stride]
+  inner.parallel_chunks(band_bytes.ceil_div(stride) * stride, (start, edit band) => {
+    draw(start / stride, edit band)
+    for v in 0..band.size / stride {
+      edit row = band.chunk(v, stride)
+      (first, last) = (row[border], row[border + width - 1])
+      row[..border].copy_from([first; border])
+      row[border + width..][..border].copy_from([last; border])
+    }
+  })
+
+  for step in 1..=border {
+    @copy_row(0, -step)
+    @copy_row(@height - 1, @height - 1 + step)
+  }
 }
 
 simd fn center(grays: [u8], edit row: [i8]) {
@@ -68,15 +92,14 @@ simd fn center(grays: [u8], edit row: [i8]) {
 // keeps every other pixel.
 fn shrink(fine: Level, edit coarse: Level) {
   coarse.resize(half(fine.width), half(fine.height))
-  var columns = List.filled(2 * coarse.width + 4, i16(0))
-  for y in 0..coarse.height {
-    blur_down(fine.pixels[fine.index(-2, 2 * y - 2)..], fine.stride, edit columns)
-    start = coarse.index(0, y)
-    end = start + coarse.width
-    blur_across(columns, edit coarse.pixels[start..end])
-  }
-
-  coarse.fill_border()
+  (width, stride) = (coarse.width, coarse.stride)
+  coarse.draw_bands((top, edit band) => {
+    var columns = List.filled(2 * width + 4, i16(0))
+    for v in 0..band.size / stride {
+      blur_down(fine.pixels[fine.index(-2, 2 * (top + v) - 2)..], fine.stride, edit columns)
+      blur_across(columns, edit band.chunk(v, stride)[border..border + width])
+    }
+  })
 }
 
 simd fn blur_down(pixels: [i8], stride: Size, edit columns: [i16]) {
@@ -101,25 +124,16 @@ simd fn blur_across(columns: [i16], edit row: [i8]) {
 }
 
 fn Level.resize(edit self, width: Int, height: Int) {
-  (@width, @height, @stride) = (width, height, width + 2 * border)
+  (@width, @height, @stride) = (width, height, stride_for(width))
   size = @stride * (height + 2 * border)
   @pixels.truncate(size)
   @pixels.grow_to(size, 0)
 }
 
-fn Level.fill_border(edit self) {
-  for y in 0..@height {
-    start = @index(0, y)
-    end = start + @width
-    (first, last) = (@pixels[start], @pixels[end - 1])
-    @pixels[start - border..start].fill(first)
-    @pixels[end..end + border].fill(last)
-  }
-
-  for step in 1..=border {
-    @copy_row(0, -step)
-    @copy_row(@height - 1, @height - 1 + step)
-  }
+// Rows that are a large power of two apart would compete for a few places in the cache.
+fn stride_for(width: Int) -> Int {
+  least = width + 2 * border
+  if least % 512 == 0 { least + 64 } else { least }
 }
 
 fn Level.copy_row(edit self, from: Int, to: Int) {

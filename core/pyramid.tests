@@ -44,6 +44,13 @@ test "each level is a plain shrinking of the last, whatever was loaded before" (
   }
 }
 
+test "a picture of several bands is shrunk like any other, with or without padded rows" {
+  picture = noise(each(447, 448, 896), 271, 1)
+  var pyramid = Pyramid.new()
+  pyramid.load(picture.frame(), 2)
+  expect shows(pyramid.levels[0], picture) and shows(pyramid.levels[1], plain_shrink(picture))
+}
+
 test "white doesn't overflow" {
   var pyramid = Pyramid.new()
   pyramid.load(draw(90, 32, (_, _) => 255.0).frame(), 2)
