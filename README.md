@@ -74,7 +74,17 @@ The score is Shi and Tomasi's, over 5 by 5 pixels. The search is Lucas and Kanad
 - A point that leaves the frame in a larger move can end for another reason, if the search loses it first. If a look-alike takes its place, its track can jump to that.
 - After a cut, a few tracks in a thousand can find a look-alike, and more can among plain or repeating shapes. So call `stop` at cuts that you know of.
 
-The work is spread over all cores, and the answers are the same on any number. `STET_CORES=1` keeps it to one. On four cores of a recent Xeon, with the default options, `advance` takes about 5 ms for a hand-held frame of 1920 × 1080 with 2,000 tracks. bench/handheld.stet measures that, and bench/main.stet times `find` and the costliest pictures. They're built like the demo.
+The work is spread over all cores, and the answers are the same on any number. `STET_CORES=1` keeps it to one. A tracker holds its last two frames and their coarse copies, which is about 3 bytes a pixel.
+
+These are the times for a frame on four cores of a recent Xeon, with the default options. Without AVX-512 they're about half as long again. bench/main.stet measures them, and bench/handheld.stet times a long hand-held shot. Both are built like the demo.
+
+| Frames | Tracks | `find` | `advance` |
+|-|-:|-:|-:|
+| 640 × 480 | 280 | 0.7 ms | 0.6 ms |
+| 1920 × 1080 | 2,000 | 5 ms | 4 ms |
+| 3840 × 2160 | 8,000 | 21 ms | 20 ms |
+| 1920 × 1080 of pure noise | 2,300 | 18 ms | 23 ms |
+| 1920 × 1080, where every pixel ties for best | 4,000 | 80 ms | 4 ms, after the first |
 
 ## What's proved
 These hold for any frames and options, in every call that returns.
