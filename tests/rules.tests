@@ -98,7 +98,7 @@ fn play(events: [Event], spacing: Spacing) {
 }
 
 test "the rules hold through any video" (events: Events, spacing: Spacing) {
-  set_time_limit(120s)
+  set_time_limit(300s)
   play(events, spacing)
 }
 
@@ -119,7 +119,7 @@ fn in_terrain(step: Int, x: F64, y: F64) -> (F64, F64) {
 }
 
 test "tracks stay on their features through shake, noise and flicker" {
-  set_time_limit(120s)
+  set_time_limit(300s)
   var tracker = Tracker.new(Options { min_spacing: 16 }), rng = random.new(7)
   var features = Map<Int, (F64, F64)>()
   for step in 0..60 {

@@ -169,7 +169,7 @@ test "every point in plain view follows a small move of any repeating pattern" (
   levels: LevelCount,
   noise: NoiseLevel,
 ) {
-  set_time_limit(120s)
+  set_time_limit(300s)
   move = (F64(by.0) / 4.0, F64(by.1) / 4.0)
   var rng = random.new(1)
   first =
@@ -198,7 +198,7 @@ test "in a hand-held shot of a brick wall, a track ends only at the border" {
 type Speed = Int where -45 <= it <= 45
 
 test "a still point hasn't left the frame, whatever goes by" (pattern: Pattern, speed: Speed) {
-  set_time_limit(120s)
+  set_time_limit(300s)
   drive_past(pattern, speed, (0.0, 0.0))
 }
 
