@@ -1,9 +1,12 @@
 // The 16 by 16 samples around a point, and the sums that compare them with another frame's.
 
+part patch_proof
+
+import ./planes { Plane, Square, is_dot }
 import ./pyramid { Level }
 import ./rows {
-  Block, Pixels, Rows, Weights, add_products, blend_across, depth, minus, no_sums, ones,
-  small_total, totals, weights,
+  Block, Pixels, Rows, Weights, add_products, are_sums, blend_across, depth, holds, minus, no_sums,
+  ones, small_total, totals, weights,
 }
 
 // Where a patch's top left sample is, in 256ths of a pixel.
@@ -11,8 +14,23 @@ pub data Spot { left: Subpixels, top: Subpixels }
 
 pub type Subpixels = Int where -1 << 36 <= it <= 1 << 36
 
+pub spec fn Spot.in_level(self, level: Level) -> Square { Square { level, left: @left, top: @top } }
+
 // A slope is kept as the difference between the samples on either side.
-pub type Patch { brightness: [Rows; depth], across: [Rows; depth], down: [Rows; depth] }
+pub type Patch {
+  brightness: [Rows; depth],
+  across: [Rows; depth],
+  down: [Rows; depth],
+
+  // Where it was loaded from.
+  pub readonly square: ProofOnly<Square> =
+    proof_only(Square { level: pyramid.empty, left: 0, top: 0 }),
+}
+  claim every v in 0..depth {
+    holds(@brightness[v], :brightness(@square), v)
+      and holds(@across[v], :across(@square), v)
+      and holds(@down[v], :down(@square), v)
+  }
 
 pub const blank = Patch {
   brightness: [[0; 32]; depth],
@@ -20,23 +38,60 @@ pub const blank = Patch {
   down: [[0; 32]; depth],
 }
 
+// Returns the sums of the slopes' products, and of each slope by itself.
 pub inline fn Patch.load(edit self, level: Level, spot: Spot) -> ([F64; 4], F64) {
+  spec square = spot.in_level(level)
+  spec x = Plane.across(square)
+  spec y = Plane.down(square)
+  claim identical(@square, square)
+  claim is_dot(result.0[0], x, x) and is_dot(result.0[1], x, y) and is_dot(result.0[2], y, y)
+  claim is_dot(result.0[3], x, :one) and is_dot(result.1, y, :one)
+
   block = Block<depth + 3>.new(level, (spot.left >> 8) - 1, (spot.top >> 8) - 1)
   var xx = no_sums, xy = no_sums, yy = no_sums, sum_x = no_sums, sum_y = no_sums
   blend_at(spot, blend => {
+    prove blend.suits(square)
     var upper_left = blend.across(block.pixels(0), 0)
     var upper_right = blend.across(block.pixels(0), 2)
+    proof {
+      blends_across(blend, block, square, 1, 0, 0)
+      blends_across(blend, block, square, 1, 0, 2)
+    }
+
     var middles = [ones; depth + 2], rises = [ones; depth + 2]
     for v in 0..depth + 2 {
+      invariant are_blends(upper_left, square, -1, v - 1)
+        and are_blends(upper_right, square, 1, v - 1)
+      invariant every done in 0..v {
+        holds(middles[done], :brightness(square), done - 1) and holds(rises[done], x, done - 1)
+      }
+
       pixels = block.pixels(v + 1)
       (lower_left, lower_right) = (blend.across(pixels, 0), blend.across(pixels, 2))
       (left, right) = (blend.down(upper_left, lower_left), blend.down(upper_right, lower_right))
+      proof {
+        blends_across(blend, block, square, 1, v + 1, 0)
+        blends_across(blend, block, square, 1, v + 1, 2)
+        blends_down(blend, upper_left, lower_left, square, -1, v - 1)
+        blends_down(blend, upper_right, lower_right, square, 1, v - 1)
+        takes_slope_across(left, right, square, v - 1)
+      }
+
       (upper_left, upper_right) = (lower_left, lower_right)
       (middles[v], rises[v]) = (between(left, right), minus(right, left))
     }
 
     for v in 0..depth {
+      invariant are_sums(xx, x, x, v) and are_sums(xy, x, y, v) and are_sums(yy, y, y, v)
+      invariant are_sums(sum_x, x, :one, v)
+      invariant every done in 0..v {
+        holds(@brightness[done], :brightness(square), done)
+          and holds(@across[done], x, done)
+          and holds(@down[done], y, done)
+      }
+
       (across, down) = (rises[v + 1], minus(middles[v + 2], middles[v]))
+      proof takes_slope_down(middles[v], middles[v + 2], square, v)
       (@brightness[v], @across[v], @down[v]) = (middles[v + 1], across, down)
       add_products(edit xx, across, across)
       add_products(edit xy, across, down)
@@ -46,15 +101,25 @@ pub inline fn Patch.load(edit self, level: Level, spot: Spot) -> ([F64; 4], F64)
 
     // The rows in between cancel out.
     for v in 0..2 {
+      invariant every u in 0..rows.side { sum_y[u] == rims(square, u, v) }
+
       add_products(edit sum_y, minus(middles[v + depth], middles[v]), ones)
     }
+
+    proof rims_add_up(square)
+    prove are_sums(sum_y, y, :one, depth)
   })
 
+  @square = proof_only(square)
   (totals(xx, xy, yy, sum_x), F64(small_total(sum_y)))
 }
 
 // The columns that are one after those of `left`, and one before those of `right`.
 inline fn between(left: Rows, right: Rows) -> Rows {
+  claim every k in 0..32 {
+    result[k] == if k < 30 { left[k + 2] } else { right[k - 2] }
+  }
+
   var middle = left
   for k in 0..32 {
     middle[k] = if k < 30 { left[(k + 2) % 32] } else { right[(k + 30) % 32] }
@@ -74,11 +139,31 @@ pub inline fn Patch.errors(
   wants_slopes: Bool,
   wants_squares: Bool,
 ) -> Errors {
+  spec errors = Plane.error(@square, spot.in_level(level))
+  claim if wants_slopes {
+    is_dot(result[0], errors, :across(@square)) and is_dot(result[1], errors, :down(@square))
+  }
+
+  claim is_dot(result[2], errors, :one)
+  claim if wants_squares { is_dot(result[3], errors, errors) }
+
   var by_across = no_sums, by_down = no_sums, sum = no_sums, squares = no_sums
   other = samples(level, spot)
   var few_errors = ones
   for v in 0..depth {
+    invariant are_sums(by_across, errors, :across(@square), if wants_slopes { v } else { 0 })
+    invariant are_sums(by_down, errors, :down(@square), if wants_slopes { v } else { 0 })
+    invariant are_sums(squares, errors, errors, if wants_squares { v } else { 0 })
+    invariant are_sums(sum, errors, :one, v - v % 4)
+    invariant if v % 4 != 0 {
+      (every k in 0..32 { -8160 * (v % 4) <= few_errors[k] <= 8160 * (v % 4) })
+        and every u in 0..rows.side {
+          sum[u] + few_errors[2 * u] + few_errors[2 * u + 1] == planes.column(errors, :one, u, v)
+        }
+    }
+
     error = minus(@brightness[v], other[v])
+    prove holds(error, errors, v)
     if wants_squares { add_products(edit squares, error, error) }
     if wants_slopes {
       add_products(edit by_across, error, @across[v])
@@ -96,6 +181,10 @@ pub inline fn Patch.errors(
 // The correlation with a level's samples: 1 if they differ only in brightness and contrast, and 0
 // if they have nothing in common or one is flat.
 pub inline fn Patch.similarity(self, level: Level, spot: Spot) -> F64 {
+  spec own = Plane.brightness(@square)
+  spec seen = Plane.brightness(spot.in_level(level))
+  claim identical(result, planes.correlation(own, seen))
+
   var sums_a = no_sums
   var sums_b = no_sums
   var squares_a = no_sums
@@ -103,7 +192,12 @@ pub inline fn Patch.similarity(self, level: Level, spot: Spot) -> F64 {
   var products = no_sums
   other = samples(level, spot)
   for v in 0..depth {
+    invariant are_sums(sums_a, own, :one, v) and are_sums(sums_b, seen, :one, v)
+    invariant are_sums(squares_a, own, own, v) and are_sums(squares_b, seen, seen, v)
+    invariant are_sums(products, own, seen, v)
+
     (a, b) = (@brightness[v], other[v])
+    prove holds(a, own, v) and holds(b, seen, v)
     add_products(edit sums_a, a, ones)
     add_products(edit sums_b, b, ones)
     add_products(edit squares_a, a, a)
@@ -118,12 +212,21 @@ pub inline fn Patch.similarity(self, level: Level, spot: Spot) -> F64 {
 }
 
 inline fn samples(level: Level, spot: Spot) -> [Rows; depth] {
+  spec square = spot.in_level(level)
+  claim every v in 0..depth { are_samples(result[v], square, 0, v) }
+
   block = Block<depth + 1>.new(level, spot.left >> 8, spot.top >> 8)
   var found = [ones; depth]
   blend_at(spot, blend => {
     var upper = blend.across(block.pixels(0), 0)
+    proof blends_across(blend, block, square, 0, 0, 0)
     for v in 0..depth {
+      invariant are_blends(upper, square, 0, v)
+      invariant every done in 0..v { are_samples(found[done], square, 0, done) }
+
       lower = blend.across(block.pixels(v + 1), 0)
+      proof blends_across(blend, block, square, 0, v + 1, 0)
+      proof blends_down(blend, upper, lower, square, 0, v)
       found[v] = blend.down(upper, lower)
       upper = lower
     }
@@ -152,6 +255,12 @@ inline fn Blend.across(self, pixels: Pixels, first: Int) -> Rows {
 }
 
 inline fn Blend.down(self, upper: Rows, lower: Rows) -> Rows {
+  claim every k in 0..32 {
+    result[k]
+      == high_product(upper[k], 8192 -% @lower_shares[k])
+        +% high_product(lower[k], @lower_shares[k])
+  }
+
   upper_shares = minus([32 * 256; 32], @lower_shares)
   var blended = upper
   for k in 0..32 {

@@ -23,8 +23,17 @@ pub type Level {
   pub readonly pixels: List<i8> = [],
 }
 
+pub const empty = Level {}
+
 // Where pixel (x, y) is in `pixels`. It may be in the border.
 pub inline fn Level.index(self, x: Int, y: Int) -> Int { (y + border) * @stride + x + border }
+
+// The pixel at (x, y), for claims.
+pub spec fn Level.pixel(self, x: Int, y: Int) -> Int {
+  claim -128 <= result <= 127
+
+  @pixels.get((y + border) * @stride + x + border) else 0
+}
 
 // Level 0 is the frame itself.
 pub type Pyramid { pub readonly levels: List<Level> = [] }

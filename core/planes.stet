@@ -1,0 +1,88 @@
+// What the vector code works out about a window, said a sample at a time and in exact arithmetic.
+// Only claims use this.
+
+import ./pyramid { Level }
+
+// The 16 by 16 samples of a level from (left, top) on, which is in 256ths of a pixel.
+pub spec data Square { level: Level, left: Int, top: Int }
+
+// The brightness at a column and row, in 32nds of a gray level from mid gray. It's blended from the
+// four pixels around it, and each row's share is rounded down.
+pub spec fn Square.sample(self, u: Int, v: Int) -> Int {
+  opaque
+
+  claim -4096 <= result <= 4064
+
+  (x, y) = ((@left >> 8) + u, (@top >> 8) + v)
+  share_of(blend(@level, x, y, @left & 255), 256 - (@top & 255))
+    + share_of(blend(@level, x, y + 1, @left & 255), @top & 255)
+}
+
+// The brightness some 256ths of the way to the next pixel, in 256ths of a gray level.
+pub spec fn blend(level: Level, x: Int, y: Int, share: Int) -> Int {
+  require 0 <= share <= 256
+  claim -128 * 256 <= result <= 127 * 256
+
+  (256 - share) * level.pixel(x, y) + share * level.pixel(x + 1, y)
+}
+
+pub spec fn share_of(blended: Int, share: Int) -> Int {
+  require -128 * 256 <= blended <= 127 * 256, 0 <= share <= 256
+  claim -16 * share <= result and 8 * result <= 127 * share
+
+  (blended * share) >> 11
+}
+
+// A number for each column and row of a window.
+pub spec type Plane =
+  | one
+  | brightness(Square)
+  | across(Square)
+  | down(Square)
+  | error(Square, Square)
+
+pub spec fn Plane.at(self, u: Int, v: Int) -> Int {
+  claim -8160 <= result <= 8160
+
+  match self {
+    :one => 1
+    :brightness(square) => square.sample(u, v)
+    :across(square) => square.sample(u + 1, v) - square.sample(u - 1, v)
+    :down(square) => square.sample(u, v + 1) - square.sample(u, v - 1)
+    :error(square, other) => square.sample(u, v) - other.sample(u, v)
+  }
+}
+
+// The sum of two planes' 256 products.
+pub spec fn dot(a: Plane, b: Plane) -> Int {
+  opaque
+
+  claim -256 * 8160 * 8160 <= result <= 256 * 8160 * 8160
+
+  range_list(0, 16).sum(u => column(a, b, u, 8))
+}
+
+pub spec fn is_dot(total: F64, a: Plane, b: Plane) -> Bool { identical(total, F64(dot(a, b))) }
+
+// The sum of one column's products, in the first `count` rows of each half of the window.
+pub spec fn column(a: Plane, b: Plane, u: Int, count: Int) -> Int {
+  require count >= 0
+  claim -2 * count * 8160 * 8160 <= result <= 2 * count * 8160 * 8160
+  claim if b is :one { -2 * count * 8160 <= result <= 2 * count * 8160 }
+
+  if count == 0 { return 0 }
+  v = count - 1
+  column(a, b, u, v) + a.at(u, v) * b.at(u, v) + a.at(u, v + 8) * b.at(u, v + 8)
+}
+
+// It's 1 for planes that differ only in brightness and contrast, and 0 if they have nothing in
+// common or one is flat.
+pub spec fn correlation(a: Plane, b: Plane) -> F64 {
+  spread = covariance(a, a) * covariance(b, b)
+  if spread == 0.0 { 0.0 } else { covariance(a, b) / spread.sqrt() }
+}
+
+// The sum of the products, once the means are taken away.
+pub spec fn covariance(a: Plane, b: Plane) -> F64 {
+  F64(dot(a, b)) - F64(dot(a, :one)) * F64(dot(b, :one)) / 256.0
+}
