@@ -33,6 +33,20 @@ pub spec fn share_of(blended: Int, share: Int) -> Int {
   (blended * share) >> 11
 }
 
+// The 16 by 16 samples that each lie midway between four pixels, from the pixel at (left, top) on.
+pub spec data Tile { level: Level, left: Int, top: Int }
+
+// The brightness between a pixel and those to its right and below, in quarters of a gray level.
+pub spec fn midway(level: Level, x: Int, y: Int) -> Int {
+  opaque
+
+  claim -512 <= result <= 508
+
+  level.pixel(x, y) + level.pixel(x + 1, y) + level.pixel(x, y + 1) + level.pixel(x + 1, y + 1)
+}
+
+pub spec fn Tile.sample(self, u: Int, v: Int) -> Int { midway(@level, @left + u, @top + v) }
+
 // A number for each column and row of a window.
 pub spec type Plane =
   | one
@@ -40,6 +54,8 @@ pub spec type Plane =
   | across(Square)
   | down(Square)
   | error(Square, Square)
+  | tile(Tile)
+  | tile_error(Tile, Tile)
 
 pub spec fn Plane.at(self, u: Int, v: Int) -> Int {
   claim -8160 <= result <= 8160
@@ -50,6 +66,8 @@ pub spec fn Plane.at(self, u: Int, v: Int) -> Int {
     :across(square) => square.sample(u + 1, v) - square.sample(u - 1, v)
     :down(square) => square.sample(u, v + 1) - square.sample(u, v - 1)
     :error(square, other) => square.sample(u, v) - other.sample(u, v)
+    :tile(tile) => tile.sample(u, v)
+    :tile_error(tile, other) => tile.sample(u, v) - other.sample(u, v)
   }
 }
 
@@ -69,6 +87,7 @@ pub spec fn column(a: Plane, b: Plane, u: Int, count: Int) -> Int {
   require count >= 0
   claim -2 * count * 8160 * 8160 <= result <= 2 * count * 8160 * 8160
   claim if b is :one { -2 * count * 8160 <= result <= 2 * count * 8160 }
+  claim if a is :tile(_) and b is :tile(_) { -count << 19 <= result <= count << 19 }
 
   if count == 0 { return 0 }
   v = count - 1
