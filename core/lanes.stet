@@ -18,10 +18,13 @@ pub inline fn has(lanes: Lanes, lane: Lane) -> Bool { lanes & only(lane) != 0 }
 
 pub inline fn those(passes: fn(Lane) -> Bool) -> Lanes { masks.bitmask_x32(k => passes(k)) }
 
-pub inline fn visit(lanes: Lanes, action: fn(Lane)) {
+pub inline fn visit(lanes: Lanes, action: fn(Int)) {
   var left = lanes
   while left != 0 {
     decreases left
+    invariant every k in 0..count {
+      has(left, k) == (has(lanes, k) and k >= left.trailing_zeros())
+    }
 
     action(left.trailing_zeros())
     left &= left - 1

@@ -1,6 +1,7 @@
 // What the vector code works out about a window, said a sample at a time and in exact arithmetic.
 // Only claims use this.
 
+import ./lanes { Pair }
 import ./pyramid { Level }
 
 // The 16 by 16 samples of a level from (left, top) on, which is in 256ths of a pixel.
@@ -104,4 +105,64 @@ pub spec fn correlation(a: Plane, b: Plane) -> F64 {
 // The sum of the products, once the means are taken away.
 pub spec fn covariance(a: Plane, b: Plane) -> F64 {
   F64(dot(a, b)) - F64(dot(a, :one)) * F64(dot(b, :one)) / 256.0
+}
+
+// The window that's centered on a place, to the nearest 256th of a pixel.
+pub spec fn around(level: Level, place: Pair) -> Square {
+  Square { level, left: in_256ths(place.x - 7.5), top: in_256ths(place.y - 7.5) }
+}
+
+spec fn in_256ths(pixels: F64) -> Int { (256.0 * pixels).round_half_even().to_int_clamped() }
+
+spec fn mean(plane: Plane) -> F64 { F64(dot(plane, :one)) / 256.0 }
+
+// The sum of two slopes' products, once their means are taken away.
+spec fn moment(a: Plane, b: Plane) -> F64 { F64(dot(a, b)) - 256.0 * mean(a) * mean(b) }
+
+pub spec fn Square.mean_across(self) -> F64 { mean(:across(self)) }
+pub spec fn Square.mean_down(self) -> F64 { mean(:down(self)) }
+pub spec fn Square.xx(self) -> F64 { moment(:across(self), :across(self)) }
+pub spec fn Square.xy(self) -> F64 { moment(:across(self), :down(self)) }
+pub spec fn Square.yy(self) -> F64 { moment(:down(self), :down(self)) }
+
+// The sum of the squared slopes, in gray levels per pixel, in the direction where that's least.
+pub spec fn Square.texture(self) -> F64 {
+  opaque
+
+  (xx, xy, yy) = (@xx(), @xy(), @yy())
+  (xx + yy - ((xx - yy) * (xx - yy) + 4.0 * xy * xy).sqrt()) / (2.0 * 64.0 * 64.0)
+}
+
+// The mean squared slope, in gray levels per pixel.
+pub spec fn Square.steepness(self) -> F64 {
+  opaque
+
+  (@xx() + @yy()) / (256.0 * 64.0 * 64.0)
+}
+
+// The least-squares estimate of the way from another window to where this one matches best.
+pub spec fn Square.step(self, other: Square) -> Pair {
+  opaque
+
+  errors = Plane.error(self, other)
+  pull_x = F64(dot(errors, :across(self))) - F64(dot(errors, :one)) * @mean_across()
+  pull_y = F64(dot(errors, :down(self))) - F64(dot(errors, :one)) * @mean_down()
+  scale = 2.0 / (@xx() * @yy() - @xy() * @xy())
+  Pair {
+    x: (@yy() * pull_x - @xy() * pull_y) * scale,
+    y: (@xx() * pull_y - @xy() * pull_x) * scale,
+  }
+}
+
+// The variance of the difference, in gray levels squared.
+pub spec fn Square.mismatch(self, other: Square) -> F64 {
+  opaque
+
+  covariance(:error(self, other), :error(self, other)) / (256.0 * 32.0 * 32.0)
+}
+
+pub spec fn Square.similarity(self, other: Square) -> F64 {
+  opaque
+
+  correlation(:brightness(self), :brightness(other))
 }

@@ -3,8 +3,9 @@
 // Each call works on the lanes that it's given, whose places may be up to 8 pixels outside the
 // level.
 
-import ./lanes { Lane, Lanes, Numbers, Pair, Pairs }
+import ./lanes { Lane, Lanes, Numbers, Pair, Pairs, has }
 import ./patch { Errors, Patch, Spot, Subpixels }
+import ./planes { Plane, Square, around, is_dot }
 import ./pyramid { Level }
 import ./rows { area }
 
@@ -37,13 +38,35 @@ pub inline fn Windows.new() -> Windows { Windows { patches: [patch.blank; lanes.
 
 // Takes the pixels around each place.
 pub simd fn Windows.load(edit self, level: Level, places: Pairs, chosen: Lanes) {
+  claim every k in 0..lanes.count {
+    if has(chosen, k) {
+      @is_ready(k, around(level, places.at(k)))
+    } else {
+      identical(@square(k), (old self).square(k))
+    }
+  }
+
   spots = Spots.new(places)
   lanes.visit(chosen, k => {
+    invariant every j in 0..lanes.count {
+      if has(chosen, j) and j < k {
+        identical(@square(j), around(level, places.at(j)))
+          and are_slope_sums(@errors[j], @square(j))
+          and identical(@mean_down[j], @square(j).mean_down())
+      } else {
+        identical(@square(j), (old self).square(j))
+      }
+    }
+
     slopes = @patches[k].load(level, spots.at(k))
     (@errors[k], @mean_down[k]) = (slopes.0, slopes.1 / area)
   })
 
   for k in 0..lanes.count {
+    invariant every j in 0..k {
+      if has(chosen, j) { @is_ready(j, @square(j)) }
+    }
+
     (across, down) = (@errors[k][3] / area, @mean_down[k])
     xx = @errors[k][0] - area * across * across
     xy = @errors[k][1] - area * across * down
@@ -60,6 +83,8 @@ pub simd fn Windows.load(edit self, level: Level, places: Pairs, chosen: Lanes) 
 // The mean squared slope, in gray levels per pixel. It's about the mismatch of being a pixel out of
 // place along each axis.
 pub inline fn Windows.steepness(self, k: Lane) -> F64 {
+  claim if @is_ready(k, @square(k)) { identical(result, @square(k).steepness()) }
+
   (@xx[k] + @yy[k]) / (area * slope_scale * slope_scale)
 }
 
@@ -74,15 +99,35 @@ pub simd fn Windows.compare(
   chosen: Lanes,
   purpose: Purpose,
 ) {
+  claim every k in 0..lanes.count {
+    if has(chosen, k) and purpose is not :step {
+      identical(@mismatch(k), @square(k).mismatch(around(level, places.at(k))))
+    }
+  }
+
+  claim every k in 0..lanes.count {
+    if has(chosen, k) and purpose is not :mismatch and @is_ready(k, @square(k)) {
+      identical(@step(k), @square(k).step(around(level, places.at(k))))
+    }
+  }
+
+  claim every k in 0..lanes.count { has(chosen, k) or identical(@errors[k], (old @errors)[k]) }
+
   spots = Spots.new(places)
   match purpose {
     :step => lanes.visit(chosen, k => {
+      invariant @has_compared(old self, level, places, chosen, purpose, k)
+
       @errors[k] = @patches[k].errors(level, spots.at(k), true, false)
     })
     :mismatch => lanes.visit(chosen, k => {
+      invariant @has_compared(old self, level, places, chosen, purpose, k)
+
       @errors[k] = @patches[k].errors(level, spots.at(k), false, true)
     })
     :both => lanes.visit(chosen, k => {
+      invariant @has_compared(old self, level, places, chosen, purpose, k)
+
       @errors[k] = @patches[k].errors(level, spots.at(k), true, true)
     })
   }
@@ -105,6 +150,12 @@ pub inline fn Windows.mismatch(self, k: Lane) -> F64 {
 }
 
 pub simd fn Windows.mismatches(edit self, level: Level, places: Pairs, chosen: Lanes) -> Numbers {
+  claim every k in 0..lanes.count {
+    if has(chosen, k) {
+      identical(result[k], @square(k).mismatch(around(level, places.at(k))))
+    }
+  }
+
   @compare(level, places, chosen, :mismatch)
   var found = lanes.zeros
   for k in 0..lanes.count { found[k] = @mismatch(k) }
@@ -113,9 +164,24 @@ pub simd fn Windows.mismatches(edit self, level: Level, places: Pairs, chosen: L
 
 // The correlation of each window with a level, at its own place.
 pub simd fn Windows.similarities(self, level: Level, places: Pairs, chosen: Lanes) -> Numbers {
+  claim every k in 0..lanes.count {
+    if has(chosen, k) {
+      identical(result[k], @square(k).similarity(around(level, places.at(k))))
+    }
+  }
+
   spots = Spots.new(places)
   var found = lanes.zeros
-  lanes.visit(chosen, k => { found[k] = @patches[k].similarity(level, spots.at(k)) })
+  lanes.visit(chosen, k => {
+    invariant every j in 0..lanes.count {
+      if has(chosen, j) and j < k {
+        identical(found[j], @square(j).similarity(around(level, places.at(j))))
+      }
+    }
+
+    found[k] = @patches[k].similarity(level, spots.at(k))
+  })
+
   found
 }
 
@@ -123,6 +189,11 @@ pub simd fn Windows.similarities(self, level: Level, places: Pairs, chosen: Lane
 type Spots { corners: Pairs }
 
 inline fn Spots.new(places: Pairs) -> Spots {
+  claim every k in 0..lanes.count {
+    identical(result.corners.x[k], in_256ths(places.x[k] - radius))
+      and identical(result.corners.y[k], in_256ths(places.y[k] - radius))
+  }
+
   var corners = Pairs {}
   corners.set_all(k => Pair {
     x: in_256ths(places.x[k] - radius),
@@ -139,5 +210,59 @@ inline fn Spots.at(self, k: Lane) -> Spot {
 }
 
 inline fn whole(number: F64) -> Subpixels {
+  claim result == number.to_int_clamped()
+
   number.to_int(-1 << 36, 1 << 36) else panic("a window is far outside its frame")
+}
+
+// What follows are the terms that the claims use.
+
+// Where a lane's window was last loaded from.
+pub spec fn Windows.square(self, k: Lane) -> Square { @patches[k].square }
+
+// A lane has a window, and its measures. A load spoils those in the lanes that it isn't given.
+pub spec fn Windows.is_ready(self, k: Lane, square: Square) -> Bool {
+  identical(@square(k), square)
+    and identical(@mean_across[k], square.mean_across())
+    and identical(@mean_down[k], square.mean_down())
+    and identical(@xx[k], square.xx())
+    and identical(@xy[k], square.xy())
+    and identical(@yy[k], square.yy())
+    and identical(@step_scale[k], 2.0 / (square.xx() * square.yy() - square.xy() * square.xy()))
+    and identical(@texture[k], square.texture())
+}
+
+spec fn are_slope_sums(sums: Errors, square: Square) -> Bool {
+  (x, y) = (Plane.across(square), Plane.down(square))
+  is_dot(sums[0], x, x)
+    and is_dot(sums[1], x, y)
+    and is_dot(sums[2], y, y)
+    and is_dot(sums[3], x, :one)
+}
+
+spec fn are_error_sums(sums: Errors, own: Square, seen: Square, purpose: Purpose) -> Bool {
+  errors = Plane.error(own, seen)
+  is_dot(sums[2], errors, :one)
+    and (purpose is :step or is_dot(sums[3], errors, errors))
+    and (purpose is :mismatch
+      or is_dot(sums[0], errors, :across(own)) and is_dot(sums[1], errors, :down(own)))
+}
+
+// The chosen lanes before `end` have been compared, and the rest are as they were.
+spec fn Windows.has_compared(
+  self,
+  before: Windows,
+  level: Level,
+  places: Pairs,
+  chosen: Lanes,
+  purpose: Purpose,
+  end: Int,
+) -> Bool {
+  every k in 0..lanes.count {
+    if has(chosen, k) and k < end {
+      are_error_sums(@errors[k], @square(k), around(level, places.at(k)), purpose)
+    } else {
+      identical(@errors[k], before.errors[k])
+    }
+  }
 }
