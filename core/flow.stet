@@ -5,9 +5,12 @@
 //
 // Each lane has a search of its own, and none affects another.
 
+part flow_model, flow_proof
+
 import ./frame { Point }
-import ./lanes { Lane, Lanes, Pair, Pairs }
+import ./lanes { Lane, Lanes, Numbers, Pair, Pairs, has }
 import ./nearby { reach }
+import ./planes { Square, around }
 import ./pyramid { Level, Pyramid }
 import ./rows { area }
 import ./window { Windows, radius }
@@ -51,6 +54,10 @@ pub fn Searches.at(self, k: Lane) -> Search {
 // A shift for each of the lanes that `found` one.
 data Matches { shifts: Pairs, found: Lanes }
 
+spec fn Matches.at(self, k: Lane) -> Pair? {
+  if has(@found, k) { @shifts.at(k) } else { none }
+}
+
 inline fn is_within_reach(shift: Pair) -> Bool {
   (shift.x.abs() <= F64(reach) + 0.5) & (shift.y.abs() <= F64(reach) + 0.5)
 }
@@ -62,6 +69,8 @@ inline fn swings_back(step: Pair, before: Pair) -> Bool {
 
 // Searches for one point.
 pub fn search(from: Pyramid, to: Pyramid, start: Point) -> Search {
+  claim identical(result, search_alone(from.levels, to.levels, Pair { x: start.x, y: start.y }))
+
   var origins = Pairs {}, windows = Windows.new()
   origins.set(0, Pair { x: start.x, y: start.y })
   search_all(from, to, origins, lanes.only(0), edit windows).at(0)
@@ -77,11 +86,42 @@ pub simd fn search_all(
   chosen: Lanes,
   edit windows: Windows,
 ) -> Searches {
+  claim every k in 0..lanes.count {
+    if has(chosen, k) {
+      identical(result.at(k), search_alone(from.levels, to.levels, origins.at(k)))
+        and identical(windows.square(k), around(finest_of(from.levels), origins.at(k)))
+    } else {
+      not has(result.found, k)
+    }
+  }
+
   finest = to.levels[0]
   var far = descend(from, to, origins, chosen, edit windows)
   textured = chosen & with_texture(windows)
   unsettled = textured & ~short_and_exact(edit windows, finest, origins, far)
   near = look_nearby(edit windows, from.levels[0], finest, origins, unsettled)
+
+  prove every k in 0..lanes.count {
+    has(textured, k)
+      == (has(chosen, k) and has_texture(around(finest_of(from.levels), origins.at(k))))
+  }
+
+  prove every k in 0..lanes.count { has(textured, k) or not has(far.found, k) } by {
+    unfold descent(from.levels, to.levels, origins.at(k))
+  }
+
+  prove every k in 0..lanes.count { has(unsettled, k) or not has(near.found, k) }
+  prove every k in 0..lanes.count {
+    has(unsettled, k)
+      == (has(textured, k)
+        and not (far.at(k) is some(shift)
+          and is_short_and_exact(
+            around(finest_of(from.levels), origins.at(k)),
+            finest,
+            origins.at(k),
+            shift,
+          )))
+  }
 
   var nearer = near.found
   disputed = near.found & ~(far.found & within_reach(far.shifts))
@@ -90,7 +130,25 @@ pub simd fn search_all(
     windows.load(from.levels[0], origins, disputed)
   }
 
+  prove every k in 0..lanes.count {
+    has(nearer, k)
+      == (near.at(k) is some(shift)
+        and not (not (far.at(k) is some(long) and is_short(long))
+          and is_overruled(from.levels, to.levels, origins.at(k), shift, far.at(k))))
+  }
+
   far.shifts.take_from(near.shifts, nearer)
+  prove every k in 0..lanes.count {
+    if has(textured, k) {
+      identical(
+        Matches { shifts: far.shifts, found: far.found | nearer }.at(k),
+        best_shift(from.levels, to.levels, origins.at(k)),
+      )
+    } else {
+      not has(far.found | nearer, k)
+    }
+  }
+
   ends = origins.plus(far.shifts)
   Searches {
     ends,
@@ -108,8 +166,25 @@ simd fn descend(
   chosen: Lanes,
   edit windows: Windows,
 ) -> Matches {
+  claim every k in 0..lanes.count {
+    if has(chosen, k) {
+      identical(result.at(k), descent(from.levels, to.levels, origins.at(k)))
+        and windows.is_ready(k, around(finest_of(from.levels), origins.at(k)))
+    } else {
+      not has(result.found, k) and identical(windows.square(k), (old windows).square(k))
+    }
+  }
+
   var shifts = Pairs {}
   for at in reverse 1..from.levels.size {
+    invariant every k in 0..lanes.count {
+      if has(chosen, k) {
+        identical(shifts.at(k), guess_from(from.levels, to.levels, origins.at(k), at))
+      } else {
+        identical(windows.square(k), (old windows).square(k))
+      }
+    }
+
     here = origins.times(1.0 / F64(1 << at))
     windows.load(from.levels[at], here, chosen)
 
@@ -135,6 +210,16 @@ simd fn short_and_exact(
   here: Pairs,
   matches: Matches,
 ) -> Lanes {
+  proved require every k in 0..lanes.count {
+    if has(matches.found, k) { windows.is_ready(k, windows.square(k)) }
+  }
+
+  claim every k in 0..lanes.count {
+    has(result, k)
+      == (matches.at(k) is some(shift)
+        and is_short_and_exact(windows.square(k), level, here.at(k), shift))
+  }
+
   short = matches.found & within_reach(matches.shifts)
   windows.compare(level, here.plus(matches.shifts), short, :mismatch)
   short & lanes.those(k => windows.mismatch(k) <= 0.1 * windows.texture[k] / area)
@@ -148,8 +233,23 @@ simd fn look_nearby(
   here: Pairs,
   chosen: Lanes,
 ) -> Matches {
+  proved require every k in 0..lanes.count {
+    if has(chosen, k) { windows.is_ready(k, around(from, here.at(k))) }
+  }
+
+  claim every k in 0..lanes.count {
+    identical(result.at(k), if has(chosen, k) { match_nearby(from, to, here.at(k)) } else { none })
+  }
+
   var guesses = Pairs {}, likely: Lanes = 0
   lanes.visit(chosen, k => {
+    invariant every j in 0..lanes.count {
+      identical(
+        Matches { shifts: guesses, found: likely }.at(j),
+        if has(chosen, j) and j < k { guess_nearby(from, to, here.at(j)) } else { none },
+      )
+    }
+
     // A fine weave has look-alikes even within reach. This breaks their tie for the nearest.
     toll = 0.01 * windows.texture[k] / area
     limit = max_near_mismatch * windows.steepness(k)
@@ -178,6 +278,14 @@ fn overruled(
   far: Matches,
   edit windows: Windows,
 ) -> Lanes {
+  claim every k in 0..lanes.count {
+    if near.at(k) is some(shift) {
+      has(result, k) == is_overruled(from.levels, to.levels, origins.at(k), shift, far.at(k))
+    } else {
+      not has(result, k) and identical(windows.square(k), (old windows).square(k))
+    }
+  }
+
   rivals = Matches { ..far, found: near.found & far.found }
   beaten = far_better(from.levels, to.levels, origins, rivals, near.shifts, edit windows)
   unrivaled = near.found & ~far.found
@@ -207,8 +315,26 @@ fn far_better(
   near: Pairs,
   edit windows: Windows,
 ) -> Lanes {
+  claim every k in 0..lanes.count {
+    if far.at(k) is some(shift) {
+      has(result, k) == is_far_better(from, to, origins.at(k), shift, near.at(k), 0, 0.0)
+    } else {
+      not has(result, k) and identical(windows.square(k), (old windows).square(k))
+    }
+  }
+
   var undecided = far.found, better: Lanes = 0, finer_steepness = lanes.zeros
   for at, level in to {
+    invariant every k in 0..lanes.count {
+      if has(far.found, k) {
+        stands(from, to, origins, far, near, k, at, undecided, better, finer_steepness)
+      } else {
+        not has(undecided, k)
+          and not has(better, k)
+          and identical(windows.square(k), (old windows).square(k))
+      }
+    }
+
     if undecided == 0 { break }
 
     scale = 1.0 / F64(1 << at)
@@ -218,22 +344,85 @@ fn far_better(
     margin = if at == 0 { radius } else { radius + 2.0 }
     var here = origins.times(scale), with_room: Lanes = 0
     lanes.visit(undecided, k => {
+      invariant every j in 0..lanes.count {
+        place = origins.at(j).times(scale)
+        if has(undecided, j) and j < k {
+          identical(
+            Matches { shifts: here, found: with_room }.at(j),
+            place_with_room(level, place, long.at(j), short.at(j), at),
+          )
+        } else {
+          not has(with_room, j) and identical(here.at(j), place)
+        }
+      }
+
       x = keep_inside(here.x[k], long.x[k], short.x[k], level.width, margin) else return
       y = keep_inside(here.y[k], long.y[k], short.y[k], level.height, margin) else return
       here.set(k, Pair { x, y })
       with_room |= lanes.only(k)
     })
 
+    prove identical(scale, scale_at(at)) and identical(level, level_at(to, at))
+    prove every k in 0..lanes.count {
+      if has(undecided, k) and not has(with_room, k) {
+        not is_far_better(
+          from,
+          to,
+          origins.at(k),
+          far.shifts.at(k),
+          near.at(k),
+          at,
+          finer_steepness[k],
+        )
+      }
+    }
+
     windows.load(from[at], here, with_room)
     far_mismatch = windows.mismatches(level, here.plus(long), with_room)
     near_mismatch = windows.mismatches(level, here.plus(short), with_room)
+    spec (was_undecided, was_better, last_steepness) = (undecided, better, finer_steepness)
     undecided = 0
     lanes.visit(with_room, k => {
+      invariant every j in 0..lanes.count {
+        if has(with_room, j) and j < k {
+          stands(from, to, origins, far, near, j, at + 1, undecided, better, finer_steepness)
+        } else {
+          not has(undecided, j)
+            and has(better, j) == has(was_better, j)
+            and identical(finer_steepness[j], last_steepness[j])
+        }
+      }
+
       // A look-alike can happen to match exactly, while the true match is off by this much. That
       // comes of sampling between pixels, most of all in the frame itself, which may be sharp, of
       // the false patterns that a finer level's detail leaves in this one, and of rounding.
       sampling = if at == 0 { windows.steepness(k) } else { 0.5 * windows.steepness(k) }
       slack = sampling + 0.25 * finer_steepness[k] + 0.5
+      proof {
+        prove has(was_undecided, k)
+          and has(far.found, k)
+          and not has(better, k)
+          and not has(undecided, k)
+        prove identical(
+          place_with_room(level, origins.at(k).times(scale_at(at)), long.at(k), short.at(k), at),
+          some(here.at(k)),
+        )
+        prove identical(windows.square(k), around(level_at(from, at), here.at(k)))
+        weighs_level(
+          from,
+          to,
+          origins.at(k),
+          far.shifts.at(k),
+          near.at(k),
+          at,
+          finer_steepness[k],
+          here.at(k),
+          far_mismatch[k],
+          near_mismatch[k],
+          slack,
+        )
+      }
+
       if near_mismatch[k] > clear_lead * far_mismatch[k] + slack {
         better |= lanes.only(k)
       } else if far_mismatch[k] <= clear_lead * near_mismatch[k] + slack {
@@ -265,6 +454,21 @@ simd fn refine(
   chosen: Lanes,
   pass: Pass,
 ) -> Matches {
+  proved require every k in 0..lanes.count {
+    if has(chosen, k) { windows.is_ready(k, windows.square(k)) }
+  }
+
+  claim every k in 0..lanes.count {
+    identical(
+      result.at(k),
+      if has(chosen, k) {
+        refined(windows.square(k), level, here.at(k), guesses.at(k), pass)
+      } else {
+        none
+      },
+    )
+  }
+
   var shifts = guesses, there = here.plus(guesses), steps = Pairs {}
   var found = chosen & inside(level, there, -radius)
 
@@ -281,7 +485,44 @@ simd fn refine(
 
   var moving = found
   for number in 1..=max_steps {
+    invariant every k in 0..lanes.count {
+      own = windows.square(k)
+      answer = if has(chosen, k) {
+        refined(own, level, here.at(k), guesses.at(k), pass)
+      } else {
+        none
+      }
+
+      if has(moving, k) {
+        has(chosen, k)
+          and has(found, k)
+          and identical(
+            answer,
+            settled(
+              own,
+              level,
+              here.at(k),
+              shifts.at(k),
+              windows.step(k),
+              steps.at(k),
+              pass,
+              max_steps + 1 - number,
+            ),
+          )
+      } else {
+        identical(answer, Matches { shifts, found }.at(k))
+      }
+    }
+
+    spec last_steps = steps
     for k in 0..lanes.count {
+      invariant every j in 0..lanes.count {
+        identical(
+          steps.at(j),
+          if j < k { damped(windows.step(j), last_steps.at(j), pass) } else { last_steps.at(j) },
+        )
+      }
+
       estimate = windows.step(k)
       steps.set(
         k,
@@ -301,12 +542,20 @@ simd fn refine(
 }
 
 inline fn with_texture(windows: Windows) -> Lanes {
+  claim every k in 0..lanes.count { has(result, k) == (windows.texture[k] >= min_texture) }
+
   lanes.those(k => windows.texture[k] >= min_texture)
 }
 
-inline fn within_reach(shifts: Pairs) -> Lanes { lanes.those(k => is_within_reach(shifts.at(k))) }
+inline fn within_reach(shifts: Pairs) -> Lanes {
+  claim every k in 0..lanes.count { has(result, k) == is_short(shifts.at(k)) }
+
+  lanes.those(k => is_within_reach(shifts.at(k)))
+}
 
 inline fn inside(level: Level, places: Pairs, margin: F64) -> Lanes {
+  claim every k in 0..lanes.count { has(result, k) == is_inside(level, places.at(k), margin) }
+
   (right, bottom) = (F64(level.width - 1) - margin, F64(level.height - 1) - margin)
   lanes.those(k => {
     (x, y) = (places.x[k], places.y[k])

@@ -16,7 +16,11 @@ pub inline fn only(lane: Lane) -> Lanes { u32(1) << lane }
 
 pub inline fn has(lanes: Lanes, lane: Lane) -> Bool { lanes & only(lane) != 0 }
 
-pub inline fn those(passes: fn(Lane) -> Bool) -> Lanes { masks.bitmask_x32(k => passes(k)) }
+pub inline fn those(passes: fn(Lane) -> Bool) -> Lanes {
+  claim every k in 0..count { has(result, k) == passes(k) }
+
+  masks.bitmask_x32(k => passes(k))
+}
 
 pub inline fn visit(lanes: Lanes, action: fn(Int)) {
   var left = lanes
@@ -61,12 +65,16 @@ pub inline fn Pairs.set_all(edit self, pair_for: fn(Lane) -> Pair) {
 }
 
 pub inline fn Pairs.plus(self, other: Pairs) -> Pairs {
+  claim every k in 0..count { identical(result.at(k), @at(k).plus(other.at(k))) }
+
   var sums = Pairs {}
   sums.set_all(k => @at(k).plus(other.at(k)))
   sums
 }
 
 pub inline fn Pairs.times(self, factor: F64) -> Pairs {
+  claim every k in 0..count { identical(result.at(k), @at(k).times(factor)) }
+
   var products = Pairs {}
   products.set_all(k => @at(k).times(factor))
   products
@@ -74,6 +82,10 @@ pub inline fn Pairs.times(self, factor: F64) -> Pairs {
 
 // Copies just some of the lanes.
 pub inline fn Pairs.take_from(edit self, other: Pairs, lanes: Lanes) {
+  claim every k in 0..count {
+    identical(@at(k), if has(lanes, k) { other.at(k) } else { (old self).at(k) })
+  }
+
   for k in 0..count {
     @x[k] = if has(lanes, k) { other.x[k] } else { @x[k] }
     @y[k] = if has(lanes, k) { other.y[k] } else { @y[k] }

@@ -109,6 +109,8 @@ pub spec fn covariance(a: Plane, b: Plane) -> F64 {
 
 // The window that's centered on a place, to the nearest 256th of a pixel.
 pub spec fn around(level: Level, place: Pair) -> Square {
+  opaque
+
   Square { level, left: in_256ths(place.x - 7.5), top: in_256ths(place.y - 7.5) }
 }
 

@@ -1,6 +1,6 @@
 // A frame, and copies of it that are each half as wide and high as the last.
 
-import ./frame { Frame }
+import ./frame { Frame, max_side }
 
 // Each copy repeats its outermost pixels this far on every side, so that a window near the border
 // is read like any other.
@@ -12,13 +12,14 @@ const min_side = 16
 // About how much of a level is a job for one core.
 const band_bytes: Int = 32 * 1024
 
+pub type Extent = Int where 0 <= it <= max_side
 pub type Stride = Int where 0 <= it < 1 << 25
 
 // Pixel (x, y) of one level lies at (2x, 2y) in the level before it. A pixel is kept as its
 // brightness less 128, since the processor multiplies signed bytes by unsigned weights.
 pub type Level {
-  pub readonly width: Int = 0,
-  pub readonly height: Int = 0,
+  pub readonly width: Extent = 0,
+  pub readonly height: Extent = 0,
   pub readonly stride: Stride = 0,
   pub readonly pixels: List<i8> = [],
 }

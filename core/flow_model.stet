@@ -1,0 +1,180 @@
+// What a search finds for one point, with no lanes and no vectors. Only claims use this, and
+// flow.stet gives the reasons for its rules.
+
+part of flow
+
+pub spec fn search_alone(from: [Level], to: [Level], origin: Pair) -> Search {
+  opaque
+
+  if not has_texture(around(finest_of(from), origin)) { return :featureless }
+  shift = best_shift(from, to, origin) else return :left_frame
+  end = origin.plus(shift)
+  if is_inside(finest_of(to), end, 7.5) {
+    :found(Point { x: end.x, y: end.y })
+  } else {
+    :left_frame
+  }
+}
+
+spec fn best_shift(from: [Level], to: [Level], origin: Pair) -> Pair? {
+  far = descent(from, to, origin)
+  if far is some(shift)
+      and is_short_and_exact(around(finest_of(from), origin), finest_of(to), origin, shift) {
+    return far
+  }
+
+  near = match_nearby(finest_of(from), finest_of(to), origin) else return far
+  if not (far is some(shift) and is_short(shift)) and is_overruled(from, to, origin, near, far) {
+    far
+  } else {
+    near
+  }
+}
+
+spec fn descent(from: [Level], to: [Level], origin: Pair) -> Pair? {
+  opaque
+
+  own = around(finest_of(from), origin)
+  if not has_texture(own) { return none }
+  shift = try refined(own, finest_of(to), origin, guess_from(from, to, origin, 1), :fine)
+  if is_inside(finest_of(to), origin.plus(shift), 7.5) { shift } else { none }
+}
+
+// The shift that the levels from `at` up suggest, in the pixels of the level below them.
+spec fn guess_from(from: [Level], to: [Level], origin: Pair, at: Int) -> Pair {
+  decreases from.size - at
+
+  if at >= from.size { return no_shift() }
+  guess = guess_from(from, to, origin, at + 1)
+  here = origin.times(scale_at(at))
+  own = around(level_at(from, at), here)
+  better = if has_texture(own) {
+    refined(own, level_at(to, at), here, guess, :coarse)
+  } else {
+    none
+  }
+
+  (better else guess).times(2.0)
+}
+
+spec fn is_short_and_exact(own: Square, level: Level, here: Pair, shift: Pair) -> Bool {
+  is_short(shift) and own.mismatch(around(level, here.plus(shift))) <= 0.1 * own.texture() / area
+}
+
+spec fn match_nearby(from: Level, to: Level, here: Pair) -> Pair? {
+  opaque
+
+  own = around(from, here)
+  shift = try refined(own, to, here, try guess_nearby(from, to, here), :fine)
+  is_match = is_short(shift) and own.similarity(around(to, here.plus(shift))) >= min_near_similarity
+  if is_match { shift } else { none }
+}
+
+spec fn guess_nearby(from: Level, to: Level, here: Pair) -> Pair? {
+  own = around(from, here)
+  (toll, limit) = (0.01 * own.texture() / area, max_near_mismatch * own.steepness())
+  (across, down) = try nearby.cheapest_shift(from, to, here.x, here.y, toll, limit)
+  Pair { x: F64(across), y: F64(down) }
+}
+
+spec fn is_overruled(from: [Level], to: [Level], origin: Pair, near: Pair, far: Pair?) -> Bool {
+  opaque
+
+  if far is some(shift) { return is_far_better(from, to, origin, shift, near, 0, 0.0) }
+  there = origin.plus(near)
+  descent(to, from, there) is some(back)
+    and is_far_better(to.first_items(1), from.first_items(1), there, back, near.times(-1.0), 0, 0.0)
+}
+
+// What the levels from `at` up say, given the steepness in the one below them.
+spec fn is_far_better(
+  from: [Level],
+  to: [Level],
+  origin: Pair,
+  far: Pair,
+  near: Pair,
+  at: Int,
+  finer_steepness: F64,
+) -> Bool {
+  decreases to.size - at
+
+  if at >= to.size { return false }
+  (level, long, short) = (level_at(to, at), far.times(scale_at(at)), near.times(scale_at(at)))
+  here = place_with_room(level, origin.times(scale_at(at)), long, short, at) else return false
+  own = around(level_at(from, at), here)
+  far_mismatch = own.mismatch(around(level, here.plus(long)))
+  near_mismatch = own.mismatch(around(level, here.plus(short)))
+  slack = slack_at(at, own.steepness(), finer_steepness)
+  near_mismatch > clear_lead * far_mismatch + slack
+    or far_mismatch <= clear_lead * near_mismatch + slack
+      and is_far_better(from, to, origin, far, near, at + 1, own.steepness())
+}
+
+spec fn slack_at(at: Int, steepness: F64, finer_steepness: F64) -> F64 {
+  (if at == 0 { steepness } else { 0.5 * steepness }) + 0.25 * finer_steepness + 0.5
+}
+
+spec fn place_with_room(level: Level, place: Pair, long: Pair, short: Pair, at: Int) -> Pair? {
+  opaque
+
+  margin = if at == 0 { 7.5 } else { 9.5 }
+  x = try keep_inside(place.x, long.x, short.x, level.width, margin)
+  y = try keep_inside(place.y, long.y, short.y, level.height, margin)
+  Pair { x, y }
+}
+
+spec fn refined(own: Square, level: Level, here: Pair, guess: Pair, pass: Pass) -> Pair? {
+  opaque
+
+  there = here.plus(guess)
+  if not is_inside(level, there, -7.5) { return none }
+
+  is_misled = not guess.is_shorter_than(0.5)
+    and own.mismatch(around(level, here)) < own.mismatch(around(level, there))
+  (shift, start) = if is_misled { (no_shift(), here) } else { (guess, there) }
+  settled(own, level, here, shift, own.step(around(level, start)), no_shift(), pass, max_steps)
+}
+
+// Takes the step that's estimated from `shift`, and then as many more as it needs or has left.
+spec fn settled(
+  own: Square,
+  level: Level,
+  here: Pair,
+  shift: Pair,
+  estimate: Pair,
+  last_step: Pair,
+  pass: Pass,
+  steps_left: Int,
+) -> Pair? {
+  decreases steps_left
+
+  step = damped(estimate, last_step, pass)
+  next = shift.plus(step)
+  there = here.plus(next)
+  if not is_inside(level, there, -7.5) { return none }
+  if step.is_shorter_than(pass.short_enough) or steps_left <= 1 { return next }
+  settled(own, level, here, next, own.step(around(level, there)), step, pass, steps_left - 1)
+}
+
+spec fn damped(step: Pair, before: Pair, pass: Pass) -> Pair {
+  step.times(if step.dot(before) < -0.5 * before.dot(before) { pass.damping } else { 1.0 })
+}
+
+spec fn has_texture(square: Square) -> Bool { square.texture() >= min_texture }
+
+spec fn is_short(shift: Pair) -> Bool { shift.x.abs() <= 3.5 and shift.y.abs() <= 3.5 }
+
+pub spec fn is_inside(level: Level, place: Pair, margin: F64) -> Bool {
+  margin <= place.x <= F64(level.width - 1) - margin
+    and margin <= place.y <= F64(level.height - 1) - margin
+}
+
+spec fn no_shift() -> Pair { Pair { x: 0.0, y: 0.0 } }
+
+spec fn scale_at(at: Int) -> F64 {
+  if 0 <= at < 63 { 1.0 / F64(1 << at) } else { 0.0 }
+}
+
+spec fn level_at(levels: [Level], at: Int) -> Level { levels.get(at) else pyramid.empty }
+
+pub spec fn finest_of(levels: [Level]) -> Level { level_at(levels, 0) }
