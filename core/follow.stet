@@ -1,9 +1,10 @@
 // Decides whether a point carries on into the next frame.
 
-import ./flow { Search }
+import ./flow { Search, finest_of, search_alone }
 import ./frame { Point }
-import ./lanes { Lanes, Pair, Pairs }
+import ./lanes { Lanes, Pair, Pairs, has }
 import ./options { Options }
+import ./planes { around }
 import ./pyramid { Pyramid }
 import ./window { Windows }
 
@@ -27,17 +28,60 @@ pub spec fn tracks_back(
   end: Point,
   limit: F64,
 ) -> Bool {
-  flow.search(later, earlier, end) is :found(back) and back.distance_to(start) <= limit
+  found_from(later, earlier, end) is :found(back) and back.distance_to(start) <= limit
 }
 
-pub fn follow(earlier: Pyramid, later: Pyramid, start: Point, options: Options) -> Outcome {
-  tested claim if result is :moved(end) {
+// A point is found ahead, but doesn't track back.
+pub spec fn fails_to_return(earlier: Pyramid, later: Pyramid, start: Point, limit: F64) -> Bool {
+  found_from(earlier, later, start) is :found(end)
+    and not tracks_back(earlier, later, start, end, limit)
+}
+
+// What becomes of a point, whichever others are followed with it.
+pub spec fn outcome_of(
+  earlier: Pyramid,
+  later: Pyramid,
+  start: Point,
+  options: Options,
+) -> Outcome {
+  opaque
+
+  claim if result is :moved(end) {
     tracks_back(earlier, later, start, end, options.max_return_error)
   }
 
-  tested claim (result is :lost(:failed_return))
-    == (flow.search(earlier, later, start) is :found(end)
-      and not tracks_back(earlier, later, start, end, options.max_return_error))
+  claim (result is :lost(:failed_return))
+    == fails_to_return(earlier, later, start, options.max_return_error)
+  claim result is not :lost(:crowded | :resized | :stopped)
+
+  match found_from(earlier, later, start) {
+    :left_frame => :lost(:left_frame)
+    :featureless => :lost(:featureless)
+    :found(end) if not tracks_back(earlier, later, start, end, options.max_return_error) =>
+      :lost(:failed_return)
+    :found(end) if likeness(earlier, later, start, end) < options.min_similarity => :lost(:changed)
+    :found(end) => :moved(end)
+  }
+}
+
+spec fn found_from(from: Pyramid, to: Pyramid, start: Point) -> Search {
+  search_alone(from.levels, to.levels, pair_of(start))
+}
+
+spec fn likeness(earlier: Pyramid, later: Pyramid, start: Point, end: Point) -> F64 {
+  around(finest_of(earlier.levels), pair_of(start))
+    .similarity(around(finest_of(later.levels), pair_of(end)))
+}
+
+spec fn pair_of(point: Point) -> Pair { Pair { x: point.x, y: point.y } }
+
+pub fn follow(earlier: Pyramid, later: Pyramid, start: Point, options: Options) -> Outcome {
+  claim if result is :moved(end) {
+    tracks_back(earlier, later, start, end, options.max_return_error)
+  }
+
+  claim (result is :lost(:failed_return))
+    == fails_to_return(earlier, later, start, options.max_return_error)
 
   follow_all(earlier, later, [start], options)[0]
 }
@@ -49,6 +93,11 @@ pub fn follow_all(
   starts: [Point],
   options: Options,
 ) -> List<Outcome> {
+  claim result.size == starts.size
+  claim every at, start in starts {
+    identical(result[at], outcome_of(earlier, later, start, options))
+  }
+
   // Neighbors go together, since they read much the same pixels.
   var order = List.filled_by(starts.size, at => at)
   order.sort_by_int(
@@ -56,13 +105,26 @@ pub fn follow_all(
       + starts[at].x.to_int_clamped() / 128
   )
 
+  prove every at in order { 0 <= at < starts.size }
+  prove every at in 0..starts.size { order.has(at) }
   var sorted = List.filled(starts.size, Outcome.lost(:stopped))
   sorted.parallel_chunks(lanes.count, (first, edit batch) => {
+    invariant every rank in 0..min(first, starts.size) {
+      identical(sorted[rank], outcome_of(earlier, later, starts[order[rank]], options))
+    }
+
     follow_batch(earlier, later, starts, order[first..][..batch.size], options, edit batch)
   })
 
   var outcomes = copy sorted
-  for rank, at in order { outcomes[at] = sorted[rank] }
+  for rank, at in order {
+    invariant every done in order[..rank] {
+      identical(outcomes[done], outcome_of(earlier, later, starts[done], options))
+    }
+
+    outcomes[at] = sorted[rank]
+  }
+
   outcomes
 }
 
@@ -74,8 +136,17 @@ simd fn follow_batch(
   options: Options,
   edit outcomes: [Outcome],
 ) {
+  proved require picks.size == outcomes.size, picks.size <= lanes.count
+  proved require every at in picks { 0 <= at < starts.size }
+  claim every k, at in picks {
+    identical(outcomes[k], outcome_of(earlier, later, starts[at], options))
+  }
+
   var origins = Pairs {}, chosen: Lanes = 0, windows = Windows.new()
   for k, at in picks {
+    invariant every j in 0..lanes.count { has(chosen, j) == (j < k) }
+    invariant every j in 0..k { identical(origins.at(j), pair_of(starts[picks[j]])) }
+
     origins.set(k, Pair { x: starts[at].x, y: starts[at].y })
     chosen |= lanes.only(k)
   }
@@ -84,6 +155,10 @@ simd fn follow_batch(
   similarities = windows.similarities(later.levels[0], ahead.ends, ahead.found)
   back = flow.search_all(later, earlier, ahead.ends, ahead.found, edit windows)
   for k, at in picks {
+    invariant every j in 0..k {
+      identical(outcomes[j], outcome_of(earlier, later, starts[picks[j]], options))
+    }
+
     outcomes[k] = judge(starts[at], ahead.at(k), back.at(k), similarities[k], options)
   }
 }

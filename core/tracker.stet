@@ -43,7 +43,7 @@ pub fn Tracker.new(options: Options = Options {}) -> Tracker {
 // the tracks that ended, oldest first.
 pub fn Tracker.advance(edit self, frame: Frame) -> List<Ending> {
   claim are_accounted_for(old @tracks, @tracks, result)
-  tested claim every ending in result {
+  claim every ending in result {
     if (old @latest).has_size_of(frame) { @explains(ending) } else { ending.reason == :resized }
   }
 
@@ -51,17 +51,28 @@ pub fn Tracker.advance(edit self, frame: Frame) -> List<Ending> {
   claim @started >= old @started and identical(@options, old @options)
   claim every track in @tracks {
     if track.previous is none {
-      track.number > old @started and select.is_off_edges(frame, track.position)
+      track.number > old @started and track.age == 0 and select.is_off_edges(frame, track.position)
     } else {
       any was in old @tracks { continues(was, track) }
     }
   }
 
   // One that continues has passed the backward check.
-  tested claim every track in @tracks {
+  claim every track in @tracks {
     track.previous is none or any was in old @tracks { @carries_on(was, track) }
   }
 
+  // One that fails that check ends in this frame, and for that reason.
+  claim every was in old @tracks {
+    if (old @latest).has_size_of(frame)
+        and follow.fails_to_return(@earlier, @latest, was.position, @options.max_return_error) {
+      any ending in result {
+        identical(ending.track, was) and ending.reason == :failed_return
+      }
+    }
+  }
+
+  claim have_elbow_room(@tracks, @options.min_spacing)
   claim new_ones_are_spaced(@tracks, @options.min_spacing)
   tested claim select.is_full(frame, @options.min_score, positions(@tracks), @options.min_spacing)
   claim identical(@earlier, old @latest)
@@ -93,12 +104,14 @@ fn Tracker.end_all(edit self, reason: Reason) -> List<Ending> {
 
 // Adds the positions of the tracks that carry on to `taken`.
 fn Tracker.follow_tracks(edit self, edit taken: Grid) -> List<Ending> {
-  proved require taken.points.is_empty()
+  proved require taken.points.is_empty() and taken.max_distance == @options.min_spacing
   claim are_accounted_for(old @tracks, @tracks, result)
   claim every track in @tracks {
-    any was in old @tracks { continues(was, track) }
+    any was in old @tracks { @carries_on(was, track) }
   }
 
+  claim every ending in result { @explains(ending) }
+  claim have_elbow_room(@tracks, @options.min_spacing)
   claim identical(taken.points, positions(@tracks)) and taken.max_distance == old taken.max_distance
 
   // Without this limit, a scene that keeps shrinking would pile up tracks without end. It's well
@@ -110,9 +123,12 @@ fn Tracker.follow_tracks(edit self, edit taken: Grid) -> List<Ending> {
   for at, track in @tracks {
     invariant are_accounted_for(@tracks[..at], live, endings)
     invariant every kept in live {
-      any was in @tracks[..at] { continues(was, kept) }
+      any was in @tracks[..at] { @carries_on(was, kept) }
     }
 
+    invariant every ending in endings { @explains_among(live, ending) }
+    invariant have_elbow_room(live, @options.min_spacing)
+    invariant identical(taken.points, positions(live))
     invariant are_in_order(live, @started)
 
     match outcomes[at] {
@@ -138,6 +154,7 @@ fn Tracker.start_tracks(edit self, frame: Frame, edit taken: Grid) {
   claim every at in old @tracks.size..@tracks.size {
     track = @tracks[at]
     track.previous is none
+      and track.age == 0
       and track.number > old @started
       and select.is_off_edges(frame, track.position)
   }
@@ -151,6 +168,7 @@ fn Tracker.start_tracks(edit self, frame: Frame, edit taken: Grid) {
     invariant every k in 0..at {
       track = @tracks[old @tracks.size + k]
       track.previous is none
+        and track.age == 0
         and track.number > old @started
         and identical(track.position, corners[k].position)
     }
@@ -185,13 +203,15 @@ spec fn are_accounted_for(before: [Track], live: [Track], endings: [Ending]) -> 
 }
 
 spec fn continues(was: Track, track: Track) -> Bool {
-  track.number == was.number and identical(track.previous, some(was.position))
+  track.number == was.number
+    and identical(track.previous, some(was.position))
+    and track.age == was.age + 1
 }
 
 // `track` is `was` a frame later, and has passed the backward check.
 spec fn Tracker.carries_on(self, was: Track, track: Track) -> Bool {
   continues(was, track)
-    and follow.follow(@earlier, @latest, was.position, @options) is :moved(end)
+    and follow.outcome_of(@earlier, @latest, was.position, @options) is :moved(end)
     and identical(end, track.position)
     and follow.tracks_back(
       @earlier, @latest, was.position, track.position, @options.max_return_error,
@@ -199,11 +219,30 @@ spec fn Tracker.carries_on(self, was: Track, track: Track) -> Bool {
 }
 
 // The reason for an ending is the one that following the track gave.
-spec fn Tracker.explains(self, ending: Ending) -> Bool {
-  match follow.follow(@earlier, @latest, ending.track.position, @options) {
+spec fn Tracker.explains(self, ending: Ending) -> Bool { @explains_among(@tracks, ending) }
+
+// One that was followed is only ended if it came within half the spacing of an older, live track.
+spec fn Tracker.explains_among(self, live: [Track], ending: Ending) -> Bool {
+  match follow.outcome_of(@earlier, @latest, ending.track.position, @options) {
     :lost(reason) => ending.reason == reason
-    :moved(_) => ending.reason == :crowded
+    :moved(end) => ending.reason == :crowded and any older in live {
+      older.number < ending.track.number
+        and not are_apart(older.position, end, @options.min_spacing)
+    }
   }
+}
+
+// No track that was followed is within half the spacing of an older one.
+spec fn have_elbow_room(tracks: [Track], spacing: Side) -> Bool {
+  every at, track in tracks {
+    every before in 0..at {
+      track.previous is none or are_apart(tracks[before].position, track.position, spacing)
+    }
+  }
+}
+
+spec fn are_apart(a: Point, b: Point, spacing: Side) -> Bool {
+  a.distance_to(b) >= F64(spacing) / 2.0
 }
 
 // New tracks come last, and each is at the full spacing from all that are before it.
