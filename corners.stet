@@ -50,4 +50,8 @@ pub fn find(picture: Frame, options: Options = Options {}) -> List<Corner> {
 }
 
 // Returns every pixel's corner score, row by row. Pixels within 3 of the border score 0.
-pub fn scores(picture: Frame) -> List<F32> { score.all(picture) }
+pub fn scores(picture: Frame) -> List<F32> {
+  claim score.are_scores(result, picture)
+
+  score.all(picture)
+}

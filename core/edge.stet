@@ -10,6 +10,7 @@ part edge_proof
 
 import ./frame { Frame }
 import ./score { reach }
+import ./slopes { Axis }
 
 // The 7 by 7 pixels around (x, y) show just a straight edge, which gets brighter in some direction:
 // no pixel is darker than one that's less far along. That takes in any angle, contrast and blur,
@@ -37,6 +38,7 @@ pub spec fn along(toward: Direction, x: Int, y: Int) -> Int { x * toward.x + y *
 // Whether the brightness changes enough in a second direction around (x, y) to rule out an edge.
 pub fn has_two_directions(frame: Frame, x: Int, y: Int) -> Bool {
   require reach <= x < frame.width - reach, reach <= y < frame.height - reach
+  claim result == slopes.is_two_way(frame, x, y)
   claim every toward: Direction {
     if is_straight_edge(frame, x, y, toward) { not result }
   }
@@ -47,7 +49,11 @@ pub fn has_two_directions(frame: Frame, x: Int, y: Int) -> Bool {
       if is_straight_edge(frame, x, y, toward) { are_sums_of_one_eighth(xx, xy, yy, toward) }
     }
 
+    invariant are_sums_before(xx, xy, yy, frame, x, y, x - 2, v)
+
     for u in x - 2..x + 3 {
+      invariant are_sums_before(xx, xy, yy, frame, x, y, u, v)
+
       (across, down) = gradient(frame, u, v)
       prove every toward: Direction {
         if is_straight_edge(frame, x, y, toward) {
@@ -69,12 +75,20 @@ pub fn has_two_directions(frame: Frame, x: Int, y: Int) -> Bool {
     one_eighth_is_one_direction(xx, xy, yy, toward)
   }
 
+  proof {
+    rows_add_up(frame, :across, :across, x, y)
+    rows_add_up(frame, :across, :down, x, y)
+    rows_add_up(frame, :down, :down, x, y)
+  }
+
   // This is the 17%, in terms of the determinant and the trace, where it needs no rounding.
   8 * (xx * yy - xy * xy) > (xx + yy) * (xx + yy)
 }
 
 fn gradient(frame: Frame, x: Int, y: Int) -> (Int, Int) {
   require 1 <= x < frame.width - 1, 1 <= y < frame.height - 1
+  claim result.0 == slopes.gradient(frame, :across, x, y)
+    and result.1 == slopes.gradient(frame, :down, x, y)
 
   falling = Int(frame.pixel(x + 1, y + 1)) - frame.pixel(x - 1, y - 1)
   rising = Int(frame.pixel(x + 1, y - 1)) - frame.pixel(x - 1, y + 1)

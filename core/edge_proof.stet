@@ -66,3 +66,66 @@ proof fn one_eighth_is_one_direction(xx: Int, xy: Int, yy: Int, toward: Directio
 
   prove (xx - 3 * yy) * (xx - 3 * yy) >= 0 and (yy - 3 * xx) * (yy - 3 * xx) >= 0
 }
+
+// The rest shows that the sums are those of the 5 by 5 window.
+
+spec fn row_sum(frame: Frame, a: Axis, b: Axis, from: Int, to: Int, y: Int) -> Int {
+  decreases to - from
+
+  if to <= from {
+    0
+  } else {
+    row_sum(frame, a, b, from, to - 1, y) + slopes.product(frame, a, b, to - 1, y)
+  }
+}
+
+spec fn rows_sum(frame: Frame, a: Axis, b: Axis, x: Int, from: Int, to: Int) -> Int {
+  decreases to - from
+
+  if to <= from {
+    0
+  } else {
+    rows_sum(frame, a, b, x, from, to - 1) + row_sum(frame, a, b, x - 2, x + 3, to - 1)
+  }
+}
+
+// They cover the pixels of the window around (x, y) that come before (u, v).
+spec fn are_sums_before(
+  xx: Int,
+  xy: Int,
+  yy: Int,
+  frame: Frame,
+  x: Int,
+  y: Int,
+  u: Int,
+  v: Int,
+) -> Bool {
+  xx
+      == rows_sum(frame, :across, :across, x, y - 2, v)
+        + row_sum(frame, :across, :across, x - 2, u, v)
+    and xy
+      == rows_sum(frame, :across, :down, x, y - 2, v) + row_sum(frame, :across, :down, x - 2, u, v)
+    and yy == rows_sum(frame, :down, :down, x, y - 2, v) + row_sum(frame, :down, :down, x - 2, u, v)
+}
+
+proof fn rows_add_up(frame: Frame, a: Axis, b: Axis, x: Int, y: Int) {
+  claim rows_sum(frame, a, b, x, y - 2, y + 3) == slopes.window(frame, a, b, x, y)
+
+  unfold rows_sum(frame, a, b, x, y - 2, y + 3) 6
+  row_adds_up(frame, a, b, x, y - 2)
+  row_adds_up(frame, a, b, x, y - 1)
+  row_adds_up(frame, a, b, x, y)
+  row_adds_up(frame, a, b, x, y + 1)
+  row_adds_up(frame, a, b, x, y + 2)
+}
+
+proof fn row_adds_up(frame: Frame, a: Axis, b: Axis, x: Int, y: Int) {
+  claim row_sum(frame, a, b, x - 2, x + 3, y)
+    == slopes.product(frame, a, b, x - 2, y)
+      + slopes.product(frame, a, b, x - 1, y)
+      + slopes.product(frame, a, b, x, y)
+      + slopes.product(frame, a, b, x + 1, y)
+      + slopes.product(frame, a, b, x + 2, y)
+
+  unfold row_sum(frame, a, b, x - 2, x + 3, y) 6
+}

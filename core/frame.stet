@@ -28,6 +28,9 @@ FrameError is Shown {
 // Takes exactly `width * height` bytes, row by row from the top. Extra bytes are refused, because a
 // color picture would otherwise be read as a scrambled gray one.
 pub fn Frame.new(pixels: [u8], width: Int, height: Int) -> Frame fails FrameError {
+  claim succeeds == (is_size(width, height) and pixels.size == width * height)
+  claim if succeeds { result.is_view_of(pixels, width, height, width) }
+
   frame = Frame.with_stride(pixels, width, height, width)
   if pixels.size != frame.width * frame.height { fail :wrong_length(pixels.size) }
   frame
@@ -37,6 +40,10 @@ pub fn Frame.new(pixels: [u8], width: Int, height: Int) -> Frame fails FrameErro
 // picture. Whatever lies between the rows or after the last one is ignored.
 pub fn Frame.with_stride(pixels: [u8], width: Int, height: Int, stride: Int) -> Frame
     fails FrameError {
+  claim succeeds
+    == (is_size(width, height) and stride >= width and stride * (height - 1) + width <= pixels.size)
+  claim if succeeds { result.is_view_of(pixels, width, height, stride) }
+
   if not (1 <= width <= max_side and 1 <= height <= max_side) { fail :bad_size(width, height) }
   if stride < width { fail :short_stride(stride, width) }
   if i128(stride) * (height - 1) + width > pixels.size { fail :wrong_length(pixels.size) }
@@ -45,22 +52,46 @@ pub fn Frame.with_stride(pixels: [u8], width: Int, height: Int, stride: Int) -> 
   Frame { pixels, width, height, stride: if height == 1 { width } else { stride } }
 }
 
+spec fn is_size(width: Int, height: Int) -> Bool {
+  1 <= width <= max_side and 1 <= height <= max_side
+}
+
+spec fn Frame.is_view_of(self, pixels: [u8], width: Int, height: Int, stride: Int) -> Bool {
+  @width == width and @height == height and every y in 0..height {
+    every x in 0..width {
+      pixels.get(y * stride + x) is some(byte) and byte == @gray(x, y)
+    }
+  }
+}
+
 pub fn Frame.row(self, y: Int) -> [u8] {
   require 0 <= y < @height
-  claim result.size == @width
+  claim result.size == @width and every x in 0..@width { result[x] == @gray(x, y) }
 
   start = y * @stride
   @pixels[start..start + @width]
 }
 
 // The bytes from a pixel to the end of the frame, with whatever lies between the rows.
-internal inline fn Frame.bytes_from(self, x: Int, y: Int) -> [u8] { @pixels[y * @stride + x..] }
+internal inline fn Frame.bytes_from(self, x: Int, y: Int) -> [u8] {
+  claim every k, byte in result { byte == @gray(x + k, y) }
+
+  @pixels[y * @stride + x..]
+}
 
 pub fn Frame.pixel(self, x: Int, y: Int) -> u8 {
   require 0 <= x < @width, 0 <= y < @height
   claim never panics
+  claim result == @gray(x, y)
 
   @pixels[y * @stride + x]
+}
+
+// The pixel at (x, y), for claims. Outside the frame it's some byte or other.
+internal spec fn Frame.gray(self, x: Int, y: Int) -> Int {
+  claim 0 <= result <= 255
+
+  @pixels.get(y * @stride + x) else 0
 }
 
 pub type Coordinate = F64 where 0.0 <= it <= F64(max_side)

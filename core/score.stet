@@ -5,7 +5,10 @@
 //
 // Rows are scored from the top down, and only a few are kept, so the work stays in the cache.
 
+part score_proof
+
 import ./frame { Frame }
+import ./slopes { Axis, column_from, gradient_from, score_at }
 
 // How far from a pixel its score looks: two pixels for the window, and one more for the gradients.
 pub const reach = 3
@@ -17,13 +20,44 @@ const scale: F32 = 1.0 / (2.0 * 64.0 * 25.0)
 
 // Returns every pixel's score, row by row. Those within `reach` of the border score 0.
 pub fn all(frame: Frame) -> List<F32> {
+  claim are_scores(result, frame)
+
   var scores = List.filled(frame.width * frame.height, F32(0))
   var scorer = Scorer.new(frame)
   for y in reach..frame.height - reach {
+    invariant scores.size == frame.width * frame.height
+    invariant frame.height <= 2 * reach
+      or scorer.next_row == y + 2 and scorer.is_sliding_over(frame)
+    invariant every i in 0..scores.size {
+      identical(
+        scores[i],
+        if i < y * frame.width {
+          shown_score(frame, i % frame.width, i / frame.width)
+        } else {
+          0.0
+        },
+      )
+    }
+
+    prove every i in y * frame.width..(y + 1) * frame.width {
+      i / frame.width == y and i % frame.width == i - y * frame.width
+    }
+
     scorer.score_next_row(frame, edit scores[y * frame.width..(y + 1) * frame.width])
   }
 
   scores
+}
+
+pub spec fn are_scores(scores: [F32], frame: Frame) -> Bool {
+  scores.size == frame.width * frame.height and every i, score in scores {
+    identical(score, shown_score(frame, i % frame.width, i / frame.width))
+  }
+}
+
+spec fn shown_score(frame: Frame, x: Int, y: Int) -> F32 {
+  is_inside = reach <= x < frame.width - reach and reach <= y < frame.height - reach
+  if is_inside { score_at(frame, x, y) } else { 0.0 }
 }
 
 // This is one instruction, where `max` would also have to look for NaN.
@@ -44,6 +78,8 @@ type Scorer {
 }
 
 fn Scorer.new(frame: Frame) -> Scorer {
+  claim frame.height <= 2 * reach or result.next_row == window and result.is_sliding_over(frame)
+
   flat = List.filled(frame.width, i16(0))
   zeros = List.filled(frame.width, i32(0))
   var scorer = Scorer {
@@ -53,7 +89,11 @@ fn Scorer.new(frame: Frame) -> Scorer {
   }
 
   if frame.height > 2 * reach {
-    for _ in 1..window { scorer.slide_down(frame) }
+    for _y in 1..window {
+      invariant scorer.next_row == _y and scorer.is_sliding_over(frame)
+
+      scorer.slide_down(frame)
+    }
   }
 
   scorer
@@ -61,11 +101,37 @@ fn Scorer.new(frame: Frame) -> Scorer {
 
 // The first call scores row `reach`. It leaves `reach` scores alone at each end of the row.
 fn Scorer.score_next_row(edit self, frame: Frame, edit scores: [F32]) {
+  proved require @is_sliding_over(frame),
+    window <= @next_row < frame.height - 1,
+    scores.size == frame.width
+  claim @is_sliding_over(frame) and @next_row == old @next_row + 1
+  claim every x in 0..scores.size {
+    identical(
+      scores[x],
+      if reach <= x < frame.width - reach {
+        score_at(frame, x, old @next_row - 2)
+      } else {
+        (old scores)[x]
+      },
+    )
+  }
+
   @slide_down(frame)
   score_row(@columns.xx, @columns.xy, @columns.yy, edit scores)
+  prove every x in reach..frame.width - reach {
+    identical(scores[x], score_at(frame, x, @next_row - 3))
+  } by {
+    adds_columns(@columns.xx, frame, :across, :across, x, @next_row - 3)
+    adds_columns(@columns.xy, frame, :across, :down, x, @next_row - 3)
+    adds_columns(@columns.yy, frame, :down, :down, x, @next_row - 3)
+    unfold score_at(frame, x, @next_row - 3)
+  }
 }
 
 fn Scorer.slide_down(edit self, frame: Frame) {
+  proved require @is_sliding_over(frame), @next_row < frame.height - 1
+  claim @is_sliding_over(frame) and @next_row == old @next_row + 1
+
   y = @next_row
   edit oldest = @gradients[y % window]
   replace_gradients(
@@ -80,6 +146,22 @@ fn Scorer.slide_down(edit self, frame: Frame) {
   )
 
   @next_row += 1
+  proof {
+    prove every x in 1..frame.width - 1 {
+      @gradients[y % window].x[x] == slopes.gradient(frame, :across, x, y)
+        and @gradients[y % window].y[x] == slopes.gradient(frame, :down, x, y)
+    } by {
+      unfold slopes.gradient(frame, :across, x, y)
+      unfold slopes.gradient(frame, :down, x, y)
+    }
+
+    prove (old @gradients)[y % window].are_of_row(frame, y - window)
+    prove every x in 1..frame.width - 1 { @columns.are_around(frame, x, y - 2) } by {
+      slopes.column_slides(frame, :across, :across, x, y - 3, 1)
+      slopes.column_slides(frame, :across, :down, x, y - 3, 1)
+      slopes.column_slides(frame, :down, :down, x, y - 3, 1)
+    }
+  }
 }
 
 // Puts a row's Sobel gradients in place of the oldest row's, and updates the sums to match.
@@ -99,6 +181,25 @@ simd fn replace_gradients(
   require above.size == row.size, below.size == row.size
   require gradients_x.size == row.size, gradients_y.size == row.size
   require xx.size == row.size, xy.size == row.size, yy.size == row.size
+  claim every x in 1..row.size - 1 {
+    gradients_x[x]
+        == above[x + 1]
+          + 2 * row[x + 1]
+          + below[x + 1]
+          - above[x - 1]
+          - 2 * row[x - 1]
+          - below[x - 1]
+      and gradients_y[x]
+        == below[x - 1] + 2 * below[x] + below[x + 1] - above[x - 1] - 2 * above[x] - above[x + 1]
+  }
+
+  claim every x in 1..row.size - 1 {
+    (new_x, new_y, old_x, old_y) =
+      (gradients_x[x], gradients_y[x], (old gradients_x)[x], (old gradients_y)[x])
+    is_unless_wrapped(xx[x], (old xx)[x] + new_x * new_x - old_x * old_x)
+      and is_unless_wrapped(xy[x], (old xy)[x] + new_x * new_y - old_x * old_y)
+      and is_unless_wrapped(yy[x], (old yy)[x] + new_y * new_y - old_y * old_y)
+  }
 
   for x in 1..row.size - 1 {
     falling = i16(below[x + 1]) - i16(above[x - 1])
@@ -117,6 +218,16 @@ simd fn replace_gradients(
 
 simd fn score_row(xx: [i32], xy: [i32], yy: [i32], edit scores: [F32]) {
   require xx.size == scores.size, xy.size == scores.size, yy.size == scores.size
+  claim every x in 0..scores.size {
+    identical(
+      scores[x],
+      if reach <= x < scores.size - reach {
+        weakest_direction(window_sum(xx, x), window_sum(xy, x), window_sum(yy, x))
+      } else {
+        (old scores)[x]
+      },
+    )
+  }
 
   for x in reach..scores.size - reach {
     scores[x] = weakest_direction(window_sum(xx, x), window_sum(xy, x), window_sum(yy, x))
