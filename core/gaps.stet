@@ -6,6 +6,7 @@
 import masks
 import parallel
 import ./frame { Frame, Point }
+import ./options { MinScore }
 import ./peaks { Peak, margin, strip_width }
 import ./spacing { Grid }
 
@@ -14,7 +15,7 @@ const band_height = 64
 
 // Returns the peaks that score at least `min_score`, and are the grid's `max_distance` from all of
 // its points, row by row.
-pub fn clear_peaks(frame: Frame, min_score: F32, taken: Grid) -> List<Peak> {
+pub fn clear_peaks(frame: Frame, min_score: MinScore, taken: Grid) -> List<Peak> {
   if min(frame.width, frame.height) <= 2 * margin { return [] }
 
   parallel
@@ -86,7 +87,7 @@ inline fn parts_reached(place: F64, distance: Int, size: Int, count: Size) -> (I
 }
 
 // Returns the peaks at open pixels, strip by strip.
-simd fn Band.open_peaks(self, frame: Frame, min_score: F32) -> List<Peak> {
+simd fn Band.open_peaks(self, frame: Frame, min_score: MinScore) -> List<Peak> {
   var found = List<Peak>()
   for strip, rows in @strips {
     var waiting = masks.bitmask_x64(row => rows[row] != 0)
