@@ -38,7 +38,7 @@ pub fn find(picture: Frame, options: Options = Options {}) -> List<Corner> {
   }
 
   claim every corner in result { select.is_off_edges(picture, corner.position) }
-  tested claim select.is_full(
+  claim select.is_full(
     picture,
     options.min_score,
     result.map(corner => corner.position),

@@ -6,7 +6,7 @@
 part peaks_proof
 
 import masks
-import ./frame { Frame, Point }
+import ./frame { Frame, Point, max_side }
 import ./options { MinScore }
 import ./score { higher, weakest_direction }
 import ./slopes { Axis, column_from, gradient_from, score_at }
@@ -18,7 +18,9 @@ pub const margin = 10
 pub const strip_width = 24
 
 // A pixel that scores at least as high as the eight around it.
-pub data Peak { x: i32, y: i32, score: F32 }
+pub data Peak { x: Place, y: Place, score: F32 }
+
+pub type Place = i32 where 0 <= it <= max_side
 
 pub fn Peak.position(self) -> Point { Point { x: F64(@x), y: F64(@y) } }
 
@@ -44,25 +46,6 @@ pub spec fn Peak.is_in(self, frame: Frame, min_score: F32) -> Bool {
 
 pub spec fn is_among(peaks: [Peak], x: Int, y: Int) -> Bool {
   any peak in peaks { peak.x == x and peak.y == y }
-}
-
-// The peaks that score at least `min_score` and aren't in the margin, row by row. This is the
-// plain definition, for claims and tests.
-pub fn all(frame: Frame, min_score: F32) -> List<Peak> {
-  scores = score.all(frame)
-  var found = List<Peak>()
-  for y in margin..frame.height - margin {
-    for x in margin..frame.width - margin {
-      own = scores[y * frame.width + x]
-      is_peak = own >= min_score and [y - 1, y, y + 1].all(v => {
-        [x - 1, x, x + 1].all(u => scores[v * frame.width + u] <= own)
-      })
-
-      if is_peak { found.push(Peak { x: i32(x), y: i32(y), score: own }) }
-    }
-  }
-
-  found
 }
 
 // Adds the peaks that score at least `min_score`, row by row. `open` has a word for each row from

@@ -3,8 +3,9 @@
 import ./edge { Direction }
 import ./frame { Frame, Point, Side }
 import ./gaps
-import ./peaks { Peak }
-import ./score { reach }
+import ./options { MinScore }
+import ./peaks { Peak, is_peak, margin }
+import ./slopes { is_two_way }
 import ./spacing { Grid }
 
 // `score` is the mean squared slope of the brightness around it, in its weakest direction.
@@ -12,20 +13,23 @@ pub data Corner { position: Point, score: F32 }
 
 // Returns the corners that fit among the points that are `taken`, strongest first, and adds them to
 // those. The spacing is the grid's `max_distance`. Of two that tie, the upper or left one wins.
-pub fn fill(frame: Frame, min_score: F32, edit taken: Grid) -> List<Corner> {
+pub fn fill(frame: Frame, min_score: MinScore, edit taken: Grid) -> List<Corner> {
   claim are_added(result, old taken, taken)
   claim every corner in result { is_off_edges(frame, corner.position) }
-  tested claim is_full(frame, min_score, taken.points, taken.max_distance)
+  claim is_full(frame, min_score, taken.points, taken.max_distance)
 
   var clear = gaps.clear_peaks(frame, min_score, taken)
   clear.sort_by_int(peak => -Int(peak.score.ordered_bits()))
+  prove gaps.has_clear_peaks(clear, frame, min_score, taken, margin, frame.height - margin)
   take_in_order(frame, clear, edit taken)
 }
 
 fn take_in_order(frame: Frame, candidates: [Peak], edit taken: Grid) -> List<Corner> {
   claim are_added(result, old taken, taken)
   claim every corner in result { is_off_edges(frame, corner.position) }
-  claim every peak in candidates { is_settled(frame, peak, taken.points, taken.max_distance) }
+  claim every peak in candidates {
+    is_settled(frame, peak.x, peak.y, taken.points, taken.max_distance)
+  }
 
   var corners = List<Corner>()
   for peak in candidates {
@@ -56,22 +60,20 @@ pub spec fn are_added(corners: [Corner], before: Grid, after: Grid) -> Bool {
 
 // There's no room for another corner among the points.
 pub spec fn is_full(frame: Frame, min_score: F32, points: [Point], spacing: Side) -> Bool {
-  every peak in peaks.all(frame, min_score) { is_settled(frame, peak, points, spacing) }
+  every y in margin..frame.height - margin {
+    every x in margin..frame.width - margin {
+      if is_peak(frame, x, y, min_score) { is_settled(frame, x, y, points, spacing) }
+    }
+  }
 }
 
 spec fn is_spaced(place: Point, others: [Point], spacing: Side) -> Bool {
   every other in others { other.distance_to(place) >= F64(spacing) }
 }
 
-// A peak is too near one of the points, unless it doesn't qualify as a corner.
-spec fn is_settled(frame: Frame, peak: Peak, points: [Point], spacing: Side) -> Bool {
-  if reach <= peak.x < frame.width - reach
-      and reach <= peak.y < frame.height - reach
-      and edge.has_two_directions(frame, peak.x, peak.y) {
-    not is_spaced(peak.position(), points, spacing)
-  } else {
-    true
-  }
+// A pixel is too near one of the points, unless it doesn't qualify as a corner.
+spec fn is_settled(frame: Frame, x: Int, y: Int, points: [Point], spacing: Side) -> Bool {
+  not is_two_way(frame, x, y) or not gaps.is_clear_at(points, spacing, x, y)
 }
 
 // The pixels around a place aren't a straight edge in any direction.

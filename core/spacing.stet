@@ -16,6 +16,11 @@ pub type Grid {
   cells: List<List<Size>>,
 }
   claim @layout.cell_side > @max_distance
+  claim @layout.columns == @layout.width / @layout.cell_side + 3
+  claim @cells.size == @layout.columns * (@layout.height / @layout.cell_side + 3)
+  claim every cell in @cells {
+    every at in cell { at < @points.size }
+  }
   claim every at, point in @points {
     0 <= @layout.cell_of(point) < @cells.size and @cells[@layout.cell_of(point)].has(at)
   }
@@ -39,6 +44,7 @@ pub fn Grid.add(edit self, point: Point) {
 // Whether every point is at least `distance` from a place.
 pub fn Grid.is_clear(self, place: Point, distance: F64) -> Bool {
   require distance <= F64(@max_distance)
+  claim never panics
   claim result == every point in @points { point.distance_to(place) >= distance }
 
   prove every point in @points {

@@ -74,7 +74,7 @@ pub fn Tracker.advance(edit self, frame: Frame) -> List<Ending> {
 
   claim have_elbow_room(@tracks, @options.min_spacing)
   claim new_ones_are_spaced(@tracks, @options.min_spacing)
-  tested claim select.is_full(frame, @options.min_score, positions(@tracks), @options.min_spacing)
+  claim select.is_full(frame, @options.min_score, positions(@tracks), @options.min_spacing)
   claim identical(@earlier, old @latest)
 
   is_same_size = @latest.has_size_of(frame)
@@ -160,7 +160,7 @@ fn Tracker.start_tracks(edit self, frame: Frame, edit taken: Grid) {
   }
 
   claim new_ones_are_spaced(@tracks, @options.min_spacing)
-  tested claim select.is_full(frame, @options.min_score, positions(@tracks), @options.min_spacing)
+  claim select.is_full(frame, @options.min_score, positions(@tracks), @options.min_spacing)
 
   corners = select.fill(frame, @options.min_score, edit taken)
   for at, corner in corners {
