@@ -38,6 +38,8 @@ pub fn find(picture: Frame, options: Options = Options {}) -> List<Corner> {
   }
 
   claim every corner in result { select.is_off_edges(picture, corner.position) }
+  claim select.are_strongest_first(result, picture, options.min_score)
+  claim select.the_stronger_wins(result, picture, options.min_score, [], options.min_spacing)
   claim select.is_full(
     picture,
     options.min_score,

@@ -100,6 +100,10 @@ pub type Coordinate = F64 where 0.0 <= it <= F64(max_side)
 pub data Point { x: Coordinate, y: Coordinate }
 
 pub fn Point.distance_to(self, other: Point) -> F64 {
+  // The claims on spacing and on the backward check measure by this too, so it has its own.
+  spec square = (@x - other.x) * (@x - other.x) + (@y - other.y) * (@y - other.y)
+  claim result >= 0.0 and (result * result - square).abs() <= 1e-12 * square + 1e-24
+
   across = @x - other.x
   down = @y - other.y
   (across * across + down * down).sqrt()

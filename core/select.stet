@@ -5,7 +5,7 @@ import ./frame { Frame, Point, Side }
 import ./gaps
 import ./options { MinScore }
 import ./peaks { Peak, is_peak, margin }
-import ./slopes { is_two_way }
+import ./slopes { is_two_way, score_at }
 import ./spacing { Grid }
 
 // `score` is the mean squared slope of the brightness around it, in its weakest direction.
@@ -17,22 +17,66 @@ pub fn fill(frame: Frame, min_score: MinScore, edit taken: Grid) -> List<Corner>
   claim are_added(result, old taken, taken)
   claim every corner in result { is_off_edges(frame, corner.position) }
   claim is_full(frame, min_score, taken.points, taken.max_distance)
+  claim are_strongest_first(result, frame, min_score)
+  claim the_stronger_wins(result, frame, min_score, old taken.points, taken.max_distance)
 
   var clear = gaps.clear_peaks(frame, min_score, taken)
   clear.sort_by_int(peak => -Int(peak.score.ordered_bits()))
   prove gaps.has_clear_peaks(clear, frame, min_score, taken, margin, frame.height - margin)
-  take_in_order(frame, clear, edit taken)
+  prove every peak in clear { peak.is_in(frame, min_score) }
+  prove every at, peak in clear {
+    every earlier in 0..at { clear[earlier].score >= peak.score }
+  } by {
+    bits_are_in_order(clear[earlier].score, peak.score)
+  }
+
+  corners = take_in_order(frame, clear, edit taken)
+  prove every peak in clear { identical(peak.score, score_at(frame, peak.x, peak.y)) }
+  proof none_is_missed(clear, corners, frame, min_score, old taken)
+  corners
 }
 
 fn take_in_order(frame: Frame, candidates: [Peak], edit taken: Grid) -> List<Corner> {
+  proved require every at, peak in candidates {
+    peak.score >= 0.0 and every earlier in 0..at { candidates[earlier].score >= peak.score }
+  }
+
   claim are_added(result, old taken, taken)
   claim every corner in result { is_off_edges(frame, corner.position) }
   claim every peak in candidates {
     is_settled(frame, peak.x, peak.y, taken.points, taken.max_distance)
   }
 
+  claim every corner in result {
+    any peak in candidates { corner.is_from(peak) and is_two_way(frame, peak.x, peak.y) }
+  }
+
+  claim every at, corner in result {
+    every earlier in result[..at] { earlier.score >= corner.score }
+  }
+
+  claim every peak in candidates {
+    is_outdone(frame, peak.x, peak.y, peak.score, result, old taken.points, taken.max_distance)
+  }
+
   var corners = List<Corner>()
-  for peak in candidates {
+  for number, peak in candidates {
+    invariant are_added(corners, old taken, taken)
+    invariant every corner in corners {
+      any done in candidates[..number] {
+        corner.is_from(done) and is_two_way(frame, done.x, done.y)
+      }
+    }
+
+    invariant every at, corner in corners {
+      every earlier in corners[..at] { earlier.score >= corner.score }
+    }
+
+    invariant every done in candidates[..number] {
+      is_outdone(frame, done.x, done.y, done.score, corners, old taken.points, taken.max_distance)
+    }
+
+    prove every corner in corners { corner.score >= peak.score }
     position = peak.position()
     if taken.is_clear(position, F64(taken.max_distance))
         and edge.has_two_directions(frame, peak.x, peak.y) {
@@ -76,6 +120,61 @@ spec fn is_settled(frame: Frame, x: Int, y: Int, points: [Point], spacing: Side)
   not is_two_way(frame, x, y) or not gaps.is_clear_at(points, spacing, x, y)
 }
 
+// A place is a peak of the score that's outside the margin and has two directions.
+pub spec fn is_corner_at(frame: Frame, min_score: F32, place: Point) -> Bool {
+  (x, y) = (place.x.to_int_clamped(), place.y.to_int_clamped())
+  place.x == F64(x)
+    and place.y == F64(y)
+    and peaks.is_inside_margin(frame, x, y)
+    and is_peak(frame, x, y, min_score)
+    and is_two_way(frame, x, y)
+}
+
+// Each is a true corner, with its pixel's score, and none is stronger than one before it.
+pub spec fn are_strongest_first(corners: [Corner], frame: Frame, min_score: F32) -> Bool {
+  every at, corner in corners {
+    (x, y) = (corner.position.x.to_int_clamped(), corner.position.y.to_int_clamped())
+    is_corner_at(frame, min_score, corner.position)
+      and corner.score == score_at(frame, x, y)
+      and every earlier in corners[..at] { earlier.score >= corner.score }
+  }
+}
+
+// A corner is only left out for one of the points, or for a corner that's at least as strong.
+pub spec fn the_stronger_wins(
+  corners: [Corner],
+  frame: Frame,
+  min_score: F32,
+  points: [Point],
+  spacing: Side,
+) -> Bool {
+  every y in margin..frame.height - margin {
+    every x in margin..frame.width - margin {
+      if is_peak(frame, x, y, min_score) {
+        is_outdone(frame, x, y, score_at(frame, x, y), corners, points, spacing)
+      }
+    }
+  }
+}
+
+spec fn is_outdone(
+  frame: Frame,
+  x: Int,
+  y: Int,
+  score: F32,
+  corners: [Corner],
+  points: [Point],
+  spacing: Side,
+) -> Bool {
+  is_settled(frame, x, y, points, spacing) or any corner in corners {
+    corner.score >= score and not gaps.is_far(corner.position, spacing, x, y)
+  }
+}
+
+spec fn Corner.is_from(self, peak: Peak) -> Bool {
+  identical(@position, peak.position()) and identical(@score, peak.score)
+}
+
 // The pixels around a place aren't a straight edge in any direction.
 pub spec fn is_off_edges(frame: Frame, place: Point) -> Bool {
   every toward: Direction {
@@ -85,4 +184,34 @@ pub spec fn is_off_edges(frame: Frame, place: Point) -> Bool {
 
 proof fn blocks_itself(points: [Point], added: Point, spacing: Side) {
   claim not is_spaced(added, points + [added], spacing)
+}
+
+proof fn bits_are_in_order(a: F32, b: F32) {
+  require a >= 0.0, b >= 0.0
+  claim if a.ordered_bits() >= b.ordered_bits() { a >= b }
+}
+
+proof fn none_is_missed(
+  clear: [Peak],
+  corners: [Corner],
+  frame: Frame,
+  min_score: F32,
+  taken: Grid,
+) {
+  spec spacing = taken.max_distance
+
+  require gaps.has_clear_peaks(clear, frame, min_score, taken, margin, frame.height - margin)
+  require every peak in clear {
+    is_outdone(
+      frame,
+      peak.x,
+      peak.y,
+      score_at(frame, peak.x, peak.y),
+      corners,
+      taken.points,
+      spacing,
+    )
+  }
+
+  claim the_stronger_wins(corners, frame, min_score, taken.points, spacing)
 }

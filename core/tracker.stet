@@ -51,7 +51,10 @@ pub fn Tracker.advance(edit self, frame: Frame) -> List<Ending> {
   claim @started >= old @started and identical(@options, old @options)
   claim every track in @tracks {
     if track.previous is none {
-      track.number > old @started and track.age == 0 and select.is_off_edges(frame, track.position)
+      track.number > old @started
+        and track.age == 0
+        and select.is_off_edges(frame, track.position)
+        and select.is_corner_at(frame, @options.min_score, track.position)
     } else {
       any was in old @tracks { continues(was, track) }
     }
@@ -157,6 +160,7 @@ fn Tracker.start_tracks(edit self, frame: Frame, edit taken: Grid) {
       and track.age == 0
       and track.number > old @started
       and select.is_off_edges(frame, track.position)
+      and select.is_corner_at(frame, @options.min_score, track.position)
   }
 
   claim new_ones_are_spaced(@tracks, @options.min_spacing)
