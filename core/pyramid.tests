@@ -57,13 +57,13 @@ test "white doesn't overflow" {
   expect pyramid.levels[1].pixels.all(pixel => pixel == 127)
 }
 
-fn level_count(width: Int, height: Int, max_levels: Int) -> Int {
+fn count_levels(width: Int, height: Int, max_levels: Int) -> Int {
   var pyramid = Pyramid.new()
   pyramid.load(noise(width, height, 0).frame(), max_levels)
   pyramid.levels.size
 }
 
-test level_count {
+test count_levels {
   1, 1, 4     => 1
   100, 30, 4  => 1
   100, 31, 4  => 2

@@ -78,7 +78,9 @@ pub fn Tracker.advance(edit self, frame: Frame) -> List<Ending> {
   claim have_elbow_room(@tracks, @options.min_spacing)
   claim new_ones_are_spaced(@tracks, @options.min_spacing)
   claim select.is_full(frame, @options.min_score, positions(@tracks), @options.min_spacing)
-  claim identical(@earlier, old @latest)
+
+  // The searches above are between this frame and the one that the call before was given.
+  claim @latest.shows(frame, @options.levels) and identical(@earlier, old @latest)
 
   is_same_size = @latest.has_size_of(frame)
   swap(edit @earlier, edit @latest)
@@ -95,6 +97,7 @@ pub fn Tracker.advance(edit self, frame: Frame) -> List<Ending> {
 pub fn Tracker.stop(edit self) -> List<Ending> {
   claim identical(result, (old @tracks).map(track => Ending { track, reason: :stopped }))
   claim @tracks.is_empty() and @started == old @started and identical(@options, old @options)
+  claim identical(@latest, old @latest)
 
   @end_all(:stopped)
 }
