@@ -31,6 +31,8 @@ pub type Similarity = settings.Similarity
 
 // Returns a frame's corners, strongest first, and at least `options.min_spacing` apart.
 pub fn find(picture: Frame, options: Options = Options {}) -> List<Corner> {
+  claim never panics
+  claim terminates
   claim every at, corner in result {
     every earlier in result[..at] {
       earlier.position.distance_to(corner.position) >= F64(options.min_spacing)
@@ -53,6 +55,8 @@ pub fn find(picture: Frame, options: Options = Options {}) -> List<Corner> {
 
 // Returns every pixel's corner score, row by row. Pixels within 3 of the border score 0.
 pub fn scores(picture: Frame) -> List<F32> {
+  claim never panics
+  claim terminates
   claim score.are_scores(result, picture)
 
   score.all(picture)

@@ -7,7 +7,7 @@ pub type Side = Int where 1 <= it <= max_side
 
 // An 8-bit gray picture. It borrows its pixels.
 pub type Frame { pixels: [u8], pub readonly width: Side, pub readonly height: Side, stride: Size }
-  claim @stride * (@height - 1) + @width <= @pixels.size
+  claim @stride * (@height - 1) + @width <= @pixels.size and @stride >= @width
 
 // Why some bytes aren't a frame.
 pub type FrameError =
@@ -74,6 +74,9 @@ pub fn Frame.row(self, y: Int) -> [u8] {
 
 // The bytes from a pixel to the end of the frame, with whatever lies between the rows.
 internal inline fn Frame.bytes_from(self, x: Int, y: Int) -> [u8] {
+  proved require 0 <= x < @width, 0 <= y < @height
+  claim never panics
+  claim y == @height - 1 or result.size >= 2 * @width - x
   claim every k, byte in result { byte == @gray(x + k, y) }
 
   @pixels[y * @stride + x..]

@@ -212,6 +212,7 @@ inline fn parts_reached(place: F64, distance: Int, size: Int, count: Size) -> (I
 // Returns the peaks at open pixels, strip by strip.
 simd fn Band.open_peaks(self, frame: Frame, min_score: MinScore) -> List<Peak> {
   proved require @is_inside(frame)
+  claim never panics
   claim every peak in result { peak.is_in(frame, min_score) }
   claim every strip in 0..@strips.size { @has_rows(result, frame, min_score, strip, 0) }
 
@@ -226,10 +227,18 @@ simd fn Band.open_peaks(self, frame: Frame, min_score: MinScore) -> List<Peak> {
       invariant every peak in found { peak.is_in(frame, min_score) }
       invariant every done in 0..strip { @has_rows(found, frame, min_score, done, 0) }
       invariant @has_rows(found, frame, min_score, strip, waiting)
+      invariant every row in 0..band_height {
+        if has_bit(waiting, row) { rows[row] != 0 }
+      }
 
       start = masks.first_set_bit(waiting)
       run = first_run(waiting, start)
       left = margin + strip * strip_width
+      proof {
+        has_a_bit(rows[start])
+        has_a_bit(rows[run.bit_width() - 1])
+      }
+
       spec before = found
       peaks.add_from_strip(
         frame,
@@ -262,6 +271,11 @@ simd fn Band.open_peaks(self, frame: Frame, min_score: MinScore) -> List<Peak> {
 inline fn first_run(waiting: u64, start: Int) -> u64 {
   proved require waiting != 0, start == masks.first_set_bit(waiting)
   claim start < result.bit_width() and (waiting ^ result) < waiting
+  claim has_bit(waiting, result.bit_width() - 1)
+  claim every row in 0..64 {
+    if has_bit(waiting ^ result, row) { has_bit(waiting, row) }
+  }
+
   claim every row in 0..64 {
     if has_bit(waiting, row) and not has_bit(waiting ^ result, row) {
       start <= row < result.bit_width()

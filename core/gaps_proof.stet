@@ -311,3 +311,5 @@ proof fn spans_columns(start: Int, end: Int) {
       == not (start <= column < end)
   }
 }
+
+proof fn has_a_bit(word: u32) { claim word == 0 or has_bit32(word, word.trailing_zeros()) }

@@ -58,8 +58,10 @@ pub simd fn add_from_strip(
   min_score: MinScore,
   edit found: List<Peak>,
 ) {
-  spec is_inside = every row, word in open { is_open_inside(word, frame, left, top + row) }
-  claim if is_inside { is_extended(old found, found, frame, min_score) }
+  proved require is_inside_margin(frame, left, top), top + open.size <= frame.height - margin
+  proved require every row, word in open { is_open_inside(word, frame, left, top + row) }
+  claim never panics
+  claim is_extended(old found, found, frame, min_score)
   claim every row, word in open { has_row(found, word, frame, left, top + row, min_score) }
 
   var above = Line.new(frame, left, top - 4), middle = Line.new(frame, left, top - 3)
@@ -80,7 +82,7 @@ pub simd fn add_from_strip(
     invariant row < -1
       or are_scores(waiting, view, y) and are_highest(last_highest, view, y, y, min_score)
     invariant row < 0 or are_highest(rivals, view, y - 1, y, min_score)
-    invariant if is_inside { is_extended(old found, found, frame, min_score) }
+    invariant is_extended(old found, found, frame, min_score)
     invariant every done in 0..row {
       has_row(found, open[done], frame, left, top + done, min_score)
     }
@@ -136,6 +138,12 @@ inline fn add_row(
   edit found: List<Peak>,
 ) {
   spec wins = unbeaten(scores, rivals)
+  proved require 0 <= left <= max_side, 0 <= y <= max_side
+  proved require every column in 0..32 {
+    if has_bit32(open, column) { column < strip_width and left + column <= max_side }
+  }
+
+  claim never panics
   claim found.size >= old found.size and identical(found[..old found.size], old found)
   claim every at in old found.size..found.size {
     peak = found[at]
@@ -194,6 +202,8 @@ type Line { rise: [i16; 32], blur: [i16; 32] }
 
 // The last strip can run past the end of a row, but only in columns that no open pixel depends on.
 inline fn Line.new(frame: Frame, left: Int, y: Int) -> Line {
+  proved require margin <= left < frame.width - margin, 0 <= y < frame.height - 1
+  claim never panics
   claim result.is_of(frame, left, y)
 
   pixels = frame.bytes_from(left - lead - 1, y)[..34]

@@ -122,6 +122,7 @@ spec fn blur(a: Int, b: Int, c: Int, d: Int, e: Int) -> Int { a + 4 * b + 6 * c 
 
 // Replaces the contents with a frame's, in the same memory where it can.
 pub fn Pyramid.load(edit self, frame: Frame, max_levels: Int) {
+  claim never panics
   claim @shows(frame, max_levels)
 
   var count = 1, side: Int = min(frame.width, frame.height)

@@ -14,6 +14,8 @@ pub data Corner { position: Point, score: F32 }
 // Returns the corners that fit among the points that are `taken`, strongest first, and adds them to
 // those. The spacing is the grid's `max_distance`. Of two that tie, the upper or left one wins.
 pub fn fill(frame: Frame, min_score: MinScore, edit taken: Grid) -> List<Corner> {
+  claim never panics
+  claim terminates
   claim are_added(result, old taken, taken)
   claim every corner in result { is_off_edges(frame, corner.position) }
   claim is_full(frame, min_score, taken.points, taken.max_distance)
@@ -41,6 +43,8 @@ fn take_in_order(frame: Frame, candidates: [Peak], edit taken: Grid) -> List<Cor
     peak.score >= 0.0 and every earlier in 0..at { candidates[earlier].score >= peak.score }
   }
 
+  proved require every peak in candidates { peaks.is_inside_margin(frame, peak.x, peak.y) }
+  claim never panics
   claim are_added(result, old taken, taken)
   claim every corner in result { is_off_edges(frame, corner.position) }
   claim every peak in candidates {
