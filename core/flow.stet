@@ -7,13 +7,13 @@
 
 part flow_model, flow_proof
 
-import ./frame { Point }
+import ./frame { Point, max_side }
 import ./lanes { Lane, Lanes, Numbers, Pair, Pairs, has }
 import ./nearby { reach }
-import ./planes { Square, around }
-import ./pyramid { Level, Pyramid }
+import ./planes { Square, around, is_inside, is_near }
+import ./pyramid { Extent, Level, Pyramid, are_halvings, halved }
 import ./rows { area }
-import ./window { Windows, radius }
+import ./window { Windows, are_near, radius }
 
 // With less, just rounding the pixels to whole numbers would move a match by 0.1 pixels.
 const min_texture = 16.0
@@ -40,14 +40,36 @@ const clear_lead = 8.0
 pub type Search = found(Point) | left_frame | featureless
 
 pub type Searches { pub readonly ends: Pairs, pub readonly found: Lanes, featureless: Lanes }
+  claim every k in 0..lanes.count {
+    if has(@found, k) { is_point(@ends.at(k)) }
+  }
 
 pub fn Searches.at(self, k: Lane) -> Search {
+  claim never panics
+  claim terminates
+
   if lanes.has(@found, k) {
     :found(Point { x: @ends.x[k], y: @ends.y[k] })
   } else if lanes.has(@featureless, k) {
     :featureless
   } else {
     :left_frame
+  }
+}
+
+// Two pyramids have the same sizes.
+pub spec fn are_alike(from: [Level], to: [Level]) -> Bool {
+  are_halvings(from)
+    and are_halvings(to)
+    and from.size == to.size
+    and from[0].width == to[0].width
+    and from[0].height == to[0].height
+}
+
+// No chosen place is so far outside the frame that its window has nothing of it.
+pub spec fn are_in_view(levels: [Level], places: Pairs, chosen: Lanes) -> Bool {
+  every k in 0..lanes.count {
+    if has(chosen, k) { is_inside(finest_of(levels), places.at(k), -7.5) }
   }
 }
 
@@ -69,6 +91,8 @@ inline fn swings_back(step: Pair, before: Pair) -> Bool {
 
 // Searches for one point.
 pub fn search(from: Pyramid, to: Pyramid, start: Point) -> Search {
+  proved require are_alike(from.levels, to.levels),
+    is_inside(finest_of(from.levels), Pair { x: start.x, y: start.y }, 0.0)
   claim identical(result, search_alone(from.levels, to.levels, Pair { x: start.x, y: start.y }))
 
   var origins = Pairs {}, windows = Windows.new()
@@ -86,6 +110,12 @@ pub simd fn search_all(
   chosen: Lanes,
   edit windows: Windows,
 ) -> Searches {
+  proved require are_alike(from.levels, to.levels), are_in_view(from.levels, origins, chosen)
+  claim never panics
+  claim every k in 0..lanes.count {
+    if has(result.found, k) { is_inside(finest_of(to.levels), result.ends.at(k), 7.5) }
+  }
+
   claim every k in 0..lanes.count {
     if has(chosen, k) {
       identical(result.at(k), search_alone(from.levels, to.levels, origins.at(k)))
@@ -150,11 +180,9 @@ pub simd fn search_all(
   }
 
   ends = origins.plus(far.shifts)
-  Searches {
-    ends,
-    found: (far.found | nearer) & inside(finest, ends, radius),
-    featureless: chosen & ~textured,
-  }
+  found = (far.found | nearer) & inside(finest, ends, radius)
+  proof are_points(finest, ends, found)
+  Searches { ends, found, featureless: chosen & ~textured }
 }
 
 // Searches from the coarsest copies down, and finds each shift unless it leads out of view or
@@ -166,6 +194,8 @@ simd fn descend(
   chosen: Lanes,
   edit windows: Windows,
 ) -> Matches {
+  proved require are_alike(from.levels, to.levels), are_in_view(from.levels, origins, chosen)
+  claim never panics
   claim every k in 0..lanes.count {
     if has(chosen, k) {
       identical(result.at(k), descent(from.levels, to.levels, origins.at(k)))
@@ -186,6 +216,10 @@ simd fn descend(
     }
 
     here = origins.times(1.0 / F64(1 << at))
+    prove are_near(from.levels[at], here, chosen) and are_near(to.levels[at], here, chosen) by {
+      scales_into_level(from.levels, to.levels, origins, here, chosen, at)
+    }
+
     windows.load(from.levels[at], here, chosen)
 
     // Small things vanish from a coarse copy, and then it has nothing to add.
@@ -210,6 +244,8 @@ simd fn short_and_exact(
   here: Pairs,
   matches: Matches,
 ) -> Lanes {
+  proved require level.width > 0, matches.lead_into(level, here)
+  claim never panics
   proved require every k in 0..lanes.count {
     if has(matches.found, k) { windows.is_ready(k, windows.square(k)) }
   }
@@ -233,6 +269,8 @@ simd fn look_nearby(
   here: Pairs,
   chosen: Lanes,
 ) -> Matches {
+  proved require are_near(from, here, chosen), are_near(to, here, chosen)
+  claim never panics
   proved require every k in 0..lanes.count {
     if has(chosen, k) { windows.is_ready(k, around(from, here.at(k))) }
   }
@@ -262,9 +300,27 @@ simd fn look_nearby(
   if likely == 0 { return Matches { shifts: guesses, found: 0 } }
 
   var near = refine(edit windows, to, here, guesses, likely, :fine)
+  spec settled = near
   near.found &= within_reach(near.shifts)
-  similarities = windows.similarities(to, here.plus(near.shifts), near.found)
+  there = here.plus(near.shifts)
+  proof leads_near(near, to, here, there)
+  similarities = windows.similarities(to, there, near.found)
   near.found &= lanes.those(k => similarities[k] >= min_near_similarity)
+
+  prove every k in 0..lanes.count {
+    if has(likely, k) { identical(near.at(k), match_nearby(from, to, here.at(k))) }
+  } by {
+    prove identical(windows.square(k), around(from, here.at(k)))
+    prove identical(guess_nearby(from, to, here.at(k)), some(guesses.at(k)))
+    matches_nearby(from, to, here.at(k), guesses.at(k), settled.at(k), similarities[k])
+  }
+
+  prove every k in 0..lanes.count {
+    has(likely, k) or not has(chosen, k) or match_nearby(from, to, here.at(k)) is none
+  } by {
+    unfold match_nearby(from, to, here.at(k))
+  }
+
   near
 }
 
@@ -278,6 +334,9 @@ fn overruled(
   far: Matches,
   edit windows: Windows,
 ) -> Lanes {
+  proved require are_alike(from.levels, to.levels), are_in_view(from.levels, origins, near.found)
+  proved require near.lead_into(finest_of(to.levels), origins)
+  claim never panics
   claim every k in 0..lanes.count {
     if near.at(k) is some(shift) {
       has(result, k) == is_overruled(from.levels, to.levels, origins.at(k), shift, far.at(k))
@@ -315,6 +374,8 @@ fn far_better(
   near: Pairs,
   edit windows: Windows,
 ) -> Lanes {
+  proved require are_alike(from, to), are_in_view(from, origins, far.found)
+  claim never panics
   claim every k in 0..lanes.count {
     if far.at(k) is some(shift) {
       has(result, k) == is_far_better(from, to, origins.at(k), shift, near.at(k), 0, 0.0)
@@ -375,6 +436,17 @@ fn far_better(
           finer_steepness[k],
         )
       }
+    }
+
+    prove every k in 0..lanes.count {
+      if has(with_room, k) {
+        is_near(from[at], here.at(k))
+          and is_near(level, here.at(k).plus(long.at(k)))
+          and is_near(level, here.at(k).plus(short.at(k)))
+      }
+    } by {
+      scales_down(from, origins.at(k), at)
+      has_room(level, origins.at(k).times(scale), long.at(k), short.at(k), at, here.at(k))
     }
 
     windows.load(from[at], here, with_room)
@@ -438,7 +510,18 @@ fn far_better(
 
 // Along an axis of `size` pixels, the nearest to `place` that's `margin` inside both ends, before
 // and after either shift. Returns none if there isn't room.
-fn keep_inside(place: F64, shift: F64, other_shift: F64, size: Int, margin: F64) -> F64? {
+fn keep_inside(place: F64, shift: F64, other_shift: F64, size: Extent, margin: F64) -> F64? {
+  claim never panics
+  claim terminates
+  claim if result is some(kept)
+      and place.abs() <= 1e8
+      and 0.0 <= margin <= 10.0
+      and size <= max_side {
+    is_on_axis(kept, size)
+      and is_on_axis(kept + shift, size)
+      and is_on_axis(kept + other_shift, size)
+  }
+
   low = margin - min(0.0, min(shift, other_shift))
   high = F64(size - 1) - margin - max(0.0, max(shift, other_shift))
   if low <= high { place.clamp(low, high) } else { none }
@@ -454,6 +537,8 @@ simd fn refine(
   chosen: Lanes,
   pass: Pass,
 ) -> Matches {
+  proved require are_near(level, here, chosen)
+  claim never panics
   proved require every k in 0..lanes.count {
     if has(chosen, k) { windows.is_ready(k, windows.square(k)) }
   }

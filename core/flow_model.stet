@@ -6,6 +6,8 @@ part of flow
 pub spec fn search_alone(from: [Level], to: [Level], origin: Pair) -> Search {
   opaque
 
+  claim if result is :found(end) { is_inside(finest_of(to), Pair { x: end.x, y: end.y }, 7.5) }
+
   if not has_texture(around(finest_of(from), origin)) { return :featureless }
   shift = best_shift(from, to, origin) else return :left_frame
   end = origin.plus(shift)
@@ -33,6 +35,8 @@ spec fn best_shift(from: [Level], to: [Level], origin: Pair) -> Pair? {
 
 spec fn descent(from: [Level], to: [Level], origin: Pair) -> Pair? {
   opaque
+
+  claim if result is some(shift) { is_inside(finest_of(to), origin.plus(shift), 7.5) }
 
   own = around(finest_of(from), origin)
   if not has_texture(own) { return none }
@@ -64,6 +68,8 @@ spec fn is_short_and_exact(own: Square, level: Level, here: Pair, shift: Pair) -
 spec fn match_nearby(from: Level, to: Level, here: Pair) -> Pair? {
   opaque
 
+  claim if result is some(shift) { is_inside(to, here.plus(shift), -7.5) }
+
   own = around(from, here)
   shift = try refined(own, to, here, try guess_nearby(from, to, here), :fine)
   is_match = is_short(shift) and own.similarity(around(to, here.plus(shift))) >= min_near_similarity
@@ -71,6 +77,9 @@ spec fn match_nearby(from: Level, to: Level, here: Pair) -> Pair? {
 }
 
 spec fn guess_nearby(from: Level, to: Level, here: Pair) -> Pair? {
+  opaque
+
+  if not (is_near(from, here) and is_near(to, here)) { return none }
   own = around(from, here)
   (toll, limit) = (0.01 * own.texture() / area, max_near_mismatch * own.steepness())
   (across, down) = try nearby.cheapest_shift(from, to, here.x, here.y, toll, limit)
@@ -126,6 +135,8 @@ spec fn place_with_room(level: Level, place: Pair, long: Pair, short: Pair, at: 
 spec fn refined(own: Square, level: Level, here: Pair, guess: Pair, pass: Pass) -> Pair? {
   opaque
 
+  claim if result is some(shift) { is_inside(level, here.plus(shift), -7.5) }
+
   there = here.plus(guess)
   if not is_inside(level, there, -7.5) { return none }
 
@@ -147,6 +158,7 @@ spec fn settled(
   steps_left: Int,
 ) -> Pair? {
   decreases steps_left
+  claim if result is some(last) { is_inside(level, here.plus(last), -7.5) }
 
   step = damped(estimate, last_step, pass)
   next = shift.plus(step)
@@ -163,11 +175,6 @@ spec fn damped(step: Pair, before: Pair, pass: Pass) -> Pair {
 spec fn has_texture(square: Square) -> Bool { square.texture() >= min_texture }
 
 spec fn is_short(shift: Pair) -> Bool { shift.x.abs() <= 3.5 and shift.y.abs() <= 3.5 }
-
-pub spec fn is_inside(level: Level, place: Pair, margin: F64) -> Bool {
-  margin <= place.x <= F64(level.width - 1) - margin
-    and margin <= place.y <= F64(level.height - 1) - margin
-}
 
 spec fn no_shift() -> Pair { Pair { x: 0.0, y: 0.0 } }
 

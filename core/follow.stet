@@ -1,10 +1,10 @@
 // Decides whether a point carries on into the next frame.
 
-import ./flow { Search, finest_of, search_alone }
+import ./flow { Search, are_alike, finest_of, search_alone }
 import ./frame { Point }
 import ./lanes { Lanes, Pair, Pairs, has }
 import ./options { Options }
-import ./planes { around }
+import ./planes { around, is_inside }
 import ./pyramid { Pyramid }
 import ./window { Windows }
 
@@ -52,6 +52,7 @@ pub spec fn outcome_of(
 
   claim (result is :lost(:failed_return))
     == fails_to_return(earlier, later, start, options.max_return_error)
+  claim if result is :moved(end) { is_in_frame(later, end) }
   claim result is not :lost(:crowded | :resized | :stopped)
 
   match found_from(earlier, later, start) {
@@ -62,6 +63,14 @@ pub spec fn outcome_of(
     :found(end) if likeness(earlier, later, start, end) < options.min_similarity => :lost(:changed)
     :found(end) => :moved(end)
   }
+}
+
+pub spec fn is_in_frame(pyramid: Pyramid, point: Point) -> Bool {
+  is_inside(finest_of(pyramid.levels), pair_of(point), 0.0)
+}
+
+spec fn can_follow(earlier: Pyramid, later: Pyramid, starts: [Point]) -> Bool {
+  are_alike(earlier.levels, later.levels) and every start in starts { is_in_frame(earlier, start) }
 }
 
 spec fn found_from(from: Pyramid, to: Pyramid, start: Point) -> Search {
@@ -76,6 +85,7 @@ spec fn likeness(earlier: Pyramid, later: Pyramid, start: Point, end: Point) -> 
 spec fn pair_of(point: Point) -> Pair { Pair { x: point.x, y: point.y } }
 
 pub fn follow(earlier: Pyramid, later: Pyramid, start: Point, options: Options) -> Outcome {
+  proved require are_alike(earlier.levels, later.levels), is_in_frame(earlier, start)
   claim if result is :moved(end) {
     tracks_back(earlier, later, start, end, options.max_return_error)
   }
@@ -93,6 +103,9 @@ pub fn follow_all(
   starts: [Point],
   options: Options,
 ) -> List<Outcome> {
+  proved require can_follow(earlier, later, starts)
+  claim never panics
+  claim terminates
   claim result.size == starts.size
   claim every at, start in starts {
     identical(result[at], outcome_of(earlier, later, start, options))
@@ -138,6 +151,8 @@ simd fn follow_batch(
 ) {
   proved require picks.size == outcomes.size, picks.size <= lanes.count
   proved require every at in picks { 0 <= at < starts.size }
+  proved require can_follow(earlier, later, starts)
+  claim never panics
   claim every k, at in picks {
     identical(outcomes[k], outcome_of(earlier, later, starts[at], options))
   }

@@ -28,6 +28,7 @@ FrameError is Shown {
 // Takes exactly `width * height` bytes, row by row from the top. Extra bytes are refused, because a
 // color picture would otherwise be read as a scrambled gray one.
 pub fn Frame.new(pixels: [u8], width: Int, height: Int) -> Frame fails FrameError {
+  claim never panics
   claim succeeds == (is_size(width, height) and pixels.size == width * height)
   claim if succeeds { result.is_view_of(pixels, width, height, width) }
 
@@ -40,6 +41,7 @@ pub fn Frame.new(pixels: [u8], width: Int, height: Int) -> Frame fails FrameErro
 // picture. Whatever lies between the rows or after the last one is ignored.
 pub fn Frame.with_stride(pixels: [u8], width: Int, height: Int, stride: Int) -> Frame
     fails FrameError {
+  claim never panics
   claim succeeds
     == (is_size(width, height) and stride >= width and stride * (height - 1) + width <= pixels.size)
   claim if succeeds { result.is_view_of(pixels, width, height, stride) }

@@ -83,6 +83,8 @@ proof fn span_is_near(point: Point, spacing: Side, top: Int, group: Int, k: Int,
     }
   } by {
     prove half >= 0.0
+    is_under_spacing(F64(half), F64(radius), F64(spacing))
+    is_under_spacing(F64(down).abs(), F64(radius), F64(spacing))
     across_is_near(point.x, strip, column, half, spacing)
     down_is_near(point.y, top, group, k, spacing)
     is_in_circle(
@@ -94,6 +96,11 @@ proof fn span_is_near(point: Point, spacing: Side, top: Int, group: Int, k: Int,
       F64(spacing),
     )
   }
+}
+
+proof fn is_under_spacing(length: F64, radius: F64, spacing: F64) {
+  require 1.0 <= spacing <= 2e7, 0.0 <= radius <= 0.99991 * spacing, length <= 1.00001 * radius
+  claim length <= spacing
 }
 
 proof fn half_is_in_circle(radius: F32, down: F32) {

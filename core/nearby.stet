@@ -6,7 +6,8 @@
 
 part nearby_proof
 
-import ./planes { Plane, Tile, covariance, dot, midway }
+import ./lanes { Pair }
+import ./planes { Plane, Tile, covariance, dot, is_near, midway }
 import ./pyramid { Level }
 import ./rows {
   Block, Rows, Sums, add_products, are_pixels, are_sums, area, blend_across, depth, fold, holds,
@@ -28,6 +29,10 @@ pub simd fn cheapest_shift(
   toll: F64,
   limit: F64,
 ) -> (Int, Int)? {
+  require can_try(first, x, y), can_try(second, x, y)
+  claim never panics
+  claim terminates
+
   var costs = mismatches(first, second, x, y), lowest = [F64.infinity(); 8]
   for top in 0..span {
     for left in 0..8 {
@@ -53,6 +58,15 @@ pub simd fn cheapest_shift(
   (ties.trailing_zeros() % 8 - reach, ties.trailing_zeros() / 8 - reach)
 }
 
+// The windows around (x, y) are well within the level's border.
+inline fn can_try(level: Level, x: F64, y: F64) -> Bool {
+  claim result == is_near(level, Pair { x, y })
+
+  level.width > 0
+    and -9.0 <= x <= F64(level.width - 1) - -9.0
+    and -9.0 <= y <= F64(level.height - 1) - -9.0
+}
+
 const squared_shifts = [9.0, 4.0, 1.0, 0.0, 1.0, 4.0, 9.0, 0.0]
 
 // This is one instruction, where `min` would also have to look for NaN.
@@ -64,6 +78,8 @@ inline fn lower(a: F64, b: F64) -> F64 {
 // each shift. It's at `[down + reach][across + reach]`, and the last lane of each row means
 // nothing.
 pub inline fn mismatches(first: Level, second: Level, x: F64, y: F64) -> [[F64; 8]; span] {
+  proved require is_near(first, Pair { x, y }), is_near(second, Pair { x, y })
+  claim never panics
   claim every top in 0..span {
     every left in 0..span {
       identical(result[top][left], mismatch(first, second, x, y, left - reach, top - reach))
@@ -167,6 +183,8 @@ type Wanted { times_minus_two: [Rows; depth], total: i32, square_total: i32 }
 
 inline fn Wanted.new(level: Level, left: Int, top: Int) -> Wanted {
   spec own = Tile { level, left, top }
+  proved require level.width > 0, -21 <= left <= level.width + 1, -21 <= top <= level.height + 1
+  claim never panics
   claim every v in 0..depth { is_times_minus_two(result.times_minus_two[v], own, v) }
   claim result.total == dot(:tile(own), :one) and result.square_total == dot(:tile(own), :tile(own))
 
@@ -219,6 +237,8 @@ type Field { near: [Rows; field_depth], far: [Rows; field_depth] }
 inline fn Field.new(level: Level, left: Int, top: Int) -> Field {
   spec whole = Tile { level, left, top }
   spec last = moved(whole, 2 * reach, 0)
+  proved require level.width > 0, -21 <= left <= level.width + 1, -21 <= top <= level.height + 1
+  claim never panics
   claim every v in 0..field_depth {
     holds(result.near[v], :tile(whole), v) and holds(result.far[v], :tile(last), v)
   }

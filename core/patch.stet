@@ -16,6 +16,11 @@ pub type Subpixels = Int where -1 << 36 <= it <= 1 << 36
 
 pub spec fn Spot.in_level(self, level: Level) -> Square { Square { level, left: @left, top: @top } }
 
+// A patch there, and the pixels around it, are well within a level's border.
+pub inline fn Spot.is_near(self, level: Level) -> Bool {
+  level.width > 0 and -18 <= @left >> 8 <= level.width + 2 and -18 <= @top >> 8 <= level.height + 2
+}
+
 // A slope is kept as the difference between the samples on either side.
 pub type Patch {
   brightness: [Rows; depth],
@@ -43,6 +48,8 @@ pub inline fn Patch.load(edit self, level: Level, spot: Spot) -> ([F64; 4], F64)
   spec square = spot.in_level(level)
   spec x = Plane.across(square)
   spec y = Plane.down(square)
+  require spot.is_near(level)
+  claim never panics
   claim identical(@square, square)
   claim is_dot(result.0[0], x, x) and is_dot(result.0[1], x, y) and is_dot(result.0[2], y, y)
   claim is_dot(result.0[3], x, :one) and is_dot(result.1, y, :one)
@@ -140,6 +147,8 @@ pub inline fn Patch.errors(
   wants_squares: Bool,
 ) -> Errors {
   spec errors = Plane.error(@square, spot.in_level(level))
+  require spot.is_near(level)
+  claim never panics
   claim if wants_slopes {
     is_dot(result[0], errors, :across(@square)) and is_dot(result[1], errors, :down(@square))
   }
@@ -183,6 +192,8 @@ pub inline fn Patch.errors(
 pub inline fn Patch.similarity(self, level: Level, spot: Spot) -> F64 {
   spec own = Plane.brightness(@square)
   spec seen = Plane.brightness(spot.in_level(level))
+  require spot.is_near(level)
+  claim never panics
   claim identical(result, planes.correlation(own, seen))
 
   var sums_a = no_sums
@@ -213,6 +224,8 @@ pub inline fn Patch.similarity(self, level: Level, spot: Spot) -> F64 {
 
 inline fn samples(level: Level, spot: Spot) -> [Rows; depth] {
   spec square = spot.in_level(level)
+  proved require spot.is_near(level)
+  claim never panics
   claim every v in 0..depth { are_samples(result[v], square, 0, v) }
 
   block = Block<depth + 1>.new(level, spot.left >> 8, spot.top >> 8)

@@ -168,3 +168,14 @@ pub spec fn Square.similarity(self, other: Square) -> F64 {
 
   correlation(:brightness(self), :brightness(other))
 }
+
+// A place is at least `margin` inside a level, or if that's negative, at most so far outside it.
+pub spec fn is_inside(level: Level, place: Pair, margin: F64) -> Bool {
+  margin <= place.x <= F64(level.width - 1) - margin
+    and margin <= place.y <= F64(level.height - 1) - margin
+}
+
+// A window can be taken there.
+pub spec fn is_near(level: Level, place: Pair) -> Bool {
+  level.width > 0 and is_inside(level, place, -9.0)
+}

@@ -56,6 +56,32 @@ pub spec fn Pyramid.shows(self, frame: Frame, max_levels: Int) -> Bool {
     and every at in 1..@levels.size { @levels[at].shows(:finer(@levels[at - 1])) }
 }
 
+// It has the sizes that `load` gives it for some frame.
+pub spec fn Pyramid.is_made_for(self, max_levels: Int) -> Bool {
+  are_halvings(@levels)
+    and @levels.size == level_count(min(@levels[0].width, @levels[0].height), max_levels)
+}
+
+// Each level is half the size of the one before, which is all that a search needs in order to stay
+// within them.
+pub spec fn are_halvings(levels: [Level]) -> Bool {
+  1 <= levels.size <= max_count and every at, level in levels {
+    level.width >= 1
+      and level.height >= 1
+      and level.width == halved(levels[0].width, at)
+      and level.height == halved(levels[0].height, at)
+  }
+}
+
+// That many take the largest frame down to `min_side`.
+const max_count = 21
+
+pub spec fn halved(side: Int, times: Int) -> Int {
+  decreases times
+
+  if times <= 0 { side } else { (halved(side, times - 1) + 1) / 2 }
+}
+
 spec fn level_count(side: Int, max_levels: Int) -> Int {
   decreases side
   claim result >= 1
@@ -124,6 +150,7 @@ spec fn blur(a: Int, b: Int, c: Int, d: Int, e: Int) -> Int { a + 4 * b + 6 * c 
 pub fn Pyramid.load(edit self, frame: Frame, max_levels: Int) {
   claim never panics
   claim @shows(frame, max_levels)
+  claim @is_made_for(max_levels) and @has_size_of(frame)
 
   var count = 1, side: Int = min(frame.width, frame.height)
   while count < max_levels and half(side) >= min_side {
@@ -136,6 +163,7 @@ pub fn Pyramid.load(edit self, frame: Frame, max_levels: Int) {
     count += 1
   }
 
+  proof few_levels(min(frame.width, frame.height), max_levels, max_count)
   @levels.truncate(count)
   @levels.grow_to(count, Level {})
   @levels[0].draw(:frame(frame))
@@ -144,6 +172,13 @@ pub fn Pyramid.load(edit self, frame: Frame, max_levels: Int) {
       and @levels[0].shows(:frame(frame))
       and @levels[at - 1].width > 0
       and @levels[at - 1].height > 0
+    invariant every done, level in @levels[..at] {
+      level.width >= 1
+        and level.height >= 1
+        and level.width == halved(frame.width, done)
+        and level.height == halved(frame.height, done)
+    }
+
     invariant every done in 1..at { @levels[done].shows(:finer(@levels[done - 1])) }
 
     shrink(@levels[at - 1], edit @levels[at])

@@ -61,3 +61,11 @@ proof fn is_all_drawn(level: Level, source: Source) {
     is_in_row(level.pixels[at], source, level.stride, y, x + border)
   }
 }
+
+proof fn few_levels(side: Int, max_levels: Int, most: Int) {
+  require 1 <= most <= max_count, side <= 8 << most
+  decreases most
+  claim level_count(side, max_levels) <= most
+
+  if side >= 31 { few_levels((side + 1) / 2, max_levels - 1, most - 1) }
+}

@@ -11,7 +11,7 @@
 part rows_proof
 
 import ./planes { Plane }
-import ./pyramid { Level, Stride }
+import ./pyramid { Level, Stride, border }
 
 pub const side = 16
 pub const area: F64 = 256.0
@@ -32,6 +32,9 @@ pub type Block<n> { upper: [i8], lower: [i8], stride: Stride }
   claim @upper.size == (n - 1) * @stride + 32 and @lower.size == @upper.size
 
 pub inline fn Block.new(level: Level, left: Int, top: Int) -> Block<n> {
+  proved require level.width > 0, -border <= left <= level.width + 8
+  proved require -border <= top, top + depth + n < level.height + border
+  claim never panics
   claim result.shows(level, left, top)
 
   size = (n - 1) * level.stride + 32

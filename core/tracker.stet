@@ -1,6 +1,7 @@
 // Keeps numbered tracks from one frame to the next.
 
-import ./follow { Reason }
+import ./flow { are_alike }
+import ./follow { Reason, is_in_frame }
 import ./frame { Frame, Point, Side }
 import ./options { Options }
 import ./pyramid { Pyramid }
@@ -32,6 +33,8 @@ pub unique type Tracker {
   latest: Pyramid,
 }
   claim @started >= 0 and are_in_order(@tracks, @started)
+  claim @latest.levels.is_empty() or @latest.is_made_for(@options.levels)
+  claim every track in @tracks { is_in_frame(@latest, track.position) }
 
 pub fn Tracker.new(options: Options = Options {}) -> Tracker {
   claim result.tracks.is_empty() and result.started == 0 and identical(result.options, options)
@@ -42,6 +45,8 @@ pub fn Tracker.new(options: Options = Options {}) -> Tracker {
 // Follows each live track into the next frame, and starts new ones wherever there's room. Returns
 // the tracks that ended, oldest first.
 pub fn Tracker.advance(edit self, frame: Frame) -> List<Ending> {
+  claim never panics except [count_is_full]
+  claim terminates
   claim are_accounted_for(old @tracks, @tracks, result)
   claim every ending in result {
     if (old @latest).has_size_of(frame) { @explains(ending) } else { ending.reason == :resized }
@@ -83,11 +88,12 @@ pub fn Tracker.advance(edit self, frame: Frame) -> List<Ending> {
   claim @latest.shows(frame, @options.levels) and identical(@earlier, old @latest)
 
   is_same_size = @latest.has_size_of(frame)
+  var endings = if is_same_size { List<Ending>() } else { @end_all(:resized) }
   swap(edit @earlier, edit @latest)
   @latest.load(frame, @options.levels)
 
   var taken = Grid.new(frame.width, frame.height, @options.min_spacing)
-  endings = if is_same_size { @follow_tracks(edit taken) } else { @end_all(:resized) }
+  if is_same_size { endings = @follow_tracks(edit taken) }
   @start_tracks(frame, edit taken)
   endings
 }
@@ -95,6 +101,8 @@ pub fn Tracker.advance(edit self, frame: Frame) -> List<Ending> {
 // Ends every live track, as at a cut or at the end of a video. The tracker can go on to more
 // frames, and its numbers carry on from where they were.
 pub fn Tracker.stop(edit self) -> List<Ending> {
+  claim never panics
+  claim terminates
   claim identical(result, (old @tracks).map(track => Ending { track, reason: :stopped }))
   claim @tracks.is_empty() and @started == old @started and identical(@options, old @options)
   claim identical(@latest, old @latest)
@@ -111,6 +119,8 @@ fn Tracker.end_all(edit self, reason: Reason) -> List<Ending> {
 // Adds the positions of the tracks that carry on to `taken`.
 fn Tracker.follow_tracks(edit self, edit taken: Grid) -> List<Ending> {
   proved require taken.points.is_empty() and taken.max_distance == @options.min_spacing
+  proved require are_alike(@earlier.levels, @latest.levels)
+  claim never panics except [count_is_full]
   claim are_accounted_for(old @tracks, @tracks, result)
   claim every track in @tracks {
     any was in old @tracks { @carries_on(was, track) }
@@ -136,11 +146,12 @@ fn Tracker.follow_tracks(edit self, edit taken: Grid) -> List<Ending> {
     invariant have_elbow_room(live, @options.min_spacing)
     invariant identical(taken.points, positions(live))
     invariant are_in_order(live, @started)
+    invariant every kept in live { is_in_frame(@latest, kept.position) }
 
     match outcomes[at] {
       :moved(position) if taken.is_clear(position, elbow_room) => {
         taken.add(position)
-        live.push(Track { ..track, position, previous: track.position, age: track.age + 1 })
+        live.push(Track { ..track, position, previous: track.position, age: one_more(track.age) })
       }
       :moved(_) => endings.push(Ending { track, reason: :crowded })
       :lost(reason) => endings.push(Ending { track, reason })
@@ -155,6 +166,8 @@ fn Tracker.start_tracks(edit self, frame: Frame, edit taken: Grid) {
   proved require identical(taken.points, positions(@tracks))
   proved require taken.max_distance == @options.min_spacing
   proved require every track in @tracks { track.previous is not none }
+  proved require @latest.has_size_of(frame)
+  claim never panics except [count_is_full]
   claim @started >= old @started and @tracks.size >= old @tracks.size
   claim identical(@tracks[..old @tracks.size], old @tracks)
   claim every at in old @tracks.size..@tracks.size {
@@ -180,12 +193,17 @@ fn Tracker.start_tracks(edit self, frame: Frame, edit taken: Grid) {
         and identical(track.position, corners[k].position)
     }
 
-    @started += 1
+    @started = one_more(@started)
     @tracks.push(Track { number: @started, position: corner.position, previous: none, age: 0 })
   }
 
   prove identical(positions(@tracks), taken.points)
 }
+
+fn one_more(count: Int) -> Int { count.checked_add(1) else count_is_full() }
+
+// At a million frames or new tracks a second, that would take 290,000 years.
+fn count_is_full() -> never { panic("a tracker has counted past the largest Int") }
 
 // What follows are the terms that the claims use.
 

@@ -1,12 +1,14 @@
 // The 16 by 16 pixels around a point in each lane, and how they match another frame.
 //
-// Each call works on the lanes that it's given, whose places may be up to 8 pixels outside the
+// Each call works on the lanes that it's given, whose places may be up to 9 pixels outside the
 // level.
+
+part window_proof
 
 import ./lanes { Lane, Lanes, Numbers, Pair, Pairs, has }
 import ./patch { Errors, Patch, Spot, Subpixels }
-import ./planes { Plane, Square, around, is_dot }
-import ./pyramid { Level }
+import ./planes { Plane, Square, around, is_dot, is_near }
+import ./pyramid { Extent, Level }
 import ./rows { area }
 
 // From a window's center to the centers of its outermost pixels.
@@ -38,6 +40,8 @@ pub inline fn Windows.new() -> Windows { Windows { patches: [patch.blank; lanes.
 
 // Takes the pixels around each place.
 pub simd fn Windows.load(edit self, level: Level, places: Pairs, chosen: Lanes) {
+  proved require are_near(level, places, chosen)
+  claim never panics
   claim every k in 0..lanes.count {
     if has(chosen, k) {
       @is_ready(k, around(level, places.at(k)))
@@ -47,6 +51,7 @@ pub simd fn Windows.load(edit self, level: Level, places: Pairs, chosen: Lanes) 
   }
 
   spots = Spots.new(places)
+  proof spots_are_near(spots, level, places, chosen)
   lanes.visit(chosen, k => {
     invariant every j in 0..lanes.count {
       if has(chosen, j) and j < k {
@@ -99,6 +104,8 @@ pub simd fn Windows.compare(
   chosen: Lanes,
   purpose: Purpose,
 ) {
+  proved require are_near(level, places, chosen)
+  claim never panics
   claim every k in 0..lanes.count {
     if has(chosen, k) and purpose is not :step {
       identical(@mismatch(k), @square(k).mismatch(around(level, places.at(k))))
@@ -114,6 +121,7 @@ pub simd fn Windows.compare(
   claim every k in 0..lanes.count { has(chosen, k) or identical(@errors[k], (old @errors)[k]) }
 
   spots = Spots.new(places)
+  proof spots_are_near(spots, level, places, chosen)
   match purpose {
     :step => lanes.visit(chosen, k => {
       invariant @has_compared(old self, level, places, chosen, purpose, k)
@@ -150,6 +158,8 @@ pub inline fn Windows.mismatch(self, k: Lane) -> F64 {
 }
 
 pub simd fn Windows.mismatches(edit self, level: Level, places: Pairs, chosen: Lanes) -> Numbers {
+  proved require are_near(level, places, chosen)
+  claim never panics
   claim every k in 0..lanes.count {
     if has(chosen, k) {
       identical(result[k], @square(k).mismatch(around(level, places.at(k))))
@@ -164,6 +174,8 @@ pub simd fn Windows.mismatches(edit self, level: Level, places: Pairs, chosen: L
 
 // The correlation of each window with a level, at its own place.
 pub simd fn Windows.similarities(self, level: Level, places: Pairs, chosen: Lanes) -> Numbers {
+  proved require are_near(level, places, chosen)
+  claim never panics
   claim every k in 0..lanes.count {
     if has(chosen, k) {
       identical(result[k], @square(k).similarity(around(level, places.at(k))))
@@ -171,6 +183,7 @@ pub simd fn Windows.similarities(self, level: Level, places: Pairs, chosen: Lane
   }
 
   spots = Spots.new(places)
+  proof spots_are_near(spots, level, places, chosen)
   var found = lanes.zeros
   lanes.visit(chosen, k => {
     invariant every j in 0..lanes.count {
@@ -216,6 +229,12 @@ inline fn whole(number: F64) -> Subpixels {
 }
 
 // What follows are the terms that the claims use.
+
+pub spec fn are_near(level: Level, places: Pairs, chosen: Lanes) -> Bool {
+  every k in 0..lanes.count {
+    if has(chosen, k) { is_near(level, places.at(k)) }
+  }
+}
 
 // Where a lane's window was last loaded from.
 pub spec fn Windows.square(self, k: Lane) -> Square { @patches[k].square }
