@@ -18,6 +18,9 @@ import ./rows {
 pub const reach = 3
 const span = 2 * reach + 1
 
+// One for each shift, at `[down + reach][across + reach]`. The last lane of each row means nothing.
+type Costs = [[F64; 8]; span]
+
 // Returns the shift across and down that costs least, unless that's more than `limit`. Its cost is
 // its mismatch, plus `toll` times its squared length. In a tie, the upper and then the left one
 // wins.
@@ -32,29 +35,144 @@ pub simd fn cheapest_shift(
   require can_try(first, x, y), can_try(second, x, y)
   claim never panics
   claim terminates
+  claim if toll.abs() <= 1e100 {
+    every down in -reach..=reach {
+      every across in -reach..=reach {
+        other = cost(first, second, x, y, toll, across, down)
+        if result is some((u, v)) {
+          least = cost(first, second, x, y, toll, u, v)
+          -reach <= u <= reach
+            and -reach <= v <= reach
+            and not (least > limit)
+            and if down < v or (down == v and across < u) { least < other } else { least <= other }
+        } else {
+          other > limit
+        }
+      }
+    }
+  }
 
-  var costs = mismatches(first, second, x, y), lowest = [F64.infinity(); 8]
+  var costs = mismatches(first, second, x, y)
+  spec untolled = costs
   for top in 0..span {
+    invariant every t in 0..span {
+      every l in 0..8 {
+        identical(
+          costs[t][l],
+          if t < top {
+            untolled[t][l] + toll * (squared_shifts[l] + squared_shifts[t])
+          } else {
+            untolled[t][l]
+          },
+        )
+      }
+    }
+
     for left in 0..8 {
       costs[top][left] += toll * (squared_shifts[left] + squared_shifts[top])
+    }
+  }
+
+  prove every top in 0..span {
+    every left in 0..span {
+      identical(costs[top][left], cost(first, second, x, y, toll, left - reach, top - reach))
+    }
+  } by {
+    unfold cost(first, second, x, y, toll, left - reach, top - reach)
+    is_squared(left)
+    is_squared(top)
+  }
+
+  prove every down in -reach..=reach {
+    every across in -reach..=reach {
+      identical(costs[down + reach][across + reach], cost(first, second, x, y, toll, across, down))
+    }
+  }
+
+  prove if toll.abs() <= 1e100 { are_numbers(costs) }
+  least = least_of(costs)
+  if least > limit { return none }
+
+  shift = first_tie(costs, least)
+  prove if are_numbers(costs) {
+    is_first_tie(shift, costs, least) and cost(first, second, x, y, toll, shift.0, shift.1) == least
+  }
+
+  prove if are_numbers(costs) {
+    every down in -reach..=reach {
+      every across in -reach..=reach {
+        other = costs[down + reach][across + reach]
+        least <= other
+          and if down < shift.1 or (down == shift.1 and across < shift.0) { least != other }
+      }
+    }
+  }
+
+  shift
+}
+
+inline fn least_of(costs: Costs) -> F64 {
+  claim if are_numbers(costs) { is_least(result, costs) }
+
+  var lowest = [F64.infinity(); 8]
+  for top in 0..span {
+    invariant if are_numbers(costs) {
+      every l in 0..span { is_lowest(lowest[l], costs, l, top) }
+    }
+
+    for left in 0..8 {
+      invariant if are_numbers(costs) {
+        every l in 0..span {
+          is_lowest(lowest[l], costs, l, if l < left { top + 1 } else { top })
+        }
+      }
+
       lowest[left] = lower(lowest[left], costs[top][left])
     }
   }
 
   var least = lowest[0]
-  for left in 1..span { least = lower(least, lowest[left]) }
-  if least > limit { return none }
+  for left in 1..span {
+    invariant if are_numbers(costs) {
+      (every l in 0..left { least <= lowest[l] }) and any l in 0..left { least == lowest[l] }
+    }
+
+    least = lower(least, lowest[left])
+  }
+
+  least
+}
+
+inline fn first_tie(costs: Costs, least: F64) -> (Int, Int) {
+  claim if any top in 0..span {
+    any left in 0..span { costs[top][left] == least }
+  } {
+    is_first_tie(result, costs, least)
+  }
 
   var ties: u64 = 0
   for top in 0..span {
+    invariant every bit in 0..64 {
+      has_bit(ties, bit) == (bit / 8 < top and bit % 8 < span and costs[bit / 8][bit % 8] == least)
+    }
+
     var in_row: u8 = 0
     for left in 0..8 {
+      invariant every bit in 0..8 {
+        has_bit(u64(in_row), bit) == (bit < left and costs[top][bit] == least)
+      }
+
       in_row |= if costs[top][left] == least { u8(1) << left } else { 0 }
     }
 
     ties |= u64(in_row % (1 << span)) << (8 * top)
   }
 
+  prove every top in 0..span {
+    every left in 0..span { has_bit(ties, 8 * top + left) == (costs[top][left] == least) }
+  }
+
+  proof is_lowest_bit(ties)
   (ties.trailing_zeros() % 8 - reach, ties.trailing_zeros() / 8 - reach)
 }
 
@@ -174,7 +292,42 @@ pub spec fn mismatch(first: Level, second: Level, x: F64, y: F64, across: Int, d
   )
 }
 
+spec fn cost(
+  first: Level,
+  second: Level,
+  x: F64,
+  y: F64,
+  toll: F64,
+  across: Int,
+  down: Int,
+) -> F64 {
+  opaque
+
+  claim if toll.abs() <= 1e100 { not result.is_nan() }
+
+  with_toll(mismatch(first, second, x, y, across, down), toll, squared(across), squared(down))
+}
+
+spec fn with_toll(price: F64, toll: F64, across: F64, down: F64) -> F64 {
+  claim if price.abs() <= 1e20
+      and toll.abs() <= 1e100
+      and 0.0 <= across <= 9.0
+      and 0.0 <= down <= 9.0 {
+    not result.is_nan()
+  }
+
+  price + toll * (across + down)
+}
+
+spec fn squared(shift: Int) -> F64 {
+  claim 0.0 <= result <= 9.0
+
+  if -3 <= shift <= 3 { F64(shift * shift) } else { 0.0 }
+}
+
 spec fn tile_mismatch(seen: Tile, own: Tile) -> F64 {
+  claim result.abs() <= 1e20
+
   covariance(:tile_error(seen, own), :tile_error(seen, own)) / (256.0 * 4.0 * 4.0)
 }
 

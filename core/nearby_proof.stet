@@ -226,3 +226,51 @@ proof fn folds_four(a: Sums, b: Sums, c: Sums, d: Sums) {
     if are_small(d) { folded[4 * group + 3] == four_from(d, group) }
   }
 }
+
+spec fn are_numbers(costs: Costs) -> Bool {
+  every top in 0..span {
+    every left in 0..span { not costs[top][left].is_nan() }
+  }
+}
+
+spec fn is_least(least: F64, costs: Costs) -> Bool {
+  (every top in 0..span {
+    every left in 0..span { least <= costs[top][left] }
+  })
+    and any top in 0..span {
+      any left in 0..span { least == costs[top][left] }
+    }
+}
+
+spec fn is_first_tie(shift: (Int, Int), costs: Costs, least: F64) -> Bool {
+  (column, row) = (shift.0 + reach, shift.1 + reach)
+  0 <= column < span and 0 <= row < span and costs[row][column] == least and every top in 0..span {
+    every left in 0..span {
+      if top < row or (top == row and left < column) { costs[top][left] != least }
+    }
+  }
+}
+
+// It's the least in the first `rows` of a column.
+spec fn is_lowest(lowest: F64, costs: Costs, left: Int, rows: Int) -> Bool {
+  0 <= left < span
+    and rows <= span
+    and (every top in 0..rows { lowest <= costs[top][left] })
+    and if rows == 0 {
+      lowest == F64.infinity()
+    } else {
+      any top in 0..rows { lowest == costs[top][left] }
+    }
+}
+
+spec fn has_bit(bits: u64, at: Int) -> Bool { 0 <= at < 64 and bits & (u64(1) << at) != 0 }
+
+proof fn is_lowest_bit(bits: u64) {
+  claim bits == 0 or has_bit(bits, bits.trailing_zeros())
+  claim every at in 0..bits.trailing_zeros() { not has_bit(bits, at) }
+}
+
+proof fn is_squared(at: Int) {
+  require 0 <= at < span
+  claim identical(squared_shifts[at], squared(at - reach)) by { cases at }
+}
