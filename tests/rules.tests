@@ -3,8 +3,10 @@
 import corners { Ending, Options, Point, Track, Tracker }
 import math { pi }
 import random
-import ../core/flow
-import ../core/pictures { Picture, draw, pyramid_of, terrain }
+import ../core/pictures { Picture, draw, terrain }
+import ./plain/flow
+import ./plain/tracker as plain { distance }
+import ./plain/window { levels_of }
 
 type Pixels = Int where -12 <= it <= 12
 type Event = pan(Pixels, Pixels) | zoom_out | cover | cut | resize | stop
@@ -58,21 +60,21 @@ fn Books.record(edit self, tracks: [Track], endings: [Ending]) {
 }
 
 fn expect_returns(tracks: [Track], earlier: Picture, later: Picture) {
-  (from, to) = (pyramid_of(later), pyramid_of(earlier))
+  (from, to) = (levels_of(later, 5), levels_of(earlier, 5))
   for track in tracks {
     start = track.previous else continue
-    expect flow.search(from, to, track.position) is :found(back) and back.distance_to(start) <= 0.5
+    expect flow.search(from, to, track.position) is :found(back) and distance(back, start) <= 0.5
   }
 }
 
 fn expect_spaced_and_full(tracks: [Track], picture: Picture, spacing: F64) {
   for track in tracks {
     least = if track.age == 0 { spacing } else { spacing / 2.0 }
-    expect tracks.count(other => other.position.distance_to(track.position) < least) == 1
+    expect tracks.count(other => distance(other.position, track.position) < least) == 1
   }
 
-  for corner in corners.find(picture.frame(), Options { min_spacing: 1 }) {
-    expect tracks.any(track => track.position.distance_to(corner.position) < spacing)
+  for (x, y) in plain.corners_strongest_first(picture, 9.0) {
+    expect tracks.any(track => distance(track.position, Point { x: F64(x), y: F64(y) }) < spacing)
   }
 }
 

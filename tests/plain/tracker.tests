@@ -1,10 +1,10 @@
 // The plain version of a tracker. It follows one point at a time, looks at every pixel's score, and
-// measures the distance to every track.
+// measures the distance to every track. It shares only the types of its answers with the real one.
 
 import corners { Ending, Options, Point, Reason, Track }
-import ../../core/edge
 import ../../core/pictures { Picture }
 import ./flow
+import ./score { energies_of }
 import ./window { Window, levels_of }
 
 pub data PlainTracker {
@@ -26,10 +26,9 @@ pub fn PlainTracker.advance(edit self, picture: Picture) -> List<Ending> {
     @tracks.push(Track { ..track, position, previous: track.position, age: track.age + 1 })
   }
 
-  for (x, y) in peaks_strongest_first(picture, @options.min_score) {
+  for (x, y) in corners_strongest_first(picture, @options.min_score) {
     position = Point { x: F64(x), y: F64(y) }
-    if @is_clear(position, F64(@options.min_spacing))
-        and edge.has_two_directions(picture.frame(), x, y) {
+    if @is_clear(position, F64(@options.min_spacing)) {
       @started += 1
       @tracks.push(Track { number: @started, position, previous: none, age: 0 })
     }
@@ -50,7 +49,7 @@ fn PlainTracker.follow(self, earlier: [Picture], start: Point) -> Point fails Re
   }
 
   :found(back) = flow.search(@latest, earlier, end) else fail :failed_return
-  if back.distance_to(start) > @options.max_return_error { fail :failed_return }
+  if distance(back, start) > @options.max_return_error { fail :failed_return }
 
   similarity = Window.new(earlier[0], start.x, start.y).similarity(@latest[0], end.x, end.y)
   if similarity < @options.min_similarity { fail :changed }
@@ -58,12 +57,17 @@ fn PlainTracker.follow(self, earlier: [Picture], start: Point) -> Point fails Re
   end
 }
 
-fn PlainTracker.is_clear(self, place: Point, distance: F64) -> Bool {
-  @tracks.all(track => track.position.distance_to(place) >= distance)
+fn PlainTracker.is_clear(self, place: Point, room: F64) -> Bool {
+  @tracks.all(track => distance(track.position, place) >= room)
 }
 
-fn peaks_strongest_first(picture: Picture, min_score: F32) -> List<(Int, Int)> {
-  scores = corners.scores(picture.frame())
+pub fn distance(a: Point, b: Point) -> F64 {
+  ((a.x - b.x) * (a.x - b.x) + (a.y - b.y) * (a.y - b.y)).sqrt()
+}
+
+pub fn corners_strongest_first(picture: Picture, min_score: F32) -> List<(Int, Int)> {
+  energies = energies_of(picture)
+  scores = energies.map(energy => energy.score())
   var peaks = List<(Int, Int)>()
   for y in 10..picture.height - 10 {
     for x in 10..picture.width - 10 {
@@ -72,7 +76,7 @@ fn peaks_strongest_first(picture: Picture, min_score: F32) -> List<(Int, Int)> {
         [x - 1, x, x + 1].all(u => scores[v * picture.width + u] <= score)
       })
 
-      if is_peak { peaks.push((x, y)) }
+      if is_peak and energies[y * picture.width + x].has_two_directions() { peaks.push((x, y)) }
     }
   }
 
