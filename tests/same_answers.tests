@@ -1,30 +1,49 @@
 // Checks that a tracker gives the plain version's tracks and endings, to the last bit.
 
-import corners { Options, Tracker }
+import corners { Options, Reason, Tracker }
 import random
 import ../bench/shot { Shot }
 import ../core/pictures { Picture, draw_moved, gravel, terrain }
 import ./plain/tracker { PlainTracker }
 
-fn expect_plain_answers(video: [Picture], options: Options) {
-  var fast = Tracker.new(options), plain = PlainTracker { options }
+// Returns why the tracks ended.
+fn expect_plain_answers(video: [Picture], options: Options) -> List<Reason> {
+  var fast = Tracker.new(options), plain = PlainTracker { options }, reasons = List<Reason>()
   for picture in video {
-    expect fast.advance(picture.frame()) == plain.advance(picture)
+    endings = fast.advance(picture.frame())
+    expect endings == plain.advance(picture)
     expect fast.tracks == plain.tracks
+    for ending in endings { reasons.push(ending.reason) }
   }
+
+  reasons
+}
+
+fn frames_of_shot(width: Int, height: Int, numbers: [Int]) -> List<Picture> {
+  shot = Shot.new(width, height)
+  numbers.map(number => {
+    var pixels = List.filled(width * height, u8(0))
+    shot.draw(number, edit pixels)
+    Picture { width, height, pixels }
+  })
 }
 
 test "a hand-held shot gets the plain answers as it shakes, rests and pans" {
   set_time_limit(120s)
   first = each(3, 19, 49)
-  shot = Shot.new(280, 250)
-  video = List.filled_by(4, number => {
-    var pixels = List.filled(280 * 250, u8(0))
-    shot.draw(first + number, edit pixels)
-    Picture { width: 280, height: 250, pixels }
-  })
+  video = frames_of_shot(280, 250, [first, first + 1, first + 2, first + 3])
+  _ = expect_plain_answers(video, Options {})
+}
 
-  expect_plain_answers(video, Options {})
+test "a 1080p shot gets the plain answers for all of its 2,000 tracks" {
+  set_time_limit(300s)
+  video = frames_of_shot(1920, 1080, [49, 50, 51])
+  expect corners.find(video[0].frame()).size > 1900
+
+  // The second limit is so strict that many of the tracks fail it, wherever they are in the list.
+  (max_return_error, least) = each((0.5, 1), (0.01, 300))
+  reasons = expect_plain_answers(video, Options { max_return_error })
+  expect reasons.count(reason => reason == :failed_return) >= least
 }
 
 type Scene = hills | grit | tiles | harsh_checks | harsh_blocks | sparse_dots
@@ -67,16 +86,40 @@ test "any video gets the plain answers" (
   levels: LevelCount,
 ) {
   set_time_limit(120s)
-  expect_plain_answers(film(scene, size, moves, grain), Options {
-    min_spacing,
-    levels,
-    min_score: 0.1,
+  options = Options { min_spacing, levels, min_score: 0.1 }
+  _ = expect_plain_answers(film(scene, size, moves, grain), options)
+}
+
+test "any options get the plain answers" (scene: Scene, moves: [(i8, i8); 3], options: Options) {
+  set_time_limit(120s)
+  _ = expect_plain_answers(film(scene, (52, 47), moves, 2), options)
+}
+
+fn count_in_noise(wanted: Reason, options: Options) -> Int {
+  video = film(:hills, (101, 90), [(0, 0), (13, 5)], 3)
+  reasons = expect_plain_answers(video, Options { ..options, min_spacing: 8, min_score: 1.0 })
+  reasons.count(reason => reason == wanted)
+}
+
+test "each stricter limit on the way back ends more tracks" {
+  counts = [F64.infinity(), 0.005, 0.002, 0.0].map(max_return_error => {
+    count_in_noise(:failed_return, Options { max_return_error })
   })
+
+  expect 0 == counts[0] < counts[1] < counts[2] < counts[3]
+}
+
+test "each stricter limit on similarity ends more tracks" {
+  counts = [-1.0, 0.98, 0.99, 1.0].map(min_similarity => {
+    count_in_noise(:changed, Options { min_similarity })
+  })
+
+  expect 0 == counts[0] < counts[1] < counts[2] < counts[3]
 }
 
 test "every kind of scene gets the plain answers" {
   set_time_limit(120s)
   video =
     film(each(Scene.all), (101, 90), [(0, 0), (8, 4), (-13, 19), (94, -3), (-50, -101)], each(0, 2))
-  expect_plain_answers(video, Options { min_spacing: 11, min_score: 0.1 })
+  _ = expect_plain_answers(video, Options { min_spacing: 11, min_score: 0.1 })
 }
