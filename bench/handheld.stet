@@ -1,7 +1,8 @@
 // Times one tracker through a long hand-held shot. Drawing the frames isn't counted. The checksum
 // covers every track and ending, so two builds that print the same one gave the same answers.
 
-import corners { Frame, Track, Tracker }
+import corners { Frame, Tracker }
+import ./checksum { after_frame }
 import ./shot { Shot }
 
 fn main() {
@@ -18,11 +19,7 @@ fn time(width: Int, height: Int, frames: Int) {
 
     start = Clock.monotonic()
     endings = tracker.advance(Frame.new(pixels, width, height))
-    for ending in endings {
-      checksum = mix(checksum, ending.track) +% u64(Int(ending.reason))
-    }
-
-    for track in tracker.tracks { checksum = mix(checksum, track) }
+    checksum = after_frame(checksum, endings, tracker.tracks)
     spent += Clock.monotonic() - start
 
     live += tracker.tracks.size
@@ -33,9 +30,4 @@ fn time(width: Int, height: Int, frames: Int) {
   Console.print(
     "  {live / frames} tracks and {ended / frames} endings a frame, checksum {checksum}"
   )
-}
-
-fn mix(checksum: u64, track: Track) -> u64 {
-  place = track.position.x.bits() ^ track.position.y.bits().rotate_left(32)
-  (checksum.rotate_left(5) ^ place ^ u64(track.number + (track.age << 32))) *% 0x9e37_79b9_7f4a_7c15
 }

@@ -2,6 +2,7 @@
 
 import corners { Options, Reason, Tracker }
 import random
+import ../bench/checksum
 import ../bench/shot { Shot }
 import ../core/pictures { Picture, draw_moved, gravel, terrain }
 import ./plain/tracker { PlainTracker }
@@ -44,6 +45,17 @@ test "a 1080p shot gets the plain answers for all of its 2,000 tracks" {
   (max_return_error, least) = each((0.5, 1), (0.01, 300))
   reasons = expect_plain_answers(video, Options { max_return_error })
   expect reasons.count(reason => reason == :failed_return) >= least
+}
+
+test "the checksum that the built package has to give is the plain version's" {
+  set_time_limit(300s)
+  var plain = PlainTracker { options: Options {} }, sum: u64 = 0
+  for picture in frames_of_shot(1920, 1080, [49, 50, 51]) {
+    endings = plain.advance(picture)
+    sum = checksum.after_frame(sum, endings, plain.tracks)
+  }
+
+  expect sum == checksum.of_plain_1080p
 }
 
 type Scene = hills | grit | tiles | harsh_checks | harsh_blocks | sparse_dots
