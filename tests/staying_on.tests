@@ -1,0 +1,109 @@
+// Checks rules 6 and 8 where nothing repeats, so that the right answer is never in doubt. The
+// scene, the frame's size, the options and the moves all vary.
+
+import corners { Options, Track, Tracker }
+import ../core/pictures { Picture, draw_moved, gravel, terrain }
+import ./plain/window { Window }
+
+type Ground = hills | grit | pebbles | blocks
+
+data Scene { ground: Ground, offset: (u16, u16) }
+
+fn Scene.gray(self, column: Int, row: Int) -> Int {
+  (x, y) = (column + @offset.0, row + @offset.1)
+  match @ground {
+    :hills => terrain(F64(x), F64(y)).to_int_clamped()
+    :grit => gravel(x, y)
+    :pebbles => gravel(x.floor_div(3), y.floor_div(3))
+    :blocks => gravel(x.floor_div(7), y.floor_div(7))
+  }
+}
+
+// How far a place is from the nearest border.
+fn depth(x: F64, y: F64, picture: Picture) -> F64 {
+  min(min(x, F64(picture.width - 1) - x), min(y, F64(picture.height - 1) - y))
+}
+
+type Length = Int where 21 <= it <= 90
+type LevelCount = Int where 1 <= it <= 6
+type Eighths = Int where -24 <= it <= 24
+
+// After the first move, the tracks are between pixels, and some are nearer a border than any new
+// one.
+test "in a frame of any size, a point in plain view follows each small move" (
+  scene: Scene,
+  size: (Length, Length),
+  levels: LevelCount,
+  moves: [(Eighths, Eighths); 4],
+) {
+  set_time_limit(120s)
+  var tracker = Tracker.new(Options { levels, min_spacing: 6 }), camera = (0.0, 0.0)
+  for (across, down) in moves {
+    move = (F64(across) / 8.0, F64(down) / 8.0)
+    camera = (camera.0 + move.0, camera.1 + move.1)
+    picture = draw_moved(size.0, size.1, camera, (x, y) => scene.gray(x, y))
+    for ending in tracker.advance(picture.frame()) {
+      (x, y) = (ending.track.position.x, ending.track.position.y)
+      expect ending.reason != :left_frame
+        or min(depth(x, y, picture), depth(x + move.0, y + move.1, picture)) < 10.0
+    }
+
+    expect strays(tracker.tracks, move).is_empty()
+  }
+}
+
+// The tracks that were followed to somewhere else. One that's half a pixel out is on the next
+// pixel.
+fn strays(tracks: [Track], move: (F64, F64), limit: F64 = 0.5) -> List<Track> {
+  tracks.filter(track => {
+    track.previous is some(was)
+      and (track.position.x - was.x - move.0).hypot(track.position.y - was.y - move.1) > limit
+  })
+}
+
+data Jump { first: Picture, second: Picture, count_before: Int, tracks: List<Track> }
+
+fn jump(scene: Scene, size: (Int, Int), levels: LevelCount, move: (F64, F64)) -> Jump {
+  first = draw_moved(size.0, size.1, (0.0, 0.0), (x, y) => scene.gray(x, y))
+  second = draw_moved(size.0, size.1, move, (x, y) => scene.gray(x, y))
+  var tracker = Tracker.new(Options { levels, min_spacing: 12 })
+  _ = tracker.advance(first.frame())
+  count_before = tracker.tracks.size
+  _ = tracker.advance(second.frame())
+  Jump { first, second, count_before, tracks: tracker.tracks.filter(track => track.age == 1) }
+}
+
+type Quarters = Int where -240 <= it <= 240
+
+// That takes in moves that are too long for the search, which NOTES.md has a question about.
+test "after a move of any length, a track is on its own corner or on a look-alike" (
+  scene: Scene,
+  levels: LevelCount,
+  by: (Quarters, Quarters),
+) {
+  set_time_limit(120s)
+  move = (F64(by.0) / 4.0, F64(by.1) / 4.0)
+  after = jump(scene, (160, 128), levels, move)
+  for track in strays(after.tracks, move, 1.0) {
+    was = track.previous else continue
+    own = Window.new(after.first, was.x, was.y)
+    expect max(move.0.abs(), move.1.abs()) > 3.0
+    expect own.similarity(after.second, track.position.x, track.position.y) >= 0.8
+  }
+}
+
+test "a move that's too long for one level leads tracks to look-alikes, and more levels mend that" {
+  scene = Scene { ground: :blocks, offset: (0, 0) }
+  move = (0.0, -7.25)
+  expect strays(jump(scene, (160, 128), 1, move).tracks, move).size == 1
+  expect strays(jump(scene, (160, 128), 5, move).tracks, move).is_empty()
+}
+
+test "with five levels, no track strays in a move of 12 pixels along each axis, and few end" {
+  set_time_limit(120s)
+  scene = Scene { ground: each(Ground.all), offset: (900, 70) }
+  move = each((12.0, 0.25), (-11.5, 11.75), (5.25, -12.0), (-7.0, -6.5))
+  after = jump(scene, (320, 256), 5, move)
+  expect strays(after.tracks, move).is_empty()
+  expect 3 * after.tracks.size > 2 * after.count_before
+}
