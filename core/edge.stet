@@ -75,6 +75,7 @@ pub fn has_two_directions(frame: Frame, x: Int, y: Int) -> Bool {
     one_eighth_is_one_direction(xx, xy, yy, toward)
   }
 
+  // The three sums are those that a score is made of.
   proof {
     rows_add_up(frame, :across, :across, x, y)
     rows_add_up(frame, :across, :down, x, y)

@@ -317,8 +317,6 @@ simd fn look_nearby(
 
   prove every k in 0..lanes.count {
     has(likely, k) or not has(chosen, k) or match_nearby(from, to, here.at(k)) is none
-  } by {
-    unfold match_nearby(from, to, here.at(k))
   }
 
   near

@@ -84,13 +84,14 @@ proof fn halves_cover(side: Int, at: Int) {
 
 proof fn scales_onto_axis(place: F64, side: Extent, coarse: Extent, at: Int) {
   require 0 <= at <= 20, -7.5 <= place <= F64(side - 1) - -7.5, coarse << at >= side
-  claim is_on_axis(place * scale_at(at), coarse) by { cases at }
+  claim is_on_axis(place * scale_at(at), coarse)
 }
 
 proof fn scales_down(levels: [Level], origin: Pair, at: Int) {
   require are_halvings(levels), 0 <= at < levels.size, is_inside(finest_of(levels), origin, -7.5)
   claim is_near(levels[at], origin.times(scale_at(at)))
 
+  // Halving rounds up, so a coarse copy covers the frame along both axes.
   halves_cover(levels[0].width, at)
   halves_cover(levels[0].height, at)
   scales_onto_axis(origin.x, levels[0].width, levels[at].width, at)
@@ -179,6 +180,4 @@ proof fn matches_nearby(
       none
     },
   )
-
-  unfold match_nearby(from, to, here)
 }

@@ -119,6 +119,8 @@ pub fn follow_all(
   )
 
   prove every at in order { 0 <= at < starts.size }
+
+  // The sort leaves no point out, so each gets an outcome.
   prove every at in 0..starts.size { order.has(at) }
   var sorted = List.filled(starts.size, Outcome.lost(:stopped))
   sorted.parallel_chunks(lanes.count, (first, edit batch) => {

@@ -140,17 +140,9 @@ simd fn Band.cross_out(edit self, point: Point, spacing: Side) {
 
     var half_widths = [F32(0); 16]
     first_down = F32(F64(16 * group) - y)
-    for k in 0..16 {
-      invariant every j in 0..k {
-        identical(half_widths[j], half_width(radius, first_down + F32(j)))
-      }
-
-      half_widths[k] = half_width(radius, first_down + F32(k))
-    }
+    for k in 0..16 { half_widths[k] = half_width(radius, first_down + F32(k)) }
 
     for strip in first_strip..end_strip {
-      invariant @spares_far(old self, point, spacing)
-
       past_middle = F32(x - F64(strip * strip_width - 1))
       prove every k in 0..16 {
         spares_word(
@@ -188,7 +180,6 @@ inline fn outside_span(past_middle: F32, half: F32) -> u32 {
 
   start = (past_middle - half).to_int_clamped(0, strip_width)
   end = (past_middle + half).to_int_clamped(0, strip_width)
-  proof spans_columns(start, end)
   prove every column in 0..strip_width {
     if start <= column and not (past_middle - half).is_nan() {
       past_middle - half < F32(column + 1)
@@ -218,14 +209,10 @@ simd fn Band.open_peaks(self, frame: Frame, min_score: MinScore) -> List<Peak> {
 
   var found = List<Peak>()
   for strip, rows in @strips {
-    invariant every peak in found { peak.is_in(frame, min_score) }
-    invariant every done in 0..strip { @has_rows(found, frame, min_score, done, 0) }
-
     var waiting = masks.bitmask_x64(row => rows[row] != 0)
     while waiting != 0 {
       decreases waiting
       invariant every peak in found { peak.is_in(frame, min_score) }
-      invariant every done in 0..strip { @has_rows(found, frame, min_score, done, 0) }
       invariant @has_rows(found, frame, min_score, strip, waiting)
       invariant every row in 0..band_height {
         if has_bit(waiting, row) { rows[row] != 0 }
@@ -239,7 +226,6 @@ simd fn Band.open_peaks(self, frame: Frame, min_score: MinScore) -> List<Peak> {
         has_a_bit(rows[run.bit_width() - 1])
       }
 
-      spec before = found
       peaks.add_from_strip(
         frame,
         left,
@@ -248,16 +234,6 @@ simd fn Band.open_peaks(self, frame: Frame, min_score: MinScore) -> List<Peak> {
         min_score,
         edit found,
       )
-      prove every done in 0..strip { @has_rows(found, frame, min_score, done, 0) } by {
-        keeps_rows(self, before, found, frame, min_score, done, 0)
-      }
-
-      proof keeps_rows(self, before, found, frame, min_score, strip, waiting)
-      prove every row in start..run.bit_width() {
-        peaks.has_row(found, rows[row], frame, left, @top + row, min_score)
-      } by {
-        prove rows[start..run.bit_width()][row - start] == rows[row]
-      }
 
       waiting ^= run
     }

@@ -154,16 +154,6 @@ proof fn is_between(middle: F32, half: F32, place: F32, spacing: F64) {
   require middle - half < place <= middle + half
   claim F64(middle).abs() <= 26.0 * spacing
   claim (F64(middle) - F64(place)).abs() <= F64(half) + 1e-5 * spacing
-
-  prove F64(middle) <= 26.0 * spacing by { cases middle >= 0.0 }
-  prove F64(middle) >= -26.0 * spacing by { cases middle >= 0.0 }
-  prove (F64(middle - half) - (F64(middle) - F64(half))).abs() <= 5e-6 * spacing by {
-    cases middle - half >= 0.0
-  }
-
-  prove (F64(middle + half) - (F64(middle) + F64(half))).abs() <= 5e-6 * spacing by {
-    cases middle + half >= 0.0
-  }
 }
 
 proof fn down_is_near(y: Coordinate, top: Int, group: Int, k: Int, spacing: Side) {
@@ -203,9 +193,6 @@ proof fn adds_closely(first: F32, rows: F32, spacing: F64) {
   claim (F64(first + rows) - (F64(first) + F64(rows))).abs() <= 5e-6 * spacing
 
   prove F64(first).abs() <= 17.0 * spacing by { cases first >= 0.0 }
-  prove (F64(first + rows) - (F64(first) + F64(rows))).abs() <= 5e-6 * spacing by {
-    cases first >= 0.0
-  }
 }
 
 proof fn rounds_closely(exact: F64, limit: F64) {
@@ -240,20 +227,6 @@ spec fn Band.has_rows(
   }
 }
 
-proof fn keeps_rows(
-  band: Band,
-  before: [Peak],
-  after: [Peak],
-  frame: Frame,
-  min_score: F32,
-  strip: Int,
-  waiting: u64,
-) {
-  require band.has_rows(before, frame, min_score, strip, waiting)
-  require peaks.is_extended(before, after, frame, min_score)
-  claim band.has_rows(after, frame, min_score, strip, waiting)
-}
-
 proof fn covers_band(found: [Peak], band: Band, frame: Frame, min_score: F32, taken: Grid) {
   require band.top >= margin, band.is_inside(frame), band.has_gaps_open(frame, taken)
   require every strip in 0..band.strips.size { band.has_rows(found, frame, min_score, strip, 0) }
@@ -271,15 +244,6 @@ proof fn covers_band(found: [Peak], band: Band, frame: Frame, min_score: F32, ta
     spec strip = (x - margin) / strip_width
     spec column = (x - margin) % strip_width
     prove x == left_of(strip) + column and band.has_rows(found, frame, min_score, strip, 0)
-    prove has_bit32(band.strips[strip][y - band.top], column)
-    prove peaks.has_row(
-      found,
-      band.strips[strip][y - band.top],
-      frame,
-      left_of(strip),
-      y,
-      min_score,
-    )
   }
 }
 
@@ -308,14 +272,6 @@ proof fn bands_cover_frame(bands: [List<Peak>], frame: Frame, min_score: F32, ta
     }
   } by {
     prove is_among(bands[(y - margin) / band_height], x, y)
-  }
-}
-
-proof fn spans_columns(start: Int, end: Int) {
-  require 0 <= start <= strip_width, 0 <= end <= strip_width
-  claim every column in 0..strip_width {
-    has_bit32(~(u32.max_value() <<% start) | (u32.max_value() <<% end), column)
-      == not (start <= column < end)
   }
 }
 

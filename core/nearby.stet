@@ -400,6 +400,8 @@ inline fn Field.new(level: Level, left: Int, top: Int) -> Field {
   var field = Field { near: [ones; field_depth], far: [ones; field_depth] }
   var upper_near = add_neighbors(block.pixels(0), 0)
   var upper_far = add_neighbors(block.pixels(0), 2 * reach)
+
+  // The first 16 columns and the last 16 go through the same steps.
   proof {
     adds_neighbors(block, whole, 0, 0)
     adds_neighbors(block, whole, 0, 2 * reach)

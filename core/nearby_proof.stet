@@ -115,6 +115,7 @@ proof fn one_more_term(before: Sums, a: Rows, b: Rows, after: Sums, seen: Tile, 
   claim are_new_terms(after, seen, own, v + 1)
 }
 
+// A sum of (a - b)^2 is one of a^2 - 2ab + b^2.
 proof fn column_expands(seen: Tile, own: Tile, u: Int, count: Int) {
   require count >= 0
 

@@ -208,7 +208,6 @@ pub inline fn Patch.similarity(self, level: Level, spot: Spot) -> F64 {
     invariant are_sums(products, own, seen, v)
 
     (a, b) = (@brightness[v], other[v])
-    prove holds(a, own, v) and holds(b, seen, v)
     add_products(edit sums_a, a, ones)
     add_products(edit sums_b, b, ones)
     add_products(edit squares_a, a, a)
@@ -234,9 +233,6 @@ inline fn samples(level: Level, spot: Spot) -> [Rows; depth] {
     var upper = blend.across(block.pixels(0), 0)
     proof blends_across(blend, block, square, 0, 0, 0)
     for v in 0..depth {
-      invariant are_blends(upper, square, 0, v)
-      invariant every done in 0..v { are_samples(found[done], square, 0, done) }
-
       lower = blend.across(block.pixels(v + 1), 0)
       proof blends_across(blend, block, square, 0, v + 1, 0)
       proof blends_down(blend, upper, lower, square, 0, v)

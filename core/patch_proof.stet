@@ -35,8 +35,6 @@ proof fn blends_across<n>(
   require blend.suits(square), 0 <= v < n, 0 <= first <= 2
   require block.shows(square.level, (square.left >> 8) - rim, (square.top >> 8) - rim)
   claim are_blends(blend.across(block.pixels(v), first), square, first - rim, v - rim)
-
-  rows.reads_pixels(block, square.level, (square.left >> 8) - rim, (square.top >> 8) - rim, v)
 }
 
 proof fn blends_down(blend: Blend, upper: Rows, lower: Rows, square: Square, u: Int, v: Int) {
@@ -65,11 +63,5 @@ spec fn rims(square: Square, u: Int, count: Int) -> Int {
 proof fn rims_add_up(square: Square) {
   claim every u in 0..rows.side {
     planes.column(:down(square), :one, u, depth) == rims(square, u, 2)
-  }
-
-  prove every u in 0..rows.side {
-    planes.column(:down(square), :one, u, depth) == rims(square, u, 2)
-  } by {
-    unfold planes.column(:down(square), :one, u, depth) 9
   }
 }

@@ -74,6 +74,7 @@ pub simd fn add_from_strip(
     spec y = top + row
     spec view = View { frame, left: left - lead, first: top - 3 }
 
+    // What each variable holds as the strip slides down to row y.
     invariant above.is_of(frame, left, y + 2) and middle.is_of(frame, left, y + 3)
     invariant oldest < 5 and is_window(window, oldest, view, y)
     invariant are_columns(xx, view, :across, :across, y)
@@ -161,6 +162,8 @@ inline fn add_row(
 
   var mask = u64(open & (unbeaten(scores, rivals) >> lead))
   spec all = mask
+
+  // The mask starts as the open pixels that win, and each one's bit is cleared as it's added.
   prove every k in 0..64 {
     has_bit(all, k) == (has_bit32(open, k) and has_bit32(wins, k + lead))
   }

@@ -63,21 +63,6 @@ proof fn takes_gradients(above: Line, middle: Line, below: Line, view: View, y: 
   require middle.is_of(view.frame, view.left + lead, y),
     below.is_of(view.frame, view.left + lead, y + 1)
   claim sobel(above, middle, below).are_of(view, y)
-
-  unfold above.is_of(view.frame, view.left + lead, y - 1)
-  unfold middle.is_of(view.frame, view.left + lead, y)
-  unfold below.is_of(view.frame, view.left + lead, y + 1)
-  prove every k in 0..32 {
-    sobel(above, middle, below).x[k] == slopes.gradient(view.frame, :across, view.left + k, y)
-  } by {
-    unfold slopes.gradient(view.frame, :across, view.left + k, y)
-  }
-
-  prove every k in 0..32 {
-    sobel(above, middle, below).y[k] == slopes.gradient(view.frame, :down, view.left + k, y)
-  } by {
-    unfold slopes.gradient(view.frame, :down, view.left + k, y)
-  }
 }
 
 // The ring has the five rows around y, from the oldest on.
@@ -140,17 +125,6 @@ proof fn slides(
   require are_columns(before, view, a, b, y), new.are_of(view, y + 3), gone.are_of(view, y - 2)
   require has_slid(before, after, new.along(a), new.along(b), gone.along(a), gone.along(b))
   claim are_columns(after, view, a, b, y + 1)
-
-  unfold has_slid(before, after, new.along(a), new.along(b), gone.along(a), gone.along(b))
-  prove every parity in 0..2 {
-    every k in 0..16 {
-      after[parity][k]
-        == column_from(view.frame, a, b, view.left + 2 * k + parity, y + 1, view.first)
-    }
-  } by {
-    slopes.column_slides(view.frame, a, b, view.left + 2 * k + parity, y, view.first)
-    cases a, b
-  }
 }
 
 spec fn score_in(scores: Scores, column: Int) -> F32 {
@@ -172,11 +146,6 @@ proof fn sums_windows(sums: Sums, view: View, a: Axis, b: Axis, y: Int) {
       sum_across(sums)[parity][k] == slopes.window(view.frame, a, b, view.left + 2 * k + parity, y)
     }
   }
-
-  prove every k in 0..16 {
-    sums[0][k] == slopes.column(view.frame, a, b, view.left + 2 * k, y)
-      and sums[1][k] == slopes.column(view.frame, a, b, view.left + 2 * k + 1, y)
-  }
 }
 
 proof fn scores_row(xx: Sums, xy: Sums, yy: Sums, view: View, y: Int) {
@@ -189,13 +158,6 @@ proof fn scores_row(xx: Sums, xy: Sums, yy: Sums, view: View, y: Int) {
   sums_windows(xx, view, :across, :across, y)
   sums_windows(xy, view, :across, :down, y)
   sums_windows(yy, view, :down, :down, y)
-  prove every parity in 0..2 {
-    every k in 1..15 {
-      identical(scores[parity][k], score_at(view.frame, view.left + 2 * k + parity, y))
-    }
-  } by {
-    unfold score_at(view.frame, view.left + 2 * k + parity, y)
-  }
 }
 
 // The highest of `floor` and the scores at and beside x, in the rows from `top` to `bottom`.
@@ -221,20 +183,6 @@ spec fn are_highest(highest: Scores, view: View, top: Int, bottom: Int, floor: M
 proof fn finds_highest(scores: Scores, view: View, y: Int, floor: MinScore) {
   require are_scores(scores, view, y)
   claim are_highest(highest_across(scores, floor), view, y, y, floor)
-
-  prove every k in 1..15 {
-    identical(scores[0][k], score_at(view.frame, view.left + 2 * k, y))
-      and identical(scores[1][k], score_at(view.frame, view.left + 2 * k + 1, y))
-  }
-
-  prove every k in 2..14 {
-    highest_across(scores, floor)[0][k] == highest_in(view.frame, view.left + 2 * k, y, y, floor)
-  }
-
-  prove every k in 2..14 {
-    highest_across(scores, floor)[1][k]
-      == highest_in(view.frame, view.left + 2 * k + 1, y, y, floor)
-  }
 }
 
 proof fn widens(above: Scores, below: Scores, view: View, top: Int, bottom: Int, floor: MinScore) {

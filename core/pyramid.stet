@@ -168,18 +168,12 @@ pub fn Pyramid.load(edit self, frame: Frame, max_levels: Int) {
   @levels.grow_to(count, Level {})
   @levels[0].draw(:frame(frame))
   for at in 1..count {
-    invariant @levels.size == count
-      and @levels[0].shows(:frame(frame))
-      and @levels[at - 1].width > 0
-      and @levels[at - 1].height > 0
     invariant every done, level in @levels[..at] {
       level.width >= 1
         and level.height >= 1
         and level.width == halved(frame.width, done)
         and level.height == halved(frame.height, done)
     }
-
-    invariant every done in 1..at { @levels[done].shows(:finer(@levels[done - 1])) }
 
     shrink(@levels[at - 1], edit @levels[at])
   }
@@ -225,8 +219,6 @@ fn draw_bands(source: Source, stride: Stride, edit rows: [i8]) {
   claim every i, byte in rows { is_drawn(byte, source, stride, i) }
 
   rows.parallel_chunks(band_bytes.ceil_div(stride) * stride, (start, edit band) => {
-    invariant every i in 0..min(start, rows.size) { is_drawn(rows[i], source, stride, i) }
-
     draw_band(source, stride, start / stride, edit band)
   })
 }
@@ -239,11 +231,7 @@ fn draw_band(source: Source, stride: Stride, top: Size, edit band: [i8]) {
   width = source.width()
   var columns = List.filled(if source is :finer(_) { 2 * width + 4 } else { 0 }, i16(0))
   for v in 0..band.size / stride {
-    invariant every i in 0..v * stride { is_drawn(band[i], source, stride, top * stride + i) }
-    invariant if source is :finer(_) { columns.size == 2 * width + 4 }
-
     draw_row(source, top + v, edit columns, edit band.chunk(v, stride))
-    proof is_row_drawn(band[v * stride..(v + 1) * stride], source, stride, top + v)
   }
 }
 
@@ -260,14 +248,11 @@ inline fn draw_row(source: Source, y: Int, edit columns: [i16], edit row: [i8]) 
     :frame(frame) => center(frame.row(y), edit row[border..border + width])
     :finer(fine) => {
       blur_down(fine.pixels[fine.index(-2, 2 * y - 2)..], fine.stride, edit columns)
-      prove every i, sum in columns { sum == fine.column(i - 2, 2 * y) }
       blur_across(columns, edit row[border..border + width])
     }
   }
 
-  prove every x in 0..width { row[border + x] == source.pixel(x, y) } by {
-    unfold source.pixel(x, y)
-  }
+  prove every x in 0..width { row[border + x] == source.pixel(x, y) }
 
   (first, last) = (row[border], row[border + width - 1])
   row[..border].copy_from([first; border])

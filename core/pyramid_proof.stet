@@ -11,27 +11,6 @@ spec fn is_drawn(byte: i8, source: Source, stride: Int, at: Int) -> Bool {
       or byte == source.nearest_pixel(at.floor_mod(stride) - border, at.floor_div(stride)))
 }
 
-proof fn is_in_row(byte: i8, source: Source, stride: Int, y: Int, i: Int) {
-  require 0 <= i < stride
-  claim is_drawn(byte, source, stride, y * stride + i)
-    == (i >= source.width() + 2 * border or byte == source.nearest_pixel(i - border, y))
-
-  prove (y * stride + i).floor_div(stride) == y and (y * stride + i).floor_mod(stride) == i
-
-  unfold is_drawn(byte, source, stride, y * stride + i)
-}
-
-proof fn is_row_drawn(row: [i8], source: Source, stride: Int, y: Int) {
-  require row.size == stride, stride >= source.width() + 2 * border
-  require every i in 0..source.width() + 2 * border {
-    row[i] == source.nearest_pixel(i - border, y)
-  }
-
-  claim every i, byte in row { is_drawn(byte, source, stride, y * stride + i) } by {
-    is_in_row(byte, source, stride, y, i)
-  }
-}
-
 // A row of the border is the same as the nearest one inside.
 proof fn rows_are_alike(source: Source, stride: Int, from: Int, to: Int) {
   require from == max(0, min(to, source.height() - 1))
@@ -39,9 +18,6 @@ proof fn rows_are_alike(source: Source, stride: Int, from: Int, to: Int) {
     every byte: i8 {
       is_drawn(byte, source, stride, i) == is_drawn(byte, source, stride, i + (from - to) * stride)
     }
-  } by {
-    is_in_row(byte, source, stride, from, i - to * stride)
-    is_in_row(byte, source, stride, to, i - to * stride)
   }
 }
 
@@ -52,14 +28,6 @@ proof fn is_all_drawn(level: Level, source: Source) {
   }
 
   claim level.shows(source)
-
-  prove every y in -border..level.height + border {
-    every x in -border..level.width + border { level.pixel(x, y) == source.nearest_pixel(x, y) }
-  } by {
-    spec at = (y + border) * level.stride + x + border
-    prove 0 <= at < level.pixels.size
-    is_in_row(level.pixels[at], source, level.stride, y, x + border)
-  }
 }
 
 proof fn few_levels(side: Int, max_levels: Int, most: Int) {

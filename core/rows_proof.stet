@@ -82,6 +82,7 @@ proof fn quarters_add_up(sums: Sums) {
   claim identical((F64(a) + F64(b)) + (F64(c) + F64(d)), F64(sums.sum()))
   claim identical((F64(b) + F64(a)) + (F64(d) + F64(c)), F64(sums.sum()))
 
+  // None of the sums is large enough to be rounded, in either order.
   prove sums.sum() == a + b + c + d
   adds_exactly(a, b)
   adds_exactly(b, a)

@@ -25,7 +25,6 @@ pub fn all(frame: Frame) -> List<F32> {
   var scores = List.filled(frame.width * frame.height, F32(0))
   var scorer = Scorer.new(frame)
   for y in reach..frame.height - reach {
-    invariant scores.size == frame.width * frame.height
     invariant frame.height <= 2 * reach
       or scorer.next_row == y + 2 and scorer.is_sliding_over(frame)
     invariant every i in 0..scores.size {
@@ -37,10 +36,6 @@ pub fn all(frame: Frame) -> List<F32> {
           0.0
         },
       )
-    }
-
-    prove every i in y * frame.width..(y + 1) * frame.width {
-      i / frame.width == y and i % frame.width == i - y * frame.width
     }
 
     scorer.score_next_row(frame, edit scores[y * frame.width..(y + 1) * frame.width])
@@ -89,11 +84,7 @@ fn Scorer.new(frame: Frame) -> Scorer {
   }
 
   if frame.height > 2 * reach {
-    for _y in 1..window {
-      invariant scorer.next_row == _y and scorer.is_sliding_over(frame)
-
-      scorer.slide_down(frame)
-    }
+    for _y in 1..window { scorer.slide_down(frame) }
   }
 
   scorer
@@ -118,14 +109,6 @@ fn Scorer.score_next_row(edit self, frame: Frame, edit scores: [F32]) {
 
   @slide_down(frame)
   score_row(@columns.xx, @columns.xy, @columns.yy, edit scores)
-  prove every x in reach..frame.width - reach {
-    identical(scores[x], score_at(frame, x, @next_row - 3))
-  } by {
-    adds_columns(@columns.xx, frame, :across, :across, x, @next_row - 3)
-    adds_columns(@columns.xy, frame, :across, :down, x, @next_row - 3)
-    adds_columns(@columns.yy, frame, :down, :down, x, @next_row - 3)
-    unfold score_at(frame, x, @next_row - 3)
-  }
 }
 
 fn Scorer.slide_down(edit self, frame: Frame) {
@@ -150,12 +133,8 @@ fn Scorer.slide_down(edit self, frame: Frame) {
     prove every x in 1..frame.width - 1 {
       @gradients[y % window].x[x] == slopes.gradient(frame, :across, x, y)
         and @gradients[y % window].y[x] == slopes.gradient(frame, :down, x, y)
-    } by {
-      unfold slopes.gradient(frame, :across, x, y)
-      unfold slopes.gradient(frame, :down, x, y)
     }
 
-    prove (old @gradients)[y % window].are_of_row(frame, y - window)
     prove every x in 1..frame.width - 1 { @columns.are_around(frame, x, y - 2) } by {
       slopes.column_slides(frame, :across, :across, x, y - 3, 1)
       slopes.column_slides(frame, :across, :down, x, y - 3, 1)

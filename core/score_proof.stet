@@ -37,9 +37,3 @@ spec fn Columns.are_around(self, frame: Frame, x: Int, y: Int) -> Bool {
 spec fn is_unless_wrapped(sum: i32, exact: Int) -> Bool {
   if -1 << 31 <= exact < 1 << 31 { sum == exact } else { true }
 }
-
-proof fn adds_columns(columns: [i32], frame: Frame, a: Axis, b: Axis, x: Int, y: Int) {
-  require 2 <= x < columns.size - 2
-  require every u in x - 2..x + 3 { columns[u] == slopes.column(frame, a, b, u, y) }
-  claim identical(window_sum(columns, x), F32(slopes.window(frame, a, b, x, y)))
-}

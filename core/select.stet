@@ -25,7 +25,8 @@ pub fn fill(frame: Frame, min_score: MinScore, edit taken: Grid) -> List<Corner>
   var clear = gaps.clear_peaks(frame, min_score, taken)
   clear.sort_by_int(peak => -Int(peak.score.ordered_bits()))
   prove gaps.has_clear_peaks(clear, frame, min_score, taken, margin, frame.height - margin)
-  prove every peak in clear { peak.is_in(frame, min_score) }
+
+  // Scores aren't negative, so their bits sort as they do.
   prove every at, peak in clear {
     every earlier in 0..at { clear[earlier].score >= peak.score }
   } by {
@@ -33,7 +34,6 @@ pub fn fill(frame: Frame, min_score: MinScore, edit taken: Grid) -> List<Corner>
   }
 
   corners = take_in_order(frame, clear, edit taken)
-  prove every peak in clear { identical(peak.score, score_at(frame, peak.x, peak.y)) }
   proof none_is_missed(clear, corners, frame, min_score, old taken)
   corners
 }
@@ -72,6 +72,7 @@ fn take_in_order(frame: Frame, candidates: [Peak], edit taken: Grid) -> List<Cor
       }
     }
 
+    // They keep the candidates' order.
     invariant every at, corner in corners {
       every earlier in corners[..at] { earlier.score >= corner.score }
     }
