@@ -52,6 +52,8 @@ pub fn Tracker.advance(edit self, frame: Frame) -> List<Ending> {
     if (old @latest).has_size_of(frame) { @explains(ending) } else { ending.reason == :resized }
   }
 
+  claim (old @latest).has_size_of(frame) or every track in @tracks { track.previous is none }
+
   // Each track is either new, with a number that has never been used, or continues an old one.
   claim @started >= old @started and identical(@options, old @options)
   claim every track in @tracks {
