@@ -1,7 +1,7 @@
 # Notes
 
 ## Open questions
-- Rule 6 can fail after a move that's too long for the search, even where nothing repeats. The search then never sees the true match, and a look-alike that it finds can pass both checks. On a mosaic of flat 7-pixel blocks, about 1 track in 100 does that in moves of up to 48 pixels with five levels, and up to 3 in 100 with fewer. A `min_similarity` of 0.95 stops over nine in ten of those, but ends more tracks in noise. Is 0.8 the right default?
+- Rule 6 can fail after a move that's too long for the search, even where nothing repeats. The search then never sees the true match, and a look-alike that it finds can pass both checks. On a mosaic of flat 7-pixel blocks, about 1 track in 100 does that in moves of up to 48 pixels with five levels, and about 3 in 100 with fewer. A `min_similarity` of 0.95 stops over nine in ten of those, but ends more tracks in noise. Is 0.8 the right default?
 - A point may have barely moved, or may have left the frame while a look-alike took its place. Where the 16 by 16 pixels around it can't tell, it's taken to have stayed, since rule 8 has to hold. Its track then jumps or ends as `failed_return`, and not as `left_frame`. Is that the right way round?
 - "Barely moved" is taken as up to 3 pixels along each axis, and "in plain view" as at least 10 pixels from every border in both frames.
 - SPEC.md says that every pixel is scored. `scores` does that, but a tracker skips the pixels that are too near a track to become corners, which changes no answer. Is that all right?

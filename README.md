@@ -88,21 +88,41 @@ These are the times for a frame on four cores of a recent Xeon, with the default
 | 1920 × 1080, where every pixel ties for best | 4,000 | 80 ms | 4 ms, after the first |
 
 ## What's proved
-These hold for any frames and options, in every call that returns.
+These hold for any frames and options, of the vector code that really runs.
+
+Tracks:
 - A tracker never reuses a track number.
-- After each frame, a track that was live is either still live or is reported as ended, once.
-- Given a point's two searches, it's judged to have moved only if the backward one came to within `max_return_error` of where it started, and as `failed_return` if it was found ahead and failed that check. That each track gets its own searches and verdict is only tested.
+- After each frame, a track that was live is either still live or is reported as ended, once. One that's still live has its last position as `previous`, and its `age` is one higher. A new one has an `age` of 0.
+- A track stays live only if a search back from its new position came to within `max_return_error` of where it started. One that was found ahead and failed that check ends in the same frame, as `failed_return`.
+- The searches are between the frame that `advance` was given and the one before, pixel for pixel, and their true coarse copies.
+- Each track gets what a search for it alone would find, however many others there are. That search is written out with no vectors in core/flow_model.stet, over the exact sums of core/planes.stet. So no wrapping sum changes an answer.
+- `left_frame`, `featureless` and `changed` are given just when that search and `min_similarity` call for them. A track that passes is ended only as `crowded`, and just when it has come closer than half the spacing to an older track that's still live. A new frame size ends every track as `resized`, and `stop` ends every one as `stopped`.
+
+Corners:
 - A new corner is at least `min_spacing` from every other new corner and every live track.
 - A new corner is never on a lone straight edge, meaning that the 7 by 7 pixels around it only get brighter along one direction. That covers any angle, contrast, blur or jaggedness.
+- A new corner is a pixel that qualifies: it's at least 10 pixels from the border, scores at least `min_score` and as high as its eight neighbors, and passes the test for two directions.
+- Every gap is filled. After `find` or `advance`, each pixel that qualifies is a corner, or is closer than `min_spacing` to a corner or a track.
+- `find` gives its corners strongest first, each with its pixel's score, and only leaves one out for a nearby one that's at least as strong.
+- Every score, from `scores` too, is what the formula in core/slopes.stet gives for the caller's bytes.
+- Distances are right to 12 digits.
+
+Calls:
+- `Frame.new` and `Frame.with_stride` accept just the sizes that fit the bytes, and never panic.
+- `find`, `scores`, `advance` and `stop` always return. The one exception is that `advance` would panic at a track number or an `age` past 2^63 - 1, which is checked at run time.
+
+### Where the proofs stop
+- They show that a search follows its recipe, and not that the recipe finds the right place.
+- The recipe shares some things with the code, so a slip in one would change both: the thresholds and the 10-pixel margin, `keep_inside`, the arithmetic on a `Pair`, and the helpers that halve or compare a frame's size. The plain version in tests/plain has its own of each.
+- They take it that a parallel loop gives what a plain one would, that Stet's library and vector instructions do as they say, and that memory doesn't run out. They say nothing about time.
 
 ## What's only tested
-- A tracker's tracks and endings are those of the plain version in tests/plain, to the last bit.
-- A track stays live only if the backward search came to within `max_return_error` of where it started. One that was found ahead and failed that check ends in the same frame, as `failed_return`.
-- Every peak of the score that passes the test for two directions either becomes a corner, or is within `min_spacing` of a corner or a track.
-- The scores, their peaks, the coarse copies and the window sums agree with plain versions. That includes their not overflowing.
-- Searches, forward and backward, find the right place: tracks stay on their features through shake, roll, zoom, noise and flicker, and on an object that moves by itself. The videos are synthetic.
-- On repeating patterns, tracks follow small moves, and a point in plain view that has barely moved isn't said to have left the frame, even while something else goes by.
+- Searches, forward and backward, find the right place: tracks stay on their features through shake, roll, zoom, noise and flicker, and on an object that moves by itself. The videos are synthetic, and "How well it works" gives the limits.
+- Tracks follow small moves, and a point in plain view that has barely moved isn't said to have left the frame. That's tried on repeating patterns, even while something else goes by, and on varied scenes in frames down to 21 pixels a side.
+- A tracker's tracks and endings are those of the plain version, to the last bit, with varied options and on frames up to 1920 by 1080.
+- The built package gives the same answers on 1 to 16 real threads, on frames up to 3840 by 2160 (test/cores.sh). It tracks as well at the far end of the longest frames as at the near one (test/largest.stet).
+- The score's formula, which rounds to 32 bits, comes to within 0.01 of the exact Shi and Tomasi score.
 - Right angles pass the test for two directions, and stripes and noisy edges give no corners.
-- Pixels are read and distances are measured rightly, corners come strongest first, and each other reason is given when it should be.
+- Of two corners that tie, the upper and then the left one wins. `advance` prefers the stronger corner as `find` does, and numbers new tracks strongest first.
 
-Indexes, and arithmetic outside the vector loops, are checked at run time where they aren't proved.
+`stet prove` checks the proofs, and `stet test --scripts` runs the tests. Many indexes and sums are still checked at run time as well, though those checks are proved never to fail in the calls above.
