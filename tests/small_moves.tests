@@ -2,7 +2,7 @@
 
 import corners { Ending, Options, Point, Reason, Track, Tracker }
 import random
-import ../core/pictures { Picture, draw_moved, gravel }
+import ../core/pictures { Picture, draw, draw_moved, gravel, terrain }
 
 // What became of the tracks that started in one picture, after a second one.
 data Fates { live: List<Track>, endings: List<Ending> }
@@ -260,3 +260,26 @@ test "on a fine weave, a track takes the nearest of its look-alikes" {
 }
 
 fn fine_weave(x: Int, y: Int) -> Int { 30 + 30 * x.floor_mod(4) + 30 * y.floor_mod(4) }
+
+// The tests from here on change the light, which leaves a point as plain to see as it was.
+
+fn in_light(picture: Picture, percent: Int) -> Picture {
+  Picture { ..picture, pixels: picture.pixels.map(gray => u8((percent * gray + 50) / 100)) }
+}
+
+// The tracks that are said to have left the frame, though they're in plain view.
+fn Fates.falsely_gone(self, move: (F64, F64), picture: Picture) -> List<Ending> {
+  @endings.filter(ending => {
+    ending.reason == :left_frame and depth_after(ending.track.position, move, picture) >= 10.0
+  })
+}
+
+test "a still floor hasn't left the frame when the light on it is tripled" {
+  bright = draw_moved(640, 480, (0.0, 0.0), tiles)
+  expect fates_of(in_light(bright, 33), bright).falsely_gone((0.0, 0.0), bright).size == 0
+}
+
+test "a still landscape hasn't left the frame when the light on it falls to a quarter" {
+  bright = draw(640, 480, terrain)
+  expect fates_of(bright, in_light(bright, 25)).falsely_gone((0.0, 0.0), bright).size == 0
+}
