@@ -283,3 +283,28 @@ test "a still landscape hasn't left the frame when the light on it falls to a qu
   bright = draw(640, 480, terrain)
   expect fates_of(bright, in_light(bright, 25)).falsely_gone((0.0, 0.0), bright).size == 0
 }
+
+type Percent = Int where 20 <= it <= 100
+type Sight = repeating(Pattern) | hills(u16) | stones(Grain)
+
+fn Sight.gray(self, x: Int, y: Int) -> Int {
+  match self {
+    :repeating(pattern) => pattern.gray(x, y)
+    :hills(offset) => terrain(F64(x + offset), F64(y)).to_int_clamped()
+    :stones(grain) => stones(x, y, grain)
+  }
+}
+
+test "a point that has barely moved hasn't left the frame, however the light changes" (
+  sight: Sight,
+  by: (Quarters, Quarters),
+  levels: LevelCount,
+  light: (Percent, Percent),
+) {
+  set_time_limit(300s)
+  move = (F64(by.0) / 4.0, F64(by.1) / 4.0)
+  first = in_light(draw_moved(256, 192, (0.0, 0.0), (x, y) => sight.gray(x, y)), light.0)
+  second = in_light(draw_moved(256, 192, move, (x, y) => sight.gray(x, y)), light.1)
+  fates = fates_of(first, second, Options { levels, min_spacing: 12 })
+  expect fates.falsely_gone(move, first).is_empty()
+}
