@@ -27,6 +27,7 @@
 - A corner's weaker direction needs over 17% of the stronger one's energy. So a shallow bend doesn't qualify, and nor does a faint edge that meets a much stronger one.
 - Of two corners that are too close, the stronger wins, and in a tie the upper and then the left one. A live track always wins over a new corner.
 - Of look-alikes that are all within 3 pixels of where a point was, its track tends to take the nearest.
+- A point that a search leads out of view ends as `changed`, and not as `left_frame`, if the best correlation within 4 pixels is at least 0.7, within 3 pixels and in view, unless what's there clearly came from somewhere else.
 - Each tracker numbers its tracks from 1, and a tracker can't be copied.
 - An ending holds the track as it was in the last frame in which it was live.
 - A new track may start in the frame in which another ended at the same place. It has a new number.

@@ -56,15 +56,16 @@ Positions are in pixels, and (0, 0) is the center of the top left one.
 | `left_frame` | the search for it led to within 7.5 pixels of the border, or past it, and it wasn't found nearby |
 | `featureless` | its surroundings had too little detail to search for |
 | `failed_return` | tracking it backward didn't lead to near where it started |
-| `changed` | its best match didn't look like it, as when something covers it |
+| `changed` | its best match didn't look like it, as when something covers it, or it's still there but a jump in the light or focus threw the search off |
 | `crowded` | it came closer to an older track than half the minimum spacing |
 | `resized` | the frames changed size |
 | `stopped` | you called `stop` |
 
 ## How well it works
-The score is Shi and Tomasi's, over 5 by 5 pixels. The search is Lucas and Kanade's, over 16 by 16, and ignores changes in overall brightness. It goes from coarse copies down to fine ones, and also tries every place within 3 pixels. A match that near wins unless one farther off is clearly better.
+The score is Shi and Tomasi's, over 5 by 5 pixels. The search is Lucas and Kanade's, over 16 by 16, and ignores brightness that's added to or taken from all of them alike. It goes from coarse copies down to fine ones, and also tries every place within 3 pixels. A match that near wins unless one farther off is clearly better.
 
 - A move is typically measured to 0.05 pixels, or 0.1 on razor-sharp edges. Each frame is matched to the one before, so errors add up slowly over a long track.
+- A change of exposure changes the contrast too, and the search does feel that. A tenth from one frame to the next costs up to 0.1 pixels, and a third about 0.2. Halving it can end nearly half of the tracks. A long fade can shift a track by a pixel or two.
 - When the picture moves by up to 3 pixels along each axis, a track follows its point, with any number of `levels`, so long as the point is at least 10 pixels from every border in both frames. That goes for tiles, bricks and other repeating patterns too, if their look-alikes are at least 16 pixels apart. A line that's one pixel wide looks different after a move by part of a pixel, and now and then that ends a track on it.
 - After a larger move over a repeating pattern, two frames can't settle which copy is the right one. A track can end, or jump to another copy of its corner and still track backward. The same can happen beside something that moves over the pattern by about its period. Fit motion with a median or RANSAC.
 - After a move that's too long for `levels`, or over a scene that has no coarse detail to go by, most tracks end. Among plain shapes, a few in a hundred can jump to a look-alike instead. Raising `min_similarity` stops most of those.
@@ -96,7 +97,7 @@ Tracks:
 - A track stays live only if a search back from its new position came to within `max_return_error` of where it started. One that was found ahead and failed that check ends in the same frame, as `failed_return`.
 - The searches are between the frame that `advance` was given and the one before, pixel for pixel, and their true coarse copies.
 - Each track gets what a search for it alone would find, however many others there are. That search is written out with no vectors in core/flow_model.stet, over the exact sums of core/planes.stet. So no wrapping sum changes an answer.
-- `left_frame`, `featureless` and `changed` are given just when that search and `min_similarity` call for them. A track that passes is ended only as `crowded`, and just when it has come closer than half the spacing to an older track that's still live. A new frame size ends every track as `resized`, and `stop` ends every one as `stopped`.
+- `left_frame`, `featureless` and `changed` are given just when that search, a second look at a point that seems to have left, and `min_similarity` call for them. A track that passes is ended only as `crowded`, and just when it has come closer than half the spacing to an older track that's still live. A new frame size ends every track as `resized`, and `stop` ends every one as `stopped`.
 
 Corners:
 - A new corner is at least `min_spacing` from every other new corner and every live track.
@@ -118,7 +119,7 @@ Calls:
 
 ## What's only tested
 - Searches, forward and backward, find the right place: tracks stay on their features through shake, roll, zoom, noise and flicker, and on an object that moves by itself. The videos are synthetic, and "How well it works" gives the limits.
-- Tracks follow small moves, and a point in plain view that has barely moved isn't said to have left the frame. That's tried on repeating patterns, even while something else goes by, and on varied scenes in frames down to 21 pixels a side.
+- Tracks follow small moves, and a point in plain view that has barely moved isn't said to have left the frame. That's tried on repeating patterns, even while something else goes by or the light jumps by up to five times, and on varied scenes in frames down to 21 pixels a side.
 - A tracker's tracks and endings are those of the plain version, to the last bit, with varied options and on frames up to 1920 by 1080.
 - The built package gives the same answers on 1 to 16 real threads, on frames up to 3840 by 2160 (test/cores.sh). It tracks as well at the far end of the longest frames as at the near one (test/largest.stet).
 - The score's formula, which rounds to 32 bits, comes to within 0.01 of the exact Shi and Tomasi score.

@@ -5,7 +5,7 @@
 //
 // Each lane has a search of its own, and none affects another.
 
-part flow_model, flow_proof
+part flow_model, flow_proof, flow_staying
 
 import ./frame { Point, max_side }
 import ./lanes { Lane, Lanes, Numbers, Pair, Pairs, has }

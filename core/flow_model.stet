@@ -18,6 +18,30 @@ pub spec fn search_alone(from: [Level], to: [Level], origin: Pair) -> Search {
   }
 }
 
+// What the second look says of a point that a search has led out of view.
+pub spec fn is_still_in_view(from: [Level], to: [Level], origin: Pair) -> Bool {
+  opaque
+
+  staying_shift(around(finest_of(from), origin), finest_of(to), origin) is some(shift)
+    and not is_overruled(from, to, origin, shift, none)
+}
+
+spec fn staying_shift(own: Square, level: Level, here: Pair) -> Pair? {
+  (shift, similarity) = likest(own, level, here, tried_count)
+  is_match = similarity >= min_staying_similarity and is_short(shift)
+  if is_match and is_inside(level, here.plus(shift), staying_margin) { shift } else { none }
+}
+
+// The best of the first `count` whole shifts, and its correlation.
+spec fn likest(own: Square, level: Level, here: Pair, count: Int) -> (Pair, F64) {
+  decreases count
+
+  if not (0 < count <= tried_count) { return (no_shift(), 0.0) }
+  (shift, best) = (tried_shift(count - 1), likest(own, level, here, count - 1))
+  similarity = own.similarity(around(level, here.plus(shift)))
+  if similarity > best.1 { (shift, similarity) } else { best }
+}
+
 spec fn best_shift(from: [Level], to: [Level], origin: Pair) -> Pair? {
   far = descent(from, to, origin)
   if far is some(shift)

@@ -13,7 +13,7 @@ pub type Reason =
   | left_frame     // It came within 7.5 pixels of the border, or went past it.
   | featureless    // What's around it had become too flat, or just an edge.
   | failed_return  // Tracking it backward didn't lead to near where it started.
-  | changed        // Its best match doesn't look like it, as when something covers it.
+  | changed        // It doesn't look as it did, as when something covers it or the light jumps.
   | crowded        // It came closer to an older track than half the minimum spacing.
   | resized        // The frames changed size.
   | stopped        // The caller ended it.
@@ -56,6 +56,8 @@ pub spec fn outcome_of(
   claim result is not :lost(:crowded | :resized | :stopped)
 
   match found_from(earlier, later, start) {
+    :left_frame if flow.is_still_in_view(earlier.levels, later.levels, pair_of(start)) =>
+      :lost(:changed)
     :left_frame => :lost(:left_frame)
     :featureless => :lost(:featureless)
     :found(end) if not tracks_back(earlier, later, start, end, options.max_return_error) =>
@@ -171,12 +173,18 @@ simd fn follow_batch(
   ahead = flow.search_all(earlier, later, origins, chosen, edit windows)
   similarities = windows.similarities(later.levels[0], ahead.ends, ahead.found)
   back = flow.search_all(later, earlier, ahead.ends, ahead.found, edit windows)
+  leaving = chosen & lanes.those(k => ahead.at(k) is :left_frame)
+  staying = flow.still_in_view(earlier, later, origins, leaving, edit windows)
   for k, at in picks {
     invariant every j in 0..k {
       identical(outcomes[j], outcome_of(earlier, later, starts[picks[j]], options))
     }
 
-    outcomes[k] = judge(starts[at], ahead.at(k), back.at(k), similarities[k], options)
+    outcomes[k] = if has(staying, k) {
+      :lost(:changed)
+    } else {
+      judge(starts[at], ahead.at(k), back.at(k), similarities[k], options)
+    }
   }
 }
 

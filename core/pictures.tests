@@ -62,6 +62,10 @@ fn height_at(column: Int, row: Int) -> F64 {
 // An endless pattern in which no pixel says anything about the next.
 pub fn gravel(x: Int, y: Int) -> Int { (255.0 * height_at(x, y)).to_int_clamped() }
 
+pub fn in_light(picture: Picture, percent: Int) -> Picture {
+  Picture { ..picture, pixels: picture.pixels.map(gray => u8((percent * gray + 50) / 100)) }
+}
+
 pub fn pyramid_of(picture: Picture, levels: Int = 5) -> Pyramid {
   var pyramid = Pyramid.new()
   pyramid.load(picture.frame(), levels)

@@ -4,7 +4,7 @@ import corners { Options, Reason, Tracker }
 import random
 import ../bench/checksum
 import ../bench/shot { Shot }
-import ../core/pictures { Picture, draw_moved, gravel, terrain }
+import ../core/pictures { Picture, draw_moved, gravel, in_light, terrain }
 import ./plain/tracker { PlainTracker }
 
 // Returns why the tracks ended.
@@ -127,6 +127,13 @@ test "each stricter limit on similarity ends more tracks" {
   })
 
   expect 0 == counts[0] < counts[1] < counts[2] < counts[3]
+}
+
+test "a jump in the light gets the plain answers" {
+  set_time_limit(120s)
+  video = film(each(Scene.all), (101, 90), [(0, 0), (8, 4), (-13, 19)], 0)
+  flickering = [video[0], in_light(video[1], 20), video[2]]
+  _ = expect_plain_answers(flickering, Options { min_spacing: 11, min_score: 0.1 })
 }
 
 test "every kind of scene gets the plain answers" {

@@ -2,7 +2,7 @@
 
 import corners { Ending, Options, Point, Reason, Track, Tracker }
 import random
-import ../core/pictures { Picture, draw, draw_moved, gravel, terrain }
+import ../core/pictures { Picture, draw, draw_moved, gravel, in_light, terrain }
 
 // What became of the tracks that started in one picture, after a second one.
 data Fates { live: List<Track>, endings: List<Ending> }
@@ -262,10 +262,6 @@ test "on a fine weave, a track takes the nearest of its look-alikes" {
 fn fine_weave(x: Int, y: Int) -> Int { 30 + 30 * x.floor_mod(4) + 30 * y.floor_mod(4) }
 
 // The tests from here on change the light, which leaves a point as plain to see as it was.
-
-fn in_light(picture: Picture, percent: Int) -> Picture {
-  Picture { ..picture, pixels: picture.pixels.map(gray => u8((percent * gray + 50) / 100)) }
-}
 
 // The tracks that are said to have left the frame, though they're in plain view.
 fn Fates.falsely_gone(self, move: (F64, F64), picture: Picture) -> List<Ending> {

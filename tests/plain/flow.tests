@@ -55,6 +55,25 @@ pub fn search(from: [Picture], to: [Picture], start: Point) -> Search {
   if is_inside(finest, end, radius) { :found(Point { x: end.x, y: end.y }) } else { :left_frame }
 }
 
+// The second look at a point that a search has led out of view.
+pub fn is_still_in_view(from: [Picture], to: [Picture], start: Point) -> Bool {
+  origin = Pair { x: start.x, y: start.y }
+  window = Window.new(from[0], origin.x, origin.y)
+  var best = no_shift, highest = 0.0
+  for down in -reach - 1..=reach + 1 {
+    for across in -reach - 1..=reach + 1 {
+      whole = Pair { x: F64(across), y: F64(down) }
+      similarity = window.similarity(to[0], origin.x + whole.x, origin.y + whole.y)
+      if similarity > highest { (best, highest) = (whole, similarity) }
+    }
+  }
+
+  highest >= 0.7
+    and best.is_within_reach()
+    and is_inside(to[0], origin.plus(best), radius + 1.0)
+    and not is_overruled(from, to, origin, best, none)
+}
+
 fn descend(from: [Picture], to: [Picture], origin: Pair) -> Pair? {
   var shift = no_shift
   for at in reverse 1..from.size {

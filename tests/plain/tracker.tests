@@ -44,6 +44,7 @@ fn PlainTracker.follow(self, earlier: [Picture], start: Point) -> Point fails Re
 
   end = match flow.search(earlier, @latest, start) {
     :found(point) => point
+    :left_frame if flow.is_still_in_view(earlier, @latest, start) => fail :changed
     :left_frame => fail :left_frame
     :featureless => fail :featureless
   }
