@@ -1,7 +1,7 @@
 // Checks rules 6 and 8 where nothing repeats, so that the right answer is never in doubt. The
 // scene, the frame's size, the options and the moves all vary.
 
-import corners { Options, Track, Tracker }
+import corners { Options, Point, Track, Tracker }
 import ../core/pictures { Picture, draw_moved, gravel, terrain }
 import ./plain/window { Window }
 
@@ -106,4 +106,66 @@ test "with five levels, no track strays in a move of 12 pixels along each axis, 
   after = jump(scene, (320, 256), 5, move)
   expect strays(after.tracks, move).is_empty()
   expect 3 * after.tracks.size > 2 * after.count_before
+}
+
+// The tests from here on take a still scene away so slowly that each frame is much like the last.
+
+type Speed = Int where 1 <= it <= 3
+
+// Each pixel goes over from the scene to a cover, which moves right or down by `speed` a frame.
+type Takeover =
+  | slide(speed: Speed, is_downward: Bool)  // The cover comes in from the side.
+  | dissolve(speed: Speed)                  // It fades in, over 16 frames.
+
+// Returns how far each of the first frame's tracks ever gets from where it started.
+fn drags(scene: Scene, cover: Scene, takeover: Takeover, size: (Int, Int)) -> List<F64> {
+  (width, height) = size
+  behind = draw_moved(width, height, (0.0, 0.0), (x, y) => scene.gray(x, y))
+  ahead = draw_moved(width + 60, height + 60, (0.0, 0.0), (x, y) => cover.gray(x - 900, y - 900))
+  var tracker = Tracker.new(Options { min_spacing: 12 })
+  _ = tracker.advance(behind.frame())
+  starts: List<Point> = tracker.tracks.map(track => track.position)
+  var farthest = List.filled(starts.size, 0.0)
+  for step in 1..=60 / takeover.speed() {
+    moved = step * takeover.speed()
+    (across, down) = if takeover is :slide(_, true) { (0, moved) } else { (moved, 0) }
+    pixels = List.filled_by(width * height, i => {
+      (x, y) = (i % width, i / width)
+      share = if takeover is :dissolve(_) {
+        min(step, 16)
+      } else if x < across or y < down {
+        16
+      } else {
+        0
+      }
+
+      over = ahead.pixels[(y + 60 - down) * ahead.width + x + 60 - across]
+      u8((share * over + (16 - share) * behind.pixels[i]) / 16)
+    })
+
+    _ = tracker.advance(Picture { width, height, pixels }.frame())
+    for track in tracker.tracks {
+      start = starts.get(track.number - 1) else break
+      farthest[track.number - 1] =
+        max(farthest[track.number - 1], track.position.distance_to(start))
+    }
+  }
+
+  farthest
+}
+
+fn Takeover.speed(self) -> Speed {
+  match self {
+    :slide(speed, _) | :dissolve(speed) => speed
+  }
+}
+
+// A track that's 8 pixels away has its corner outside its window.
+fn count_carried_off(distances: [F64]) -> Int { distances.count(distance => distance > 8.0) }
+
+test "a cover that comes slowly doesn't carry off the tracks that it hides" {
+  takeover = each(Takeover.slide(1, false), Takeover.dissolve(1))
+  hills = Scene { ground: :hills, offset: (0, 0) }
+  distances = drags(hills, hills, takeover, (160, 128))
+  expect distances.size >= 40 and count_carried_off(distances) == 0
 }
