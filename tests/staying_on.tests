@@ -169,3 +169,14 @@ test "a cover that comes slowly doesn't carry off the tracks that it hides" {
   distances = drags(hills, hills, takeover, (160, 128))
   expect distances.size >= 40 and count_carried_off(distances) == 0
 }
+
+// Where the cover's own edge happens to look like what it hides, a track can still go with it.
+test "however slowly a scene is taken away, few of its tracks go with what takes its place" (
+  scene: Scene,
+  cover: Scene,
+  takeover: Takeover,
+) {
+  set_time_limit(300s)
+  distances = drags(scene, cover, takeover, (80, 80))
+  expect count_carried_off(distances) <= 2
+}
