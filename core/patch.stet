@@ -221,7 +221,8 @@ pub inline fn Patch.similarity(self, level: Level, spot: Spot) -> F64 {
   if spread == 0.0 { 0.0 } else { (ab - sum_a * sum_b / rows.area) / spread.sqrt() }
 }
 
-inline fn samples(level: Level, spot: Spot) -> [Rows; depth] {
+// A window's brightness, without its slopes.
+pub inline fn samples(level: Level, spot: Spot) -> [Rows; depth] {
   spec square = spot.in_level(level)
   proved require spot.is_near(level)
   claim never panics
