@@ -2,6 +2,7 @@
 
 ## Open questions
 - Rule 6 can fail after a move that's too long for the search, even where nothing repeats. The search then never sees the true match, and a look-alike that it finds can pass both checks. On a mosaic of flat 7-pixel blocks, about 1 track in 100 does that in moves of up to 48 pixels with five levels, and about 3 in 100 with fewer. A `min_similarity` of 0.95 stops over nine in ten of those, but ends more tracks in noise. Is 0.8 the right default?
+- Rule 6 pulls against long tracks. A track ends once it has lost the look that it began with, so that a slow cover can't carry it off. About 1 covered track in 20 is still dragged over 8 pixels, while a roll of 50 degrees ends 1 track in 5, and a slow loss of focus can end all of those on fine detail. `min_similarity` sets the balance. Should that check have an option of its own, so that a caller can turn it off?
 - A point may have barely moved, or may have left the frame while a look-alike took its place. Where the 16 by 16 pixels around it can't tell, it's taken to have stayed, since rule 8 has to hold. Its track then jumps or ends as `failed_return`, and not as `left_frame`. Is that the right way round?
 - "Barely moved" is taken as up to 3 pixels along each axis, and "in plain view" as at least 10 pixels from every border in both frames.
 - SPEC.md says that every pixel is scored. `scores` does that, but a tracker skips the pixels that are too near a track to become corners, which changes no answer. Is that all right?
@@ -28,6 +29,7 @@
 - Of two corners that are too close, the stronger wins, and in a tie the upper and then the left one. A live track always wins over a new corner.
 - Of look-alikes that are all within 3 pixels of where a point was, its track tends to take the nearest.
 - A point that a search leads out of view ends as `changed`, and not as `left_frame`, if the best correlation within 4 pixels is at least 0.7, within 3 pixels and in view, unless what's there clearly came from somewhere else.
+- A track that has lost its older look carries on, and takes a new one, if a turn or a zoom brings its correlation at least halfway from `min_similarity` to 1.
 - Each tracker numbers its tracks from 1, and a tracker can't be copied.
 - An ending holds the track as it was in the last frame in which it was live.
 - A new track may start in the frame in which another ended at the same place. It has a new number.

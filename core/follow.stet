@@ -53,6 +53,7 @@ pub spec fn outcome_of(
   claim (result is :lost(:failed_return))
     == fails_to_return(earlier, later, start, options.max_return_error)
   claim if result is :moved(end) { is_in_frame(later, end) }
+  claim if result is :moved(end) { is_inside(finest_of(later.levels), pair_of(end), 7.5) }
   claim result is not :lost(:crowded | :resized | :stopped)
 
   match found_from(earlier, later, start) {

@@ -22,7 +22,7 @@ pub data Options {
   // How near, in pixels, a point has to come to where it started when it's tracked backward.
   max_return_error: Distance = 0.5,
 
-  // The least correlation between the pixels around a point in one frame and in the next. Lower it
-  // for noisy video.
+  // The least correlation between the pixels around a point and how they looked in the frame
+  // before, and also when its track began, allowing for a roll or a zoom. Lower it for noisy video.
   min_similarity: Similarity = 0.8,
 }

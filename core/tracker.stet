@@ -1,8 +1,10 @@
 // Keeps numbered tracks from one frame to the next.
 
-import ./flow { are_alike }
-import ./follow { Reason, is_in_frame }
+import parallel
+import ./flow { are_alike, finest_of }
+import ./follow { Outcome, Reason, is_in_frame }
 import ./frame { Frame, Point, Side }
+import ./look { Likeness, Look, is_in_view }
 import ./options { Options }
 import ./pyramid { Pyramid }
 import ./select
@@ -25,6 +27,9 @@ pub unique type Tracker {
   // The tracks that are live in the latest frame, oldest first.
   pub readonly tracks: List<Track>,
 
+  // What each of those looked like when it started, or when it was last found to be `warped`.
+  looks: List<Look>,
+
   // How many tracks have ever started, which is also the highest number so far.
   pub readonly started: Int,
 
@@ -32,14 +37,21 @@ pub unique type Tracker {
   earlier: Pyramid,
   latest: Pyramid,
 }
-  claim @started >= 0 and are_in_order(@tracks, @started)
+  claim @started >= 0 and are_in_order(@tracks, @started) and @looks.size == @tracks.size
   claim @latest.levels.is_empty() or @latest.is_made_for(@options.levels)
   claim every track in @tracks { is_in_frame(@latest, track.position) }
 
 pub fn Tracker.new(options: Options = Options {}) -> Tracker {
   claim result.tracks.is_empty() and result.started == 0 and identical(result.options, options)
 
-  Tracker { options, tracks: [], started: 0, earlier: Pyramid.new(), latest: Pyramid.new() }
+  Tracker {
+    options,
+    tracks: [],
+    looks: [],
+    started: 0,
+    earlier: Pyramid.new(),
+    latest: Pyramid.new(),
+  }
 }
 
 // Follows each live track into the next frame, and starts new ones wherever there's room. Returns
@@ -49,7 +61,11 @@ pub fn Tracker.advance(edit self, frame: Frame) -> List<Ending> {
   claim terminates
   claim are_accounted_for(old @tracks, @tracks, result)
   claim every ending in result {
-    if (old @latest).has_size_of(frame) { @explains(ending) } else { ending.reason == :resized }
+    if (old @latest).has_size_of(frame) {
+      @explains(old @tracks, old @looks, ending)
+    } else {
+      ending.reason == :resized
+    }
   }
 
   claim (old @latest).has_size_of(frame) or every track in @tracks { track.previous is none }
@@ -67,9 +83,10 @@ pub fn Tracker.advance(edit self, frame: Frame) -> List<Ending> {
     }
   }
 
-  // One that continues has passed the backward check.
+  // One that continues has passed the backward check, and has kept its look.
   claim every track in @tracks {
-    track.previous is none or any was in old @tracks { @carries_on(was, track) }
+    track.previous is none
+      or any at, was in old @tracks { @carries_on(was, (old @looks)[at], track) }
   }
 
   // One that fails that check ends in this frame, and for that reason.
@@ -115,6 +132,7 @@ pub fn Tracker.stop(edit self) -> List<Ending> {
 fn Tracker.end_all(edit self, reason: Reason) -> List<Ending> {
   endings = @tracks.map(track => Ending { track, reason })
   @tracks.clear()
+  @looks.clear()
   endings
 }
 
@@ -125,10 +143,10 @@ fn Tracker.follow_tracks(edit self, edit taken: Grid) -> List<Ending> {
   claim never panics except [count_is_full]
   claim are_accounted_for(old @tracks, @tracks, result)
   claim every track in @tracks {
-    any was in old @tracks { @carries_on(was, track) }
+    any at, was in old @tracks { @carries_on(was, (old @looks)[at], track) }
   }
 
-  claim every ending in result { @explains(ending) }
+  claim every ending in result { @explains(old @tracks, old @looks, ending) }
   claim have_elbow_room(@tracks, @options.min_spacing)
   claim identical(taken.points, positions(@tracks)) and taken.max_distance == old taken.max_distance
 
@@ -137,31 +155,60 @@ fn Tracker.follow_tracks(edit self, edit taken: Grid) -> List<Ending> {
   elbow_room = F64(taken.max_distance) / 2.0
 
   outcomes = follow.follow_all(@earlier, @latest, @tracks.map(track => track.position), @options)
-  var live = List<Track>(), endings = List<Ending>()
+  likenesses = @likenesses(outcomes)
+  var live = List<Track>(), looks = List<Look>(), endings = List<Ending>()
+  looks.reserve(@looks.size)
   for at, track in @tracks {
     invariant are_accounted_for(@tracks[..at], live, endings)
     invariant every kept in live {
-      any was in @tracks[..at] { @carries_on(was, kept) }
+      any k in 0..at { @carries_on(@tracks[k], @looks[k], kept) }
     }
 
-    invariant every ending in endings { @explains_among(live, ending) }
+    invariant every ending in endings {
+      any k in 0..at {
+        identical(ending.track, @tracks[k]) and @explains_among(live, @looks[k], ending)
+      }
+    }
+
     invariant have_elbow_room(live, @options.min_spacing)
     invariant identical(taken.points, positions(live))
-    invariant are_in_order(live, @started)
+    invariant are_in_order(live, @started) and looks.size == live.size
     invariant every kept in live { is_in_frame(@latest, kept.position) }
 
     match outcomes[at] {
+      :moved(_) if likenesses[at] == :other => endings.push(Ending { track, reason: :changed })
       :moved(position) if taken.is_clear(position, elbow_room) => {
         taken.add(position)
         live.push(Track { ..track, position, previous: track.position, age: one_more(track.age) })
+        looks.push(
+          if likenesses[at] == :same { @looks[at] } else { Look.new(@latest.levels[0], position) }
+        )
       }
       :moved(_) => endings.push(Ending { track, reason: :crowded })
       :lost(reason) => endings.push(Ending { track, reason })
     }
   }
 
-  @tracks = live
+  (@tracks, @looks) = (live, looks)
   endings
+}
+
+// Compares each track that was followed with its look, on all cores.
+fn Tracker.likenesses(self, outcomes: [Outcome]) -> List<Likeness> {
+  proved require outcomes.size == @looks.size
+  proved require every outcome in outcomes {
+    if outcome is :moved(end) { is_in_view(finest_of(@latest.levels), end) }
+  }
+
+  claim never panics
+  claim result.size == outcomes.size and every at, outcome in outcomes {
+    if outcome is :moved(end) { (result[at] == :other) == @has_changed(@looks[at], end) }
+  }
+
+  parallel.filled_by(outcomes.size, at => match outcomes[at] {
+    :moved(end) => @looks[at].compare(@latest.levels[0], end, @options.min_similarity)
+    :lost(_) => :other
+  })
 }
 
 fn Tracker.start_tracks(edit self, frame: Frame, edit taken: Grid) {
@@ -187,6 +234,7 @@ fn Tracker.start_tracks(edit self, frame: Frame, edit taken: Grid) {
   corners = select.fill(frame, @options.min_score, edit taken)
   for at, corner in corners {
     invariant @started == old @started + at and @tracks.size == old @tracks.size + at
+    invariant @looks.size == @tracks.size
     invariant every k in 0..at {
       track = @tracks[old @tracks.size + k]
       track.previous is none
@@ -197,6 +245,7 @@ fn Tracker.start_tracks(edit self, frame: Frame, edit taken: Grid) {
 
     @started = one_more(@started)
     @tracks.push(Track { number: @started, position: corner.position, previous: none, age: 0 })
+    @looks.push(Look.new(@latest.levels[0], corner.position))
   }
 
   prove identical(positions(@tracks), taken.points)
@@ -235,9 +284,10 @@ spec fn continues(was: Track, track: Track) -> Bool {
     and track.age == was.age + 1
 }
 
-// `track` is `was` a frame later, and has passed the backward check.
-spec fn Tracker.carries_on(self, was: Track, track: Track) -> Bool {
+// `track` is `was` a frame later, has passed the backward check, and has kept its look.
+spec fn Tracker.carries_on(self, was: Track, look: Look, track: Track) -> Bool {
   continues(was, track)
+    and not @has_changed(look, track.position)
     and follow.outcome_of(@earlier, @latest, was.position, @options) is :moved(end)
     and identical(end, track.position)
     and follow.tracks_back(
@@ -245,13 +295,28 @@ spec fn Tracker.carries_on(self, was: Track, track: Track) -> Bool {
     )
 }
 
-// The reason for an ending is the one that following the track gave.
-spec fn Tracker.explains(self, ending: Ending) -> Bool { @explains_among(@tracks, ending) }
+spec fn Tracker.has_changed(self, look: Look, place: Point) -> Bool {
+  opaque
 
-// One that was followed is only ended if it came within half the spacing of an older, live track.
-spec fn Tracker.explains_among(self, live: [Track], ending: Ending) -> Bool {
+  level = finest_of(@latest.levels)
+  is_in_view(level, place) and look.compare(level, place, @options.min_similarity) == :other
+}
+
+// The reason for an ending is the one that following the track gave.
+spec fn Tracker.explains(self, before: [Track], looks: [Look], ending: Ending) -> Bool {
+  any at, look in looks {
+    at < before.size
+      and identical(ending.track, before[at])
+      and @explains_among(@tracks, look, ending)
+  }
+}
+
+// One that was followed is only ended if it lost its look, or came within half the spacing of an
+// older, live track.
+spec fn Tracker.explains_among(self, live: [Track], look: Look, ending: Ending) -> Bool {
   match follow.outcome_of(@earlier, @latest, ending.track.position, @options) {
     :lost(reason) => ending.reason == reason
+    :moved(end) if @has_changed(look, end) => ending.reason == :changed
     :moved(end) => ending.reason == :crowded and any older in live {
       older.number < ending.track.number
         and not are_apart(older.position, end, @options.min_spacing)

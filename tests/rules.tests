@@ -142,6 +142,29 @@ test "tracks stay on their features through shake, noise and flicker" {
   expect tracker.tracks.count(track => track.age == 59) >= 20
 }
 
+test "most tracks outlive a roll or a zoom that leaves nothing of their first look" {
+  set_time_limit(120s)
+  (roll, zoom) = each((0.03, 1.0), (0.0, 0.975))
+  var tracker = Tracker.new(Options { min_spacing: 8 }), inner = List<Int>()
+  for step in 0..=30 {
+    (angle, scale) = (roll * F64(step), zoom.powi(step))
+    (cos, sin) = (scale * angle.cos(), scale * angle.sin())
+    picture = draw(160, 160, (x, y) => {
+      (u, v) = (x - 80.0, y - 80.0)
+      terrain(u * cos - v * sin, u * sin + v * cos)
+    })
+
+    _ = tracker.advance(picture.frame())
+    for track in tracker.tracks {
+      is_inner = track.position.distance_to(Point { x: 80.0, y: 80.0 }) < 32.0
+      if step == 0 and is_inner { inner.push(track.number) }
+    }
+  }
+
+  expect inner.size >= 20
+  expect 10 * tracker.tracks.count(track => inner.has(track.number)) >= 9 * inner.size
+}
+
 test "a moving thing and the scene behind it each keep their own tracks" {
   var tracker = Tracker.new(Options { min_spacing: 12 })
   for step in 0..8 {

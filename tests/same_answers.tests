@@ -4,7 +4,7 @@ import corners { Options, Reason, Tracker }
 import random
 import ../bench/checksum
 import ../bench/shot { Shot }
-import ../core/pictures { Picture, draw_moved, gravel, in_light, terrain }
+import ../core/pictures { Picture, draw, draw_moved, gravel, in_light, terrain }
 import ./plain/tracker { PlainTracker }
 
 // Returns why the tracks ended.
@@ -134,6 +134,22 @@ test "a jump in the light gets the plain answers" {
   video = film(each(Scene.all), (101, 90), [(0, 0), (8, 4), (-13, 19)], 0)
   flickering = [video[0], in_light(video[1], 20), video[2]]
   _ = expect_plain_answers(flickering, Options { min_spacing: 11, min_score: 0.1 })
+}
+
+test "a slow roll, zoom and dissolve get the plain answers" {
+  set_time_limit(120s)
+  (roll, zoom, fade) =
+    each((0.06, 1.0, 0.0), (-0.03, 1.04, 0.0), (0.0, 0.95, 0.0), (0.02, 1.0, 0.07))
+  video = List.filled_by(14, step => {
+    (angle, scale, share) = (roll * F64(step), zoom.powi(step), fade * F64(step))
+    (cos, sin) = (scale * angle.cos(), scale * angle.sin())
+    draw(90, 80, (x, y) => {
+      (u, v) = (x - 45.0, y - 40.0)
+      (1.0 - share) * terrain(u * cos - v * sin, u * sin + v * cos) + share * terrain(x + 900.0, y)
+    })
+  })
+
+  _ = expect_plain_answers(video, Options { min_spacing: 9, min_similarity: each(0.8, 0.95) })
 }
 
 test "every kind of scene gets the plain answers" {

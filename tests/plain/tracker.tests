@@ -4,12 +4,14 @@
 import corners { Ending, Options, Point, Reason, Track }
 import ../../core/pictures { Picture }
 import ./flow
+import ./look { Look }
 import ./score { energies_of }
 import ./window { Window, levels_of }
 
 pub data PlainTracker {
   options: Options,
   tracks: List<Track> = [],
+  looks: Map<Int, Look> = Map(),  // By the tracks' numbers.
   started: Int = 0,
   latest: List<Picture> = [],
 }
@@ -18,7 +20,7 @@ pub fn PlainTracker.advance(edit self, picture: Picture) -> List<Ending> {
   earlier = replace(edit @latest, levels_of(picture, @options.levels))
   var endings = List<Ending>()
   for track in replace(edit @tracks, []) {
-    position = @follow(earlier, track.position) catch reason {
+    position = @follow(earlier, track) catch reason {
       endings.push(Ending { track, reason })
       continue
     }
@@ -31,13 +33,15 @@ pub fn PlainTracker.advance(edit self, picture: Picture) -> List<Ending> {
     if @is_clear(position, F64(@options.min_spacing)) {
       @started += 1
       @tracks.push(Track { number: @started, position, previous: none, age: 0 })
+      @looks[@started] = Look.new(picture, position)
     }
   }
 
   endings
 }
 
-fn PlainTracker.follow(self, earlier: [Picture], start: Point) -> Point fails Reason {
+fn PlainTracker.follow(edit self, earlier: [Picture], track: Track) -> Point fails Reason {
+  start = track.position
   if (earlier[0].width, earlier[0].height) != (@latest[0].width, @latest[0].height) {
     fail :resized
   }
@@ -54,6 +58,10 @@ fn PlainTracker.follow(self, earlier: [Picture], start: Point) -> Point fails Re
 
   similarity = Window.new(earlier[0], start.x, start.y).similarity(@latest[0], end.x, end.y)
   if similarity < @options.min_similarity { fail :changed }
+
+  look = @looks.get(track.number) else panic("each track has a look")
+  @looks[track.number] =
+    look.carried_to(@latest[0], end, @options.min_similarity) else fail :changed
   if not @is_clear(end, F64(@options.min_spacing) / 2.0) { fail :crowded }
   end
 }

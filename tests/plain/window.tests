@@ -6,7 +6,7 @@ pub const area: F64 = 256.0
 pub const radius = 7.5
 
 // The outermost pixels go on forever.
-fn nearest_pixel(picture: Picture, x: Int, y: Int) -> Int {
+pub fn nearest_pixel(picture: Picture, x: Int, y: Int) -> Int {
   picture.pixels[y.clamp(0, picture.height - 1) * picture.width + x.clamp(0, picture.width - 1)]
 }
 
@@ -40,11 +40,11 @@ fn shrink(fine: Picture) -> Picture {
 }
 
 // Row by row, in 32nds of a gray level.
-type Samples = [Int; 256]
+pub type Samples = [Int; 256]
 
 // The position is rounded to 256ths of a pixel before it's offset by whole ones, and each row's
 // share of a sample is rounded down.
-fn samples(picture: Picture, x: F64, y: F64, offset: (Int, Int) = (0, 0)) -> Samples {
+pub fn samples(picture: Picture, x: F64, y: F64, offset: (Int, Int) = (0, 0)) -> Samples {
   left = (256.0 * (x - radius)).round_half_even().to_int_clamped()
   top = (256.0 * (y - radius)).round_half_even().to_int_clamped()
   (column, row) = ((left >> 8) + offset.0, (top >> 8) + offset.1)
@@ -111,7 +111,10 @@ pub fn Window.mismatch(self, picture: Picture, x: F64, y: F64) -> F64 {
 }
 
 pub fn Window.similarity(self, picture: Picture, x: F64, y: F64) -> F64 {
-  other = samples(picture, x, y)
-  spread = covariance(@brightness, @brightness) * covariance(other, other)
-  if spread == 0.0 { 0.0 } else { covariance(@brightness, other) / spread.sqrt() }
+  correlation(@brightness, samples(picture, x, y))
+}
+
+pub fn correlation(a: Samples, b: Samples) -> F64 {
+  spread = covariance(a, a) * covariance(b, b)
+  if spread == 0.0 { 0.0 } else { covariance(a, b) / spread.sqrt() }
 }
