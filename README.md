@@ -70,13 +70,13 @@ The score is Shi and Tomasi's, over 5 by 5 pixels. The search is Lucas and Kanad
 - A change of exposure changes the contrast too, and the search does feel that. A tenth from one frame to the next costs up to 0.1 pixels, and a third about 0.2. Halving it can end nearly half of the tracks. A long fade can shift a track by a pixel or two.
 - When the picture moves by up to 3 pixels along each axis, a track follows its point, with any number of `levels`, so long as the point is at least 10 pixels from every border in both frames. That goes for tiles, bricks and other repeating patterns too, if their look-alikes are at least 16 pixels apart. A line that's one pixel wide looks different after a move by part of a pixel, and now and then that ends a track on it.
 - After a larger move over a repeating pattern, two frames can't settle which copy is the right one. A track can end, or jump to another copy of its corner and still track backward. The same can happen beside something that moves over the pattern by about its period. Fit motion with a median or RANSAC.
-- After a move that's too long for `levels`, or over a scene that has no coarse detail to go by, most tracks end. Among plain shapes, a few in a hundred can jump to a look-alike instead. Raising `min_similarity` stops most of those.
+- After a move that's too long for `levels`, or over a scene that has no coarse detail to go by, most tracks end. Among plain shapes, a few in a hundred can jump to a look-alike instead. Raising `min_similarity` stops most of those, unless the shapes are all the same, as stars are.
 - `left_frame` can still be given for a point that's in view:
   - if it moved by more than 3 pixels along an axis and the search went astray, as it can over a repeating pattern, near the border, or at a speed too high for `levels`
   - if it no longer looks like itself, as after a cut, under a cover or in heavy noise
   - if it's near the border on a weave so fine that a look-alike is within 3 pixels of where it was
 - A point that leaves the frame in a larger move can end for another reason, if the search loses it first. If a look-alike takes its place, its track can jump to that.
-- After a cut, a few tracks in a thousand can find a look-alike, and more can among plain or repeating shapes. So call `stop` at cuts that you know of.
+- After a cut, up to one track in a hundred can find a look-alike, and more can among plain or repeating shapes. So call `stop` at cuts that you know of.
 
 The work is spread over all cores, and the answers are the same on any number. `STET_CORES=1` keeps it to one. A tracker holds its last two frames and their coarse copies, which is about 3 bytes a pixel, and up to 1 KB for each track.
 
@@ -105,7 +105,7 @@ Tracks:
 
 Corners:
 - A new corner is at least `min_spacing` from every other new corner and every live track.
-- A new corner is never on a lone straight edge, meaning that the 7 by 7 pixels around it only get brighter along one direction. That covers any angle, contrast, blur or jaggedness.
+- A new corner is never on a lone straight edge, meaning that the 7 by 7 pixels around it only get brighter along one direction. That covers any angle, contrast or blur, and steps that are a pixel high. It doesn't cover noise, the comb on a moving edge in interlaced video, or the steps of a picture that was enlarged without smoothing, which can all give corners.
 - A new corner is a pixel that qualifies: it's at least 10 pixels from the border, scores at least `min_score` and as high as its eight neighbors, and passes the test for two directions.
 - Every gap is filled. After `find` or `advance`, each pixel that qualifies is a corner, or is closer than `min_spacing` to a corner or a track.
 - `find` gives its corners strongest first, each with its pixel's score, and only leaves one out for a nearby one that's at least as strong.
