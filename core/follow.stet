@@ -181,10 +181,17 @@ simd fn follow_batch(
       identical(outcomes[j], outcome_of(earlier, later, starts[picks[j]], options))
     }
 
+    prove has(staying, k)
+      == (ahead.at(k) is :left_frame
+        and flow.is_still_in_view(earlier.levels, later.levels, pair_of(starts[at])))
     outcomes[k] = if has(staying, k) {
       :lost(:changed)
     } else {
       judge(starts[at], ahead.at(k), back.at(k), similarities[k], options)
+    }
+
+    prove identical(outcomes[k], outcome_of(earlier, later, starts[at], options)) by {
+      unfold outcome_of(earlier, later, starts[at], options)
     }
   }
 }
