@@ -67,7 +67,7 @@ The score is Shi and Tomasi's, over 5 by 5 pixels. The search is Lucas and Kanad
 - A move is typically measured to 0.05 pixels, or 0.1 on razor-sharp edges. Each frame is matched to the one before, so errors add up slowly over a long track. A roll adds the most: about 2 pixels over 50 degrees, and up to 7.
 - A track also has to keep the look that it began with, allowing for a roll or a zoom. So it ends when something slowly covers it, or the shot dissolves into another. It can be dragged a few pixels first, and about 1 in 20 of those that are covered go over 8. A track that starts where a moving thing's outline crosses the scene can slide along with that crossing.
 - A slow change of any other kind can end a track too, such as a loss of focus on fine detail. In a roll of 50 degrees, about 1 in 5 end.
-- A change of exposure changes the contrast too, and the search does feel that. A tenth from one frame to the next costs up to 0.1 pixels, and a third about 0.2. Halving it can end nearly half of the tracks. A long fade can shift a track by a pixel or two.
+- A change of exposure changes the contrast too, and the search does feel that. A tenth from one frame to the next typically costs 0.05 to 0.1 pixels, and a third about 0.2. Halving it can end nearly half of the tracks. A long fade can shift a track by a pixel or two.
 - When the picture moves by up to 3 pixels along each axis, a track follows its point, with any number of `levels`, so long as the point is at least 10 pixels from every border in both frames. That goes for tiles, bricks and other repeating patterns too, if their look-alikes are at least 16 pixels apart. A line that's one pixel wide looks different after a move by part of a pixel, and now and then that ends a track on it.
 - After a larger move over a repeating pattern, two frames can't settle which copy is the right one. A track can end, or jump to another copy of its corner and still track backward. The same can happen beside something that moves over the pattern by about its period. Fit motion with a median or RANSAC.
 - After a move that's too long for `levels`, or over a scene that has no coarse detail to go by, most tracks end. Among plain shapes, a few in a hundred can jump to a look-alike instead. Raising `min_similarity` stops most of those, unless the shapes are all the same, as stars are.
@@ -118,7 +118,7 @@ Calls:
 
 ### Where the proofs stop
 - They show that a search follows its recipe, and not that the recipe finds the right place.
-- The recipe shares some things with the code, so a slip in one would change both: the thresholds and the 10-pixel margin, `keep_inside`, the arithmetic on a `Pair`, and the helpers that halve or compare a frame's size. The plain version in tests/plain has its own of each.
+- The recipe shares some things with the code, so a slip in one would change both: the thresholds and the 10-pixel margin, `keep_inside`, `tried_shift`, the arithmetic on a `Pair`, and the helpers that halve or compare a frame's size. The plain version in tests/plain has its own of each.
 - They take it that a parallel loop gives what a plain one would, that Stet's library and vector instructions do as they say, and that memory doesn't run out. They say nothing about time.
 
 ## What's only tested
