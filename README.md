@@ -41,11 +41,11 @@ demo/main.stet goes further, and measures how a shaky camera moved. To run it: `
 | `corners.find(frame, options)` | Returns one frame's corners, strongest first. |
 | `corners.scores(frame)` | Returns every pixel's corner score. |
 
-Positions are in pixels, and (0, 0) is the center of the top left one.
+Positions are in pixels, and (0, 0) is the center of the top left one. Frames are 8-bit gray. Deinterlace video first, and smooth whatever you enlarge, or a straight edge can give corners.
 
 | Option | Default | Meaning |
 |-|-|-|
-| `min_spacing` | 24 | The least distance from a new corner to any other corner or track. Raise it for fewer tracks. |
+| `min_spacing` | 24 | The least distance from a new corner to any other corner or track. Raise it for fewer tracks, since there's no other cap on them. |
 | `min_score` | 9.0 | The least score of a new corner. A right angle with a contrast of c scores c²/16. Raise it for noisy video. |
 | `levels` | 5 | How many sizes of each frame are searched. Five follow about 50 pixels a frame, and each one more about doubles that. |
 | `max_return_error` | 0.5 | How near a point has to come to where it started when it's tracked backward. |
@@ -61,8 +61,10 @@ Positions are in pixels, and (0, 0) is the center of the top left one.
 | `resized` | the frames changed size |
 | `stopped` | you called `stop` |
 
+No option turns off `crowded`, or just the comparison with a track's older look.
+
 ## How well it works
-The score is Shi and Tomasi's, over 5 by 5 pixels. The search is Lucas and Kanade's, over 16 by 16, and ignores brightness that's added to or taken from all of them alike. It goes from coarse copies down to fine ones, and also tries every place within 3 pixels. A match that near wins unless one farther off is clearly better.
+The score is Shi and Tomasi's, over 5 by 5 pixels. The search is Lucas and Kanade's, over 16 by 16, and ignores brightness that's added to or taken from all of them alike. It goes from coarse copies down to fine ones, and also tries every place within 3 pixels. A match that near wins unless one farther off is clearly better. A tracker doesn't score the pixels that are too near a track to become corners, which changes no answer.
 
 - A move is typically measured to 0.05 pixels, or 0.1 on razor-sharp edges. Each frame is matched to the one before, so errors add up slowly over a long track. A roll adds the most: about 2 pixels over 50 degrees, and up to 7.
 - A track also has to keep the look that it began with, allowing for a roll or a zoom. So it ends when something slowly covers it, or the shot dissolves into another. It can be dragged a few pixels first, and about 1 in 20 of those that are covered go over 8. A track that starts where a moving thing's outline crosses the scene can slide along with that crossing.
@@ -71,11 +73,11 @@ The score is Shi and Tomasi's, over 5 by 5 pixels. The search is Lucas and Kanad
 - When the picture moves by up to 3 pixels along each axis, a track follows its point, with any number of `levels`, so long as the point is at least 10 pixels from every border in both frames. That goes for tiles, bricks and other repeating patterns too, if their look-alikes are at least 16 pixels apart. A line that's one pixel wide looks different after a move by part of a pixel, and now and then that ends a track on it.
 - After a larger move over a repeating pattern, two frames can't settle which copy is the right one. A track can end, or jump to another copy of its corner and still track backward. The same can happen beside something that moves over the pattern by about its period. Fit motion with a median or RANSAC.
 - After a move that's too long for `levels`, or over a scene that has no coarse detail to go by, most tracks end. Among plain shapes, a few in a hundred can jump to a look-alike instead. Raising `min_similarity` stops most of those, unless the shapes are all the same, as stars are.
-- `left_frame` can still be given for a point that's in view:
+- Apart from those small moves in plain view, `left_frame` only means that the search led out of view. About 1 track in 7 gets it after a cut, and 1 in 30 on print that moves by 8 pixels. It can be given for a point that's in view:
   - if it moved by more than 3 pixels along an axis and the search went astray, as it can over a repeating pattern, near the border, or at a speed too high for `levels`
   - if it no longer looks like itself, as after a cut, under a cover or in heavy noise
   - if it's near the border on a weave so fine that a look-alike is within 3 pixels of where it was
-- A point that leaves the frame in a larger move can end for another reason, if the search loses it first. If a look-alike takes its place, its track can jump to that.
+- A point that leaves the frame in a larger move can end for another reason, if the search loses it first. If a look-alike takes its place, and the 16 by 16 pixels around it can't tell whether it stayed or left, it's taken to have stayed. Its track then jumps to the look-alike, or ends as `failed_return`.
 - After a cut, up to one track in a hundred can find a look-alike, and more can among plain or repeating shapes. So call `stop` at cuts that you know of.
 
 The work is spread over all cores, and the answers are the same on any number. `STET_CORES=1` keeps it to one. A tracker holds its last two frames and their coarse copies, which is about 3 bytes a pixel, and up to 1 KB for each track.
