@@ -99,3 +99,39 @@ pub fn draw_moved(
 
   Picture { width, height, pixels }
 }
+
+// A picture that keeps its fractions of a gray level, so that small changes to it can add up.
+pub data Canvas { width: Int, height: Int, grays: List<F64> }
+
+pub fn Canvas.new(width: Int, height: Int, pattern: fn(Int, Int) -> Int) -> Canvas {
+  grays = List.filled_by(width * height, i => F64(pattern(i % width, i / width)))
+  Canvas { width, height, grays }
+}
+
+// Gives each pixel these shares of each of its neighbors. One beyond the border counts as the pixel
+// itself.
+pub fn Canvas.softened(self, across: F64, down: F64) -> Canvas {
+  var grays = List<F64>()
+  for y in 0..@height {
+    (row, above, below) = (y * @width, max(y - 1, 0) * @width, min(y + 1, @height - 1) * @width)
+    for x in 0..@width {
+      grays.push(
+        (1.0 - 2.0 * (across + down)) * @grays[row + x]
+          + across * (@grays[row + max(x - 1, 0)] + @grays[row + min(x + 1, @width - 1)])
+          + down * (@grays[above + x] + @grays[below + x])
+      )
+    }
+  }
+
+  Canvas { width: @width, height: @height, grays }
+}
+
+// Rounds some of the columns to whole gray levels. A half goes up, even if floats left it a hair
+// short.
+pub fn Canvas.columns(self, left: Int, width: Int) -> Picture {
+  pixels = List.filled_by(width * @height, i => {
+    u8((@grays[i / width * @width + left + i % width] + 0.500_000_001).to_int_clamped())
+  })
+
+  Picture { width, height: @height, pixels }
+}
