@@ -135,3 +135,27 @@ pub fn Canvas.columns(self, left: Int, width: Int) -> Picture {
 
   Picture { width, height: @height, pixels }
 }
+
+// The brightness anywhere between its pixels.
+pub fn Canvas.gray_at(self, x: F64, y: F64) -> F64 {
+  at = y.to_int_clamped() * @width + x.to_int_clamped()
+  (across, down) = (x - x.floor(), y - y.floor())
+  upper = @grays[at] + across * (@grays[at + 1] - @grays[at])
+  lower = @grays[at + @width] + across * (@grays[at + @width + 1] - @grays[at + @width])
+  upper + down * (lower - upper)
+}
+
+// Smears each pixel evenly along a line, as a camera does that moves during an exposure. The pixels
+// that are near the border are left as they are.
+pub fn Canvas.streaked(self, length: F64, angle: F64) -> Canvas {
+  (across, down) = (length * angle.cos() / 8.0, length * angle.sin() / 8.0)
+  grays = List.filled_by(@grays.size, i => {
+    (x, y) = (F64(i % @width), F64(i / @width))
+    if min(min(x, F64(@width) - x), min(y, F64(@height) - y)) < length + 2.0 { return @grays[i] }
+    var sum = 0.0
+    for k in -4..=4 { sum += @gray_at(x + F64(k) * across, y + F64(k) * down) }
+    sum / 9.0
+  })
+
+  Canvas { width: @width, height: @height, grays }
+}

@@ -2,7 +2,7 @@
 // scene, the frame's size, the options and the moves all vary.
 
 import corners { Options, Point, Track, Tracker }
-import ../core/pictures { Picture, draw_moved, gravel, terrain }
+import ../core/pictures { Canvas, Picture, draw, draw_moved, gravel, terrain }
 import ./plain/window { Window }
 
 type Ground = hills | grit | pebbles | blocks
@@ -179,4 +179,89 @@ test "however slowly a scene is taken away, few of its tracks go with what takes
   set_time_limit(300s)
   distances = drags(scene, cover, takeover, (80, 80))
   expect count_carried_off(distances) <= 2
+}
+
+// The tests from here on leave the scene as it is, and only change how sharply it's seen.
+
+type Degrees = Int where 0 <= it < 180
+type Blur = defocus | streak(Degrees)
+
+// Hunting goes out of focus and back.
+type Course = softer | sharper | hunting
+
+type Rate = Int where -2 <= it <= 2
+
+// In each frame, the camera pans by so many quarters of a pixel, and rolls by so many 200ths of a
+// radian.
+data Motion { pan: Rate, roll: Rate }
+
+const blur_steps = 20
+
+// A scene from sharp to as blurred as by a Gaussian of 2 pixels, or by a streak that's 8 long.
+fn ever_softer(scene: Scene, blur: Blur) -> List<Canvas> {
+  sharp = Canvas.new(140, 140, (x, y) => scene.gray(x, y))
+  var canvases: List<Canvas> = [sharp]
+  for step in 1..=blur_steps {
+    canvases.push(match blur {
+      :defocus => canvases[step - 1].softened(0.1, 0.1)
+      :streak(degrees) =>
+        sharp.streaked(8.0 * F64(step) / F64(blur_steps), F64(degrees).to_radians())
+    })
+  }
+
+  canvases
+}
+
+// Where a place in a frame of 64 by 64 is on the canvas.
+fn Motion.on_canvas(self, step: Int, x: F64, y: F64) -> (F64, F64) {
+  (panned, angle) = (F64(step * @pan) / 4.0, F64(step * @roll) / 200.0)
+  (u, v, cos, sin) = (x - 32.0, y - 32.0, angle.cos(), angle.sin())
+  (70.0 + panned + u * cos - v * sin, 70.0 + u * sin + v * cos)
+}
+
+// Returns how many tracks start in the first frame, and how many of those end in view while they're
+// still on their points. A roll makes some slide off, most of all along a streak, and those may
+// end.
+fn losses(scene: Scene, blur: Blur, course: Course, motion: Motion) -> (Int, Int) {
+  canvases = ever_softer(scene, blur)
+  video = match course {
+    :softer => canvases
+    :sharper => canvases.reversed()
+    :hunting => canvases + canvases.reversed()
+  }
+
+  var tracker = Tracker.new(Options { min_spacing: 8, min_score: 1.0 })
+  var points = List<(F64, F64)>(), lost = 0
+  for step, canvas in video {
+    picture = draw(64, 64, (x, y) => {
+      (u, v) = motion.on_canvas(step, x, y)
+      canvas.gray_at(u, v)
+    })
+
+    for ending in tracker.advance(picture.frame()) {
+      point = points.get(ending.track.number - 1) else break
+      (u, v) = motion.on_canvas(step - 1, ending.track.position.x, ending.track.position.y)
+      if ending.reason != :left_frame and (u - point.0).hypot(v - point.1) <= 0.5 { lost += 1 }
+    }
+
+    if step == 0 {
+      points = tracker.tracks.map(track => motion.on_canvas(0, track.position.x, track.position.y))
+    }
+  }
+
+  (points.size, lost)
+}
+
+test "however a scene slowly gets softer or sharper, most of its tracks carry on" (
+  scene: Scene,
+  blur: Blur,
+  course: Course,
+  motion: Motion,
+) {
+  set_time_limit(300s)
+  (count, lost) = losses(scene, blur, course, motion)
+
+  // A streak leaves very little of a scene in which every pixel is a detail of its own.
+  share = if scene.ground == :grit and blur is :streak(_) { 2 } else { 4 }
+  expect lost <= count / share
 }
