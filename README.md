@@ -56,7 +56,7 @@ Positions are in pixels, and (0, 0) is the center of the top left one. Frames ar
 | `left_frame` | the search for it led to within 7.5 pixels of the border, or past it, and it wasn't found nearby |
 | `featureless` | its surroundings had too little detail to search for |
 | `failed_return` | tracking it backward didn't lead to near where it started |
-| `changed` | it no longer looks as it did, as when something covers it or it goes out of focus, or a jump in the light threw the search off |
+| `changed` | it no longer looks as it did, as when something covers it, or a jump in the light threw the search off |
 | `crowded` | it came closer to an older track than half the minimum spacing |
 | `resized` | the frames changed size |
 | `stopped` | you called `stop` |
@@ -67,8 +67,12 @@ No option turns off `crowded`, or just the comparison with a track's older look.
 The score is Shi and Tomasi's, over 5 by 5 pixels. The search is Lucas and Kanade's, over 16 by 16, and ignores brightness that's added to or taken from all of them alike. It goes from coarse copies down to fine ones, and also tries every place within 3 pixels. A match that near wins unless one farther off is clearly better. A tracker doesn't score the pixels that are too near a track to become corners, which changes no answer.
 
 - A move is typically measured to 0.05 pixels, or 0.1 on razor-sharp edges. Each frame is matched to the one before, so errors add up slowly over a long track. A roll adds the most: about 2 pixels over 50 degrees, and up to 7.
-- A track also has to keep the look that it began with, allowing for a roll or a zoom. So it ends when something slowly covers it, or the shot dissolves into another. It can be dragged a few pixels first, and about 1 in 20 of those that are covered go over 8. A track that starts where a moving thing's outline crosses the scene can slide along with that crossing.
-- A slow change of any other kind can end a track too, such as a loss of focus on fine detail. In a roll of 50 degrees, about 1 in 5 end.
+- A track also has to keep the look that it began with, allowing for a roll, a zoom or a change of focus. So it ends when something slowly covers it, or the shot dissolves into another. It can be dragged a few pixels first, and about 1 in 20 of those that are covered go over 8. A track that starts where a moving thing's outline crosses the scene can slide along with that crossing.
+- A track carries on while its surroundings slowly get softer or sharper, alike in all directions or along any one, and whether or not the camera moves. Two frames can't always tell that from a cover, so a few end:
+  - Over 40 frames between sharp and a Gaussian blur with a standard deviation of 3 pixels, or a streak that's 12 long, about 1 track in 100 ends. Another 2 in 100 slide over 1.5 pixels from their points, and more do in a roll.
+  - At a standard deviation of 5 pixels, about 1 in 20 ends, and nearly half slide that far.
+  - The worst case is a streak over detail that's a pixel wide, where up to a third can end, and more if the camera rolls too.
+- A slow change of any other kind can end a track. In a roll of 50 degrees, about 1 in 9 ends.
 - A change of exposure changes the contrast too, and the search does feel that. A tenth from one frame to the next typically costs 0.05 to 0.1 pixels, and a third about 0.2. Halving it can end nearly half of the tracks. A long fade can shift a track by a pixel or two.
 - When the picture moves by up to 3 pixels along each axis, a track follows its point, with any number of `levels`, so long as the point is at least 10 pixels from every border in both frames. That goes for tiles, bricks and other repeating patterns too, if their look-alikes are at least 16 pixels apart. A line that's one pixel wide looks different after a move by part of a pixel, and now and then that ends a track on it.
 - After a larger move over a repeating pattern, two frames can't settle which copy is the right one. A track can end, or jump to another copy of its corner and still track backward. The same can happen beside something that moves over the pattern by about its period. Fit motion with a median or RANSAC.
@@ -80,7 +84,7 @@ The score is Shi and Tomasi's, over 5 by 5 pixels. The search is Lucas and Kanad
 - A point that leaves the frame in a larger move can end for another reason, if the search loses it first. If a look-alike takes its place, and the 16 by 16 pixels around it can't tell whether it stayed or left, it's taken to have stayed. Its track then jumps to the look-alike, or ends as `failed_return`.
 - After a cut, up to one track in a hundred can find a look-alike, and more can among plain or repeating shapes. So call `stop` at cuts that you know of.
 
-The work is spread over all cores, and the answers are the same on any number. `STET_CORES=1` keeps it to one. A tracker holds its last two frames and their coarse copies, which is about 3 bytes a pixel, and up to 1 KB for each track.
+The work is spread over all cores, and the answers are the same on any number. `STET_CORES=1` keeps it to one. A tracker holds its last two frames and their coarse copies, which is about 3 bytes a pixel, and under 2 KB for each track.
 
 These are the times for a frame on four cores of a recent Xeon, with the default options. Without AVX-512 they're about half as long again. bench/main.stet measures them, and bench/handheld.stet times a long hand-held shot. Both are built like the demo.
 
@@ -125,7 +129,7 @@ Calls:
 
 ## What's only tested
 - Searches, forward and backward, find the right place: tracks stay on their features through shake, roll, zoom, noise and flicker, and on an object that moves by itself. The videos are synthetic, and "How well it works" gives the limits.
-- Few tracks go with a cover that slides or fades in slowly, and most outlive a long roll or zoom.
+- Few tracks go with a cover that slides or fades in slowly, and most outlive a long roll or zoom, or a slow change of focus.
 - Tracks follow small moves, and a point in plain view that has barely moved isn't said to have left the frame. That's tried on repeating patterns, even while something else goes by or the light jumps by up to five times, and on varied scenes in frames down to 21 pixels a side.
 - A tracker's tracks and endings are those of the plain version, to the last bit, with varied options and on frames up to 1920 by 1080.
 - The built package gives the same answers on 1 to 16 real threads, on frames up to 3840 by 2160 (test/cores.sh). It tracks as well at the far end of the longest frames as at the near one (test/largest.stet).

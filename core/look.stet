@@ -3,23 +3,23 @@
 // Whatever covers a point slowly, or fades in over it, leaves each frame much like the one before.
 // So a track is also compared with an older look. A roll or a zoom spoils that match too, but
 // turning or scaling the window mends it. No other warp is tried, since shifts and shears let most
-// covers pass as well.
+// covers pass as well. A change of focus is mended by blurring whichever of the two is sharper.
 
 import ./frame { Coordinate, Point }
 import ./lanes { Pair }
 import ./patch { Spot, Subpixels }
 import ./planes { is_inside }
 import ./pyramid { Level }
-import ./rows { Rows, area, depth, side }
+import ./rows { Samples, correlation, depth, side }
+import ./view { View, margin, span }
 import ./window { radius }
 
-pub type Look { samples: Samples }
+// The samples are compared in every frame. The view is only needed once they stop matching.
+pub type Look { samples: Samples, view: View }
 
-// They're laid out as rows.stet says.
-type Samples = [Rows; depth]
-
-// A thing that's `warped` has turned or changed in size so far that it needs a new look.
-pub type Likeness = same | warped | other
+// A thing that's `altered` has turned, changed in size, or got softer or sharper, so far that it
+// needs a new look.
+pub type Likeness = same | altered | other
 
 // A window around the place lies within the level.
 pub spec fn is_in_view(level: Level, place: Point) -> Bool {
@@ -31,7 +31,8 @@ pub simd fn Look.new(level: Level, place: Point) -> Look {
   claim never panics
   claim terminates
 
-  Look { samples: patch.samples(level, spot_of(level, place)) }
+  spot = spot_of(level, place)
+  Look { samples: patch.samples(level, spot), view: View.new(level, spot) }
 }
 
 // Says whether what's around a place is what this is a look of.
@@ -41,12 +42,18 @@ pub simd fn Look.compare(self, level: Level, place: Point, min_similarity: F64) 
   claim terminates
 
   spot = spot_of(level, place)
-  similarity = @correlation(patch.samples(level, spot))
+  similarity = correlation(@samples, patch.samples(level, spot))
   if similarity >= min_similarity { return :same }
 
   // Some warp or other improves any match a little, so it has to get halfway to a perfect one.
   goal = (min_similarity + 1.0) / 2.0
-  if @can_warp(level, spot, similarity, goal) { :warped } else { :other }
+  (warp, warped_similarity) = @best_warp(level, spot, similarity, goal)
+  if warped_similarity >= goal { return :altered }
+
+  // The warp may be real, or may only have been making up for a change of focus.
+  is_refocused = @view.differs_only_in_focus(View.new(level, spot), min_similarity)
+    or @view.differs_only_in_focus(warped_view(level, spot, warp.slight()), min_similarity)
+  if is_refocused { :altered } else { :other }
 }
 
 // For each pixel that a sample is from the window's middle, it's taken so many 128ths of a pixel
@@ -55,11 +62,22 @@ type Warp { outward: Stretch = 0, around: Stretch = 0 }
 
 const max_stretch = 72
 
+// Enlarging a window smooths it. With a larger warp, that and a blur would let more covers pass.
+const max_blurred_stretch = 24
+
 type Stretch = Int where -max_stretch <= it <= max_stretch
 
-// Climbs toward the best warp in ever smaller steps, until one reaches the goal.
-simd fn Look.can_warp(self, level: Level, spot: Spot, unwarped: F64, goal: F64) -> Bool {
-  proved require is_within(level, spot)
+fn Warp.slight(self) -> Warp {
+  Warp {
+    outward: @outward.clamp(-max_blurred_stretch, max_blurred_stretch),
+    around: @around.clamp(-max_blurred_stretch, max_blurred_stretch),
+  }
+}
+
+// Climbs toward the best warp in ever smaller steps, until one reaches the goal. Returns the best
+// that it found, and its correlation.
+simd fn Look.best_warp(self, level: Level, spot: Spot, unwarped: F64, goal: F64) -> (Warp, F64) {
+  proved require spot.is_within(level)
   claim never panics
 
   var warp = Warp {}, best = unwarped
@@ -70,38 +88,61 @@ simd fn Look.can_warp(self, level: Level, spot: Spot, unwarped: F64, goal: F64) 
         around: (warp.around + around).clamp(-max_stretch, max_stretch),
       }
 
-      similarity = @correlation(warped_samples(level, spot, tried))
-      if similarity >= goal { return true }
+      similarity = correlation(@samples, warped_samples(level, spot, tried))
+      if similarity >= goal { return (tried, similarity) }
       if similarity > best { (warp, best) = (tried, similarity) }
     }
   }
 
-  false
+  (warp, best)
 }
 
 inline fn warped_samples(level: Level, spot: Spot, warp: Warp) -> Samples {
-  proved require is_within(level, spot)
+  proved require spot.is_within(level)
 
   var samples = [rows.ones; depth]
   for v in 0..side {
     for u in 0..side {
-      // These count half pixels from the middle.
-      (across, down) = (2 * u + 1 - side, 2 * v + 1 - side)
-      samples[v % depth][2 * u + v / depth] = sample(
-        level,
-        spot.left + 256 * u + warp.outward * across - warp.around * down,
-        spot.top + 256 * v + warp.outward * down + warp.around * across,
-      )
+      samples[v % depth][2 * u + v / depth] = warp.sample(level, spot, u, v)
     }
   }
 
   samples
 }
 
+fn warped_view(level: Level, spot: Spot, warp: Warp) -> View {
+  proved require spot.is_within(level)
+  claim never panics
+
+  var samples = [[i16(0); span]; span]
+  for v in 0..span {
+    for u in 0..span {
+      samples[v][u] = warp.sample(level, spot, u - margin, v - margin)
+    }
+  }
+
+  View { samples }
+}
+
+// What's in a column and a row of the warped window, or of the margin around it.
+inline fn Warp.sample(self, level: Level, spot: Spot, u: Int, v: Int) -> i16 {
+  proved require spot.is_within(level)
+  proved require -margin <= u < side + margin, -margin <= v < side + margin
+  claim never panics
+
+  // These count half pixels from the middle.
+  (across, down) = (2 * u + 1 - side, 2 * v + 1 - side)
+  brightness_at(
+    level,
+    spot.left + 256 * u + @outward * across - @around * down,
+    spot.top + 256 * v + @outward * down + @around * across,
+  )
+}
+
 // The brightness at a place that's given in 256ths of a pixel, in 32nds of a gray level.
-inline fn sample(level: Level, x: Int, y: Int) -> i16 {
+inline fn brightness_at(level: Level, x: Int, y: Int) -> i16 {
   proved require level.width > 0
-  proved require -16 <= x >> 8 <= level.width + 16, -16 <= y >> 8 <= level.height + 16
+  proved require -20 <= x >> 8 <= level.width + 20, -20 <= y >> 8 <= level.height + 20
   claim never panics
 
   upper = level.index(x >> 8, y >> 8)
@@ -117,33 +158,9 @@ inline fn sample(level: Level, x: Int, y: Int) -> i16 {
 
 inline fn blend(from: Int, to: Int, share: Int) -> Int { (256 - share) * from + share * to }
 
-// It's 1 if they differ only in brightness and contrast, and 0 if they have nothing in common or
-// one is flat.
-inline fn Look.correlation(self, seen: Samples) -> F64 {
-  spread = covariance(@samples, @samples) * covariance(seen, seen)
-  if spread == 0.0 { 0.0 } else { covariance(@samples, seen) / spread.sqrt() }
-}
-
-inline fn covariance(a: Samples, b: Samples) -> F64 {
-  dot(a, b) - dot(a, [rows.ones; depth]) * dot(b, [rows.ones; depth]) / area
-}
-
-// rows.stet says why no column's sum wraps.
-inline fn dot(a: Samples, b: Samples) -> F64 {
-  var columns = rows.no_sums
-  for v in 0..depth { rows.add_products(edit columns, a[v], b[v]) }
-  F64(columns.sum(column => Int(column)))
-}
-
-spec fn is_within(level: Level, spot: Spot) -> Bool {
-  level.width > 0
-    and 0 <= spot.left <= 256 * (level.width - side)
-    and 0 <= spot.top <= 256 * (level.height - side)
-}
-
 inline fn spot_of(level: Level, place: Point) -> Spot {
   proved require is_in_view(level, place)
-  claim is_within(level, result)
+  claim result.is_within(level)
 
   Spot { left: first_sample(place.x), top: first_sample(place.y) }
 }

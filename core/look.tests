@@ -1,4 +1,4 @@
-import ./pictures { draw, pyramid_of, terrain }
+import ./pictures { Canvas, draw, gravel, pyramid_of, terrain }
 
 const middle = Point { x: 40.3, y: 39.5 }
 
@@ -17,7 +17,33 @@ test "a look is the same in another light" {
 test "a look is known again after a turn or a zoom" {
   (angle, zoom) = each((0.35, 1.0), (-0.35, 1.0), (0.0, 1.45), (0.0, 0.7), (0.25, 1.2))
   (cos, sin) = (zoom * angle.cos(), zoom * angle.sin())
-  expect likeness_of((x, y) => terrain(x * cos - y * sin, x * sin + y * cos)) == :warped
+  expect likeness_of((x, y) => terrain(x * cos - y * sin, x * sin + y * cos)) == :altered
+}
+
+fn pebbles(offset: Int) -> Canvas { Canvas.new(80, 80, (x, y) => gravel(x / 3 + offset, y / 3)) }
+
+fn defocused(sharp: Canvas) -> Canvas {
+  var canvas = sharp
+  for _ in 0..12 { canvas = canvas.softened(0.1, 0.1) }
+  canvas
+}
+
+fn likeness_between(first: Canvas, second: Canvas) -> Likeness {
+  (before, after) = (pyramid_of(first.columns(0, 80)), pyramid_of(second.columns(0, 80)))
+  Look.new(before.levels[0], middle).compare(after.levels[0], middle, 0.9)
+}
+
+test "a look is known again when it's softer or sharper" {
+  sharp = pebbles(0)
+  soft = each(defocused(sharp), sharp.streaked(7.0, 0.0), sharp.streaked(7.0, 1.1))
+  expect likeness_between(sharp, soft) == :altered
+  expect likeness_between(soft, sharp) == :altered
+}
+
+test "no blur makes another place look the same" {
+  (sharp, soft) = (pebbles(0), defocused(pebbles(500)))
+  expect likeness_between(sharp, soft) == :other
+  expect likeness_between(soft, sharp) == :other
 }
 
 test "another place, a half-covered one and a blank one are something else" {

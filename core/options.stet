@@ -23,6 +23,7 @@ pub data Options {
   max_return_error: Distance = 0.5,
 
   // The least correlation between the pixels around a point and how they looked in the frame
-  // before, and also when its track began, allowing for a roll or a zoom. Lower it for noisy video.
+  // before, and also when its track began, allowing for a roll, a zoom or a change of focus.
+  // Lower it for noisy video.
   min_similarity: Similarity = 0.8,
 }

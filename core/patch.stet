@@ -21,6 +21,13 @@ pub inline fn Spot.is_near(self, level: Level) -> Bool {
   level.width > 0 and -18 <= @left >> 8 <= level.width + 2 and -18 <= @top >> 8 <= level.height + 2
 }
 
+// A patch there lies within the level itself.
+pub spec fn Spot.is_within(self, level: Level) -> Bool {
+  level.width > 0
+    and 0 <= @left <= 256 * (level.width - rows.side)
+    and 0 <= @top <= 256 * (level.height - rows.side)
+}
+
 // A slope is kept as the difference between the samples on either side.
 pub type Patch {
   brightness: [Rows; depth],

@@ -21,6 +21,9 @@ pub const depth = 8
 
 pub type Rows = [i16; 32]
 
+// A whole window.
+pub type Samples = [Rows; depth]
+
 // A sum for each column.
 pub type Sums = [i32; side]
 
@@ -221,4 +224,21 @@ pub inline fn small_total(sums: Sums) -> i32 {
   var sum: i32 = 0
   for k in 0..side { sum = sum +% sums[k] }
   sum
+}
+
+// It's 1 if they differ only in brightness and contrast, and 0 if they have nothing in common or
+// one is flat.
+pub inline fn correlation(a: Samples, b: Samples) -> F64 {
+  spread = covariance(a, a) * covariance(b, b)
+  if spread == 0.0 { 0.0 } else { covariance(a, b) / spread.sqrt() }
+}
+
+inline fn covariance(a: Samples, b: Samples) -> F64 {
+  dot(a, b) - dot(a, [ones; depth]) * dot(b, [ones; depth]) / area
+}
+
+inline fn dot(a: Samples, b: Samples) -> F64 {
+  var columns = no_sums
+  for v in 0..depth { add_products(edit columns, a[v], b[v]) }
+  F64(columns.sum(column => Int(column)))
 }

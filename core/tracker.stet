@@ -27,8 +27,9 @@ pub unique type Tracker {
   // The tracks that are live in the latest frame, oldest first.
   pub readonly tracks: List<Track>,
 
-  // What each of those looked like when it started, or when it was last found to be `warped`.
-  looks: List<Look>,
+  // What each of those looked like when it started, or when it was last found to be `altered`.
+  // They're shared, since copying them all for each frame would slow it down.
+  looks: List<Frozen<Look>>,
 
   // How many tracks have ever started, which is also the highest number so far.
   pub readonly started: Int,
@@ -156,7 +157,7 @@ fn Tracker.follow_tracks(edit self, edit taken: Grid) -> List<Ending> {
 
   outcomes = follow.follow_all(@earlier, @latest, @tracks.map(track => track.position), @options)
   likenesses = @likenesses(outcomes)
-  var live = List<Track>(), looks = List<Look>(), endings = List<Ending>()
+  var live = List<Track>(), looks = List<Frozen<Look>>(), endings = List<Ending>()
   looks.reserve(@looks.size)
   for at, track in @tracks {
     invariant are_accounted_for(@tracks[..at], live, endings)
@@ -181,7 +182,11 @@ fn Tracker.follow_tracks(edit self, edit taken: Grid) -> List<Ending> {
         taken.add(position)
         live.push(Track { ..track, position, previous: track.position, age: one_more(track.age) })
         looks.push(
-          if likenesses[at] == :same { @looks[at] } else { Look.new(@latest.levels[0], position) }
+          if likenesses[at] == :same {
+            @looks[at]
+          } else {
+            Frozen.of(Look.new(@latest.levels[0], position))
+          }
         )
       }
       :moved(_) => endings.push(Ending { track, reason: :crowded })
@@ -245,7 +250,7 @@ fn Tracker.start_tracks(edit self, frame: Frame, edit taken: Grid) {
 
     @started = one_more(@started)
     @tracks.push(Track { number: @started, position: corner.position, previous: none, age: 0 })
-    @looks.push(Look.new(@latest.levels[0], corner.position))
+    @looks.push(Frozen.of(Look.new(@latest.levels[0], corner.position)))
   }
 
   prove identical(positions(@tracks), taken.points)
@@ -303,7 +308,7 @@ spec fn Tracker.has_changed(self, look: Look, place: Point) -> Bool {
 }
 
 // The reason for an ending is the one that following the track gave.
-spec fn Tracker.explains(self, before: [Track], looks: [Look], ending: Ending) -> Bool {
+spec fn Tracker.explains(self, before: [Track], looks: [Frozen<Look>], ending: Ending) -> Bool {
   any at, look in looks {
     at < before.size
       and identical(ending.track, before[at])

@@ -4,7 +4,7 @@ import corners { Options, Reason, Tracker }
 import random
 import ../bench/checksum
 import ../bench/shot { Shot }
-import ../core/pictures { Picture, draw, draw_moved, gravel, in_light, terrain }
+import ../core/pictures { Canvas, Picture, draw, draw_moved, gravel, in_light, terrain }
 import ./plain/tracker { PlainTracker }
 
 // Returns why the tracks ended.
@@ -150,6 +150,30 @@ test "a slow roll, zoom and dissolve get the plain answers" {
   })
 
   _ = expect_plain_answers(video, Options { min_spacing: 9, min_similarity: each(0.8, 0.95) })
+}
+
+test "a slow change of focus gets the plain answers" {
+  set_time_limit(120s)
+  (scene, roll) = each((Scene.grit, 0.0), (Scene.harsh_blocks, 0.02), (Scene.hills, 0.01))
+  angle = each(none, some(0.0), some(2.0))
+  sharp = Canvas.new(120, 120, (x, y) => scene.gray(x, y))
+  var canvas = sharp, video = List<Picture>()
+  for step in 0..10 {
+    (cos, sin) = ((roll * F64(step)).cos(), (roll * F64(step)).sin())
+    video.push(draw(70, 70, (x, y) => {
+      (u, v) = (x - 35.0, y - 35.0)
+      canvas.gray_at(60.0 + u * cos - v * sin, 60.0 + u * sin + v * cos)
+    }))
+
+    canvas = if angle is some(along) {
+      sharp.streaked(F64(step + 1), along)
+    } else {
+      canvas.softened(0.2, 0.2)
+    }
+  }
+
+  options = Options { min_spacing: 9, min_similarity: each(0.8, 0.95) }
+  _ = expect_plain_answers(video + video.reversed(), options)
 }
 
 test "every kind of scene gets the plain answers" {

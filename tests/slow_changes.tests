@@ -12,6 +12,8 @@ fn gravel(x: Int, y: Int) -> Int {
   n * n * n % 65_521 % 256
 }
 
+fn cover(x: Int, y: Int) -> Int { gravel(x + 3 * 500, y) }
+
 // Each frame is softer than the last, and shows the gravel from `pan` pixels farther right.
 fn going_soft(across: F64, down: F64, pan: Int = 0) -> List<Picture> {
   var canvas = Canvas.new(width + 40 * pan, height, gravel), video = List<Picture>()
@@ -59,4 +61,37 @@ test "tracks last while a pan goes out of focus" {
 test "tracks last while a scene blurs along one axis" {
   set_time_limit(120s)
   expect_most_to_last(going_soft(0.2, 0.0), 83)
+}
+
+fn picture_of(pattern: fn(Int, Int) -> Int) -> Picture {
+  Canvas.new(width, height, pattern).columns(0, width)
+}
+
+test "a slow dissolve ends the tracks that it hides" {
+  set_time_limit(120s)
+  var tracker = Tracker.new()
+  for k in 0..=40 {
+    picture = picture_of((x, y) => ((40 - k) * gravel(x, y) + k * cover(x, y) + 20) / 40)
+    _ = tracker.advance(picture.frame())
+    if k == 0 { expect tracker.started == 83 }
+  }
+
+  expect tracker.tracks.count(track => track.number <= 83) <= 2
+}
+
+test "a slow cover doesn't carry tracks off" {
+  set_time_limit(300s)
+  var tracker = Tracker.new(), carried_off = Set<Int>()
+  _ = tracker.advance(picture_of(gravel).frame())
+  starts = tracker.tracks.map(track => track.position)
+  for k in 1..=width {
+    picture = picture_of((x, y) => if x < k { cover(x - k, y) } else { gravel(x, y) })
+    _ = tracker.advance(picture.frame())
+    for track in tracker.tracks {
+      start = starts.get(track.number - 1) else break
+      if track.position.distance_to(start) > 8.0 { carried_off.add(track.number) }
+    }
+  }
+
+  expect starts.size == 83 and carried_off.size <= 2
 }

@@ -1,13 +1,15 @@
-// The plain version of a track's look. core/look.stet gives the reasons for its rules.
+// The plain version of a track's look. core/look.stet and core/view.stet give the reasons for its
+// rules.
 
 import corners { Point }
 import ../../core/pictures { Picture }
+import ./view { View }
 import ./window { Samples, correlation, nearest_pixel, samples }
 
-pub type Look { samples: Samples }
+pub type Look { samples: Samples, view: View }
 
 pub fn Look.new(picture: Picture, place: Point) -> Look {
-  Look { samples: samples(picture, place.x, place.y) }
+  Look { samples: samples(picture, place.x, place.y), view: View.new(picture, place) }
 }
 
 // Returns the look to go on with, or none if something else is at the place.
@@ -19,21 +21,24 @@ pub fn Look.carried_to(self, picture: Picture, place: Point, min_similarity: F64
   for size in [32, 16, 16, 8, 4] {
     for (more_zoom, more_turn) in [(0, size), (0, -size), (size, 0), (-size, 0)] {
       tried = ((zoom + more_zoom).clamp(-72, 72), (turn + more_turn).clamp(-72, 72))
-      similarity = correlation(@samples, warped(picture, place, tried.0, tried.1))
+      similarity = correlation(@samples, warped(picture, place, tried.0, tried.1).window())
       if similarity > best { (best, zoom, turn) = (similarity, tried.0, tried.1) }
     }
   }
 
-  if best >= (min_similarity + 1.0) / 2.0 { fresh } else { none }
+  slightly_warped = warped(picture, place, zoom.clamp(-24, 24), turn.clamp(-24, 24))
+  is_known = best >= (min_similarity + 1.0) / 2.0
+    or @view.differs_only_in_focus(fresh.view, min_similarity)
+    or @view.differs_only_in_focus(slightly_warped, min_similarity)
+  if is_known { fresh } else { none }
 }
 
 // Places are in 256ths of a pixel, and the zoom and the turn in 128ths.
-fn warped(picture: Picture, place: Point, zoom: Int, turn: Int) -> Samples {
+fn warped(picture: Picture, place: Point, zoom: Int, turn: Int) -> View {
   middle_x = (256.0 * place.x).round_half_even().to_int_clamped()
   middle_y = (256.0 * place.y).round_half_even().to_int_clamped()
-  var found = [0; 256]
-  for i in 0..256 {
-    (u, v) = (2 * (i % 16) - 15, 2 * (i / 16) - 15)
+  View.filled_by((column, row) => {
+    (u, v) = (2 * column - 23, 2 * row - 23)
     (x, y) = (middle_x + (128 + zoom) * u - turn * v, middle_y + (128 + zoom) * v + turn * u)
     var sum = 0
     for down, height in [256 - (y & 255), y & 255] {
@@ -42,8 +47,6 @@ fn warped(picture: Picture, place: Point, zoom: Int, turn: Int) -> Samples {
       }
     }
 
-    found[i] = sum / 2048
-  }
-
-  found
+    sum / 2048
+  })
 }
