@@ -79,11 +79,13 @@ test "a slow dissolve ends the tracks that it hides" {
   expect tracker.tracks.count(track => track.number <= 83) <= 2
 }
 
-test "a slow cover doesn't carry tracks off" {
+test "a slow cover doesn't carry tracks off, whether they're new or old" {
   set_time_limit(300s)
   var tracker = Tracker.new(), carried_off = Set<Int>()
-  _ = tracker.advance(picture_of(gravel).frame())
+  still = picture_of(gravel)
+  _ = tracker.advance(still.frame())
   starts = tracker.tracks.map(track => track.position)
+  for _ in 0..each(0, 300) { expect tracker.advance(still.frame()).is_empty() }
   for k in 1..=width {
     picture = picture_of((x, y) => if x < k { cover(x - k, y) } else { gravel(x, y) })
     _ = tracker.advance(picture.frame())
