@@ -106,7 +106,8 @@ Tracks:
 - The searches are between the frame that `advance` was given and the one before, pixel for pixel, and their true coarse copies.
 - Each track gets what a search for it alone would find, however many others there are. That search is written out with no vectors in core/flow_model.stet, over the exact sums of core/planes.stet. So no wrapping sum changes an answer.
 - `left_frame`, `featureless` and `changed` are given just when that search, a second look at a point that seems to have left, and `min_similarity` call for them.
-- A track that passes those is ended just when it fails the comparison with its older look (`changed`), or has come closer than half the spacing to an older track that's still live (`crowded`). Keeping the right look and comparing with it are only tested.
+- A track that passes those is ended just when it fails the comparison with its older look (`changed`), or has come closer than half the spacing to an older track that's still live (`crowded`).
+- A track's first look is taken where it starts. However old the track is, it keeps its look for as long as their correlation is at least `min_similarity`. Below that it either ends or takes a new look, from where it is now. Working out that correlation, and telling a roll, a zoom or a change of focus from a cover, are only tested.
 - A new frame size ends every track as `resized`, and `stop` ends every one as `stopped`.
 
 Corners:
@@ -129,7 +130,7 @@ Calls:
 
 ## What's only tested
 - Searches, forward and backward, find the right place: tracks stay on their features through shake, roll, zoom, noise and flicker, and on an object that moves by itself. The videos are synthetic, and "How well it works" gives the limits.
-- Few tracks go with a cover that slides or fades in slowly, and most outlive a long roll or zoom, or a slow change of focus.
+- Few tracks go with a cover that slides or fades in slowly, even after 300 frames, and most outlive a long roll or zoom, or a slow change of focus.
 - Tracks follow small moves, and a point in plain view that has barely moved isn't said to have left the frame. That's tried on repeating patterns, even while something else goes by or the light jumps by up to five times, and on varied scenes in frames down to 21 pixels a side.
 - A tracker's tracks and endings are those of the plain version, to the last bit, with varied options and on frames up to 1920 by 1080.
 - The built package gives the same answers on 1 to 16 real threads, on frames up to 3840 by 2160 (test/cores.sh). It tracks as well at the far end of the longest frames as at the near one (test/largest.stet).

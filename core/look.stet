@@ -30,6 +30,7 @@ pub simd fn Look.new(level: Level, place: Point) -> Look {
   proved require is_in_view(level, place)
   claim never panics
   claim terminates
+  claim identical(result.samples, patch.samples(level, spot_of(level, place)))
 
   spot = spot_of(level, place)
   Look { samples: patch.samples(level, spot), view: View.new(level, spot) }
@@ -40,6 +41,10 @@ pub simd fn Look.compare(self, level: Level, place: Point, min_similarity: F64) 
   proved require is_in_view(level, place)
   claim never panics
   claim terminates
+
+  // So a look that still matches is never given up.
+  claim (result == :same)
+    == (correlation(@samples, patch.samples(level, spot_of(level, place))) >= min_similarity)
 
   spot = spot_of(level, place)
   similarity = correlation(@samples, patch.samples(level, spot))

@@ -84,10 +84,14 @@ pub fn Tracker.advance(edit self, frame: Frame) -> List<Ending> {
     }
   }
 
-  // One that continues has passed the backward check, and has kept its look.
-  claim every track in @tracks {
-    track.previous is none
-      or any at, was in old @tracks { @carries_on(was, (old @looks)[at], track) }
+  // One that continues has passed the backward check, and the comparison with its look. Whatever
+  // its age, it only gets another look if that comparison calls for one.
+  claim every k, track in @tracks {
+    if track.previous is none {
+      is_look_at(@latest, track.position, @looks[k])
+    } else {
+      any at, was in old @tracks { @carries_on(was, (old @looks)[at], track, @looks[k]) }
+    }
   }
 
   // One that fails that check ends in this frame, and for that reason.
@@ -143,8 +147,8 @@ fn Tracker.follow_tracks(edit self, edit taken: Grid) -> List<Ending> {
   proved require are_alike(@earlier.levels, @latest.levels)
   claim never panics except [count_is_full]
   claim are_accounted_for(old @tracks, @tracks, result)
-  claim every track in @tracks {
-    any at, was in old @tracks { @carries_on(was, (old @looks)[at], track) }
+  claim every k, track in @tracks {
+    any at, was in old @tracks { @carries_on(was, (old @looks)[at], track, @looks[k]) }
   }
 
   claim every ending in result { @explains(old @tracks, old @looks, ending) }
@@ -161,8 +165,9 @@ fn Tracker.follow_tracks(edit self, edit taken: Grid) -> List<Ending> {
   looks.reserve(@looks.size)
   for at, track in @tracks {
     invariant are_accounted_for(@tracks[..at], live, endings)
-    invariant every kept in live {
-      any k in 0..at { @carries_on(@tracks[k], @looks[k], kept) }
+    invariant are_in_order(live, @started) and looks.size == live.size
+    invariant every j, kept in live {
+      any k in 0..at { @carries_on(@tracks[k], @looks[k], kept, looks[j]) }
     }
 
     invariant every ending in endings {
@@ -173,7 +178,6 @@ fn Tracker.follow_tracks(edit self, edit taken: Grid) -> List<Ending> {
 
     invariant have_elbow_room(live, @options.min_spacing)
     invariant identical(taken.points, positions(live))
-    invariant are_in_order(live, @started) and looks.size == live.size
     invariant every kept in live { is_in_frame(@latest, kept.position) }
 
     match outcomes[at] {
@@ -181,13 +185,7 @@ fn Tracker.follow_tracks(edit self, edit taken: Grid) -> List<Ending> {
       :moved(position) if taken.is_clear(position, elbow_room) => {
         taken.add(position)
         live.push(Track { ..track, position, previous: track.position, age: one_more(track.age) })
-        looks.push(
-          if likenesses[at] == :same {
-            @looks[at]
-          } else {
-            Frozen.of(Look.new(@latest.levels[0], position))
-          }
-        )
+        looks.push(if likenesses[at] == :same { @looks[at] } else { look_at(@latest, position) })
       }
       :moved(_) => endings.push(Ending { track, reason: :crowded })
       :lost(reason) => endings.push(Ending { track, reason })
@@ -207,7 +205,7 @@ fn Tracker.likenesses(self, outcomes: [Outcome]) -> List<Likeness> {
 
   claim never panics
   claim result.size == outcomes.size and every at, outcome in outcomes {
-    if outcome is :moved(end) { (result[at] == :other) == @has_changed(@looks[at], end) }
+    if outcome is :moved(end) { result[at] == @likeness(@looks[at], end) }
   }
 
   parallel.filled_by(outcomes.size, at => match outcomes[at] {
@@ -224,6 +222,11 @@ fn Tracker.start_tracks(edit self, frame: Frame, edit taken: Grid) {
   claim never panics except [count_is_full]
   claim @started >= old @started and @tracks.size >= old @tracks.size
   claim identical(@tracks[..old @tracks.size], old @tracks)
+  claim identical(@looks[..old @tracks.size], old @looks)
+  claim every at in old @tracks.size..@tracks.size {
+    is_look_at(@latest, @tracks[at].position, @looks[at])
+  }
+
   claim every at in old @tracks.size..@tracks.size {
     track = @tracks[at]
     track.previous is none
@@ -240,6 +243,10 @@ fn Tracker.start_tracks(edit self, frame: Frame, edit taken: Grid) {
   for at, corner in corners {
     invariant @started == old @started + at and @tracks.size == old @tracks.size + at
     invariant @looks.size == @tracks.size
+    invariant every k in old @tracks.size..@tracks.size {
+      is_look_at(@latest, @tracks[k].position, @looks[k])
+    }
+
     invariant every k in 0..at {
       track = @tracks[old @tracks.size + k]
       track.previous is none
@@ -250,10 +257,18 @@ fn Tracker.start_tracks(edit self, frame: Frame, edit taken: Grid) {
 
     @started = one_more(@started)
     @tracks.push(Track { number: @started, position: corner.position, previous: none, age: 0 })
-    @looks.push(Frozen.of(Look.new(@latest.levels[0], corner.position)))
+    @looks.push(look_at(@latest, corner.position))
   }
 
   prove identical(positions(@tracks), taken.points)
+}
+
+fn look_at(pyramid: Pyramid, place: Point) -> Frozen<Look> {
+  proved require is_in_view(finest_of(pyramid.levels), place)
+  claim never panics
+  claim is_look_at(pyramid, place, result)
+
+  Frozen.of(Look.new(pyramid.levels[0], place))
 }
 
 fn one_more(count: Int) -> Int { count.checked_add(1) else count_is_full() }
@@ -289,10 +304,10 @@ spec fn continues(was: Track, track: Track) -> Bool {
     and track.age == was.age + 1
 }
 
-// `track` is `was` a frame later, has passed the backward check, and has kept its look.
-spec fn Tracker.carries_on(self, was: Track, look: Look, track: Track) -> Bool {
+// `track` is `was` a frame later, has passed the backward check, and has the look that it should.
+spec fn Tracker.carries_on(self, was: Track, old_look: Look, track: Track, look: Look) -> Bool {
   continues(was, track)
-    and not @has_changed(look, track.position)
+    and @follows_from(old_look, track.position, look)
     and follow.outcome_of(@earlier, @latest, was.position, @options) is :moved(end)
     and identical(end, track.position)
     and follow.tracks_back(
@@ -300,11 +315,31 @@ spec fn Tracker.carries_on(self, was: Track, look: Look, track: Track) -> Bool {
     )
 }
 
-spec fn Tracker.has_changed(self, look: Look, place: Point) -> Bool {
+spec fn Tracker.follows_from(self, old_look: Look, place: Point, look: Look) -> Bool {
+  match @likeness(old_look, place) {
+    :same => identical(look, old_look)
+    :altered => is_look_at(@latest, place, look)
+    :other => false
+  }
+}
+
+spec fn Tracker.likeness(self, look: Look, place: Point) -> Likeness {
   opaque
 
   level = finest_of(@latest.levels)
-  is_in_view(level, place) and look.compare(level, place, @options.min_similarity) == :other
+  if is_in_view(level, place) {
+    look.compare(level, place, @options.min_similarity)
+  } else {
+    :other
+  }
+}
+
+// The look is what's around that place in the frame.
+spec fn is_look_at(pyramid: Pyramid, place: Point, look: Look) -> Bool {
+  opaque
+
+  level = finest_of(pyramid.levels)
+  is_in_view(level, place) and identical(look, Look.new(level, place))
 }
 
 // The reason for an ending is the one that following the track gave.
@@ -321,7 +356,7 @@ spec fn Tracker.explains(self, before: [Track], looks: [Frozen<Look>], ending: E
 spec fn Tracker.explains_among(self, live: [Track], look: Look, ending: Ending) -> Bool {
   match follow.outcome_of(@earlier, @latest, ending.track.position, @options) {
     :lost(reason) => ending.reason == reason
-    :moved(end) if @has_changed(look, end) => ending.reason == :changed
+    :moved(end) if @likeness(look, end) == :other => ending.reason == :changed
     :moved(end) => ending.reason == :crowded and any older in live {
       older.number < ending.track.number
         and not are_apart(older.position, end, @options.min_spacing)
