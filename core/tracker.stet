@@ -87,12 +87,11 @@ pub fn Tracker.advance(edit self, frame: Frame) -> List<Ending> {
   // One that continues has passed the backward check, and the comparison with its look. Whatever
   // its age, it only gets another look if that comparison calls for one.
   claim every k, track in @tracks {
-    if track.previous is none {
-      is_look_at(@latest, track.position, @looks[k])
-    } else {
-      any at, was in old @tracks { @carries_on(was, (old @looks)[at], track, @looks[k]) }
-    }
+    track.previous is none
+      or any at, was in old @tracks { @carries_on(was, (old @looks)[at], track, @looks[k]) }
   }
+
+  claim new_ones_have_their_looks(@tracks, @looks, @latest)
 
   // One that fails that check ends in this frame, and for that reason.
   claim every was in old @tracks {
@@ -223,10 +222,7 @@ fn Tracker.start_tracks(edit self, frame: Frame, edit taken: Grid) {
   claim @started >= old @started and @tracks.size >= old @tracks.size
   claim identical(@tracks[..old @tracks.size], old @tracks)
   claim identical(@looks[..old @tracks.size], old @looks)
-  claim every at in old @tracks.size..@tracks.size {
-    is_look_at(@latest, @tracks[at].position, @looks[at])
-  }
-
+  claim new_ones_have_their_looks(@tracks, @looks, @latest)
   claim every at in old @tracks.size..@tracks.size {
     track = @tracks[at]
     track.previous is none
@@ -324,14 +320,15 @@ spec fn Tracker.follows_from(self, old_look: Look, place: Point, look: Look) -> 
 }
 
 spec fn Tracker.likeness(self, look: Look, place: Point) -> Likeness {
+  likeness_in(@latest, look, place, @options.min_similarity)
+}
+
+// This doesn't take the tracker, so that a proof needn't look inside it when other fields change.
+spec fn likeness_in(pyramid: Pyramid, look: Look, place: Point, min_similarity: F64) -> Likeness {
   opaque
 
-  level = finest_of(@latest.levels)
-  if is_in_view(level, place) {
-    look.compare(level, place, @options.min_similarity)
-  } else {
-    :other
-  }
+  level = finest_of(pyramid.levels)
+  if is_in_view(level, place) { look.compare(level, place, min_similarity) } else { :other }
 }
 
 // The look is what's around that place in the frame.
@@ -387,6 +384,15 @@ spec fn new_ones_are_spaced(tracks: [Track], spacing: Side) -> Bool {
         tracks[before].previous is not none
       }
     }
+  }
+}
+
+// It's opaque because proving `advance` otherwise takes many gigabytes.
+spec fn new_ones_have_their_looks(tracks: [Track], looks: [Frozen<Look>], latest: Pyramid) -> Bool {
+  opaque
+
+  looks.size == tracks.size and every at, track in tracks {
+    if track.previous is none { is_look_at(latest, track.position, looks[at]) }
   }
 }
 
