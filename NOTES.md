@@ -6,12 +6,13 @@ None.
 ## Rules that must always hold
 1. A track number is never reused.
 2. No track just disappears. Each one ends once, and I'm told why.
-3. A point that fails to track backward to near where it started is retired in that frame.
+3. A track only carries on if it tracks backward, from where it's reported, to near where it started. One that fails that at every try is retired in that frame.
 4. A new corner keeps the minimum spacing from every other new corner and every live track.
 5. A straight edge alone never qualifies as a corner, at any angle, contrast or blur.
 6. A track stays on the thing that it started on, however old it is, wherever that can be told from its look-alikes.
 7. An empty area gets a track as soon as it has a corner.
 8. A point in plain view that has barely moved is never said to have left the frame. "Barely moved" is up to 3 pixels along each axis, and "in plain view" is at least 10 pixels from every border in both frames.
+9. A motion is only given when enough live tracks really agree with it, and a track is said to agree just when it does. "Enough" is at least 8, and at least a quarter of those that were live in the frame before.
 
 ## Other rules
 - A frame's sides are from 1 to 2^24 pixels.
@@ -27,3 +28,7 @@ None.
 - An ending holds the track as it was in the last frame in which it was live.
 - A new track may start in the frame in which another ended at the same place. It has a new number.
 - No coarse copy is under 16 pixels a side, so a small frame gets fewer levels than `levels` asks for.
+- The scene's motion is fitted to the largest group of tracks that move together, and the others have no pull on it. An earlier frame's motion is never given in its place, and disagreeing never ends a track.
+- A lost track is sought again around where the other tracks say that it went. If that leaves no motion, it's sought around where the last frame's motion would take it. It has to be found in the pixels and pass every check, or it ends for the first try's reason.
+- A track that's found at the first try stays where it was found, unless an older saved track crowds it.
+- Chaining two motions adds their turns, and doesn't wrap the sum. Chaining, undoing and applying are refused if the answer's numbers are too large or small for a float.
