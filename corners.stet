@@ -4,6 +4,7 @@ pub module
 
 import ./core/follow
 import ./core/frame
+import ./core/motion
 import ./core/options as settings
 import ./core/score
 import ./core/select
@@ -20,6 +21,9 @@ pub type Tracker = tracker.Tracker
 pub type Track = tracker.Track
 pub type Ending = tracker.Ending
 pub type Reason = follow.Reason
+
+pub type Motion = motion.Motion
+pub type MotionError = motion.MotionError
 
 // The ranges of the numbers in those.
 pub type Side = frame.Side
