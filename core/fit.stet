@@ -1,0 +1,135 @@
+// Finds the motion of the largest group of points that move together.
+//
+// Counting the moves that are merely near a guess would favor one that's halfway between two
+// groups. So a group starts from the moves that fit a guess closely, and only takes in looser ones
+// if its own are that scattered.
+
+import random
+import ./frame { Point }
+import ./motion { Motion }
+import ./options { Distance }
+
+pub data Move { from: Point, to: Point }
+
+// Tracks on one rigid thing usually fit its motion to within this many pixels.
+const close = 0.25
+
+// If a quarter of the moves are in a group, no pair comes from it once in 15 million times.
+const pair_count = 256
+
+// How many moves each pair's motion is tried on.
+const sample_size = 128
+
+// A group that's large enough to give a motion is among the first few that are found.
+const max_groups = 8
+
+// A scattered group's reach about doubles each time that it's fitted.
+const max_refits = 12
+
+// A group is all the moves that its motion takes to within `distance` of where they went. Any one
+// move is a group.
+pub fn largest_group(moves: [Move], distance: Distance) -> Motion? {
+  claim never panics
+  claim terminates
+
+  var rest = copy moves, best: Guess? = none, best_count = 0
+  for _ in 0..max_groups {
+    if rest.size <= best_count { break }
+    (guess, before) = (likeliest(rest).refitted(rest, distance), rest.size)
+    rest.retain(move => not guess.fits(move, distance))
+    if before - rest.size > best_count { (best, best_count) = (guess, before - rest.size) }
+  }
+
+  (try best).motion()
+}
+
+// A motion in a form that needs no sines. `along` and `across` are its scale times the cosine and
+// the sine of its turn.
+type Guess { along: F64, across: F64, shift_x: F64, shift_y: F64 }
+
+fn Guess.motion(self) -> Motion? {
+  Motion.new(@along.hypot(@across), @across.atan2(@along), @shift_x, @shift_y) catch _ { none }
+}
+
+inline fn Guess.squared_miss(self, move: Move) -> F64 {
+  x = @along * move.from.x - @across * move.from.y + @shift_x - move.to.x
+  y = @across * move.from.x + @along * move.from.y + @shift_y - move.to.y
+  x * x + y * y
+}
+
+inline fn Guess.fits(self, move: Move, reach: F64) -> Bool { @squared_miss(move) <= reach * reach }
+
+// The least-squares fit. It's only a shift if the moves all start at one point.
+fn Guess.through(moves: [Move]) -> Guess {
+  var from_x = 0.0, from_y = 0.0, to_x = 0.0, to_y = 0.0
+  for move in moves {
+    (from_x, from_y) = (from_x + move.from.x, from_y + move.from.y)
+    (to_x, to_y) = (to_x + move.to.x, to_y + move.to.y)
+  }
+
+  count = F64(moves.size)
+  (from_x, from_y, to_x, to_y) = (from_x / count, from_y / count, to_x / count, to_y / count)
+  var spread = 0.0, dot = 0.0, cross = 0.0
+  for move in moves {
+    (x, y, u, v) = (move.from.x - from_x, move.from.y - from_y, move.to.x - to_x, move.to.y - to_y)
+    spread += x * x + y * y
+    dot += x * u + y * v
+    cross += x * v - y * u
+  }
+
+  (along, across) = if spread > 0.0 { (dot / spread, cross / spread) } else { (1.0, 0.0) }
+  Guess {
+    along,
+    across,
+    shift_x: to_x - (along * from_x - across * from_y),
+    shift_y: to_y - (across * from_x + along * from_y),
+  }
+}
+
+// Of the motions through some pairs of moves, the one that the most moves fit closely.
+fn likeliest(moves: [Move]) -> Guess {
+  proved require moves.size > 0
+  claim never panics
+
+  // The seed is fixed, so that the answer is the same on every run.
+  var rng = random.new(1)
+  sample = if moves.size <= sample_size {
+    copy moves
+  } else {
+    List.filled_by(sample_size, _ => moves[rng.below(moves.size)])
+  }
+
+  var best = Guess.through(moves[..1]), best_score = 0.0
+  for _ in 0..pair_count {
+    guess = Guess.through([moves[rng.below(moves.size)], moves[rng.below(moves.size)]])
+
+    // Any two moves fit some motion, so one with a strong turn or zoom needs a third to back it.
+    var score = -min(10.0 * ((guess.along - 1.0).abs() + guess.across.abs()), 1.5)
+    for move in sample {
+      score += max(1.0 - guess.squared_miss(move) / (close * close), 0.0)
+    }
+
+    if score > best_score { (best, best_score) = (guess, score) }
+  }
+
+  best
+}
+
+// Fits a guess to the moves that are within its reach, until no more join or leave. The reach is
+// three times their typical miss, and at most `distance`.
+fn Guess.refitted(self, moves: [Move], distance: Distance) -> Guess {
+  claim never panics
+
+  var guess = self, reach = close, count = 0
+  for _ in 0..max_refits {
+    group = moves.filter(move => guess.fits(move, reach))
+    if group.is_empty() or group.size == count { break }
+    (guess, count) = (Guess.through(group), group.size)
+
+    var squares = 0.0
+    for move in group { squares += guess.squared_miss(move) }
+    reach = min(max(3.0 * (squares / F64(count)).sqrt(), close), distance)
+  }
+
+  guess
+}

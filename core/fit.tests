@@ -1,0 +1,99 @@
+// Each move starts in a box that's 600 by 400 from `corner`, and misses its motion by up to `noise`
+// along each axis.
+fn moves_of(
+  motion: Motion,
+  count: Int,
+  noise: F64,
+  edit rng: random.Rng,
+  corner: (F64, F64) = (1000.0, 1000.0),
+) -> List<Move> {
+  List.filled_by(count, _ => {
+    from = Point { x: corner.0 + 600.0 * rng.float(), y: corner.1 + 400.0 * rng.float() }
+    (x, y) = motion.apply(from.x, from.y)
+    (across, down) = (noise * (2.0 * rng.float() - 1.0), noise * (2.0 * rng.float() - 1.0))
+    Move { from, to: Point { x: x + across, y: y + down } }
+  })
+}
+
+fn shift(x: F64, y: F64) -> Motion { Motion.new(1.0, 0.0, x, y) }
+
+// The farthest apart that two motions take the start of any of the moves.
+fn gap(found: Motion?, truth: Motion, moves: [Move]) -> F64 {
+  motion = found else return F64.infinity()
+  var widest = 0.0
+  for move in moves {
+    (a, b) = (motion.apply(move.from.x, move.from.y), truth.apply(move.from.x, move.from.y))
+    widest = max(widest, (a.0 - b.0).hypot(a.1 - b.1))
+  }
+
+  widest
+}
+
+test "no moves give no motion" { expect largest_group([], 1.0) is none }
+
+test "one move gives its shift" {
+  move = Move { from: Point { x: 40.0, y: 30.0 }, to: Point { x: 90.0, y: 25.0 } }
+  expect largest_group([move], 1.0) == shift(50.0, -5.0)
+}
+
+test "points that stay put give exactly no move, at any distance" {
+  var rng = random.new(1)
+  moves = moves_of(shift(0.0, 0.0), 300, 0.0, edit rng)
+  expect largest_group(moves, each(0.0, 1.0, F64.infinity())) == shift(0.0, 0.0)
+}
+
+test "two moves that go together outweigh a stray" (seed: u16) {
+  var rng = random.new(seed)
+  truth = shift(50.0, 3.0)
+  group = moves_of(truth, 2, 0.0, edit rng)
+  moves = moves_of(shift(-20.0, 9.0), 1, 0.0, edit rng) + group
+  expect gap(largest_group(moves, 1.0), truth, group) < 0.001
+}
+
+type Percent = Int where 0 <= it <= 90
+type Count = Int where 40 <= it <= 600
+
+// Two groups that are as close as 1.1 pixels, the second with so many percent of the first's moves.
+test "a smaller group and strays have no pull" (
+  seed: u16,
+  count: Count,
+  rival: Percent,
+  strays: Percent,
+  is_beside: Bool,
+) {
+  set_time_limit(120s)
+  var rng = random.new(seed)
+  truth = Motion.new(0.95 + 0.1 * rng.float(), 0.1 * rng.float(), 3.0, -6.0)
+  other = truth.then(shift(1.1 + 20.0 * rng.float().powi(4), 0.0))
+  group = moves_of(truth, count, 0.05, edit rng)
+  corner = if is_beside { (1600.0, 1000.0) } else { (1000.0, 1000.0) }
+  var moves = group + moves_of(other, count * rival / 100, 0.05, edit rng, corner)
+  moves += moves_of(truth, 2 * count * strays / 100, 60.0, edit rng)
+  rng.shuffle(edit moves)
+  expect gap(largest_group(moves, 1.0), truth, group) < 0.05
+}
+
+test "a scattered group beats a smaller one that's exact" (seed: u16) {
+  var rng = random.new(seed)
+  truth = shift(9.0, 2.0)
+  group = moves_of(truth, 300, 0.65, edit rng)
+  moves = moves_of(shift(0.0, 0.0), 250, 0.0, edit rng) + group
+  expect gap(largest_group(moves, 1.0), truth, group) < 0.25
+}
+
+test "two groups that are close don't add up to beat a larger one" (seed: u16) {
+  var rng = random.new(seed)
+  truth = shift(9.0, 2.0)
+  group = moves_of(truth, 150, 0.05, edit rng)
+  moves = moves_of(shift(0.0, 0.0), 100, 0.05, edit rng)
+    + moves_of(shift(1.5, 0.0), 100, 0.05, edit rng)
+    + group
+  expect gap(largest_group(moves, 1.0), truth, group) < 0.05
+}
+
+test "a fit is as good at the far end of the largest frame" {
+  var rng = random.new(1)
+  truth = Motion.new(1.01, 0.0, -160_000.0, -160_003.0)
+  moves = moves_of(truth, 100, 0.05, edit rng, (16e6, 16e6))
+  expect gap(largest_group(moves, 1.0), truth, moves) < 0.05
+}
