@@ -2,6 +2,7 @@
 
 pub module
 
+import ./core/agreement
 import ./core/follow
 import ./core/frame
 import ./core/motion
@@ -21,6 +22,7 @@ pub type Tracker = tracker.Tracker
 pub type Track = tracker.Track
 pub type Ending = tracker.Ending
 pub type Reason = follow.Reason
+pub type Agreement = agreement.Agreement
 
 pub type Motion = motion.Motion
 pub type MotionError = motion.MotionError

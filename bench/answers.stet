@@ -24,7 +24,7 @@ fn of_shot(width: Int, height: Int, first: Int, count: Int) -> u64 {
   for number in first..first + count {
     video.draw(number, edit pixels)
     endings = tracker.advance(Frame.new(pixels, width, height))
-    sum = after_frame(sum, endings, tracker.tracks)
+    sum = after_frame(sum, endings, tracker.tracks, tracker.motion)
   }
 
   sum
@@ -36,7 +36,7 @@ fn of_pictures(video: [List<u8>]) -> u64 {
   for pixels in video {
     frame = Frame.new(pixels, 1920, 1080)
     endings = tracker.advance(frame)
-    sum = after_frame(sum, endings, tracker.tracks)
+    sum = after_frame(sum, endings, tracker.tracks, tracker.motion)
     for score in corners.scores(frame) { sum = mix(sum, score.bits()) }
     for corner in corners.find(frame) {
       sum = mix(

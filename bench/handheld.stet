@@ -19,7 +19,7 @@ fn time(width: Int, height: Int, frames: Int) {
 
     start = Clock.monotonic()
     endings = tracker.advance(Frame.new(pixels, width, height))
-    checksum = after_frame(checksum, endings, tracker.tracks)
+    checksum = after_frame(checksum, endings, tracker.tracks, tracker.motion)
     spent += Clock.monotonic() - start
 
     live += tracker.tracks.size

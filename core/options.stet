@@ -26,4 +26,7 @@ pub data Options {
   // before, and also when its track began, allowing for a roll, a zoom or a change of focus.
   // Lower it for noisy video.
   min_similarity: Similarity = 0.8,
+
+  // How near, in pixels, the scene's motion has to take a track to where it went, for it to agree.
+  max_motion_error: Distance = 1.0,
 }

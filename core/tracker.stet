@@ -1,10 +1,12 @@
 // Keeps numbered tracks from one frame to the next.
 
 import parallel
+import ./agreement { Agreement }
 import ./flow { are_alike, finest_of }
 import ./follow { Outcome, Reason, is_in_frame }
 import ./frame { Frame, Point, Side }
 import ./look { Likeness, Look, is_in_view }
+import ./motion { Motion }
 import ./options { Options }
 import ./pyramid { Pyramid }
 import ./select
@@ -15,6 +17,9 @@ pub data Track {
   position: Point,   // Where it is in the latest frame.
   previous: Point?,  // Where it was in the frame before, or none if it's new.
   age: Int,          // How many frames it has been followed into, which is 0 if it's new.
+
+  // Whether the scene's motion takes `previous` to near `position`.
+  agreement: Agreement = :unjudged,
 }
 
 // `track` is as it was in the last frame in which it was live.
@@ -27,7 +32,10 @@ pub unique type Tracker {
   // The tracks that are live in the latest frame, oldest first.
   pub readonly tracks: List<Track>,
 
-  // What each of those looked like when it started, or when it was last found to be `altered`.
+  // How the scene moved from the frame before to the latest one, if enough tracks agree on that.
+  pub readonly motion: Motion?,
+
+  // What each of the tracks looked like when it started, or when it was last found to be `altered`.
   // They're shared, since copying them all for each frame would slow it down.
   looks: List<Frozen<Look>>,
 
@@ -48,6 +56,7 @@ pub fn Tracker.new(options: Options = Options {}) -> Tracker {
   Tracker {
     options,
     tracks: [],
+    motion: none,
     looks: [],
     started: 0,
     earlier: Pyramid.new(),
@@ -137,6 +146,7 @@ fn Tracker.end_all(edit self, reason: Reason) -> List<Ending> {
   endings = @tracks.map(track => Ending { track, reason })
   @tracks.clear()
   @looks.clear()
+  @motion = none
   endings
 }
 
@@ -191,7 +201,13 @@ fn Tracker.follow_tracks(edit self, edit taken: Grid) -> List<Ending> {
     }
   }
 
-  (@tracks, @looks) = (live, looks)
+  @motion = agreement.scene_motion(live, @tracks.size, @options.max_motion_error)
+  @tracks = live.map(track => Track {
+    ..track,
+    agreement: agreement.of(track, @motion, @options.max_motion_error),
+  })
+
+  @looks = looks
   endings
 }
 

@@ -1,6 +1,6 @@
 // Checks the rules in NOTES.md over whole videos, by what a caller sees.
 
-import corners { Ending, Options, Point, Track, Tracker }
+import corners { Agreement, Ending, Options, Point, Track, Tracker }
 import math { pi }
 import random
 import ../core/pictures { Picture, draw, terrain }
@@ -67,6 +67,21 @@ fn expect_returns(tracks: [Track], earlier: Picture, later: Picture) {
   }
 }
 
+fn expect_judged_rightly(tracker: Tracker, count_before: Int) {
+  for track in tracker.tracks {
+    expected: Agreement = if tracker.motion is some(motion) and track.age > 0 {
+      if plain.miss(motion, track) <= 1.0 { :agrees } else { :disagrees }
+    } else {
+      :unjudged
+    }
+
+    expect track.agreement == expected
+  }
+
+  count = tracker.tracks.count(track => track.agreement == :agrees)
+  expect tracker.motion is none or (count >= 8 and 4 * count >= count_before)
+}
+
 fn expect_spaced_and_full(tracks: [Track], picture: Picture, spacing: F64) {
   for track in tracks {
     least = if track.age == 0 { spacing } else { spacing / 2.0 }
@@ -85,11 +100,13 @@ fn play(events: [Event], spacing: Spacing) {
     if event == :stop {
       endings = tracker.stop()
       books.record(tracker.tracks, endings)
+      expect tracker.motion is none
     }
 
     camera.apply(event)
     picture = camera.shoot()
     endings = tracker.advance(picture.frame())
+    expect_judged_rightly(tracker, books.live.size)
     books.record(tracker.tracks, endings)
     expect_returns(tracker.tracks, earlier, picture)
     expect_spaced_and_full(tracker.tracks, picture, F64(spacing))

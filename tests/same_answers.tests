@@ -1,4 +1,4 @@
-// Checks that a tracker gives the plain version's tracks and endings, to the last bit.
+// Checks that a tracker gives the plain version's tracks, endings and motions, to the last bit.
 
 import corners { Options, Reason, Tracker }
 import random
@@ -13,7 +13,7 @@ fn expect_plain_answers(video: [Picture], options: Options) -> List<Reason> {
   for picture in video {
     endings = fast.advance(picture.frame())
     expect endings == plain.advance(picture)
-    expect fast.tracks == plain.tracks
+    expect fast.tracks == plain.tracks and fast.motion == plain.motion
     for ending in endings { reasons.push(ending.reason) }
   }
 
@@ -52,7 +52,7 @@ test "the checksum that the built package has to give is the plain version's" {
   var plain = PlainTracker { options: Options {} }, sum: u64 = 0
   for picture in frames_of_shot(1920, 1080, [49, 50, 51]) {
     endings = plain.advance(picture)
-    sum = checksum.after_frame(sum, endings, plain.tracks)
+    sum = checksum.after_frame(sum, endings, plain.tracks, plain.motion)
   }
 
   expect sum == checksum.of_plain_1080p

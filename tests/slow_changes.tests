@@ -2,17 +2,10 @@
 
 import corners { Point, Tracker }
 import ../core/pictures { Canvas, Picture }
+import ./scenes { cover, gravel }
 
 const width = 320
 const height = 240
-
-// Its stones are 3 pixels wide.
-fn gravel(x: Int, y: Int) -> Int {
-  n = (1009 * x.floor_div(3) + 9176 * y.floor_div(3)).floor_mod(65_521)
-  n * n * n % 65_521 % 256
-}
-
-fn cover(x: Int, y: Int) -> Int { gravel(x + 3 * 500, y) }
 
 // Each frame is softer than the last, and shows the gravel from `pan` pixels farther right.
 fn going_soft(across: F64, down: F64, pan: Int = 0) -> List<Picture> {

@@ -3,6 +3,7 @@
 import corners { Ending, Options, Point, Reason, Track, Tracker }
 import random
 import ../core/pictures { Picture, draw, draw_moved, gravel, in_light, terrain }
+import ./scenes { bricks }
 
 // What became of the tracks that started in one picture, after a second one.
 data Fates { live: List<Track>, endings: List<Ending> }
@@ -43,11 +44,6 @@ fn stones(x: Int, y: Int, grain: Grain) -> Int { gravel(x.floor_div(grain), y.fl
 
 fn tiles(x: Int, y: Int) -> Int {
   if x.floor_mod(20) < 2 or y.floor_mod(20) < 2 { 190 } else { 80 }
-}
-
-fn bricks(x: Int, y: Int) -> Int {
-  is_mortar = y.floor_mod(16) < 3 or (x + 16 * y.floor_div(16).floor_mod(2)).floor_mod(32) < 3
-  if is_mortar { 190 } else { 80 }
 }
 
 fn checks(x: Int, y: Int) -> Int {

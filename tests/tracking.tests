@@ -21,7 +21,8 @@ test "nothing moves, starts or ends in a still scene" {
   var tracker = started_on(picture)
   first = copy tracker.tracks
   for _ in 0..3 { expect tracker.advance(picture.frame()).is_empty() }
-  expect tracker.tracks == first.map(track => Track { ..track, previous: track.position, age: 3 })
+  expect tracker.tracks
+    == first.map(track => Track { ..track, previous: track.position, age: 3, agreement: :agrees })
 }
 
 test "in a pan, tracks end only by leaving, and new ones fill the other side" {

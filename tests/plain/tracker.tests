@@ -1,7 +1,9 @@
 // The plain version of a tracker. It follows one point at a time, looks at every pixel's score, and
-// measures the distance to every track. It shares only the types of its answers with the real one.
+// measures the distance to every track. It shares only the types of its answers with the real one,
+// and the search for the largest group of moves, which core/fit.tests checks by itself.
 
-import corners { Ending, Options, Point, Reason, Track }
+import corners { Ending, Motion, Options, Point, Reason, Track }
+import ../../core/fit { Move }
 import ../../core/pictures { Picture }
 import ./flow
 import ./look { Look }
@@ -11,6 +13,7 @@ import ./window { Window, levels_of }
 pub data PlainTracker {
   options: Options,
   tracks: List<Track> = [],
+  motion: Motion? = none,
   looks: Map<Int, Look> = Map(),  // By the tracks' numbers.
   started: Int = 0,
   latest: List<Picture> = [],
@@ -18,6 +21,7 @@ pub data PlainTracker {
 
 pub fn PlainTracker.advance(edit self, picture: Picture) -> List<Ending> {
   earlier = replace(edit @latest, levels_of(picture, @options.levels))
+  count_before = @tracks.size
   var endings = List<Ending>()
   for track in replace(edit @tracks, []) {
     position = @follow(earlier, track) catch reason {
@@ -28,6 +32,7 @@ pub fn PlainTracker.advance(edit self, picture: Picture) -> List<Ending> {
     @tracks.push(Track { ..track, position, previous: track.position, age: track.age + 1 })
   }
 
+  @judge(count_before)
   for (x, y) in corners_strongest_first(picture, @options.min_score) {
     position = Point { x: F64(x), y: F64(y) }
     if @is_clear(position, F64(@options.min_spacing)) {
@@ -64,6 +69,39 @@ fn PlainTracker.follow(edit self, earlier: [Picture], track: Track) -> Point fai
     look.carried_to(@latest[0], end, @options.min_similarity) else fail :changed
   if not @is_clear(end, F64(@options.min_spacing) / 2.0) { fail :crowded }
   end
+}
+
+fn PlainTracker.judge(edit self, count_before: Int) {
+  limit = @options.max_motion_error
+  moves = @tracks.filter_map(track => track.previous.map(from => Move { from, to: track.position }))
+  @motion = fit.largest_group(moves, limit)
+  if @motion is some(motion) {
+    for edit track in @tracks {
+      track.agreement = if miss(motion, track) <= limit { :agrees } else { :disagrees }
+    }
+  }
+
+  count = @tracks.count(track => track.agreement == :agrees)
+  if @motion is none or count < 8 or F64(count) < F64(count_before) / 4.0 {
+    @motion = none
+    for edit track in @tracks { track.agreement = :unjudged }
+  }
+}
+
+// Where a motion takes a point, going by its four numbers.
+fn moved(motion: Motion, point: Point) -> (F64, F64) {
+  (cos, sin) = (motion.turn.cos_full_range(), motion.turn.sin_full_range())
+  (
+    motion.scale * (point.x * cos - point.y * sin) + motion.shift_x,
+    motion.scale * (point.x * sin + point.y * cos) + motion.shift_y,
+  )
+}
+
+// How far a motion takes a track's previous position from its new one.
+pub fn miss(motion: Motion, track: Track) -> F64 {
+  (x, y) = moved(motion, track.previous else panic("a new track can't be judged"))
+  (across, down) = (x - track.position.x, y - track.position.y)
+  (across * across + down * down).sqrt()
 }
 
 fn PlainTracker.is_clear(self, place: Point, room: F64) -> Bool {
