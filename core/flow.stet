@@ -3,6 +3,9 @@
 // nearby can't be misled, but only finds a small move. If both find a match, the near one wins
 // unless the far one is clearly better.
 //
+// Both ways start from an aim, which is where the point is expected, and shifts are counted from
+// there. With nothing to go by, the aim is the point's origin.
+//
 // Each lane has a search of its own, and none affects another.
 
 part flow_model, flow_proof, flow_staying
@@ -89,47 +92,55 @@ inline fn swings_back(step: Pair, before: Pair) -> Bool {
   step.dot(before) < -0.5 * before.dot(before)
 }
 
-// Searches for one point.
-pub fn search(from: Pyramid, to: Pyramid, start: Point) -> Search {
-  proved require are_alike(from.levels, to.levels),
-    is_inside(finest_of(from.levels), Pair { x: start.x, y: start.y }, 0.0)
-  claim identical(result, search_alone(from.levels, to.levels, Pair { x: start.x, y: start.y }))
+// A hint is how far a point is expected to have moved.
+pub const no_hint = Pair { x: 0.0, y: 0.0 }
 
-  var origins = Pairs {}, windows = Windows.new()
+// Searches for one point.
+pub fn search(from: Pyramid, to: Pyramid, start: Point, hint: Pair = no_hint) -> Search {
+  spec origin = Pair { x: start.x, y: start.y }
+  proved require are_alike(from.levels, to.levels), is_inside(finest_of(from.levels), origin, 0.0)
+  claim identical(result, search_alone(from.levels, to.levels, origin, origin.plus(hint)))
+
+  var origins = Pairs {}, aims = Pairs {}, windows = Windows.new()
   origins.set(0, Pair { x: start.x, y: start.y })
-  search_all(from, to, origins, lanes.only(0), edit windows).at(0)
+  aims.set(0, origins.at(0).plus(hint))
+  search_all(from, to, origins, aims, lanes.only(0), edit windows).at(0)
 }
 
-// Both frames have the same size and number of levels, and the origins are in them. A search knows
-// nothing else about where to look, so one in the other direction is a fair check of it. It leaves
-// `windows` around the origins in the finest level.
+// Both frames have the same size and number of levels, and the origins are in them. A point whose
+// aim is out of view has left the frame. It leaves `windows` around the origins of the points that
+// it found, in the finest level.
 pub simd fn search_all(
   from: Pyramid,
   to: Pyramid,
   origins: Pairs,
-  chosen: Lanes,
+  aims: Pairs,
+  wanted: Lanes,
   edit windows: Windows,
 ) -> Searches {
-  proved require are_alike(from.levels, to.levels), are_in_view(from.levels, origins, chosen)
+  proved require are_alike(from.levels, to.levels), are_in_view(from.levels, origins, wanted)
   claim never panics
   claim every k in 0..lanes.count {
-    if has(result.found, k) { is_inside(finest_of(to.levels), result.ends.at(k), 7.5) }
+    if has(result.found, k) {
+      is_inside(finest_of(to.levels), result.ends.at(k), 7.5)
+        and identical(windows.square(k), around(finest_of(from.levels), origins.at(k)))
+    }
   }
 
   claim every k in 0..lanes.count {
-    if has(chosen, k) {
-      identical(result.at(k), search_alone(from.levels, to.levels, origins.at(k)))
-        and identical(windows.square(k), around(finest_of(from.levels), origins.at(k)))
+    if has(wanted, k) {
+      identical(result.at(k), search_alone(from.levels, to.levels, origins.at(k), aims.at(k)))
     } else {
       not has(result.found, k)
     }
   }
 
   finest = to.levels[0]
-  var far = descend(from, to, origins, chosen, edit windows)
+  chosen = wanted & inside(finest, aims, -radius)
+  var far = descend(from, to, origins, aims, chosen, edit windows)
   textured = chosen & with_texture(windows)
-  unsettled = textured & ~short_and_exact(edit windows, finest, origins, far)
-  near = look_nearby(edit windows, from.levels[0], finest, origins, unsettled)
+  unsettled = textured & ~short_and_exact(edit windows, finest, aims, far)
+  near = look_nearby(edit windows, from.levels[0], finest, origins, aims, unsettled)
 
   prove every k in 0..lanes.count {
     has(textured, k)
@@ -137,7 +148,7 @@ pub simd fn search_all(
   }
 
   prove every k in 0..lanes.count { has(textured, k) or not has(far.found, k) } by {
-    unfold descent(from.levels, to.levels, origins.at(k))
+    unfold descent(from.levels, to.levels, origins.at(k), aims.at(k))
   }
 
   prove every k in 0..lanes.count { has(unsettled, k) or not has(near.found, k) }
@@ -148,7 +159,7 @@ pub simd fn search_all(
           and is_short_and_exact(
             around(finest_of(from.levels), origins.at(k)),
             finest,
-            origins.at(k),
+            aims.at(k),
             shift,
           )))
   }
@@ -156,7 +167,15 @@ pub simd fn search_all(
   var nearer = near.found
   disputed = near.found & ~(far.found & within_reach(far.shifts))
   if disputed != 0 {
-    nearer &= ~overruled(from, to, origins, Matches { ..near, found: disputed }, far, edit windows)
+    nearer &= ~overruled(
+      from,
+      to,
+      origins,
+      aims,
+      Matches { ..near, found: disputed },
+      far,
+      edit windows,
+    )
     windows.load(from.levels[0], origins, disputed)
   }
 
@@ -164,7 +183,7 @@ pub simd fn search_all(
     has(nearer, k)
       == (near.at(k) is some(shift)
         and not (not (far.at(k) is some(long) and is_short(long))
-          and is_overruled(from.levels, to.levels, origins.at(k), shift, far.at(k))))
+          and is_overruled(from.levels, to.levels, origins.at(k), aims.at(k), shift, far.at(k))))
   }
 
   far.shifts.take_from(near.shifts, nearer)
@@ -172,14 +191,14 @@ pub simd fn search_all(
     if has(textured, k) {
       identical(
         Matches { shifts: far.shifts, found: far.found | nearer }.at(k),
-        best_shift(from.levels, to.levels, origins.at(k)),
+        best_shift(from.levels, to.levels, origins.at(k), aims.at(k)),
       )
     } else {
       not has(far.found | nearer, k)
     }
   }
 
-  ends = origins.plus(far.shifts)
+  ends = aims.plus(far.shifts)
   found = (far.found | nearer) & inside(finest, ends, radius)
   proof are_points(finest, ends, found)
   Searches { ends, found, featureless: chosen & ~textured }
@@ -191,14 +210,16 @@ simd fn descend(
   from: Pyramid,
   to: Pyramid,
   origins: Pairs,
+  aims: Pairs,
   chosen: Lanes,
   edit windows: Windows,
 ) -> Matches {
   proved require are_alike(from.levels, to.levels), are_in_view(from.levels, origins, chosen)
+  proved require are_in_view(to.levels, aims, chosen)
   claim never panics
   claim every k in 0..lanes.count {
     if has(chosen, k) {
-      identical(result.at(k), descent(from.levels, to.levels, origins.at(k)))
+      identical(result.at(k), descent(from.levels, to.levels, origins.at(k), aims.at(k)))
         and windows.is_ready(k, around(finest_of(from.levels), origins.at(k)))
     } else {
       not has(result.found, k) and identical(windows.square(k), (old windows).square(k))
@@ -209,30 +230,30 @@ simd fn descend(
   for at in reverse 1..from.levels.size {
     invariant every k in 0..lanes.count {
       if has(chosen, k) {
-        identical(shifts.at(k), guess_from(from.levels, to.levels, origins.at(k), at))
+        identical(shifts.at(k), guess_from(from.levels, to.levels, origins.at(k), aims.at(k), at))
       } else {
         identical(windows.square(k), (old windows).square(k))
       }
     }
 
-    here = origins.times(1.0 / F64(1 << at))
-    prove are_near(from.levels[at], here, chosen) and are_near(to.levels[at], here, chosen) by {
-      scales_into_level(from.levels, to.levels, origins, here, chosen, at)
+    (here, there) = (origins.times(1.0 / F64(1 << at)), aims.times(1.0 / F64(1 << at)))
+    prove are_near(from.levels[at], here, chosen) and are_near(to.levels[at], there, chosen) by {
+      scales_into_level(from.levels, origins, here, chosen, at)
+      scales_into_level(to.levels, aims, there, chosen, at)
     }
 
     windows.load(from.levels[at], here, chosen)
 
     // Small things vanish from a coarse copy, and then it has nothing to add.
     better =
-      refine(edit windows, to.levels[at], here, shifts, chosen & with_texture(windows), :coarse)
+      refine(edit windows, to.levels[at], there, shifts, chosen & with_texture(windows), :coarse)
     shifts.take_from(better.shifts, better.found)
     shifts = shifts.times(2.0)
   }
 
   windows.load(from.levels[0], origins, chosen)
-  var best =
-    refine(edit windows, to.levels[0], origins, shifts, chosen & with_texture(windows), :fine)
-  best.found &= inside(to.levels[0], origins.plus(best.shifts), radius)
+  var best = refine(edit windows, to.levels[0], aims, shifts, chosen & with_texture(windows), :fine)
+  best.found &= inside(to.levels[0], aims.plus(best.shifts), radius)
   best
 }
 
@@ -267,16 +288,20 @@ simd fn look_nearby(
   from: Level,
   to: Level,
   here: Pairs,
+  aims: Pairs,
   chosen: Lanes,
 ) -> Matches {
-  proved require are_near(from, here, chosen), are_near(to, here, chosen)
+  proved require are_near(from, here, chosen), are_near(to, aims, chosen)
   claim never panics
   proved require every k in 0..lanes.count {
     if has(chosen, k) { windows.is_ready(k, around(from, here.at(k))) }
   }
 
   claim every k in 0..lanes.count {
-    identical(result.at(k), if has(chosen, k) { match_nearby(from, to, here.at(k)) } else { none })
+    identical(
+      result.at(k),
+      if has(chosen, k) { match_nearby(from, to, here.at(k), aims.at(k)) } else { none },
+    )
   }
 
   var guesses = Pairs {}, likely: Lanes = 0
@@ -284,14 +309,19 @@ simd fn look_nearby(
     invariant every j in 0..lanes.count {
       identical(
         Matches { shifts: guesses, found: likely }.at(j),
-        if has(chosen, j) and j < k { guess_nearby(from, to, here.at(j)) } else { none },
+        if has(chosen, j) and j < k {
+          guess_nearby(from, to, here.at(j), aims.at(j))
+        } else {
+          none
+        },
       )
     }
 
     // A fine weave has look-alikes even within reach. This breaks their tie for the nearest.
     toll = 0.01 * windows.texture[k] / area
     limit = max_near_mismatch * windows.steepness(k)
-    if nearby.cheapest_shift(from, to, here.x[k], here.y[k], toll, limit) is some((across, down)) {
+    if nearby.cheapest_shift(from, to, here.at(k), aims.at(k), toll, limit)
+        is some((across, down)) {
       guesses.set(k, Pair { x: F64(across), y: F64(down) })
       likely |= lanes.only(k)
     }
@@ -299,24 +329,26 @@ simd fn look_nearby(
 
   if likely == 0 { return Matches { shifts: guesses, found: 0 } }
 
-  var near = refine(edit windows, to, here, guesses, likely, :fine)
+  var near = refine(edit windows, to, aims, guesses, likely, :fine)
   spec settled = near
   near.found &= within_reach(near.shifts)
-  there = here.plus(near.shifts)
-  proof leads_near(near, to, here, there)
+  there = aims.plus(near.shifts)
+  proof leads_near(near, to, aims, there)
   similarities = windows.similarities(to, there, near.found)
   near.found &= lanes.those(k => similarities[k] >= min_near_similarity)
 
   prove every k in 0..lanes.count {
-    if has(likely, k) { identical(near.at(k), match_nearby(from, to, here.at(k))) }
+    if has(likely, k) {
+      identical(near.at(k), match_nearby(from, to, here.at(k), aims.at(k)))
+    }
   } by {
     prove identical(windows.square(k), around(from, here.at(k)))
-    prove identical(guess_nearby(from, to, here.at(k)), some(guesses.at(k)))
-    matches_nearby(from, to, here.at(k), guesses.at(k), settled.at(k), similarities[k])
+    prove identical(guess_nearby(from, to, here.at(k), aims.at(k)), some(guesses.at(k)))
+    matches_nearby(from, to, here.at(k), aims.at(k), guesses.at(k), settled.at(k), similarities[k])
   }
 
   prove every k in 0..lanes.count {
-    has(likely, k) or not has(chosen, k) or match_nearby(from, to, here.at(k)) is none
+    has(likely, k) or not has(chosen, k) or match_nearby(from, to, here.at(k), aims.at(k)) is none
   }
 
   near
@@ -328,36 +360,48 @@ fn overruled(
   from: Pyramid,
   to: Pyramid,
   origins: Pairs,
+  aims: Pairs,
   near: Matches,
   far: Matches,
   edit windows: Windows,
 ) -> Lanes {
   proved require are_alike(from.levels, to.levels), are_in_view(from.levels, origins, near.found)
-  proved require near.lead_into(finest_of(to.levels), origins)
+  proved require near.lead_into(finest_of(to.levels), aims)
   claim never panics
   claim every k in 0..lanes.count {
     if near.at(k) is some(shift) {
-      has(result, k) == is_overruled(from.levels, to.levels, origins.at(k), shift, far.at(k))
+      has(result, k)
+        == is_overruled(from.levels, to.levels, origins.at(k), aims.at(k), shift, far.at(k))
     } else {
       not has(result, k) and identical(windows.square(k), (old windows).square(k))
     }
   }
 
-  rivals = Matches { ..far, found: near.found & far.found }
-  beaten = far_better(from.levels, to.levels, origins, rivals, near.shifts, edit windows)
+  // The two are compared as moves from the origin.
+  hints = aims.minus(origins)
+  short = hints.plus(near.shifts)
+  rivals = Matches { shifts: hints.plus(far.shifts), found: near.found & far.found }
+  beaten = far_better(from.levels, to.levels, origins, rivals, short, edit windows)
   unrivaled = near.found & ~far.found
   if unrivaled == 0 { return beaten }
 
   // What's out of view can't be compared, so this asks where the near match came from instead. Only
   // the finest level has a say, or something that goes by could make a still point seem to leave.
-  there = origins.plus(near.shifts)
-  back = descend(to, from, there, unrivaled, edit windows)
+  (there, homes) = (aims.plus(near.shifts), origins.plus(near.shifts))
+  back = descend(
+    to,
+    from,
+    there,
+    homes,
+    unrivaled & inside(from.levels[0], homes, -radius),
+    edit windows,
+  )
   beaten | far_better(
     to.levels[..1],
     from.levels[..1],
     there,
-    back,
-    near.shifts.times(-1.0),
+    Matches { ..back, shifts: back.shifts.minus(hints) },
+    short.times(-1.0),
     edit windows,
   )
 }
@@ -556,7 +600,7 @@ simd fn refine(
   var found = chosen & inside(level, there, -radius)
 
   // In a coarse copy, a repeating pattern such as a brick wall can turn into one that moves another
-  // way. So a guess has to match at least as well as staying put, unless the two are much the same.
+  // way. So a guess has to match at least as well as the aim, unless the two are much the same.
   doubtful = found & ~lanes.those(k => guesses.at(k).is_shorter_than(0.5))
   staying = windows.mismatches(level, here, doubtful)
   windows.compare(level, there, found, if doubtful == 0 { :step } else { :both })

@@ -24,6 +24,23 @@ test "a long move takes the coarse copies" {
   expect is_found_at(search(pyramid_of(first), pyramid_of(second), middle), 94.0, 52.0)
 }
 
+test "a hint brings a long move within reach, with no coarse copies" {
+  (first, second) = (pyramid_of(shifted(0.0, 0.0), 1), pyramid_of(shifted(44.3, -31.6), 1))
+  hint = each(Pair { x: 44.0, y: -32.0 }, Pair { x: 47.0, y: -29.0 })
+  expect is_found_at(search(first, second, middle, hint), 124.3, 32.4)
+}
+
+test "the coarse copies make up for a hint that's well off" {
+  (first, second) = (pyramid_of(shifted(0.0, 0.0)), pyramid_of(shifted(44.3, -31.6)))
+  expect is_found_at(search(first, second, middle, Pair { x: 32.0, y: -24.0 }), 124.3, 32.4)
+}
+
+test "a point that's expected far outside the frame has left it" {
+  still = pyramid_of(shifted(0.0, 0.0))
+  x = each(87.0, -1e300, F64.infinity(), F64.nan())
+  expect search(still, still, middle, Pair { x, y: 0.0 }) == :left_frame
+}
+
 test "a dot that's too small for the coarse copies is still found" {
   first = draw(160, 128, (x, y) => 40.0 * in_square(x, y, 78.5, 62.5, 3.0))
   second = draw(160, 128, (x, y) => 40.0 * in_square(x, y, 79.5, 61.5, 3.0))
@@ -58,7 +75,9 @@ fn count_matches_nearby(first: Picture, second: Picture) -> Int {
   for at in 0..1000 {
     here.set(0, Pair { x: F64(20 + 3 * (at % 40)), y: F64(14 + 4 * (at / 40)) })
     windows.load(from.levels[0], here, 1)
-    if look_nearby(edit windows, from.levels[0], to.levels[0], here, 1).found != 0 { count += 1 }
+    if look_nearby(edit windows, from.levels[0], to.levels[0], here, here, 1).found != 0 {
+      count += 1
+    }
   }
 
   count

@@ -3,14 +3,15 @@
 
 part of flow
 
-pub spec fn search_alone(from: [Level], to: [Level], origin: Pair) -> Search {
+pub spec fn search_alone(from: [Level], to: [Level], origin: Pair, aim: Pair) -> Search {
   opaque
 
   claim if result is :found(end) { is_inside(finest_of(to), Pair { x: end.x, y: end.y }, 7.5) }
 
+  if not is_inside(finest_of(to), aim, -7.5) { return :left_frame }
   if not has_texture(around(finest_of(from), origin)) { return :featureless }
-  shift = best_shift(from, to, origin) else return :left_frame
-  end = origin.plus(shift)
+  shift = best_shift(from, to, origin, aim) else return :left_frame
+  end = aim.plus(shift)
   if is_inside(finest_of(to), end, 7.5) {
     :found(Point { x: end.x, y: end.y })
   } else {
@@ -23,7 +24,7 @@ pub spec fn is_still_in_view(from: [Level], to: [Level], origin: Pair) -> Bool {
   opaque
 
   staying_shift(around(finest_of(from), origin), finest_of(to), origin) is some(shift)
-    and not is_overruled(from, to, origin, shift, none)
+    and not is_overruled(from, to, origin, origin, shift, none)
 }
 
 spec fn staying_shift(own: Square, level: Level, here: Pair) -> Pair? {
@@ -42,42 +43,42 @@ spec fn likest(own: Square, level: Level, here: Pair, count: Int) -> (Pair, F64)
   if similarity > best.1 { (shift, similarity) } else { best }
 }
 
-spec fn best_shift(from: [Level], to: [Level], origin: Pair) -> Pair? {
-  far = descent(from, to, origin)
+spec fn best_shift(from: [Level], to: [Level], origin: Pair, aim: Pair) -> Pair? {
+  far = descent(from, to, origin, aim)
   if far is some(shift)
-      and is_short_and_exact(around(finest_of(from), origin), finest_of(to), origin, shift) {
+      and is_short_and_exact(around(finest_of(from), origin), finest_of(to), aim, shift) {
     return far
   }
 
-  near = match_nearby(finest_of(from), finest_of(to), origin) else return far
-  if not (far is some(shift) and is_short(shift)) and is_overruled(from, to, origin, near, far) {
+  near = match_nearby(finest_of(from), finest_of(to), origin, aim) else return far
+  if not (far is some(shift) and is_short(shift))
+      and is_overruled(from, to, origin, aim, near, far) {
     far
   } else {
     near
   }
 }
 
-spec fn descent(from: [Level], to: [Level], origin: Pair) -> Pair? {
+spec fn descent(from: [Level], to: [Level], origin: Pair, aim: Pair) -> Pair? {
   opaque
 
-  claim if result is some(shift) { is_inside(finest_of(to), origin.plus(shift), 7.5) }
+  claim if result is some(shift) { is_inside(finest_of(to), aim.plus(shift), 7.5) }
 
   own = around(finest_of(from), origin)
   if not has_texture(own) { return none }
-  shift = try refined(own, finest_of(to), origin, guess_from(from, to, origin, 1), :fine)
-  if is_inside(finest_of(to), origin.plus(shift), 7.5) { shift } else { none }
+  shift = try refined(own, finest_of(to), aim, guess_from(from, to, origin, aim, 1), :fine)
+  if is_inside(finest_of(to), aim.plus(shift), 7.5) { shift } else { none }
 }
 
 // The shift that the levels from `at` up suggest, in the pixels of the level below them.
-spec fn guess_from(from: [Level], to: [Level], origin: Pair, at: Int) -> Pair {
+spec fn guess_from(from: [Level], to: [Level], origin: Pair, aim: Pair, at: Int) -> Pair {
   decreases from.size - at
 
   if at >= from.size { return no_shift() }
-  guess = guess_from(from, to, origin, at + 1)
-  here = origin.times(scale_at(at))
-  own = around(level_at(from, at), here)
+  guess = guess_from(from, to, origin, aim, at + 1)
+  own = around(level_at(from, at), origin.times(scale_at(at)))
   better = if has_texture(own) {
-    refined(own, level_at(to, at), here, guess, :coarse)
+    refined(own, level_at(to, at), aim.times(scale_at(at)), guess, :coarse)
   } else {
     none
   }
@@ -89,34 +90,55 @@ spec fn is_short_and_exact(own: Square, level: Level, here: Pair, shift: Pair) -
   is_short(shift) and own.mismatch(around(level, here.plus(shift))) <= 0.1 * own.texture() / area
 }
 
-spec fn match_nearby(from: Level, to: Level, here: Pair) -> Pair? {
+spec fn match_nearby(from: Level, to: Level, here: Pair, aim: Pair) -> Pair? {
   opaque
 
-  claim if result is some(shift) { is_inside(to, here.plus(shift), -7.5) }
+  claim if result is some(shift) { is_inside(to, aim.plus(shift), -7.5) }
 
   own = around(from, here)
-  shift = try refined(own, to, here, try guess_nearby(from, to, here), :fine)
-  is_match = is_short(shift) and own.similarity(around(to, here.plus(shift))) >= min_near_similarity
+  shift = try refined(own, to, aim, try guess_nearby(from, to, here, aim), :fine)
+  is_match = is_short(shift) and own.similarity(around(to, aim.plus(shift))) >= min_near_similarity
   if is_match { shift } else { none }
 }
 
-spec fn guess_nearby(from: Level, to: Level, here: Pair) -> Pair? {
+spec fn guess_nearby(from: Level, to: Level, here: Pair, aim: Pair) -> Pair? {
   opaque
 
-  if not (is_near(from, here) and is_near(to, here)) { return none }
+  if not (is_near(from, here) and is_near(to, aim)) { return none }
   own = around(from, here)
   (toll, limit) = (0.01 * own.texture() / area, max_near_mismatch * own.steepness())
-  (across, down) = try nearby.cheapest_shift(from, to, here.x, here.y, toll, limit)
+  (across, down) = try nearby.cheapest_shift(from, to, here, aim, toll, limit)
   Pair { x: F64(across), y: F64(down) }
 }
 
-spec fn is_overruled(from: [Level], to: [Level], origin: Pair, near: Pair, far: Pair?) -> Bool {
+spec fn is_overruled(
+  from: [Level],
+  to: [Level],
+  origin: Pair,
+  aim: Pair,
+  near: Pair,
+  far: Pair?,
+) -> Bool {
   opaque
 
-  if far is some(shift) { return is_far_better(from, to, origin, shift, near, 0, 0.0) }
-  there = origin.plus(near)
-  descent(to, from, there) is some(back)
-    and is_far_better(to.first_items(1), from.first_items(1), there, back, near.times(-1.0), 0, 0.0)
+  hint = aim.minus(origin)
+  short = hint.plus(near)
+  if far is some(shift) {
+    return is_far_better(from, to, origin, hint.plus(shift), short, 0, 0.0)
+  }
+
+  (there, home) = (aim.plus(near), origin.plus(near))
+  is_inside(finest_of(from), home, -7.5)
+    and descent(to, from, there, home) is some(back)
+    and is_far_better(
+      to.first_items(1),
+      from.first_items(1),
+      there,
+      back.minus(hint),
+      short.times(-1.0),
+      0,
+      0.0,
+    )
 }
 
 // What the levels from `at` up say, given the steepness in the one below them.

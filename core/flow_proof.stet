@@ -98,22 +98,15 @@ proof fn scales_down(levels: [Level], origin: Pair, at: Int) {
   scales_onto_axis(origin.y, levels[0].height, levels[at].height, at)
 }
 
-proof fn scales_into_level(
-  from: [Level],
-  to: [Level],
-  origins: Pairs,
-  here: Pairs,
-  chosen: Lanes,
-  at: Int,
-) {
-  require are_alike(from, to), 0 <= at < from.size, are_in_view(from, origins, chosen)
+proof fn scales_into_level(levels: [Level], origins: Pairs, here: Pairs, chosen: Lanes, at: Int) {
+  require are_halvings(levels), 0 <= at < levels.size, are_in_view(levels, origins, chosen)
   require every k in 0..lanes.count { identical(here.at(k), origins.at(k).times(scale_at(at))) }
-  claim are_near(from[at], here, chosen) and are_near(to[at], here, chosen)
+  claim are_near(levels[at], here, chosen)
 
   prove every k in 0..lanes.count {
-    if has(chosen, k) { is_near(from[at], here.at(k)) }
+    if has(chosen, k) { is_near(levels[at], here.at(k)) }
   } by {
-    scales_down(from, origins.at(k), at)
+    scales_down(levels, origins.at(k), at)
   }
 }
 
@@ -162,18 +155,19 @@ proof fn matches_nearby(
   from: Level,
   to: Level,
   here: Pair,
+  aim: Pair,
   guess: Pair,
   settled: Pair?,
   similarity: F64,
 ) {
-  require identical(guess_nearby(from, to, here), some(guess))
-  require identical(settled, refined(around(from, here), to, here, guess, :fine))
+  require identical(guess_nearby(from, to, here, aim), some(guess))
+  require identical(settled, refined(around(from, here), to, aim, guess, :fine))
   require if settled is some(shift) and is_short(shift) {
-    identical(similarity, around(from, here).similarity(around(to, here.plus(shift))))
+    identical(similarity, around(from, here).similarity(around(to, aim.plus(shift))))
   }
 
   claim identical(
-    match_nearby(from, to, here),
+    match_nearby(from, to, here, aim),
     if settled is some(shift) and is_short(shift) and similarity >= min_near_similarity {
       settled
     } else {

@@ -35,7 +35,8 @@ pub simd fn still_in_view(
 
   windows.load(from.levels[0], origins, chosen)
   near = likest_nearby(windows, to.levels[0], origins, chosen)
-  near.found & ~overruled(from, to, origins, near, Matches { ..near, found: 0 }, edit windows)
+  near.found
+    & ~overruled(from, to, origins, origins, near, Matches { ..near, found: 0 }, edit windows)
 }
 
 // Finds the whole shift at which each window correlates best, if that's within reach and in view.

@@ -1,6 +1,6 @@
 // Decides whether a point carries on into the next frame.
 
-import ./flow { Search, are_alike, finest_of, search_alone }
+import ./flow { Search, are_alike, finest_of, no_hint, search_alone }
 import ./frame { Point }
 import ./lanes { Lanes, Pair, Pairs, has }
 import ./options { Options }
@@ -20,50 +20,52 @@ pub type Reason =
 
 pub type Outcome = moved(Point) | lost(Reason)
 
-// A search from `end` back into the earlier frame comes to within `limit` of `start`.
+// A point to follow, and how far it's expected to have moved.
+pub data Lead { start: Point, hint: Pair = no_hint }
+
+// A search from `end` back into the earlier frame comes to within `limit` of the start. It knows
+// the hint, but nothing of what was found ahead, so it's a fair check of that.
 pub spec fn tracks_back(
   earlier: Pyramid,
   later: Pyramid,
-  start: Point,
+  lead: Lead,
   end: Point,
   limit: F64,
 ) -> Bool {
-  found_from(later, earlier, end) is :found(back) and back.distance_to(start) <= limit
+  search_alone(later.levels, earlier.levels, pair_of(end), pair_of(end).minus(lead.hint))
+      is :found(back)
+    and back.distance_to(lead.start) <= limit
 }
 
 // A point is found ahead, but doesn't track back.
-pub spec fn fails_to_return(earlier: Pyramid, later: Pyramid, start: Point, limit: F64) -> Bool {
-  found_from(earlier, later, start) is :found(end)
-    and not tracks_back(earlier, later, start, end, limit)
+pub spec fn fails_to_return(earlier: Pyramid, later: Pyramid, lead: Lead, limit: F64) -> Bool {
+  found_from(earlier, later, lead) is :found(end)
+    and not tracks_back(earlier, later, lead, end, limit)
 }
 
 // What becomes of a point, whichever others are followed with it.
-pub spec fn outcome_of(
-  earlier: Pyramid,
-  later: Pyramid,
-  start: Point,
-  options: Options,
-) -> Outcome {
+pub spec fn outcome_of(earlier: Pyramid, later: Pyramid, lead: Lead, options: Options) -> Outcome {
   opaque
 
   claim if result is :moved(end) {
-    tracks_back(earlier, later, start, end, options.max_return_error)
+    tracks_back(earlier, later, lead, end, options.max_return_error)
   }
 
   claim (result is :lost(:failed_return))
-    == fails_to_return(earlier, later, start, options.max_return_error)
+    == fails_to_return(earlier, later, lead, options.max_return_error)
   claim if result is :moved(end) { is_in_frame(later, end) }
   claim if result is :moved(end) { is_inside(finest_of(later.levels), pair_of(end), 7.5) }
   claim result is not :lost(:crowded | :resized | :stopped)
 
-  match found_from(earlier, later, start) {
-    :left_frame if flow.is_still_in_view(earlier.levels, later.levels, pair_of(start)) =>
+  match found_from(earlier, later, lead) {
+    :left_frame if flow.is_still_in_view(earlier.levels, later.levels, pair_of(lead.start)) =>
       :lost(:changed)
     :left_frame => :lost(:left_frame)
     :featureless => :lost(:featureless)
-    :found(end) if not tracks_back(earlier, later, start, end, options.max_return_error) =>
+    :found(end) if not tracks_back(earlier, later, lead, end, options.max_return_error) =>
       :lost(:failed_return)
-    :found(end) if likeness(earlier, later, start, end) < options.min_similarity => :lost(:changed)
+    :found(end) if likeness(earlier, later, lead.start, end) < options.min_similarity =>
+      :lost(:changed)
     :found(end) => :moved(end)
   }
 }
@@ -72,12 +74,13 @@ pub spec fn is_in_frame(pyramid: Pyramid, point: Point) -> Bool {
   is_inside(finest_of(pyramid.levels), pair_of(point), 0.0)
 }
 
-spec fn can_follow(earlier: Pyramid, later: Pyramid, starts: [Point]) -> Bool {
-  are_alike(earlier.levels, later.levels) and every start in starts { is_in_frame(earlier, start) }
+spec fn can_follow(earlier: Pyramid, later: Pyramid, leads: [Lead]) -> Bool {
+  are_alike(earlier.levels, later.levels)
+    and every lead in leads { is_in_frame(earlier, lead.start) }
 }
 
-spec fn found_from(from: Pyramid, to: Pyramid, start: Point) -> Search {
-  search_alone(from.levels, to.levels, pair_of(start))
+spec fn found_from(from: Pyramid, to: Pyramid, lead: Lead) -> Search {
+  search_alone(from.levels, to.levels, pair_of(lead.start), pair_of(lead.start).plus(lead.hint))
 }
 
 spec fn likeness(earlier: Pyramid, later: Pyramid, start: Point, end: Point) -> F64 {
@@ -87,57 +90,57 @@ spec fn likeness(earlier: Pyramid, later: Pyramid, start: Point, end: Point) -> 
 
 spec fn pair_of(point: Point) -> Pair { Pair { x: point.x, y: point.y } }
 
-pub fn follow(earlier: Pyramid, later: Pyramid, start: Point, options: Options) -> Outcome {
-  proved require are_alike(earlier.levels, later.levels), is_in_frame(earlier, start)
+pub fn follow(earlier: Pyramid, later: Pyramid, lead: Lead, options: Options) -> Outcome {
+  proved require are_alike(earlier.levels, later.levels), is_in_frame(earlier, lead.start)
   claim if result is :moved(end) {
-    tracks_back(earlier, later, start, end, options.max_return_error)
+    tracks_back(earlier, later, lead, end, options.max_return_error)
   }
 
   claim (result is :lost(:failed_return))
-    == fails_to_return(earlier, later, start, options.max_return_error)
+    == fails_to_return(earlier, later, lead, options.max_return_error)
 
-  follow_all(earlier, later, [start], options)[0]
+  follow_all(earlier, later, [lead], options)[0]
 }
 
 // Follows many points, on all cores. None of them affects another.
 pub fn follow_all(
   earlier: Pyramid,
   later: Pyramid,
-  starts: [Point],
+  leads: [Lead],
   options: Options,
 ) -> List<Outcome> {
-  proved require can_follow(earlier, later, starts)
+  proved require can_follow(earlier, later, leads)
   claim never panics
   claim terminates
-  claim result.size == starts.size
-  claim every at, start in starts {
-    identical(result[at], outcome_of(earlier, later, start, options))
+  claim result.size == leads.size
+  claim every at, lead in leads {
+    identical(result[at], outcome_of(earlier, later, lead, options))
   }
 
   // Neighbors go together, since they read much the same pixels.
-  var order = List.filled_by(starts.size, at => at)
+  var order = List.filled_by(leads.size, at => at)
   order.sort_by_int(
-    at => starts[at].y.to_int_clamped() / 128 * (later.levels[0].width / 128 + 1)
-      + starts[at].x.to_int_clamped() / 128
+    at => leads[at].start.y.to_int_clamped() / 128 * (later.levels[0].width / 128 + 1)
+      + leads[at].start.x.to_int_clamped() / 128
   )
 
-  prove every at in order { 0 <= at < starts.size }
+  prove every at in order { 0 <= at < leads.size }
 
   // The sort leaves no point out, so each gets an outcome.
-  prove every at in 0..starts.size { order.has(at) }
-  var sorted = List.filled(starts.size, Outcome.lost(:stopped))
+  prove every at in 0..leads.size { order.has(at) }
+  var sorted = List.filled(leads.size, Outcome.lost(:stopped))
   sorted.parallel_chunks(lanes.count, (first, edit batch) => {
-    invariant every rank in 0..min(first, starts.size) {
-      identical(sorted[rank], outcome_of(earlier, later, starts[order[rank]], options))
+    invariant every rank in 0..min(first, leads.size) {
+      identical(sorted[rank], outcome_of(earlier, later, leads[order[rank]], options))
     }
 
-    follow_batch(earlier, later, starts, order[first..][..batch.size], options, edit batch)
+    follow_batch(earlier, later, leads, order[first..][..batch.size], options, edit batch)
   })
 
   var outcomes = copy sorted
   for rank, at in order {
     invariant every done in order[..rank] {
-      identical(outcomes[done], outcome_of(earlier, later, starts[done], options))
+      identical(outcomes[done], outcome_of(earlier, later, leads[done], options))
     }
 
     outcomes[at] = sorted[rank]
@@ -149,49 +152,54 @@ pub fn follow_all(
 simd fn follow_batch(
   earlier: Pyramid,
   later: Pyramid,
-  starts: [Point],
+  leads: [Lead],
   picks: [Int],
   options: Options,
   edit outcomes: [Outcome],
 ) {
   proved require picks.size == outcomes.size, picks.size <= lanes.count
-  proved require every at in picks { 0 <= at < starts.size }
-  proved require can_follow(earlier, later, starts)
+  proved require every at in picks { 0 <= at < leads.size }
+  proved require can_follow(earlier, later, leads)
   claim never panics
   claim every k, at in picks {
-    identical(outcomes[k], outcome_of(earlier, later, starts[at], options))
+    identical(outcomes[k], outcome_of(earlier, later, leads[at], options))
   }
 
-  var origins = Pairs {}, chosen: Lanes = 0, windows = Windows.new()
+  var origins = Pairs {}, hints = Pairs {}, chosen: Lanes = 0, windows = Windows.new()
   for k, at in picks {
     invariant every j in 0..lanes.count { has(chosen, j) == (j < k) }
-    invariant every j in 0..k { identical(origins.at(j), pair_of(starts[picks[j]])) }
+    invariant every j in 0..k {
+      identical(origins.at(j), pair_of(leads[picks[j]].start))
+        and identical(hints.at(j), leads[picks[j]].hint)
+    }
 
-    origins.set(k, Pair { x: starts[at].x, y: starts[at].y })
+    origins.set(k, Pair { x: leads[at].start.x, y: leads[at].start.y })
+    hints.set(k, leads[at].hint)
     chosen |= lanes.only(k)
   }
 
-  ahead = flow.search_all(earlier, later, origins, chosen, edit windows)
+  ahead = flow.search_all(earlier, later, origins, origins.plus(hints), chosen, edit windows)
   similarities = windows.similarities(later.levels[0], ahead.ends, ahead.found)
-  back = flow.search_all(later, earlier, ahead.ends, ahead.found, edit windows)
+  back =
+    flow.search_all(later, earlier, ahead.ends, ahead.ends.minus(hints), ahead.found, edit windows)
   leaving = chosen & lanes.those(k => ahead.at(k) is :left_frame)
   staying = flow.still_in_view(earlier, later, origins, leaving, edit windows)
   for k, at in picks {
     invariant every j in 0..k {
-      identical(outcomes[j], outcome_of(earlier, later, starts[picks[j]], options))
+      identical(outcomes[j], outcome_of(earlier, later, leads[picks[j]], options))
     }
 
     prove has(staying, k)
       == (ahead.at(k) is :left_frame
-        and flow.is_still_in_view(earlier.levels, later.levels, pair_of(starts[at])))
+        and flow.is_still_in_view(earlier.levels, later.levels, pair_of(leads[at].start)))
     outcomes[k] = if has(staying, k) {
       :lost(:changed)
     } else {
-      judge(starts[at], ahead.at(k), back.at(k), similarities[k], options)
+      judge(leads[at].start, ahead.at(k), back.at(k), similarities[k], options)
     }
 
-    prove identical(outcomes[k], outcome_of(earlier, later, starts[at], options)) by {
-      unfold outcome_of(earlier, later, starts[at], options)
+    prove identical(outcomes[k], outcome_of(earlier, later, leads[at], options)) by {
+      unfold outcome_of(earlier, later, leads[at], options)
     }
   }
 }

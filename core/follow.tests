@@ -4,7 +4,7 @@ const middle = Point { x: 80.0, y: 64.0 }
 
 test "a point that tracks back to where it started carries on" {
   (first, second) = (pyramid_of(shifted(0.0, 0.0)), pyramid_of(shifted(4.5, -2.25)))
-  outcome = follow(first, second, middle, Options {})
+  outcome = follow(first, second, Lead { start: middle }, Options {})
   expect outcome is :moved(end) and end.distance_to(Point { x: 84.5, y: 61.75 }) < 0.1
 }
 
@@ -13,20 +13,26 @@ test "the limit on the way back is exact" {
   :found(end) = flow.search(first, second, middle) else panic("it's easy to find")
   :found(back) = flow.search(second, first, end) else panic("it's easy to find")
   miss = back.distance_to(middle)
-  expect follow(first, second, middle, Options { max_return_error: miss }) == :moved(end)
-  expect follow(first, second, middle, Options { max_return_error: 0.99 * miss })
+  expect follow(first, second, Lead { start: middle }, Options { max_return_error: miss })
+    == :moved(end)
+  expect follow(first, second, Lead { start: middle }, Options { max_return_error: 0.99 * miss })
     == :lost(:failed_return)
 }
 
 test "a point can't return from a blank frame" {
   blank = pyramid_of(draw(160, 128, (_, _) => 120.0))
-  outcome = follow(pyramid_of(shifted(0.0, 0.0)), blank, middle, Options { min_similarity: -1.0 })
+  outcome = follow(
+    pyramid_of(shifted(0.0, 0.0)),
+    blank,
+    Lead { start: middle },
+    Options { min_similarity: -1.0 },
+  )
   expect outcome == :lost(:failed_return)
 }
 
 test "a point on a blank frame is featureless" {
   blank = pyramid_of(draw(160, 128, (_, _) => 120.0))
-  expect follow(blank, blank, middle, Options {}) == :lost(:featureless)
+  expect follow(blank, blank, Lead { start: middle }, Options {}) == :lost(:featureless)
 }
 
 test "after a cut, the few points that return by chance are seen to have changed" {
@@ -34,11 +40,18 @@ test "after a cut, the few points that return by chance are seen to have changed
   var reasons = List<Reason>()
   for y in 16..112 by 8 {
     for x in 16..144 by 8 {
-      outcome = follow(first, second, Point { x: F64(x), y: F64(y) }, Options {})
+      outcome = follow(first, second, Lead { start: Point { x: F64(x), y: F64(y) } }, Options {})
       expect outcome is :lost(_)
       if outcome is :lost(reason) { reasons.push(reason) }
     }
   }
 
   expect reasons.has(:changed) and reasons.has(:failed_return)
+}
+
+test "the search back goes by the hint too" {
+  (first, second) = (pyramid_of(shifted(0.0, 0.0), 1), pyramid_of(shifted(44.3, -31.6), 1))
+  outcome =
+    follow(first, second, Lead { start: middle, hint: Pair { x: 43.0, y: -30.0 } }, Options {})
+  expect outcome is :moved(end) and end.distance_to(Point { x: 124.3, y: 32.4 }) < 0.1
 }

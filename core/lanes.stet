@@ -45,6 +45,8 @@ pub data Pair { x: F64, y: F64 }
 
 pub inline fn Pair.plus(self, other: Pair) -> Pair { Pair { x: @x + other.x, y: @y + other.y } }
 
+pub inline fn Pair.minus(self, other: Pair) -> Pair { Pair { x: @x - other.x, y: @y - other.y } }
+
 pub inline fn Pair.times(self, factor: F64) -> Pair { Pair { x: @x * factor, y: @y * factor } }
 
 pub inline fn Pair.dot(self, other: Pair) -> F64 { @x * other.x + @y * other.y }
@@ -72,6 +74,14 @@ pub inline fn Pairs.plus(self, other: Pairs) -> Pairs {
   var sums = Pairs {}
   sums.set_all(k => @at(k).plus(other.at(k)))
   sums
+}
+
+pub inline fn Pairs.minus(self, other: Pairs) -> Pairs {
+  claim every k in 0..count { identical(result.at(k), @at(k).minus(other.at(k))) }
+
+  var differences = Pairs {}
+  differences.set_all(k => @at(k).minus(other.at(k)))
+  differences
 }
 
 pub inline fn Pairs.times(self, factor: F64) -> Pairs {

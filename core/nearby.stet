@@ -21,26 +21,26 @@ const span = 2 * reach + 1
 // One for each shift, at `[down + reach][across + reach]`. The last lane of each row means nothing.
 type Costs = [[F64; 8]; span]
 
-// Returns the shift across and down that costs least, unless that's more than `limit`. Its cost is
-// its mismatch, plus `toll` times its squared length. In a tie, the upper and then the left one
-// wins.
+// Returns the shift across and down from `there` that costs the window at `here` least, unless
+// that's more than `limit`. Its cost is its mismatch, plus `toll` times its squared length. In a
+// tie, the upper and then the left one wins.
 pub simd fn cheapest_shift(
   first: Level,
   second: Level,
-  x: F64,
-  y: F64,
+  here: Pair,
+  there: Pair,
   toll: F64,
   limit: F64,
 ) -> (Int, Int)? {
-  require can_try(first, x, y), can_try(second, x, y)
+  require can_try(first, here), can_try(second, there)
   claim never panics
   claim terminates
   claim if toll.abs() <= 1e100 {
     every down in -reach..=reach {
       every across in -reach..=reach {
-        other = cost(first, second, x, y, toll, across, down)
+        other = cost(first, second, here, there, toll, across, down)
         if result is some((u, v)) {
-          least = cost(first, second, x, y, toll, u, v)
+          least = cost(first, second, here, there, toll, u, v)
           -reach <= u <= reach
             and -reach <= v <= reach
             and not (least > limit)
@@ -52,7 +52,7 @@ pub simd fn cheapest_shift(
     }
   }
 
-  var costs = mismatches(first, second, x, y)
+  var costs = mismatches(first, second, here, there)
   spec untolled = costs
   for top in 0..span {
     invariant every t in 0..span {
@@ -75,17 +75,20 @@ pub simd fn cheapest_shift(
 
   prove every top in 0..span {
     every left in 0..span {
-      identical(costs[top][left], cost(first, second, x, y, toll, left - reach, top - reach))
+      identical(costs[top][left], cost(first, second, here, there, toll, left - reach, top - reach))
     }
   } by {
-    unfold cost(first, second, x, y, toll, left - reach, top - reach)
+    unfold cost(first, second, here, there, toll, left - reach, top - reach)
     is_squared(left)
     is_squared(top)
   }
 
   prove every down in -reach..=reach {
     every across in -reach..=reach {
-      identical(costs[down + reach][across + reach], cost(first, second, x, y, toll, across, down))
+      identical(
+        costs[down + reach][across + reach],
+        cost(first, second, here, there, toll, across, down),
+      )
     }
   }
 
@@ -95,7 +98,8 @@ pub simd fn cheapest_shift(
 
   shift = first_tie(costs, least)
   prove if are_numbers(costs) {
-    is_first_tie(shift, costs, least) and cost(first, second, x, y, toll, shift.0, shift.1) == least
+    is_first_tie(shift, costs, least)
+      and cost(first, second, here, there, toll, shift.0, shift.1) == least
   }
 
   prove if are_numbers(costs) {
@@ -176,13 +180,13 @@ inline fn first_tie(costs: Costs, least: F64) -> (Int, Int) {
   (ties.trailing_zeros() % 8 - reach, ties.trailing_zeros() / 8 - reach)
 }
 
-// The windows around (x, y) are well within the level's border.
-inline fn can_try(level: Level, x: F64, y: F64) -> Bool {
-  claim result == is_near(level, Pair { x, y })
+// The windows around the place are well within the level's border.
+inline fn can_try(level: Level, place: Pair) -> Bool {
+  claim result == is_near(level, place)
 
   level.width > 0
-    and -9.0 <= x <= F64(level.width - 1) - -9.0
-    and -9.0 <= y <= F64(level.height - 1) - -9.0
+    and -9.0 <= place.x <= F64(level.width - 1) - -9.0
+    and -9.0 <= place.y <= F64(level.height - 1) - -9.0
 }
 
 const squared_shifts = [9.0, 4.0, 1.0, 0.0, 1.0, 4.0, 9.0, 0.0]
@@ -192,22 +196,23 @@ inline fn lower(a: F64, b: F64) -> F64 {
   if a < b { a } else { b }
 }
 
-// The mismatch of the window at the pixel nearest (x, y) with another level of the same size, for
-// each shift. It's at `[down + reach][across + reach]`, and the last lane of each row means
-// nothing.
-pub inline fn mismatches(first: Level, second: Level, x: F64, y: F64) -> [[F64; 8]; span] {
-  proved require is_near(first, Pair { x, y }), is_near(second, Pair { x, y })
+// The mismatch of the window at the pixel nearest `here` with another level, for each shift from
+// the pixel nearest `there`. It's at `[down + reach][across + reach]`, and the last lane of each
+// row means nothing.
+pub inline fn mismatches(first: Level, second: Level, here: Pair, there: Pair) -> [[F64; 8]; span] {
+  proved require is_near(first, here), is_near(second, there)
   claim never panics
   claim every top in 0..span {
     every left in 0..span {
-      identical(result[top][left], mismatch(first, second, x, y, left - reach, top - reach))
+      identical(result[top][left], mismatch(first, second, here, there, left - reach, top - reach))
     }
   }
 
-  (column, row) = (x.round().to_int_clamped() - side / 2, y.round().to_int_clamped() - side / 2)
-  spec own = Tile { level: first, left: column, top: row }
+  (own_column, own_row) = (first_pixel(here.x), first_pixel(here.y))
+  (column, row) = (first_pixel(there.x), first_pixel(there.y))
+  spec own = Tile { level: first, left: own_column, top: own_row }
   spec whole = Tile { level: second, left: column - reach, top: row - reach }
-  wanted = Wanted.new(first, column, row)
+  wanted = Wanted.new(first, own_column, own_row)
   field = Field.new(second, column - reach, row - reach)
   near = column_sums(field.near, proof_only(whole))
   far = column_sums(field.far, proof_only(moved(whole, 2 * reach, 0)))
@@ -282,12 +287,22 @@ pub inline fn mismatches(first: Level, second: Level, x: F64, y: F64) -> [[F64; 
   found
 }
 
-// The variance of the difference between the window at the pixel nearest (x, y) and the one that's
-// shifted from there in another level, in gray levels squared.
-pub spec fn mismatch(first: Level, second: Level, x: F64, y: F64, across: Int, down: Int) -> F64 {
-  (left, top) = (x.round().to_int_clamped() - 8, y.round().to_int_clamped() - 8)
+inline fn first_pixel(middle: F64) -> Int { middle.round().to_int_clamped() - side / 2 }
+
+// The variance of the difference between the window at the pixel nearest `here` and the one that's
+// shifted from `there` in another level, in gray levels squared.
+pub spec fn mismatch(
+  first: Level,
+  second: Level,
+  here: Pair,
+  there: Pair,
+  across: Int,
+  down: Int,
+) -> F64 {
+  (left, top) = (here.x.round().to_int_clamped() - 8, here.y.round().to_int_clamped() - 8)
+  (column, row) = (there.x.round().to_int_clamped() - 8, there.y.round().to_int_clamped() - 8)
   tile_mismatch(
-    Tile { level: second, left: left + across, top: top + down },
+    Tile { level: second, left: column + across, top: row + down },
     Tile { level: first, left, top },
   )
 }
@@ -295,8 +310,8 @@ pub spec fn mismatch(first: Level, second: Level, x: F64, y: F64, across: Int, d
 spec fn cost(
   first: Level,
   second: Level,
-  x: F64,
-  y: F64,
+  here: Pair,
+  there: Pair,
   toll: F64,
   across: Int,
   down: Int,
@@ -305,7 +320,12 @@ spec fn cost(
 
   claim if toll.abs() <= 1e100 { not result.is_nan() }
 
-  with_toll(mismatch(first, second, x, y, across, down), toll, squared(across), squared(down))
+  with_toll(
+    mismatch(first, second, here, there, across, down),
+    toll,
+    squared(across),
+    squared(down),
+  )
 }
 
 spec fn with_toll(price: F64, toll: F64, across: F64, down: F64) -> F64 {

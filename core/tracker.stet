@@ -3,7 +3,7 @@
 import parallel
 import ./agreement { Agreement }
 import ./flow { are_alike, finest_of }
-import ./follow { Outcome, Reason, is_in_frame }
+import ./follow { Lead, Outcome, Reason, is_in_frame }
 import ./frame { Frame, Point, Side }
 import ./look { Likeness, Look, is_in_view }
 import ./motion { Motion }
@@ -105,7 +105,12 @@ pub fn Tracker.advance(edit self, frame: Frame) -> List<Ending> {
   // One that fails that check ends in this frame, and for that reason.
   claim every was in old @tracks {
     if (old @latest).has_size_of(frame)
-        and follow.fails_to_return(@earlier, @latest, was.position, @options.max_return_error) {
+        and follow.fails_to_return(
+          @earlier,
+          @latest,
+          Lead { start: was.position },
+          @options.max_return_error,
+        ) {
       any ending in result {
         identical(ending.track, was) and ending.reason == :failed_return
       }
@@ -168,7 +173,12 @@ fn Tracker.follow_tracks(edit self, edit taken: Grid) -> List<Ending> {
   // under the spacing, so that new neighbors don't end each other as soon as they move.
   elbow_room = F64(taken.max_distance) / 2.0
 
-  outcomes = follow.follow_all(@earlier, @latest, @tracks.map(track => track.position), @options)
+  outcomes = follow.follow_all(
+    @earlier,
+    @latest,
+    @tracks.map(track => Lead { start: track.position }),
+    @options,
+  )
   likenesses = @likenesses(outcomes)
   var live = List<Track>(), looks = List<Frozen<Look>>(), endings = List<Ending>()
   looks.reserve(@looks.size)
@@ -320,10 +330,14 @@ spec fn continues(was: Track, track: Track) -> Bool {
 spec fn Tracker.carries_on(self, was: Track, old_look: Look, track: Track, look: Look) -> Bool {
   continues(was, track)
     and @follows_from(old_look, track.position, look)
-    and follow.outcome_of(@earlier, @latest, was.position, @options) is :moved(end)
+    and follow.outcome_of(@earlier, @latest, Lead { start: was.position }, @options) is :moved(end)
     and identical(end, track.position)
     and follow.tracks_back(
-      @earlier, @latest, was.position, track.position, @options.max_return_error,
+      @earlier,
+      @latest,
+      Lead { start: was.position },
+      track.position,
+      @options.max_return_error,
     )
 }
 
@@ -367,7 +381,7 @@ spec fn Tracker.explains(self, before: [Track], looks: [Frozen<Look>], ending: E
 // One that was followed is only ended if it lost its look, or came within half the spacing of an
 // older, live track.
 spec fn Tracker.explains_among(self, live: [Track], look: Look, ending: Ending) -> Bool {
-  match follow.outcome_of(@earlier, @latest, ending.track.position, @options) {
+  match follow.outcome_of(@earlier, @latest, Lead { start: ending.track.position }, @options) {
     :lost(reason) => ending.reason == reason
     :moved(end) if @likeness(look, end) == :other => ending.reason == :changed
     :moved(end) => ending.reason == :crowded and any older in live {

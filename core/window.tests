@@ -121,20 +121,26 @@ test "the steepest checks don't overflow the sums, against their negative or aga
   expect_plain_answers(checks, draw(30, 30, (_, _) => 255.0), 14.5, 14.5)
 }
 
-fn expect_plain_mismatches(first: Picture, second: Picture, x: F64, y: F64) {
-  wanted = plain_window(first, x.round(), y.round())
-  for top, row in nearby.mismatches(level_of(first), level_of(second), x, y) {
+fn expect_plain_mismatches(first: Picture, second: Picture, here: Pair, there: Pair) {
+  wanted = plain_window(first, here.x.round(), here.y.round())
+  for top, row in nearby.mismatches(level_of(first), level_of(second), here, there) {
     for left, mismatch in row[..7] {
-      found = plain_window(second, x.round() + F64(left - 3), y.round() + F64(top - 3))
+      found = plain_window(second, there.x.round() + F64(left - 3), there.y.round() + F64(top - 3))
       errors = minus_all(wanted, found)
       expect (mismatch - dot(errors, errors) / 256.0).abs() < 1e-9
     }
   }
 }
 
-test "the mismatches nearby agree with plain ones" (seed: u16, x: Sevenths, y: Sevenths) {
+test "the mismatches nearby agree with plain ones" (
+  seed: u16,
+  from: (Sevenths, Sevenths),
+  to: (Sevenths, Sevenths),
+) {
   (first, second) = (noise(30, 30, seed), noise(30, 30, Int(seed) + 1))
-  expect_plain_mismatches(first, second, F64(x) / 7.0, F64(y) / 7.0)
+  here = Pair { x: F64(from.0) / 7.0, y: F64(from.1) / 7.0 }
+  there = each(here, Pair { x: F64(to.0) / 7.0, y: F64(to.1) / 7.0 })
+  expect_plain_mismatches(first, second, here, there)
 }
 
 test "black against white doesn't overflow the mismatches nearby" {
@@ -142,8 +148,8 @@ test "black against white doesn't overflow the mismatches nearby" {
   expect_plain_mismatches(
     draw(30, 30, (_, _) => gray),
     draw(30, 30, (_, _) => 255.0 - gray),
-    15.0,
-    15.0,
+    Pair { x: 15.0, y: 15.0 },
+    Pair { x: 15.0, y: 15.0 },
   )
 }
 

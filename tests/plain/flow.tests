@@ -21,11 +21,13 @@ const clear_lead = 8.0
 
 pub type Search = found(Point) | left_frame | featureless
 
-data Pair { x: F64, y: F64 }
+pub data Pair { x: F64, y: F64 }
 
 fn Pair.plus(self, other: Pair) -> Pair { Pair { x: @x + other.x, y: @y + other.y } }
 
-fn Pair.times(self, factor: F64) -> Pair { Pair { x: @x * factor, y: @y * factor } }
+fn Pair.minus(self, other: Pair) -> Pair { Pair { x: @x - other.x, y: @y - other.y } }
+
+pub fn Pair.times(self, factor: F64) -> Pair { Pair { x: @x * factor, y: @y * factor } }
 
 fn Pair.dot(self, other: Pair) -> F64 { @x * other.x + @y * other.y }
 
@@ -35,23 +37,26 @@ fn Pair.is_within_reach(self) -> Bool { max(@x.abs(), @y.abs()) <= F64(reach) + 
 
 fn Pair.swings_back(self, before: Pair) -> Bool { @dot(before) < -0.5 * before.dot(before) }
 
-const no_shift = Pair { x: 0.0, y: 0.0 }
+pub const no_shift = Pair { x: 0.0, y: 0.0 }
 
-pub fn search(from: [Picture], to: [Picture], start: Point) -> Search {
+// The hint is how far the point is expected to have moved.
+pub fn search(from: [Picture], to: [Picture], start: Point, hint: Pair = no_shift) -> Search {
   origin = Pair { x: start.x, y: start.y }
-  finest = to[0]
+  (finest, aim) = (to[0], origin.plus(hint))
+  if not is_inside(finest, aim, -radius) { return :left_frame }
+
   window = Window.new(from[0], origin.x, origin.y)
   if window.texture() < min_texture { return :featureless }
 
-  var shift = descend(from, to, origin)
-  is_settled = shift is some(far) and is_short_and_exact(window, finest, origin, far)
+  var shift = descend(from, to, origin, aim)
+  is_settled = shift is some(far) and is_short_and_exact(window, finest, aim, far)
   if not is_settled
-      and look_nearby(window, from[0], finest, origin) is some(near)
-      and not is_overruled(from, to, origin, near, shift) {
+      and look_nearby(window, from[0], finest, origin, aim) is some(near)
+      and not is_overruled(from, to, origin, aim, near, shift) {
     shift = near
   }
 
-  end = origin.plus(shift else return :left_frame)
+  end = aim.plus(shift else return :left_frame)
   if is_inside(finest, end, radius) { :found(Point { x: end.x, y: end.y }) } else { :left_frame }
 }
 
@@ -71,16 +76,16 @@ pub fn is_still_in_view(from: [Picture], to: [Picture], start: Point) -> Bool {
   highest >= 0.7
     and best.is_within_reach()
     and is_inside(to[0], origin.plus(best), radius + 1.0)
-    and not is_overruled(from, to, origin, best, none)
+    and not is_overruled(from, to, origin, origin, best, none)
 }
 
-fn descend(from: [Picture], to: [Picture], origin: Pair) -> Pair? {
+fn descend(from: [Picture], to: [Picture], origin: Pair, aim: Pair) -> Pair? {
   var shift = no_shift
   for at in reverse 1..from.size {
     here = origin.times(1.0 / F64(1 << at))
     window = Window.new(from[at], here.x, here.y)
     if window.texture() >= min_texture {
-      shift = refine(window, to[at], here, shift, :coarse) else shift
+      shift = refine(window, to[at], aim.times(1.0 / F64(1 << at)), shift, :coarse) else shift
     }
 
     shift = shift.times(2.0)
@@ -89,8 +94,8 @@ fn descend(from: [Picture], to: [Picture], origin: Pair) -> Pair? {
   window = Window.new(from[0], origin.x, origin.y)
   if window.texture() < min_texture { return none }
 
-  shift = try refine(window, to[0], origin, shift, :fine)
-  if is_inside(to[0], origin.plus(shift), radius) { shift } else { none }
+  shift = try refine(window, to[0], aim, shift, :fine)
+  if is_inside(to[0], aim.plus(shift), radius) { shift } else { none }
 }
 
 fn is_short_and_exact(window: Window, level: Picture, here: Pair, shift: Pair) -> Bool {
@@ -99,11 +104,11 @@ fn is_short_and_exact(window: Window, level: Picture, here: Pair, shift: Pair) -
     and window.mismatch(level, there.x, there.y) <= 0.1 * window.texture() / area
 }
 
-fn look_nearby(window: Window, from: Picture, to: Picture, here: Pair) -> Pair? {
+fn look_nearby(window: Window, from: Picture, to: Picture, here: Pair, aim: Pair) -> Pair? {
   toll = 0.01 * window.texture() / area
   var best = no_shift, least = F64.infinity()
-  (x, y) = (here.x.round(), here.y.round())
-  rounded = Window.new(from, x, y)
+  (x, y) = (aim.x.round(), aim.y.round())
+  rounded = Window.new(from, here.x.round(), here.y.round())
   for down in -reach..=reach {
     for across in -reach..=reach {
       whole = Pair { x: F64(across), y: F64(down) }
@@ -114,22 +119,32 @@ fn look_nearby(window: Window, from: Picture, to: Picture, here: Pair) -> Pair? 
 
   if least > max_near_mismatch * window.steepness() { return none }
 
-  shift = try refine(window, to, here, best, :fine)
-  there = here.plus(shift)
+  shift = try refine(window, to, aim, best, :fine)
+  there = aim.plus(shift)
   is_match =
     shift.is_within_reach() and window.similarity(to, there.x, there.y) >= min_near_similarity
 
   if is_match { shift } else { none }
 }
 
-fn is_overruled(from: [Picture], to: [Picture], origin: Pair, near: Pair, descent: Pair?) -> Bool {
+fn is_overruled(
+  from: [Picture],
+  to: [Picture],
+  origin: Pair,
+  aim: Pair,
+  near: Pair,
+  descent: Pair?,
+) -> Bool {
+  hint = aim.minus(origin)
   if descent is some(far) {
-    return not far.is_within_reach() and is_far_better(from, to, origin, far, near)
+    return not far.is_within_reach()
+      and is_far_better(from, to, origin, hint.plus(far), hint.plus(near))
   }
 
-  there = origin.plus(near)
-  descend(to, from, there) is some(back)
-    and is_far_better(to[..1], from[..1], there, back, near.times(-1.0))
+  (there, home) = (aim.plus(near), origin.plus(near))
+  is_inside(from[0], home, -radius)
+    and descend(to, from, there, home) is some(back)
+    and is_far_better(to[..1], from[..1], there, back.minus(hint), hint.plus(near).times(-1.0))
 }
 
 fn is_far_better(from: [Picture], to: [Picture], origin: Pair, far: Pair, near: Pair) -> Bool {
