@@ -100,7 +100,11 @@ fn likeliest(moves: [Move]) -> Guess {
   }
 
   var best = Guess.through(moves[..1]), best_score = 0.0
-  for _ in 0..pair_count {
+  for tried in 0..pair_count {
+    // The larger a group is, the sooner a pair comes from it.
+    share = best_score / F64(sample.size)
+    if F64(tried) * share * share > 16.0 { break }
+
     guess = Guess.through([moves[rng.below(moves.size)], moves[rng.below(moves.size)]])
 
     // Any two moves fit some motion, so one with a strong turn or zoom needs a third to back it.

@@ -74,7 +74,7 @@ pub spec fn is_in_frame(pyramid: Pyramid, point: Point) -> Bool {
   is_inside(finest_of(pyramid.levels), pair_of(point), 0.0)
 }
 
-spec fn can_follow(earlier: Pyramid, later: Pyramid, leads: [Lead]) -> Bool {
+pub spec fn can_follow(earlier: Pyramid, later: Pyramid, leads: [Lead]) -> Bool {
   are_alike(earlier.levels, later.levels)
     and every lead in leads { is_in_frame(earlier, lead.start) }
 }
@@ -129,7 +129,9 @@ pub fn follow_all(
   // The sort leaves no point out, so each gets an outcome.
   prove every at in 0..leads.size { order.has(at) }
   var sorted = List.filled(leads.size, Outcome.lost(:stopped))
-  sorted.parallel_chunks(lanes.count, (first, edit batch) => {
+
+  // A few points go in smaller batches, or one core would get them all.
+  sorted.parallel_chunks((leads.size / 16).clamp(4, lanes.count), (first, edit batch) => {
     invariant every rank in 0..min(first, leads.size) {
       identical(sorted[rank], outcome_of(earlier, later, leads[order[rank]], options))
     }

@@ -41,6 +41,14 @@ pub fn Grid.add(edit self, point: Point) {
   @points.push(point)
 }
 
+pub fn Grid.clear(edit self) {
+  claim @points.is_empty() and @max_distance == old @max_distance
+
+  if not @points.is_empty() {
+    self = Grid.new(@layout.width, @layout.height, @max_distance)
+  }
+}
+
 // Whether every point is at least `distance` from a place.
 pub fn Grid.is_clear(self, place: Point, distance: F64) -> Bool {
   require distance <= F64(@max_distance)

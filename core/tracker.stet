@@ -1,9 +1,9 @@
 // Keeps numbered tracks from one frame to the next.
 
-import parallel
 import ./agreement { Agreement }
+import ./fate { Fate, Retry }
 import ./flow { are_alike, finest_of }
-import ./follow { Lead, Outcome, Reason, is_in_frame }
+import ./follow { Lead, Reason, is_in_frame }
 import ./frame { Frame, Point, Side }
 import ./look { Likeness, Look, is_in_view }
 import ./motion { Motion }
@@ -45,6 +45,9 @@ pub unique type Tracker {
   // The last two frames. Each new one takes over the memory of the earlier.
   earlier: Pyramid,
   latest: Pyramid,
+
+  // The tries that lost tracks got between those two, after their first. Only claims read this.
+  retries: List<Retry>,
 }
   claim @started >= 0 and are_in_order(@tracks, @started) and @looks.size == @tracks.size
   claim @latest.levels.is_empty() or @latest.is_made_for(@options.levels)
@@ -61,6 +64,7 @@ pub fn Tracker.new(options: Options = Options {}) -> Tracker {
     started: 0,
     earlier: Pyramid.new(),
     latest: Pyramid.new(),
+    retries: [],
   }
 }
 
@@ -169,74 +173,67 @@ fn Tracker.follow_tracks(edit self, edit taken: Grid) -> List<Ending> {
   claim have_elbow_room(@tracks, @options.min_spacing)
   claim identical(taken.points, positions(@tracks)) and taken.max_distance == old taken.max_distance
 
+  starts = @tracks.map(track => track.position)
+  leads = starts.map(start => Lead { start })
+  var fates = fate.seek_all(@earlier, @latest, leads, @looks, @options), retries = List<Retry>()
+  first = fate.first_hint(starts, fates)
+  if first is some(hint) { @try_again(hint, edit fates, edit retries) }
+
+  var roll = @roll_call(fates, edit taken)
+  if roll.motion is none and @motion is some(last) {
+    @try_again(last, edit fates, edit retries)
+    roll = @roll_call(fates, edit taken)
+  }
+
+  if roll.motion is none
+      and first is some(hint)
+      and fate.rival_hint(starts, fates, hint) is some(rival) {
+    @try_again(rival, edit fates, edit retries)
+    roll = @roll_call(fates, edit taken)
+  }
+
+  Roll { live, looks, endings, motion } = take roll
+  (@tracks, @looks, @motion, @retries) = (live, looks, motion, retries)
+  endings
+}
+
+fn Tracker.try_again(self, hint: Motion, edit fates: [Fate], edit retries: List<Retry>) {
+  starts = @tracks.map(track => track.position)
+  retries.push(fate.try_again(@earlier, @latest, starts, @looks, @options, hint, edit fates))
+}
+
+// How things would stand if no track got another try.
+type Roll { live: List<Track>, looks: List<Frozen<Look>>, endings: List<Ending>, motion: Motion? }
+
+// Leaves just the positions of the tracks that would carry on in `taken`.
+fn Tracker.roll_call(self, fates: [Fate], edit taken: Grid) -> Roll {
   // Without this limit, a scene that keeps shrinking would pile up tracks without end. It's well
   // under the spacing, so that new neighbors don't end each other as soon as they move.
   elbow_room = F64(taken.max_distance) / 2.0
 
-  outcomes = follow.follow_all(
-    @earlier,
-    @latest,
-    @tracks.map(track => Lead { start: track.position }),
-    @options,
-  )
-  likenesses = @likenesses(outcomes)
+  taken.clear()
   var live = List<Track>(), looks = List<Frozen<Look>>(), endings = List<Ending>()
+  live.reserve(@tracks.size)
   looks.reserve(@looks.size)
   for at, track in @tracks {
-    invariant are_accounted_for(@tracks[..at], live, endings)
-    invariant are_in_order(live, @started) and looks.size == live.size
-    invariant every j, kept in live {
-      any k in 0..at { @carries_on(@tracks[k], @looks[k], kept, looks[j]) }
-    }
-
-    invariant every ending in endings {
-      any k in 0..at {
-        identical(ending.track, @tracks[k]) and @explains_among(live, @looks[k], ending)
-      }
-    }
-
-    invariant have_elbow_room(live, @options.min_spacing)
-    invariant identical(taken.points, positions(live))
-    invariant every kept in live { is_in_frame(@latest, kept.position) }
-
-    match outcomes[at] {
-      :moved(_) if likenesses[at] == :other => endings.push(Ending { track, reason: :changed })
-      :moved(position) if taken.is_clear(position, elbow_room) => {
+    match fates[at] {
+      :found(position, is_altered) if taken.is_clear(position, elbow_room) => {
         taken.add(position)
         live.push(Track { ..track, position, previous: track.position, age: one_more(track.age) })
-        looks.push(if likenesses[at] == :same { @looks[at] } else { look_at(@latest, position) })
+        looks.push(if is_altered { look_at(@latest, position) } else { @looks[at] })
       }
-      :moved(_) => endings.push(Ending { track, reason: :crowded })
+      :found(_, _) => endings.push(Ending { track, reason: :crowded })
       :lost(reason) => endings.push(Ending { track, reason })
     }
   }
 
-  @motion = agreement.scene_motion(live, @tracks.size, @options.max_motion_error)
-  @tracks = live.map(track => Track {
+  motion = agreement.scene_motion(live, @tracks.size, @options.max_motion_error)
+  judged = live.map(track => Track {
     ..track,
-    agreement: agreement.of(track, @motion, @options.max_motion_error),
+    agreement: agreement.of(track, motion, @options.max_motion_error),
   })
 
-  @looks = looks
-  endings
-}
-
-// Compares each track that was followed with its look, on all cores.
-fn Tracker.likenesses(self, outcomes: [Outcome]) -> List<Likeness> {
-  proved require outcomes.size == @looks.size
-  proved require every outcome in outcomes {
-    if outcome is :moved(end) { is_in_view(finest_of(@latest.levels), end) }
-  }
-
-  claim never panics
-  claim result.size == outcomes.size and every at, outcome in outcomes {
-    if outcome is :moved(end) { result[at] == @likeness(@looks[at], end) }
-  }
-
-  parallel.filled_by(outcomes.size, at => match outcomes[at] {
-    :moved(end) => @looks[at].compare(@latest.levels[0], end, @options.min_similarity)
-    :lost(_) => :other
-  })
+  Roll { live: judged, looks, endings, motion }
 }
 
 fn Tracker.start_tracks(edit self, frame: Frame, edit taken: Grid) {

@@ -1,10 +1,11 @@
 // Checks the rules in NOTES.md over whole videos, by what a caller sees.
 
-import corners { Agreement, Ending, Options, Point, Track, Tracker }
+import corners { Agreement, Ending, Motion, Options, Point, Track, Tracker }
 import math { pi }
 import random
 import ../core/pictures { Picture, draw, terrain }
-import ./plain/flow
+import ../core/tracker as real { hints_of }
+import ./plain/flow { no_shift }
 import ./plain/tracker as plain { distance }
 import ./plain/window { levels_of }
 
@@ -59,11 +60,18 @@ fn Books.record(edit self, tracks: [Track], endings: [Ending]) {
   @live = copy tracks
 }
 
-fn expect_returns(tracks: [Track], earlier: Picture, later: Picture) {
-  (from, to) = (levels_of(later, 5), levels_of(earlier, 5))
+fn expect_returns(tracks: [Track], earlier: Picture, later: Picture, motions: [Motion]) {
+  (before, after) = (levels_of(earlier, 5), levels_of(later, 5))
   for track in tracks {
     start = track.previous else continue
-    expect flow.search(from, to, track.position) is :found(back) and distance(back, start) <= 0.5
+
+    // The search back has the hint of the try that found the track, and a first try has none.
+    hints = [no_shift] + motions.map(motion => plain.whole_shift(motion, start))
+    expect hints.any(hint => {
+      flow.search(before, after, start, hint) == :found(track.position)
+        and flow.search(after, before, track.position, hint.times(-1.0)) is :found(back)
+        and distance(back, start) <= 0.5
+    })
   }
 }
 
@@ -108,7 +116,7 @@ fn play(events: [Event], spacing: Spacing) {
     endings = tracker.advance(picture.frame())
     expect_judged_rightly(tracker, books.live.size)
     books.record(tracker.tracks, endings)
-    expect_returns(tracker.tracks, earlier, picture)
+    expect_returns(tracker.tracks, earlier, picture, hints_of(tracker))
     expect_spaced_and_full(tracker.tracks, picture, F64(spacing))
     earlier = picture
   }

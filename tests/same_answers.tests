@@ -6,6 +6,7 @@ import ../bench/checksum
 import ../bench/shot { Shot }
 import ../core/pictures { Canvas, Picture, draw, draw_moved, gravel, in_light, terrain }
 import ./plain/tracker { PlainTracker }
+import ./scenes { cover, overlaid, picture_of }
 
 // Returns why the tracks ended.
 fn expect_plain_answers(video: [Picture], options: Options) -> List<Reason> {
@@ -42,7 +43,7 @@ test "a 1080p shot gets the plain answers for all of its 2,000 tracks" {
   expect corners.find(video[0].frame()).size > 1900
 
   // The second limit is so strict that many of the tracks fail it, wherever they are in the list.
-  (max_return_error, least) = each((0.5, 1), (0.01, 300))
+  (max_return_error, least) = each((0.5, 1), (0.01, 250))
   reasons = expect_plain_answers(video, Options { max_return_error })
   expect reasons.count(reason => reason == :failed_return) >= least
 }
@@ -127,6 +128,19 @@ test "each stricter limit on similarity ends more tracks" {
   })
 
   expect 0 == counts[0] < counts[1] < counts[2] < counts[3]
+}
+
+// With three levels, the first move leaves just some tracks to go by, and the others hardly any.
+test "jolts behind a still logo get the plain answers" {
+  set_time_limit(120s)
+  (scene, logo_side) = (each(Scene.all), each(0, 50))
+  size = (200, 120)
+  video = [0, 13, 38, 73, 53].map(left => {
+    view = picture_of((x, y) => scene.gray(x + left, y), size)
+    overlaid(view, picture_of(cover, size), (x, y) => max(x, y) < logo_side)
+  })
+
+  _ = expect_plain_answers(video, Options { min_spacing: 14, levels: 3, min_score: 0.1 })
 }
 
 test "a jump in the light gets the plain answers" {

@@ -5,7 +5,7 @@
 import corners { Ending, Motion, Options, Point, Reason, Track }
 import ../../core/fit { Move }
 import ../../core/pictures { Picture }
-import ./flow
+import ./flow { Pair, no_shift }
 import ./look { Look }
 import ./score { energies_of }
 import ./window { Window, levels_of }
@@ -21,18 +21,27 @@ pub data PlainTracker {
 
 pub fn PlainTracker.advance(edit self, picture: Picture) -> List<Ending> {
   earlier = replace(edit @latest, levels_of(picture, @options.levels))
-  count_before = @tracks.size
-  var endings = List<Ending>()
-  for track in replace(edit @tracks, []) {
-    position = @follow(earlier, track) catch reason {
-      endings.push(Ending { track, reason })
-      continue
-    }
+  (before, last_motion) = (copy @tracks, @motion)
+  var fates = before.map(track => @seek(earlier, track, no_shift))
+  first = fit.largest_group(moves_of(before, fates), 1.0)
+  if first is some(hint) { @seek_again(earlier, before, hint, edit fates) }
+  var endings = @settle(before, fates)
 
-    @tracks.push(Track { ..track, position, previous: track.position, age: track.age + 1 })
+  if @motion is none and last_motion is some(hint) {
+    @seek_again(earlier, before, hint, edit fates)
+    endings = @settle(before, fates)
   }
 
-  @judge(count_before)
+  if @motion is none and first is some(largest) {
+    others = moves_of(before, fates).filter(move => gap(largest, move) >= 8.0)
+    if shared_motion(others) is some(hint) { @seek_again(earlier, before, hint, edit fates) }
+    endings = @settle(before, fates)
+  }
+
+  for at, fate in fates {
+    if fate is :found(_, look) { @looks[before[at].number] = look }
+  }
+
   for (x, y) in corners_strongest_first(picture, @options.min_score) {
     position = Point { x: F64(x), y: F64(y) }
     if @is_clear(position, F64(@options.min_spacing)) {
@@ -45,30 +54,86 @@ pub fn PlainTracker.advance(edit self, picture: Picture) -> List<Ending> {
   endings
 }
 
-fn PlainTracker.follow(edit self, earlier: [Picture], track: Track) -> Point fails Reason {
+type Fate = found(Point, Look) | lost(Reason) | not_sought
+
+fn PlainTracker.seek(self, earlier: [Picture], track: Track, hint: Pair) -> Fate {
   start = track.position
   if (earlier[0].width, earlier[0].height) != (@latest[0].width, @latest[0].height) {
-    fail :resized
+    return :lost(:resized)
   }
 
-  end = match flow.search(earlier, @latest, start) {
+  end = match flow.search(earlier, @latest, start, hint) {
     :found(point) => point
-    :left_frame if flow.is_still_in_view(earlier, @latest, start) => fail :changed
-    :left_frame => fail :left_frame
-    :featureless => fail :featureless
+    :left_frame if flow.is_still_in_view(earlier, @latest, start) => return :lost(:changed)
+    :left_frame => return :lost(:left_frame)
+    :featureless => return :lost(:featureless)
   }
 
-  :found(back) = flow.search(@latest, earlier, end) else fail :failed_return
-  if distance(back, start) > @options.max_return_error { fail :failed_return }
+  :found(back) =
+    flow.search(@latest, earlier, end, hint.times(-1.0)) else return :lost(:failed_return)
+  if distance(back, start) > @options.max_return_error { return :lost(:failed_return) }
 
   similarity = Window.new(earlier[0], start.x, start.y).similarity(@latest[0], end.x, end.y)
-  if similarity < @options.min_similarity { fail :changed }
+  if similarity < @options.min_similarity { return :lost(:changed) }
 
   look = @looks.get(track.number) else panic("each track has a look")
-  @looks[track.number] =
-    look.carried_to(@latest[0], end, @options.min_similarity) else fail :changed
-  if not @is_clear(end, F64(@options.min_spacing) / 2.0) { fail :crowded }
-  end
+  :found(end, look.carried_to(@latest[0], end, @options.min_similarity) else return :lost(:changed))
+}
+
+// A find counts if it's within 8 pixels of where the hint takes the track, or of where the motion
+// that most of the finds share does.
+fn PlainTracker.seek_again(
+  self,
+  earlier: [Picture],
+  tracks: [Track],
+  hint: Motion,
+  edit fates: [Fate],
+) {
+  finds = List.filled_by(tracks.size, at => {
+    if fates[at] is :found(_, _) { return Fate.not_sought }
+    @seek(earlier, tracks[at], whole_shift(hint, tracks[at].position))
+  })
+
+  shared = shared_motion(moves_of(tracks, finds)) else hint
+  for at, find in finds {
+    :found(to, _) = find else continue
+    move = Move { from: tracks[at].position, to }
+    if min(gap(hint, move), gap(shared, move)) < 8.0 { fates[at] = find }
+  }
+}
+
+fn moves_of(tracks: [Track], fates: [Fate]) -> List<Move> {
+  var moves = List<Move>()
+  for at, fate in fates {
+    if fate is :found(to, _) { moves.push(Move { from: tracks[at].position, to }) }
+  }
+
+  moves
+}
+
+// At least three of the moves share it, and over half.
+fn shared_motion(moves: [Move]) -> Motion? {
+  motion = try fit.largest_group(moves, 1.0)
+  count = moves.count(move => gap(motion, move) < 1.0)
+  if count >= max(3, moves.size / 2 + 1) { motion } else { none }
+}
+
+// Sets the live tracks and the motion, and returns the endings.
+fn PlainTracker.settle(edit self, before: [Track], fates: [Fate]) -> List<Ending> {
+  var endings = List<Ending>()
+  @tracks.clear()
+  for at, track in before {
+    match fates[at] {
+      :found(position, _) if @is_clear(position, F64(@options.min_spacing) / 2.0) =>
+        @tracks.push(Track { ..track, position, previous: track.position, age: track.age + 1 })
+      :found(_, _) => endings.push(Ending { track, reason: :crowded })
+      :lost(reason) => endings.push(Ending { track, reason })
+      :not_sought => panic("each track gets a first try")
+    }
+  }
+
+  @judge(before.size)
+  endings
 }
 
 fn PlainTracker.judge(edit self, count_before: Int) {
@@ -97,11 +162,23 @@ fn moved(motion: Motion, point: Point) -> (F64, F64) {
   )
 }
 
+pub fn whole_shift(motion: Motion, point: Point) -> Pair {
+  (x, y) = moved(motion, point)
+  Pair { x: (x - point.x).round(), y: (y - point.y).round() }
+}
+
+fn gap(motion: Motion, move: Move) -> F64 {
+  (x, y) = moved(motion, move.from)
+  (across, down) = (x - move.to.x, y - move.to.y)
+  (across * across + down * down).sqrt()
+}
+
 // How far a motion takes a track's previous position from its new one.
 pub fn miss(motion: Motion, track: Track) -> F64 {
-  (x, y) = moved(motion, track.previous else panic("a new track can't be judged"))
-  (across, down) = (x - track.position.x, y - track.position.y)
-  (across * across + down * down).sqrt()
+  gap(motion, Move {
+    from: track.previous else panic("a new track can't be judged"),
+    to: track.position,
+  })
 }
 
 fn PlainTracker.is_clear(self, place: Point, room: F64) -> Bool {

@@ -1,0 +1,226 @@
+// Seeks each track in the next frame, and seeks a lost one again where a motion would take it.
+
+import parallel
+import ./fit { Move }
+import ./flow { are_alike, finest_of }
+import ./follow { Lead, Reason, is_in_frame }
+import ./frame { Point }
+import ./lanes { Pair }
+import ./look { Likeness, Look, is_in_view }
+import ./motion { Motion }
+import ./options { Options }
+import ./pyramid { Pyramid }
+
+// A track that's found has passed every check but the one for crowding. If it's altered, it needs a
+// new look.
+pub type Fate = found(place: Point, is_altered: Bool) | lost(Reason)
+
+// Moves that miss a motion by less than this are one group, whatever the caller counts as agreeing.
+const together = 1.0
+
+// Every try is another chance to find a look-alike. So a find only counts if it's within half a
+// window of where the other tracks say that it should be.
+const max_miss = 8.0
+
+// One more try for the lost tracks. They were sought where `hint` takes them, and `corrected` is
+// the motion that most of the finds share, if that's known.
+pub data Retry { hint: Motion, corrected: Motion }
+
+fn Retry.accepts(self, move: Move) -> Bool {
+  is_near(move, @hint, max_miss) or is_near(move, @corrected, max_miss)
+}
+
+// Follows each lead, and compares what it finds with the look at the same index.
+pub fn seek_all(
+  earlier: Pyramid,
+  later: Pyramid,
+  leads: [Lead],
+  looks: [Frozen<Look>],
+  options: Options,
+) -> List<Fate> {
+  proved require looks.size == leads.size, follow.can_follow(earlier, later, leads)
+  claim never panics
+  claim terminates
+  claim result.size == leads.size and every at, lead in leads {
+    identical(result[at], of_try(earlier, later, lead, looks[at], options))
+  }
+
+  outcomes = follow.follow_all(earlier, later, leads, options)
+  parallel.filled_by(outcomes.size, at => match outcomes[at] {
+    :moved(end) => match looks[at].compare(later.levels[0], end, options.min_similarity) {
+      :same => Fate.found(end, false)
+      :altered => :found(end, true)
+      :other => :lost(:changed)
+    }
+    :lost(reason) => :lost(reason)
+  })
+}
+
+// How the tracks that were found say that the scene moved, however few they are. It's none if all
+// were found, since there's then nothing to seek.
+pub fn first_hint(starts: [Point], fates: [Fate]) -> Motion? {
+  proved require fates.size == starts.size
+  claim never panics
+  claim terminates
+
+  moves = moves_of(starts, fates)
+  if moves.size < fates.size { fit.largest_group(moves, together) } else { none }
+}
+
+// How the tracks moved that went somewhere else, in case the first hint only came from something
+// like a logo.
+pub fn rival_hint(starts: [Point], fates: [Fate], first: Motion) -> Motion? {
+  proved require fates.size == starts.size
+  claim never panics
+  claim terminates
+
+  common_motion(moves_of(starts, fates).filter(move => not is_near(move, first, max_miss)))
+}
+
+// Gives each lost track another try. One that isn't found keeps the reason that it had.
+pub fn try_again(
+  earlier: Pyramid,
+  later: Pyramid,
+  starts: [Point],
+  looks: [Frozen<Look>],
+  options: Options,
+  hint: Motion,
+  edit fates: [Fate],
+) -> Retry {
+  proved require looks.size == starts.size, fates.size == starts.size
+  proved require are_alike(earlier.levels, later.levels)
+  proved require every start in starts { is_in_frame(earlier, start) }
+  claim never panics
+  claim terminates
+  claim identical(result.hint, hint)
+  claim every at, start in starts {
+    identical(
+      fates[at],
+      of_retry(earlier, later, start, looks[at], options, result, (old fates)[at]),
+    )
+  }
+
+  lost = List.filled_by(fates.size, at => at).filter(at => fates[at] is :lost(_))
+  leads = lost.map(at => lead_of(starts[at], hint))
+  tries = seek_all(earlier, later, leads, lost.map(at => looks[at]), options)
+  corrected = common_motion(moves_of(lost.map(at => starts[at]), tries)) else hint
+  retry = Retry { hint, corrected }
+  for k, at in lost {
+    if tries[k] is :found(to, _) and retry.accepts(Move { from: starts[at], to }) {
+      fates[at] = tries[k]
+    }
+  }
+
+  retry
+}
+
+fn moves_of(starts: [Point], fates: [Fate]) -> List<Move> {
+  proved require fates.size == starts.size
+
+  var moves = List<Move>()
+  moves.reserve(fates.size)
+  for at, fate in fates {
+    if fate is :found(to, _) { moves.push(Move { from: starts[at], to }) }
+  }
+
+  moves
+}
+
+// The motion that most of the moves share. Any two fit some motion, so it takes three.
+fn common_motion(moves: [Move]) -> Motion? {
+  if moves.size < 3 { return none }
+  motion = try fit.largest_group(moves, together)
+  count = moves.count(move => is_near(move, motion, together))
+  if count >= 3 and 2 * count > moves.size { motion } else { none }
+}
+
+inline fn is_near(move: Move, motion: Motion, distance: F64) -> Bool {
+  miss = motion.place_of(move.from.x, move.from.y).minus(Pair { x: move.to.x, y: move.to.y })
+  miss.is_shorter_than(distance)
+}
+
+// A lead's hint is in whole pixels, since the look nearby tries whole shifts from it.
+pub fn lead_of(start: Point, motion: Motion) -> Lead {
+  claim identical(result.start, start)
+
+  place = motion.place_of(start.x, start.y)
+  Lead { start, hint: Pair { x: (place.x - start.x).round(), y: (place.y - start.y).round() } }
+}
+
+// What follows are the terms that the claims use.
+
+// What becomes of a track at the first try, and then at each of the others.
+pub spec fn of_tries(
+  earlier: Pyramid,
+  later: Pyramid,
+  start: Point,
+  look: Look,
+  options: Options,
+  retries: [Retry],
+) -> Fate {
+  opaque
+
+  decreases retries.size
+
+  // A track that's found at the first try stays where it was found, and one that's never found
+  // ends for the first try's reason.
+  spec first = of_try(earlier, later, Lead { start }, look, options)
+  claim if first is :found(_, _) or result is :lost(_) { identical(result, first) }
+
+  // One that's saved has passed all that a first try has to.
+  claim identical(result, first) or any retry in retries {
+    identical(result, of_try(earlier, later, lead_of(start, retry.hint), look, options))
+  }
+
+  last = retries.last() else return of_try(earlier, later, Lead { start }, look, options)
+  before = of_tries(earlier, later, start, look, options, retries[..retries.size - 1])
+  of_retry(earlier, later, start, look, options, last, before)
+}
+
+pub spec fn of_retry(
+  earlier: Pyramid,
+  later: Pyramid,
+  start: Point,
+  look: Look,
+  options: Options,
+  retry: Retry,
+  before: Fate,
+) -> Fate {
+  again = of_try(earlier, later, lead_of(start, retry.hint), look, options)
+  if before is :lost(_) and again is :found(to, _) and retry.accepts(Move { from: start, to }) {
+    again
+  } else {
+    before
+  }
+}
+
+pub spec fn of_try(
+  earlier: Pyramid,
+  later: Pyramid,
+  lead: Lead,
+  look: Look,
+  options: Options,
+) -> Fate {
+  opaque
+
+  match follow.outcome_of(earlier, later, lead, options) {
+    :moved(end) => match likeness_in(later, look, end, options.min_similarity) {
+      :same => :found(end, false)
+      :altered => :found(end, true)
+      :other => :lost(:changed)
+    }
+    :lost(reason) => :lost(reason)
+  }
+}
+
+pub spec fn likeness_in(
+  pyramid: Pyramid,
+  look: Look,
+  place: Point,
+  min_similarity: F64,
+) -> Likeness {
+  opaque
+
+  level = finest_of(pyramid.levels)
+  if is_in_view(level, place) { look.compare(level, place, min_similarity) } else { :other }
+}
