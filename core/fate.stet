@@ -27,6 +27,9 @@ const max_miss = 8.0
 pub data Retry { hint: Motion, corrected: Motion }
 
 fn Retry.accepts(self, move: Move) -> Bool {
+  claim never panics
+  claim terminates
+
   is_near(move, @hint, max_miss) or is_near(move, @corrected, max_miss)
 }
 
@@ -106,6 +109,17 @@ pub fn try_again(
   corrected = common_motion(moves_of(lost.map(at => starts[at]), tries)) else hint
   retry = Retry { hint, corrected }
   for k, at in lost {
+    invariant every i, start in starts {
+      identical(
+        fates[i],
+        if lost[..k].has(i) {
+          of_retry(earlier, later, start, looks[i], options, retry, (old fates)[i])
+        } else {
+          (old fates)[i]
+        },
+      )
+    }
+
     if tries[k] is :found(to, _) and retry.accepts(Move { from: starts[at], to }) {
       fates[at] = tries[k]
     }
@@ -141,6 +155,8 @@ inline fn is_near(move: Move, motion: Motion, distance: F64) -> Bool {
 
 // A lead's hint is in whole pixels, since the look nearby tries whole shifts from it.
 pub fn lead_of(start: Point, motion: Motion) -> Lead {
+  claim never panics
+  claim terminates
   claim identical(result.start, start)
 
   place = motion.place_of(start.x, start.y)
@@ -170,6 +186,15 @@ pub spec fn of_tries(
   // One that's saved has passed all that a first try has to.
   claim identical(result, first) or any retry in retries {
     identical(result, of_try(earlier, later, lead_of(start, retry.hint), look, options))
+  }
+
+  claim if result is :found(end, is_altered) {
+    tracks_back_at_some_try(earlier, later, start, end, options.max_return_error, retries)
+      and has_passed(later, look, end, is_altered, options.min_similarity)
+  }
+
+  claim if never_returns(earlier, later, start, options.max_return_error, retries) {
+    result is :lost(:failed_return)
   }
 
   last = retries.last() else return of_try(earlier, later, Lead { start }, look, options)
@@ -203,6 +228,15 @@ pub spec fn of_try(
 ) -> Fate {
   opaque
 
+  claim if result is :found(end, is_altered) {
+    follow.tracks_back(earlier, later, lead, end, options.max_return_error)
+      and follow.returns_home(earlier, later, lead, options.max_return_error)
+      and has_passed(later, look, end, is_altered, options.min_similarity)
+  }
+
+  claim (result is :lost(:failed_return))
+    == follow.fails_to_return(earlier, later, lead, options.max_return_error)
+
   match follow.outcome_of(earlier, later, lead, options) {
     :moved(end) => match likeness_in(later, look, end, options.min_similarity) {
       :same => :found(end, false)
@@ -213,12 +247,51 @@ pub spec fn of_try(
   }
 }
 
-pub spec fn likeness_in(
-  pyramid: Pyramid,
+// The place is in view, and its look either still matches or has only been altered.
+pub spec fn has_passed(
+  later: Pyramid,
   look: Look,
   place: Point,
+  is_altered: Bool,
   min_similarity: F64,
-) -> Likeness {
+) -> Bool {
+  is_in_frame(later, place)
+    and is_in_view(finest_of(later.levels), place)
+    and likeness_in(later, look, place, min_similarity) == if is_altered { :altered } else { :same }
+}
+
+// The search back from `end` came to near `start`, with no hint or with that of some retry.
+pub spec fn tracks_back_at_some_try(
+  earlier: Pyramid,
+  later: Pyramid,
+  start: Point,
+  end: Point,
+  limit: F64,
+  retries: [Retry],
+) -> Bool {
+  opaque
+
+  follow.tracks_back(earlier, later, Lead { start }, end, limit) or any retry in retries {
+    follow.tracks_back(earlier, later, lead_of(start, retry.hint), end, limit)
+  }
+}
+
+// The first try found the point ahead but not back, and no retry found it both ways.
+pub spec fn never_returns(
+  earlier: Pyramid,
+  later: Pyramid,
+  start: Point,
+  limit: F64,
+  retries: [Retry],
+) -> Bool {
+  opaque
+
+  follow.fails_to_return(earlier, later, Lead { start }, limit) and every retry in retries {
+    not follow.returns_home(earlier, later, lead_of(start, retry.hint), limit)
+  }
+}
+
+spec fn likeness_in(pyramid: Pyramid, look: Look, place: Point, min_similarity: F64) -> Likeness {
   opaque
 
   level = finest_of(pyramid.levels)

@@ -5,7 +5,7 @@ import ./frame { Point }
 import ./lanes { Lanes, Pair, Pairs, has }
 import ./options { Options }
 import ./planes { around, is_inside }
-import ./pyramid { Pyramid }
+import ./pyramid { Level, Pyramid }
 import ./window { Windows }
 
 // Why a track ended.
@@ -37,6 +37,11 @@ pub spec fn tracks_back(
     and back.distance_to(lead.start) <= limit
 }
 
+// A point is found ahead, and tracks back.
+pub spec fn returns_home(earlier: Pyramid, later: Pyramid, lead: Lead, limit: F64) -> Bool {
+  found_from(earlier, later, lead) is :found(end) and tracks_back(earlier, later, lead, end, limit)
+}
+
 // A point is found ahead, but doesn't track back.
 pub spec fn fails_to_return(earlier: Pyramid, later: Pyramid, lead: Lead, limit: F64) -> Bool {
   found_from(earlier, later, lead) is :found(end)
@@ -53,8 +58,12 @@ pub spec fn outcome_of(earlier: Pyramid, later: Pyramid, lead: Lead, options: Op
 
   claim (result is :lost(:failed_return))
     == fails_to_return(earlier, later, lead, options.max_return_error)
-  claim if result is :moved(end) { is_in_frame(later, end) }
+  claim if result is :moved(_) { returns_home(earlier, later, lead, options.max_return_error) }
   claim if result is :moved(end) { is_inside(finest_of(later.levels), pair_of(end), 7.5) }
+  claim if result is :moved(end) { is_in_frame(later, end) } by {
+    if result is :moved(end) { is_in_frame_too(finest_of(later.levels), pair_of(end)) }
+  }
+
   claim result is not :lost(:crowded | :resized | :stopped)
 
   match found_from(earlier, later, lead) {
@@ -72,6 +81,11 @@ pub spec fn outcome_of(earlier: Pyramid, later: Pyramid, lead: Lead, options: Op
 
 pub spec fn is_in_frame(pyramid: Pyramid, point: Point) -> Bool {
   is_inside(finest_of(pyramid.levels), pair_of(point), 0.0)
+}
+
+proof fn is_in_frame_too(level: Level, place: Pair) {
+  require is_inside(level, place, 7.5)
+  claim is_inside(level, place, 0.0)
 }
 
 pub spec fn can_follow(earlier: Pyramid, later: Pyramid, leads: [Lead]) -> Bool {

@@ -8,7 +8,7 @@ part nearby_proof
 
 import ./lanes { Pair }
 import ./planes { Plane, Tile, covariance, dot, is_near, midway }
-import ./pyramid { Level }
+import ./pyramid { Extent, Level }
 import ./rows {
   Block, Rows, Sums, add_products, are_pixels, are_sums, area, blend_across, depth, fold, holds,
   minus, no_sums, ones, plus, side, small_total, weights,
@@ -208,8 +208,12 @@ pub inline fn mismatches(first: Level, second: Level, here: Pair, there: Pair) -
     }
   }
 
-  (own_column, own_row) = (first_pixel(here.x), first_pixel(here.y))
-  (column, row) = (first_pixel(there.x), first_pixel(there.y))
+  (own_column, own_row) =
+    (first_pixel(here.x, proof_only(first.width)), first_pixel(here.y, proof_only(first.height)))
+  (column, row) = (
+    first_pixel(there.x, proof_only(second.width)),
+    first_pixel(there.y, proof_only(second.height)),
+  )
   spec own = Tile { level: first, left: own_column, top: own_row }
   spec whole = Tile { level: second, left: column - reach, top: row - reach }
   wanted = Wanted.new(first, own_column, own_row)
@@ -287,7 +291,12 @@ pub inline fn mismatches(first: Level, second: Level, here: Pair, there: Pair) -
   found
 }
 
-inline fn first_pixel(middle: F64) -> Int { middle.round().to_int_clamped() - side / 2 }
+inline fn first_pixel(middle: F64, size: ProofOnly<Extent>) -> Int {
+  proved require -9.0 <= middle <= F64(size - 1) - -9.0
+  claim result == middle.round().to_int_clamped() - 8 and -17 <= result <= size
+
+  middle.round().to_int_clamped() - side / 2
+}
 
 // The variance of the difference between the window at the pixel nearest `here` and the one that's
 // shifted from `there` in another level, in gray levels squared.

@@ -5,7 +5,7 @@ import ./fate { Fate, Retry }
 import ./flow { are_alike, finest_of }
 import ./follow { Lead, Reason, is_in_frame }
 import ./frame { Frame, Point, Side }
-import ./look { Likeness, Look, is_in_view }
+import ./look { Look, is_in_view }
 import ./motion { Motion }
 import ./options { Options }
 import ./pyramid { Pyramid }
@@ -106,19 +106,24 @@ pub fn Tracker.advance(edit self, frame: Frame) -> List<Ending> {
 
   claim new_ones_have_their_looks(@tracks, @looks, @latest)
 
-  // One that fails that check ends in this frame, and for that reason.
+  // One that fails that check at every try ends in this frame, and for that reason.
   claim every was in old @tracks {
     if (old @latest).has_size_of(frame)
-        and follow.fails_to_return(
-          @earlier,
-          @latest,
-          Lead { start: was.position },
-          @options.max_return_error,
+        and fate.never_returns(
+          @earlier, @latest, was.position, @options.max_return_error, @retries,
         ) {
       any ending in result {
         identical(ending.track, was) and ending.reason == :failed_return
       }
     }
+  }
+
+  claim are_judged(@tracks, @motion, (old @tracks).size, @options.max_motion_error)
+  claim (old @latest).has_size_of(frame) or @motion is none
+
+  // There's only no motion once the lost tracks have been sought by the last one.
+  claim if (old @latest).has_size_of(frame) and @motion is none and old @motion is some(last) {
+    any retry in @retries { identical(retry.hint, last) }
   }
 
   claim have_elbow_room(@tracks, @options.min_spacing)
@@ -146,7 +151,7 @@ pub fn Tracker.stop(edit self) -> List<Ending> {
   claim terminates
   claim identical(result, (old @tracks).map(track => Ending { track, reason: :stopped }))
   claim @tracks.is_empty() and @started == old @started and identical(@options, old @options)
-  claim identical(@latest, old @latest)
+  claim identical(@latest, old @latest) and @motion is none
 
   @end_all(:stopped)
 }
@@ -170,6 +175,11 @@ fn Tracker.follow_tracks(edit self, edit taken: Grid) -> List<Ending> {
   }
 
   claim every ending in result { @explains(old @tracks, old @looks, ending) }
+  claim are_judged(@tracks, @motion, (old @tracks).size, @options.max_motion_error)
+  claim if @motion is none and old @motion is some(last) {
+    any retry in @retries { identical(retry.hint, last) }
+  }
+
   claim have_elbow_room(@tracks, @options.min_spacing)
   claim identical(taken.points, positions(@tracks)) and taken.max_distance == old taken.max_distance
 
@@ -198,6 +208,13 @@ fn Tracker.follow_tracks(edit self, edit taken: Grid) -> List<Ending> {
 }
 
 fn Tracker.try_again(self, hint: Motion, edit fates: [Fate], edit retries: List<Retry>) {
+  proved require are_alike(@earlier.levels, @latest.levels), fates.size == @tracks.size
+  claim never panics
+  claim if @has_tried(old retries, old fates) { @has_tried(retries, fates) }
+  claim retries.size == (old retries).size + 1
+    and identical(retries[..retries.size - 1], old retries)
+  claim identical(retries[retries.size - 1].hint, hint)
+
   starts = @tracks.map(track => track.position)
   retries.push(fate.try_again(@earlier, @latest, starts, @looks, @options, hint, edit fates))
 }
@@ -207,6 +224,19 @@ type Roll { live: List<Track>, looks: List<Frozen<Look>>, endings: List<Ending>,
 
 // Leaves just the positions of the tracks that would carry on in `taken`.
 fn Tracker.roll_call(self, fates: [Fate], edit taken: Grid) -> Roll {
+  proved require fates.size == @tracks.size, taken.max_distance == @options.min_spacing
+  proved require every outcome in fates {
+    if outcome is :found(end, _) {
+      is_in_frame(@latest, end) and is_in_view(finest_of(@latest.levels), end)
+    }
+  }
+
+  claim never panics except [count_is_full]
+  claim @has_called(fates, @tracks.size, result.live, result.looks, result.endings)
+  claim are_judged(result.live, result.motion, @tracks.size, @options.max_motion_error)
+  claim identical(taken.points, positions(result.live))
+    and taken.max_distance == old taken.max_distance
+
   // Without this limit, a scene that keeps shrinking would pile up tracks without end. It's well
   // under the spacing, so that new neighbors don't end each other as soon as they move.
   elbow_room = F64(taken.max_distance) / 2.0
@@ -216,6 +246,9 @@ fn Tracker.roll_call(self, fates: [Fate], edit taken: Grid) -> Roll {
   live.reserve(@tracks.size)
   looks.reserve(@looks.size)
   for at, track in @tracks {
+    invariant @has_called(fates, at, live, looks, endings)
+    invariant identical(taken.points, positions(live))
+
     match fates[at] {
       :found(position, is_altered) if taken.is_clear(position, elbow_room) => {
         taken.add(position)
@@ -250,6 +283,7 @@ fn Tracker.start_tracks(edit self, frame: Frame, edit taken: Grid) {
     track = @tracks[at]
     track.previous is none
       and track.age == 0
+      and track.agreement == :unjudged
       and track.number > old @started
       and select.is_off_edges(frame, track.position)
       and select.is_corner_at(frame, @options.min_score, track.position)
@@ -270,6 +304,7 @@ fn Tracker.start_tracks(edit self, frame: Frame, edit taken: Grid) {
       track = @tracks[old @tracks.size + k]
       track.previous is none
         and track.age == 0
+        and track.agreement == :unjudged
         and track.number > old @started
         and identical(track.position, corners[k].position)
     }
@@ -325,37 +360,68 @@ spec fn continues(was: Track, track: Track) -> Bool {
 
 // `track` is `was` a frame later, has passed the backward check, and has the look that it should.
 spec fn Tracker.carries_on(self, was: Track, old_look: Look, track: Track, look: Look) -> Bool {
-  continues(was, track)
-    and @follows_from(old_look, track.position, look)
-    and follow.outcome_of(@earlier, @latest, Lead { start: was.position }, @options) is :moved(end)
-    and identical(end, track.position)
-    and follow.tracks_back(
-      @earlier,
-      @latest,
-      Lead { start: was.position },
-      track.position,
-      @options.max_return_error,
+  is_kept(@latest, was, old_look, @fate_of(was, old_look), track, look)
+    and fate.tracks_back_at_some_try(
+      @earlier, @latest, was.position, track.position, @options.max_return_error, @retries,
     )
 }
 
-spec fn Tracker.follows_from(self, old_look: Look, place: Point, look: Look) -> Bool {
-  match @likeness(old_look, place) {
-    :same => identical(look, old_look)
-    :altered => is_look_at(@latest, place, look)
-    :other => false
+spec fn Tracker.fate_of(self, was: Track, look: Look) -> Fate {
+  fate.of_tries(@earlier, @latest, was.position, look, @options, @retries)
+}
+
+// The fates are what those tries come to.
+spec fn Tracker.has_tried(self, retries: [Retry], fates: [Fate]) -> Bool {
+  fates.size == @tracks.size and @looks.size == @tracks.size and every at, track in @tracks {
+    identical(
+      fates[at],
+      fate.of_tries(@earlier, @latest, track.position, @looks[at], @options, retries),
+    )
   }
 }
 
-spec fn Tracker.likeness(self, look: Look, place: Point) -> Likeness {
-  likeness_in(@latest, look, place, @options.min_similarity)
+// Each of the first `count` tracks is live or has ended, as its fate and the older ones call for.
+spec fn Tracker.has_called(
+  self,
+  fates: [Fate],
+  count: Int,
+  live: [Track],
+  looks: [Frozen<Look>],
+  endings: [Ending],
+) -> Bool {
+  0 <= count <= @tracks.size
+    and @tracks.size == @looks.size == fates.size
+    and are_accounted_for(@tracks[..count], live, endings)
+    and are_in_order(live, @started)
+    and looks.size == live.size
+    and (every j, kept in live {
+      any k in 0..count {
+        is_kept(@latest, @tracks[k], @looks[k], fates[k], kept, looks[j])
+      }
+    })
+    and (every ending in endings {
+      any k in 0..count {
+        identical(ending.track, @tracks[k])
+          and is_explained(ending, fates[k], live, @options.min_spacing)
+      }
+    })
+    and have_elbow_room(live, @options.min_spacing)
+    and every kept in live { is_in_frame(@latest, kept.position) }
 }
 
-// This doesn't take the tracker, so that a proof needn't look inside it when other fields change.
-spec fn likeness_in(pyramid: Pyramid, look: Look, place: Point, min_similarity: F64) -> Likeness {
-  opaque
-
-  level = finest_of(pyramid.levels)
-  if is_in_view(level, place) { look.compare(level, place, min_similarity) } else { :other }
+// The track is just where it was found, and only has a new look if it's altered.
+spec fn is_kept(
+  latest: Pyramid,
+  was: Track,
+  old_look: Look,
+  outcome: Fate,
+  track: Track,
+  look: Look,
+) -> Bool {
+  continues(was, track)
+    and outcome is :found(end, is_altered)
+    and identical(end, track.position)
+    and if is_altered { is_look_at(latest, end, look) } else { identical(look, old_look) }
 }
 
 // The look is what's around that place in the frame.
@@ -371,21 +437,28 @@ spec fn Tracker.explains(self, before: [Track], looks: [Frozen<Look>], ending: E
   any at, look in looks {
     at < before.size
       and identical(ending.track, before[at])
-      and @explains_among(@tracks, look, ending)
+      and is_explained(ending, @fate_of(before[at], look), @tracks, @options.min_spacing)
   }
 }
 
-// One that was followed is only ended if it lost its look, or came within half the spacing of an
-// older, live track.
-spec fn Tracker.explains_among(self, live: [Track], look: Look, ending: Ending) -> Bool {
-  match follow.outcome_of(@earlier, @latest, Lead { start: ending.track.position }, @options) {
+// One that was found is only ended if it came within half the spacing of an older, live track.
+spec fn is_explained(ending: Ending, outcome: Fate, live: [Track], spacing: Side) -> Bool {
+  match outcome {
     :lost(reason) => ending.reason == reason
-    :moved(end) if @likeness(look, end) == :other => ending.reason == :changed
-    :moved(end) => ending.reason == :crowded and any older in live {
-      older.number < ending.track.number
-        and not are_apart(older.position, end, @options.min_spacing)
+    :found(end, _) => ending.reason == :crowded and any older in live {
+      older.number < ending.track.number and not are_apart(older.position, end, spacing)
     }
   }
+}
+
+// There's only a motion if enough of the tracks agree with it, and each is judged by it.
+spec fn are_judged(tracks: [Track], motion: Motion?, count_before: Int, distance: F64) -> Bool {
+  opaque
+
+  (motion is not some(given) or agreement.is_backed(given, tracks, count_before, distance))
+    and every track in tracks {
+      track.agreement == agreement.by_formula(track, motion, distance)
+    }
 }
 
 // No track that was followed is within half the spacing of an older one.
