@@ -121,7 +121,7 @@ pub fn Tracker.advance(edit self, frame: Frame) -> List<Ending> {
   claim are_judged(@tracks, @motion, (old @tracks).size, @options.max_motion_error)
   claim (old @latest).has_size_of(frame) or @motion is none
 
-  // There's only no motion once the lost tracks have been sought by the last one.
+  // Before it gives no motion, it seeks the lost tracks by the last one.
   claim if (old @latest).has_size_of(frame) and @motion is none and old @motion is some(last) {
     any retry in @retries { identical(retry.hint, last) }
   }
@@ -189,16 +189,17 @@ fn Tracker.follow_tracks(edit self, edit taken: Grid) -> List<Ending> {
   first = fate.first_hint(starts, fates)
   if first is some(hint) { @try_again(hint, edit fates, edit retries) }
 
+  // Unless half of the tracks stand behind a motion, the lost ones may belong to a larger group.
   var roll = @roll_call(fates, edit taken)
-  if roll.motion is none and @motion is some(last) {
-    @try_again(last, edit fates, edit retries)
-    roll = @roll_call(fates, edit taken)
-  }
-
-  if roll.motion is none
+  if 2 * roll.live.count(track => track.agreement == :agrees) < @tracks.size
       and first is some(hint)
       and fate.rival_hint(starts, fates, hint) is some(rival) {
     @try_again(rival, edit fates, edit retries)
+    roll = @roll_call(fates, edit taken)
+  }
+
+  if roll.motion is none and @motion is some(last) {
+    @try_again(last, edit fates, edit retries)
     roll = @roll_call(fates, edit taken)
   }
 

@@ -104,6 +104,15 @@ test "a scene is followed through a jolt, though a logo kept more tracks at the 
   expect is_within(next.motion, 0.1, truth)
 }
 
+test "a scene is followed through a jolt, though a still part of the frame would give a motion" {
+  truth = shift(50.0, 0.0)
+  still = picture_of(cover)
+  first = overlaid(picture_of(gravel), still, (_, y) => y < 170)
+  next = step_between(first, overlaid(moved(gravel, truth), still, (_, y) => y < 170))
+  expect 4 * next.kept(shift(0.0, 0.0), next.before).size > next.before.size
+  expect is_within(next.motion, 0.1, truth)
+}
+
 // A frame of 300 by 100 in which each thing is a 20 by 20 piece of gravel, given by its number and
 // its left side.
 fn things(places: [(Int, Int)]) -> Picture {

@@ -27,14 +27,15 @@ pub fn PlainTracker.advance(edit self, picture: Picture) -> List<Ending> {
   if first is some(hint) { @seek_again(earlier, before, hint, edit fates) }
   var endings = @settle(before, fates)
 
-  if @motion is none and last_motion is some(hint) {
-    @seek_again(earlier, before, hint, edit fates)
+  agreeing = @tracks.count(track => track.agreement == :agrees)
+  if F64(agreeing) < F64(before.size) / 2.0 and first is some(largest) {
+    others = moves_of(before, fates).filter(move => gap(largest, move) >= 8.0)
+    if shared_motion(others) is some(hint) { @seek_again(earlier, before, hint, edit fates) }
     endings = @settle(before, fates)
   }
 
-  if @motion is none and first is some(largest) {
-    others = moves_of(before, fates).filter(move => gap(largest, move) >= 8.0)
-    if shared_motion(others) is some(hint) { @seek_again(earlier, before, hint, edit fates) }
+  if @motion is none and last_motion is some(hint) {
+    @seek_again(earlier, before, hint, edit fates)
     endings = @settle(before, fates)
   }
 
