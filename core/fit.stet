@@ -124,9 +124,14 @@ fn likeliest(moves: [Move]) -> Guess {
 fn Guess.refitted(self, moves: [Move], distance: Distance) -> Guess {
   claim never panics
 
-  var guess = self, reach = close, count = 0
+  var guess = self, reach = close, count = 0, group = List<Move>()
+  group.reserve(moves.size)
   for _ in 0..max_refits {
-    group = moves.filter(move => guess.fits(move, reach))
+    group.clear()
+    for move in moves {
+      if guess.fits(move, reach) { group.push(move) }
+    }
+
     if group.is_empty() or group.size == count { break }
     (guess, count) = (Guess.through(group), group.size)
 

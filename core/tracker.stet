@@ -36,7 +36,7 @@ pub unique type Tracker {
   pub readonly motion: Motion?,
 
   // What each of the tracks looked like when it started, or when it was last found to be `altered`.
-  // They're shared, since copying them all for each frame would slow it down.
+  // They're behind pointers, since moving them all for each frame would slow it down.
   looks: List<Frozen<Look>>,
 
   // How many tracks have ever started, which is also the highest number so far.
@@ -203,8 +203,10 @@ fn Tracker.follow_tracks(edit self, edit taken: Grid) -> List<Ending> {
     roll = @roll_call(fates, edit taken)
   }
 
-  Roll { live, looks, endings, motion } = take roll
-  (@tracks, @looks, @motion, @retries) = (live, looks, motion, retries)
+  Roll { live, sources, endings, motion } = take roll
+  keep_looks(edit @looks, sources, fates, @latest)
+  (@tracks, @motion, @retries) = (live, motion, retries)
+  prove every at, was in old @tracks { identical(fates[at], @fate_of(was, (old @looks)[at])) }
   endings
 }
 
@@ -220,20 +222,16 @@ fn Tracker.try_again(self, hint: Motion, edit fates: [Fate], edit retries: List<
   retries.push(fate.try_again(@earlier, @latest, starts, @looks, @options, hint, edit fates))
 }
 
-// How things would stand if no track got another try.
-type Roll { live: List<Track>, looks: List<Frozen<Look>>, endings: List<Ending>, motion: Motion? }
+// How things would stand if no track got another try. `sources` has the index that each live
+// track had before.
+type Roll { live: List<Track>, sources: List<Int>, endings: List<Ending>, motion: Motion? }
 
 // Leaves just the positions of the tracks that would carry on in `taken`.
 fn Tracker.roll_call(self, fates: [Fate], edit taken: Grid) -> Roll {
   proved require fates.size == @tracks.size, taken.max_distance == @options.min_spacing
-  proved require every outcome in fates {
-    if outcome is :found(end, _) {
-      is_in_frame(@latest, end) and is_in_view(finest_of(@latest.levels), end)
-    }
-  }
-
+  proved require are_found_in_view(@latest, fates)
   claim never panics except [count_is_full]
-  claim @has_called(fates, @tracks.size, result.live, result.looks, result.endings)
+  claim @has_called(fates, @tracks.size, result.live, result.sources, result.endings)
   claim are_judged(result.live, result.motion, @tracks.size, @options.max_motion_error)
   claim identical(taken.points, positions(result.live))
     and taken.max_distance == old taken.max_distance
@@ -243,18 +241,18 @@ fn Tracker.roll_call(self, fates: [Fate], edit taken: Grid) -> Roll {
   elbow_room = F64(taken.max_distance) / 2.0
 
   taken.clear()
-  var live = List<Track>(), looks = List<Frozen<Look>>(), endings = List<Ending>()
+  var live = List<Track>(), sources = List<Int>(), endings = List<Ending>()
   live.reserve(@tracks.size)
-  looks.reserve(@looks.size)
+  sources.reserve(@tracks.size)
   for at, track in @tracks {
-    invariant @has_called(fates, at, live, looks, endings)
+    invariant @has_called(fates, at, live, sources, endings)
     invariant identical(taken.points, positions(live))
 
     match fates[at] {
-      :found(position, is_altered) if taken.is_clear(position, elbow_room) => {
+      :found(position, _) if taken.is_clear(position, elbow_room) => {
         taken.add(position)
         live.push(Track { ..track, position, previous: track.position, age: one_more(track.age) })
-        looks.push(if is_altered { look_at(@latest, position) } else { @looks[at] })
+        sources.push(at)
       }
       :found(_, _) => endings.push(Ending { track, reason: :crowded })
       :lost(reason) => endings.push(Ending { track, reason })
@@ -267,7 +265,31 @@ fn Tracker.roll_call(self, fates: [Fate], edit taken: Grid) -> Roll {
     agreement: agreement.of(track, motion, @options.max_motion_error),
   })
 
-  Roll { live: judged, looks, endings, motion }
+  Roll { live: judged, sources, endings, motion }
+}
+
+// Leaves just the looks at `sources`, and renews those that are altered. It works in place, since
+// even sharing each look with a new list takes a twentieth of a frame's time.
+fn keep_looks(edit looks: List<Frozen<Look>>, sources: [Int], fates: [Fate], latest: Pyramid) {
+  proved require fates.size == looks.size, are_rising(sources, looks.size)
+  proved require are_found_in_view(latest, fates)
+  claim never panics
+  claim looks.size == sources.size
+    and every j, at in sources { is_next_look(latest, (old looks)[at], fates[at], looks[j]) }
+
+  for j, at in sources {
+    invariant looks.size == fates.size and j <= looks.size
+    invariant every i in 0..j {
+      is_next_look(latest, (old looks)[sources[i]], fates[sources[i]], looks[i])
+    }
+
+    invariant every i in j..sources.size { identical(looks[sources[i]], (old looks)[sources[i]]) }
+
+    looks.swap(j, at)
+    if fates[at] is :found(place, true) { looks[j] = look_at(latest, place) }
+  }
+
+  looks.truncate(sources.size)
 }
 
 fn Tracker.start_tracks(edit self, frame: Frame, edit taken: Grid) {
@@ -361,7 +383,8 @@ spec fn continues(was: Track, track: Track) -> Bool {
 
 // `track` is `was` a frame later, has passed the backward check, and has the look that it should.
 spec fn Tracker.carries_on(self, was: Track, old_look: Look, track: Track, look: Look) -> Bool {
-  is_kept(@latest, was, old_look, @fate_of(was, old_look), track, look)
+  is_where_found(was, @fate_of(was, old_look), track)
+    and is_next_look(@latest, old_look, @fate_of(was, old_look), look)
     and fate.tracks_back_at_some_try(
       @earlier, @latest, was.position, track.position, @options.max_return_error, @retries,
     )
@@ -387,19 +410,16 @@ spec fn Tracker.has_called(
   fates: [Fate],
   count: Int,
   live: [Track],
-  looks: [Frozen<Look>],
+  sources: [Int],
   endings: [Ending],
 ) -> Bool {
   0 <= count <= @tracks.size
-    and @tracks.size == @looks.size == fates.size
+    and fates.size == @tracks.size
     and are_accounted_for(@tracks[..count], live, endings)
     and are_in_order(live, @started)
-    and looks.size == live.size
-    and (every j, kept in live {
-      any k in 0..count {
-        is_kept(@latest, @tracks[k], @looks[k], fates[k], kept, looks[j])
-      }
-    })
+    and sources.size == live.size
+    and are_rising(sources, count)
+    and (every j, kept in live { is_where_found(@tracks[sources[j]], fates[sources[j]], kept) })
     and (every ending in endings {
       any k in 0..count {
         identical(ending.track, @tracks[k])
@@ -410,19 +430,31 @@ spec fn Tracker.has_called(
     and every kept in live { is_in_frame(@latest, kept.position) }
 }
 
-// The track is just where it was found, and only has a new look if it's altered.
-spec fn is_kept(
-  latest: Pyramid,
-  was: Track,
-  old_look: Look,
-  outcome: Fate,
-  track: Track,
-  look: Look,
-) -> Bool {
-  continues(was, track)
-    and outcome is :found(end, is_altered)
-    and identical(end, track.position)
-    and if is_altered { is_look_at(latest, end, look) } else { identical(look, old_look) }
+spec fn are_rising(indexes: [Int], end: Int) -> Bool {
+  every j, at in indexes {
+    j <= at < end and every before in 0..j { indexes[before] < at }
+  }
+}
+
+spec fn is_where_found(was: Track, outcome: Fate, track: Track) -> Bool {
+  continues(was, track) and outcome is :found(end, _) and identical(end, track.position)
+}
+
+// A track only has a new look if it's altered.
+spec fn is_next_look(latest: Pyramid, old_look: Look, outcome: Fate, look: Look) -> Bool {
+  if outcome is :found(end, true) {
+    is_look_at(latest, end, look)
+  } else {
+    identical(look, old_look)
+  }
+}
+
+spec fn are_found_in_view(latest: Pyramid, fates: [Fate]) -> Bool {
+  every outcome in fates {
+    if outcome is :found(end, _) {
+      is_in_frame(latest, end) and is_in_view(finest_of(latest.levels), end)
+    }
+  }
 }
 
 // The look is what's around that place in the frame.
