@@ -39,6 +39,7 @@ fn main() {
         along_and_across(track.position, is_wide),
       )
       check((now.0 - was.0 - 2.0).hypot(now.1 - was.1) < 0.05, "a track didn't follow its corner")
+      check(track.agreement == :agrees, "a track doesn't agree with the motion")
     }
   }
 }

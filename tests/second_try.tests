@@ -195,3 +195,31 @@ test "a lone find that's well away from where it was expected is taken for a loo
   _ = fate.try_again(earlier, later, [start], looks, Options {}, shift(90.0, 0.0), edit fates)
   expect (fates[0] is :found(_, _)) == is_saved
 }
+
+type Gap = Int where 6 <= it <= 30
+type Jolt = Int where -50 <= it <= 50
+
+// Gravel, above a row of pairs of dots that are all alike.
+fn twins(x: Int, y: Int, gap: Gap, hides_first: Bool) -> Int {
+  if y < 120 { return gravel(x, y) }
+  is_first = x.floor_mod(70) < 3 and not hides_first
+  if 150 <= y < 153 and (is_first or (x - gap).floor_mod(70) < 3) { 220 } else { 30 }
+}
+
+test "a hidden dot's track is never saved by moving it to the dot's twin" (gap: Gap, jolt: Jolt) {
+  set_time_limit(120s)
+  first = picture_of((x, y) => twins(x, y, gap, false), (320, 180))
+  second = picture_of((x, y) => twins(x - jolt, y, gap, true), (320, 180))
+  next = step_between(first, second, Options { min_spacing: 12 })
+
+  // If the gravel is lost too, nothing tells one dot from another.
+  if not is_within(next.motion, 0.5, shift(F64(jolt), 0.0), (320, 180)) { return }
+
+  places = first_tries(next, first, second)
+  hidden = next.before.filter(was => {
+    was.position.y > 140.0 and (was.position.x + 1.0).floor_mod(70.0) < 5.0
+  })
+
+  expect hidden.size >= 3
+  expect hidden.all(was => places[was.number - 1] is not none or next.now(was) is none)
+}
