@@ -28,7 +28,9 @@ None.
 - An ending holds the track as it was in the last frame in which it was live.
 - A new track may start in the frame in which another ended at the same place. It has a new number.
 - No coarse copy is under 16 pixels a side, so a small frame gets fewer levels than `levels` asks for.
-- The scene's motion is fitted to the largest group of tracks that move together, and the others have no pull on it. An earlier frame's motion is never given in its place, and disagreeing never ends a track.
-- A lost track is sought again around where the other tracks say that it went. If that leaves no motion, it's sought around where the last frame's motion would take it. It has to be found in the pixels and pass every check, or it ends for the first try's reason.
+- An earlier frame's motion is never given in place of this frame's.
+- A group whose moves fit a motion closely isn't pulled by other tracks, even ones that are near enough to agree with it.
 - A track that's found at the first try stays where it was found, unless an older saved track crowds it.
-- Chaining two motions adds their turns, and doesn't wrap the sum. Chaining, undoing and applying are refused if the answer's numbers are too large or small for a float.
+- A lost track is first sought by the motion of the largest group of those that were found, to within 1 pixel, whatever `max_motion_error` is. If under half of the last frame's tracks then agree on a motion, it's also sought by the motion that most of the other found tracks share, if at least 3 do. The last frame's motion comes last.
+- A second try's find only counts if it's within 8 pixels of where it was expected, or of where the motion that most of that try's finds share would take it, if at least 3 do. A lone find that's farther off is too often a look-alike (rule 6).
+- Chaining two motions adds their turns, and doesn't wrap the sum.

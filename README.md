@@ -1,5 +1,5 @@
 # corners
-A Stet package that picks distinctive corners in a frame and follows them through later frames, for stabilizers and motion tools. It retires the tracks that it loses, says why, and starts new ones wherever there's room.
+A Stet package that picks distinctive corners in a frame and follows them through later frames, for stabilizers and motion tools. It says how the whole scene moved, and which tracks moved with it. It retires the tracks that it loses, says why, and starts new ones wherever there's room.
 
 Add it to your project with `stet add path/to/corners vision/corners`. Then:
 
@@ -27,7 +27,7 @@ fn main() {
 }
 ```
 
-demo/main.stet goes further, and measures how a shaky camera moved. To run it: `stet build demo/main.stet -o tmp/demo && tmp/demo`.
+demo/main.stet goes further, and chains the motions to work out what would steady a shaky camera. To run it: `stet build demo/main.stet -o tmp/demo && tmp/demo`.
 
 ## Calls
 | Call | What it does |
@@ -36,20 +36,27 @@ demo/main.stet goes further, and measures how a shaky camera moved. To run it: `
 | `Frame.with_stride(pixels, width, height, stride)` | The same, for padded rows or a part of a larger picture. |
 | `Tracker.new(options)` | Makes a tracker. The options can be left out. |
 | `tracker.advance(frame)` | Takes the next frame, and returns an `Ending { track, reason }` for each track that ended. |
-| `tracker.tracks` | The live tracks, oldest first. Each has a `number`, a `position`, its `previous` position (none if it's new) and an `age`. |
+| `tracker.tracks` | The live tracks, oldest first. Each has a `number`, a `position`, its `previous` position (none if it's new), an `age` and an `agreement`. |
+| `tracker.motion` | How the scene moved from the frame before, or none. |
 | `tracker.stop()` | Ends every live track, as at a cut or the end of a video. The tracker can go on afterward. |
+| `Motion.new(scale, turn, shift_x, shift_y)` | Makes a motion, whose fields have those names. It fails unless they're finite and the scale is above 0. |
+| `motion.apply(x, y)` | Returns where it takes a point, which can be outside the frame. |
+| `motion.then(next)`, `motion.inverse()` | Chain two motions, and undo one. These and `apply` fail if the answer doesn't fit in a float. |
 | `corners.find(frame, options)` | Returns one frame's corners, strongest first. |
 | `corners.scores(frame)` | Returns every pixel's corner score. |
 
 Positions are in pixels, and (0, 0) is the center of the top left one. Frames are 8-bit gray. Deinterlace video first, and smooth whatever you enlarge, or a straight edge can give corners.
 
+A motion takes (x, y) to (scale (x cos turn - y sin turn) + shift_x, scale (x sin turn + y cos turn) + shift_y), with the turn in radians. It's fitted to the largest group of tracks that move together. It's only given if at least 8 live tracks agree with it, and they're at least a quarter of those that were live in the frame before. A track's `agreement` is `agrees` or `disagrees`, or `unjudged` if it's new or there's no motion. Disagreeing never ends a track.
+
 | Option | Default | Meaning |
 |-|-|-|
 | `min_spacing` | 24 | The least distance from a new corner to any other corner or track. Raise it for fewer tracks, since there's no other cap on them. |
 | `min_score` | 9.0 | The least score of a new corner. A right angle with a contrast of c scores c²/16. Raise it for noisy video. |
-| `levels` | 5 | How many sizes of each frame are searched. Five follow about 50 pixels a frame, and each one more about doubles that. |
+| `levels` | 5 | How many sizes of each frame are searched. Five follow about 50 pixels a frame, or more in a steady pan, and each one more about doubles that. |
 | `max_return_error` | 0.5 | How near a point has to come to where it started when it's tracked backward. |
 | `min_similarity` | 0.8 | The least correlation between a point's surroundings and how they looked before, both in the last frame and when its track began. Lower it for noisy video. |
+| `max_motion_error` | 1.0 | How near the motion has to take a track's previous position to its new one, for it to agree. Raise it for a wide lens. |
 
 | Reason | The track ended because |
 |-|-|
@@ -60,6 +67,8 @@ Positions are in pixels, and (0, 0) is the center of the top left one. Frames ar
 | `crowded` | it came closer to an older track than half the minimum spacing |
 | `resized` | the frames changed size |
 | `stopped` | you called `stop` |
+
+A track that would end for one of the first four reasons is sought again, around where the other tracks say that it went. If that leaves no motion, it's sought around where the last frame's motion would take it. It has to be found in the pixels and pass every check, or it ends for the first try's reason.
 
 No option turns off `crowded`, or just the comparison with a track's older look.
 
@@ -75,24 +84,38 @@ The score is Shi and Tomasi's, over 5 by 5 pixels. The search is Lucas and Kanad
 - A slow change of any other kind can end a track. In a roll of 50 degrees, about 1 in 9 ends.
 - A change of exposure changes the contrast too, and the search does feel that. A tenth from one frame to the next typically costs 0.05 to 0.1 pixels, and a third about 0.2. Halving it can end nearly half of the tracks. A long fade can shift a track by a pixel or two.
 - When the picture moves by up to 3 pixels along each axis, a track follows its point, with any number of `levels`, so long as the point is at least 10 pixels from every border in both frames. That goes for tiles, bricks and other repeating patterns too, if their look-alikes are at least 16 pixels apart. A line that's one pixel wide looks different after a move by part of a pixel, and now and then that ends a track on it.
-- After a larger move over a repeating pattern, two frames can't settle which copy is the right one. A track can end, or jump to another copy of its corner and still track backward. The same can happen beside something that moves over the pattern by about its period. Fit motion with a median or RANSAC.
-- After a move that's too long for `levels`, or over a scene that has no coarse detail to go by, most tracks end. Among plain shapes, a few in a hundred can jump to a look-alike instead. Raising `min_similarity` stops most of those, unless the shapes are all the same, as stars are.
-- Apart from those small moves in plain view, `left_frame` only means that the search led out of view. About 1 track in 7 gets it after a cut, and 1 in 30 on print that moves by 8 pixels. It can be given for a point that's in view:
+- After a larger move over a repeating pattern, two frames can't settle which copy is the right one. A track can end, or jump to another copy of its corner and still track backward. The same can happen beside something that moves over the pattern by about its period.
+- After a move that's too long for `levels`, or over a scene that has no coarse detail to go by, most tracks end unless a second try saves them. Among plain shapes, a few in a hundred can jump to a look-alike instead. Raising `min_similarity` stops most of those, unless the shapes are all the same, as stars are.
+- Apart from those small moves in plain view, `left_frame` only means that the search led out of view. About 1 track in 7 gets it after a cut. It can be given for a point that's in view, if no second try saves it:
   - if it moved by more than 3 pixels along an axis and the search went astray, as it can over a repeating pattern, near the border, or at a speed too high for `levels`
   - if it no longer looks like itself, as after a cut, under a cover or in heavy noise
   - if it's near the border on a weave so fine that a look-alike is within 3 pixels of where it was
 - A point that leaves the frame in a larger move can end for another reason, if the search loses it first. If a look-alike takes its place, and the 16 by 16 pixels around it can't tell whether it stayed or left, it's taken to have stayed. Its track then jumps to the look-alike, or ends as `failed_return`.
-- After a cut, up to one track in a hundred can find a look-alike, and more can among plain or repeating shapes. So call `stop` at cuts that you know of.
+- After a cut, up to one track in a hundred can find a look-alike, and more can among plain or repeating shapes. Second tries add up to a quarter to those, and can double them if the frame before had a motion. So call `stop` at cuts that you know of.
+
+### The motion and the second try
+These were measured on synthetic frames of 640 by 480, with the default options.
+
+- When the whole scene shifts, rolls and zooms, the motion is typically right to 0.01 pixels at the frame's corners, and to 0.1 on razor-sharp edges. Errors add up as motions are chained: 100 shaky frames stay within 0.3.
+- **Jolts.** One track that's found is enough to save the others. After a jolt of 50 pixels the motion was right every time, and over fine detail nearly every track in view carried on. At 60 it was right 9 times in 10, at 80 half the time, and at 100 only on a scene with broad hills. A pan is followed at 120 pixels a frame if it gains up to 20 in each.
+- **Perspective and depth** aren't modeled, so the motion fits one part of the picture, and the tracks elsewhere disagree. With a lens that takes in 60 degrees, turning the camera gives this. A thing that's much nearer or farther than the rest disagrees too, and its lost tracks may not be saved if it's over 8 pixels from where the scene would put it.
+
+  | Pan, in pixels a frame | 3 | 6 | 10 | 20 | 30 |
+  |-|-:|-:|-:|-:|-:|
+  | Tracks that agree | all | 3 in 4 | over half | a third | no motion |
+  | The motion's miss at a corner | 1 | 2.5 | 4.5 | 10 | |
+- **A thing that fills most of the frame** is taken for the scene, and the real scene's tracks disagree. What counts is tracks and not area, so a small thing before a blank wall is too. A still thing that covered 45% of a detailed scene had no pull, even in a jolt of 50 pixels, and one that covered 55% gave the motion.
+- **A pattern that sends most tracks to the wrong copy** gives a wrong motion that they all agree with, and the second try sends the lost ones there too. That starts once a move is about half the way to the next copy. Tiles of 20 pixels are followed through a move of (8, 8), but one of (12, 0) is given as (-8, 0). Bricks of 32 by 16 are followed through (12, 0), but (8, 8) can be given as (-8, -8). A cut between two views of one pattern gives a motion too.
 
 The work is spread over all cores, and the answers are the same on any number. `STET_CORES=1` keeps it to one. A tracker holds its last two frames and their coarse copies, which is about 3 bytes a pixel, and under 2 KB for each track.
 
-These are the times for a frame on four cores of a recent Xeon, with the default options. Without AVX-512 they're about half as long again. bench/main.stet measures them, and bench/handheld.stet times a long hand-held shot. Both are built like the demo.
+These are the times for a frame on four cores of a recent Xeon, with the default options. Without AVX-512 they're about half as long again. bench/main.stet measures them, and bench/handheld.stet times a long hand-held shot. Both are built like the demo. A frame in which most tracks are lost can take up to four searches for each.
 
 | Frames | Tracks | `find` | `advance` |
 |-|-:|-:|-:|
-| 640 × 480 | 280 | 0.7 ms | 0.6 ms |
-| 1920 × 1080 | 2,000 | 5 ms | 4 ms |
-| 3840 × 2160 | 8,000 | 21 ms | 20 ms |
+| 640 × 480 | 280 | 0.7 ms | 0.9 ms |
+| 1920 × 1080 | 2,000 | 5 ms | 4.5 ms |
+| 3840 × 2160 | 8,000 | 21 ms | 21 ms |
 | 1920 × 1080 of pure noise | 2,300 | 18 ms | 23 ms |
 | 1920 × 1080, where every pixel ties for best | 4,000 | 80 ms | 4 ms, after the first |
 
@@ -102,13 +125,20 @@ These hold for any frames and options, of the vector code that really runs.
 Tracks:
 - A tracker never reuses a track number.
 - After each frame, a track that was live is either still live or is reported as ended, once. One that's still live has its last position as `previous`, and its `age` is one higher. A new one has an `age` of 0.
-- A track stays live only if a search back from its new position came to within `max_return_error` of where it started. One that was found ahead and failed that check ends in the same frame, as `failed_return`.
+- A track stays live only if a search back from its new position came to within `max_return_error` of where it started, with no hint or with that of a second try. One that was found ahead and failed that check, and passed it at no other try, ends in the same frame as `failed_return`.
 - The searches are between the frame that `advance` was given and the one before, pixel for pixel, and their true coarse copies.
-- Each track gets what a search for it alone would find, however many others there are. That search is written out with no vectors in core/flow_model.stet, over the exact sums of core/planes.stet. So no wrapping sum changes an answer.
-- `left_frame`, `featureless` and `changed` are given just when that search, a second look at a point that seems to have left, and `min_similarity` call for them.
-- A track that passes those is ended just when it fails the comparison with its older look (`changed`), or has come closer than half the spacing to an older track that's still live (`crowded`).
+- At each try, a track gets what a search for it alone would find from that hint, however many others there are. That search is written out with no vectors in core/flow_model.stet, over the exact sums of core/planes.stet. So no wrapping sum changes an answer.
+- `left_frame`, `featureless` and `changed` are given just when the first search, a second look at a point that seems to have left, `min_similarity` and the comparison with its older look call for them, and no second try saves the track.
+- A track that's saved was found by a search, and passed every check that a first try has to. One that's found at the first try is never moved by another.
+- A track that's found is ended just when it has come closer than half the spacing to an older track that's still live (`crowded`).
 - A track's first look is taken where it starts. However old the track is, it keeps its look for as long as their correlation is at least `min_similarity`. Below that it either ends or takes a new look, from where it is now. Working out that correlation, and telling a roll, a zoom or a change of focus from a cover, are only tested.
 - A new frame size ends every track as `resized`, and `stop` ends every one as `stopped`.
+
+The motion:
+- A motion is only given if at least 8 live tracks agree with it, and they're at least a quarter of those in the frame before. That a motion is given when it should be, and is the right one, is only tested.
+- Each live track is said to agree just when the formula above, on the motion's four numbers, takes its previous position to within `max_motion_error` of its new one. It's `unjudged` just when it's new or there's no motion.
+- There's none for a first frame or a new size, or after `stop`.
+- If a frame has no motion and the one before had, its lost tracks were sought by that one. Choosing the other hints is only tested.
 
 Corners:
 - A new corner is at least `min_spacing` from every other new corner and every live track.
@@ -121,18 +151,21 @@ Corners:
 
 Calls:
 - `Frame.new` and `Frame.with_stride` accept just the sizes that fit the bytes, and never panic.
+- `Motion.new` accepts just finite numbers with a scale above 0, and every motion has such numbers. `apply` gives what the formula does, and fails just when that isn't finite. None of a motion's calls panics.
 - `find`, `scores`, `advance` and `stop` always return. The one exception is that `advance` would panic at a track number or an `age` past 2^63 - 1, which is checked at run time.
 
 ### Where the proofs stop
 - They show that a search follows its recipe, and not that the recipe finds the right place.
-- The recipe shares some things with the code, so a slip in one would change both: the thresholds and the 10-pixel margin, `keep_inside`, `tried_shift`, the arithmetic on a `Pair`, and the helpers that halve or compare a frame's size. The plain version in tests/plain has its own of each.
+- The recipe shares some things with the code, so a slip in one would change both: the thresholds and the 10-pixel margin, `keep_inside`, `tried_shift`, the rounding of a hint (`lead_of`), the test of whether a second try's find is near enough (`Retry.accepts`), the arithmetic on a `Pair`, and the helpers that halve or compare a frame's size. The plain version in tests/plain has its own of each.
 - They take it that a parallel loop gives what a plain one would, that Stet's library and vector instructions do as they say, and that memory doesn't run out. They say nothing about time.
 
 ## What's only tested
 - Searches, forward and backward, find the right place: tracks stay on their features through shake, roll, zoom, noise and flicker, and on an object that moves by itself. The videos are synthetic, and "How well it works" gives the limits.
 - Few tracks go with a cover that slides or fades in slowly, even after 300 frames, and most outlive a long roll or zoom, or a slow change of focus.
 - Tracks follow small moves, and a point in plain view that has barely moved isn't said to have left the frame. That's tried on repeating patterns, even while something else goes by or the light jumps by up to five times, and on varied scenes in frames down to 21 pixels a side.
-- A tracker's tracks and endings are those of the plain version, to the last bit, with varied options and on frames up to 1920 by 1080.
+- The motion is that of the largest group, and smaller groups and strays have no pull on it, even 1.1 pixels away. Chaining and undoing motions give the right ones.
+- Lost tracks are saved after a jolt, on bricks, and behind a still logo. A hidden one isn't, even beside a look-alike.
+- A tracker's tracks, endings and motions are those of the plain version, to the last bit, with varied options and on frames up to 1920 by 1080. The two share the search for the largest group.
 - The built package gives the same answers on 1 to 16 real threads, on frames up to 3840 by 2160 (test/cores.sh). It tracks as well at the far end of the longest frames as at the near one (test/largest.stet).
 - The score's formula, which rounds to 32 bits, comes to within 0.01 of the exact Shi and Tomasi score.
 - Right angles pass the test for two directions, and stripes and noisy edges give no corners.
