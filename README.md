@@ -97,7 +97,7 @@ The score is Shi and Tomasi's, over 5 by 5 pixels. The search is Lucas and Kanad
 These were measured on synthetic frames of 640 by 480, with the default options.
 
 - When the whole scene shifts, rolls and zooms, the motion is typically right to 0.01 pixels at the frame's corners, and to 0.1 on razor-sharp edges. Errors add up as motions are chained: 100 shaky frames stay within 0.3.
-- **Jolts.** One track that's found is enough to save the others. After a jolt of 50 pixels the motion was right every time, and over fine detail nearly every track in view carried on. At 60 it was right 9 times in 10, at 80 half the time, and at 100 only on a scene with broad hills. A pan is followed at 120 pixels a frame if it gains up to 20 in each.
+- **Jolts.** One track that's found is enough to save the others. After a jolt of 50 pixels the motion was right every time, and over fine detail nearly every track in view carried on. At 60 it was right 9 times in 10, at 80 about half the time, and at 100 seldom, except on a scene with broad hills. A pan is followed at 120 pixels a frame if it gains up to 20 in each.
 - **Perspective and depth** aren't modeled, so the motion fits one part of the picture, and the tracks elsewhere disagree. With a lens that takes in 60 degrees, turning the camera gives this. A thing that's much nearer or farther than the rest disagrees too, and its lost tracks may not be saved if it's over 8 pixels from where the scene would put it.
 
   | Pan, in pixels a frame | 3 | 6 | 10 | 20 | 30 |
