@@ -279,6 +279,8 @@ fn keep_looks(edit looks: List<Frozen<Look>>, sources: [Int], fates: [Fate], lat
 
   for j, at in sources {
     invariant looks.size == fates.size and j <= looks.size
+
+    // The looks before j are done, and those still to come haven't been moved.
     invariant every i in 0..j {
       is_next_look(latest, (old looks)[sources[i]], fates[sources[i]], looks[i])
     }
