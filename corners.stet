@@ -3,6 +3,7 @@
 pub module
 
 import ./core/agreement
+import ./core/area
 import ./core/follow
 import ./core/frame
 import ./core/motion
@@ -23,6 +24,7 @@ pub type Track = tracker.Track
 pub type Ending = tracker.Ending
 pub type Reason = follow.Reason
 pub type Agreement = agreement.Agreement
+pub type Area = area.Area
 
 pub type Motion = motion.Motion
 pub type MotionError = motion.MotionError
@@ -47,16 +49,17 @@ pub fn find(picture: Frame, options: Options = Options {}) -> List<Corner> {
 
   claim every corner in result { select.is_off_edges(picture, corner.position) }
   claim select.are_strongest_first(result, picture, options.min_score)
-  claim select.the_stronger_wins(result, picture, options.min_score, [], options.min_spacing)
+  claim select.the_stronger_wins(result, picture, options.min_score, [], [], options.min_spacing)
   claim select.is_full(
     picture,
     options.min_score,
+    [],
     result.map(corner => corner.position),
     options.min_spacing,
   )
 
   var taken = Grid.new(picture.width, picture.height, options.min_spacing)
-  select.fill(picture, options.min_score, edit taken)
+  select.fill(picture, options.min_score, [], edit taken)
 }
 
 // Returns every pixel's corner score, row by row. Pixels within 3 of the border score 0.

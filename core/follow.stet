@@ -17,6 +17,7 @@ pub type Reason =
   | crowded        // It came closer to an older track than half the minimum spacing.
   | resized        // The frames changed size.
   | stopped        // The caller ended it.
+  | masked         // It's in an area that the caller has marked.
 
 pub type Outcome = moved(Point) | lost(Reason)
 
@@ -64,7 +65,7 @@ pub spec fn outcome_of(earlier: Pyramid, later: Pyramid, lead: Lead, options: Op
     if result is :moved(end) { is_in_frame_too(finest_of(later.levels), pair_of(end)) }
   }
 
-  claim result is not :lost(:crowded | :resized | :stopped)
+  claim result is not :lost(:crowded | :resized | :stopped | :masked)
 
   match found_from(earlier, later, lead) {
     :left_frame if flow.is_still_in_view(earlier.levels, later.levels, pair_of(lead.start)) =>

@@ -1,7 +1,8 @@
 // Chooses well-spaced corners among the peaks of the score.
 
+import ./area { Area, is_in_any }
 import ./edge { Direction }
-import ./frame { Frame, Point, Side }
+import ./frame { Frame, Point, Side, max_side }
 import ./gaps
 import ./options { MinScore }
 import ./peaks { Peak, is_peak, margin }
@@ -12,15 +13,17 @@ import ./spacing { Grid }
 pub data Corner { position: Point, score: F32 }
 
 // Returns the corners that fit among the points that are `taken`, strongest first, and adds them to
-// those. The spacing is the grid's `max_distance`. Of two that tie, the upper or left one wins.
-pub fn fill(frame: Frame, min_score: MinScore, edit taken: Grid) -> List<Corner> {
+// those. The spacing is the grid's `max_distance`. Of two that tie, the upper or left one wins. One
+// that's in the mask is passed over, and takes no room.
+pub fn fill(frame: Frame, min_score: MinScore, mask: [Area], edit taken: Grid) -> List<Corner> {
   claim never panics
   claim terminates
   claim are_added(result, old taken, taken)
   claim every corner in result { is_off_edges(frame, corner.position) }
-  claim is_full(frame, min_score, taken.points, taken.max_distance)
+  claim every corner in result { not is_in_any(mask, corner.position) }
+  claim is_full(frame, min_score, mask, taken.points, taken.max_distance)
   claim are_strongest_first(result, frame, min_score)
-  claim the_stronger_wins(result, frame, min_score, old taken.points, taken.max_distance)
+  claim the_stronger_wins(result, frame, min_score, mask, old taken.points, taken.max_distance)
 
   var clear = gaps.clear_peaks(frame, min_score, taken)
   clear.sort_by_int(peak => -Int(peak.score.ordered_bits()))
@@ -33,12 +36,12 @@ pub fn fill(frame: Frame, min_score: MinScore, edit taken: Grid) -> List<Corner>
     bits_are_in_order(clear[earlier].score, peak.score)
   }
 
-  corners = take_in_order(frame, clear, edit taken)
-  proof none_is_missed(clear, corners, frame, min_score, old taken)
+  corners = take_in_order(frame, mask, clear, edit taken)
+  proof none_is_missed(clear, corners, frame, min_score, mask, old taken)
   corners
 }
 
-fn take_in_order(frame: Frame, candidates: [Peak], edit taken: Grid) -> List<Corner> {
+fn take_in_order(frame: Frame, mask: [Area], candidates: [Peak], edit taken: Grid) -> List<Corner> {
   proved require every at, peak in candidates {
     peak.score >= 0.0 and every earlier in 0..at { candidates[earlier].score >= peak.score }
   }
@@ -47,8 +50,9 @@ fn take_in_order(frame: Frame, candidates: [Peak], edit taken: Grid) -> List<Cor
   claim never panics
   claim are_added(result, old taken, taken)
   claim every corner in result { is_off_edges(frame, corner.position) }
+  claim every corner in result { not is_in_any(mask, corner.position) }
   claim every peak in candidates {
-    is_settled(frame, peak.x, peak.y, taken.points, taken.max_distance)
+    is_settled(frame, mask, peak.x, peak.y, taken.points, taken.max_distance)
   }
 
   claim every corner in result {
@@ -60,12 +64,22 @@ fn take_in_order(frame: Frame, candidates: [Peak], edit taken: Grid) -> List<Cor
   }
 
   claim every peak in candidates {
-    is_outdone(frame, peak.x, peak.y, peak.score, result, old taken.points, taken.max_distance)
+    is_outdone(
+      frame,
+      mask,
+      peak.x,
+      peak.y,
+      peak.score,
+      result,
+      old taken.points,
+      taken.max_distance,
+    )
   }
 
   var corners = List<Corner>()
   for number, peak in candidates {
     invariant are_added(corners, old taken, taken)
+    invariant every corner in corners { not is_in_any(mask, corner.position) }
     invariant every corner in corners {
       any done in candidates[..number] {
         corner.is_from(done) and is_two_way(frame, done.x, done.y)
@@ -78,12 +92,22 @@ fn take_in_order(frame: Frame, candidates: [Peak], edit taken: Grid) -> List<Cor
     }
 
     invariant every done in candidates[..number] {
-      is_outdone(frame, done.x, done.y, done.score, corners, old taken.points, taken.max_distance)
+      is_outdone(
+        frame,
+        mask,
+        done.x,
+        done.y,
+        done.score,
+        corners,
+        old taken.points,
+        taken.max_distance,
+      )
     }
 
     prove every corner in corners { corner.score >= peak.score }
     position = peak.position()
     if taken.is_clear(position, F64(taken.max_distance))
+        and not area.is_masked(mask, position)
         and edge.has_two_directions(frame, peak.x, peak.y) {
       spec before = taken.points
       taken.add(position)
@@ -107,11 +131,17 @@ pub spec fn are_added(corners: [Corner], before: Grid, after: Grid) -> Bool {
     }
 }
 
-// There's no room for another corner among the points.
-pub spec fn is_full(frame: Frame, min_score: F32, points: [Point], spacing: Side) -> Bool {
+// There's no room for another corner among the points, outside the mask.
+pub spec fn is_full(
+  frame: Frame,
+  min_score: F32,
+  mask: [Area],
+  points: [Point],
+  spacing: Side,
+) -> Bool {
   every y in margin..frame.height - margin {
     every x in margin..frame.width - margin {
-      if is_peak(frame, x, y, min_score) { is_settled(frame, x, y, points, spacing) }
+      if is_peak(frame, x, y, min_score) { is_settled(frame, mask, x, y, points, spacing) }
     }
   }
 }
@@ -120,9 +150,22 @@ spec fn is_spaced(place: Point, others: [Point], spacing: Side) -> Bool {
   every other in others { other.distance_to(place) >= F64(spacing) }
 }
 
-// A pixel is too near one of the points, unless it doesn't qualify as a corner.
-spec fn is_settled(frame: Frame, x: Int, y: Int, points: [Point], spacing: Side) -> Bool {
-  not is_two_way(frame, x, y) or not gaps.is_clear_at(points, spacing, x, y)
+// A pixel is too near one of the points, unless it's in the mask or doesn't qualify as a corner.
+spec fn is_settled(
+  frame: Frame,
+  mask: [Area],
+  x: Int,
+  y: Int,
+  points: [Point],
+  spacing: Side,
+) -> Bool {
+  not is_two_way(frame, x, y)
+    or is_pixel_masked(mask, x, y)
+    or not gaps.is_clear_at(points, spacing, x, y)
+}
+
+spec fn is_pixel_masked(mask: [Area], x: Int, y: Int) -> Bool {
+  0 <= x <= max_side and 0 <= y <= max_side and is_in_any(mask, Point { x: F64(x), y: F64(y) })
 }
 
 // A place is a peak of the score that's outside the margin and has two directions.
@@ -145,18 +188,20 @@ pub spec fn are_strongest_first(corners: [Corner], frame: Frame, min_score: F32)
   }
 }
 
-// A corner is only left out for one of the points, or for a corner that's at least as strong.
+// A corner outside the mask is only left out for one of the points, or for a corner that's at least
+// as strong.
 pub spec fn the_stronger_wins(
   corners: [Corner],
   frame: Frame,
   min_score: F32,
+  mask: [Area],
   points: [Point],
   spacing: Side,
 ) -> Bool {
   every y in margin..frame.height - margin {
     every x in margin..frame.width - margin {
       if is_peak(frame, x, y, min_score) {
-        is_outdone(frame, x, y, score_at(frame, x, y), corners, points, spacing)
+        is_outdone(frame, mask, x, y, score_at(frame, x, y), corners, points, spacing)
       }
     }
   }
@@ -164,6 +209,7 @@ pub spec fn the_stronger_wins(
 
 spec fn is_outdone(
   frame: Frame,
+  mask: [Area],
   x: Int,
   y: Int,
   score: F32,
@@ -171,7 +217,7 @@ spec fn is_outdone(
   points: [Point],
   spacing: Side,
 ) -> Bool {
-  is_settled(frame, x, y, points, spacing) or any corner in corners {
+  is_settled(frame, mask, x, y, points, spacing) or any corner in corners {
     corner.score >= score and not gaps.is_far(corner.position, spacing, x, y)
   }
 }
@@ -201,6 +247,7 @@ proof fn none_is_missed(
   corners: [Corner],
   frame: Frame,
   min_score: F32,
+  mask: [Area],
   taken: Grid,
 ) {
   spec spacing = taken.max_distance
@@ -209,6 +256,7 @@ proof fn none_is_missed(
   require every peak in clear {
     is_outdone(
       frame,
+      mask,
       peak.x,
       peak.y,
       score_at(frame, peak.x, peak.y),
@@ -218,5 +266,5 @@ proof fn none_is_missed(
     )
   }
 
-  claim the_stronger_wins(corners, frame, min_score, taken.points, spacing)
+  claim the_stronger_wins(corners, frame, min_score, mask, taken.points, spacing)
 }

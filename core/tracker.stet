@@ -1,6 +1,7 @@
 // Keeps numbered tracks from one frame to the next.
 
 import ./agreement { Agreement }
+import ./area { Area, is_in_any }
 import ./fate { Fate, Retry }
 import ./flow { are_alike, finest_of }
 import ./follow { Lead, Reason, is_in_frame }
@@ -29,6 +30,9 @@ pub data Ending { track: Track, reason: Reason }
 pub unique type Tracker {
   pub readonly options: Options,
 
+  // The areas that tracks stay out of.
+  pub readonly mask: List<Area>,
+
   // The tracks that are live in the latest frame, oldest first.
   pub readonly tracks: List<Track>,
 
@@ -52,12 +56,15 @@ pub unique type Tracker {
   claim @started >= 0 and are_in_order(@tracks, @started) and @looks.size == @tracks.size
   claim @latest.levels.is_empty() or @latest.is_made_for(@options.levels)
   claim every track in @tracks { is_in_frame(@latest, track.position) }
+  claim are_outside(@tracks, @mask)
 
 pub fn Tracker.new(options: Options = Options {}) -> Tracker {
   claim result.tracks.is_empty() and result.started == 0 and identical(result.options, options)
+  claim result.mask.is_empty()
 
   Tracker {
     options,
+    mask: [],
     tracks: [],
     motion: none,
     looks: [],
@@ -86,6 +93,7 @@ pub fn Tracker.advance(edit self, frame: Frame) -> List<Ending> {
 
   // Each track is either new, with a number that has never been used, or continues an old one.
   claim @started >= old @started and identical(@options, old @options)
+  claim identical(@mask, old @mask)
   claim every track in @tracks {
     if track.previous is none {
       track.number > old @started
@@ -128,7 +136,7 @@ pub fn Tracker.advance(edit self, frame: Frame) -> List<Ending> {
 
   claim have_elbow_room(@tracks, @options.min_spacing)
   claim new_ones_are_spaced(@tracks, @options.min_spacing)
-  claim select.is_full(frame, @options.min_score, positions(@tracks), @options.min_spacing)
+  claim select.is_full(frame, @options.min_score, @mask, positions(@tracks), @options.min_spacing)
 
   // The searches above are between this frame and the one that the call before was given.
   claim @latest.shows(frame, @options.levels) and identical(@earlier, old @latest)
@@ -151,9 +159,31 @@ pub fn Tracker.stop(edit self) -> List<Ending> {
   claim terminates
   claim identical(result, (old @tracks).map(track => Ending { track, reason: :stopped }))
   claim @tracks.is_empty() and @started == old @started and identical(@options, old @options)
-  claim identical(@latest, old @latest) and @motion is none
+  claim identical(@latest, old @latest) and identical(@mask, old @mask) and @motion is none
 
   @end_all(:stopped)
+}
+
+// Replaces the areas that tracks stay out of, and ends each live track that's in one. Returns those
+// endings, oldest first. The areas last until the next call, and an empty list lifts them all.
+pub fn Tracker.set_mask(edit self, areas: [Area]) -> List<Ending> {
+  claim never panics
+  claim terminates
+  claim identical(@mask, areas) and @started == old @started and identical(@options, old @options)
+  claim identical(@latest, old @latest)
+
+  var live = List<Track>(), looks = List<Frozen<Look>>(), endings = List<Ending>()
+  for at, track in @tracks {
+    if area.is_masked(areas, track.position) {
+      endings.push(Ending { track, reason: :masked })
+    } else {
+      live.push(track)
+      looks.push(@looks[at])
+    }
+  }
+
+  (@tracks, @looks, @mask) = (live, looks, copy areas)
+  endings
 }
 
 fn Tracker.end_all(edit self, reason: Reason) -> List<Ending> {
@@ -249,6 +279,8 @@ fn Tracker.roll_call(self, fates: [Fate], edit taken: Grid) -> Roll {
     invariant identical(taken.points, positions(live))
 
     match fates[at] {
+      :found(position, _) if area.is_masked(@mask, position) =>
+        endings.push(Ending { track, reason: :masked })
       :found(position, _) if taken.is_clear(position, elbow_room) => {
         taken.add(position)
         live.push(Track { ..track, position, previous: track.position, age: one_more(track.age) })
@@ -315,9 +347,9 @@ fn Tracker.start_tracks(edit self, frame: Frame, edit taken: Grid) {
   }
 
   claim new_ones_are_spaced(@tracks, @options.min_spacing)
-  claim select.is_full(frame, @options.min_score, positions(@tracks), @options.min_spacing)
+  claim select.is_full(frame, @options.min_score, @mask, positions(@tracks), @options.min_spacing)
 
-  corners = select.fill(frame, @options.min_score, edit taken)
+  corners = select.fill(frame, @options.min_score, @mask, edit taken)
   for at, corner in corners {
     invariant @started == old @started + at and @tracks.size == old @tracks.size + at
     invariant @looks.size == @tracks.size
@@ -425,10 +457,11 @@ spec fn Tracker.has_called(
     and (every ending in endings {
       any k in 0..count {
         identical(ending.track, @tracks[k])
-          and is_explained(ending, fates[k], live, @options.min_spacing)
+          and is_explained(ending, fates[k], live, @mask, @options.min_spacing)
       }
     })
     and have_elbow_room(live, @options.min_spacing)
+    and are_outside(live, @mask)
     and every kept in live { is_in_frame(@latest, kept.position) }
 }
 
@@ -472,18 +505,30 @@ spec fn Tracker.explains(self, before: [Track], looks: [Frozen<Look>], ending: E
   any at, look in looks {
     at < before.size
       and identical(ending.track, before[at])
-      and is_explained(ending, @fate_of(before[at], look), @tracks, @options.min_spacing)
+      and is_explained(ending, @fate_of(before[at], look), @tracks, @mask, @options.min_spacing)
   }
 }
 
-// One that was found is only ended if it came within half the spacing of an older, live track.
-spec fn is_explained(ending: Ending, outcome: Fate, live: [Track], spacing: Side) -> Bool {
+// One that was found is only ended if it's in the mask, or else if it came within half the spacing
+// of an older, live track.
+spec fn is_explained(
+  ending: Ending,
+  outcome: Fate,
+  live: [Track],
+  mask: [Area],
+  spacing: Side,
+) -> Bool {
   match outcome {
     :lost(reason) => ending.reason == reason
+    :found(end, _) if is_in_any(mask, end) => ending.reason == :masked
     :found(end, _) => ending.reason == :crowded and any older in live {
       older.number < ending.track.number and not are_apart(older.position, end, spacing)
     }
   }
+}
+
+spec fn are_outside(tracks: [Track], mask: [Area]) -> Bool {
+  every track in tracks { not is_in_any(mask, track.position) }
 }
 
 // There's only a motion if enough of the tracks agree with it, and each is judged by it.

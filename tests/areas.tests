@@ -1,0 +1,135 @@
+// Checks that tracks stay out of the areas that a caller has marked.
+
+import corners { Area, Ending, Options, Point, Reason, Track, Tracker }
+import ../core/pictures { Picture }
+import ./scenes { cover, gravel, is_within, moved, overlaid, picture_of, shift, step }
+
+fn area(left: Int, top: Int, right: Int, bottom: Int) -> Area { Area { left, top, right, bottom } }
+
+fn square(left: Int = 10) -> Picture {
+  picture_of((x, y) => if left <= x < left + 30 and 15 <= y < 45 { 200 } else { 30 }, (64, 64))
+}
+
+fn started_with(mask: [Area], picture: Picture, options: Options = Options {}) -> Tracker {
+  var tracker = Tracker.new(options)
+  expect tracker.set_mask(mask).is_empty()
+  expect tracker.advance(picture.frame()).is_empty()
+  tracker
+}
+
+// The tracks that start at those pixels, numbered from 1.
+fn new_tracks(pixels: [(Int, Int)]) -> List<Track> {
+  List.filled_by(pixels.size, at => {
+    position = Point { x: F64(pixels[at].0), y: F64(pixels[at].1) }
+    Track { number: at + 1, position, previous: none, age: 0 }
+  })
+}
+
+fn numbers(tracks: [Track]) -> List<Int> { tracks.map(track => track.number) }
+
+fn numbered(first: Int, last: Int) -> List<Int> {
+  List.filled_by(last - first + 1, at => first + at)
+}
+
+fn as_masked(tracks: [Track]) -> List<Ending> {
+  tracks.map(track => Ending { track, reason: :masked })
+}
+
+const all_four = [(11, 16), (38, 16), (11, 43), (38, 43)]
+
+test "no track starts in an area" {
+  expect started_with([], square()).tracks == new_tracks(all_four)
+  expect started_with([area(11, 16, 38, 44)], square()).tracks == new_tracks([(38, 16), (38, 43)])
+  expect started_with([area(11, 16, 39, 43)], square()).tracks == new_tracks([(11, 43), (38, 43)])
+  expect started_with([area(38, 16, 11, 44)], square()).tracks == new_tracks(all_four)
+}
+
+test "areas may overlap, and reach any distance past the frame" {
+  (least, most) = each((-1_000_000_000, 1_000_000_000), (Int.min_value(), Int.max_value()))
+  mask = [area(least, least, 30, 30), area(5, 5, 20, most)]
+  expect started_with(mask, square()).tracks == new_tracks([(38, 16), (38, 43)])
+}
+
+test "a corner in an area takes no room from the others" {
+  wide = Options { min_spacing: 30 }
+  expect started_with([], square(), wide).tracks == new_tracks([(11, 16), (38, 43)])
+  expect started_with([area(0, 0, 20, 20)], square(), wide).tracks
+    == new_tracks([(38, 16), (11, 43)])
+}
+
+test "a track that moves into an area ends, and is reported as it last was" {
+  var tracker = started_with([area(40, 0, 64, 64)], square())
+  first = new_tracks(all_four)
+  expect tracker.tracks == first
+  expect tracker.advance(square(13).frame()) == as_masked([first[1], first[3]])
+  expect numbers(tracker.tracks) == [1, 3] and tracker.started == 4
+}
+
+test "a track that stops just short of an area carries on" {
+  var tracker = started_with([area(42, 0, 64, 64)], square())
+  expect tracker.advance(square(13).frame()).is_empty()
+  expect numbers(tracker.tracks) == [1, 2, 3, 4]
+}
+
+fn is_in_middle(track: Track) -> Bool {
+  200.0 <= track.position.x < 440.0 and 120.0 <= track.position.y < 360.0
+}
+
+test "an area ends its tracks at once, and fills again in the frame after it's lifted" {
+  (picture, mask) = (picture_of(gravel), [area(200, 120, 440, 360)])
+  var tracker = started_with([], picture)
+  inside = tracker.tracks.filter(is_in_middle)
+  outside = tracker.tracks.filter(track => not is_in_middle(track))
+  expect (tracker.tracks.size, inside.size, outside.size) == (347, 65, 282)
+  expect tracker.set_mask(mask) == as_masked(inside) and tracker.tracks == outside
+  expect tracker.set_mask(mask).is_empty() and tracker.tracks == outside
+
+  second = step(edit tracker, picture)
+  expect second.endings.is_empty() and not second.after.any(is_in_middle)
+  expect numbers(second.after) == numbers(outside) + numbered(348, 355)
+  expect tracker.set_mask([]).is_empty() and tracker.tracks == second.after
+
+  third = step(edit tracker, picture)
+  expect third.endings.is_empty()
+  expect numbers(third.after) == numbers(second.after) + numbered(356, 415)
+}
+
+// The gravel moves by (3, 2) in each frame, behind a still cover.
+fn over_dashboard(k: Int) -> Picture {
+  picture_of((x, y) => if y >= 200 { cover(x, y) } else { gravel(x - 3 * k, y - 2 * k) })
+}
+
+test "a dashboard is taken for the scene if it isn't marked" {
+  set_time_limit(120s)
+  var tracker = started_with([], over_dashboard(0))
+  for k in 1..10 {
+    expect is_within(step(edit tracker, over_dashboard(k)).motion, 0.1, shift(0.0, 0.0))
+  }
+}
+
+test "the motion is the real scene's once the dashboard is marked" {
+  set_time_limit(120s)
+  var tracker = started_with([area(0, 190, 640, 480)], over_dashboard(0))
+  expect tracker.tracks.size == 139 and tracker.tracks.all(track => track.position.y < 190.0)
+  for k in 1..10 {
+    next = step(edit tracker, over_dashboard(k))
+    expect is_within(next.motion, 0.1, shift(3.0, 2.0))
+    expect next.after.all(track => track.position.y < 190.0)
+  }
+}
+
+test "the areas last through a stop and a change of size" {
+  var tracker = started_with([area(0, 0, 640, 480)], picture_of(gravel))
+  expect tracker.stop().is_empty()
+  expect tracker.advance(picture_of(gravel).frame()).is_empty()
+  expect tracker.advance(square().frame()).is_empty() and tracker.started == 0
+  expect tracker.set_mask([]).is_empty() and tracker.started == 0
+  expect tracker.advance(square().frame()).is_empty() and tracker.tracks == new_tracks(all_four)
+}
+
+test "a list of areas replaces the last one" {
+  var tracker = started_with([area(0, 0, 20, 64)], square())
+  expect tracker.set_mask([area(20, 0, 64, 64)]) == as_masked(new_tracks([(38, 16), (38, 43)]))
+  expect tracker.advance(square().frame()).is_empty()
+  expect tracker.tracks.map(track => (track.number, track.position.x)) == [(3, 11.0), (4, 11.0)]
+}
