@@ -18,7 +18,12 @@ pub fn scene_motion(live: [Track], count_before: Size, distance: Distance) -> Mo
   moves = live.filter_map(track => track.previous.map(from => Move { from, to: track.position }))
   motion = try fit.largest_group(moves, distance)
   count = live.count(track => of(track, motion, distance) == :agrees)
-  if count >= 8 and 4 * count >= count_before { motion } else { none }
+  if is_enough(count, count_before) { motion } else { none }
+}
+
+// Whether that many tracks can stand behind a motion.
+pub fn is_enough(count: Size, count_before: Size) -> Bool {
+  count >= 8 and 4 * count >= count_before
 }
 
 pub inline fn of(track: Track, motion: Motion?, distance: Distance) -> Agreement {

@@ -39,6 +39,10 @@ pub unique type Tracker {
   // How the scene moved from the frame before to the latest one, if enough tracks agree on that.
   pub readonly motion: Motion?,
 
+  // How many tracks were sought in the latest frame. A quarter of that many have to agree on a
+  // motion.
+  count_before: Size,
+
   // What each of the tracks looked like when it started, or when it was last found to be `altered`.
   // They're behind pointers, since moving them all for each frame would slow it down.
   looks: List<Frozen<Look>>,
@@ -57,6 +61,7 @@ pub unique type Tracker {
   claim @latest.levels.is_empty() or @latest.is_made_for(@options.levels)
   claim every track in @tracks { is_in_frame(@latest, track.position) }
   claim are_outside(@tracks, @mask)
+  claim are_judged(@tracks, @motion, @count_before, @options.max_motion_error)
 
 pub fn Tracker.new(options: Options = Options {}) -> Tracker {
   claim result.tracks.is_empty() and result.started == 0 and identical(result.options, options)
@@ -67,6 +72,7 @@ pub fn Tracker.new(options: Options = Options {}) -> Tracker {
     mask: [],
     tracks: [],
     motion: none,
+    count_before: 0,
     looks: [],
     started: 0,
     earlier: Pyramid.new(),
@@ -127,6 +133,7 @@ pub fn Tracker.advance(edit self, frame: Frame) -> List<Ending> {
   }
 
   claim are_judged(@tracks, @motion, (old @tracks).size, @options.max_motion_error)
+  claim @motion is none or @count_before == (old @tracks).size
   claim (old @latest).has_size_of(frame) or @motion is none
 
   // Before it gives no motion, it seeks the lost tracks by the last one.
@@ -165,7 +172,8 @@ pub fn Tracker.stop(edit self) -> List<Ending> {
 }
 
 // Replaces the areas that tracks stay out of, and ends each live track that's in one. Returns those
-// endings, oldest first. The areas last until the next call, and an empty list lifts them all.
+// endings, oldest first. The areas last until the next call, and an empty list lifts them all. If
+// too few tracks are left that agree with the motion, there's none.
 pub fn Tracker.set_mask(edit self, areas: [Area]) -> List<Ending> {
   claim never panics
   claim terminates
@@ -180,6 +188,11 @@ pub fn Tracker.set_mask(edit self, areas: [Area]) -> List<Ending> {
       live.push(track)
       looks.push(@looks[at])
     }
+  }
+
+  if not agreement.is_enough(live.count(track => track.agreement == :agrees), @count_before) {
+    @motion = none
+    for edit track in live { track.agreement = :unjudged }
   }
 
   (@tracks, @looks, @mask) = (live, looks, copy areas)
@@ -205,7 +218,7 @@ fn Tracker.follow_tracks(edit self, edit taken: Grid) -> List<Ending> {
   }
 
   claim every ending in result { @explains(old @tracks, old @looks, ending) }
-  claim are_judged(@tracks, @motion, (old @tracks).size, @options.max_motion_error)
+  claim @count_before == (old @tracks).size
   claim if @motion is none and old @motion is some(last) {
     any retry in @retries { identical(retry.hint, last) }
   }
@@ -235,6 +248,7 @@ fn Tracker.follow_tracks(edit self, edit taken: Grid) -> List<Ending> {
 
   Roll { live, sources, endings, motion } = take roll
   keep_looks(edit @looks, sources, fates, @latest)
+  @count_before = @tracks.size
   (@tracks, @motion, @retries) = (live, motion, retries)
   prove every at, was in old @tracks { identical(fates[at], @fate_of(was, (old @looks)[at])) }
   endings

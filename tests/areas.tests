@@ -133,3 +133,44 @@ test "a list of areas replaces the last one" {
   expect tracker.advance(square().frame()).is_empty()
   expect tracker.tracks.map(track => (track.number, track.position.x)) == [(3, 11.0), (4, 11.0)]
 }
+
+// A tracker that has followed some gravel through one move.
+fn after_a_move(size: (Int, Int)) -> Tracker {
+  var tracker = started_with([], picture_of(gravel, size))
+  expect step(edit tracker, moved(gravel, shift(1.0, 1.0), size)).motion is not none
+  tracker
+}
+
+// A small area for each track that agrees with the motion, apart from the oldest few.
+fn all_agreeing_but(count: Int, tracks: [Track]) -> List<Area> {
+  tracks.filter(track => track.agreement == :agrees)[count..].map(track => {
+    (x, y) = (track.position.x.to_int_clamped(), track.position.y.to_int_clamped())
+    area(x, y, x + 1, y + 1)
+  })
+}
+
+test "a motion is withdrawn just when the areas leave too few tracks that agree with it" {
+  // It takes 8 in the small frame, and a quarter of 347 in the large one.
+  (size, enough) = each(((140, 120), 8), ((640, 480), 87))
+  var tracker = after_a_move(size)
+  motion = tracker.motion
+  _ = tracker.set_mask(all_agreeing_but(enough, tracker.tracks))
+  expect tracker.motion == motion
+  expect tracker.tracks.count(track => track.agreement == :agrees) == enough
+
+  before = copy tracker.tracks
+  [ending] = tracker.set_mask(all_agreeing_but(enough - 1, before)) else panic("one track ends")
+  expect tracker.motion is none and before.has(ending.track)
+  expect tracker.tracks
+    == before.filter(was => was != ending.track).map(was => Track { ..was, agreement: :unjudged })
+}
+
+test "a dashboard that's marked late loses its motion at once, and the next one is the scene's" {
+  var tracker = started_with([], over_dashboard(0))
+  expect is_within(step(edit tracker, over_dashboard(1)).motion, 0.1, shift(0.0, 0.0))
+
+  // That leaves under a quarter of the tracks, which is enough for the next frame.
+  _ = tracker.set_mask([area(0, 110, 640, 480)])
+  expect tracker.motion is none and 4 * tracker.tracks.size < tracker.started
+  expect is_within(step(edit tracker, over_dashboard(2)).motion, 0.1, shift(3.0, 2.0))
+}
