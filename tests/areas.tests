@@ -2,7 +2,9 @@
 
 import corners { Area, Ending, Options, Point, Reason, Track, Tracker }
 import ../core/pictures { Picture }
-import ./scenes { cover, gravel, is_within, moved, overlaid, picture_of, shift, step }
+import ./scenes {
+  Step, cover, gravel, is_within, moved, overlaid, picture_of, shift, step, step_between,
+}
 
 fn area(left: Int, top: Int, right: Int, bottom: Int) -> Area { Area { left, top, right, bottom } }
 
@@ -173,4 +175,68 @@ test "a dashboard that's marked late loses its motion at once, and the next one 
   _ = tracker.set_mask([area(0, 110, 640, 480)])
   expect tracker.motion is none and 4 * tracker.tracks.size < tracker.started
   expect is_within(step(edit tracker, over_dashboard(2)).motion, 0.1, shift(3.0, 2.0))
+}
+
+// The same two frames, first with no areas, and then with some that are given between them.
+fn without_and_with(
+  mask: [Area],
+  first: Picture,
+  second: Picture,
+  options: Options = Options {},
+) -> (Step, Step) {
+  var tracker = started_with([], first, options)
+  _ = tracker.set_mask(mask)
+  (step_between(first, second, options), step(edit tracker, second))
+}
+
+fn Step.reason_of(self, number: Int) -> Reason? {
+  @endings.first_where(ending => ending.track.number == number)?.reason
+}
+
+test "a track that's saved into an area is masked, and one that's lost there keeps its reason" {
+  // Most tracks need a second try after this jolt, and the cover hides those in the lower half.
+  second =
+    overlaid(moved(gravel, shift(50.0, 0.0)), picture_of(cover), (x, y) => x >= 500 and y >= 240)
+  (free, kept_out) = without_and_with([area(500, 0, 640, 480)], picture_of(gravel), second)
+  var masked = 0, hidden = 0
+  for was in kept_out.before {
+    if free.after.any(now => now.number == was.number and now.position.x >= 500.0) {
+      expect kept_out.reason_of(was.number) == Reason.masked
+      masked += 1
+    } else {
+      expect kept_out.reason_of(was.number) == free.reason_of(was.number)
+      if was.position.x > 460.0 and was.position.y > 250.0 { hidden += 1 }
+    }
+  }
+
+  expect masked >= 10 and hidden >= 10
+}
+
+// Two dots close in on each other. The left one is brighter, so its track is the older.
+fn dots(inward: Int) -> Picture {
+  picture_of((x, y) => {
+    if (y - 32).abs() > 1 { return 30 }
+    if (x - 40 - inward).abs() <= 1 {
+      220
+    } else if (x - 100 + inward).abs() <= 1 {
+      150
+    } else {
+      30
+    }
+  }, (140, 64))
+}
+
+// Each area is only reached in the last frame, where the dots are 24 pixels apart.
+test "a track in an area is masked and not crowded, and crowds no other" {
+  (mask, number, reason) = each(
+    (area(0, 0, 0, 0), 2, Reason.crowded),
+    (area(70, 0, 84, 64), 2, Reason.masked),
+    (area(57, 0, 70, 64), 1, Reason.masked),
+  )
+
+  var tracker = started_with([mask], dots(0), Options { min_spacing: 54 })
+  for inward in 3..=15 by 3 { expect tracker.advance(dots(inward).frame()).is_empty() }
+  endings = tracker.advance(dots(18).frame())
+  expect endings.map(ending => (ending.track.number, ending.reason)) == [(number, reason)]
+  expect numbers(tracker.tracks) == [3 - number]
 }

@@ -1,16 +1,26 @@
 // Checks the rules in NOTES.md over whole videos, by what a caller sees.
 
-import corners { Agreement, Ending, Motion, Options, Point, Track, Tracker }
+import corners { Agreement, Area, Ending, Motion, Options, Point, Track, Tracker }
 import math { pi }
 import random
 import ../core/pictures { Picture, draw, terrain }
 import ../core/tracker as real { hints_of }
 import ./plain/flow { no_shift }
-import ./plain/tracker as plain { distance }
+import ./plain/tracker as plain { distance, is_in_an_area }
 import ./plain/window { levels_of }
 
 type Pixels = Int where -12 <= it <= 12
-type Event = pan(Pixels, Pixels) | zoom_out | cover | cut | resize | stop
+
+type Event =
+  | pan(Pixels, Pixels)
+  | zoom_out
+  | cover
+  | cut
+  | resize
+  | stop
+  | mark(Pixels, Pixels)
+  | lift
+
 type Events = List<Event> where it.size <= 6
 type Spacing = Int where 4 <= it <= 30
 
@@ -35,7 +45,7 @@ fn Camera.apply(edit self, event: Event) {
     :cover => @is_covered = not @is_covered
     :cut => @x += 1000.0
     :resize => @width = 150 - @width
-    :stop => {}
+    :stop | :mark(_, _) | :lift => {}
   }
 }
 
@@ -57,6 +67,14 @@ fn Books.record(edit self, tracks: [Track], endings: [Ending]) {
     }
   }
 
+  @live = copy tracks
+}
+
+// Between frames, tracks can end, but none starts, moves or ages.
+fn Books.record_endings(edit self, tracks: [Track], endings: [Ending]) {
+  left = @live.filter(was => not endings.any(ending => ending.track == was))
+  expect tracks.map(track => Track { ..track, agreement: :unjudged })
+    == left.map(was => Track { ..was, agreement: :unjudged })
   @live = copy tracks
 }
 
@@ -90,20 +108,32 @@ fn expect_judged_rightly(tracker: Tracker, count_before: Int) {
   expect tracker.motion is none or (count >= 8 and 4 * count >= count_before)
 }
 
-fn expect_spaced_and_full(tracks: [Track], picture: Picture, spacing: F64) {
+fn expect_spaced_and_full(tracks: [Track], picture: Picture, spacing: F64, mask: [Area]) {
   for track in tracks {
     least = if track.age == 0 { spacing } else { spacing / 2.0 }
     expect tracks.count(other => distance(other.position, track.position) < least) == 1
   }
 
   for (x, y) in plain.corners_strongest_first(picture, 9.0) {
-    expect tracks.any(track => distance(track.position, Point { x: F64(x), y: F64(y) }) < spacing)
+    corner = Point { x: F64(x), y: F64(y) }
+    expect is_in_an_area(corner, mask)
+      or tracks.any(track => distance(track.position, corner) < spacing)
+  }
+}
+
+// The areas that an event gives, if it gives any.
+fn Event.mask(self) -> List<Area>? {
+  match self {
+    :mark(x, y) => some([Area { left: 30 + 2 * x, top: 20 + 2 * y, right: 200, bottom: 50 + y }])
+    :lift => some([])
+    else => none
   }
 }
 
 fn play(events: [Event], spacing: Spacing) {
   var tracker = Tracker.new(Options { min_spacing: spacing })
   var camera = Camera {}, books = Books {}, earlier = camera.shoot()
+  var mask = List<Area>(), count_before = 0
   for event in [Event.stop] + events {
     if event == :stop {
       endings = tracker.stop()
@@ -111,13 +141,24 @@ fn play(events: [Event], spacing: Spacing) {
       expect tracker.motion is none
     }
 
+    if event.mask() is some(areas) {
+      mask = copy areas
+      endings = tracker.set_mask(mask)
+      expect endings.map(ending => ending.track)
+        == books.live.filter(track => is_in_an_area(track.position, mask))
+      expect_judged_rightly(tracker, count_before)
+      books.record_endings(tracker.tracks, endings)
+    }
+
     camera.apply(event)
     picture = camera.shoot()
     endings = tracker.advance(picture.frame())
-    expect_judged_rightly(tracker, books.live.size)
+    count_before = books.live.size
+    expect_judged_rightly(tracker, count_before)
+    expect not tracker.tracks.any(track => is_in_an_area(track.position, mask))
     books.record(tracker.tracks, endings)
     expect_returns(tracker.tracks, earlier, picture, hints_of(tracker))
-    expect_spaced_and_full(tracker.tracks, picture, F64(spacing))
+    expect_spaced_and_full(tracker.tracks, picture, F64(spacing), mask)
     earlier = picture
   }
 
@@ -131,6 +172,10 @@ test "the rules hold through any video" (events: Events, spacing: Spacing) {
 
 test "the rules hold through every kind of event" {
   play([:pan(5, -3), :cover, :zoom_out, :cover, :cut, :pan(-12, 12), :resize, :stop, :pan(1, 1)], 8)
+}
+
+test "the rules hold as areas come and go among the other events" {
+  play([:pan(1, 1), :mark(3, 0), :pan(9, 2), :mark(-12, -6), :resize, :stop, :pan(4, 4), :lift], 8)
 }
 
 // Where the point (x, y) of a shaky video's frame is in the terrain. The camera sways, rolls and

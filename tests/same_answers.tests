@@ -1,6 +1,6 @@
 // Checks that a tracker gives the plain version's tracks, endings and motions, to the last bit.
 
-import corners { Options, Reason, Tracker }
+import corners { Area, Options, Reason, Tracker }
 import random
 import ../bench/checksum
 import ../bench/shot { Shot }
@@ -8,10 +8,19 @@ import ../core/pictures { Canvas, Picture, draw, draw_moved, gravel, in_light, t
 import ./plain/tracker { PlainTracker }
 import ./scenes { cover, overlaid, picture_of }
 
-// Returns why the tracks ended.
-fn expect_plain_answers(video: [Picture], options: Options) -> List<Reason> {
+// Returns why the tracks ended. Each mask is given before the frame at its index.
+fn expect_plain_answers(
+  video: [Picture],
+  options: Options,
+  masks: [List<Area>] = [],
+) -> List<Reason> {
   var fast = Tracker.new(options), plain = PlainTracker { options }, reasons = List<Reason>()
-  for picture in video {
+  for at, picture in video {
+    if masks.get(at) is some(mask) {
+      expect fast.set_mask(mask) == plain.set_mask(mask)
+      expect fast.tracks == plain.tracks and fast.motion == plain.motion
+    }
+
     endings = fast.advance(picture.frame())
     expect endings == plain.advance(picture)
     expect fast.tracks == plain.tracks and fast.motion == plain.motion
@@ -106,6 +115,35 @@ test "any video gets the plain answers" (
 test "any options get the plain answers" (scene: Scene, moves: [(i8, i8); 3], options: Options) {
   set_time_limit(120s)
   _ = expect_plain_answers(film(scene, (52, 47), moves, 2), options)
+}
+
+type Line = Int where -20 <= it <= 120
+type Boxes = List<(Line, Line, Length, Length)> where it.size <= 3
+
+test "any areas get the plain answers" (scene: Scene, moves: [(i8, i8); 4], boxes: [Boxes; 3]) {
+  set_time_limit(120s)
+  masks = boxes.map(list => list.map(((left, top, width, height)) => {
+    Area { left, top, right: left + width, bottom: top + height }
+  }))
+
+  options = Options { min_spacing: 12, min_score: 0.1 }
+  _ = expect_plain_answers(film(scene, (80, 64), moves, 1), options, masks)
+}
+
+test "a box that moves about in a hand-held shot gets the plain answers" {
+  set_time_limit(120s)
+  (first, side) = (each(3, 49), each(60, 200))
+  video = frames_of_shot(280, 250, List.filled_by(5, at => first + at))
+  masks = List.filled_by(5, at => {
+    List.filled(at % 2 + at / 2, Area {
+      left: 20 * at,
+      top: 30,
+      right: 20 * at + side,
+      bottom: 250,
+    })
+  })
+
+  expect expect_plain_answers(video, Options { min_spacing: 14 }, masks).has(:masked)
 }
 
 fn count_in_noise(wanted: Reason, options: Options) -> Int {

@@ -2,7 +2,7 @@
 // measures the distance to every track. It shares only the types of its answers with the real one,
 // and the search for the largest group of moves, which core/fit.tests checks by itself.
 
-import corners { Ending, Motion, Options, Point, Reason, Track }
+import corners { Area, Ending, Motion, Options, Point, Reason, Track }
 import ../../core/fit { Move }
 import ../../core/pictures { Picture }
 import ./flow { Pair, no_shift }
@@ -12,8 +12,10 @@ import ./window { Window, levels_of }
 
 pub data PlainTracker {
   options: Options,
+  mask: List<Area> = [],
   tracks: List<Track> = [],
   motion: Motion? = none,
+  count_before: Int = 0,
   looks: Map<Int, Look> = Map(),  // By the tracks' numbers.
   started: Int = 0,
   latest: List<Picture> = [],
@@ -45,7 +47,7 @@ pub fn PlainTracker.advance(edit self, picture: Picture) -> List<Ending> {
 
   for (x, y) in corners_strongest_first(picture, @options.min_score) {
     position = Point { x: F64(x), y: F64(y) }
-    if @is_clear(position, F64(@options.min_spacing)) {
+    if not is_in_an_area(position, @mask) and @is_clear(position, F64(@options.min_spacing)) {
       @started += 1
       @tracks.push(Track { number: @started, position, previous: none, age: 0 })
       @looks[@started] = Look.new(picture, position)
@@ -53,6 +55,20 @@ pub fn PlainTracker.advance(edit self, picture: Picture) -> List<Ending> {
   }
 
   endings
+}
+
+pub fn PlainTracker.set_mask(edit self, areas: [Area]) -> List<Ending> {
+  @mask = copy areas
+  ended = @tracks.filter(track => is_in_an_area(track.position, areas))
+  @tracks.retain(track => not ended.has(track))
+  @drop_weak_motion()
+  ended.map(track => Ending { track, reason: :masked })
+}
+
+pub fn is_in_an_area(point: Point, areas: [Area]) -> Bool {
+  areas.any(area => {
+    F64(area.left) <= point.x < F64(area.right) and F64(area.top) <= point.y < F64(area.bottom)
+  })
 }
 
 type Fate = found(Point, Look) | lost(Reason) | not_sought
@@ -125,6 +141,8 @@ fn PlainTracker.settle(edit self, before: [Track], fates: [Fate]) -> List<Ending
   @tracks.clear()
   for at, track in before {
     match fates[at] {
+      :found(position, _) if is_in_an_area(position, @mask) =>
+        endings.push(Ending { track, reason: :masked })
       :found(position, _) if @is_clear(position, F64(@options.min_spacing) / 2.0) =>
         @tracks.push(Track { ..track, position, previous: track.position, age: track.age + 1 })
       :found(_, _) => endings.push(Ending { track, reason: :crowded })
@@ -147,8 +165,13 @@ fn PlainTracker.judge(edit self, count_before: Int) {
     }
   }
 
+  @count_before = count_before
+  @drop_weak_motion()
+}
+
+fn PlainTracker.drop_weak_motion(edit self) {
   count = @tracks.count(track => track.agreement == :agrees)
-  if @motion is none or count < 8 or F64(count) < F64(count_before) / 4.0 {
+  if @motion is none or count < 8 or F64(count) < F64(@count_before) / 4.0 {
     @motion = none
     for edit track in @tracks { track.agreement = :unjudged }
   }
