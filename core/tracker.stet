@@ -10,7 +10,7 @@ import ./look { Look, is_in_view }
 import ./motion { Motion }
 import ./options { Options }
 import ./pyramid { Pyramid }
-import ./select
+import ./select { Corner }
 import ./spacing { Grid }
 
 pub data Track {
@@ -178,10 +178,41 @@ pub fn Tracker.set_mask(edit self, areas: [Area]) -> List<Ending> {
   claim never panics
   claim terminates
   claim identical(@mask, areas) and @started == old @started and identical(@options, old @options)
-  claim identical(@latest, old @latest)
+  claim identical(@latest, old @latest) and @count_before == old @count_before
+  claim are_accounted_for(old @tracks, @tracks, result)
+  claim every ending in result {
+    ending.reason == :masked and is_in_any(areas, ending.track.position)
+  }
+
+  // The others are as they were, with the same looks. They're judged by the motion that's left.
+  claim every k, track in @tracks {
+    any at, was in old @tracks {
+      identical(track, Track { ..was, agreement: track.agreement })
+        and identical(@looks[k], (old @looks)[at])
+    }
+  }
+
+  claim if old @motion is some(given)
+      and agreement.is_backed(given, @tracks, @count_before, @options.max_motion_error) {
+    identical(@motion, old @motion)
+  } else {
+    @motion is none
+  }
 
   var live = List<Track>(), looks = List<Frozen<Look>>(), endings = List<Ending>()
   for at, track in @tracks {
+    invariant are_accounted_for(@tracks[..at], live, endings) and are_in_order(live, @started)
+    invariant looks.size == live.size and are_outside(live, areas)
+    invariant every k, kept in live {
+      any i in 0..at {
+        identical(kept, @tracks[i]) and identical(looks[k], @looks[i])
+      }
+    }
+
+    invariant every ending in endings {
+      ending.reason == :masked and is_in_any(areas, ending.track.position)
+    }
+
     if area.is_masked(areas, track.position) {
       endings.push(Ending { track, reason: :masked })
     } else {
@@ -190,13 +221,36 @@ pub fn Tracker.set_mask(edit self, areas: [Area]) -> List<Ending> {
     }
   }
 
-  if not agreement.is_enough(live.count(track => track.agreement == :agrees), @count_before) {
-    @motion = none
-    for edit track in live { track.agreement = :unjudged }
-  }
-
+  proof some_are_judged(@tracks, live, @motion, @count_before, @options.max_motion_error)
+  drop_weak_motion(edit @motion, edit live, @count_before, @options.max_motion_error)
   (@tracks, @looks, @mask) = (live, looks, copy areas)
   endings
+}
+
+// If too few of the tracks agree with the motion, there's none, and so none of them is judged.
+fn drop_weak_motion(
+  edit motion: Motion?,
+  edit tracks: List<Track>,
+  count_before: Size,
+  distance: F64,
+) {
+  proved require are_judged_by(tracks, motion, distance)
+  claim never panics
+  claim are_judged(tracks, motion, count_before, distance)
+  claim tracks.size == (old tracks).size and every at, track in tracks {
+    identical(track, Track { ..(old tracks)[at], agreement: track.agreement })
+  }
+
+  claim identical(motion, old motion) or motion is none
+  claim if old motion is some(given)
+      and agreement.is_backed(given, tracks, count_before, distance) {
+    motion is not none
+  }
+
+  if not agreement.is_enough(tracks.count(track => track.agreement == :agrees), count_before) {
+    motion = none
+    tracks = tracks.map(track => Track { ..track, agreement: :unjudged })
+  }
 }
 
 fn Tracker.end_all(edit self, reason: Reason) -> List<Ending> {
@@ -364,28 +418,43 @@ fn Tracker.start_tracks(edit self, frame: Frame, edit taken: Grid) {
   claim select.is_full(frame, @options.min_score, @mask, positions(@tracks), @options.min_spacing)
 
   corners = select.fill(frame, @options.min_score, @mask, edit taken)
-  for at, corner in corners {
-    invariant @started == old @started + at and @tracks.size == old @tracks.size + at
-    invariant @looks.size == @tracks.size
-    invariant every k in old @tracks.size..@tracks.size {
-      is_look_at(@latest, @tracks[k].position, @looks[k])
-    }
+  add_tracks(corners, @latest, edit @tracks, edit @looks, edit @started)
+  prove identical(positions(@tracks), taken.points)
+  proof new_ones_are_outside(old @tracks, @tracks, corners, @mask)
+  proof new_ones_are_judged(old @tracks, @tracks, @motion, @count_before, @options.max_motion_error)
+}
 
-    invariant every k in 0..at {
-      track = @tracks[old @tracks.size + k]
-      track.previous is none
-        and track.age == 0
-        and track.agreement == :unjudged
-        and track.number > old @started
-        and identical(track.position, corners[k].position)
-    }
-
-    @started = one_more(@started)
-    @tracks.push(Track { number: @started, position: corner.position, previous: none, age: 0 })
-    @looks.push(look_at(@latest, corner.position))
+// Starts a track at each corner. It isn't a method, because proving a tracker's claims through its
+// loop takes many gigabytes.
+fn add_tracks(
+  corners: [Corner],
+  latest: Pyramid,
+  edit tracks: List<Track>,
+  edit looks: List<Frozen<Look>>,
+  edit started: Int,
+) {
+  proved require looks.size == tracks.size, started >= 0, are_in_order(tracks, started)
+  proved require every corner in corners { is_in_view(finest_of(latest.levels), corner.position) }
+  claim never panics except [count_is_full]
+  claim started == old started + corners.size and are_in_order(tracks, started)
+  claim tracks.size == old tracks.size + corners.size and looks.size == tracks.size
+  claim identical(tracks[..old tracks.size], old tracks)
+  claim identical(looks[..old tracks.size], old looks)
+  claim every at in old tracks.size..tracks.size {
+    track = tracks[at]
+    track.previous is none
+      and track.age == 0
+      and track.agreement == :unjudged
+      and track.number > old started
+      and identical(track.position, corners[at - old tracks.size].position)
+      and is_look_at(latest, track.position, looks[at])
   }
 
-  prove identical(positions(@tracks), taken.points)
+  for corner in corners {
+    started = one_more(started)
+    tracks.push(Track { number: started, position: corner.position, previous: none, age: 0 })
+    looks.push(look_at(latest, corner.position))
+  }
 }
 
 fn look_at(pyramid: Pyramid, place: Point) -> Frozen<Look> {
@@ -550,9 +619,48 @@ spec fn are_judged(tracks: [Track], motion: Motion?, count_before: Int, distance
   opaque
 
   (motion is not some(given) or agreement.is_backed(given, tracks, count_before, distance))
-    and every track in tracks {
-      track.agreement == agreement.by_formula(track, motion, distance)
-    }
+    and are_judged_by(tracks, motion, distance)
+}
+
+spec fn are_judged_by(tracks: [Track], motion: Motion?, distance: F64) -> Bool {
+  every track in tracks {
+    track.agreement == agreement.by_formula(track, motion, distance)
+  }
+}
+
+proof fn new_ones_are_outside(before: [Track], after: [Track], corners: [Corner], mask: [Area]) {
+  require are_outside(before, mask),
+    every corner in corners { not is_in_any(mask, corner.position) }
+  require after.size == before.size + corners.size, identical(after[..before.size], before)
+  require every k, corner in corners { identical(after[before.size + k].position, corner.position) }
+  claim are_outside(after, mask)
+}
+
+proof fn some_are_judged(all: [Track], part: [Track], motion: Motion?, count: Int, distance: F64) {
+  require are_judged(all, motion, count, distance)
+  require every kept in part {
+    any track in all { identical(kept, track) }
+  }
+
+  claim are_judged_by(part, motion, distance)
+}
+
+proof fn new_ones_are_judged(
+  before: [Track],
+  after: [Track],
+  motion: Motion?,
+  count: Int,
+  distance: F64,
+) {
+  require are_judged(before, motion, count, distance)
+  require after.size >= before.size, identical(after[..before.size], before)
+  require every at in before.size..after.size {
+    after[at].previous is none and after[at].agreement == :unjudged
+  }
+
+  claim are_judged(after, motion, count, distance)
+
+  prove identical(after, before + after[before.size..])
 }
 
 // No track that was followed is within half the spacing of an older one.
