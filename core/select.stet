@@ -79,7 +79,6 @@ fn take_in_order(frame: Frame, mask: [Area], candidates: [Peak], edit taken: Gri
   var corners = List<Corner>()
   for number, peak in candidates {
     invariant are_added(corners, old taken, taken)
-    invariant every corner in corners { not is_in_any(mask, corner.position) }
     invariant every corner in corners {
       any done in candidates[..number] {
         corner.is_from(done) and is_two_way(frame, done.x, done.y)

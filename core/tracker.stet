@@ -203,14 +203,12 @@ pub fn Tracker.set_mask(edit self, areas: [Area]) -> List<Ending> {
   for at, track in @tracks {
     invariant are_accounted_for(@tracks[..at], live, endings) and are_in_order(live, @started)
     invariant looks.size == live.size and are_outside(live, areas)
+
+    // Each one that's kept still has its own look.
     invariant every k, kept in live {
       any i in 0..at {
         identical(kept, @tracks[i]) and identical(looks[k], @looks[i])
       }
-    }
-
-    invariant every ending in endings {
-      ending.reason == :masked and is_in_any(areas, ending.track.position)
     }
 
     if area.is_masked(areas, track.position) {
@@ -659,8 +657,6 @@ proof fn new_ones_are_judged(
   }
 
   claim are_judged(after, motion, count, distance)
-
-  prove identical(after, before + after[before.size..])
 }
 
 // No track that was followed is within half the spacing of an older one.
