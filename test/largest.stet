@@ -2,7 +2,7 @@
 // rounding or an index that's too narrow would give other answers than it does near it. This
 // takes about 5 GB, most of it for the borders of such thin frames.
 
-import corners { Frame, Options, Point, Tracker }
+import corners { Area, Frame, Options, Point, Tracker }
 
 const length = 1 << 24
 const breadth = 32
@@ -41,6 +41,16 @@ fn main() {
       check((now.0 - was.0 - 2.0).hypot(now.1 - was.1) < 0.05, "a track didn't follow its corner")
       check(track.agreement == :agrees, "a track doesn't agree with the motion")
     }
+
+    // This area starts at the pixel of the first of the far tracks, and has no end.
+    nearest = far.min_by(place => place.0) else panic("there are far tracks")
+    (first, last) = (nearest.0.to_int_clamped(), Int.max_value())
+    (left, top) = if is_wide { (first, 0) } else { (0, first) }
+    endings = tracker.set_mask([Area { left, top, right: last, bottom: last }])
+    check(
+      endings.map(ending => along_and_across(ending.track.position, is_wide)) == far,
+      "an area didn't end just the far tracks",
+    )
   }
 }
 

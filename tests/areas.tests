@@ -120,6 +120,19 @@ test "the motion is the real scene's once the dashboard is marked" {
   }
 }
 
+test "a margin of 10 pixels keeps a dashboard from dragging or losing the tracks beside it" {
+  set_time_limit(120s)
+  (margin, is_enough) = each((10, true), (0, false))
+  var tracker = started_with([area(0, 200 - margin, 640, 480)], over_dashboard(0)), harmed = 0
+  for k in 1..6 {
+    next = step(edit tracker, over_dashboard(k))
+    due = next.due(shift(3.0, 2.0), start => start.y + 2.0 < F64(199 - margin))
+    harmed += due.size - next.kept(shift(3.0, 2.0), due).size
+  }
+
+  expect (harmed == 0) == is_enough
+}
+
 test "the areas last through a stop and a change of size" {
   var tracker = started_with([area(0, 0, 640, 480)], picture_of(gravel))
   expect tracker.stop().is_empty()
