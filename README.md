@@ -29,6 +29,27 @@ fn main() {
 
 demo/main.stet goes further, and chains the motions to work out what would steady a shaky camera. To run it: `stet build demo/main.stet -o tmp/demo && tmp/demo`.
 
+## Keeping off a dashboard
+A dashboard or a person that fills over half of the picture is taken for the scene. If you know where it is, mark it, and no track will be there:
+
+```stet
+import vision/corners { Area, Tracker }
+
+// The dashboard fills a picture of 640 by 480 from row 200 down.
+fn tracker_for_car() -> Tracker {
+  margin = 10
+  var tracker = Tracker.new()
+  _ = tracker.set_mask([Area { left: 0, top: 200 - margin, right: 640, bottom: 480 }])
+  tracker
+}
+```
+
+**Leave a margin of 10 pixels** around a dashboard. Only a track's own position counts, and the pixels in an area are still read, so a track within about 8 pixels of the dashboard sees it and can be dragged or lost. For something that moves in the picture, such as a face or a dashboard on a shaky mount, add as far as it can move before you next mark it.
+
+An area holds a point if left ≤ x < right and top ≤ y < bottom. Areas may overlap, be empty, or reach any distance past the frame. Each list replaces the last, and lasts through `stop` and a change of size. An empty one lifts them all, and tracks start there again in the next frame.
+
+A list takes effect at once, so give a detector's boxes after `advance` for the frame that it saw, and handle the endings that `set_mask` returns. If that leaves too few tracks that agree with the frame's motion, there's then none, and every track is `unjudged`. So read `tracker.motion` afterward.
+
 ## Calls
 | Call | What it does |
 |-|-|
@@ -38,6 +59,7 @@ demo/main.stet goes further, and chains the motions to work out what would stead
 | `tracker.advance(frame)` | Takes the next frame, and returns an `Ending { track, reason }` for each track that ended. |
 | `tracker.tracks` | The live tracks, oldest first. Each has a `number`, a `position`, its `previous` position (none if it's new), an `age` and an `agreement`. |
 | `tracker.motion` | How the scene moved from the frame before, or none. |
+| `tracker.set_mask(areas)` | Replaces the areas that tracks stay out of, which `tracker.mask` has. Ends each live track that's in one, and returns those endings, oldest first. |
 | `tracker.stop()` | Ends every live track, as at a cut or the end of a video. The tracker can go on afterward. |
 | `Motion.new(scale, turn, shift_x, shift_y)` | Makes a motion, whose fields have those names. It fails unless they're finite and the scale is above 0. |
 | `motion.apply(x, y)` | Returns where it takes a point, which can be outside the frame. |
@@ -47,7 +69,7 @@ demo/main.stet goes further, and chains the motions to work out what would stead
 
 Positions are in pixels, and (0, 0) is the center of the top left one. Frames are 8-bit gray. Deinterlace video first, and smooth whatever you enlarge, or a straight edge can give corners.
 
-A motion takes (x, y) to (scale (x cos turn - y sin turn) + shift_x, scale (x sin turn + y cos turn) + shift_y), with the turn in radians. It's fitted to the largest group of tracks that move together. It's only given if at least 8 live tracks agree with it, and they're at least a quarter of those that were live in the frame before. A track's `agreement` is `agrees` or `disagrees`, or `unjudged` if it's new or there's no motion. Disagreeing never ends a track.
+A motion takes (x, y) to (scale (x cos turn - y sin turn) + shift_x, scale (x sin turn + y cos turn) + shift_y), with the turn in radians. It's fitted to the largest group of tracks that move together. It's only given if at least 8 live tracks agree with it, and they're at least a quarter of those that were live in the frame before, not counting any that `set_mask` ended there. A track's `agreement` is `agrees` or `disagrees`, or `unjudged` if it's new or there's no motion. Disagreeing never ends a track.
 
 | Option | Default | Meaning |
 |-|-|-|
@@ -67,6 +89,7 @@ A motion takes (x, y) to (scale (x cos turn - y sin turn) + shift_x, scale (x si
 | `crowded` | it came closer to an older track than half the minimum spacing |
 | `resized` | the frames changed size |
 | `stopped` | you called `stop` |
+| `masked` | it was in an area that you marked, or was found in one, even if it was also crowded |
 
 A track that would end for one of the first four reasons is sought again, around where the other tracks say that it went. If that leaves no motion, it's sought around where the last frame's motion would take it. It has to be found in the pixels and pass every check, or it ends for the first try's reason.
 
@@ -104,12 +127,12 @@ These were measured on synthetic frames of 640 by 480, with the default options.
   |-|-:|-:|-:|-:|-:|
   | Tracks that agree | all | 3 in 4 | over half | a third | no motion |
   | The motion's miss at a corner | 1 | 2.5 | 4.5 | 10 | |
-- **A thing that fills most of the frame** is taken for the scene, and the real scene's tracks disagree. What counts is tracks and not area, so a small thing before a blank wall is too. A still thing that covered 45% of a detailed scene had no pull, even in a jolt of 50 pixels, and one that covered 55% gave the motion.
+- **A thing that fills most of the frame** is taken for the scene, and the real scene's tracks disagree. What counts is tracks and not area, so a small thing before a blank wall is too. A still thing that covered 45% of a detailed scene had no pull, even in a jolt of 50 pixels, and one that covered 55% gave the motion. Marking it with `set_mask` cures that.
 - **A pattern that sends most tracks to the wrong copy** gives a wrong motion that they all agree with, and the second try sends the lost ones there too. That starts once a move is about half the way to the next copy. Tiles of 20 pixels are followed through a move of (8, 8), but one of (12, 0) is given as (-8, 0). Bricks of 32 by 16 are followed through (12, 0), but (8, 8) can be given as (-8, -8). A cut between two views of one pattern gives a motion too.
 
 The work is spread over all cores, and the answers are the same on any number. `STET_CORES=1` keeps it to one. A tracker holds its last two frames and their coarse copies, which is about 3 bytes a pixel, and under 2 KB for each track.
 
-These are the times for a frame on four cores of a recent Xeon, with the default options. Without AVX-512 they're about half as long again. bench/main.stet measures them, and bench/handheld.stet times a long hand-held shot. Both are built like the demo. A frame in which most tracks are lost can take up to four searches for each.
+These are the times for a frame on four cores of a recent Xeon, with the default options. Without AVX-512 they're about half as long again. bench/main.stet measures them, and bench/handheld.stet times a long hand-held shot. Both are built like the demo. A frame in which most tracks are lost can take up to four searches for each. Every area is tried on every track and new corner, so at 1920 by 1080 a hundred areas add about 0.5 ms to `advance` or `set_mask`, and a thousand about 8.
 
 | Frames | Tracks | `find` | `advance` |
 |-|-:|-:|-:|
@@ -130,9 +153,15 @@ Tracks:
 - At each try, a track gets what a search for it alone would find from that hint, however many others there are. That search is written out with no vectors in core/flow_model.stet, over the exact sums of core/planes.stet. So no wrapping sum changes an answer.
 - `left_frame`, `featureless` and `changed` are given just when the first search, a second look at a point that seems to have left, `min_similarity` and the comparison with its older look call for them, and no second try saves the track.
 - A track that's saved was found by a search, and passed every check that a first try has to. One that's found at the first try is never moved by another.
-- A track that's found is ended just when it has come closer than half the spacing to an older track that's still live (`crowded`).
+- A track that's found is ended just when it's in a marked area (`masked`), or else has come closer than half the spacing to an older track that's still live (`crowded`).
 - A track's first look is taken where it starts. However old the track is, it keeps its look for as long as their correlation is at least `min_similarity`. Below that it either ends or takes a new look, from where it is now. Working out that correlation, and telling a roll, a zoom or a change of focus from a cover, are only tested.
 - A new frame size ends every track as `resized`, and `stop` ends every one as `stopped`.
+
+Areas:
+- No live track is ever in a marked area, after any call.
+- `set_mask` ends just the tracks that are in its areas, once each and oldest first, as `masked`. It starts none, and the others keep their numbers, positions, ages and looks.
+- The areas are those that `set_mask` was last given, whatever `advance` and `stop` do.
+- `set_mask` keeps the motion just when enough of the tracks that are left agree with it. Otherwise there's none.
 
 The motion:
 - A motion is only given if at least 8 live tracks agree with it, and they're at least a quarter of those in the frame before. That a motion is given when it should be, and is the right one, is only tested.
@@ -144,7 +173,7 @@ Corners:
 - A new corner is at least `min_spacing` from every other new corner and every live track.
 - A new corner is never on a lone straight edge, meaning that the 7 by 7 pixels around it only get brighter along one direction. That covers any angle, contrast or blur, and steps that are a pixel high. It doesn't cover noise, the comb on a moving edge in interlaced video, or the steps of a picture that was enlarged without smoothing, which can all give corners.
 - A new corner is a pixel that qualifies: it's at least 10 pixels from the border, scores at least `min_score` and as high as its eight neighbors, and passes the test for two directions.
-- Every gap is filled. After `find` or `advance`, each pixel that qualifies is a corner, or is closer than `min_spacing` to a corner or a track.
+- Every gap is filled. After `find` or `advance`, each pixel that qualifies is a corner, is in one of the tracker's marked areas, or is closer than `min_spacing` to a corner or a track.
 - `find` gives its corners strongest first, each with its pixel's score, and only leaves one out for a nearby one that's at least as strong.
 - Every score, from `scores` too, is what the formula in core/slopes.stet gives for the caller's bytes.
 - Distances are right to 12 digits.
@@ -152,7 +181,7 @@ Corners:
 Calls:
 - `Frame.new` and `Frame.with_stride` accept just the sizes that fit the bytes, and never panic.
 - `Motion.new` accepts just finite numbers with a scale above 0, and every motion has such numbers. `apply` gives what the formula does, and fails just when that isn't finite. None of a motion's calls panics.
-- `find`, `scores`, `advance` and `stop` always return. The one exception is that `advance` would panic at a track number or an `age` past 2^63 - 1, which is checked at run time.
+- `find`, `scores`, `advance`, `set_mask` and `stop` always return. The one exception is that `advance` would panic at a track number or an `age` past 2^63 - 1, which is checked at run time.
 
 ### Where the proofs stop
 - They show that a search follows its recipe, and not that the recipe finds the right place.
@@ -165,7 +194,9 @@ Calls:
 - Tracks follow small moves, and a point in plain view that has barely moved isn't said to have left the frame. That's tried on repeating patterns, even while something else goes by or the light jumps by up to five times, and on varied scenes in frames down to 21 pixels a side.
 - The motion is that of the largest group, and smaller groups and strays have no pull on it, even 1.1 pixels away. Chaining and undoing motions give the right ones.
 - Lost tracks are saved after a jolt, on bricks, and behind a still logo. A hidden one isn't, even beside a look-alike.
-- A tracker's tracks, endings and motions are those of the plain version, to the last bit, with varied options and on frames up to 1920 by 1080. The two share the search for the largest group.
+- With a dashboard marked, the motion is the real scene's, and a margin of 10 pixels keeps it from dragging the tracks beside it.
+- A tracker that's never given an area gives the same answers as it did before there were areas.
+- A tracker's tracks, endings and motions are those of the plain version, to the last bit, with varied options and areas, and on frames up to 1920 by 1080. The two share the search for the largest group.
 - The built package gives the same answers on 1 to 16 real threads, on frames up to 3840 by 2160 (test/cores.sh). It tracks as well at the far end of the longest frames as at the near one (test/largest.stet).
 - The score's formula, which rounds to 32 bits, comes to within 0.01 of the exact Shi and Tomasi score.
 - Right angles pass the test for two directions, and stripes and noisy edges give no corners.
