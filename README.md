@@ -143,31 +143,33 @@ These are the times for a frame on four cores of a recent Xeon, with the default
 | 1920 × 1080, where every pixel ties for best | 4,000 | 80 ms | 4 ms, after the first |
 
 ## What's proved
-These hold for any frames and options, of the vector code that really runs.
+These hold for any frames and options, and for the vector code that really runs. They show that the rules are followed. That a search finds the right place, that a second try saves any track, and that a motion is given when it should be and is the right one, are only tested.
+
+A *try* is one search for a track in a new frame. The first starts from where the track was, and a second try from where some motion would take it. A track's *look* is a saved copy of the pixels around it.
 
 Tracks:
 - A tracker never reuses a track number.
 - After each frame, a track that was live is either still live or is reported as ended, once. One that's still live has its last position as `previous`, and its `age` is one higher. A new one has an `age` of 0.
-- A track stays live only if a search back from its new position came to within `max_return_error` of where it started, with no hint or with that of a second try. One that was found ahead and failed that check, and passed it at no other try, ends in the same frame as `failed_return`.
-- The searches are between the frame that `advance` was given and the one before, pixel for pixel, and their true coarse copies.
-- At each try, a track gets what a search for it alone would find from that hint, however many others there are. That search is written out with no vectors in core/flow_model.stet, over the exact sums of core/planes.stet. So no wrapping sum changes an answer.
-- `left_frame`, `featureless` and `changed` are given just when the first search, a second look at a point that seems to have left, `min_similarity` and the comparison with its older look call for them, and no second try saves the track.
-- A track that's saved was found by a search, and passed every check that a first try has to. One that's found at the first try is never moved by another.
-- A track that's found is ended just when it's in a marked area (`masked`), or else has come closer than half the spacing to an older track that's still live (`crowded`).
-- A track's first look is taken where it starts. However old the track is, it keeps its look for as long as their correlation is at least `min_similarity`. Below that it either ends or takes a new look, from where it is now. Working out that correlation, and telling a roll, a zoom or a change of focus from a cover, are only tested.
+- A track stays live only if a search back from its new position came to within `max_return_error` of its last one. If its first try fails that check and no other passes it, it ends in that frame as `failed_return`.
+- The searches use just the frame that `advance` was given, the one before, and their coarse copies.
+- Each try gives what the plain search in core/flow_model.stet would give for that track alone. So neither the vector code nor the tracks that are searched with it change the answer.
+- A track that no try finds ends for its first try's reason. That's `left_frame`, `featureless` or `changed` just when the plain search, `min_similarity` or the track's look calls for it. That a point with `left_frame` has really left isn't proved.
+- A track that a second try saves has passed every check that a first try has to. One that's found at the first try is never moved by another.
+- A track that's found ends as `masked` if it's in a marked area, or else as `crowded` if it's closer than half the spacing to an older live track. Otherwise it carries on.
+- A track's first look is taken where it starts. It keeps that look, at any age, while the pixels around it correlate with it by at least `min_similarity`. Below that it either ends or takes a new look where it is. Working out that correlation, and telling a roll, a zoom or a change of focus from a cover, are only tested.
 - A new frame size ends every track as `resized`, and `stop` ends every one as `stopped`.
 
 Areas:
 - No live track is ever in a marked area, after any call.
 - `set_mask` ends just the tracks that are in its areas, once each and oldest first, as `masked`. It starts none, and the others keep their numbers, positions, ages and looks.
 - The areas are those that `set_mask` was last given, whatever `advance` and `stop` do.
-- `set_mask` keeps the motion just when enough of the tracks that are left agree with it. Otherwise there's none.
+- `set_mask` keeps the motion if enough of the tracks that are left agree with it, counted as below. Otherwise there's none.
 
 The motion:
-- A motion is only given if at least 8 live tracks agree with it, and they're at least a quarter of those in the frame before. That a motion is given when it should be, and is the right one, is only tested.
-- Each live track is said to agree just when the formula above, on the motion's four numbers, takes its previous position to within `max_motion_error` of its new one. It's `unjudged` just when it's new or there's no motion.
+- A motion is only given if at least 8 live tracks agree with it, and they're at least a quarter of those in the frame before, not counting any that `set_mask` ended there.
+- Each live track is said to agree just when the motion takes its previous position to within `max_motion_error` of its new one. It's `unjudged` just when it's new or there's no motion.
 - There's none for a first frame or a new size, or after `stop`.
-- If a frame has no motion and the one before had, its lost tracks were sought by that one. Choosing the other hints is only tested.
+- Before `advance` gives no motion for a frame of the same size, it seeks the lost tracks by the last frame's motion, if the tracker still has one. That they get any other second try is only tested.
 
 Corners:
 - A new corner is at least `min_spacing` from every other new corner and every live track.
@@ -175,8 +177,8 @@ Corners:
 - A new corner is a pixel that qualifies: it's at least 10 pixels from the border, scores at least `min_score` and as high as its eight neighbors, and passes the test for two directions.
 - Every gap is filled. After `find` or `advance`, each pixel that qualifies is a corner, is in one of the tracker's marked areas, or is closer than `min_spacing` to a corner or a track.
 - `find` gives its corners strongest first, each with its pixel's score, and only leaves one out for a nearby one that's at least as strong.
-- Every score, from `scores` too, is what the formula in core/slopes.stet gives for the caller's bytes.
-- Distances are right to 12 digits.
+- Every score is what the formula in core/slopes.stet gives for your pixels, except that `scores` gives 0 for the 3 pixels along each border.
+- The distances in the spacing and the backward check are right to 12 digits.
 
 Calls:
 - `Frame.new` and `Frame.with_stride` accept just the sizes that fit the bytes, and never panic.
@@ -184,8 +186,8 @@ Calls:
 - `find`, `scores`, `advance`, `set_mask` and `stop` always return. The one exception is that `advance` would panic at a track number or an `age` past 2^63 - 1, which is checked at run time.
 
 ### Where the proofs stop
-- They show that a search follows its recipe, and not that the recipe finds the right place.
-- The recipe shares some things with the code, so a slip in one would change both: the thresholds and the 10-pixel margin, `keep_inside`, `tried_shift`, the rounding of a hint (`lead_of`), the test of whether a second try's find is near enough (`Retry.accepts`), the arithmetic on a `Pair`, and the helpers that halve or compare a frame's size. The plain version in tests/plain has its own of each.
+- They start from valid `Options`. Building one with a number that's out of range panics, so check any that come from a user. `min_spacing` is from 1 to 2^24, `min_score` is above 0, `levels` is at least 1, `min_similarity` is from -1 to 1, and the other two are at least 0.
+- The claims share some things with the code, so they wouldn't catch a slip in those: the thresholds and the 10-pixel margin, where a second try starts (`lead_of`) and whether its find is near enough (`Retry.accepts`), `keep_inside`, `tried_shift`, the arithmetic on a `Pair`, and the helpers that halve or compare a frame's size. Those are tested against a plain version of the tracker in tests/plain, which has its own of each.
 - They take it that a parallel loop gives what a plain one would, that Stet's library and vector instructions do as they say, and that memory doesn't run out. They say nothing about time.
 
 ## What's only tested
