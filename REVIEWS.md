@@ -1,5 +1,38 @@
 # Reviews
 
+## 2027-01-07, at 60df29b
+This one looked where the review below didn't: at fast pans, very long shots, flicker, compression and soft pictures. I found two more bugs. The code hasn't changed, so that review's bugs are still open. Every scene was synthetic, and went through a built caller. Sizes, options, gravel and the cover are as they are below, and there are no areas unless they're given.
+
+### Bugs
+**1. A fast pan is given as standing still when a third of the picture stays put.**
+- **Input:** 30 frames of gravel, counted from 0. Frame k is min(10 k, 100) pixels to the right of the one before. The unmoved cover fills y ≥ 320.
+- **Right answer:** a shift of (90, 0) in frame 9, and (100, 0) from then on. README.md says that a pan is followed at 120 pixels a frame if it gains up to 20 in each, and that it takes over half of the picture to be taken for the scene. Of frame 8's 345 tracks, 114 are on the cover, and 194 are on gravel that stays in plain view. With the cover gone, or marked, every frame is right.
+- **What it did:** frames 1 to 8 are right. Frames 9 to 29 all give a motion that stands still, so the chain is 2,090 pixels short. In frame 9, 229 tracks end, and the 114 that agree are enough, so nothing warns the caller.
+- **Also:** if the pan levels off at 80, the motion flips between 80 and 0, and 10 frames stand still. A subject that the camera follows, as the cover at (160, 80, 480, 400), wins from a pan of 70. At 1920 by 1080, on a collage of cards, a cover from y = 720 wins from a pan of 100. A gentler pan, of up to 50, was always right.
+
+**2. Under a flickering light, tracks crawl off their corners though nothing moves.**
+- **Input:** 1,801 frames, or a minute of video. Each even one is `Film.new(640, 480).shoot(0)` from demo/film.stet. Each odd one is the same, with every pixel times 9 / 10, rounded down.
+- **Right answer:** each track stays on its corner, by rule 6 in NOTES.md. README.md says that tracks stay on their features through flicker. It allows for errors that add up slowly, and for a pixel or two in a long fade, but here every even frame is the first one, byte for byte. With a steady light, or a flicker that only adds 20 to each pixel, no track moves or ends in 600 frames.
+- **What it did:** track 72 starts at (123, 294), and is at (124.0, 286.9) in frame 1800, still live and said to agree. Of the first 280 tracks, 48 are by then live and over 2 pixels off, and 10 are over 5 off. Another 55 have ended as `changed`. The motions chain to within 0.31 pixels, so this hurts a tool that follows points more than a stabilizer.
+- **Also:** a light that cycles through 100%, 90% and 80%, with the period that 50 Hz mains has at 30 frames a second, puts 39 tracks over 2 pixels off in 300 frames. With fresh noise in each frame, on soft scenes, the worst were 8 to 18 pixels off within 1,000 frames.
+
+### The last review's bugs reach further than it says
+- **Its first can happen with the default options, in noisy video.** I panned soft clouds by 0.8 pixels a frame, in noise with a standard deviation of 6, behind a cover from y = 380 that had no noise, like a caption. The cover had 76 of 283 tracks, and all 20 motions stood still. With it marked, all were right to 0.07. At a deviation of 3 they didn't stand still.
+- **Its second can happen at 2 pixels a frame, in a sparse scene.** A square of gravel, 80 a side and starting at (100, 200), moves right over a gray of 128. The cover is a logo at (560, 20, 620, 50), with 4 of the 14 tracks. The first two motions are 2.2 pixels off at a corner of the frame.
+
+### For the owner to decide
+- **A soft right angle is never a corner, whatever `min_score` is.** A square of 200 on 30, 60 a side, has 4 corners under a Gaussian blur with a standard deviation of 2.5, and none at 3, even with `min_score` at 0.001. Nor has a lone right angle, at any of 18 angles. That follows from the 17% in NOTES.md, but README.md says that right angles pass. A busy scene that's as soft still gets tracks.
+- **A compressed straight edge can give corners,** and README.md doesn't list compression among the causes. With a contrast of 200, in a frame of 96 by 96, JPEG's rounding gave some at 4 angles of 19 at quality 50, and at 7 at quality 30. It gave none at 75 or above.
+- **Compression makes a slow pan drift.** Over 100 frames of 320 by 240 at 0.3 pixels each, the chain was 0.5 to 1.2 pixels off at quality 75, and 2.4 to 5.4 at 30. README.md's figures don't cover compressed video.
+
+### What else I tried, and found right
+- Adding the package to a new project with `stet add`, and README.md's two examples there. Eight trackers at once, in tasks and in a parallel loop, gave the answers that they give alone.
+- Slow pans that were drawn with Lanczos and Gaussian filters, since the tests' scenes blend pixels as the tracker does. Over 100 frames, each chain was within a third of a pixel.
+- 2,000 noisy frames of shake, with a roll or a zoom that swings to and fro. Chains stayed within 2 pixels. Tracks drift, as README.md says: typically by 0.3 to 1.6 pixels, and at worst by 7.
+- Rolls of up to 10 degrees and zooms from 0.9 to 1.2 in one frame, and jolts of up to 400 pixels with 5 to 8 levels. Each gave the right motion or none, except where gravel itself repeats.
+- Dim scenes with `min_score` down to 0.1, and the strictest options on a repeated frame.
+- Cuts at 3840 by 2160 with spacings down to 1, and up to 435,000 tracks. The slowest frame took 1.6 seconds.
+
 ## 2027-01-07, at 4f3ffbe
 I found two bugs, both in the scene's motion, and none in marked areas. Every scene was synthetic, and went through a built caller of the package. Frames are 640 by 480 and options are the defaults, unless they're given. Gravel and the cover are those of tests/scenes.tests, blended between pixels as its `moved` does.
 
