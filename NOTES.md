@@ -1,8 +1,7 @@
 # Notes
 
 ## Open questions
-- Giving a tracker areas can end the tracks that its motion rests on. Rule 9 is kept, so the motion is then withdrawn. Should it be fitted again to the tracks that are left? That could give the real scene's motion one frame sooner.
-- Do the tracks that `set_mask` ends count in rule 9 as "live in the frame before" the next one? They're taken not to, since the areas are for the frame just seen. Otherwise a box around over three quarters of the tracks would cost the next frame its motion too.
+None.
 
 ## Rules that must always hold
 1. A track number is never reused.
@@ -12,10 +11,9 @@
 5. A straight edge alone never qualifies as a corner, at any angle, contrast or blur.
 6. A track stays on the thing that it started on, however old it is, wherever that can be told from its look-alikes.
 7. An empty part of a frame gets a track as soon as it has a corner that isn't in a marked area.
-8. A point in plain view that has barely moved is never said to have left the frame. "Barely moved" is up to 3 pixels along each axis, and "in plain view" is at least 10 pixels from every border in both frames.
-9. A motion is only given when enough live tracks really agree with it, and a track is said to agree just when it does. "Enough" is at least 8, and at least a quarter of those that were live in the frame before.
+8. A point in plain view that has barely moved, and isn't hidden, is never said to have left the frame. "Barely moved" is up to 3 pixels along each axis, and "in plain view" is at least 10 pixels from every border in both frames.
+9. A motion is only given when enough live tracks really agree with it, and a track is said to agree just when it does. "Enough" is at least 8, and at least a quarter of those that were live in the frame before, not counting any that new areas ended there.
 10. No live track is ever in an area that I've marked.
-11. A tracker that's never given an area gives the same answers as it did before there were areas.
 
 ## Other rules
 - A frame's sides are from 1 to 2^24 pixels.
@@ -37,6 +35,6 @@
 - A lost track is first sought by the motion of the largest group of those that were found, to within 1 pixel, whatever `max_motion_error` is. If under half of the last frame's tracks then agree on a motion, it's also sought by the motion that most of the other found tracks share, if at least 3 do. The last frame's motion comes last.
 - A second try's find only counts if it's within 8 pixels of where it was expected, or of where the motion that most of that try's finds share would take it, if at least 3 do. A lone find that's farther off is too often a look-alike (rule 6).
 - Chaining two motions adds their turns, and doesn't wrap the sum.
-- If `set_mask` leaves too few tracks that agree with the motion (rule 9), there's no motion, and every track is `unjudged`. The next frame doesn't seek lost tracks by it. Otherwise the motion stays as it was.
+- If `set_mask` leaves too few tracks that agree with the motion (rule 9), the motion is withdrawn and isn't fitted again, and every track is `unjudged`. The next frame doesn't seek lost tracks by it. Otherwise the motion stays as it was.
 - A track that's found in a marked area gets no further try. Like a crowded one, it helps to say where the lost tracks went, but has no part in the motion.
 - A pixel just outside a marked area isn't a corner if its neighbor inside scores higher.

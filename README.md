@@ -197,7 +197,6 @@ Calls:
 - The motion is that of the largest group, and smaller groups and strays have no pull on it, even 1.1 pixels away. Chaining and undoing motions give the right ones.
 - Lost tracks are saved after a jolt, on bricks, and behind a still logo. A hidden one isn't, even beside a look-alike.
 - With a dashboard marked, the motion is the real scene's, and a margin of 10 pixels keeps it from dragging the tracks beside it.
-- A tracker that's never given an area gives the same answers as it did before there were areas.
 - A tracker's tracks, endings and motions are those of the plain version, to the last bit, with varied options and areas, and on frames up to 1920 by 1080. The two share the search for the largest group.
 - The built package gives the same answers on 1 to 16 real threads, on frames up to 3840 by 2160 (test/cores.sh). It tracks as well at the far end of the longest frames as at the near one (test/largest.stet).
 - The score's formula, which rounds to 32 bits, comes to within 0.01 of the exact Shi and Tomasi score.
