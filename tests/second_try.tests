@@ -223,3 +223,25 @@ test "a hidden dot's track is never saved by moving it to the dot's twin" (gap: 
   expect hidden.size >= 3
   expect hidden.all(was => places[was.number - 1] is not none or next.now(was) is none)
 }
+
+// The gravel gains 10 pixels a frame, up to its top speed, behind a cover that stays put.
+fn expect_pan_followed(top_speed: Int, is_covered: fn(Int, Int) -> Bool) {
+  var tracker = Tracker.new(), left = 0
+  for k in 0..30 {
+    speed = min(10 * k, top_speed)
+    left += speed
+    picture = picture_of((x, y) => if is_covered(x, y) { cover(x, y) } else { gravel(x - left, y) })
+    next = step(edit tracker, picture)
+    expect k == 0 or is_within(next.motion, 0.1, shift(F64(speed), 0.0))
+  }
+}
+
+test "a fast pan is followed over a dashboard that fills a third of the frame" {
+  set_time_limit(120s)
+  expect_pan_followed(100, (_, y) => y >= 320)
+}
+
+test "a fast pan is followed behind a subject that fills a third of the frame" {
+  set_time_limit(120s)
+  expect_pan_followed(70, (x, y) => 160 <= x < 480 and 80 <= y < 400)
+}
