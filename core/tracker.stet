@@ -136,8 +136,11 @@ pub fn Tracker.advance(edit self, frame: Frame) -> List<Ending> {
   claim @motion is none or @count_before == (old @tracks).size
   claim (old @latest).has_size_of(frame) or @motion is none
 
-  // Before it gives no motion, it seeks the lost tracks by the last one.
-  claim if (old @latest).has_size_of(frame) and @motion is none and old @motion is some(last) {
+  // Before it settles for a motion that the lost tracks could outvote, or for none, it seeks them
+  // by the last one.
+  claim if (old @latest).has_size_of(frame)
+      and (@motion is none or 2 * count_agreeing(@tracks) < (old @tracks).size)
+      and old @motion is some(last) {
     any retry in @retries { identical(retry.hint, last) }
   }
 
@@ -271,7 +274,8 @@ fn Tracker.follow_tracks(edit self, edit taken: Grid) -> List<Ending> {
 
   claim every ending in result { @explains(old @tracks, old @looks, ending) }
   claim @count_before == (old @tracks).size
-  claim if @motion is none and old @motion is some(last) {
+  claim if (@motion is none or 2 * count_agreeing(@tracks) < (old @tracks).size)
+      and old @motion is some(last) {
     any retry in @retries { identical(retry.hint, last) }
   }
 
@@ -401,6 +405,7 @@ fn Tracker.start_tracks(edit self, frame: Frame, edit taken: Grid) {
   claim @started >= old @started and @tracks.size >= old @tracks.size
   claim identical(@tracks[..old @tracks.size], old @tracks)
   claim identical(@looks[..old @tracks.size], old @looks)
+  claim count_agreeing(@tracks) >= count_agreeing(old @tracks)
   claim new_ones_have_their_looks(@tracks, @looks, @latest)
   claim every at in old @tracks.size..@tracks.size {
     track = @tracks[at]
@@ -607,6 +612,8 @@ spec fn is_explained(
     }
   }
 }
+
+spec fn count_agreeing(tracks: [Track]) -> Int { tracks.count(track => track.agreement == :agrees) }
 
 spec fn are_outside(tracks: [Track], mask: [Area]) -> Bool {
   every track in tracks { not is_in_any(mask, track.position) }
