@@ -32,7 +32,7 @@ None.
 - An earlier frame's motion is never given in place of this frame's.
 - A group whose moves fit a motion closely isn't pulled by other tracks, even ones that are near enough to agree with it.
 - A track that's found at the first try stays where it was found, unless an older saved track crowds it.
-- A lost track is first sought by the motion of the largest group of those that were found, to within 1 pixel, whatever `max_motion_error` is. If under half of the last frame's tracks then agree on a motion, it's also sought by the motion that most of the other found tracks share, if at least 3 do. The last frame's motion comes last.
+- A lost track is first sought by the motion of the largest group of those that were found, to within 1 pixel, whatever `max_motion_error` is. If under half of the last frame's tracks then agree on a motion, it's also sought by the motion that most of the other found tracks share, if at least 3 do. The last frame's motion comes last, if under half still agree.
 - A second try's find only counts if it's within 8 pixels of where it was expected, or of where the motion that most of that try's finds share would take it, if at least 3 do. A lone find that's farther off is too often a look-alike (rule 6).
 - Chaining two motions adds their turns, and doesn't wrap the sum.
 - If `set_mask` leaves too few tracks that agree with the motion (rule 9), the motion is withdrawn and isn't fitted again, and every track is `unjudged`. The next frame doesn't seek lost tracks by it. Otherwise the motion stays as it was.

@@ -91,7 +91,7 @@ A motion takes (x, y) to (scale (x cos turn - y sin turn) + shift_x, scale (x si
 | `stopped` | you called `stop` |
 | `masked` | it was in an area that you marked, or was found in one, even if it was also crowded |
 
-A track that would end for one of the first four reasons is sought again, around where the other tracks say that it went. If that leaves no motion, it's sought around where the last frame's motion would take it. It has to be found in the pixels and pass every check, or it ends for the first try's reason.
+A track that would end for one of the first four reasons is sought again, around where the other tracks say that it went. If under half of the tracks then agree on a motion, it's sought around where the last frame's motion would take it. It has to be found in the pixels and pass every check, or it ends for the first try's reason.
 
 No option turns off `crowded`, or just the comparison with a track's older look.
 
@@ -169,7 +169,7 @@ The motion:
 - A motion is only given if at least 8 live tracks agree with it, and they're at least a quarter of those in the frame before, not counting any that `set_mask` ended there.
 - Each live track is said to agree just when the motion takes its previous position to within `max_motion_error` of its new one. It's `unjudged` just when it's new or there's no motion.
 - There's none for a first frame or a new size, or after `stop`.
-- Before `advance` gives no motion for a frame of the same size, it seeks the lost tracks by the last frame's motion, if the tracker still has one. That they get any other second try is only tested.
+- Before `advance` gives no motion for a frame of the same size, or one that under half of the last frame's tracks agree with, it seeks the lost tracks by the last frame's motion, if the tracker still has one. That they get any other second try is only tested.
 
 Corners:
 - A new corner is at least `min_spacing` from every other new corner and every live track.
@@ -195,7 +195,7 @@ Calls:
 - Few tracks go with a cover that slides or fades in slowly, even after 300 frames, and most outlive a long roll or zoom, or a slow change of focus.
 - Tracks follow small moves, and a point in plain view that has barely moved isn't said to have left the frame. That's tried on repeating patterns, even while something else goes by or the light jumps by up to five times, and on varied scenes in frames down to 21 pixels a side.
 - The motion is that of the largest group, and smaller groups and strays have no pull on it, even 1.1 pixels away. Chaining and undoing motions give the right ones.
-- Lost tracks are saved after a jolt, on bricks, and behind a still logo. A hidden one isn't, even beside a look-alike.
+- Lost tracks are saved after a jolt, on bricks, and in a fast pan behind a still logo or a still third of the picture. A hidden one isn't, even beside a look-alike.
 - With a dashboard marked, the motion is the real scene's, and a margin of 10 pixels keeps it from dragging the tracks beside it.
 - A tracker's tracks, endings and motions are those of the plain version, to the last bit, with varied options and areas, and on frames up to 1920 by 1080. The two share the search for the largest group.
 - The built package gives the same answers on 1 to 16 real threads, on frames up to 3840 by 2160 (test/cores.sh). It tracks as well at the far end of the longest frames as at the near one (test/largest.stet).

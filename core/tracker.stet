@@ -288,16 +288,15 @@ fn Tracker.follow_tracks(edit self, edit taken: Grid) -> List<Ending> {
   first = fate.first_hint(starts, fates)
   if first is some(hint) { @try_again(hint, edit fates, edit retries) }
 
-  // Unless half of the tracks stand behind a motion, the lost ones may belong to a larger group.
   var roll = @roll_call(fates, edit taken)
-  if 2 * roll.live.count(track => track.agreement == :agrees) < @tracks.size
+  if roll.is_in_doubt(@tracks.size)
       and first is some(hint)
       and fate.rival_hint(starts, fates, hint) is some(rival) {
     @try_again(rival, edit fates, edit retries)
     roll = @roll_call(fates, edit taken)
   }
 
-  if roll.motion is none and @motion is some(last) {
+  if roll.is_in_doubt(@tracks.size) and @motion is some(last) {
     @try_again(last, edit fates, edit retries)
     roll = @roll_call(fates, edit taken)
   }
@@ -325,6 +324,11 @@ fn Tracker.try_again(self, hint: Motion, edit fates: [Fate], edit retries: List<
 // How things would stand if no track got another try. `sources` has the index that each live
 // track had before.
 type Roll { live: List<Track>, sources: List<Int>, endings: List<Ending>, motion: Motion? }
+
+// Unless half of the tracks stand behind a motion, the lost ones may belong to a larger group.
+fn Roll.is_in_doubt(self, count_before: Size) -> Bool {
+  @motion is none or 2 * @live.count(track => track.agreement == :agrees) < count_before
+}
 
 // Leaves just the positions of the tracks that would carry on in `taken`.
 fn Tracker.roll_call(self, fates: [Fate], edit taken: Grid) -> Roll {

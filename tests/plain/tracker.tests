@@ -29,14 +29,13 @@ pub fn PlainTracker.advance(edit self, picture: Picture) -> List<Ending> {
   if first is some(hint) { @seek_again(earlier, before, hint, edit fates) }
   var endings = @settle(before, fates)
 
-  agreeing = @tracks.count(track => track.agreement == :agrees)
-  if F64(agreeing) < F64(before.size) / 2.0 and first is some(largest) {
+  if @do_under_half_agree() and first is some(largest) {
     others = moves_of(before, fates).filter(move => gap(largest, move) >= 8.0)
     if shared_motion(others) is some(hint) { @seek_again(earlier, before, hint, edit fates) }
     endings = @settle(before, fates)
   }
 
-  if @motion is none and last_motion is some(hint) {
+  if @do_under_half_agree() and last_motion is some(hint) {
     @seek_again(earlier, before, hint, edit fates)
     endings = @settle(before, fates)
   }
@@ -55,6 +54,10 @@ pub fn PlainTracker.advance(edit self, picture: Picture) -> List<Ending> {
   }
 
   endings
+}
+
+fn PlainTracker.do_under_half_agree(self) -> Bool {
+  F64(@tracks.count(track => track.agreement == :agrees)) < F64(@count_before) / 2.0
 }
 
 pub fn PlainTracker.set_mask(edit self, areas: [Area]) -> List<Ending> {
