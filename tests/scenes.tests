@@ -3,11 +3,14 @@
 import corners { Ending, Motion, Options, Point, Track, Tracker }
 import ../core/pictures { Picture }
 
-// Its stones are 3 pixels wide.
-pub fn gravel(x: Int, y: Int) -> Int {
-  n = (1009 * x.floor_div(3) + 9176 * y.floor_div(3)).floor_mod(65_521)
+// No pixel says anything about the next.
+pub fn grit(x: Int, y: Int) -> Int {
+  n = (1009 * x + 9176 * y).floor_mod(65_521)
   n * n * n % 65_521 % 256
 }
+
+// Its stones are 3 pixels wide.
+pub fn gravel(x: Int, y: Int) -> Int { grit(x.floor_div(3), y.floor_div(3)) }
 
 pub fn cover(x: Int, y: Int) -> Int { gravel(x + 3 * 500, y) }
 
@@ -33,12 +36,16 @@ pub fn moved(
   (cos, sin) = (motion.turn.cos() / motion.scale, motion.turn.sin() / motion.scale)
   picture_of((column, row) => {
     (u, v) = (F64(column) - motion.shift_x, F64(row) - motion.shift_y)
-    (x, y) = (u * cos + v * sin, v * cos - u * sin)
-    (left, top) = (x.floor().to_int_clamped(), y.floor().to_int_clamped())
-    upper = blend(F64(pattern(left, top)), F64(pattern(left + 1, top)), x - x.floor())
-    lower = blend(F64(pattern(left, top + 1)), F64(pattern(left + 1, top + 1)), x - x.floor())
-    (blend(upper, lower, y - y.floor()) + 0.5).to_int_clamped()
+    blended(pattern, u * cos + v * sin, v * cos - u * sin)
   }, size)
+}
+
+// A pattern's value between whole places, to the nearest.
+pub fn blended(pattern: fn(Int, Int) -> Int, x: F64, y: F64) -> Int {
+  (left, top) = (x.floor().to_int_clamped(), y.floor().to_int_clamped())
+  upper = blend(F64(pattern(left, top)), F64(pattern(left + 1, top)), x - x.floor())
+  lower = blend(F64(pattern(left, top + 1)), F64(pattern(left + 1, top + 1)), x - x.floor())
+  (blend(upper, lower, y - y.floor()) + 0.5).to_int_clamped()
 }
 
 fn blend(from: F64, to: F64, share: F64) -> F64 { from + (to - from) * share }
