@@ -81,6 +81,32 @@ test "a scattered group beats a smaller one that's exact" (seed: u16) {
   expect gap(largest_group(moves, 1.0), truth, group) < 0.25
 }
 
+type Many = Int where 100 <= it <= 600
+type Hundredths = Int where 20 <= it <= 70
+type Multiple = Int where 4 <= it <= 12
+type Rival = Int where 5 <= it <= 70
+
+// The gap between the groups, and the distance, are multiples of the larger one's noise.
+test "a smaller group that's exact doesn't win, though the other is within its distance" (
+  seed: u16,
+  count: Many,
+  rival: Rival,
+  scatter: Hundredths,
+  apart: Multiple,
+  limit: Multiple,
+  is_still: Bool,
+) {
+  set_time_limit(120s)
+  var rng = random.new(seed)
+  noise = F64(scatter) / 100.0
+  other = if is_still { shift(0.0, 0.0) } else { Motion.new(1.01, 0.02, 3.0, -6.0) }
+  truth = other.then(shift(F64(apart) * noise, 0.0))
+  group = moves_of(truth, count, noise, edit rng)
+  var moves = group + moves_of(other, count * rival / 100, 0.0, edit rng, (1000.0, 1400.0))
+  rng.shuffle(edit moves)
+  expect gap(largest_group(moves, F64(limit) * noise), truth, group) < noise
+}
+
 test "two groups that are close don't add up to beat a larger one" (seed: u16) {
   var rng = random.new(seed)
   truth = shift(9.0, 2.0)
