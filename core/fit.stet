@@ -1,8 +1,8 @@
 // Finds the motion of the largest group of points that move together.
 //
 // Counting the moves that are merely near a guess would favor one that's halfway between two
-// groups. So a group starts from the moves that fit a guess closely, and only takes in looser ones
-// if its own are that scattered.
+// groups, and would credit a small group with a large one that's beside it. So groups are taken out
+// one by one, and each only reaches as far as its own moves are scattered.
 
 import random
 import ./frame { Point }
@@ -23,21 +23,26 @@ const sample_size = 128
 // A group that's large enough to give a motion is among the first few that are found.
 const max_groups = 8
 
+// If the likeliest group has fewer moves than this, the rest are scattered, and the next group has
+// to start with a longer reach.
+const few = 8
+
 // A scattered group's reach about doubles each time that it's fitted.
 const max_refits = 12
 
-// A group is all the moves that its motion takes to within `distance` of where they went. Any one
-// move is a group.
+// No group reaches farther than `distance`. Any one move is a group.
 pub fn largest_group(moves: [Move], distance: Distance) -> Motion? {
   claim never panics
   claim terminates
 
-  var rest = copy moves, best: Guess? = none, best_count = 0
+  var rest = copy moves, best: Guess? = none, best_count = 0, first_reach = close
   for _ in 0..max_groups {
     if rest.size <= best_count { break }
-    (guess, before) = (likeliest(rest).refitted(rest, distance), rest.size)
-    rest.retain(move => not guess.fits(move, distance))
+    (guess, reach) = likeliest(rest).refitted(rest, first_reach, distance)
+    before = rest.size
+    rest.retain(move => not guess.fits(move, reach))
     if before - rest.size > best_count { (best, best_count) = (guess, before - rest.size) }
+    if before - rest.size < few { first_reach = min(4.0 * reach, distance) }
   }
 
   (try best).motion()
@@ -119,12 +124,12 @@ fn likeliest(moves: [Move]) -> Guess {
   best
 }
 
-// Fits a guess to the moves that are within its reach, until no more join or leave. The reach is
-// three times their typical miss, and at most `distance`.
-fn Guess.refitted(self, moves: [Move], distance: Distance) -> Guess {
+// Fits a guess to the moves that are within its reach, until no more join or leave, and returns it
+// with that reach. The reach is three times their typical miss, and at most `distance`.
+fn Guess.refitted(self, moves: [Move], first_reach: F64, distance: Distance) -> (Guess, F64) {
   claim never panics
 
-  var guess = self, reach = close, count = 0, group = List<Move>()
+  var guess = self, reach = first_reach, count = 0, group = List<Move>()
   group.reserve(moves.size)
   for _ in 0..max_refits {
     group.clear()
@@ -140,5 +145,5 @@ fn Guess.refitted(self, moves: [Move], distance: Distance) -> Guess {
     reach = min(max(3.0 * (squares / F64(count)).sqrt(), close), distance)
   }
 
-  guess
+  (guess, reach)
 }
