@@ -1,7 +1,9 @@
 // Checks that a small thing that stays put neither takes the scene's place nor pulls its motion.
 
 import corners { Options, Tracker }
-import ./scenes { blended, cover, gravel, grit, picture_of, step }
+import ./scenes {
+  blended, cover, gravel, grit, is_within, moved, overlaid, picture_of, shift, step,
+}
 
 // How far right each of 20 motions takes the middle. The cover is over the lowest 100 rows, and
 // `scene` is given the frame's number and a pixel.
@@ -37,4 +39,36 @@ test "a clean caption isn't taken for a pan over noisy clouds" {
   })
 
   expect pans.size == 20 and pans.all(pan => 0.5 <= pan <= 1.0)
+}
+
+test "a still part of the frame adds no zoom or roll to a slow pan" {
+  set_time_limit(300s)
+  (speed, right, top) = each((0.2, 128, 480), (0.2, 0, 360), (0.3, 256, 480))
+  var tracker = Tracker.new(), so_far = shift(0.0, 0.0)
+  still = picture_of(cover)
+  for k in 0..=100 {
+    scene = moved(gravel, shift(speed * F64(k), 0.0))
+    next = step(edit tracker, overlaid(scene, still, (x, y) => x < right or y >= top))
+    if k > 0 {
+      so_far = so_far.then(next.motion else panic("frame {k} has no motion"))
+    }
+  }
+
+  expect is_within(so_far, 1.0, shift(100.0 * speed, 0.0))
+}
+
+test "a logo adds no zoom or roll to a sparse scene" {
+  var tracker = Tracker.new()
+  for k in 0..6 {
+    next = step(edit tracker, picture_of((x, y) => {
+      if 100 <= x - 2 * k < 180 and 200 <= y < 280 { return gravel(x - 2 * k, y) }
+      if 560 <= x < 620 and 20 <= y < 50 { cover(x, y) } else { 128 }
+    }))
+
+    if k == 0 {
+      expect next.after.size == 14 and next.after.count(track => track.position.x > 500.0) == 4
+    } else {
+      expect is_within(next.motion, 0.2, shift(2.0, 0.0))
+    }
+  }
 }
