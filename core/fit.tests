@@ -1,4 +1,4 @@
-// Each move starts in a box that's 600 by 400 from `corner`, and misses its motion by up to `noise`
+// Each move starts in a box of some size from `corner`, and misses its motion by up to `noise`
 // along each axis.
 fn moves_of(
   motion: Motion,
@@ -6,9 +6,10 @@ fn moves_of(
   noise: F64,
   edit rng: random.Rng,
   corner: (F64, F64) = (1000.0, 1000.0),
+  size: (F64, F64) = (600.0, 400.0),
 ) -> List<Move> {
   List.filled_by(count, _ => {
-    from = Point { x: corner.0 + 600.0 * rng.float(), y: corner.1 + 400.0 * rng.float() }
+    from = Point { x: corner.0 + size.0 * rng.float(), y: corner.1 + size.1 * rng.float() }
     (x, y) = motion.apply(from.x, from.y)
     (across, down) = (noise * (2.0 * rng.float() - 1.0), noise * (2.0 * rng.float() - 1.0))
     Move { from, to: Point { x: x + across, y: y + down } }
@@ -105,6 +106,36 @@ test "a smaller group that's exact doesn't win, though the other is within its d
   var moves = group + moves_of(other, count * rival / 100, 0.0, edit rng, (1000.0, 1400.0))
   rng.shuffle(edit moves)
   expect gap(largest_group(moves, F64(limit) * noise), truth, group) < noise
+}
+
+// Two groups that a slight zoom or turn could join. Either they share a frame and their moves are
+// nearly the same, or each is a small patch that's far from the other.
+type Layout = side_by_side | far_patches
+type Thousandths = Int where 0 <= it <= 30
+
+test "a smaller group leaves the motion as it was, though one motion could nearly fit both" (
+  seed: u16,
+  layout: Layout,
+  count: Count,
+  rival: Rival,
+  scatter: Thousandths,
+  is_still: Bool,
+) {
+  set_time_limit(120s)
+  var rng = random.new(seed)
+  (size, least) = match layout {
+    :side_by_side => ((300.0, 400.0), 0.2)
+    :far_patches => ((80.0, 80.0), 1.0)
+  }
+
+  (noise, apart, angle) = (F64(scatter) / 1000.0, least * (1.0 + rng.float()), 6.3 * rng.float())
+  other = if is_still { shift(0.0, 0.0) } else { Motion.new(1.01, 0.02, 3.0, -6.0) }
+  truth = other.then(shift(apart * angle.cos(), apart * angle.sin()))
+  group = moves_of(truth, count, noise, edit rng, (1000.0, 1000.0), size)
+  var moves = group + moves_of(other, count * rival / 100, noise, edit rng, (1300.0, 1000.0), size)
+  rng.shuffle(edit moves)
+  alone = largest_group(group, 1.0) else panic("there are moves")
+  expect gap(largest_group(moves, 1.0), alone, moves) < 0.01
 }
 
 test "two groups that are close don't add up to beat a larger one" (seed: u16) {
