@@ -14,6 +14,7 @@ None.
 8. A point in plain view that has barely moved, and isn't hidden, is never said to have left the frame. "Barely moved" is up to 3 pixels along each axis, and "in plain view" is at least 10 pixels from every border in both frames.
 9. A motion is only given when enough live tracks really agree with it, and a track is said to agree just when it does. "Enough" is at least 8, and at least a quarter of those that were live in the frame before, not counting any that new areas ended there.
 10. No live track is ever in an area that I've marked.
+11. The motion is that of the largest group of tracks that move together. A smaller group that can be told from it neither replaces it nor pulls it.
 
 ## Other rules
 - A frame's sides are from 1 to 2^24 pixels.
@@ -30,7 +31,8 @@ None.
 - A new track may start in the frame in which another ended at the same place. It has a new number.
 - No coarse copy is under 16 pixels a side, so a small frame gets fewer levels than `levels` asks for.
 - An earlier frame's motion is never given in place of this frame's.
-- A group whose moves fit a motion closely isn't pulled by other tracks, even ones that are near enough to agree with it.
+- A group takes in the tracks that miss its motion by up to three times their typical miss, or by 0.03 pixels, but never by more than `max_motion_error`. Other tracks don't pull it, even ones that are near enough to agree with it.
+- When two groups are compared, each also counts the tracks that it fits to a quarter of a pixel, and a track only counts for the one that fits it better.
 - A track that's found at the first try stays where it was found, unless an older saved track crowds it.
 - A lost track is first sought by the motion of the largest group of those that were found, to within 1 pixel, whatever `max_motion_error` is. If under half of the last frame's tracks then agree on a motion, it's also sought by the motion that most of the other found tracks share, if at least 3 do. The last frame's motion comes last, if under half still agree.
 - A second try's find only counts if it's within 8 pixels of where it was expected, or of where the motion that most of that try's finds share would take it, if at least 3 do. A lone find that's farther off is too often a look-alike (rule 6).

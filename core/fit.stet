@@ -14,6 +14,10 @@ pub data Move { from: Point, to: Point }
 // Tracks on one rigid thing usually fit its motion to within this many pixels.
 const close = 0.25
 
+// In a clean picture, most of them fit it to within this many. A slight zoom or turn can fit two
+// groups closely, but not as well as this.
+const exact = 0.03
+
 // If a quarter of the moves are in a group, no pair comes from it once in 15 million times.
 const pair_count = 256
 
@@ -27,6 +31,10 @@ const max_groups = 8
 // to start with a longer reach.
 const few = 8
 
+// The best of many guesses fits a few moves by luck, so its group is taken to have one more move,
+// which misses by this many pixels.
+const luck = 0.1
+
 // A scattered group's reach about doubles each time that it's fitted.
 const max_refits = 12
 
@@ -35,22 +43,50 @@ pub fn largest_group(moves: [Move], distance: Distance) -> Motion? {
   claim never panics
   claim terminates
 
-  var rest = copy moves, best: Guess? = none, best_count = 0, first_reach = close
-  for _ in 0..max_groups {
+  var rest = copy moves, taken = List<Move>(), first_reach = exact
+  var best: Group? = none, best_count = 0
+  leeway = min(close, distance)
+  for round in 0..=max_groups {
     if rest.size <= best_count { break }
-    (guess, reach) = likeliest(rest).refitted(rest, first_reach, distance)
-    before = rest.size
+
+    // What stands still goes first, so that a logo is never fitted together with a slow pan.
+    found = if round == 0 {
+      standing_still.refitted(rest, exact, 0.0, distance)
+    } else {
+      next_group(rest, first_reach, distance)
+    }
+
+    (guess, reach) = found else continue
+    group = Group {
+      guess,
+      backers: guess.fitting(rest, max(reach, leeway)) + guess.fitting(taken, leeway),
+    }
+
+    members = guess.fitting(rest, reach)
     rest.retain(move => not guess.fits(move, reach))
-    if before - rest.size > best_count { (best, best_count) = (guess, before - rest.size) }
-    if before - rest.size < few { first_reach = min(4.0 * reach, distance) }
+    taken.extend(members)
+    if round > 0 and members.size < few { first_reach = min(4.0 * reach, distance) }
+    if best is not some(other) or group.votes_against(other) > other.votes_against(group) {
+      (best, best_count) = (group, members.size)
+    }
   }
 
-  (try best).motion()
+  (try best).guess.motion()
+}
+
+// Its backers are its own moves, and any others that it fits closely. That's because one thing's
+// moves can fall into several groups, as when each kind of corner on it is off in its own way.
+type Group { guess: Guess, backers: List<Move> }
+
+fn Group.votes_against(self, other: Group) -> Int {
+  @backers.count(move => @guess.squared_miss(move) <= other.guess.squared_miss(move))
 }
 
 // A motion in a form that needs no sines. `along` and `across` are its scale times the cosine and
 // the sine of its turn.
 type Guess { along: F64, across: F64, shift_x: F64, shift_y: F64 }
+
+const standing_still = Guess { along: 1.0, across: 0.0, shift_x: 0.0, shift_y: 0.0 }
 
 fn Guess.motion(self) -> Motion? {
   Motion.new(@along.hypot(@across), @across.atan2(@along), @shift_x, @shift_y) catch _ { none }
@@ -63,6 +99,10 @@ inline fn Guess.squared_miss(self, move: Move) -> F64 {
 }
 
 inline fn Guess.fits(self, move: Move, reach: F64) -> Bool { @squared_miss(move) <= reach * reach }
+
+fn Guess.fitting(self, moves: [Move], reach: F64) -> List<Move> {
+  moves.filter(move => @fits(move, reach))
+}
 
 // The least-squares fit. It's only a shift if the moves all start at one point.
 fn Guess.through(moves: [Move]) -> Guess {
@@ -91,8 +131,22 @@ fn Guess.through(moves: [Move]) -> Guess {
   }
 }
 
-// Of the motions through some pairs of moves, the one that the most moves fit closely.
-fn likeliest(moves: [Move]) -> Guess {
+// The likeliest group's guess, and its reach.
+fn next_group(moves: [Move], first_reach: F64, distance: Distance) -> (Guess, F64)? {
+  proved require moves.size > 0
+  claim never panics
+
+  (guess, reach) = try likeliest(moves, exact).refitted(moves, first_reach, luck, distance)
+  if reach <= close { return (guess, reach) }
+
+  // Exact fits say little about moves that are so scattered, so the guess may have joined two
+  // groups.
+  likeliest(moves, reach / 6.0).refitted(moves, reach / 3.0, luck, distance)
+}
+
+// Of the motions through some pairs of moves, the one that the most moves fit best. A move that
+// misses by `half_miss` counts for half.
+fn likeliest(moves: [Move], half_miss: F64) -> Guess {
   proved require moves.size > 0
   claim never panics
 
@@ -115,7 +169,7 @@ fn likeliest(moves: [Move]) -> Guess {
     // Any two moves fit some motion, so one with a strong turn or zoom needs a third to back it.
     var score = -min(10.0 * ((guess.along - 1.0).abs() + guess.across.abs()), 1.5)
     for move in sample {
-      score += max(1.0 - guess.squared_miss(move) / (close * close), 0.0)
+      score += 1.0 / (1.0 + guess.squared_miss(move) / (half_miss * half_miss))
     }
 
     if score > best_score { (best, best_score) = (guess, score) }
@@ -125,8 +179,15 @@ fn likeliest(moves: [Move]) -> Guess {
 }
 
 // Fits a guess to the moves that are within its reach, until no more join or leave, and returns it
-// with that reach. The reach is three times their typical miss, and at most `distance`.
-fn Guess.refitted(self, moves: [Move], first_reach: F64, distance: Distance) -> (Guess, F64) {
+// with that reach. The reach is three times their typical miss, and at most `distance`. It's none
+// if no move is within its first reach.
+fn Guess.refitted(
+  self,
+  moves: [Move],
+  first_reach: F64,
+  extra_miss: F64,
+  distance: Distance,
+) -> (Guess, F64)? {
   claim never panics
 
   var guess = self, reach = first_reach, count = 0, group = List<Move>()
@@ -140,10 +201,11 @@ fn Guess.refitted(self, moves: [Move], first_reach: F64, distance: Distance) -> 
     if group.is_empty() or group.size == count { break }
     (guess, count) = (Guess.through(group), group.size)
 
-    var squares = 0.0
+    // Any two moves fit some motion, so only the others and the extra one count.
+    var squares = extra_miss * extra_miss
     for move in group { squares += guess.squared_miss(move) }
-    reach = min(max(3.0 * (squares / F64(count)).sqrt(), close), distance)
+    reach = min(max(3.0 * (squares / F64(max(count - 1, 1))).sqrt(), exact), distance)
   }
 
-  (guess, reach)
+  if count == 0 { none } else { (guess, reach) }
 }

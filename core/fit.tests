@@ -154,3 +154,15 @@ test "a fit is as good at the far end of the largest frame" {
   moves = moves_of(truth, 100, 0.05, edit rng, (16e6, 16e6))
   expect gap(largest_group(moves, 1.0), truth, moves) < 0.05
 }
+
+test "a scattered group isn't grown from a guess that joins it to a few exact moves" {
+  (seed, count, rivals, noise, apart, distance) =
+    each((12, 228, 15, 0.61, 6.71, 3.66), (5, 129, 14, 0.43, 1.72, 1.72))
+  var rng = random.new(seed)
+  other = Motion.new(1.01, 0.02, 3.0, -6.0)
+  truth = other.then(shift(apart, 0.0))
+  group = moves_of(truth, count, noise, edit rng)
+  var moves = group + moves_of(other, rivals, 0.0, edit rng, (1000.0, 1400.0))
+  rng.shuffle(edit moves)
+  expect gap(largest_group(moves, distance), truth, group) < noise
+}
