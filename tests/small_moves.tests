@@ -300,3 +300,20 @@ test "a point that has barely moved hasn't left the frame, however the light cha
   fates = fates_of(first, second, Options { levels, min_spacing: 12 })
   expect fates.falsely_gone(move, first).is_empty()
 }
+
+// The tests from here on are of weaves so fine that a look-alike is within a small move.
+
+test "a point on a fine weave hasn't left the frame, though one of its look-alikes has" {
+  (size, period, line, move, starts): ((Int, Int), (Int, Int), Int, (F64, F64), List<Point>) = each(
+    ((104, 81), (5, 4), 1, (2.5, -2.7), [Point { x: 10.0, y: 36.0 }, Point { x: 10.0, y: 60.0 }]),
+    ((135, 102), (5, 8), 2, (2.5, -1.5), [Point { x: 10.0, y: 16.0 }]),
+  )
+
+  video = [(0.0, 0.0), move].map(by => draw_moved(size.0, size.1, by, (x, y) => {
+    if x.floor_mod(period.0) < line or y.floor_mod(period.1) < line { 200 } else { 60 }
+  }))
+
+  found = corners.find(video[0].frame())
+  expect starts.all(start => found.any(corner => corner.position == start))
+  expect fates_of(video[0], video[1]).falsely_gone(move, video[0]).is_empty()
+}
