@@ -317,3 +317,40 @@ test "a point on a fine weave hasn't left the frame, though one of its look-alik
   expect starts.all(start => found.any(corner => corner.position == start))
   expect fates_of(video[0], video[1]).falsely_gone(move, video[0]).is_empty()
 }
+
+type Thread = Int where 2 <= it <= 15
+type Tenths = Int where -30 <= it <= 30
+type Cloth = mesh | dots | gingham | random
+
+data Weave { cloth: Cloth, across: Thread, down: Thread, line: Thickness, offset: (u8, u8) }
+
+fn Weave.gray(self, x: Int, y: Int) -> Int {
+  (u, v) = ((x + @offset.0).floor_mod(@across), (y + @offset.1).floor_mod(@down))
+  is_light = match @cloth {
+    :mesh => u < @line or v < @line
+    :dots => u < @line and v < @line
+    :gingham => (u < @line) == (v < @line)
+    :random => return gravel(u + @offset.0, v)
+  }
+
+  if is_light { 200 } else { 60 }
+}
+
+// In so small a frame, most tracks are near a border. After the first move, they're between pixels.
+test "a point that has barely moved hasn't left the frame, however fine the weave" (
+  weave: Weave,
+  moves: [(Tenths, Tenths, Percent); 3],
+  levels: LevelCount,
+) {
+  set_time_limit(120s)
+  var tracker = Tracker.new(Options { levels, min_spacing: 6 }), camera = (0.0, 0.0)
+  for (across, down, light) in moves {
+    move = (F64(across) / 10.0, F64(down) / 10.0)
+    camera = (camera.0 + move.0, camera.1 + move.1)
+    picture = in_light(draw_moved(56, 48, camera, (x, y) => weave.gray(x, y)), light)
+    endings = tracker.advance(picture.frame())
+    in_view =
+      endings.filter(ending => depth_after(ending.track.position, (0.0, 0.0), picture) >= 10.0)
+    expect Fates { live: [], endings: in_view }.falsely_gone(move, picture).is_empty()
+  }
+}
