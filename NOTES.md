@@ -23,7 +23,7 @@ None.
 - A corner's weaker direction needs over 17% of the stronger one's energy. So a shallow bend doesn't qualify, and nor does a faint edge that meets a much stronger one.
 - Of two corners that are too close, the stronger wins, and in a tie the upper and then the left one. A live track always wins over a new corner.
 - Of look-alikes that are all within 3 pixels of where a point was, its track tends to take the nearest.
-- A point that a search leads out of view ends as `changed`, and not as `left_frame`, if the best correlation within 4 pixels is at least 0.7, within 3 pixels and in view, unless what's there clearly came from somewhere else.
+- A point that a search leads out of view ends as `changed`, and not as `left_frame`, if it may have barely moved and stayed in plain view. That's when the best of those places is beside a peak of the correlation that's at least 0.7, unless what's there clearly came from somewhere else.
 - A track that has lost its older look carries on, and takes a new one, if a turn or a zoom brings its correlation at least halfway from `min_similarity` to 1.
 - It also does if blurring the sharper of the two looks, with or without a slight turn or zoom, brings it four fifths of the way, or nine tenths once both are blurred along a streak. Otherwise a track never gets a new look.
 - Each tracker numbers its tracks from 1, and a tracker can't be copied.

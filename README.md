@@ -112,8 +112,7 @@ The score is Shi and Tomasi's, over 5 by 5 pixels. The search is Lucas and Kanad
 - Apart from those small moves in plain view, `left_frame` only means that the search led out of view. About 1 track in 7 gets it after a cut. It can be given for a point that's in view, if no second try saves it:
   - if it moved by more than 3 pixels along an axis and the search went astray, as it can over a repeating pattern, near the border, or at a speed too high for `levels`
   - if it no longer looks like itself, as after a cut, under a cover or in heavy noise
-  - if it's near the border on a weave so fine that a look-alike is within 3 pixels of where it was
-- A point that leaves the frame in a larger move can end for another reason, if the search loses it first. If a look-alike takes its place, and the 16 by 16 pixels around it can't tell whether it stayed or left, it's taken to have stayed. Its track then jumps to the look-alike, or ends as `failed_return`.
+- A point that leaves the frame in a larger move can end for another reason, if the search loses it first. If a look-alike takes its place, and the 16 by 16 pixels around it can't tell whether it stayed or left, it's taken to have stayed. Its track then jumps to the look-alike, or ends as `failed_return` or `changed`. So is a point that leaves in a small move, on a weave so fine that a look-alike in plain view is within 3 pixels of where it was.
 - After a cut, up to one track in a hundred can find a look-alike, and more can among plain or repeating shapes. Second tries add up to a quarter to those, and can double them if the frame before had a motion. So call `stop` at cuts that you know of.
 
 ### The motion and the second try
@@ -187,13 +186,13 @@ Calls:
 
 ### Where the proofs stop
 - They start from valid `Options`. Building one with a number that's out of range panics, so check any that come from a user. `min_spacing` is from 1 to 2^24, `min_score` is above 0, `levels` is at least 1, `min_similarity` is from -1 to 1, and the other two are at least 0.
-- The claims share some things with the code, so they wouldn't catch a slip in those: the thresholds and the 10-pixel margin, where a second try starts (`lead_of`) and whether its find is near enough (`Retry.accepts`), `keep_inside`, `tried_shift`, the arithmetic on a `Pair`, and the helpers that halve or compare a frame's size. Those are tested against a plain version of the tracker in tests/plain, which has its own of each.
+- The claims share some things with the code, so they wouldn't catch a slip in those: the thresholds and the 10-pixel margin, where a second try starts (`lead_of`) and whether its find is near enough (`Retry.accepts`), `keep_inside`, `tried_shift`, `margin_of`, the arithmetic on a `Pair`, and the helpers that halve or compare a frame's size. Those are tested against a plain version of the tracker in tests/plain, which has its own of each.
 - They take it that a parallel loop gives what a plain one would, that Stet's library and vector instructions do as they say, and that memory doesn't run out. They say nothing about time.
 
 ## What's only tested
 - Searches, forward and backward, find the right place: tracks stay on their features through shake, roll, zoom, noise and flicker, and on an object that moves by itself. The videos are synthetic, and "How well it works" gives the limits.
 - Few tracks go with a cover that slides or fades in slowly, even after 300 frames, and most outlive a long roll or zoom, or a slow change of focus.
-- Tracks follow small moves, and a point in plain view that has barely moved isn't said to have left the frame. That's tried on repeating patterns, even while something else goes by or the light jumps by up to five times, and on varied scenes in frames down to 21 pixels a side.
+- Tracks follow small moves, and a point in plain view that has barely moved isn't said to have left the frame. That's tried on repeating patterns, down to weaves of 2 pixels, even while something else goes by or the light jumps by up to five times, and on varied scenes in frames down to 21 pixels a side.
 - The motion is that of the largest group, and smaller groups and strays have no pull on it, even 1.1 pixels away. Chaining and undoing motions give the right ones.
 - Lost tracks are saved after a jolt, on bricks, and in a fast pan behind a still logo or a still third of the picture. A hidden one isn't, even beside a look-alike.
 - With a dashboard marked, the motion is the real scene's, and a margin of 10 pixels keeps it from dragging the tracks beside it.

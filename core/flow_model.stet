@@ -29,16 +29,18 @@ pub spec fn is_still_in_view(from: [Level], to: [Level], origin: Pair) -> Bool {
 
 spec fn staying_shift(own: Square, level: Level, here: Pair) -> Pair? {
   (shift, similarity) = likest(own, level, here, tried_count)
-  is_match = similarity >= min_staying_similarity and is_short(shift)
+  is_match = similarity >= min_staying_similarity and shift.x.abs() <= 4.0 and shift.y.abs() <= 4.0
   if is_match and is_inside(level, here.plus(shift), staying_margin) { shift } else { none }
 }
 
-// The best of the first `count` whole shifts, and its correlation.
+// The best of the first `count` shifts that are tried, and its correlation.
 spec fn likest(own: Square, level: Level, here: Pair, count: Int) -> (Pair, F64) {
   decreases count
 
   if not (0 < count <= tried_count) { return (no_shift(), 0.0) }
-  (shift, best) = (tried_shift(count - 1), likest(own, level, here, count - 1))
+  best = likest(own, level, here, count - 1)
+  shift = tried_shift(count - 1, best.0)
+  if not is_inside(level, here.plus(shift), margin_of(count - 1)) { return best }
   similarity = own.similarity(around(level, here.plus(shift)))
   if similarity > best.1 { (shift, similarity) } else { best }
 }

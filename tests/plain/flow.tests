@@ -65,16 +65,30 @@ pub fn is_still_in_view(from: [Picture], to: [Picture], start: Point) -> Bool {
   origin = Pair { x: start.x, y: start.y }
   window = Window.new(from[0], origin.x, origin.y)
   var best = no_shift, highest = 0.0
-  for down in -reach - 1..=reach + 1 {
-    for across in -reach - 1..=reach + 1 {
+  for down in -reach..=reach {
+    for across in -reach..=reach {
       whole = Pair { x: F64(across), y: F64(down) }
       similarity = window.similarity(to[0], origin.x + whole.x, origin.y + whole.y)
-      if similarity > highest { (best, highest) = (whole, similarity) }
+      if is_inside(to[0], origin.plus(whole), 9.5) and similarity > highest {
+        (best, highest) = (whole, similarity)
+      }
+    }
+  }
+
+  for _ in 0..3 {
+    for y in [-0.5, 0.0, 0.5] {
+      for x in [-0.5, 0.0, 0.5] {
+        next = best.plus(Pair { x, y })
+        similarity = window.similarity(to[0], origin.x + next.x, origin.y + next.y)
+        if is_inside(to[0], origin.plus(next), 0.0) and similarity > highest {
+          (best, highest) = (next, similarity)
+        }
+      }
     }
   }
 
   highest >= 0.7
-    and best.is_within_reach()
+    and max(best.x.abs(), best.y.abs()) <= 4.0
     and is_inside(to[0], origin.plus(best), radius + 1.0)
     and not is_overruled(from, to, origin, origin, best, none)
 }
