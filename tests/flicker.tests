@@ -1,8 +1,9 @@
 // Checks that tracks stay on their corners while the light flickers.
 
 import corners { Options, Tracker }
-import ../core/pictures { Picture }
-import ./scenes { grit, picture_of }
+import math { tau }
+import ../core/pictures { Picture, terrain }
+import ./scenes { gravel, grit, picture_of }
 
 // How many tracks started in the first frame, and how far each that's still live is from there.
 data Crawl { count: Int, distances: List<F64> }
@@ -32,4 +33,57 @@ test "tracks on a still scene stay put through ten seconds or a minute of flicke
   crawl = crawl_of(cycle, last)
   expect crawl.count == 259
   crawl.expect_stayed(95)
+}
+
+type Ground = blocks | pebbles | hills
+
+fn Ground.gray(self, x: Int, y: Int) -> F64 {
+  match self {
+    :blocks => F64(grit(x / 20, y / 20))
+    :pebbles => F64(gravel(x, y))
+    :hills => terrain(F64(x), F64(y))
+  }
+}
+
+type Percent = Int where 5 <= it <= 20
+
+// Each dims a pixel by up to so many percent.
+type Flicker =
+  | even(Percent)
+  | clipped(Percent)  // The brightest parts are white until it dims them.
+  | curved(Percent)   // It dims the darker parts more.
+  | banded(Percent)   // It's out of step from row to row, as a rolling shutter sees it.
+
+// The phase is from 0 to 1.
+fn Flicker.gray(self, gray: F64, row: Int, phase: F64) -> Int {
+  lit = match self {
+    :even(depth) => gray * share_left(depth, phase)
+    :clipped(depth) => 1.2 * gray * share_left(depth, phase)
+    :curved(depth) => gray * share_left(depth, phase * (1.0 - gray / 255.0))
+    :banded(depth) => gray * share_left(depth, 0.5 + 0.5 * (tau * (phase + F64(row) / 240.0)).sin())
+  }
+
+  lit.round().to_int_clamped(0, 255)
+}
+
+fn share_left(percent: Int, share_of_it: F64) -> F64 { 1.0 - share_of_it * F64(percent) / 100.0 }
+
+type Period = Int where 2 <= it <= 5
+
+test "however the light flickers, tracks stay live and on their corners" (
+  ground: Ground,
+  offset: (u16, u16),
+  flicker: Flicker,
+  period: Period,
+) {
+  set_time_limit(300s)
+  cycle = List.filled_by(period, k => {
+    phase = F64(k) / F64(if flicker is :banded(_) { period } else { period - 1 })
+    picture_of((x, y) => flicker.gray(ground.gray(x + offset.0, y + offset.1), y, phase), (64, 64))
+  })
+
+  // Clipping can wipe a corner out, and its track then has to end.
+  crawl = crawl_of(cycle, 120, Options { min_spacing: 16 })
+  expect flicker is :clipped(_) or crawl.distances.size == crawl.count
+  expect crawl.distances.all(distance => distance <= 1.0)
 }
