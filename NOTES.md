@@ -9,7 +9,7 @@ None.
 3. A track only carries on if it tracks backward, from where it's reported, to near where it started. One that fails that at every try is retired in that frame.
 4. A new corner keeps the minimum spacing from every other new corner and every live track.
 5. A straight edge alone never qualifies as a corner, at any angle, contrast or blur.
-6. A track stays on the thing that it started on, however old it is, wherever that can be told from its look-alikes.
+6. A track stays on the thing that it started on, however old it is and however the light flickers, wherever that can be told from its look-alikes.
 7. An empty part of a frame gets a track as soon as it has a corner that isn't in a marked area.
 8. A point in plain view that has barely moved, and isn't hidden, is never said to have left the frame. "Barely moved" is up to 3 pixels along each axis, and "in plain view" is at least 10 pixels from every border in both frames.
 9. A motion is only given when enough live tracks really agree with it, and a track is said to agree just when it does. "Enough" is at least 8, and at least a quarter of those that were live in the frame before, not counting any that new areas ended there.
@@ -24,6 +24,7 @@ None.
 - Of two corners that are too close, the stronger wins, and in a tie the upper and then the left one. A live track always wins over a new corner.
 - Of look-alikes that are all within 3 pixels of where a point was, its track tends to take the nearest.
 - A point that a search leads out of view ends as `changed`, and not as `left_frame`, if it may have barely moved and stayed in plain view. That's when the best of those places is beside a peak of the correlation that's at least 0.7, unless what's there clearly came from somewhere else.
+- A track that has slipped over a quarter of a pixel along an axis from where its look matches best is pulled back at its first try, and that counts as part of its move. The pull is at most 0.1 pixels a frame along each axis, and a fifth of `max_return_error`. There's none unless the correlation with the look is three quarters of the way from `min_similarity` to 1.
 - A track that has lost its older look carries on, and takes a new one, if a turn or a zoom brings its correlation at least halfway from `min_similarity` to 1.
 - It also does if blurring the sharper of the two looks, with or without a slight turn or zoom, brings it four fifths of the way, or nine tenths once both are blurred along a streak. Otherwise a track never gets a new look.
 - Each tracker numbers its tracks from 1, and a tracker can't be copied.

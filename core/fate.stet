@@ -33,6 +33,26 @@ fn Retry.accepts(self, move: Move) -> Bool {
   is_near(move, @hint, max_miss) or is_near(move, @corrected, max_miss)
 }
 
+// The leads for the first try, each of which is pulled toward the look at the same index.
+pub fn first_leads(
+  earlier: Pyramid,
+  starts: [Point],
+  looks: [Frozen<Look>],
+  options: Options,
+) -> List<Lead> {
+  proved require looks.size == starts.size
+  proved require every start in starts { is_in_frame(earlier, start) }
+  claim never panics
+  claim terminates
+  claim result.size == starts.size and every at, start in starts {
+    identical(result[at], first_lead(earlier, start, looks[at], options))
+  }
+
+  parallel.filled_by(starts.size, at => {
+    Lead { start: starts[at], pull: looks[at].pull(earlier.levels[0], starts[at], options) }
+  })
+}
+
 // Follows each lead, and compares what it finds with the look at the same index.
 pub fn seek_all(
   earlier: Pyramid,
@@ -165,6 +185,19 @@ pub fn lead_of(start: Point, motion: Motion) -> Lead {
 
 // What follows are the terms that the claims use.
 
+pub spec fn first_lead(earlier: Pyramid, start: Point, look: Look, options: Options) -> Lead {
+  opaque
+
+  claim identical(result.start, start) and identical(result.hint, flow.no_hint)
+
+  level = finest_of(earlier.levels)
+  if level.width > 0 and is_in_frame(earlier, start) {
+    Lead { start, pull: look.pull(level, start, options) }
+  } else {
+    Lead { start }
+  }
+}
+
 // What becomes of a track at the first try, and then at each of the others.
 pub spec fn of_tries(
   earlier: Pyramid,
@@ -180,7 +213,8 @@ pub spec fn of_tries(
 
   // A track that's found at the first try stays where it was found, and one that's never found
   // ends for the first try's reason.
-  spec first = of_try(earlier, later, Lead { start }, look, options)
+  spec lead = first_lead(earlier, start, look, options)
+  spec first = of_try(earlier, later, lead, look, options)
   claim if first is :found(_, _) or result is :lost(_) { identical(result, first) }
 
   // One that's saved has passed all that a first try has to.
@@ -193,11 +227,12 @@ pub spec fn of_tries(
       and has_passed(later, look, end, is_altered, options.min_similarity)
   }
 
-  claim if never_returns(earlier, later, start, options.max_return_error, retries) {
+  claim if never_returns(earlier, later, lead, options.max_return_error, retries) {
     result is :lost(:failed_return)
   }
 
-  last = retries.last() else return of_try(earlier, later, Lead { start }, look, options)
+  last = retries.last()
+    else return of_try(earlier, later, first_lead(earlier, start, look, options), look, options)
   before = of_tries(earlier, later, start, look, options, retries[..retries.size - 1])
   of_retry(earlier, later, start, look, options, last, before)
 }
@@ -280,14 +315,14 @@ pub spec fn tracks_back_at_some_try(
 pub spec fn never_returns(
   earlier: Pyramid,
   later: Pyramid,
-  start: Point,
+  first: Lead,
   limit: F64,
   retries: [Retry],
 ) -> Bool {
   opaque
 
-  follow.fails_to_return(earlier, later, Lead { start }, limit) and every retry in retries {
-    not follow.returns_home(earlier, later, lead_of(start, retry.hint), limit)
+  follow.fails_to_return(earlier, later, first, limit) and every retry in retries {
+    not follow.returns_home(earlier, later, lead_of(first.start, retry.hint), limit)
   }
 }
 

@@ -3,6 +3,7 @@
 import ./flow { Search, are_alike, finest_of, no_hint, search_alone }
 import ./frame { Point }
 import ./lanes { Lanes, Pair, Pairs, has }
+import ./look { Pull }
 import ./options { Options }
 import ./planes { around, is_inside }
 import ./pyramid { Level, Pyramid }
@@ -21,8 +22,9 @@ pub type Reason =
 
 pub type Outcome = moved(Point) | lost(Reason)
 
-// A point to follow, and how far it's expected to have moved.
-pub data Lead { start: Point, hint: Pair = no_hint }
+// A point to follow, and how far it's expected to have moved. What's sought is the place that it's
+// pulled to, but that still has to track back to near the start.
+pub data Lead { start: Point, hint: Pair = no_hint, pull: Pull = Pull {} }
 
 // A search from `end` back into the earlier frame comes to within `limit` of the start. It knows
 // the hint, but nothing of what was found ahead, so it's a fair check of that.
@@ -74,7 +76,7 @@ pub spec fn outcome_of(earlier: Pyramid, later: Pyramid, lead: Lead, options: Op
     :featureless => :lost(:featureless)
     :found(end) if not tracks_back(earlier, later, lead, end, options.max_return_error) =>
       :lost(:failed_return)
-    :found(end) if likeness(earlier, later, lead.start, end) < options.min_similarity =>
+    :found(end) if likeness(earlier, later, origin_of(lead), end) < options.min_similarity =>
       :lost(:changed)
     :found(end) => :moved(end)
   }
@@ -95,12 +97,16 @@ pub spec fn can_follow(earlier: Pyramid, later: Pyramid, leads: [Lead]) -> Bool 
 }
 
 spec fn found_from(from: Pyramid, to: Pyramid, lead: Lead) -> Search {
-  search_alone(from.levels, to.levels, pair_of(lead.start), pair_of(lead.start).plus(lead.hint))
+  search_alone(from.levels, to.levels, origin_of(lead), origin_of(lead).plus(lead.hint))
 }
 
-spec fn likeness(earlier: Pyramid, later: Pyramid, start: Point, end: Point) -> F64 {
-  around(finest_of(earlier.levels), pair_of(start))
+spec fn likeness(earlier: Pyramid, later: Pyramid, origin: Pair, end: Point) -> F64 {
+  around(finest_of(earlier.levels), origin)
     .similarity(around(finest_of(later.levels), pair_of(end)))
+}
+
+spec fn origin_of(lead: Lead) -> Pair {
+  pair_of(lead.start).plus(Pair { x: lead.pull.x, y: lead.pull.y })
 }
 
 spec fn pair_of(point: Point) -> Pair { Pair { x: point.x, y: point.y } }
@@ -182,15 +188,21 @@ simd fn follow_batch(
     identical(outcomes[k], outcome_of(earlier, later, leads[at], options))
   }
 
-  var origins = Pairs {}, hints = Pairs {}, chosen: Lanes = 0, windows = Windows.new()
+  var starts = Pairs {}
+  var origins = Pairs {}
+  var hints = Pairs {}
+  var chosen: Lanes = 0
+  var windows = Windows.new()
   for k, at in picks {
     invariant every j in 0..lanes.count { has(chosen, j) == (j < k) }
     invariant every j in 0..k {
-      identical(origins.at(j), pair_of(leads[picks[j]].start))
+      identical(starts.at(j), pair_of(leads[picks[j]].start))
+        and identical(origins.at(j), origin_of(leads[picks[j]]))
         and identical(hints.at(j), leads[picks[j]].hint)
     }
 
-    origins.set(k, Pair { x: leads[at].start.x, y: leads[at].start.y })
+    starts.set(k, Pair { x: leads[at].start.x, y: leads[at].start.y })
+    origins.set(k, starts.at(k).plus(Pair { x: leads[at].pull.x, y: leads[at].pull.y }))
     hints.set(k, leads[at].hint)
     chosen |= lanes.only(k)
   }
@@ -200,7 +212,7 @@ simd fn follow_batch(
   back =
     flow.search_all(later, earlier, ahead.ends, ahead.ends.minus(hints), ahead.found, edit windows)
   leaving = chosen & lanes.those(k => ahead.at(k) is :left_frame)
-  staying = flow.still_in_view(earlier, later, origins, leaving, edit windows)
+  staying = flow.still_in_view(earlier, later, starts, leaving, edit windows)
   for k, at in picks {
     invariant every j in 0..k {
       identical(outcomes[j], outcome_of(earlier, later, leads[picks[j]], options))

@@ -4,13 +4,17 @@
 // So a track is also compared with an older look. A roll or a zoom spoils that match too, but
 // turning or scaling the window mends it. No other warp is tried, since shifts and shears let most
 // covers pass as well. A change of focus is mended by blurring whichever of the two is sharper.
+//
+// Matching each frame to the one before also lets small errors add up, and a flickering light makes
+// the same ones over and over. So a track that has slipped off its look is pulled back to it.
 
 import ./frame { Coordinate, Point }
 import ./lanes { Pair }
+import ./options { Distance, Options }
 import ./patch { Spot, Subpixels }
 import ./planes { is_inside }
 import ./pyramid { Level }
-import ./rows { Samples, correlation, depth, side }
+import ./rows { Samples, correlation, covariance, depth, side }
 import ./view { View, margin, span }
 import ./window { radius }
 
@@ -59,6 +63,64 @@ pub simd fn Look.compare(self, level: Level, place: Point, min_similarity: F64) 
   is_refocused = @view.differs_only_in_focus(View.new(level, spot), min_similarity)
     or @view.differs_only_in_focus(warped_view(level, spot, warp.slight()), min_similarity)
   if is_refocused { :altered } else { :other }
+}
+
+// A track is left alone while it's this near to where its look matches best, along an axis.
+const leeway = 0.25
+
+// How far a track is pulled in one frame. It's slight, since it counts as part of the track's move.
+pub data Pull { x: Nudge = 0.0, y: Nudge = 0.0 }
+
+type Nudge = F64 where -max_nudge <= it <= max_nudge
+
+const max_nudge = 0.1
+
+// Pulls toward where the look matches best, whatever the brightness and the contrast are.
+pub simd fn Look.pull(self, level: Level, place: Point, options: Options) -> Pull {
+  proved require level.width > 0, is_inside(level, Pair { x: place.x, y: place.y }, 0.0)
+  claim never panics
+  claim terminates
+
+  spot = Spot { left: first_sample(place.x), top: first_sample(place.y) }
+  seen = patch.samples(level, spot)
+
+  // Once a thing has turned or is partly covered, its look would pull the wrong way.
+  if correlation(@samples, seen) < (options.min_similarity + 3.0) / 4.0 { return Pull {} }
+
+  (across, down) = (slopes(level, spot, 1, 0), slopes(level, spot, 0, 1))
+  gain = (covariance(seen, seen) / covariance(@samples, @samples)).sqrt()
+  along_x = gain * covariance(@samples, across) - covariance(seen, across)
+  along_y = gain * covariance(@samples, down) - covariance(seen, down)
+  (xx, xy, yy) = (covariance(across, across), covariance(across, down), covariance(down, down))
+  scale = 2.0 / (xx * yy - xy * xy)
+  Pull {
+    x: nudge((yy * along_x - xy * along_y) * scale, options.max_return_error),
+    y: nudge((xx * along_y - xy * along_x) * scale, options.max_return_error),
+  }
+}
+
+// The differences between the samples on either side.
+inline fn slopes(level: Level, spot: Spot, across: Int, down: Int) -> Samples {
+  proved require level.width > 0, 0 <= across <= 1, 0 <= down <= 1
+  proved require -8 <= spot.left >> 8 <= level.width, -8 <= spot.top >> 8 <= level.height
+
+  (right, below) = (256 * across, 256 * down)
+  before = patch.samples(level, Spot { left: spot.left - right, top: spot.top - below })
+  var rises = patch.samples(level, Spot { left: spot.left + right, top: spot.top + below })
+  for v in 0..depth { rises[v] = rows.minus(rises[v], before[v]) }
+  rises
+}
+
+// It leaves the backward check most of its room. A window with no texture gives NaN, and so 0.
+inline fn nudge(offset: F64, max_return_error: Distance) -> Nudge {
+  most = min(max_nudge, max_return_error / 5.0)
+  if offset > leeway {
+    min(offset - leeway, most)
+  } else if offset < -leeway {
+    max(offset + leeway, -most)
+  } else {
+    0.0
+  }
 }
 
 // For each pixel that a sample is from the window's middle, it's taken so many 128ths of a pixel

@@ -233,7 +233,8 @@ pub inline fn correlation(a: Samples, b: Samples) -> F64 {
   if spread == 0.0 { 0.0 } else { covariance(a, b) / spread.sqrt() }
 }
 
-inline fn covariance(a: Samples, b: Samples) -> F64 {
+// The sum of the products, once the means are taken away.
+pub inline fn covariance(a: Samples, b: Samples) -> F64 {
   dot(a, b) - dot(a, [ones; depth]) * dot(b, [ones; depth]) / area
 }
 

@@ -4,7 +4,7 @@ import ./agreement { Agreement }
 import ./area { Area, is_in_any }
 import ./fate { Fate, Retry }
 import ./flow { are_alike, finest_of }
-import ./follow { Lead, Reason, is_in_frame }
+import ./follow { Reason, is_in_frame }
 import ./frame { Frame, Point, Side }
 import ./look { Look, is_in_view }
 import ./motion { Motion }
@@ -121,11 +121,10 @@ pub fn Tracker.advance(edit self, frame: Frame) -> List<Ending> {
   claim new_ones_have_their_looks(@tracks, @looks, @latest)
 
   // One that fails that check at every try ends in this frame, and for that reason.
-  claim every was in old @tracks {
+  claim every at, was in old @tracks {
+    first = fate.first_lead(@earlier, was.position, (old @looks)[at], @options)
     if (old @latest).has_size_of(frame)
-        and fate.never_returns(
-          @earlier, @latest, was.position, @options.max_return_error, @retries,
-        ) {
+        and fate.never_returns(@earlier, @latest, first, @options.max_return_error, @retries) {
       any ending in result {
         identical(ending.track, was) and ending.reason == :failed_return
       }
@@ -283,7 +282,7 @@ fn Tracker.follow_tracks(edit self, edit taken: Grid) -> List<Ending> {
   claim identical(taken.points, positions(@tracks)) and taken.max_distance == old taken.max_distance
 
   starts = @tracks.map(track => track.position)
-  leads = starts.map(start => Lead { start })
+  leads = fate.first_leads(@earlier, starts, @looks, @options)
   var fates = fate.seek_all(@earlier, @latest, leads, @looks, @options), retries = List<Retry>()
   first = fate.first_hint(starts, fates)
   if first is some(hint) { @try_again(hint, edit fates, edit retries) }

@@ -21,18 +21,14 @@ fn crawl_of(cycle: [Picture], last: Int, options: Options = Options {}) -> Crawl
   Crawl { count: starts.size, distances }
 }
 
-fn Crawl.expect_stayed(self, percent: Int) {
-  expect 100 * @distances.count(distance => distance <= 1.0) >= percent * @count
-  expect @distances.count(distance => distance > 2.0) == 0
-}
-
-test "tracks on a still scene stay put through ten seconds or a minute of flicker" {
-  set_time_limit(600s)
-  (period, last) = each((3, 300), (2, 1800))
-  cycle = List.filled_by(period, k => picture_of((x, y) => grit(x / 20, y / 20) * (10 - k) / 10))
-  crawl = crawl_of(cycle, last)
+// test/flicker.stet has a whole minute of it, which only the built package is fast enough for.
+test "tracks on a still scene stay put through ten seconds of flicker" {
+  set_time_limit(300s)
+  cycle = List.filled_by(3, k => picture_of((x, y) => grit(x / 20, y / 20) * (10 - k) / 10))
+  crawl = crawl_of(cycle, 300)
   expect crawl.count == 259
-  crawl.expect_stayed(95)
+  expect 100 * crawl.distances.count(distance => distance <= 1.0) >= 95 * crawl.count
+  expect crawl.distances.all(distance => distance <= 2.0)
 }
 
 type Ground = blocks | pebbles | hills

@@ -4,7 +4,7 @@ import corners { Agreement, Area, Ending, Motion, Options, Point, Track, Tracker
 import math { pi }
 import random
 import ../core/pictures { Picture, draw, terrain }
-import ../core/tracker as real { hints_of }
+import ../core/tracker as real { hints_of, origins_of }
 import ./plain/flow { no_shift }
 import ./plain/tracker as plain { distance, is_in_an_area }
 import ./plain/window { levels_of }
@@ -78,15 +78,24 @@ fn Books.record_endings(edit self, tracks: [Track], endings: [Ending]) {
   @live = copy tracks
 }
 
-fn expect_returns(tracks: [Track], earlier: Picture, later: Picture, motions: [Motion]) {
+fn expect_returns(
+  tracks: [Track],
+  earlier: Picture,
+  later: Picture,
+  origins: Map<Int, Point>,
+  motions: [Motion],
+) {
   (before, after) = (levels_of(earlier, 5), levels_of(later, 5))
   for track in tracks {
     start = track.previous else continue
 
-    // The search back has the hint of the try that found the track, and a first try has none.
-    hints = [no_shift] + motions.map(motion => plain.whole_shift(motion, start))
-    expect hints.any(hint => {
-      flow.search(before, after, start, hint) == :found(track.position)
+    // The search back has the hint of the try that found the track. A first try has none, and is
+    // from where the track's look pulled it.
+    pulled = origins.get(track.number) else panic("it was live")
+    expect distance(pulled, start) < 0.15
+    tries = [(pulled, no_shift)] + motions.map(motion => (start, plain.whole_shift(motion, start)))
+    expect tries.any(((origin, hint)) => {
+      flow.search(before, after, origin, hint) == :found(track.position)
         and flow.search(after, before, track.position, hint.times(-1.0)) is :found(back)
         and distance(back, start) <= 0.5
     })
@@ -151,13 +160,13 @@ fn play(events: [Event], spacing: Spacing) {
     }
 
     camera.apply(event)
-    picture = camera.shoot()
+    (picture, origins) = (camera.shoot(), origins_of(tracker))
     endings = tracker.advance(picture.frame())
     count_before = books.live.size
     expect_judged_rightly(tracker, count_before)
     expect not tracker.tracks.any(track => is_in_an_area(track.position, mask))
     books.record(tracker.tracks, endings)
-    expect_returns(tracker.tracks, earlier, picture, hints_of(tracker))
+    expect_returns(tracker.tracks, earlier, picture, origins, hints_of(tracker))
     expect_spaced_and_full(tracker.tracks, picture, F64(spacing), mask)
     earlier = picture
   }

@@ -188,6 +188,14 @@ test "a jump in the light gets the plain answers" {
   _ = expect_plain_answers(flickering, Options { min_spacing: 11, min_score: 0.1 })
 }
 
+test "a long flicker gets the plain answers" {
+  set_time_limit(120s)
+  [still] =
+    film(each(Scene.hills, Scene.harsh_blocks), (70, 60), [(0, 0)], 1) else panic("one move")
+  video = List.filled_by(24, k => in_light(still, 100 - 15 * (k % 3)))
+  _ = expect_plain_answers(video, Options { min_spacing: 11, max_return_error: each(0.5, 0.3) })
+}
+
 test "a slow roll, zoom and dissolve get the plain answers" {
   set_time_limit(120s)
   (roll, zoom, fade) =

@@ -1,10 +1,10 @@
 // The plain version of a track's look. core/look.stet and core/view.stet give the reasons for its
 // rules.
 
-import corners { Point }
+import corners { Options, Point }
 import ../../core/pictures { Picture }
 import ./view { View }
-import ./window { Samples, correlation, nearest_pixel, samples }
+import ./window { Samples, Window, correlation, nearest_pixel, samples }
 
 pub type Look { samples: Samples, view: View }
 
@@ -31,6 +31,22 @@ pub fn Look.carried_to(self, picture: Picture, place: Point, min_similarity: F64
     or @view.differs_only_in_focus(fresh.view, min_similarity)
     or @view.differs_only_in_focus(slightly_warped, min_similarity)
   if is_known { fresh } else { none }
+}
+
+// How far the track at a place is pulled toward where its look matches best.
+pub fn Look.pull(self, picture: Picture, place: Point, options: Options) -> (F64, F64) {
+  if correlation(@samples, samples(picture, place.x, place.y))
+      < (options.min_similarity + 3.0) / 4.0 {
+    return (0.0, 0.0)
+  }
+
+  (x, y) = Window.new(picture, place.x, place.y).way_to(@samples)
+  most = min(0.1, options.max_return_error / 5.0)
+  (beyond_leeway(x).clamp(-most, most), beyond_leeway(y).clamp(-most, most))
+}
+
+fn beyond_leeway(offset: F64) -> F64 {
+  if offset.abs() > 0.25 { offset - offset.clamp(-0.25, 0.25) } else { 0.0 }
 }
 
 // Places are in 256ths of a pixel, and the zoom and the turn in 128ths.

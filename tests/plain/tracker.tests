@@ -24,7 +24,7 @@ pub data PlainTracker {
 pub fn PlainTracker.advance(edit self, picture: Picture) -> List<Ending> {
   earlier = replace(edit @latest, levels_of(picture, @options.levels))
   (before, last_motion) = (copy @tracks, @motion)
-  var fates = before.map(track => @seek(earlier, track, no_shift))
+  var fates = before.map(track => @seek(earlier, track, none))
   first = fit.largest_group(moves_of(before, fates), 1.0)
   if first is some(hint) { @seek_again(earlier, before, hint, edit fates) }
   var endings = @settle(before, fates)
@@ -76,13 +76,17 @@ pub fn is_in_an_area(point: Point, areas: [Area]) -> Bool {
 
 type Fate = found(Point, Look) | lost(Reason) | not_sought
 
-fn PlainTracker.seek(self, earlier: [Picture], track: Track, hint: Pair) -> Fate {
+// A first try has no hint, and seeks the place that the track's look pulls it to.
+fn PlainTracker.seek(self, earlier: [Picture], track: Track, given_hint: Pair?) -> Fate {
   start = track.position
   if (earlier[0].width, earlier[0].height) != (@latest[0].width, @latest[0].height) {
     return :lost(:resized)
   }
 
-  end = match flow.search(earlier, @latest, start, hint) {
+  look = @looks.get(track.number) else panic("each track has a look")
+  pull = if given_hint is none { look.pull(earlier[0], start, @options) } else { (0.0, 0.0) }
+  (origin, hint) = (Point { x: start.x + pull.0, y: start.y + pull.1 }, given_hint else no_shift)
+  end = match flow.search(earlier, @latest, origin, hint) {
     :found(point) => point
     :left_frame if flow.is_still_in_view(earlier, @latest, start) => return :lost(:changed)
     :left_frame => return :lost(:left_frame)
@@ -93,10 +97,9 @@ fn PlainTracker.seek(self, earlier: [Picture], track: Track, hint: Pair) -> Fate
     flow.search(@latest, earlier, end, hint.times(-1.0)) else return :lost(:failed_return)
   if distance(back, start) > @options.max_return_error { return :lost(:failed_return) }
 
-  similarity = Window.new(earlier[0], start.x, start.y).similarity(@latest[0], end.x, end.y)
+  similarity = Window.new(earlier[0], origin.x, origin.y).similarity(@latest[0], end.x, end.y)
   if similarity < @options.min_similarity { return :lost(:changed) }
 
-  look = @looks.get(track.number) else panic("each track has a look")
   :found(end, look.carried_to(@latest[0], end, @options.min_similarity) else return :lost(:changed))
 }
 

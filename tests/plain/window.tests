@@ -100,7 +100,19 @@ pub fn Window.steepness(self) -> F64 { (@xx + @yy) / (area * 64.0 * 64.0) }
 
 pub fn Window.step(self, picture: Picture, x: F64, y: F64) -> (F64, F64) {
   errors = minus(@brightness, samples(picture, x, y))
-  (pull_x, pull_y) = (covariance(errors, @across), covariance(errors, @down))
+  @solve(covariance(errors, @across), covariance(errors, @down))
+}
+
+// How far the window would have to move to match some samples, once they have its contrast.
+pub fn Window.way_to(self, other: Samples) -> (F64, F64) {
+  gain = (covariance(@brightness, @brightness) / covariance(other, other)).sqrt()
+  @solve(
+    gain * covariance(other, @across) - covariance(@brightness, @across),
+    gain * covariance(other, @down) - covariance(@brightness, @down),
+  )
+}
+
+fn Window.solve(self, pull_x: F64, pull_y: F64) -> (F64, F64) {
   scale = 2.0 / (@xx * @yy - @xy * @xy)
   ((@yy * pull_x - @xy * pull_y) * scale, (@xx * pull_y - @xy * pull_x) * scale)
 }
