@@ -42,10 +42,12 @@ fn Ground.gray(self, x: Int, y: Int) -> F64 {
 }
 
 type Percent = Int where 5 <= it <= 20
+type Depth = Int where 20 <= it <= 60
 
 // Each dims a pixel by up to so many percent.
 type Flicker =
   | even(Percent)
+  | deep(Depth)
   | clipped(Percent)  // The brightest parts are white until it dims them.
   | curved(Percent)   // It dims the darker parts more.
   | banded(Percent)   // It's out of step from row to row, as a rolling shutter sees it.
@@ -54,6 +56,7 @@ type Flicker =
 fn Flicker.gray(self, gray: F64, row: Int, phase: F64) -> Int {
   lit = match self {
     :even(depth) => gray * share_left(depth, phase)
+    :deep(depth) => gray * share_left(depth, phase)
     :clipped(depth) => 1.2 * gray * share_left(depth, phase)
     :curved(depth) => gray * share_left(depth, phase * (1.0 - gray / 255.0))
     :banded(depth) => gray * share_left(depth, 0.5 + 0.5 * (tau * (phase + F64(row) / 240.0)).sin())
@@ -66,7 +69,7 @@ fn share_left(percent: Int, share_of_it: F64) -> F64 { 1.0 - share_of_it * F64(p
 
 type Period = Int where 2 <= it <= 5
 
-test "however the light flickers, tracks stay live and on their corners" (
+test "however the light flickers, tracks stay on their corners" (
   ground: Ground,
   offset: (u16, u16),
   flicker: Flicker,
@@ -78,8 +81,20 @@ test "however the light flickers, tracks stay live and on their corners" (
     picture_of((x, y) => flicker.gray(ground.gray(x + offset.0, y + offset.1), y, phase), (64, 64))
   })
 
-  // Clipping can wipe a corner out, and its track then has to end.
+  // Clipping can wipe a corner out, and a deep flicker can throw a search off. A track then ends.
   crawl = crawl_of(cycle, 120, Options { min_spacing: 16 })
-  expect flicker is :clipped(_) or crawl.distances.size == crawl.count
+  expect flicker is :clipped(_) | :deep(_) or crawl.distances.size == crawl.count
+  expect crawl.distances.all(distance => distance <= 1.0)
+}
+
+test "tracks stay live and on their corners while the light halves and comes back" {
+  set_time_limit(120s)
+  ground = each(Ground.all)
+  cycle = [0.0, 1.0].map(phase => {
+    picture_of((x, y) => Flicker.deep(50).gray(ground.gray(x, y), y, phase), (320, 240))
+  })
+
+  crawl = crawl_of(cycle, 60)
+  expect 100 * crawl.distances.size >= 95 * crawl.count
   expect crawl.distances.all(distance => distance <= 1.0)
 }
