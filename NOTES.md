@@ -24,6 +24,7 @@ None.
 - Of two corners that are too close, the stronger wins, and in a tie the upper and then the left one. A live track always wins over a new corner.
 - Of look-alikes that are all within 3 pixels of where a point was, its track tends to take the nearest.
 - A point that a search leads out of view ends as `changed`, and not as `left_frame`, if it may have barely moved and stayed in plain view. That's when the best of those places is beside a peak of the correlation that's at least 0.7, unless what's there clearly came from somewhere else.
+- A search makes up for a change of contrast only if the brightness around the point has changed to match: by about the same ratio, or down to its square root.
 - A track that has slipped over a quarter of a pixel along an axis from where its look matches best is pulled back at its first try, and that counts as part of its move. The pull is at most 0.1 pixels a frame along each axis, and a fifth of `max_return_error`. There's none unless the correlation with the look is three quarters of the way from `min_similarity` to 1.
 - A track that has lost its older look carries on, and takes a new one, if a turn or a zoom brings its correlation at least halfway from `min_similarity` to 1.
 - It also does if blurring the sharper of the two looks, with or without a slight turn or zoom, brings it four fifths of the way, or nine tenths once both are blurred along a streak. Otherwise a track never gets a new look.

@@ -662,7 +662,12 @@ simd fn refine(
     found &= ~moving | inside(level, there, -radius)
     moving &= found & ~lanes.those(k => steps.at(k).is_shorter_than(pass.short_enough))
     if moving == 0 or number == max_steps { break }
-    windows.compare(level, there, moving, :step)
+
+    // A change of light shifts a plain match a little. That only matters in the frame itself.
+    match pass {
+      :coarse => windows.compare(level, there, moving, :step)
+      :fine => windows.compare_in_own_light(level, there, moving)
+    }
   }
 
   Matches { shifts, found }

@@ -213,7 +213,9 @@ spec fn settled(
   there = here.plus(next)
   if not is_inside(level, there, -7.5) { return none }
   if step.is_shorter_than(pass.short_enough) or steps_left <= 1 { return next }
-  settled(own, level, here, next, own.step(around(level, there)), step, pass, steps_left - 1)
+  seen = around(level, there)
+  further = if pass is :fine { own.step_in_own_light(seen) } else { own.step(seen) }
+  settled(own, level, here, next, further, step, pass, steps_left - 1)
 }
 
 spec fn damped(step: Pair, before: Pair, pass: Pass) -> Pair {

@@ -194,6 +194,57 @@ pub inline fn Patch.errors(
   totals(by_across, by_down, sum, squares)
 }
 
+// The same sums but for the squares, once the level's samples are scaled to the patch's light.
+pub inline fn Patch.errors_in_own_light(self, level: Level, spot: Spot) -> Errors {
+  spec seen = spot.in_level(level)
+  require spot.is_near(level)
+  claim never panics
+  claim identical(result[0], @square.scaled_error(seen, :across(@square)))
+  claim identical(result[1], @square.scaled_error(seen, :down(@square)))
+  claim identical(result[2], @square.scaled_error(seen, :one))
+
+  own = @sums_of(@brightness, @square)
+  other = @sums_of(samples(level, spot), proof_only(seen))
+  contrast =
+    ((own[3] - own[2] * own[2] / rows.area) / (other[3] - other[2] * other[2] / rows.area)).sqrt()
+  gain = gain_for(contrast, (own[2] - black) / (other[2] - black))
+  [own[0] - gain * other[0], own[1] - gain * other[1], own[2] - gain * other[2], 0.0]
+}
+
+// The sum of a black window's samples.
+const black = -4096.0 * rows.area
+
+// These are the ratios of two windows' contrasts, and of their mean brightnesses. A change of light
+// scales both, though the second by less if black isn't 0. Making up for any other difference in
+// contrast would let more look-alikes track back.
+inline fn gain_for(contrast: F64, light: F64) -> F64 {
+  (low, high) = (min(light, light * light) / 1.1, max(light, light * light) * 1.1)
+  if low < contrast < high { contrast } else { 1.0 }
+}
+
+// The sums of a window's samples: times each of the patch's slopes, by themselves and squared.
+inline fn Patch.sums_of(self, window: [Rows; depth], of: ProofOnly<Square>) -> [F64; 4] {
+  spec plane = Plane.brightness(of)
+  proved require every v in 0..depth { holds(window[v], plane, v) }
+  claim never panics
+  claim is_dot(result[0], plane, :across(@square)) and is_dot(result[1], plane, :down(@square))
+  claim is_dot(result[2], plane, :one) and is_dot(result[3], plane, plane)
+
+  var by_across = no_sums, by_down = no_sums, sum = no_sums, squares = no_sums
+  for v in 0..depth {
+    invariant are_sums(by_across, plane, :across(@square), v)
+    invariant are_sums(by_down, plane, :down(@square), v)
+    invariant are_sums(sum, plane, :one, v) and are_sums(squares, plane, plane, v)
+
+    add_products(edit by_across, window[v], @across[v])
+    add_products(edit by_down, window[v], @down[v])
+    add_products(edit sum, window[v], ones)
+    add_products(edit squares, window[v], window[v])
+  }
+
+  totals(by_across, by_down, sum, squares)
+}
+
 // The correlation with a level's samples: 1 if they differ only in brightness and contrast, and 0
 // if they have nothing in common or one is flat.
 pub inline fn Patch.similarity(self, level: Level, spot: Spot) -> F64 {

@@ -156,6 +156,29 @@ pub spec fn Square.step(self, other: Square) -> Pair {
   }
 }
 
+// The same, once the other window is scaled to this one's light.
+pub spec fn Square.step_in_own_light(self, other: Square) -> Pair {
+  opaque
+
+  total = @scaled_error(other, :one)
+  pull_x = @scaled_error(other, :across(self)) - total * @mean_across()
+  pull_y = @scaled_error(other, :down(self)) - total * @mean_down()
+  scale = 2.0 / (@xx() * @yy() - @xy() * @xy())
+  Pair {
+    x: (@yy() * pull_x - @xy() * pull_y) * scale,
+    y: (@xx() * pull_y - @xy() * pull_x) * scale,
+  }
+}
+
+// The sum of a plane's products with the difference between this window and the other, scaled.
+pub spec fn Square.scaled_error(self, other: Square, by: Plane) -> F64 {
+  (own, seen) = (Plane.brightness(self), Plane.brightness(other))
+  contrast = (covariance(own, own) / covariance(seen, seen)).sqrt()
+  light = (F64(dot(own, :one)) - -1_048_576.0) / (F64(dot(seen, :one)) - -1_048_576.0)
+  is_lighting = min(light, light * light) / 1.1 < contrast < max(light, light * light) * 1.1
+  F64(dot(own, by)) - (if is_lighting { contrast } else { 1.0 }) * F64(dot(seen, by))
+}
+
 // The variance of the difference, in gray levels squared.
 pub spec fn Square.mismatch(self, other: Square) -> F64 {
   opaque

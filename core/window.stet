@@ -141,6 +141,29 @@ pub simd fn Windows.compare(
   }
 }
 
+// Compares them for a `step` that a change of light doesn't lead astray.
+pub simd fn Windows.compare_in_own_light(edit self, level: Level, places: Pairs, chosen: Lanes) {
+  proved require are_near(level, places, chosen)
+  claim never panics
+  claim every k in 0..lanes.count {
+    if has(chosen, k) and @is_ready(k, @square(k)) {
+      identical(@step(k), @square(k).step_in_own_light(around(level, places.at(k))))
+    }
+  }
+
+  spots = Spots.new(places)
+  proof spots_are_near(spots, level, places, chosen)
+  lanes.visit(chosen, k => {
+    invariant every j in 0..lanes.count {
+      if has(chosen, j) and j < k {
+        are_scaled_errors(@errors[j], @square(j), around(level, places.at(j)))
+      }
+    }
+
+    @errors[k] = @patches[k].errors_in_own_light(level, spots.at(k))
+  })
+}
+
 // Estimates the way from where a window was compared to where it matches best (Lucas and Kanade).
 // It has to have some texture.
 pub inline fn Windows.step(self, k: Lane) -> Pair {
@@ -265,6 +288,12 @@ spec fn are_error_sums(sums: Errors, own: Square, seen: Square, purpose: Purpose
     and (purpose is :step or is_dot(sums[3], errors, errors))
     and (purpose is :mismatch
       or is_dot(sums[0], errors, :across(own)) and is_dot(sums[1], errors, :down(own)))
+}
+
+spec fn are_scaled_errors(sums: Errors, own: Square, seen: Square) -> Bool {
+  identical(sums[0], own.scaled_error(seen, :across(own)))
+    and identical(sums[1], own.scaled_error(seen, :down(own)))
+    and identical(sums[2], own.scaled_error(seen, :one))
 }
 
 // The chosen lanes before `end` have been compared, and the rest are as they were.

@@ -52,7 +52,7 @@ test "a 1080p shot gets the plain answers for all of its 2,000 tracks" {
   expect corners.find(video[0].frame()).size > 1900
 
   // The second limit is so strict that many of the tracks fail it, wherever they are in the list.
-  (max_return_error, least) = each((0.5, 1), (0.01, 250))
+  (max_return_error, least) = each((0.5, 1), (0.009, 250))
   reasons = expect_plain_answers(video, Options { max_return_error })
   expect reasons.count(reason => reason == :failed_return) >= least
 }

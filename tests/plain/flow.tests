@@ -195,8 +195,14 @@ fn refine(window: Window, level: Picture, here: Pair, guess: Pair, pass: Pass) -
 
   var shift = if is_misleading(window, level, here, guess) { no_shift } else { guess }
   var step = no_shift
-  for _ in 0..max_steps {
-    (x, y) = window.step(level, here.x + shift.x, here.y + shift.y)
+  for number in 0..max_steps {
+    there = here.plus(shift)
+    (x, y) = if pass == :fine and number > 0 {
+      window.step_in_own_light(level, there.x, there.y)
+    } else {
+      window.step(level, there.x, there.y)
+    }
+
     estimate = Pair { x, y }
     step = if estimate.swings_back(step) { estimate.times(pass.damping) } else { estimate }
     shift = shift.plus(step)

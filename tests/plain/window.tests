@@ -103,6 +103,29 @@ pub fn Window.step(self, picture: Picture, x: F64, y: F64) -> (F64, F64) {
   @solve(covariance(errors, @across), covariance(errors, @down))
 }
 
+// The picture's contrast is matched to the window's, if its brightness differs about as much.
+pub fn Window.step_in_own_light(self, picture: Picture, x: F64, y: F64) -> (F64, F64) {
+  (own, seen, ones) = (centered(@brightness), centered(samples(picture, x, y)), [1; 256])
+  contrast = (covariance(own, own) / covariance(seen, seen)).sqrt()
+  light = dot(@brightness, ones) / dot(samples(picture, x, y), ones)
+  is_lighting = min(light, light * light) / 1.1 < contrast < max(light, light * light) * 1.1
+  gain = if is_lighting { contrast } else { 1.0 }
+  total = dot(own, ones) - gain * dot(seen, ones)
+  @solve(
+    dot(own, @across) - gain * dot(seen, @across) - total * (dot(@across, ones) / area),
+    dot(own, @down) - gain * dot(seen, @down) - total * (dot(@down, ones) / area),
+  )
+}
+
+// Counting from mid gray makes the sums round as the real ones do.
+fn centered(window: Samples) -> Samples { minus(window, [128 * 32; 256]) }
+
+fn dot(a: Samples, b: Samples) -> F64 {
+  var sum = 0
+  for i in 0..256 { sum += a[i] * b[i] }
+  F64(sum)
+}
+
 // How far the window would have to move to match some samples, once they have its contrast.
 pub fn Window.way_to(self, other: Samples) -> (F64, F64) {
   gain = (covariance(@brightness, @brightness) / covariance(other, other)).sqrt()
