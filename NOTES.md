@@ -24,8 +24,8 @@ None.
 - Of two corners that are too close, the stronger wins, and in a tie the upper and then the left one. A live track always wins over a new corner.
 - Of look-alikes that are all within 3 pixels of where a point was, its track tends to take the nearest.
 - A point that a search leads out of view ends as `changed`, and not as `left_frame`, if it may have barely moved and stayed in plain view. That's when the best of those places is beside a peak of the correlation that's at least 0.7, unless what's there clearly came from somewhere else.
-- A search makes up for a change of contrast only if the brightness around the point has changed to match: by about the same ratio, or down to its square root.
-- A track that has slipped over a quarter of a pixel along an axis from where its look matches best is pulled back at its first try, and that counts as part of its move. The pull is at most 0.1 pixels a frame along each axis, and a fifth of `max_return_error`. There's none unless the correlation with the look is three quarters of the way from `min_similarity` to 1.
+- A search makes up for a change of contrast only if the brightness around the point has changed by the same ratio, to within 40%, and then by no more than the square of that ratio.
+- A track that has slipped over a quarter of a pixel along an axis from where its look matches best is pulled back at its first try in every third frame, and that counts as part of its move. The pull is at most 0.15 pixels along each axis, and a third of `max_return_error`. There's none unless the correlation with the look is three quarters of the way from `min_similarity` to 1.
 - A track that has lost its older look carries on, and takes a new one, if a turn or a zoom brings its correlation at least halfway from `min_similarity` to 1.
 - It also does if blurring the sharper of the two looks, with or without a slight turn or zoom, brings it four fifths of the way, or nine tenths once both are blurred along a streak. Otherwise a track never gets a new look.
 - Each tracker numbers its tracks from 1, and a tracker can't be copied.
@@ -36,7 +36,7 @@ None.
 - A group takes in the tracks that miss its motion by up to three times their typical miss, or by 0.03 pixels, but never by more than `max_motion_error`. Other tracks don't pull it, even ones that are near enough to agree with it.
 - When two groups are compared, each also counts the tracks that it fits to a quarter of a pixel, and a track only counts for the one that fits it better.
 - A track that's found at the first try stays where it was found, unless an older saved track crowds it.
-- A lost track is first sought by the motion of the largest group of those that were found, to within 1 pixel, whatever `max_motion_error` is. If under half of the last frame's tracks then agree on a motion, it's also sought by the motion that most of the other found tracks share, if at least 3 do. The last frame's motion comes last, if under half still agree.
+- A lost track is first sought by the motion of the largest group of those that were found, to within 1 pixel, whatever `max_motion_error` is. If 512 or more were found, that goes by a sample of them. If under half of the last frame's tracks then agree on a motion, it's also sought by the motion that most of the other found tracks share, if at least 3 do. The last frame's motion comes last, if under half still agree.
 - A second try's find only counts if it's within 8 pixels of where it was expected, or of where the motion that most of that try's finds share would take it, if at least 3 do. A lone find that's farther off is too often a look-alike (rule 6).
 - Chaining two motions adds their turns, and doesn't wrap the sum.
 - If `set_mask` leaves too few tracks that agree with the motion (rule 9), the motion is withdrawn and isn't fitted again, and every track is `unjudged`. The next frame doesn't seek lost tracks by it. Otherwise the motion stays as it was.

@@ -4,7 +4,7 @@ import corners { Ending, Motion, Track }
 
 // What the plain tracker gives for frames 49 to 51 of the 1080p shot. tests/same_answers.tests
 // checks that, and test/cores.sh checks that the built package gives the same.
-pub const of_plain_1080p: u64 = 9932115999201633553
+pub const of_plain_1080p: u64 = 11994008489759129661
 
 // Adds what a call of `advance` gave.
 pub fn after_frame(before: u64, endings: [Ending], tracks: [Track], motion: Motion?) -> u64 {

@@ -10,6 +10,7 @@ import ./look { Likeness, Look, is_in_view }
 import ./motion { Motion }
 import ./options { Options }
 import ./pyramid { Pyramid }
+import ./tracker { Track }
 
 // A track that's found has passed every check but the one for crowding. If it's altered, it needs a
 // new look.
@@ -17,6 +18,11 @@ pub type Fate = found(place: Point, is_altered: Bool) | lost(Reason)
 
 // Moves that miss a motion by less than this are one group, whatever the caller counts as agreeing.
 const together = 1.0
+
+// Pulling each track in every frame would take a twelfth of the time.
+const pull_period = 3
+
+const enough_for_hint = 256
 
 // Every try is another chance to find a look-alike. So a find only counts if it's within half a
 // window of where the other tracks say that it should be.
@@ -33,23 +39,28 @@ fn Retry.accepts(self, move: Move) -> Bool {
   is_near(move, @hint, max_miss) or is_near(move, @corrected, max_miss)
 }
 
-// The leads for the first try, each of which is pulled toward the look at the same index.
+// The leads for the first try, with any pull toward the look at the same index.
 pub fn first_leads(
   earlier: Pyramid,
-  starts: [Point],
+  tracks: [Track],
   looks: [Frozen<Look>],
   options: Options,
 ) -> List<Lead> {
-  proved require looks.size == starts.size
-  proved require every start in starts { is_in_frame(earlier, start) }
+  proved require looks.size == tracks.size, tracks.is_empty() or finest_of(earlier.levels).width > 0
+  proved require every track in tracks { is_in_frame(earlier, track.position) }
   claim never panics
   claim terminates
-  claim result.size == starts.size and every at, start in starts {
-    identical(result[at], first_lead(earlier, start, looks[at], options))
+  claim result.size == tracks.size and every at, track in tracks {
+    identical(result[at], first_lead(earlier, track, looks[at], options))
   }
 
-  parallel.filled_by(starts.size, at => {
-    Lead { start: starts[at], pull: looks[at].pull(earlier.levels[0], starts[at], options) }
+  parallel.filled_by(tracks.size, at => {
+    start = tracks[at].position
+    if tracks[at].age % pull_period == 0 {
+      Lead { start, pull: looks[at].pull(earlier.levels[0], start, options) }
+    } else {
+      Lead { start }
+    }
   })
 }
 
@@ -87,7 +98,11 @@ pub fn first_hint(starts: [Point], fates: [Fate]) -> Motion? {
   claim terminates
 
   moves = moves_of(starts, fates)
-  if moves.size < fates.size { fit.largest_group(moves, together) } else { none }
+  if moves.size == fates.size { return none }
+
+  // Fitting thousands of moves would take a twentieth of a frame's time, and a hint can be rough.
+  stride = max(moves.size / enough_for_hint, 1)
+  fit.largest_group(List.filled_by(moves.size / stride, at => moves[at * stride]), together)
 }
 
 // How the tracks moved that went somewhere else, in case the first hint only came from something
@@ -185,13 +200,13 @@ pub fn lead_of(start: Point, motion: Motion) -> Lead {
 
 // What follows are the terms that the claims use.
 
-pub spec fn first_lead(earlier: Pyramid, start: Point, look: Look, options: Options) -> Lead {
+pub spec fn first_lead(earlier: Pyramid, track: Track, look: Look, options: Options) -> Lead {
   opaque
 
-  claim identical(result.start, start) and identical(result.hint, flow.no_hint)
+  claim identical(result.start, track.position) and identical(result.hint, flow.no_hint)
 
-  level = finest_of(earlier.levels)
-  if level.width > 0 and is_in_frame(earlier, start) {
+  (level, start) = (finest_of(earlier.levels), track.position)
+  if track.age % 3 == 0 and level.width > 0 and is_in_frame(earlier, start) {
     Lead { start, pull: look.pull(level, start, options) }
   } else {
     Lead { start }
@@ -202,7 +217,7 @@ pub spec fn first_lead(earlier: Pyramid, start: Point, look: Look, options: Opti
 pub spec fn of_tries(
   earlier: Pyramid,
   later: Pyramid,
-  start: Point,
+  track: Track,
   look: Look,
   options: Options,
   retries: [Retry],
@@ -213,7 +228,8 @@ pub spec fn of_tries(
 
   // A track that's found at the first try stays where it was found, and one that's never found
   // ends for the first try's reason.
-  spec lead = first_lead(earlier, start, look, options)
+  spec start = track.position
+  spec lead = first_lead(earlier, track, look, options)
   spec first = of_try(earlier, later, lead, look, options)
   claim if first is :found(_, _) or result is :lost(_) { identical(result, first) }
 
@@ -232,9 +248,9 @@ pub spec fn of_tries(
   }
 
   last = retries.last()
-    else return of_try(earlier, later, first_lead(earlier, start, look, options), look, options)
-  before = of_tries(earlier, later, start, look, options, retries[..retries.size - 1])
-  of_retry(earlier, later, start, look, options, last, before)
+    else return of_try(earlier, later, first_lead(earlier, track, look, options), look, options)
+  before = of_tries(earlier, later, track, look, options, retries[..retries.size - 1])
+  of_retry(earlier, later, track.position, look, options, last, before)
 }
 
 pub spec fn of_retry(

@@ -57,17 +57,20 @@ pub fn largest_group(moves: [Move], distance: Distance) -> Motion? {
     }
 
     (guess, reach) = found else continue
-    group = Group {
-      guess,
-      backers: guess.fitting(rest, max(reach, leeway)) + guess.fitting(taken, leeway),
-    }
+    var group = Group { guess, backers: taken.filter(move => guess.fits(move, leeway)) }
+    group.backers.reserve(rest.size)
+    taken.reserve(rest.size)
+    before = rest.size
+    rest.retain(move => {
+      if guess.fits(move, max(reach, leeway)) { group.backers.push(move) }
+      if guess.fits(move, reach) { taken.push(move) }
+      not guess.fits(move, reach)
+    })
 
-    members = guess.fitting(rest, reach)
-    rest.retain(move => not guess.fits(move, reach))
-    taken.extend(members)
-    if round > 0 and members.size < few { first_reach = min(4.0 * reach, distance) }
+    count = before - rest.size
+    if round > 0 and count < few { first_reach = min(4.0 * reach, distance) }
     if best is not some(other) or group.votes_against(other) > other.votes_against(group) {
-      (best, best_count) = (group, members.size)
+      (best, best_count) = (group, count)
     }
   }
 
@@ -99,10 +102,6 @@ inline fn Guess.squared_miss(self, move: Move) -> F64 {
 }
 
 inline fn Guess.fits(self, move: Move, reach: F64) -> Bool { @squared_miss(move) <= reach * reach }
-
-fn Guess.fitting(self, moves: [Move], reach: F64) -> List<Move> {
-  moves.filter(move => @fits(move, reach))
-}
 
 // The least-squares fit. It's only a shift if the moves all start at one point.
 fn Guess.through(moves: [Move]) -> Guess {
@@ -178,9 +177,9 @@ fn likeliest(moves: [Move], half_miss: F64) -> Guess {
   best
 }
 
-// Fits a guess to the moves that are within its reach, until no more join or leave, and returns it
-// with that reach. The reach is three times their typical miss, and at most `distance`. It's none
-// if no move is within its first reach.
+// Fits a guess to the moves that are within its reach, until hardly any join or leave, and returns
+// it with that reach. The reach is three times their typical miss, and at most `distance`. It's
+// none if no move is within its first reach.
 fn Guess.refitted(
   self,
   moves: [Move],
@@ -199,12 +198,14 @@ fn Guess.refitted(
     }
 
     if group.is_empty() or group.size == count { break }
+    is_settled = (group.size - count).abs() < count / 50
     (guess, count) = (Guess.through(group), group.size)
 
     // Any two moves fit some motion, so only the others and the extra one count.
     var squares = extra_miss * extra_miss
     for move in group { squares += guess.squared_miss(move) }
     reach = min(max(3.0 * (squares / F64(max(count - 1, 1))).sqrt(), exact), distance)
+    if is_settled { break }
   }
 
   if count == 0 { none } else { (guess, reach) }

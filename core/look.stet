@@ -68,12 +68,12 @@ pub simd fn Look.compare(self, level: Level, place: Point, min_similarity: F64) 
 // A track is left alone while it's this near to where its look matches best, along an axis.
 const leeway = 0.25
 
-// How far a track is pulled in one frame. It's slight, since it counts as part of the track's move.
+// How far a track is pulled at a time. It's slight, since it counts as part of the track's move.
 pub data Pull { x: Nudge = 0.0, y: Nudge = 0.0 }
 
 type Nudge = F64 where -max_nudge <= it <= max_nudge
 
-const max_nudge = 0.1
+const max_nudge = 0.15
 
 // Pulls toward where the look matches best, whatever the brightness and the contrast are.
 pub simd fn Look.pull(self, level: Level, place: Point, options: Options) -> Pull {
@@ -81,13 +81,13 @@ pub simd fn Look.pull(self, level: Level, place: Point, options: Options) -> Pul
   claim never panics
   claim terminates
 
-  spot = Spot { left: first_sample(place.x), top: first_sample(place.y) }
-  seen = patch.samples(level, spot)
+  var window = copy patch.blank
+  _ = window.load(level, Spot { left: first_sample(place.x), top: first_sample(place.y) })
+  (seen, across, down) = (window.brightness, window.across, window.down)
 
   // Once a thing has turned or is partly covered, its look would pull the wrong way.
   if correlation(@samples, seen) < (options.min_similarity + 3.0) / 4.0 { return Pull {} }
 
-  (across, down) = (slopes(level, spot, 1, 0), slopes(level, spot, 0, 1))
   gain = (covariance(seen, seen) / covariance(@samples, @samples)).sqrt()
   along_x = gain * covariance(@samples, across) - covariance(seen, across)
   along_y = gain * covariance(@samples, down) - covariance(seen, down)
@@ -99,21 +99,9 @@ pub simd fn Look.pull(self, level: Level, place: Point, options: Options) -> Pul
   }
 }
 
-// The differences between the samples on either side.
-inline fn slopes(level: Level, spot: Spot, across: Int, down: Int) -> Samples {
-  proved require level.width > 0, 0 <= across <= 1, 0 <= down <= 1
-  proved require -8 <= spot.left >> 8 <= level.width, -8 <= spot.top >> 8 <= level.height
-
-  (right, below) = (256 * across, 256 * down)
-  before = patch.samples(level, Spot { left: spot.left - right, top: spot.top - below })
-  var rises = patch.samples(level, Spot { left: spot.left + right, top: spot.top + below })
-  for v in 0..depth { rises[v] = rows.minus(rises[v], before[v]) }
-  rises
-}
-
 // It leaves the backward check most of its room. A window with no texture gives NaN, and so 0.
 inline fn nudge(offset: F64, max_return_error: Distance) -> Nudge {
-  most = min(max_nudge, max_return_error / 5.0)
+  most = min(max_nudge, max_return_error / 3.0)
   if offset > leeway {
     min(offset - leeway, most)
   } else if offset < -leeway {

@@ -30,9 +30,9 @@ pub spec fn Spot.is_within(self, level: Level) -> Bool {
 
 // A slope is kept as the difference between the samples on either side.
 pub type Patch {
-  brightness: [Rows; depth],
-  across: [Rows; depth],
-  down: [Rows; depth],
+  pub readonly brightness: [Rows; depth],
+  pub readonly across: [Rows; depth],
+  pub readonly down: [Rows; depth],
 
   // Where it was loaded from.
   pub readonly square: ProofOnly<Square> =
@@ -218,8 +218,8 @@ const black = -4096.0 * rows.area
 // scales both, though the second by less if black isn't 0. Making up for any other difference in
 // contrast would let more look-alikes track back.
 inline fn gain_for(contrast: F64, light: F64) -> F64 {
-  (low, high) = (min(light, light * light) / 1.1, max(light, light * light) * 1.1)
-  if low < contrast < high { contrast } else { 1.0 }
+  if not (light / 1.4 < contrast < light * 1.4) { return 1.0 }
+  min(max(contrast, min(light * light, 1.0)), max(light * light, 1.0))
 }
 
 // The sums of a window's samples: times each of the patch's slopes, by themselves and squared.

@@ -175,8 +175,9 @@ pub spec fn Square.scaled_error(self, other: Square, by: Plane) -> F64 {
   (own, seen) = (Plane.brightness(self), Plane.brightness(other))
   contrast = (covariance(own, own) / covariance(seen, seen)).sqrt()
   light = (F64(dot(own, :one)) - -1_048_576.0) / (F64(dot(seen, :one)) - -1_048_576.0)
-  is_lighting = min(light, light * light) / 1.1 < contrast < max(light, light * light) * 1.1
-  F64(dot(own, by)) - (if is_lighting { contrast } else { 1.0 }) * F64(dot(seen, by))
+  allowed = min(max(contrast, min(light * light, 1.0)), max(light * light, 1.0))
+  gain = if light / 1.4 < contrast < light * 1.4 { allowed } else { 1.0 }
+  F64(dot(own, by)) - gain * F64(dot(seen, by))
 }
 
 // The variance of the difference, in gray levels squared.

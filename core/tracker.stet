@@ -122,7 +122,7 @@ pub fn Tracker.advance(edit self, frame: Frame) -> List<Ending> {
 
   // One that fails that check at every try ends in this frame, and for that reason.
   claim every at, was in old @tracks {
-    first = fate.first_lead(@earlier, was.position, (old @looks)[at], @options)
+    first = fate.first_lead(@earlier, was, (old @looks)[at], @options)
     if (old @latest).has_size_of(frame)
         and fate.never_returns(@earlier, @latest, first, @options.max_return_error, @retries) {
       any ending in result {
@@ -282,7 +282,7 @@ fn Tracker.follow_tracks(edit self, edit taken: Grid) -> List<Ending> {
   claim identical(taken.points, positions(@tracks)) and taken.max_distance == old taken.max_distance
 
   starts = @tracks.map(track => track.position)
-  leads = fate.first_leads(@earlier, starts, @looks, @options)
+  leads = fate.first_leads(@earlier, @tracks, @looks, @options)
   var fates = fate.seek_all(@earlier, @latest, leads, @looks, @options), retries = List<Retry>()
   first = fate.first_hint(starts, fates)
   if first is some(hint) { @try_again(hint, edit fates, edit retries) }
@@ -514,16 +514,13 @@ spec fn Tracker.carries_on(self, was: Track, old_look: Look, track: Track, look:
 }
 
 spec fn Tracker.fate_of(self, was: Track, look: Look) -> Fate {
-  fate.of_tries(@earlier, @latest, was.position, look, @options, @retries)
+  fate.of_tries(@earlier, @latest, was, look, @options, @retries)
 }
 
 // The fates are what those tries come to.
 spec fn Tracker.has_tried(self, retries: [Retry], fates: [Fate]) -> Bool {
   fates.size == @tracks.size and @looks.size == @tracks.size and every at, track in @tracks {
-    identical(
-      fates[at],
-      fate.of_tries(@earlier, @latest, track.position, @looks[at], @options, retries),
-    )
+    identical(fates[at], fate.of_tries(@earlier, @latest, track, @looks[at], @options, retries))
   }
 }
 

@@ -2,8 +2,8 @@
 
 import corners { Options, Tracker }
 import math { tau }
-import ../core/pictures { Picture, terrain }
-import ./scenes { gravel, grit, picture_of }
+import ../core/pictures { Picture, in_light, terrain }
+import ./scenes { blended, gravel, grit, picture_of }
 
 // How many tracks started in the first frame, and how far each that's still live is from there.
 data Crawl { count: Int, distances: List<F64> }
@@ -84,6 +84,17 @@ test "however the light flickers, tracks stay on their corners" (
   // Clipping can wipe a corner out, and a deep flicker can throw a search off. A track then ends.
   crawl = crawl_of(cycle, 120, Options { min_spacing: 16 })
   expect flicker is :clipped(_) | :deep(_) or crawl.distances.size == crawl.count
+  expect crawl.distances.all(distance => distance <= 1.0)
+}
+
+test "tracks on soft clouds stay live and on their corners in a flicker" {
+  set_time_limit(120s)
+  cycle = [100, 90, 80].map(percent => {
+    in_light(picture_of((x, y) => blended(grit, F64(x) / 16.0, F64(y) / 16.0) / 2 + 50), percent)
+  })
+
+  crawl = crawl_of(cycle, 60)
+  expect 100 * crawl.distances.size >= 95 * crawl.count
   expect crawl.distances.all(distance => distance <= 1.0)
 }
 

@@ -92,7 +92,7 @@ fn expect_returns(
     // The search back has the hint of the try that found the track. A first try has none, and is
     // from where the track's look pulled it.
     pulled = origins.get(track.number) else panic("it was live")
-    expect distance(pulled, start) < 0.15
+    expect distance(pulled, start) < 0.22
     tries = [(pulled, no_shift)] + motions.map(motion => (start, plain.whole_shift(motion, start)))
     expect tries.any(((origin, hint)) => {
       flow.search(before, after, origin, hint) == :found(track.position)

@@ -41,7 +41,7 @@ pub fn Look.pull(self, picture: Picture, place: Point, options: Options) -> (F64
   }
 
   (x, y) = Window.new(picture, place.x, place.y).way_to(@samples)
-  most = min(0.1, options.max_return_error / 5.0)
+  most = min(0.15, options.max_return_error / 3.0)
   (beyond_leeway(x).clamp(-most, most), beyond_leeway(y).clamp(-most, most))
 }
 

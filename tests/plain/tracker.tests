@@ -25,7 +25,7 @@ pub fn PlainTracker.advance(edit self, picture: Picture) -> List<Ending> {
   earlier = replace(edit @latest, levels_of(picture, @options.levels))
   (before, last_motion) = (copy @tracks, @motion)
   var fates = before.map(track => @seek(earlier, track, none))
-  first = fit.largest_group(moves_of(before, fates), 1.0)
+  first = fit.largest_group(thinned(moves_of(before, fates)), 1.0)
   if first is some(hint) { @seek_again(earlier, before, hint, edit fates) }
   var endings = @settle(before, fates)
 
@@ -84,7 +84,12 @@ fn PlainTracker.seek(self, earlier: [Picture], track: Track, given_hint: Pair?) 
   }
 
   look = @looks.get(track.number) else panic("each track has a look")
-  pull = if given_hint is none { look.pull(earlier[0], start, @options) } else { (0.0, 0.0) }
+  pull = if given_hint is none and track.age % 3 == 0 {
+    look.pull(earlier[0], start, @options)
+  } else {
+    (0.0, 0.0)
+  }
+
   (origin, hint) = (Point { x: start.x + pull.0, y: start.y + pull.1 }, given_hint else no_shift)
   end = match flow.search(earlier, @latest, origin, hint) {
     :found(point) => point
@@ -132,6 +137,14 @@ fn moves_of(tracks: [Track], fates: [Fate]) -> List<Move> {
   }
 
   moves
+}
+
+// Every so many of the moves, which leaves at least 256.
+fn thinned(moves: [Move]) -> List<Move> {
+  stride = max(moves.size / 256, 1)
+  var kept = List<Move>()
+  for at in 0..=moves.size - stride by stride { kept.push(moves[at]) }
+  kept
 }
 
 // At least three of the moves share it, and over half.

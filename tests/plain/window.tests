@@ -108,8 +108,12 @@ pub fn Window.step_in_own_light(self, picture: Picture, x: F64, y: F64) -> (F64,
   (own, seen, ones) = (centered(@brightness), centered(samples(picture, x, y)), [1; 256])
   contrast = (covariance(own, own) / covariance(seen, seen)).sqrt()
   light = dot(@brightness, ones) / dot(samples(picture, x, y), ones)
-  is_lighting = min(light, light * light) / 1.1 < contrast < max(light, light * light) * 1.1
-  gain = if is_lighting { contrast } else { 1.0 }
+  gain = if light / 1.4 < contrast < light * 1.4 {
+    [1.0, contrast, light * light].sorted_by(ratio => ratio)[1]
+  } else {
+    1.0
+  }
+
   total = dot(own, ones) - gain * dot(seen, ones)
   @solve(
     dot(own, @across) - gain * dot(seen, @across) - total * (dot(@across, ones) / area),
