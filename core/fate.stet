@@ -54,14 +54,36 @@ pub fn first_leads(
     identical(result[at], first_lead(earlier, track, looks[at], options))
   }
 
-  parallel.filled_by(tracks.size, at => {
-    start = tracks[at].position
-    if tracks[at].age % pull_period == 0 {
-      Lead { start, pull: looks[at].pull(earlier.levels[0], start, options) }
-    } else {
-      Lead { start }
+  var leads = tracks.map(track => Lead { start: track.position })
+  leads.parallel_chunks(64, (first, edit batch) => {
+    invariant every at in 0..min(first, tracks.size) {
+      identical(leads[at], first_lead(earlier, tracks[at], looks[at], options))
+    }
+
+    for k in 0..batch.size {
+      invariant every j in 0..k {
+        identical(batch[j], first_lead(earlier, tracks[first + j], looks[first + j], options))
+      }
+
+      batch[k] = pulled_lead(earlier, tracks[first + k], looks[first + k], options)
     }
   })
+
+  leads
+}
+
+fn pulled_lead(earlier: Pyramid, track: Track, look: Look, options: Options) -> Lead {
+  proved require finest_of(earlier.levels).width > 0, is_in_frame(earlier, track.position)
+  claim never panics
+  claim terminates
+  claim identical(result, first_lead(earlier, track, look, options)) by {
+    unfold first_lead(earlier, track, look, options)
+  }
+
+  start = track.position
+  if track.age % pull_period != 0 { return Lead { start } }
+  prove identical(earlier.levels[0], finest_of(earlier.levels))
+  Lead { start, pull: look.pull(earlier.levels[0], start, options) }
 }
 
 // Follows each lead, and compares what it finds with the look at the same index.

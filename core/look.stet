@@ -80,9 +80,11 @@ pub simd fn Look.pull(self, level: Level, place: Point, options: Options) -> Pul
   proved require level.width > 0, is_inside(level, Pair { x: place.x, y: place.y }, 0.0)
   claim never panics
   claim terminates
+  claim result.x.abs() <= options.max_return_error / 3.0
+  claim result.y.abs() <= options.max_return_error / 3.0
 
   var window = copy patch.blank
-  _ = window.load(level, Spot { left: first_sample(place.x), top: first_sample(place.y) })
+  _ = window.load(level, spot_in_frame(level, place))
   (seen, across, down) = (window.brightness, window.across, window.down)
 
   // Once a thing has turned or is partly covered, its look would pull the wrong way.
@@ -100,7 +102,11 @@ pub simd fn Look.pull(self, level: Level, place: Point, options: Options) -> Pul
 }
 
 // It leaves the backward check most of its room. A window with no texture gives NaN, and so 0.
-inline fn nudge(offset: F64, max_return_error: Distance) -> Nudge {
+fn nudge(offset: F64, max_return_error: Distance) -> Nudge {
+  claim never panics
+  claim terminates
+  claim result.abs() <= max_return_error / 3.0
+
   most = min(max_nudge, max_return_error / 3.0)
   if offset > leeway {
     min(offset - leeway, most)
@@ -216,6 +222,15 @@ inline fn blend(from: Int, to: Int, share: Int) -> Int { (256 - share) * from + 
 inline fn spot_of(level: Level, place: Point) -> Spot {
   proved require is_in_view(level, place)
   claim result.is_within(level)
+
+  Spot { left: first_sample(place.x), top: first_sample(place.y) }
+}
+
+fn spot_in_frame(level: Level, place: Point) -> Spot {
+  proved require level.width > 0, is_inside(level, Pair { x: place.x, y: place.y }, 0.0)
+  claim never panics
+  claim terminates
+  claim result.is_near(level)
 
   Spot { left: first_sample(place.x), top: first_sample(place.y) }
 }
