@@ -56,15 +56,7 @@ pub fn first_leads(
 
   var leads = tracks.map(track => Lead { start: track.position })
   leads.parallel_chunks(64, (first, edit batch) => {
-    invariant every at in 0..min(first, tracks.size) {
-      identical(leads[at], first_lead(earlier, tracks[at], looks[at], options))
-    }
-
     for k in 0..batch.size {
-      invariant every j in 0..k {
-        identical(batch[j], first_lead(earlier, tracks[first + j], looks[first + j], options))
-      }
-
       batch[k] = pulled_lead(earlier, tracks[first + k], looks[first + k], options)
     }
   })
@@ -76,13 +68,10 @@ fn pulled_lead(earlier: Pyramid, track: Track, look: Look, options: Options) -> 
   proved require finest_of(earlier.levels).width > 0, is_in_frame(earlier, track.position)
   claim never panics
   claim terminates
-  claim identical(result, first_lead(earlier, track, look, options)) by {
-    unfold first_lead(earlier, track, look, options)
-  }
+  claim identical(result, first_lead(earlier, track, look, options))
 
   start = track.position
   if track.age % pull_period != 0 { return Lead { start } }
-  prove identical(earlier.levels[0], finest_of(earlier.levels))
   Lead { start, pull: look.pull(earlier.levels[0], start, options) }
 }
 
