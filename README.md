@@ -204,7 +204,7 @@ Calls:
 
 ## What's only tested
 - Searches, forward and backward, find the right place: tracks stay on their features through shake, roll, zoom, noise and flicker, and on an object that moves by itself. The videos are synthetic, and "How well it works" gives the limits.
-- Tracks stay put through a flicker that's even, deep, clipped, curved or in bands, and through a minute of an even one (test/flicker.stet).
+- Tracks stay put through a flicker that's even, deep, clipped, curved or in bands, and through a minute of an even one (test/flicker.sh).
 - Few tracks go with a cover that slides or fades in slowly, even after 300 frames, and most outlive a long roll or zoom, or a slow change of focus.
 - Tracks follow small moves, and a point in plain view that has barely moved isn't said to have left the frame. That's tried on repeating patterns, down to weaves of 2 pixels, even while something else goes by or the light jumps by up to five times, and on varied scenes in frames down to 21 pixels a side.
 - The motion is that of the largest group, even if a smaller one fits its own more closely. Smaller groups and strays have no pull on it, even 0.2 pixels away in a clean picture. Chaining and undoing motions give the right ones.

@@ -21,7 +21,7 @@ fn crawl_of(cycle: [Picture], last: Int, options: Options = Options {}) -> Crawl
   Crawl { count: starts.size, distances }
 }
 
-// test/flicker.stet has a whole minute of it, which only the built package is fast enough for.
+// test/flicker.sh has a whole minute of it, which only the built package is fast enough for.
 test "tracks on a still scene stay put through ten seconds of flicker" {
   set_time_limit(300s)
   cycle = List.filled_by(3, k => picture_of((x, y) => grit(x / 20, y / 20) * (10 - k) / 10))

@@ -1,4 +1,5 @@
-// Checks that the tracks on a still scene stay put through a minute of flicker.
+// Checks that the tracks on a still scene stay put through a minute of flicker. test/flicker.sh
+// builds and runs it.
 
 import corners { Frame, Tracker }
 
