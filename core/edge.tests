@@ -1,5 +1,6 @@
 import math { tau }
-import ./pictures { draw, in_square }
+import ../tests/kit/patterns { in_square }
+import ../tests/kit/pictures { draw }
 
 // How far (x, y) is from the middle of a 7 by 7 picture, in the direction of an angle.
 fn ahead(angle: F64, x: F64, y: F64) -> F64 { (x - 3.0) * angle.cos() + (y - 3.0) * angle.sin() }

@@ -1,4 +1,5 @@
-import ./pictures { Picture, draw, in_square, noise, pyramid_of, shifted }
+import ../tests/kit/patterns { in_square }
+import ../tests/kit/pictures { Picture, draw, moved_terrain, noise, pyramid_of }
 
 fn is_found_at(outcome: Search, x: F64, y: F64) -> Bool {
   outcome is :found(end) and end.distance_to(Point { x, y }) < 0.1
@@ -8,35 +9,37 @@ const middle = Point { x: 80.0, y: 64.0 }
 
 test "a point is found to a tenth of a pixel" {
   (shift_x, shift_y) = each((0.25, -0.4), (3.3, 1.5), (-9.6, 6.25), (14.1, -12.0))
-  outcome = search(pyramid_of(shifted(0.0, 0.0)), pyramid_of(shifted(shift_x, shift_y)), middle)
+  outcome =
+    search(pyramid_of(moved_terrain(0.0, 0.0)), pyramid_of(moved_terrain(shift_x, shift_y)), middle)
   expect is_found_at(outcome, 80.0 + shift_x, 64.0 + shift_y)
 }
 
 test "a point in a still picture doesn't move at all" {
-  still = pyramid_of(shifted(0.0, 0.0))
+  still = pyramid_of(moved_terrain(0.0, 0.0))
   start = Point { x: 31.37, y: 90.81 }
   expect search(still, still, start) == :found(start)
 }
 
 test "a long move takes the coarse copies" {
-  (first, second) = (shifted(0.0, 0.0), shifted(14.0, -12.0))
+  (first, second) = (moved_terrain(0.0, 0.0), moved_terrain(14.0, -12.0))
   expect not is_found_at(search(pyramid_of(first, 1), pyramid_of(second, 1), middle), 94.0, 52.0)
   expect is_found_at(search(pyramid_of(first), pyramid_of(second), middle), 94.0, 52.0)
 }
 
 test "a hint brings a long move within reach, with no coarse copies" {
-  (first, second) = (pyramid_of(shifted(0.0, 0.0), 1), pyramid_of(shifted(44.3, -31.6), 1))
+  (first, second) =
+    (pyramid_of(moved_terrain(0.0, 0.0), 1), pyramid_of(moved_terrain(44.3, -31.6), 1))
   hint = each(Pair { x: 44.0, y: -32.0 }, Pair { x: 47.0, y: -29.0 })
   expect is_found_at(search(first, second, middle, hint), 124.3, 32.4)
 }
 
 test "the coarse copies make up for a hint that's well off" {
-  (first, second) = (pyramid_of(shifted(0.0, 0.0)), pyramid_of(shifted(44.3, -31.6)))
+  (first, second) = (pyramid_of(moved_terrain(0.0, 0.0)), pyramid_of(moved_terrain(44.3, -31.6)))
   expect is_found_at(search(first, second, middle, Pair { x: 32.0, y: -24.0 }), 124.3, 32.4)
 }
 
 test "a point that's expected far outside the frame has left it" {
-  still = pyramid_of(shifted(0.0, 0.0))
+  still = pyramid_of(moved_terrain(0.0, 0.0))
   x = each(87.0, -1e300, F64.infinity(), F64.nan())
   expect search(still, still, middle, Pair { x, y: 0.0 }) == :left_frame
 }
@@ -55,9 +58,9 @@ test "a point has left once its window crosses any border" {
     (80.0, 117.0, 0.0, 1.0),
   )
 
-  first = pyramid_of(shifted(0.0, 0.0))
-  near = search(first, pyramid_of(shifted(2.0 * outward_x, 2.0 * outward_y)), Point { x, y })
-  past = search(first, pyramid_of(shifted(3.0 * outward_x, 3.0 * outward_y)), Point { x, y })
+  first = pyramid_of(moved_terrain(0.0, 0.0))
+  near = search(first, pyramid_of(moved_terrain(2.0 * outward_x, 2.0 * outward_y)), Point { x, y })
+  past = search(first, pyramid_of(moved_terrain(3.0 * outward_x, 3.0 * outward_y)), Point { x, y })
   expect is_found_at(near, x + 2.0 * outward_x, y + 2.0 * outward_y)
   expect past == :left_frame
 }
@@ -84,6 +87,6 @@ fn count_matches_nearby(first: Picture, second: Picture) -> Int {
 }
 
 test "an unrelated picture seldom has a match nearby, and never if it's grainy" {
-  expect count_matches_nearby(shifted(0.0, 0.0), shifted(900.0, 500.0)) <= 10
+  expect count_matches_nearby(moved_terrain(0.0, 0.0), moved_terrain(900.0, 500.0)) <= 10
   expect count_matches_nearby(noise(160, 128, 1), noise(160, 128, 2)) == 0
 }

@@ -1,15 +1,15 @@
-import ./pictures { draw, pyramid_of, shifted }
+import ../tests/kit/pictures { draw, moved_terrain, pyramid_of }
 
 const middle = Point { x: 80.0, y: 64.0 }
 
 test "a point that tracks back to where it started carries on" {
-  (first, second) = (pyramid_of(shifted(0.0, 0.0)), pyramid_of(shifted(4.5, -2.25)))
+  (first, second) = (pyramid_of(moved_terrain(0.0, 0.0)), pyramid_of(moved_terrain(4.5, -2.25)))
   outcome = follow(first, second, Lead { start: middle }, Options {})
   expect outcome is :moved(end) and end.distance_to(Point { x: 84.5, y: 61.75 }) < 0.1
 }
 
 test "the limit on the way back is exact" {
-  (first, second) = (pyramid_of(shifted(0.0, 0.0)), pyramid_of(shifted(4.3, -2.6)))
+  (first, second) = (pyramid_of(moved_terrain(0.0, 0.0)), pyramid_of(moved_terrain(4.3, -2.6)))
   :found(end) = flow.search(first, second, middle) else panic("it's easy to find")
   :found(back) = flow.search(second, first, end) else panic("it's easy to find")
   miss = back.distance_to(middle)
@@ -22,7 +22,7 @@ test "the limit on the way back is exact" {
 test "a point can't return from a blank frame" {
   blank = pyramid_of(draw(160, 128, (_, _) => 120.0))
   outcome = follow(
-    pyramid_of(shifted(0.0, 0.0)),
+    pyramid_of(moved_terrain(0.0, 0.0)),
     blank,
     Lead { start: middle },
     Options { min_similarity: -1.0 },
@@ -36,7 +36,8 @@ test "a point on a blank frame is featureless" {
 }
 
 test "after a cut, the few points that return by chance are seen to have changed" {
-  (first, second) = (pyramid_of(shifted(0.0, 0.0), 2), pyramid_of(shifted(900.0, 500.0), 2))
+  (first, second) =
+    (pyramid_of(moved_terrain(0.0, 0.0), 2), pyramid_of(moved_terrain(900.0, 500.0), 2))
   var reasons = List<Reason>()
   for y in 16..112 by 8 {
     for x in 16..144 by 8 {
@@ -50,7 +51,8 @@ test "after a cut, the few points that return by chance are seen to have changed
 }
 
 test "the search back goes by the hint too" {
-  (first, second) = (pyramid_of(shifted(0.0, 0.0), 1), pyramid_of(shifted(44.3, -31.6), 1))
+  (first, second) =
+    (pyramid_of(moved_terrain(0.0, 0.0), 1), pyramid_of(moved_terrain(44.3, -31.6), 1))
   outcome =
     follow(first, second, Lead { start: middle, hint: Pair { x: 43.0, y: -30.0 } }, Options {})
   expect outcome is :moved(end) and end.distance_to(Point { x: 124.3, y: 32.4 }) < 0.1

@@ -1,4 +1,5 @@
-import ./pictures { draw, in_square, noise }
+import ../tests/kit/patterns { in_square }
+import ../tests/kit/pictures { draw, noise }
 import ./score
 
 fn peaks_of(frame: Frame, min_score: F32) -> List<Peak> {

@@ -1,4 +1,5 @@
-import ./pictures { Canvas, draw, gravel, pyramid_of, terrain }
+import ../tests/kit/patterns { speckle, terrain }
+import ../tests/kit/pictures { Canvas, draw, pyramid_of }
 
 const middle = Point { x: 40.3, y: 39.5 }
 
@@ -20,7 +21,7 @@ test "a look is known again after a turn or a zoom" {
   expect likeness_of((x, y) => terrain(x * cos - y * sin, x * sin + y * cos)) == :altered
 }
 
-fn pebbles(offset: Int) -> Canvas { Canvas.new(80, 80, (x, y) => gravel(x / 3 + offset, y / 3)) }
+fn speckled(offset: Int) -> Canvas { Canvas.new(80, 80, (x, y) => speckle(x + 3 * offset, y, 3)) }
 
 fn defocused(sharp: Canvas) -> Canvas {
   var canvas = sharp
@@ -34,14 +35,14 @@ fn likeness_between(first: Canvas, second: Canvas) -> Likeness {
 }
 
 test "a look is known again when it's softer or sharper" {
-  sharp = pebbles(0)
+  sharp = speckled(0)
   soft = each(defocused(sharp), sharp.streaked(7.0, 0.0), sharp.streaked(7.0, 1.1))
   expect likeness_between(sharp, soft) == :altered
   expect likeness_between(soft, sharp) == :altered
 }
 
 test "no blur makes another place look the same" {
-  (sharp, soft) = (pebbles(0), defocused(pebbles(500)))
+  (sharp, soft) = (speckled(0), defocused(speckled(500)))
   expect likeness_between(sharp, soft) == :other
   expect likeness_between(soft, sharp) == :other
 }

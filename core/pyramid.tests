@@ -1,4 +1,4 @@
-import ./pictures { Picture, draw, noise }
+import ../tests/kit/pictures { Picture, draw, noise }
 
 fn nearest_pixel(picture: Picture, x: Int, y: Int) -> u8 {
   picture.pixels[y.clamp(0, picture.height - 1) * picture.width + x.clamp(0, picture.width - 1)]

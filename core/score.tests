@@ -1,4 +1,5 @@
-import ./pictures { draw, in_square, noise }
+import ../tests/kit/patterns { in_square }
+import ../tests/kit/pictures { draw, noise }
 
 // The score of one pixel, straight from its definition.
 fn plain_score(frame: Frame, x: Int, y: Int) -> F64 {

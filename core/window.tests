@@ -1,5 +1,6 @@
+import ../tests/kit/patterns { terrain }
+import ../tests/kit/pictures { Picture, draw, noise, pyramid_of }
 import ./nearby
-import ./pictures { Picture, draw, noise, pyramid_of, terrain }
 
 fn level_of(picture: Picture) -> Level { pyramid_of(picture, 1).levels[0] }
 

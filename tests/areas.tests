@@ -1,10 +1,9 @@
 // Checks that tracks stay out of the areas that a caller has marked.
 
 import corners { Area, Ending, Options, Point, Reason, Track, Tracker }
-import ../core/pictures { Picture }
-import ./scenes {
-  Step, cover, gravel, is_within, moved, overlaid, picture_of, shift, step, step_between,
-}
+import ./kit/patterns { cover, gravel }
+import ./kit/pictures { Picture, moved, overlaid, picture_of, shift }
+import ./kit/runs { Step, is_within, step, step_between }
 
 fn area(left: Int, top: Int, right: Int, bottom: Int) -> Area { Area { left, top, right, bottom } }
 

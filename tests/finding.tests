@@ -1,7 +1,8 @@
-import corners { Corner, Frame, Options, Point }
+import corners { Corner, Options, Point }
 import math { tau }
 import random
-import ../core/pictures { draw, in_square, noise }
+import ./kit/patterns { in_square }
+import ./kit/pictures { draw, noise }
 
 fn has_corner_near(found: [Corner], x: F64, y: F64) -> Bool {
   found.any(corner => corner.position.distance_to(Point { x, y }) <= 2.5)

@@ -2,8 +2,8 @@
 
 import corners { Options, Tracker }
 import math { tau }
-import ../core/pictures { Picture, in_light, terrain }
-import ./scenes { blended, gravel, grit, picture_of }
+import ./kit/patterns { clouds, gravel, slabs, terrain }
+import ./kit/pictures { Picture, in_light, picture_of }
 
 // How many tracks started in the first frame, and how far each that's still live is from there.
 data Crawl { count: Int, distances: List<F64> }
@@ -24,7 +24,7 @@ fn crawl_of(cycle: [Picture], last: Int, options: Options = Options {}) -> Crawl
 // test/flicker.sh has a whole minute of it, which only the built package is fast enough for.
 test "tracks on a still scene stay put through ten seconds of flicker" {
   set_time_limit(300s)
-  cycle = List.filled_by(3, k => picture_of((x, y) => grit(x / 20, y / 20) * (10 - k) / 10))
+  cycle = List.filled_by(3, k => picture_of((x, y) => slabs(x, y) * (10 - k) / 10))
   crawl = crawl_of(cycle, 300)
   expect crawl.count == 259
   expect 100 * crawl.distances.count(distance => distance <= 1.0) >= 95 * crawl.count
@@ -35,7 +35,7 @@ type Ground = blocks | pebbles | hills
 
 fn Ground.gray(self, x: Int, y: Int) -> F64 {
   match self {
-    :blocks => F64(grit(x / 20, y / 20))
+    :blocks => F64(slabs(x, y))
     :pebbles => F64(gravel(x, y))
     :hills => terrain(F64(x), F64(y))
   }
@@ -90,7 +90,7 @@ test "however the light flickers, tracks stay on their corners" (
 test "tracks on soft clouds stay live and on their corners in a flicker" {
   set_time_limit(120s)
   cycle = [100, 90, 80].map(percent => {
-    in_light(picture_of((x, y) => blended(grit, F64(x) / 16.0, F64(y) / 16.0) / 2 + 50), percent)
+    in_light(picture_of((x, y) => clouds(F64(x), F64(y))), percent)
   })
 
   crawl = crawl_of(cycle, 60)

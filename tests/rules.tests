@@ -3,8 +3,9 @@
 import corners { Agreement, Area, Ending, Motion, Options, Point, Track, Tracker }
 import math { pi }
 import random
-import ../core/pictures { Picture, draw, terrain }
 import ../core/tracker as real { hints_of, origins_of }
+import ./kit/patterns { cover, terrain }
+import ./kit/pictures { Picture, draw }
 import ./plain/flow { no_shift }
 import ./plain/tracker as plain { distance, is_in_an_area }
 import ./plain/window { levels_of }

@@ -4,9 +4,9 @@ import corners { Area, Options, Reason, Tracker }
 import random
 import ../bench/checksum
 import ../bench/shot { Shot }
-import ../core/pictures { Canvas, Picture, draw, draw_moved, gravel, in_light, terrain }
+import ./kit/patterns { cover, fine_speckle, grit, speckle, terrain, tiles }
+import ./kit/pictures { Canvas, Picture, draw, draw_moved, in_light, overlaid, picture_of }
 import ./plain/tracker { PlainTracker }
-import ./scenes { cover, overlaid, picture_of }
 
 // Returns why the tracks ended. Each mask is given before the frame at its index.
 fn expect_plain_answers(
@@ -73,11 +73,11 @@ type Scene = hills | grit | tiles | harsh_checks | harsh_blocks | sparse_dots
 fn Scene.gray(self, x: Int, y: Int) -> Int {
   match self {
     :hills => terrain(F64(x), F64(y)).to_int_clamped()
-    :grit => gravel(x, y)
+    :grit => fine_speckle(x, y)
     :tiles => if x.floor_mod(12) < 2 or y.floor_mod(12) < 2 { 190 } else { 80 + x / 4 }
     :harsh_checks => 255 * (x.floor_div(2) + y.floor_div(2)).floor_mod(2)
-    :harsh_blocks => 255 * (gravel(x.floor_div(5), y.floor_div(5)) / 128)
-    :sparse_dots => if gravel(x.floor_div(2), y.floor_div(2)) < 2 { 104 } else { 100 }
+    :harsh_blocks => 255 * (speckle(x, y, 5) / 128)
+    :sparse_dots => if speckle(x, y, 2) < 2 { 104 } else { 100 }
   }
 }
 

@@ -2,11 +2,10 @@
 
 import corners { Motion, Options, Tracker }
 import ../core/agreement
-import ../core/pictures { Picture }
+import ./kit/patterns { cover, gravel }
+import ./kit/pictures { Picture, moved, overlaid, picture_of, shift }
+import ./kit/runs { Step, is_within, step, step_between }
 import ./plain/tracker as plain
-import ./scenes {
-  Step, cover, gravel, is_within, moved, overlaid, picture_of, shift, step, step_between,
-}
 
 fn expect_no_motion(tracker: Tracker) {
   expect tracker.motion is none and tracker.tracks.all(track => track.agreement == :unjudged)

@@ -4,10 +4,9 @@ import corners { Options, Point, Reason, Track, Tracker }
 import ../core/fate { Fate }
 import ../core/follow { Lead }
 import ../core/look { Look }
-import ../core/pictures { Picture, pyramid_of }
-import ./scenes {
-  Step, bricks, cover, gravel, is_within, moved, overlaid, picture_of, shift, step, step_between,
-}
+import ./kit/patterns { bricks, cover, gravel }
+import ./kit/pictures { Picture, moved, overlaid, picture_of, pyramid_of, shift }
+import ./kit/runs { Step, is_within, step, step_between }
 
 test "tracks are saved after a jolt over gravel" {
   truth = shift(50.0, 0.0)

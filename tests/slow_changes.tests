@@ -1,8 +1,8 @@
 // Long videos of gravel, with the default options, in which each frame is much like the last.
 
 import corners { Point, Tracker }
-import ../core/pictures { Canvas, Picture }
-import ./scenes { cover, gravel }
+import ./kit/patterns { cover, gravel }
+import ./kit/pictures { Canvas, Picture, picture_of }
 
 const width = 320
 const height = 240
@@ -56,15 +56,12 @@ test "tracks last while a scene blurs along one axis" {
   expect_most_to_last(going_soft(0.2, 0.0), 83)
 }
 
-fn picture_of(pattern: fn(Int, Int) -> Int) -> Picture {
-  Canvas.new(width, height, pattern).columns(0, width)
-}
-
 test "a slow dissolve ends the tracks that it hides" {
   set_time_limit(120s)
   var tracker = Tracker.new()
   for k in 0..=40 {
-    picture = picture_of((x, y) => ((40 - k) * gravel(x, y) + k * cover(x, y) + 20) / 40)
+    picture =
+      picture_of((x, y) => ((40 - k) * gravel(x, y) + k * cover(x, y) + 20) / 40, (width, height))
     _ = tracker.advance(picture.frame())
     if k == 0 { expect tracker.started == 83 }
   }
@@ -75,12 +72,13 @@ test "a slow dissolve ends the tracks that it hides" {
 test "a slow cover doesn't carry tracks off, whether they're new or old" {
   set_time_limit(300s)
   var tracker = Tracker.new(), carried_off = Set<Int>()
-  still = picture_of(gravel)
+  still = picture_of(gravel, (width, height))
   _ = tracker.advance(still.frame())
   starts = tracker.tracks.map(track => track.position)
   for _ in 0..each(0, 300) { expect tracker.advance(still.frame()).is_empty() }
   for k in 1..=width {
-    picture = picture_of((x, y) => if x < k { cover(x - k, y) } else { gravel(x, y) })
+    picture =
+      picture_of((x, y) => if x < k { cover(x - k, y) } else { gravel(x, y) }, (width, height))
     _ = tracker.advance(picture.frame())
     for track in tracker.tracks {
       start = starts.get(track.number - 1) else break

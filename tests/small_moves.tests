@@ -2,8 +2,8 @@
 
 import corners { Ending, Options, Point, Reason, Track, Tracker }
 import random
-import ../core/pictures { Picture, draw, draw_moved, gravel, in_light, terrain }
-import ./scenes { bricks }
+import ./kit/patterns { bricks, checks, fine_speckle, speckle, terrain, tiles }
+import ./kit/pictures { Picture, draw, draw_moved, in_light }
 
 // What became of the tracks that started in one picture, after a second one.
 data Fates { live: List<Track>, endings: List<Ending> }
@@ -22,7 +22,10 @@ fn follows(track: Track, move: (F64, F64)) -> Bool {
 
 test "no track is lost on detail that's a pixel wide" {
   move = (1.0, 1.0)
-  fates = fates_of(draw_moved(160, 128, (0.0, 0.0), gravel), draw_moved(160, 128, move, gravel))
+  fates = fates_of(
+    draw_moved(160, 128, (0.0, 0.0), fine_speckle),
+    draw_moved(160, 128, move, fine_speckle),
+  )
   expect fates.endings.is_empty()
   expect fates.live.size >= 15 and fates.live.all(track => follows(track, move))
 }
@@ -33,21 +36,11 @@ type Eighths = Int where -4 <= it <= 4
 // With one level and so short a move, a search starts beside the match, and only has to settle.
 test "a search settles on detail of any size" (grain: Grain, seed: u16, by: (Eighths, Eighths)) {
   move = (F64(by.0) / 8.0, F64(by.1) / 8.0)
-  first = draw_moved(64, 64, (0.0, 0.0), (x, y) => stones(x + seed, y, grain))
-  second = draw_moved(64, 64, move, (x, y) => stones(x + seed, y, grain))
+  first = draw_moved(64, 64, (0.0, 0.0), (x, y) => speckle(x + seed, y, grain))
+  second = draw_moved(64, 64, move, (x, y) => speckle(x + seed, y, grain))
   fates = fates_of(first, second, Options { levels: 1, min_spacing: 8 })
   expect fates.endings.is_empty()
   expect fates.live.size >= 10 and fates.live.all(track => follows(track, move))
-}
-
-fn stones(x: Int, y: Int, grain: Grain) -> Int { gravel(x.floor_div(grain), y.floor_div(grain)) }
-
-fn tiles(x: Int, y: Int) -> Int {
-  if x.floor_mod(20) < 2 or y.floor_mod(20) < 2 { 190 } else { 80 }
-}
-
-fn checks(x: Int, y: Int) -> Int {
-  if (x.floor_div(12) + y.floor_div(12)).floor_mod(2) == 1 { 200 } else { 60 }
 }
 
 fn square(x: Int, y: Int, left: Int) -> Int {
@@ -149,7 +142,7 @@ fn Pattern.gray(self, column: Int, row: Int) -> Int {
     :bricks => v < @line or (x + @across * y.floor_div(@down)).floor_mod(2 * @across) < @line
     :checks => (x.floor_div(@across - 4) + y.floor_div(@down - 4)).floor_mod(2) == 1
     :studs => u <= @line and v <= @line
-    :weave => return stones(u, v, @line)
+    :weave => return speckle(u, v, @line)
   }
 
   if is_light { 190 } else { 80 }
@@ -213,7 +206,7 @@ fn drive_past(pattern: Pattern, speed: Speed, move: (F64, F64)) {
 }
 
 fn behind_van(wall: Pattern, x: Int, y: Int, van_at: Int) -> Int {
-  if 100 <= y < 160 { gravel((x - van_at).floor_div(50), y / 20) } else { wall.gray(x, y) }
+  if 100 <= y < 160 { fine_speckle((x - van_at).floor_div(50), y / 20) } else { wall.gray(x, y) }
 }
 
 // The tests from here on check that a look-alike nearby doesn't pass for a small move.
@@ -277,13 +270,13 @@ test "a still landscape hasn't left the frame when the light on it falls to a qu
 }
 
 type Percent = Int where 20 <= it <= 100
-type Sight = repeating(Pattern) | hills(u16) | stones(Grain)
+type Sight = repeating(Pattern) | terrain(u16) | speckle(Grain)
 
 fn Sight.gray(self, x: Int, y: Int) -> Int {
   match self {
     :repeating(pattern) => pattern.gray(x, y)
-    :hills(offset) => terrain(F64(x + offset), F64(y)).to_int_clamped()
-    :stones(grain) => stones(x, y, grain)
+    :terrain(offset) => terrain(F64(x + offset), F64(y)).to_int_clamped()
+    :speckle(grain) => speckle(x, y, grain)
   }
 }
 
@@ -330,7 +323,7 @@ fn Weave.gray(self, x: Int, y: Int) -> Int {
     :mesh => u < @line or v < @line
     :dots => u < @line and v < @line
     :gingham => (u < @line) == (v < @line)
-    :random => return gravel(u + @offset.0, v)
+    :random => return fine_speckle(u + @offset.0, v)
   }
 
   if is_light { 200 } else { 60 }

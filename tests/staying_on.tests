@@ -2,7 +2,8 @@
 // scene, the frame's size, the options and the moves all vary.
 
 import corners { Options, Point, Track, Tracker }
-import ../core/pictures { Canvas, Picture, draw, draw_moved, gravel, terrain }
+import ./kit/patterns { fine_speckle, grit, speckle, terrain }
+import ./kit/pictures { Canvas, Picture, draw, draw_moved }
 import ./plain/window { Window }
 
 type Ground = hills | grit | pebbles | blocks
@@ -13,9 +14,9 @@ fn Scene.gray(self, column: Int, row: Int) -> Int {
   (x, y) = (column + @offset.0, row + @offset.1)
   match @ground {
     :hills => terrain(F64(x), F64(y)).to_int_clamped()
-    :grit => gravel(x, y)
-    :pebbles => gravel(x.floor_div(3), y.floor_div(3))
-    :blocks => gravel(x.floor_div(7), y.floor_div(7))
+    :grit => fine_speckle(x, y)
+    :pebbles => speckle(x, y, 3)
+    :blocks => speckle(x, y, 7)
   }
 }
 

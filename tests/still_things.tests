@@ -1,9 +1,9 @@
 // Checks that a small thing that stays put neither takes the scene's place nor pulls its motion.
 
 import corners { Options, Tracker }
-import ./scenes {
-  blended, cover, gravel, grit, is_within, moved, overlaid, picture_of, shift, step,
-}
+import ./kit/patterns { blended, clouds, cover, gravel, grit }
+import ./kit/pictures { moved, overlaid, picture_of, shift }
+import ./kit/runs { is_within, step }
 
 // How far right each of 20 motions takes the middle. The cover is over the lowest 100 rows, and
 // `scene` is given the frame's number and a pixel.
@@ -34,8 +34,7 @@ test "a still strip isn't taken for a pan through a wide lens" {
 test "a clean caption isn't taken for a pan over noisy clouds" {
   set_time_limit(120s)
   pans = pans_over_strip(Options {}, (k, x, y) => {
-    cloud = blended(grit, (F64(x) - 0.8 * F64(k)) / 16.0, F64(y) / 16.0)
-    cloud / 2 + 50 + grit(x + 640 * k, y) % 21
+    clouds(F64(x) - 0.8 * F64(k), F64(y)) + grit(x + 640 * k, y) % 21
   })
 
   expect pans.size == 20 and pans.all(pan => 0.5 <= pan <= 1.0)

@@ -1,5 +1,6 @@
 import corners { Ending, Frame, Options, Track, Tracker }
-import ../core/pictures { Picture, draw, noise, shifted, terrain }
+import ./kit/patterns { terrain }
+import ./kit/pictures { Picture, draw, moved_terrain, noise }
 
 fn started_on(picture: Picture, options: Options = Options {}) -> Tracker {
   var tracker = Tracker.new(options)
@@ -8,7 +9,7 @@ fn started_on(picture: Picture, options: Options = Options {}) -> Tracker {
 }
 
 test "the first frame's corners become tracks, numbered from 1" {
-  picture = shifted(0.0, 0.0)
+  picture = moved_terrain(0.0, 0.0)
   found = corners.find(picture.frame())
   expect found.size > 10
   expect started_on(picture).tracks == List.filled_by(found.size, at => {
@@ -17,7 +18,7 @@ test "the first frame's corners become tracks, numbered from 1" {
 }
 
 test "nothing moves, starts or ends in a still scene" {
-  picture = shifted(0.0, 0.0)
+  picture = moved_terrain(0.0, 0.0)
   var tracker = started_on(picture)
   first = copy tracker.tracks
   for _ in 0..3 { expect tracker.advance(picture.frame()).is_empty() }
@@ -26,10 +27,10 @@ test "nothing moves, starts or ends in a still scene" {
 }
 
 test "in a pan, tracks end only by leaving, and new ones fill the other side" {
-  var tracker = started_on(shifted(0.0, 0.0))
+  var tracker = started_on(moved_terrain(0.0, 0.0))
   first_count = tracker.started
   for step in 1..=12 {
-    for ending in tracker.advance(shifted(-6.3 * F64(step), 0.0).frame()) {
+    for ending in tracker.advance(moved_terrain(-6.3 * F64(step), 0.0).frame()) {
       expect ending.reason == :left_frame and ending.track.position.x - 6.3 < 7.6
     }
   }
@@ -39,7 +40,7 @@ test "in a pan, tracks end only by leaving, and new ones fill the other side" {
 }
 
 test "a blank frame ends every track at once, and the next picture gets new numbers" {
-  picture = shifted(0.0, 0.0)
+  picture = moved_terrain(0.0, 0.0)
   var tracker = started_on(picture)
   first = copy tracker.tracks
   expect tracker.advance(draw(160, 128, (_, _) => 120.0).frame()).map(e => e.track) == first
@@ -52,13 +53,13 @@ test "a blank frame ends every track at once, and the next picture gets new numb
 test "an area is filled in the frame in which it's uncovered" {
   var tracker = started_on(draw(160, 128, (x, y) => if x < 80.0 { terrain(x, y) } else { 120.0 }))
   expect tracker.tracks.all(track => track.position.x < 84.0)
-  _ = tracker.advance(shifted(0.0, 0.0).frame())
+  _ = tracker.advance(moved_terrain(0.0, 0.0).frame())
   expect tracker.tracks.count(track => track.age == 0 and track.position.x > 84.0) >= 8
   expect tracker.tracks.count(track => track.age == 1) >= 6
 }
 
 test "in a zoom out, the newer of two tracks that meet is ended" {
-  var tracker = started_on(shifted(0.0, 0.0), Options { min_score: 2.0 })
+  var tracker = started_on(moved_terrain(0.0, 0.0), Options { min_score: 2.0 })
   var endings = List<Ending>()
   for step in 1..=18 {
     zoom = 1.05.powi(step)
@@ -82,7 +83,7 @@ test "in a zoom out, the newer of two tracks that meet is ended" {
 
 test "a frame of another size ends every track, and starts new ones" {
   (width, height) = each((161, 128), (160, 90))
-  var tracker = started_on(shifted(0.0, 0.0))
+  var tracker = started_on(moved_terrain(0.0, 0.0))
   first = copy tracker.tracks
   endings = tracker.advance(draw(width, height, terrain).frame())
   expect endings == first.map(track => Ending { track, reason: :resized })
@@ -90,7 +91,7 @@ test "a frame of another size ends every track, and starts new ones" {
 }
 
 test "stopping ends every track, and the numbers carry on afterward" {
-  picture = shifted(0.0, 0.0)
+  picture = moved_terrain(0.0, 0.0)
   var tracker = started_on(picture)
   first = copy tracker.tracks
   expect tracker.stop() == first.map(track => Ending { track, reason: :stopped })
@@ -113,7 +114,7 @@ test "a part of a larger picture is tracked like a copy of it" {
   var borrowing = Tracker.new(), copying = Tracker.new()
   for (left, top) in [(0, 0), (7, 3), (40, 22)] {
     part = Frame.with_stride(whole.pixels[top * 200 + left..], 160, 128, 200)
-    expect borrowing.advance(part) == copying.advance(shifted(F64(-left), F64(-top)).frame())
+    expect borrowing.advance(part) == copying.advance(moved_terrain(F64(-left), F64(-top)).frame())
     expect borrowing.tracks == copying.tracks
   }
 }

@@ -1,7 +1,7 @@
 // The plain version of a search, for one point. core/flow.stet gives the reasons for its rules.
 
 import corners { Point }
-import ../../core/pictures { Picture }
+import ../kit/pictures { Picture }
 import ./window { Window, area, radius }
 
 const reach = 3

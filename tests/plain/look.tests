@@ -2,7 +2,7 @@
 // rules.
 
 import corners { Options, Point }
-import ../../core/pictures { Picture }
+import ../kit/pictures { Picture }
 import ./view { View }
 import ./window { Samples, Window, correlation, nearest_pixel, samples }
 

@@ -1,6 +1,6 @@
 // The plain version of a pixel's score and of the test for two directions.
 
-import ../../core/pictures { Picture }
+import ../kit/pictures { Picture }
 
 // The products of the Sobel gradients, summed over 5 by 5 pixels.
 pub data Energy { xx: Int = 0, xy: Int = 0, yy: Int = 0 }

@@ -4,7 +4,7 @@
 
 import corners { Area, Ending, Motion, Options, Point, Reason, Track }
 import ../../core/fit { Move }
-import ../../core/pictures { Picture }
+import ../kit/pictures { Picture }
 import ./flow { Pair, no_shift }
 import ./look { Look }
 import ./score { energies_of }

@@ -1,7 +1,7 @@
 // The plain version of a view, which is a window with 4 more samples on each side.
 
 import corners { Point }
-import ../../core/pictures { Picture }
+import ../kit/pictures { Picture }
 import ./window { Samples, correlation, samples }
 
 pub type View { samples: List<Int> }

@@ -1,6 +1,6 @@
 // The plain version of the coarse copies and of a window, a pixel at a time.
 
-import ../../core/pictures { Picture }
+import ../kit/pictures { Picture }
 
 pub const area: F64 = 256.0
 pub const radius = 7.5

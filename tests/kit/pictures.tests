@@ -1,8 +1,9 @@
 // Pictures that the tests draw.
 
+import corners { Frame, Motion }
 import random
-import ./frame { Frame }
-import ./pyramid { Pyramid }
+import ../../core/pyramid { Pyramid }
+import ./patterns { blended, terrain }
 
 pub data Picture { width: Int, height: Int, pixels: List<u8> }
 
@@ -22,45 +23,40 @@ pub fn draw(width: Int, height: Int, brightness: fn(F64, F64) -> F64) -> Picture
   Picture { width, height, pixels }
 }
 
+pub fn shift(x: F64, y: F64) -> Motion { Motion.new(1.0, 0.0, x, y) }
+
+pub fn picture_of(pattern: fn(Int, Int) -> Int, size: (Int, Int) = (640, 480)) -> Picture {
+  (width, height) = size
+  pixels = List.filled_by(width * height, i => u8(pattern(i % width, i / width)))
+  Picture { width, height, pixels }
+}
+
+// Each pixel has the pattern's value at the place that the motion takes to it.
+pub fn moved(
+  pattern: fn(Int, Int) -> Int,
+  motion: Motion,
+  size: (Int, Int) = (640, 480),
+) -> Picture {
+  (cos, sin) = (motion.turn.cos() / motion.scale, motion.turn.sin() / motion.scale)
+  picture_of((column, row) => {
+    (u, v) = (F64(column) - motion.shift_x, F64(row) - motion.shift_y)
+    blended(pattern, u * cos + v * sin, v * cos - u * sin)
+  }, size)
+}
+
+// Has the pixels of `front` wherever the test passes.
+pub fn overlaid(back: Picture, front: Picture, is_in_front: fn(Int, Int) -> Bool) -> Picture {
+  pixels = List.filled_by(back.pixels.size, i => {
+    if is_in_front(i % back.width, i / back.width) { front.pixels[i] } else { back.pixels[i] }
+  })
+
+  Picture { ..back, pixels }
+}
+
 pub fn noise(width: Int, height: Int, seed: Int) -> Picture {
   var rng = random.new(seed)
   Picture { width, height, pixels: rng.bytes(width * height) }
 }
-
-// How much of the pixel at (x, y) is covered by a square whose top left corner is (left, top).
-pub fn in_square(x: F64, y: F64, left: F64, top: F64, side: F64) -> F64 {
-  overlap(x, left, left + side) * overlap(y, top, top + side)
-}
-
-fn overlap(center: F64, from: F64, to: F64) -> F64 {
-  max(min(center + 0.5, to) - max(center - 0.5, from), 0.0)
-}
-
-// An endless landscape with detail from 3 to 48 pixels wide, which can be sampled anywhere. Its
-// brightness is from 30 to 210.
-pub fn terrain(x: F64, y: F64) -> F64 {
-  var sum = 30.0
-  for cell in [3.0, 7.0, 19.0, 48.0] { sum += 45.0 * bumps(x / cell + cell, y / cell - cell) }
-  sum
-}
-
-// Passes smoothly through a random height from 0 to 1 at each whole position.
-fn bumps(x: F64, y: F64) -> F64 {
-  (column, row) = (x.floor().to_int_clamped(), y.floor().to_int_clamped())
-  upper = ease(height_at(column, row), height_at(column + 1, row), x - x.floor())
-  lower = ease(height_at(column, row + 1), height_at(column + 1, row + 1), x - x.floor())
-  ease(upper, lower, y - y.floor())
-}
-
-fn ease(from: F64, to: F64, t: F64) -> F64 { from + (to - from) * t * t * (3.0 - 2.0 * t) }
-
-fn height_at(column: Int, row: Int) -> F64 {
-  mixed = u32.wrap(column) *% 0x9e37_79b1 +% u32.wrap(row) *% 0x85eb_ca77
-  F64(((mixed ^ (mixed >> 15)) *% 0x2c1b_3c6d) >> 24) / 255.0
-}
-
-// An endless pattern in which no pixel says anything about the next.
-pub fn gravel(x: Int, y: Int) -> Int { (255.0 * height_at(x, y)).to_int_clamped() }
 
 pub fn in_light(picture: Picture, percent: Int) -> Picture {
   Picture { ..picture, pixels: picture.pixels.map(gray => u8((percent * gray + 50) / 100)) }
@@ -73,7 +69,7 @@ pub fn pyramid_of(picture: Picture, levels: Int = 5) -> Pyramid {
 }
 
 // A view of the terrain, which has moved right and down by so many pixels.
-pub fn shifted(shift_x: F64, shift_y: F64) -> Picture {
+pub fn moved_terrain(shift_x: F64, shift_y: F64) -> Picture {
   draw(160, 128, (x, y) => terrain(x - shift_x, y - shift_y))
 }
 
