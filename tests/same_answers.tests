@@ -5,7 +5,7 @@ import random
 import ../bench/checksum
 import ../bench/shot { Shot }
 import ./kit/patterns { cover, fine_speckle, grit, speckle, terrain, tiles }
-import ./kit/pictures { Canvas, Picture, draw, draw_moved, in_light, overlaid, picture_of }
+import ./kit/pictures { Canvas, Picture, draw, in_light, moved, overlaid, picture_of, shift }
 import ./plain/tracker { PlainTracker }
 
 // Returns why the tracks ended. Each mask is given before the frame at its index.
@@ -91,7 +91,7 @@ fn film(scene: Scene, size: (Int, Int), moves: [(i8, i8)], grain: Grain) -> List
   var rng = random.new(1), camera = (0.0, 0.0), video = List<Picture>()
   for (across, down) in moves {
     camera = (camera.0 + F64(across) / 8.0, camera.1 + F64(down) / 8.0)
-    clean = draw_moved(size.0, size.1, camera, (x, y) => scene.gray(x, y))
+    clean = moved((x, y) => scene.gray(x, y), shift(camera.0, camera.1), size)
     pixels = clean.pixels.map(gray => u8((Int(gray) + rng.between(-grain, grain)).clamp(0, 255)))
     video.push(Picture { ..clean, pixels })
   }

@@ -3,7 +3,7 @@
 import corners { Ending, Options, Point, Reason, Track, Tracker }
 import random
 import ./kit/patterns { bricks, checks, fine_speckle, speckle, terrain, tiles }
-import ./kit/pictures { Picture, draw, draw_moved, in_light }
+import ./kit/pictures { Picture, draw, in_light, moved, picture_of, shift }
 
 // What became of the tracks that started in one picture, after a second one.
 data Fates { live: List<Track>, endings: List<Ending> }
@@ -23,8 +23,8 @@ fn follows(track: Track, move: (F64, F64)) -> Bool {
 test "no track is lost on detail that's a pixel wide" {
   move = (1.0, 1.0)
   fates = fates_of(
-    draw_moved(160, 128, (0.0, 0.0), fine_speckle),
-    draw_moved(160, 128, move, fine_speckle),
+    picture_of(fine_speckle, (160, 128)),
+    moved(fine_speckle, shift(move.0, move.1), (160, 128)),
   )
   expect fates.endings.is_empty()
   expect fates.live.size >= 15 and fates.live.all(track => follows(track, move))
@@ -36,8 +36,8 @@ type Eighths = Int where -4 <= it <= 4
 // With one level and so short a move, a search starts beside the match, and only has to settle.
 test "a search settles on detail of any size" (grain: Grain, seed: u16, by: (Eighths, Eighths)) {
   move = (F64(by.0) / 8.0, F64(by.1) / 8.0)
-  first = draw_moved(64, 64, (0.0, 0.0), (x, y) => speckle(x + seed, y, grain))
-  second = draw_moved(64, 64, move, (x, y) => speckle(x + seed, y, grain))
+  first = picture_of((x, y) => speckle(x + seed, y, grain), (64, 64))
+  second = moved((x, y) => speckle(x + seed, y, grain), shift(move.0, move.1), (64, 64))
   fates = fates_of(first, second, Options { levels: 1, min_spacing: 8 })
   expect fates.endings.is_empty()
   expect fates.live.size >= 10 and fates.live.all(track => follows(track, move))
@@ -48,7 +48,7 @@ fn square(x: Int, y: Int, left: Int) -> Int {
 }
 
 fn fates_in_vga(move: (F64, F64), pattern: fn(Int, Int) -> Int) -> Fates {
-  fates_of(draw_moved(640, 480, (0.0, 0.0), pattern), draw_moved(640, 480, move, pattern))
+  fates_of(picture_of(pattern), moved(pattern, shift(move.0, move.1)))
 }
 
 fn Fates.expect_followed(self, count: Int, move: (F64, F64)) {
@@ -161,9 +161,12 @@ test "every point in plain view follows a small move of any repeating pattern" (
   set_time_limit(300s)
   move = (F64(by.0) / 4.0, F64(by.1) / 4.0)
   var rng = random.new(1)
-  first =
-    with_noise(draw_moved(320, 256, (0.0, 0.0), (x, y) => pattern.gray(x, y)), noise, edit rng)
-  second = with_noise(draw_moved(320, 256, move, (x, y) => pattern.gray(x, y)), noise, edit rng)
+  first = with_noise(picture_of((x, y) => pattern.gray(x, y), (320, 256)), noise, edit rng)
+  second = with_noise(
+    moved((x, y) => pattern.gray(x, y), shift(move.0, move.1), (320, 256)),
+    noise,
+    edit rng,
+  )
   fates = fates_of(first, second, Options { levels })
   fates.expect_true_to(move, first)
   expect fates.live.size >= 20
@@ -174,7 +177,7 @@ test "in a hand-held shot of a brick wall, a track ends only at the border" {
   for _ in 0..40 {
     move = (6.0 * rng.float() - 3.0, 6.0 * rng.float() - 3.0)
     camera = (camera.0 + move.0, camera.1 + move.1)
-    picture = with_noise(draw_moved(320, 256, camera, bricks), 3, edit rng)
+    picture = with_noise(moved(bricks, shift(camera.0, camera.1), (320, 256)), 3, edit rng)
     endings = tracker.advance(picture.frame())
     Fates { live: tracker.tracks.filter(track => track.age > 0), endings }.expect_true_to(
       move, picture,
@@ -198,8 +201,8 @@ test "a point that has barely moved hasn't left the frame, though a van moves by
 
 // The coarse copies show the van's move, and not the wall's.
 fn drive_past(pattern: Pattern, speed: Speed, move: (F64, F64)) {
-  first = draw_moved(320, 256, (0.0, 0.0), (x, y) => behind_van(pattern, x, y, 0))
-  second = draw_moved(320, 256, move, (x, y) => behind_van(pattern, x, y, speed))
+  first = picture_of((x, y) => behind_van(pattern, x, y, 0), (320, 256))
+  second = moved((x, y) => behind_van(pattern, x, y, speed), shift(move.0, move.1), (320, 256))
   for ending in fates_of(first, second).endings {
     expect ending.reason != :left_frame or 88.0 <= ending.track.position.y < 172.0
   }
@@ -241,8 +244,8 @@ test "a square has left, though a dimmer one has taken its place" {
 
 test "on a fine weave, a track takes the nearest of its look-alikes" {
   var rng = random.new(1)
-  first = with_noise(draw_moved(160, 128, (0.0, 0.0), fine_weave), 20, edit rng)
-  second = with_noise(draw_moved(160, 128, (1.0, 1.0), fine_weave), 20, edit rng)
+  first = with_noise(picture_of(fine_weave, (160, 128)), 20, edit rng)
+  second = with_noise(moved(fine_weave, shift(1.0, 1.0), (160, 128)), 20, edit rng)
   fates = fates_of(first, second, Options { levels: 1 })
   expect fates.endings.is_empty()
   expect fates.live.size >= 10 and fates.live.all(track => follows(track, (1.0, 1.0)))
@@ -260,7 +263,7 @@ fn Fates.falsely_gone(self, move: (F64, F64), picture: Picture) -> List<Ending> 
 }
 
 test "a still floor hasn't left the frame when the light on it is tripled" {
-  bright = draw_moved(640, 480, (0.0, 0.0), tiles)
+  bright = picture_of(tiles)
   expect fates_of(in_light(bright, 33), bright).falsely_gone((0.0, 0.0), bright).size == 0
 }
 
@@ -288,8 +291,8 @@ test "a point that has barely moved hasn't left the frame, however the light cha
 ) {
   set_time_limit(300s)
   move = (F64(by.0) / 4.0, F64(by.1) / 4.0)
-  first = in_light(draw_moved(256, 192, (0.0, 0.0), (x, y) => sight.gray(x, y)), light.0)
-  second = in_light(draw_moved(256, 192, move, (x, y) => sight.gray(x, y)), light.1)
+  first = in_light(picture_of((x, y) => sight.gray(x, y), (256, 192)), light.0)
+  second = in_light(moved((x, y) => sight.gray(x, y), shift(move.0, move.1), (256, 192)), light.1)
   fates = fates_of(first, second, Options { levels, min_spacing: 12 })
   expect fates.falsely_gone(move, first).is_empty()
 }
@@ -302,9 +305,11 @@ test "a point on a fine weave hasn't left the frame, though one of its look-alik
     ((135, 102), (5, 8), 2, (2.5, -1.5), [Point { x: 10.0, y: 16.0 }]),
   )
 
-  video = [(0.0, 0.0), move].map(by => draw_moved(size.0, size.1, by, (x, y) => {
-    if x.floor_mod(period.0) < line or y.floor_mod(period.1) < line { 200 } else { 60 }
-  }))
+  video = [(0.0, 0.0), move].map(
+    by => moved((x, y) => {
+      if x.floor_mod(period.0) < line or y.floor_mod(period.1) < line { 200 } else { 60 }
+    }, shift(by.0, by.1), size)
+  )
 
   found = corners.find(video[0].frame())
   expect starts.all(start => found.any(corner => corner.position == start))
@@ -340,7 +345,8 @@ test "a point that has barely moved hasn't left the frame, however fine the weav
   for (across, down, light) in moves {
     move = (F64(across) / 10.0, F64(down) / 10.0)
     camera = (camera.0 + move.0, camera.1 + move.1)
-    picture = in_light(draw_moved(56, 48, camera, (x, y) => weave.gray(x, y)), light)
+    picture =
+      in_light(moved((x, y) => weave.gray(x, y), shift(camera.0, camera.1), (56, 48)), light)
     endings = tracker.advance(picture.frame())
     in_view =
       endings.filter(ending => depth_after(ending.track.position, (0.0, 0.0), picture) >= 10.0)

@@ -3,7 +3,7 @@
 
 import corners { Options, Point, Track, Tracker }
 import ./kit/patterns { fine_speckle, grit, speckle, terrain }
-import ./kit/pictures { Canvas, Picture, draw, draw_moved }
+import ./kit/pictures { Canvas, Picture, draw, moved, picture_of, shift }
 import ./plain/window { Window }
 
 type Ground = hills | grit | pebbles | blocks
@@ -42,7 +42,7 @@ test "in a frame of any size, a point in plain view follows each small move" (
   for (across, down) in moves {
     move = (F64(across) / 8.0, F64(down) / 8.0)
     camera = (camera.0 + move.0, camera.1 + move.1)
-    picture = draw_moved(size.0, size.1, camera, (x, y) => scene.gray(x, y))
+    picture = moved((x, y) => scene.gray(x, y), shift(camera.0, camera.1), size)
     for ending in tracker.advance(picture.frame()) {
       (x, y) = (ending.track.position.x, ending.track.position.y)
       expect ending.reason != :left_frame
@@ -65,8 +65,8 @@ fn strays(tracks: [Track], move: (F64, F64), limit: F64 = 0.5) -> List<Track> {
 data Jump { first: Picture, second: Picture, count_before: Int, tracks: List<Track> }
 
 fn jump(scene: Scene, size: (Int, Int), levels: LevelCount, move: (F64, F64)) -> Jump {
-  first = draw_moved(size.0, size.1, (0.0, 0.0), (x, y) => scene.gray(x, y))
-  second = draw_moved(size.0, size.1, move, (x, y) => scene.gray(x, y))
+  first = picture_of((x, y) => scene.gray(x, y), size)
+  second = moved((x, y) => scene.gray(x, y), shift(move.0, move.1), size)
   var tracker = Tracker.new(Options { levels, min_spacing: 12 })
   _ = tracker.advance(first.frame())
   count_before = tracker.tracks.size
@@ -121,8 +121,8 @@ type Takeover =
 // Returns how far each of the first frame's tracks ever gets from where it started.
 fn drags(scene: Scene, cover: Scene, takeover: Takeover, size: (Int, Int)) -> List<F64> {
   (width, height) = size
-  behind = draw_moved(width, height, (0.0, 0.0), (x, y) => scene.gray(x, y))
-  ahead = draw_moved(width + 60, height + 60, (0.0, 0.0), (x, y) => cover.gray(x - 900, y - 900))
+  behind = picture_of((x, y) => scene.gray(x, y), (width, height))
+  ahead = picture_of((x, y) => cover.gray(x - 900, y - 900), (width + 60, height + 60))
   var tracker = Tracker.new(Options { min_spacing: 12 })
   _ = tracker.advance(behind.frame())
   starts: List<Point> = tracker.tracks.map(track => track.position)

@@ -2,7 +2,7 @@
 
 import corners { Options, Tracker }
 import ./kit/patterns { blended, clouds, cover, gravel, grit }
-import ./kit/pictures { moved, overlaid, picture_of, shift }
+import ./kit/pictures { overlaid, picture_of, shift }
 import ./kit/runs { is_within, step }
 
 // How far right each of 20 motions takes the middle. The cover is over the lowest 100 rows, and
@@ -46,7 +46,7 @@ test "a still part of the frame adds no zoom or roll to a slow pan" {
   var tracker = Tracker.new(), so_far = shift(0.0, 0.0)
   still = picture_of(cover)
   for k in 0..=100 {
-    scene = moved(gravel, shift(speed * F64(k), 0.0))
+    scene = picture_of((x, y) => blended(gravel, F64(x) - speed * F64(k), F64(y)))
     next = step(edit tracker, overlaid(scene, still, (x, y) => x < right or y >= top))
     if k > 0 {
       so_far = so_far.then(next.motion else panic("frame {k} has no motion"))

@@ -72,12 +72,18 @@ fn overlap(center: F64, from: F64, to: F64) -> F64 {
   max(min(center + 0.5, to) - max(center - 0.5, from), 0.0)
 }
 
-// A pattern's value between whole places, to the nearest.
+// A pattern's value between whole places, to the nearest gray level.
 pub fn blended(pattern: fn(Int, Int) -> Int, x: F64, y: F64) -> Int {
   (left, top) = (x.floor().to_int_clamped(), y.floor().to_int_clamped())
-  upper = blend(F64(pattern(left, top)), F64(pattern(left + 1, top)), x - x.floor())
-  lower = blend(F64(pattern(left, top + 1)), F64(pattern(left + 1, top + 1)), x - x.floor())
-  (blend(upper, lower, y - y.floor()) + 0.5).to_int_clamped()
+  gray = blend((u, v) => F64(pattern(left + u, top + v)), x - x.floor(), y - y.floor())
+  (gray + 0.5).to_int_clamped()
 }
 
-fn blend(from: F64, to: F64, share: F64) -> F64 { from + (to - from) * share }
+// The value so far across and down a square, given those at its corners from (0, 0) to (1, 1).
+pub fn blend(corner: fn(Int, Int) -> F64, across: F64, down: F64) -> F64 {
+  upper = part_way(corner(0, 0), corner(1, 0), across)
+  lower = part_way(corner(0, 1), corner(1, 1), across)
+  part_way(upper, lower, down)
+}
+
+fn part_way(from: F64, to: F64, share: F64) -> F64 { from + (to - from) * share }

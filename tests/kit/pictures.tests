@@ -1,9 +1,9 @@
-// Pictures that the tests draw.
+// Draws pictures for the tests, mostly of what patterns.tests has.
 
 import corners { Frame, Motion }
 import random
 import ../../core/pyramid { Pyramid }
-import ./patterns { blended, terrain }
+import ./patterns { blend, blended, terrain }
 
 pub data Picture { width: Int, height: Int, pixels: List<u8> }
 
@@ -25,6 +25,7 @@ pub fn draw(width: Int, height: Int, brightness: fn(F64, F64) -> F64) -> Picture
 
 pub fn shift(x: F64, y: F64) -> Motion { Motion.new(1.0, 0.0, x, y) }
 
+// Draws a pattern of whole gray levels.
 pub fn picture_of(pattern: fn(Int, Int) -> Int, size: (Int, Int) = (640, 480)) -> Picture {
   (width, height) = size
   pixels = List.filled_by(width * height, i => u8(pattern(i % width, i / width)))
@@ -37,10 +38,24 @@ pub fn moved(
   motion: Motion,
   size: (Int, Int) = (640, 480),
 ) -> Picture {
+  if motion.scale == 1.0 and motion.turn == 0.0 {
+    return only_shifted(pattern, motion.shift_x, motion.shift_y, size)
+  }
+
   (cos, sin) = (motion.turn.cos() / motion.scale, motion.turn.sin() / motion.scale)
   picture_of((column, row) => {
     (u, v) = (F64(column) - motion.shift_x, F64(row) - motion.shift_y)
     blended(pattern, u * cos + v * sin, v * cos - u * sin)
+  }, size)
+}
+
+// After a mere shift, every pixel has the same shares of four of the pattern's values, so each
+// value only has to be worked out once.
+fn only_shifted(pattern: fn(Int, Int) -> Int, across: F64, down: F64, size: (Int, Int)) -> Picture {
+  (right, lower) = (across.ceil().to_int_clamped(), down.ceil().to_int_clamped())
+  canvas = Canvas.new(size.0 + 1, size.1 + 1, (x, y) => pattern(x - right, y - lower))
+  picture_of((x, y) => {
+    canvas.gray_past(x, y, F64(right) - across, F64(lower) - down).round().to_int_clamped()
   }, size)
 }
 
@@ -71,29 +86,6 @@ pub fn pyramid_of(picture: Picture, levels: Int = 5) -> Pyramid {
 // A view of the terrain, which has moved right and down by so many pixels.
 pub fn moved_terrain(shift_x: F64, shift_y: F64) -> Picture {
   draw(160, 128, (x, y) => terrain(x - shift_x, y - shift_y))
-}
-
-// Draws a pattern of whole pixels that has moved right and down. After a move by part of a pixel,
-// each pixel has a share of four of the pattern's.
-pub fn draw_moved(
-  width: Int,
-  height: Int,
-  move: (F64, F64),
-  pattern: fn(Int, Int) -> Int,
-) -> Picture {
-  (right, down) = (move.0.ceil().to_int_clamped(), move.1.ceil().to_int_clamped())
-  (share_x, share_y) = (F64(right) - move.0, F64(down) - move.1)
-  stride = width + 1
-  grays =
-    List.filled_by(stride * (height + 1), i => F64(pattern(i % stride - right, i / stride - down)))
-  pixels = List.filled_by(width * height, i => {
-    at = i + i / width
-    upper = grays[at] + share_x * (grays[at + 1] - grays[at])
-    lower = grays[at + stride] + share_x * (grays[at + stride + 1] - grays[at + stride])
-    u8((upper + share_y * (lower - upper)).round().to_int_clamped(0, 255))
-  })
-
-  Picture { width, height, pixels }
 }
 
 // A picture that keeps its fractions of a gray level, so that small changes to it can add up.
@@ -134,11 +126,12 @@ pub fn Canvas.columns(self, left: Int, width: Int) -> Picture {
 
 // The brightness anywhere between its pixels.
 pub fn Canvas.gray_at(self, x: F64, y: F64) -> F64 {
-  at = y.to_int_clamped() * @width + x.to_int_clamped()
-  (across, down) = (x - x.floor(), y - y.floor())
-  upper = @grays[at] + across * (@grays[at + 1] - @grays[at])
-  lower = @grays[at + @width] + across * (@grays[at + @width + 1] - @grays[at + @width])
-  upper + down * (lower - upper)
+  @gray_past(x.to_int_clamped(), y.to_int_clamped(), x - x.floor(), y - y.floor())
+}
+
+// The brightness at some fractions of the way from a pixel to the next ones.
+fn Canvas.gray_past(self, x: Int, y: Int, across: F64, down: F64) -> F64 {
+  blend((u, v) => @grays[(y + v) * @width + x + u], across, down)
 }
 
 // Smears each pixel evenly along a line, as a camera does that moves during an exposure. The pixels
