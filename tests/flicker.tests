@@ -2,7 +2,7 @@
 
 import corners { Options, Tracker }
 import math { tau }
-import ./kit/patterns { clouds, gravel, slabs, terrain }
+import ./kit/patterns { Ground, clouds, slabs }
 import ./kit/pictures { Picture, in_light, picture_of }
 
 // How many tracks started in the first frame, and how far each that's still live is from there.
@@ -31,16 +31,9 @@ test "tracks on a still scene stay put through ten seconds of flicker" {
   expect crawl.distances.all(distance => distance <= 2.0)
 }
 
-type Ground = blocks | pebbles | hills
+const lit_grounds: [Ground; 3] = [:slabs, :gravel, :terrain]
 
-fn Ground.gray(self, x: Int, y: Int) -> F64 {
-  match self {
-    :blocks => F64(slabs(x, y))
-    :pebbles => F64(gravel(x, y))
-    :hills => terrain(F64(x), F64(y))
-  }
-}
-
+type LitGround = Ground where lit_grounds.has(it)
 type Percent = Int where 5 <= it <= 20
 type Depth = Int where 20 <= it <= 60
 
@@ -70,7 +63,7 @@ fn share_left(percent: Int, share_of_it: F64) -> F64 { 1.0 - share_of_it * F64(p
 type Period = Int where 2 <= it <= 5
 
 test "however the light flickers, tracks stay on their corners" (
-  ground: Ground,
+  ground: LitGround,
   offset: (u16, u16),
   flicker: Flicker,
   period: Period,
@@ -78,7 +71,10 @@ test "however the light flickers, tracks stay on their corners" (
   set_time_limit(300s)
   cycle = List.filled_by(period, k => {
     phase = F64(k) / F64(if flicker is :banded(_) { period } else { period - 1 })
-    picture_of((x, y) => flicker.gray(ground.gray(x + offset.0, y + offset.1), y, phase), (64, 64))
+    picture_of(
+      (x, y) => flicker.gray(ground.brightness(x + offset.0, y + offset.1), y, phase),
+      (64, 64),
+    )
   })
 
   // Clipping can wipe a corner out, and a deep flicker can throw a search off. A track then ends.
@@ -100,9 +96,9 @@ test "tracks on soft clouds stay live and on their corners in a flicker" {
 
 test "tracks stay live and on their corners while the light halves and comes back" {
   set_time_limit(120s)
-  ground = each(Ground.all)
+  ground = each(lit_grounds)
   cycle = [0.0, 1.0].map(phase => {
-    picture_of((x, y) => Flicker.deep(50).gray(ground.gray(x, y), y, phase), (320, 240))
+    picture_of((x, y) => Flicker.deep(50).gray(ground.brightness(x, y), y, phase), (320, 240))
   })
 
   crawl = crawl_of(cycle, 60)

@@ -4,8 +4,10 @@ import corners { Area, Options, Reason, Tracker }
 import random
 import ../bench/checksum
 import ../bench/shot { Shot }
-import ./kit/patterns { cover, fine_speckle, grit, speckle, terrain, tiles }
-import ./kit/pictures { Canvas, Picture, draw, in_light, moved, overlaid, picture_of, shift }
+import ./kit/patterns { Ground, cover, terrain }
+import ./kit/pictures {
+  Canvas, Picture, draw, in_light, moved, overlaid, picture_of, shift, with_noise,
+}
 import ./plain/tracker { PlainTracker }
 
 // Returns why the tracks ended. Each mask is given before the frame at its index.
@@ -68,66 +70,71 @@ test "the checksum that the built package has to give is the plain version's" {
   expect sum == checksum.of_plain_1080p
 }
 
-type Scene = hills | grit | tiles | harsh_checks | harsh_blocks | sparse_dots
+// These go from the faintest detail to the harshest, and some repeat.
+const varied_grounds: [Ground; 6] = [
+  :terrain,
+  :fine_speckle,
+  :shaded_tiles,
+  :harsh_checks,
+  :harsh_speckle,
+  :faint_dots,
+]
 
-fn Scene.gray(self, x: Int, y: Int) -> Int {
-  match self {
-    :hills => terrain(F64(x), F64(y)).to_int_clamped()
-    :grit => fine_speckle(x, y)
-    :tiles => if x.floor_mod(12) < 2 or y.floor_mod(12) < 2 { 190 } else { 80 + x / 4 }
-    :harsh_checks => 255 * (x.floor_div(2) + y.floor_div(2)).floor_mod(2)
-    :harsh_blocks => 255 * (speckle(x, y, 5) / 128)
-    :sparse_dots => if speckle(x, y, 2) < 2 { 104 } else { 100 }
-  }
-}
-
+type VariedGround = Ground where varied_grounds.has(it)
 type Length = Int where 18 <= it <= 100
 type Spacing = Int where 8 <= it <= 40
 type LevelCount = Int where 1 <= it <= 4
-type Grain = Int where 0 <= it <= 3
+type NoiseLevel = Int where 0 <= it <= 3
 
 // A move is in eighths of a pixel.
-fn film(scene: Scene, size: (Int, Int), moves: [(i8, i8)], grain: Grain) -> List<Picture> {
+fn film(ground: Ground, size: (Int, Int), moves: [(i8, i8)], noise: NoiseLevel) -> List<Picture> {
   var rng = random.new(1), camera = (0.0, 0.0), video = List<Picture>()
   for (across, down) in moves {
     camera = (camera.0 + F64(across) / 8.0, camera.1 + F64(down) / 8.0)
-    clean = moved((x, y) => scene.gray(x, y), shift(camera.0, camera.1), size)
-    pixels = clean.pixels.map(gray => u8((Int(gray) + rng.between(-grain, grain)).clamp(0, 255)))
-    video.push(Picture { ..clean, pixels })
+    clean = moved((x, y) => ground.gray(x, y), shift(camera.0, camera.1), size)
+    video.push(with_noise(clean, noise, edit rng))
   }
 
   video
 }
 
 test "any video gets the plain answers" (
-  scene: Scene,
+  ground: VariedGround,
   size: (Length, Length),
   moves: [(i8, i8); 3],
-  grain: Grain,
+  noise: NoiseLevel,
   min_spacing: Spacing,
   levels: LevelCount,
 ) {
   set_time_limit(120s)
   options = Options { min_spacing, levels, min_score: 0.1 }
-  _ = expect_plain_answers(film(scene, size, moves, grain), options)
+  _ = expect_plain_answers(film(ground, size, moves, noise), options)
 }
 
-test "any options get the plain answers" (scene: Scene, moves: [(i8, i8); 3], options: Options) {
+test "any options get the plain answers" (
+  ground: VariedGround,
+  moves: [(i8, i8); 3],
+  options: Options,
+) {
   set_time_limit(120s)
-  _ = expect_plain_answers(film(scene, (52, 47), moves, 2), options)
+  _ = expect_plain_answers(film(ground, (52, 47), moves, 2), options)
 }
 
 type Line = Int where -20 <= it <= 120
 type Boxes = List<(Line, Line, Length, Length)> where it.size <= 3
 
-test "any areas get the plain answers" (scene: Scene, moves: [(i8, i8); 4], boxes: [Boxes; 3]) {
+test "any areas get the plain answers" (
+  ground: VariedGround,
+  moves: [(i8, i8); 4],
+  boxes: [Boxes; 3],
+) {
   set_time_limit(120s)
   masks = boxes.map(list => list.map(((left, top, width, height)) => {
     Area { left, top, right: left + width, bottom: top + height }
   }))
 
   options = Options { min_spacing: 12, min_score: 0.1 }
-  _ = expect_plain_answers(film(scene, (80, 64), moves, 1), options, masks)
+  _ = expect_plain_answers(film(ground, (80, 64), moves, 1), options, masks)
 }
 
 test "a box that moves about in a hand-held shot gets the plain answers" {
@@ -147,7 +154,7 @@ test "a box that moves about in a hand-held shot gets the plain answers" {
 }
 
 fn count_in_noise(wanted: Reason, options: Options) -> Int {
-  video = film(:hills, (101, 90), [(0, 0), (13, 5)], 3)
+  video = film(:terrain, (101, 90), [(0, 0), (13, 5)], 3)
   reasons = expect_plain_answers(video, Options { ..options, min_spacing: 8, min_score: 1.0 })
   reasons.count(reason => reason == wanted)
 }
@@ -171,10 +178,10 @@ test "each stricter limit on similarity ends more tracks" {
 // With three levels, the first move leaves just some tracks to go by, and the others hardly any.
 test "jolts behind a still logo get the plain answers" {
   set_time_limit(120s)
-  (scene, logo_side) = (each(Scene.all), each(0, 50))
+  (ground, logo_side) = (each(varied_grounds), each(0, 50))
   size = (200, 120)
   video = [0, 13, 38, 73, 53].map(left => {
-    view = picture_of((x, y) => scene.gray(x + left, y), size)
+    view = picture_of((x, y) => ground.gray(x + left, y), size)
     overlaid(view, picture_of(cover, size), (x, y) => max(x, y) < logo_side)
   })
 
@@ -183,7 +190,7 @@ test "jolts behind a still logo get the plain answers" {
 
 test "a jump in the light gets the plain answers" {
   set_time_limit(120s)
-  video = film(each(Scene.all), (101, 90), [(0, 0), (8, 4), (-13, 19)], 0)
+  video = film(each(varied_grounds), (101, 90), [(0, 0), (8, 4), (-13, 19)], 0)
   flickering = [video[0], in_light(video[1], 20), video[2]]
   _ = expect_plain_answers(flickering, Options { min_spacing: 11, min_score: 0.1 })
 }
@@ -191,7 +198,7 @@ test "a jump in the light gets the plain answers" {
 test "a long flicker gets the plain answers" {
   set_time_limit(120s)
   [still] =
-    film(each(Scene.hills, Scene.harsh_blocks), (70, 60), [(0, 0)], 1) else panic("one move")
+    film(each(Ground.terrain, Ground.harsh_speckle), (70, 60), [(0, 0)], 1) else panic("one move")
   video = List.filled_by(24, k => in_light(still, 100 - 15 * (k % 3)))
   _ = expect_plain_answers(video, Options { min_spacing: 11, max_return_error: each(0.5, 0.3) })
 }
@@ -214,9 +221,10 @@ test "a slow roll, zoom and dissolve get the plain answers" {
 
 test "a slow change of focus gets the plain answers" {
   set_time_limit(120s)
-  (scene, roll) = each((Scene.grit, 0.0), (Scene.harsh_blocks, 0.02), (Scene.hills, 0.01))
+  (ground, roll) =
+    each((Ground.fine_speckle, 0.0), (Ground.harsh_speckle, 0.02), (Ground.terrain, 0.01))
   angle = each(none, some(0.0), some(2.0))
-  sharp = Canvas.new(120, 120, (x, y) => scene.gray(x, y))
+  sharp = Canvas.new(120, 120, (x, y) => ground.gray(x, y))
   var canvas = sharp, video = List<Picture>()
   for step in 0..10 {
     (cos, sin) = ((roll * F64(step)).cos(), (roll * F64(step)).sin())
@@ -238,7 +246,11 @@ test "a slow change of focus gets the plain answers" {
 
 test "every kind of scene gets the plain answers" {
   set_time_limit(120s)
-  video =
-    film(each(Scene.all), (101, 90), [(0, 0), (8, 4), (-13, 19), (94, -3), (-50, -101)], each(0, 2))
+  video = film(
+    each(varied_grounds),
+    (101, 90),
+    [(0, 0), (8, 4), (-13, 19), (94, -3), (-50, -101)],
+    each(0, 2),
+  )
   _ = expect_plain_answers(video, Options { min_spacing: 11, min_score: 0.1 })
 }

@@ -3,7 +3,7 @@
 import corners { Ending, Options, Point, Reason, Track, Tracker }
 import random
 import ./kit/patterns { bricks, checks, fine_speckle, speckle, terrain, tiles }
-import ./kit/pictures { Picture, draw, in_light, moved, picture_of, shift }
+import ./kit/pictures { Picture, draw, in_light, moved, picture_of, shift, with_noise }
 
 // What became of the tracks that started in one picture, after a second one.
 data Fates { live: List<Track>, endings: List<Ending> }
@@ -120,11 +120,6 @@ fn Fates.expect_true_to(self, move: (F64, F64), picture: Picture) {
     expect depth_after(ending.track.position, move, picture) <= 7.75
     expect ending.reason == :left_frame
   }
-}
-
-fn with_noise(picture: Picture, level: Int, edit rng: random.Rng) -> Picture {
-  pixels = picture.pixels.map(gray => u8((Int(gray) + rng.between(-level, level)).clamp(0, 255)))
-  Picture { ..picture, pixels }
 }
 
 type Motif = tiles | bricks | checks | studs | weave

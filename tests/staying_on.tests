@@ -2,23 +2,9 @@
 // scene, the frame's size, the options and the moves all vary.
 
 import corners { Options, Point, Track, Tracker }
-import ./kit/patterns { fine_speckle, grit, speckle, terrain }
+import ./kit/patterns { Scene, irregular_grounds }
 import ./kit/pictures { Canvas, Picture, draw, moved, picture_of, shift }
 import ./plain/window { Window }
-
-type Ground = hills | grit | pebbles | blocks
-
-data Scene { ground: Ground, offset: (u16, u16) }
-
-fn Scene.gray(self, column: Int, row: Int) -> Int {
-  (x, y) = (column + @offset.0, row + @offset.1)
-  match @ground {
-    :hills => terrain(F64(x), F64(y)).to_int_clamped()
-    :grit => fine_speckle(x, y)
-    :pebbles => speckle(x, y, 3)
-    :blocks => speckle(x, y, 7)
-  }
-}
 
 // How far a place is from the nearest border.
 fn depth(x: F64, y: F64, picture: Picture) -> F64 {
@@ -94,7 +80,7 @@ test "after a move of any length, a track is on its own corner or on a look-alik
 }
 
 test "a move that's too long for one level leads tracks to look-alikes, and more levels mend that" {
-  scene = Scene { ground: :blocks, offset: (0, 0) }
+  scene = Scene { ground: :coarse_speckle, offset: (0, 0) }
   move = (0.0, -7.25)
   expect strays(jump(scene, (160, 128), 1, move).tracks, move).size == 1
   expect strays(jump(scene, (160, 128), 5, move).tracks, move).is_empty()
@@ -102,7 +88,7 @@ test "a move that's too long for one level leads tracks to look-alikes, and more
 
 test "with five levels, no track strays in a move of 12 pixels along each axis, and few end" {
   set_time_limit(120s)
-  scene = Scene { ground: each(Ground.all), offset: (900, 70) }
+  scene = Scene { ground: each(irregular_grounds), offset: (900, 70) }
   move = each((12.0, 0.25), (-11.5, 11.75), (5.25, -12.0), (-7.0, -6.5))
   after = jump(scene, (320, 256), 5, move)
   expect strays(after.tracks, move).is_empty()
@@ -166,7 +152,7 @@ fn count_carried_off(distances: [F64]) -> Int { distances.count(distance => dist
 
 test "a cover that comes slowly doesn't carry off the tracks that it hides" {
   takeover = each(Takeover.slide(1, false), Takeover.dissolve(1))
-  hills = Scene { ground: :hills, offset: (0, 0) }
+  hills = Scene { ground: :terrain, offset: (0, 0) }
   distances = drags(hills, hills, takeover, (160, 128))
   expect distances.size >= 40 and count_carried_off(distances) == 0
 }
@@ -194,7 +180,7 @@ type Rate = Int where -2 <= it <= 2
 
 // In each frame, the camera pans by so many quarters of a pixel, and rolls by so many 200ths of a
 // radian.
-data Motion { pan: Rate, roll: Rate }
+data Drift { pan: Rate, roll: Rate }
 
 const blur_steps = 20
 
@@ -214,7 +200,7 @@ fn ever_softer(scene: Scene, blur: Blur) -> List<Canvas> {
 }
 
 // Where a place in a frame of 64 by 64 is on the canvas.
-fn Motion.on_canvas(self, step: Int, x: F64, y: F64) -> (F64, F64) {
+fn Drift.on_canvas(self, step: Int, x: F64, y: F64) -> (F64, F64) {
   (panned, angle) = (F64(step * @pan) / 4.0, F64(step * @roll) / 200.0)
   (u, v, cos, sin) = (x - 32.0, y - 32.0, angle.cos(), angle.sin())
   (70.0 + panned + u * cos - v * sin, 70.0 + u * sin + v * cos)
@@ -223,7 +209,7 @@ fn Motion.on_canvas(self, step: Int, x: F64, y: F64) -> (F64, F64) {
 // Returns how many tracks start in the first frame, and how many of those end in view while they're
 // still on their points. A roll makes some slide off, most of all along a streak, and those may
 // end.
-fn losses(scene: Scene, blur: Blur, course: Course, motion: Motion) -> (Int, Int) {
+fn losses(scene: Scene, blur: Blur, course: Course, drift: Drift) -> (Int, Int) {
   canvases = ever_softer(scene, blur)
   video = match course {
     :softer => canvases
@@ -235,18 +221,18 @@ fn losses(scene: Scene, blur: Blur, course: Course, motion: Motion) -> (Int, Int
   var points = List<(F64, F64)>(), lost = 0
   for step, canvas in video {
     picture = draw(64, 64, (x, y) => {
-      (u, v) = motion.on_canvas(step, x, y)
+      (u, v) = drift.on_canvas(step, x, y)
       canvas.gray_at(u, v)
     })
 
     for ending in tracker.advance(picture.frame()) {
       point = points.get(ending.track.number - 1) else break
-      (u, v) = motion.on_canvas(step - 1, ending.track.position.x, ending.track.position.y)
+      (u, v) = drift.on_canvas(step - 1, ending.track.position.x, ending.track.position.y)
       if ending.reason != :left_frame and (u - point.0).hypot(v - point.1) <= 0.5 { lost += 1 }
     }
 
     if step == 0 {
-      points = tracker.tracks.map(track => motion.on_canvas(0, track.position.x, track.position.y))
+      points = tracker.tracks.map(track => drift.on_canvas(0, track.position.x, track.position.y))
     }
   }
 
@@ -257,12 +243,12 @@ test "however a scene slowly gets softer or sharper, most of its tracks carry on
   scene: Scene,
   blur: Blur,
   course: Course,
-  motion: Motion,
+  drift: Drift,
 ) {
   set_time_limit(300s)
-  (count, lost) = losses(scene, blur, course, motion)
+  (count, lost) = losses(scene, blur, course, drift)
 
   // A streak leaves very little of a scene in which every pixel is a detail of its own.
-  share = if scene.ground == :grit and blur is :streak(_) { 2 } else { 4 }
+  share = if scene.ground == :fine_speckle and blur is :streak(_) { 2 } else { 4 }
   expect lost <= count / share
 }

@@ -19,7 +19,7 @@ pub fn slabs(x: Int, y: Int) -> Int { grit(x.floor_div(20), y.floor_div(20)) }
 // Grit that's enlarged smoothly, so that it's soft and can be sampled anywhere.
 pub fn clouds(x: F64, y: F64) -> Int { blended(grit, x / 16.0, y / 16.0) / 2 + 50 }
 
-// Squares of random grays, each `grain` pixels wide. Grit repeats within a few hundred stones, and
+// Squares of random grays, each `grain` pixels wide. Grit repeats after about 125 stones, and
 // this doesn't.
 pub fn speckle(x: Int, y: Int, grain: Int) -> Int {
   (255.0 * height_at(x.floor_div(grain), y.floor_div(grain))).to_int_clamped()
@@ -62,6 +62,54 @@ pub fn tiles(x: Int, y: Int) -> Int {
 pub fn checks(x: Int, y: Int) -> Int {
   if (x.floor_div(12) + y.floor_div(12)).floor_mod(2) == 1 { 200 } else { 60 }
 }
+
+// A pattern as a value, for a test that's tried on several. Each test says which ones it takes.
+pub type Ground =
+  | terrain
+  | fine_speckle
+  | medium_speckle
+  | coarse_speckle
+  | slabs
+  | gravel
+  | shaded_tiles
+  | harsh_checks
+  | harsh_speckle
+  | faint_dots
+
+pub fn Ground.gray(self, x: Int, y: Int) -> Int {
+  match self {
+    :terrain => terrain(F64(x), F64(y)).to_int_clamped()
+    :fine_speckle => fine_speckle(x, y)
+    :medium_speckle => speckle(x, y, 3)
+    :coarse_speckle => speckle(x, y, 7)
+    :slabs => slabs(x, y)
+    :gravel => gravel(x, y)
+    :shaded_tiles => if x.floor_mod(12) < 2 or y.floor_mod(12) < 2 { 190 } else { 80 + x / 4 }
+    :harsh_checks => 255 * (x.floor_div(2) + y.floor_div(2)).floor_mod(2)
+    :harsh_speckle => 255 * (speckle(x, y, 5) / 128)
+    :faint_dots => if speckle(x, y, 2) < 2 { 104 } else { 100 }
+  }
+}
+
+// The same, but with the fractions of a gray level that the terrain has.
+pub fn Ground.brightness(self, x: Int, y: Int) -> F64 {
+  if self == :terrain { terrain(F64(x), F64(y)) } else { F64(@gray(x, y)) }
+}
+
+// Nothing repeats in these, so where a point went is never in doubt.
+pub const irregular_grounds: [Ground; 4] = [
+  :terrain,
+  :fine_speckle,
+  :medium_speckle,
+  :coarse_speckle,
+]
+
+pub type IrregularGround = Ground where irregular_grounds.has(it)
+
+// Some part of one of those.
+pub data Scene { ground: IrregularGround, offset: (u16, u16) }
+
+pub fn Scene.gray(self, x: Int, y: Int) -> Int { @ground.gray(x + @offset.0, y + @offset.1) }
 
 // How much of the pixel at (x, y) is covered by a square whose top left corner is (left, top).
 pub fn in_square(x: F64, y: F64, left: F64, top: F64, side: F64) -> F64 {

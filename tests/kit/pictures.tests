@@ -77,6 +77,11 @@ pub fn in_light(picture: Picture, percent: Int) -> Picture {
   Picture { ..picture, pixels: picture.pixels.map(gray => u8((percent * gray + 50) / 100)) }
 }
 
+pub fn with_noise(picture: Picture, level: Int, edit rng: random.Rng) -> Picture {
+  pixels = picture.pixels.map(gray => u8((Int(gray) + rng.between(-level, level)).clamp(0, 255)))
+  Picture { ..picture, pixels }
+}
+
 pub fn pyramid_of(picture: Picture, levels: Int = 5) -> Pyramid {
   var pyramid = Pyramid.new()
   pyramid.load(picture.frame(), levels)
