@@ -3,19 +3,12 @@
 import corners { Area, Ending, Options, Point, Reason, Track, Tracker }
 import ./kit/patterns { cover, gravel }
 import ./kit/pictures { Picture, moved, overlaid, picture_of, shift }
-import ./kit/runs { Step, is_within, step, step_between }
+import ./kit/runs { Step, is_within, started_on, step, step_between }
 
 fn area(left: Int, top: Int, right: Int, bottom: Int) -> Area { Area { left, top, right, bottom } }
 
 fn square(left: Int = 10) -> Picture {
   picture_of((x, y) => if left <= x < left + 30 and 15 <= y < 45 { 200 } else { 30 }, (64, 64))
-}
-
-fn started_with(mask: [Area], picture: Picture, options: Options = Options {}) -> Tracker {
-  var tracker = Tracker.new(options)
-  expect tracker.set_mask(mask).is_empty()
-  expect tracker.advance(picture.frame()).is_empty()
-  tracker
 }
 
 // The tracks that start at those pixels, numbered from 1.
@@ -39,27 +32,29 @@ fn as_masked(tracks: [Track]) -> List<Ending> {
 const all_four = [(11, 16), (38, 16), (11, 43), (38, 43)]
 
 test "no track starts in an area" {
-  expect started_with([], square()).tracks == new_tracks(all_four)
-  expect started_with([area(11, 16, 38, 44)], square()).tracks == new_tracks([(38, 16), (38, 43)])
-  expect started_with([area(11, 16, 39, 43)], square()).tracks == new_tracks([(11, 43), (38, 43)])
-  expect started_with([area(38, 16, 11, 44)], square()).tracks == new_tracks(all_four)
+  expect started_on(square()).tracks == new_tracks(all_four)
+  expect started_on(square(), mask: [area(11, 16, 38, 44)]).tracks
+    == new_tracks([(38, 16), (38, 43)])
+  expect started_on(square(), mask: [area(11, 16, 39, 43)]).tracks
+    == new_tracks([(11, 43), (38, 43)])
+  expect started_on(square(), mask: [area(38, 16, 11, 44)]).tracks == new_tracks(all_four)
 }
 
 test "areas may overlap, and reach any distance past the frame" {
   (least, most) = each((-1_000_000_000, 1_000_000_000), (Int.min_value(), Int.max_value()))
   mask = [area(least, least, 30, 30), area(5, 5, 20, most)]
-  expect started_with(mask, square()).tracks == new_tracks([(38, 16), (38, 43)])
+  expect started_on(square(), mask: mask).tracks == new_tracks([(38, 16), (38, 43)])
 }
 
 test "a corner in an area takes no room from the others" {
   wide = Options { min_spacing: 30 }
-  expect started_with([], square(), wide).tracks == new_tracks([(11, 16), (38, 43)])
-  expect started_with([area(0, 0, 20, 20)], square(), wide).tracks
+  expect started_on(square(), wide).tracks == new_tracks([(11, 16), (38, 43)])
+  expect started_on(square(), wide, mask: [area(0, 0, 20, 20)]).tracks
     == new_tracks([(38, 16), (11, 43)])
 }
 
 test "a track that moves into an area ends, and is reported as it last was" {
-  var tracker = started_with([area(40, 0, 64, 64)], square())
+  var tracker = started_on(square(), mask: [area(40, 0, 64, 64)])
   first = new_tracks(all_four)
   expect tracker.tracks == first
   expect tracker.advance(square(13).frame()) == as_masked([first[1], first[3]])
@@ -67,7 +62,7 @@ test "a track that moves into an area ends, and is reported as it last was" {
 }
 
 test "a track that stops just short of an area carries on" {
-  var tracker = started_with([area(42, 0, 64, 64)], square())
+  var tracker = started_on(square(), mask: [area(42, 0, 64, 64)])
   expect tracker.advance(square(13).frame()).is_empty()
   expect numbers(tracker.tracks) == [1, 2, 3, 4]
 }
@@ -78,7 +73,7 @@ fn is_in_middle(track: Track) -> Bool {
 
 test "an area ends its tracks at once, and fills again in the frame after it's lifted" {
   (picture, mask) = (picture_of(gravel), [area(200, 120, 440, 360)])
-  var tracker = started_with([], picture)
+  var tracker = started_on(picture)
   inside = tracker.tracks.filter(is_in_middle)
   outside = tracker.tracks.filter(track => not is_in_middle(track))
   expect (tracker.tracks.size, inside.size, outside.size) == (347, 65, 282)
@@ -102,7 +97,7 @@ fn over_dashboard(k: Int) -> Picture {
 
 test "a dashboard is taken for the scene if it isn't marked" {
   set_time_limit(120s)
-  var tracker = started_with([], over_dashboard(0))
+  var tracker = started_on(over_dashboard(0))
   for k in 1..10 {
     expect is_within(step(edit tracker, over_dashboard(k)).motion, 0.1, shift(0.0, 0.0))
   }
@@ -110,7 +105,7 @@ test "a dashboard is taken for the scene if it isn't marked" {
 
 test "the motion is the real scene's once the dashboard is marked" {
   set_time_limit(120s)
-  var tracker = started_with([area(0, 190, 640, 480)], over_dashboard(0))
+  var tracker = started_on(over_dashboard(0), mask: [area(0, 190, 640, 480)])
   expect tracker.tracks.size == 139 and tracker.tracks.all(track => track.position.y < 190.0)
   for k in 1..10 {
     next = step(edit tracker, over_dashboard(k))
@@ -122,7 +117,7 @@ test "the motion is the real scene's once the dashboard is marked" {
 test "a margin of 10 pixels keeps a dashboard from dragging or losing the tracks beside it" {
   set_time_limit(120s)
   (margin, is_enough) = each((10, true), (0, false))
-  var tracker = started_with([area(0, 200 - margin, 640, 480)], over_dashboard(0)), harmed = 0
+  var tracker = started_on(over_dashboard(0), mask: [area(0, 200 - margin, 640, 480)]), harmed = 0
   for k in 1..6 {
     next = step(edit tracker, over_dashboard(k))
     due = next.due(shift(3.0, 2.0), start => start.y + 2.0 < F64(199 - margin))
@@ -133,7 +128,7 @@ test "a margin of 10 pixels keeps a dashboard from dragging or losing the tracks
 }
 
 test "the areas last through a stop and a change of size" {
-  var tracker = started_with([area(0, 0, 640, 480)], picture_of(gravel))
+  var tracker = started_on(picture_of(gravel), mask: [area(0, 0, 640, 480)])
   expect tracker.stop().is_empty()
   expect tracker.advance(picture_of(gravel).frame()).is_empty()
   expect tracker.advance(square().frame()).is_empty() and tracker.started == 0
@@ -142,7 +137,7 @@ test "the areas last through a stop and a change of size" {
 }
 
 test "a list of areas replaces the last one" {
-  var tracker = started_with([area(0, 0, 20, 64)], square())
+  var tracker = started_on(square(), mask: [area(0, 0, 20, 64)])
   expect tracker.set_mask([area(20, 0, 64, 64)]) == as_masked(new_tracks([(38, 16), (38, 43)]))
   expect tracker.advance(square().frame()).is_empty()
   expect tracker.tracks.map(track => (track.number, track.position.x)) == [(3, 11.0), (4, 11.0)]
@@ -150,7 +145,7 @@ test "a list of areas replaces the last one" {
 
 // A tracker that has followed some gravel through one move.
 fn after_a_move(size: (Int, Int)) -> Tracker {
-  var tracker = started_with([], picture_of(gravel, size))
+  var tracker = started_on(picture_of(gravel, size))
   expect step(edit tracker, moved(gravel, shift(1.0, 1.0), size)).motion is not none
   tracker
 }
@@ -180,7 +175,7 @@ test "a motion is withdrawn just when the areas leave too few tracks that agree 
 }
 
 test "a dashboard that's marked late loses its motion at once, and the next one is the scene's" {
-  var tracker = started_with([], over_dashboard(0))
+  var tracker = started_on(over_dashboard(0))
   expect is_within(step(edit tracker, over_dashboard(1)).motion, 0.1, shift(0.0, 0.0))
 
   // That leaves under a quarter of the tracks, which is enough for the next frame.
@@ -196,13 +191,9 @@ fn without_and_with(
   second: Picture,
   options: Options = Options {},
 ) -> (Step, Step) {
-  var tracker = started_with([], first, options)
+  var tracker = started_on(first, options)
   _ = tracker.set_mask(mask)
   (step_between(first, second, options), step(edit tracker, second))
-}
-
-fn Step.reason_of(self, number: Int) -> Reason? {
-  @endings.first_where(ending => ending.track.number == number)?.reason
 }
 
 test "a track that's saved into an area is masked, and one that's lost there keeps its reason" {
@@ -213,10 +204,10 @@ test "a track that's saved into an area is masked, and one that's lost there kee
   var masked = 0, hidden = 0
   for was in kept_out.before {
     if free.after.any(now => now.number == was.number and now.position.x >= 500.0) {
-      expect kept_out.reason_of(was.number) == Reason.masked
+      expect kept_out.reason_of(was) == Reason.masked
       masked += 1
     } else {
-      expect kept_out.reason_of(was.number) == free.reason_of(was.number)
+      expect kept_out.reason_of(was) == free.reason_of(was)
       if was.position.x > 460.0 and was.position.y > 250.0 { hidden += 1 }
     }
   }
@@ -246,7 +237,7 @@ test "a track in an area is masked and not crowded, and crowds no other" {
     (area(57, 0, 70, 64), 1, Reason.masked),
   )
 
-  var tracker = started_with([mask], dots(0), Options { min_spacing: 54 })
+  var tracker = started_on(dots(0), Options { min_spacing: 54 }, mask: [mask])
   for inward in 3..=15 by 3 { expect tracker.advance(dots(inward).frame()).is_empty() }
   endings = tracker.advance(dots(18).frame())
   expect endings.map(ending => (ending.track.number, ending.reason)) == [(number, reason)]

@@ -4,7 +4,7 @@ import corners { Motion, Options, Tracker }
 import ../core/agreement
 import ./kit/patterns { cover, gravel }
 import ./kit/pictures { Picture, moved, overlaid, picture_of, shift }
-import ./kit/runs { Step, is_within, step, step_between }
+import ./kit/runs { Step, is_within, started_on, step, step_between }
 import ./plain/tracker as plain
 
 fn expect_no_motion(tracker: Tracker) {
@@ -12,8 +12,7 @@ fn expect_no_motion(tracker: Tracker) {
 }
 
 test "a zoom, a turn and a shift are measured together" {
-  var tracker = Tracker.new()
-  _ = tracker.advance(picture_of(gravel).frame())
+  var tracker = started_on(picture_of(gravel))
   expect tracker.tracks.size == 347
   expect_no_motion(tracker)
 

@@ -1,6 +1,6 @@
 // Checks that lost tracks are found again where the scene went, and only if they're really there.
 
-import corners { Options, Point, Reason, Track, Tracker }
+import corners { Options, Point, Reason, Tracker }
 import ../core/fate { Fate }
 import ../core/follow { Lead }
 import ../core/look { Look }
@@ -64,8 +64,6 @@ fn first_tries(next: Step, first: Picture, second: Picture, levels: Int = 5) -> 
     follow.follow_all(pyramid_of(first, levels), pyramid_of(second, levels), leads, Options {})
   outcomes.map(outcome => if outcome is :moved(end) { end } else { none })
 }
-
-fn Step.now(self, was: Track) -> Track? { @after.first_where(track => track.number == was.number) }
 
 test "a track that's found at the first try stays there, and new corners keep off saved ones" {
   (first, second) = (picture_of(gravel), moved(gravel, shift(50.0, 0.0)))

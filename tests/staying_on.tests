@@ -1,15 +1,11 @@
 // Checks rules 6 and 8 where nothing repeats, so that the right answer is never in doubt. The
 // scene, the frame's size, the options and the moves all vary.
 
-import corners { Options, Point, Track, Tracker }
+import corners { Motion, Options, Point, Tracker }
 import ./kit/patterns { Scene, irregular_grounds }
 import ./kit/pictures { Canvas, Picture, draw, moved, picture_of, shift }
+import ./kit/runs { Step, step, step_between }
 import ./plain/window { Window }
-
-// How far a place is from the nearest border.
-fn depth(x: F64, y: F64, picture: Picture) -> F64 {
-  min(min(x, F64(picture.width - 1) - x), min(y, F64(picture.height - 1) - y))
-}
 
 type Length = Int where 21 <= it <= 90
 type LevelCount = Int where 1 <= it <= 6
@@ -24,75 +20,59 @@ test "in a frame of any size, a point in plain view follows each small move" (
   moves: [(Eighths, Eighths); 4],
 ) {
   set_time_limit(120s)
-  var tracker = Tracker.new(Options { levels, min_spacing: 6 }), camera = (0.0, 0.0)
+  var tracker = Tracker.new(Options { levels, min_spacing: 6 }), camera = shift(0.0, 0.0)
   for (across, down) in moves {
-    move = (F64(across) / 8.0, F64(down) / 8.0)
-    camera = (camera.0 + move.0, camera.1 + move.1)
-    picture = moved((x, y) => scene.gray(x, y), shift(camera.0, camera.1), size)
-    for ending in tracker.advance(picture.frame()) {
-      (x, y) = (ending.track.position.x, ending.track.position.y)
-      expect ending.reason != :left_frame
-        or min(depth(x, y, picture), depth(x + move.0, y + move.1, picture)) < 10.0
-    }
-
-    expect strays(tracker.tracks, move).is_empty()
+    truth = shift(F64(across) / 8.0, F64(down) / 8.0)
+    camera = camera.then(truth)
+    picture = moved((x, y) => scene.gray(x, y), camera, size)
+    next = step(edit tracker, picture)
+    expect next.falsely_gone(truth).is_empty()
+    expect next.strays(truth).is_empty()
   }
 }
 
-// The tracks that were followed to somewhere else. One that's half a pixel out is on the next
-// pixel.
-fn strays(tracks: [Track], move: (F64, F64), limit: F64 = 0.5) -> List<Track> {
-  tracks.filter(track => {
-    track.previous is some(was)
-      and (track.position.x - was.x - move.0).hypot(track.position.y - was.y - move.1) > limit
-  })
+fn Scene.after(self, motion: Motion, size: (Int, Int)) -> Picture {
+  moved((x, y) => @gray(x, y), motion, size)
 }
 
-data Jump { first: Picture, second: Picture, count_before: Int, tracks: List<Track> }
-
-fn jump(scene: Scene, size: (Int, Int), levels: LevelCount, move: (F64, F64)) -> Jump {
-  first = picture_of((x, y) => scene.gray(x, y), size)
-  second = moved((x, y) => scene.gray(x, y), shift(move.0, move.1), size)
-  var tracker = Tracker.new(Options { levels, min_spacing: 12 })
-  _ = tracker.advance(first.frame())
-  count_before = tracker.tracks.size
-  _ = tracker.advance(second.frame())
-  Jump { first, second, count_before, tracks: tracker.tracks.filter(track => track.age == 1) }
+fn long_step(scene: Scene, size: (Int, Int), levels: LevelCount, truth: Motion) -> Step {
+  (first, second) = (scene.after(shift(0.0, 0.0), size), scene.after(truth, size))
+  step_between(first, second, Options { levels, min_spacing: 12 })
 }
 
 type Quarters = Int where -240 <= it <= 240
 
-// That takes in moves that are too long for the search, which NOTES.md has a question about.
+// That takes in moves that are too long for the search.
 test "after a move of any length, a track is on its own corner or on a look-alike" (
   scene: Scene,
   levels: LevelCount,
   by: (Quarters, Quarters),
 ) {
   set_time_limit(120s)
-  move = (F64(by.0) / 4.0, F64(by.1) / 4.0)
-  after = jump(scene, (160, 128), levels, move)
-  for track in strays(after.tracks, move, 1.0) {
+  truth = shift(F64(by.0) / 4.0, F64(by.1) / 4.0)
+  (first, second) = (scene.after(shift(0.0, 0.0), (160, 128)), scene.after(truth, (160, 128)))
+  for track in step_between(first, second, Options { levels, min_spacing: 12 }).strays(truth, 1.0) {
     was = track.previous else continue
-    own = Window.new(after.first, was.x, was.y)
-    expect max(move.0.abs(), move.1.abs()) > 3.0
-    expect own.similarity(after.second, track.position.x, track.position.y) >= 0.8
+    own = Window.new(first, was.x, was.y)
+    expect max(truth.shift_x.abs(), truth.shift_y.abs()) > 3.0
+    expect own.similarity(second, track.position.x, track.position.y) >= 0.8
   }
 }
 
 test "a move that's too long for one level leads tracks to look-alikes, and more levels mend that" {
   scene = Scene { ground: :coarse_speckle, offset: (0, 0) }
-  move = (0.0, -7.25)
-  expect strays(jump(scene, (160, 128), 1, move).tracks, move).size == 1
-  expect strays(jump(scene, (160, 128), 5, move).tracks, move).is_empty()
+  truth = shift(0.0, -7.25)
+  expect long_step(scene, (160, 128), 1, truth).strays(truth).size == 1
+  expect long_step(scene, (160, 128), 5, truth).strays(truth).is_empty()
 }
 
 test "with five levels, no track strays in a move of 12 pixels along each axis, and few end" {
   set_time_limit(120s)
   scene = Scene { ground: each(irregular_grounds), offset: (900, 70) }
-  move = each((12.0, 0.25), (-11.5, 11.75), (5.25, -12.0), (-7.0, -6.5))
-  after = jump(scene, (320, 256), 5, move)
-  expect strays(after.tracks, move).is_empty()
-  expect 3 * after.tracks.size > 2 * after.count_before
+  truth = each(shift(12.0, 0.25), shift(-11.5, 11.75), shift(5.25, -12.0), shift(-7.0, -6.5))
+  next = long_step(scene, (320, 256), 5, truth)
+  expect next.strays(truth).is_empty()
+  expect 3 * next.followed().size > 2 * next.before.size
 }
 
 // The tests from here on take a still scene away so slowly that each frame is much like the last.

@@ -1,12 +1,7 @@
 import corners { Ending, Frame, Options, Track, Tracker }
 import ./kit/patterns { terrain }
-import ./kit/pictures { Picture, draw, moved_terrain, noise }
-
-fn started_on(picture: Picture, options: Options = Options {}) -> Tracker {
-  var tracker = Tracker.new(options)
-  expect tracker.advance(picture.frame()).is_empty()
-  tracker
-}
+import ./kit/pictures { draw, moved_terrain, noise }
+import ./kit/runs { started_on }
 
 test "the first frame's corners become tracks, numbered from 1" {
   picture = moved_terrain(0.0, 0.0)
