@@ -1,34 +1,25 @@
 // Checks that tracks stay on their corners while the light flickers.
 
-import corners { Options, Tracker }
+import corners { Options }
 import math { tau }
 import ./kit/patterns { Ground, clouds, slabs }
-import ./kit/pictures { Picture, in_light, picture_of }
-
-// How many tracks started in the first frame, and how far each that's still live is from there.
-data Crawl { count: Int, distances: List<F64> }
+import ./kit/pictures { Picture, in_light, picture_of, shift }
+import ./kit/runs { Journey, final_misses, journeys_of, steps_through }
 
 // Shows the pictures over and over, up to the frame with that number.
-fn crawl_of(cycle: [Picture], last: Int, options: Options = Options {}) -> Crawl {
-  var tracker = Tracker.new(options)
-  _ = tracker.advance(cycle[0].frame())
-  starts = tracker.tracks.map(track => track.position)
-  for k in 1..=last { _ = tracker.advance(cycle[k % cycle.size].frame()) }
-  distances = tracker.tracks.filter_map(track => {
-    starts.get(track.number - 1).map(start => track.position.distance_to(start))
-  })
-
-  Crawl { count: starts.size, distances }
+fn cycled(cycle: [Picture], last: Int, options: Options = Options {}) -> List<Journey> {
+  journeys_of(steps_through(last, k => cycle[k % cycle.size], options))
 }
 
 // test/flicker.sh has a whole minute of it, which only the built package is fast enough for.
 test "tracks on a still scene stay put through ten seconds of flicker" {
   set_time_limit(300s)
   cycle = List.filled_by(3, k => picture_of((x, y) => slabs(x, y) * (10 - k) / 10))
-  crawl = crawl_of(cycle, 300)
-  expect crawl.count == 259
-  expect 100 * crawl.distances.count(distance => distance <= 1.0) >= 95 * crawl.count
-  expect crawl.distances.all(distance => distance <= 2.0)
+  journeys = cycled(cycle, 300)
+  misses = final_misses(journeys, shift(0.0, 0.0))
+  expect journeys.size == 259
+  expect 100 * misses.count(miss => miss <= 1.0) >= 95 * journeys.size
+  expect misses.all(miss => miss <= 2.0)
 }
 
 const lit_grounds: [Ground; 3] = [:slabs, :gravel, :terrain]
@@ -78,9 +69,10 @@ test "however the light flickers, tracks stay on their corners" (
   })
 
   // Clipping can wipe a corner out, and a deep flicker can throw a search off. A track then ends.
-  crawl = crawl_of(cycle, 120, Options { min_spacing: 16 })
-  expect flicker is :clipped(_) | :deep(_) or crawl.distances.size == crawl.count
-  expect crawl.distances.all(distance => distance <= 1.0)
+  journeys = cycled(cycle, 120, Options { min_spacing: 16 })
+  misses = final_misses(journeys, shift(0.0, 0.0))
+  expect flicker is :clipped(_) | :deep(_) or misses.size == journeys.size
+  expect misses.all(miss => miss <= 1.0)
 }
 
 test "tracks on soft clouds stay live and on their corners in a flicker" {
@@ -89,9 +81,10 @@ test "tracks on soft clouds stay live and on their corners in a flicker" {
     in_light(picture_of((x, y) => clouds(F64(x), F64(y))), percent)
   })
 
-  crawl = crawl_of(cycle, 60)
-  expect 100 * crawl.distances.size >= 95 * crawl.count
-  expect crawl.distances.all(distance => distance <= 1.0)
+  journeys = cycled(cycle, 60)
+  misses = final_misses(journeys, shift(0.0, 0.0))
+  expect 100 * misses.size >= 95 * journeys.size
+  expect misses.all(miss => miss <= 1.0)
 }
 
 test "tracks stay live and on their corners while the light halves and comes back" {
@@ -101,7 +94,8 @@ test "tracks stay live and on their corners while the light halves and comes bac
     picture_of((x, y) => Flicker.deep(50).gray(ground.brightness(x, y), y, phase), (320, 240))
   })
 
-  crawl = crawl_of(cycle, 60)
-  expect 100 * crawl.distances.size >= 95 * crawl.count
-  expect crawl.distances.all(distance => distance <= 1.0)
+  journeys = cycled(cycle, 60)
+  misses = final_misses(journeys, shift(0.0, 0.0))
+  expect 100 * misses.size >= 95 * journeys.size
+  expect misses.all(miss => miss <= 1.0)
 }

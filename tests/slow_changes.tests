@@ -1,8 +1,8 @@
 // Long videos of gravel, with the default options, in which each frame is much like the last.
 
-import corners { Point, Tracker }
 import ./kit/patterns { cover, gravel }
-import ./kit/pictures { Canvas, Picture, picture_of }
+import ./kit/pictures { Canvas, Picture, picture_of, shift }
+import ./kit/runs { final_misses, journeys_of, steps_through }
 
 const width = 320
 const height = 240
@@ -21,19 +21,10 @@ fn going_soft(across: F64, down: F64, pan: Int = 0) -> List<Picture> {
 // Expects that so many of the first frame's tracks stay in plain view as their points move left,
 // and that 85% of those are within 1.5 pixels of their points in the last frame.
 fn expect_most_to_last(video: [Picture], count: Int, moved_left: F64 = 0.0) {
-  var tracker = Tracker.new()
-  _ = tracker.advance(video[0].frame())
-  starts = tracker.tracks.filter(track => track.position.x >= 10.0 + moved_left)
-  for picture in video[1..] { _ = tracker.advance(picture.frame()) }
-  lasting = starts.count(start => {
-    point = Point { x: start.position.x - moved_left, y: start.position.y }
-    tracker.tracks.any(track => {
-      track.number == start.number and track.position.distance_to(point) <= 1.5
-    })
-  })
-
-  expect starts.size == count
-  expect 100 * lasting >= 85 * count
+  journeys = journeys_of(steps_through(video.size - 1, k => video[k]))
+  due = journeys.filter(journey => journey.start.x >= 10.0 + moved_left)
+  expect due.size == count
+  expect 100 * final_misses(due, shift(-moved_left, 0.0)).count(miss => miss <= 1.5) >= 85 * count
 }
 
 test "tracks last while a still scene goes out of focus" {
@@ -58,33 +49,22 @@ test "tracks last while a scene blurs along one axis" {
 
 test "a slow dissolve ends the tracks that it hides" {
   set_time_limit(120s)
-  var tracker = Tracker.new()
-  for k in 0..=40 {
-    picture =
-      picture_of((x, y) => ((40 - k) * gravel(x, y) + k * cover(x, y) + 20) / 40, (width, height))
-    _ = tracker.advance(picture.frame())
-    if k == 0 { expect tracker.started == 83 }
-  }
+  journeys = journeys_of(steps_through(40, k => {
+    picture_of((x, y) => ((40 - k) * gravel(x, y) + k * cover(x, y) + 20) / 40, (320, 240))
+  }))
 
-  expect tracker.tracks.count(track => track.number <= 83) <= 2
+  expect journeys.size == 83 and journeys.count(journey => journey.end is not none) <= 2
 }
 
 test "a slow cover doesn't carry tracks off, whether they're new or old" {
   set_time_limit(300s)
-  var tracker = Tracker.new(), carried_off = Set<Int>()
-  still = picture_of(gravel, (width, height))
-  _ = tracker.advance(still.frame())
-  starts = tracker.tracks.map(track => track.position)
-  for _ in 0..each(0, 300) { expect tracker.advance(still.frame()).is_empty() }
-  for k in 1..=width {
-    picture =
-      picture_of((x, y) => if x < k { cover(x - k, y) } else { gravel(x, y) }, (width, height))
-    _ = tracker.advance(picture.frame())
-    for track in tracker.tracks {
-      start = starts.get(track.number - 1) else break
-      if track.position.distance_to(start) > 8.0 { carried_off.add(track.number) }
-    }
-  }
+  wait = each(0, 300)
+  steps = steps_through(wait + 320, k => {
+    edge = k - wait
+    picture_of((x, y) => if x < edge { cover(x - edge, y) } else { gravel(x, y) }, (320, 240))
+  })
 
-  expect starts.size == 83 and carried_off.size <= 2
+  journeys = journeys_of(steps)
+  expect steps[..wait].all(next => next.endings.is_empty())
+  expect journeys.size == 83 and journeys.count(journey => journey.farthest > 8.0) <= 2
 }

@@ -1,10 +1,10 @@
 // Checks rules 6 and 8 where nothing repeats, so that the right answer is never in doubt. The
 // scene, the frame's size, the options and the moves all vary.
 
-import corners { Motion, Options, Point, Tracker }
+import corners { Motion, Options, Tracker }
 import ./kit/patterns { Scene, irregular_grounds }
 import ./kit/pictures { Canvas, Picture, draw, moved, picture_of, shift }
-import ./kit/runs { Step, step, step_between }
+import ./kit/runs { Journey, Step, journeys_of, step, step_between, steps_through }
 import ./plain/window { Window }
 
 type Length = Int where 21 <= it <= 90
@@ -84,41 +84,22 @@ type Takeover =
   | slide(speed: Speed, is_downward: Bool)  // The cover comes in from the side.
   | dissolve(speed: Speed)                  // It fades in, over 16 frames.
 
-// Returns how far each of the first frame's tracks ever gets from where it started.
-fn drags(scene: Scene, cover: Scene, takeover: Takeover, size: (Int, Int)) -> List<F64> {
-  (width, height) = size
-  behind = picture_of((x, y) => scene.gray(x, y), (width, height))
-  ahead = picture_of((x, y) => cover.gray(x - 900, y - 900), (width + 60, height + 60))
-  var tracker = Tracker.new(Options { min_spacing: 12 })
-  _ = tracker.advance(behind.frame())
-  starts: List<Point> = tracker.tracks.map(track => track.position)
-  var farthest = List.filled(starts.size, 0.0)
-  for step in 1..=60 / takeover.speed() {
-    moved = step * takeover.speed()
-    (across, down) = if takeover is :slide(_, true) { (0, moved) } else { (moved, 0) }
-    pixels = List.filled_by(width * height, i => {
-      (x, y) = (i % width, i / width)
-      share = if takeover is :dissolve(_) {
-        min(step, 16)
-      } else if x < across or y < down {
-        16
-      } else {
-        0
-      }
+fn Takeover.journeys(self, scene: Scene, front: Scene, size: (Int, Int)) -> List<Journey> {
+  behind = picture_of((x, y) => scene.gray(x, y), size)
+  ahead = picture_of((x, y) => front.gray(x - 900, y - 900), (size.0 + 60, size.1 + 60))
+  journeys_of(steps_through(60 / @speed(), k => @frame(k, behind, ahead), Options {
+    min_spacing: 12,
+  }))
+}
 
-      over = ahead.pixels[(y + 60 - down) * ahead.width + x + 60 - across]
-      u8((share * over + (16 - share) * behind.pixels[i]) / 16)
-    })
-
-    _ = tracker.advance(Picture { width, height, pixels }.frame())
-    for track in tracker.tracks {
-      start = starts.get(track.number - 1) else break
-      farthest[track.number - 1] =
-        max(farthest[track.number - 1], track.position.distance_to(start))
-    }
-  }
-
-  farthest
+// `ahead` is the cover, which is 60 pixels larger each way so that it can move that far.
+fn Takeover.frame(self, k: Int, behind: Picture, ahead: Picture) -> Picture {
+  (across, down) = if self is :slide(_, true) { (0, k * @speed()) } else { (k * @speed(), 0) }
+  picture_of((x, y) => {
+    share = if self is :dissolve(_) { min(k, 16) } else if x < across or y < down { 16 } else { 0 }
+    over = ahead.pixels[(y + 60 - down) * ahead.width + x + 60 - across]
+    (share * over + (16 - share) * behind.pixels[y * behind.width + x]) / 16
+  }, (behind.width, behind.height))
 }
 
 fn Takeover.speed(self) -> Speed {
@@ -128,24 +109,26 @@ fn Takeover.speed(self) -> Speed {
 }
 
 // A track that's 8 pixels away has its corner outside its window.
-fn count_carried_off(distances: [F64]) -> Int { distances.count(distance => distance > 8.0) }
+fn count_carried_off(journeys: [Journey]) -> Int {
+  journeys.count(journey => journey.farthest > 8.0)
+}
 
 test "a cover that comes slowly doesn't carry off the tracks that it hides" {
   takeover = each(Takeover.slide(1, false), Takeover.dissolve(1))
   hills = Scene { ground: :terrain, offset: (0, 0) }
-  distances = drags(hills, hills, takeover, (160, 128))
-  expect distances.size >= 40 and count_carried_off(distances) == 0
+  journeys = takeover.journeys(hills, hills, (160, 128))
+  expect journeys.size >= 40 and count_carried_off(journeys) == 0
 }
 
 // Where the cover's own edge happens to look like what it hides, a track can still go with it.
 test "however slowly a scene is taken away, few of its tracks go with what takes its place" (
   scene: Scene,
-  cover: Scene,
+  front: Scene,
   takeover: Takeover,
 ) {
   set_time_limit(300s)
-  distances = drags(scene, cover, takeover, (80, 80))
-  expect count_carried_off(distances) <= 2
+  journeys = takeover.journeys(scene, front, (80, 80))
+  expect count_carried_off(journeys) <= 2
 }
 
 // The tests from here on leave the scene as it is, and only change how sharply it's seen.

@@ -2,21 +2,18 @@
 
 import corners { Options, Tracker }
 import ./kit/patterns { blended, clouds, cover, gravel, grit }
-import ./kit/pictures { overlaid, picture_of, shift }
-import ./kit/runs { is_within, step }
+import ./kit/pictures { picture_of, shift }
+import ./kit/runs { chained, is_within, step, steps_through }
 
 // How far right each of 20 motions takes the middle. The cover is over the lowest 100 rows, and
 // `scene` is given the frame's number and a pixel.
 fn pans_over_strip(options: Options, scene: fn(Int, Int, Int) -> Int) -> List<F64> {
-  var tracker = Tracker.new(options), pans = List<F64>()
-  for k in 0..=20 {
-    picture = picture_of((x, y) => if y >= 380 { cover(x, y) } else { scene(k, x, y) })
-    if step(edit tracker, picture).motion is some(motion) {
-      pans.push(motion.apply(320.0, 240.0).0 - 320.0)
-    }
-  }
-
-  pans
+  steps = steps_through(
+    20,
+    k => picture_of((x, y) => if y >= 380 { cover(x, y) } else { scene(k, x, y) }),
+    options,
+  )
+  steps.filter_map(next => (try next.motion).apply(320.0, 240.0).0 - 320.0)
 }
 
 test "a still strip isn't taken for a pan through a wide lens" {
@@ -43,17 +40,15 @@ test "a clean caption isn't taken for a pan over noisy clouds" {
 test "a still part of the frame adds no zoom or roll to a slow pan" {
   set_time_limit(300s)
   (speed, right, top) = each((0.2, 128, 480), (0.2, 0, 360), (0.3, 256, 480))
-  var tracker = Tracker.new(), so_far = shift(0.0, 0.0)
-  still = picture_of(cover)
-  for k in 0..=100 {
-    scene = picture_of((x, y) => blended(gravel, F64(x) - speed * F64(k), F64(y)))
-    next = step(edit tracker, overlaid(scene, still, (x, y) => x < right or y >= top))
-    if k > 0 {
-      so_far = so_far.then(next.motion else panic("frame {k} has no motion"))
+  steps = steps_through(100, k => picture_of((x, y) => {
+    if x < right or y >= top {
+      cover(x, y)
+    } else {
+      blended(gravel, F64(x) - speed * F64(k), F64(y))
     }
-  }
+  }))
 
-  expect is_within(so_far, 1.0, shift(100.0 * speed, 0.0))
+  expect is_within(chained(steps), 1.0, shift(100.0 * speed, 0.0))
 }
 
 test "a logo adds no zoom or roll to a sparse scene" {

@@ -48,6 +48,17 @@ pub fn step_between(first: Picture, second: Picture, options: Options = Options 
   step(edit tracker, second)
 }
 
+// Shows a new tracker the frames from 0 to `last`, and returns the steps between them.
+pub fn steps_through(
+  last: Int,
+  frame_at: fn(Int) -> Picture,
+  options: Options = Options {},
+) -> List<Step> {
+  var tracker = started_on(frame_at(0), options), steps = List<Step>()
+  for k in 1..=last { steps.push(step(edit tracker, frame_at(k))) }
+  steps
+}
+
 // The tracks that carried on, as they are now.
 pub fn Step.followed(self) -> List<Track> { @after.filter(track => track.age > 0) }
 
@@ -95,3 +106,34 @@ pub fn Step.falsely_gone(self, truth: Motion) -> List<Track> {
 
 // A point is in plain view if it's this many pixels from every border.
 const plain_view = 10.0
+
+// The motion from before the first step to after the last. Each has to have one.
+pub fn chained(steps: [Step]) -> Motion {
+  var so_far = shift(0.0, 0.0)
+  for at, next in steps {
+    so_far = so_far.then(next.motion else panic("frame {at + 1} has no motion"))
+  }
+
+  so_far
+}
+
+// What became of one of the first frame's tracks. `end` is none if it isn't live in the last frame,
+// and `farthest` is how far it ever got from its start.
+pub data Journey { start: Point, end: Point?, farthest: F64 }
+
+pub fn journeys_of(steps: [Step]) -> List<Journey> {
+  steps[0].before.map(first => {
+    var journey = Journey { start: first.position, end: none, farthest: 0.0 }
+    for next in steps {
+      journey.end = next.now(first)?.position
+      journey.farthest = max(journey.farthest, journey.start.distance_to(journey.end else break))
+    }
+
+    journey
+  })
+}
+
+// How far each track that's still live is from its point, after the picture has moved by `truth`.
+pub fn final_misses(journeys: [Journey], truth: Motion) -> List<F64> {
+  journeys.filter_map(journey => miss_of(truth, journey.start, try journey.end))
+}
