@@ -1,7 +1,7 @@
 # Notes
 
 ## Open questions
-None.
+- Does every small move have to be measured to half a pixel? A generated test in tests/staying_on.tests asks that, and a rare input gets 0.55, though its track stays within 0.4 pixels of its point. That input is the next test in the file. Mending it would change answers, so it's left as it is.
 
 ## Rules that must always hold
 1. A track number is never reused.

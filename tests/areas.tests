@@ -2,14 +2,10 @@
 
 import corners { Area, Ending, Options, Point, Reason, Track, Tracker }
 import ./kit/patterns { cover, gravel }
-import ./kit/pictures { Picture, moved, overlaid, picture_of, shift }
+import ./kit/pictures { Picture, bright_square, moved, overlaid, picture_of, shift }
 import ./kit/runs { Step, is_within, started_on, step, step_between }
 
 fn area(left: Int, top: Int, right: Int, bottom: Int) -> Area { Area { left, top, right, bottom } }
-
-fn square(left: Int = 10) -> Picture {
-  picture_of((x, y) => if left <= x < left + 30 and 15 <= y < 45 { 200 } else { 30 }, (64, 64))
-}
 
 // The tracks that start at those pixels, numbered from 1.
 fn new_tracks(pixels: [(Int, Int)]) -> List<Track> {
@@ -32,38 +28,38 @@ fn as_masked(tracks: [Track]) -> List<Ending> {
 const all_four = [(11, 16), (38, 16), (11, 43), (38, 43)]
 
 test "no track starts in an area" {
-  expect started_on(square()).tracks == new_tracks(all_four)
-  expect started_on(square(), mask: [area(11, 16, 38, 44)]).tracks
+  expect started_on(bright_square()).tracks == new_tracks(all_four)
+  expect started_on(bright_square(), mask: [area(11, 16, 38, 44)]).tracks
     == new_tracks([(38, 16), (38, 43)])
-  expect started_on(square(), mask: [area(11, 16, 39, 43)]).tracks
+  expect started_on(bright_square(), mask: [area(11, 16, 39, 43)]).tracks
     == new_tracks([(11, 43), (38, 43)])
-  expect started_on(square(), mask: [area(38, 16, 11, 44)]).tracks == new_tracks(all_four)
+  expect started_on(bright_square(), mask: [area(38, 16, 11, 44)]).tracks == new_tracks(all_four)
 }
 
 test "areas may overlap, and reach any distance past the frame" {
   (least, most) = each((-1_000_000_000, 1_000_000_000), (Int.min_value(), Int.max_value()))
   mask = [area(least, least, 30, 30), area(5, 5, 20, most)]
-  expect started_on(square(), mask: mask).tracks == new_tracks([(38, 16), (38, 43)])
+  expect started_on(bright_square(), mask: mask).tracks == new_tracks([(38, 16), (38, 43)])
 }
 
 test "a corner in an area takes no room from the others" {
   wide = Options { min_spacing: 30 }
-  expect started_on(square(), wide).tracks == new_tracks([(11, 16), (38, 43)])
-  expect started_on(square(), wide, mask: [area(0, 0, 20, 20)]).tracks
+  expect started_on(bright_square(), wide).tracks == new_tracks([(11, 16), (38, 43)])
+  expect started_on(bright_square(), wide, mask: [area(0, 0, 20, 20)]).tracks
     == new_tracks([(38, 16), (11, 43)])
 }
 
 test "a track that moves into an area ends, and is reported as it last was" {
-  var tracker = started_on(square(), mask: [area(40, 0, 64, 64)])
+  var tracker = started_on(bright_square(), mask: [area(40, 0, 64, 64)])
   first = new_tracks(all_four)
   expect tracker.tracks == first
-  expect tracker.advance(square(13).frame()) == as_masked([first[1], first[3]])
+  expect tracker.advance(bright_square(13).frame()) == as_masked([first[1], first[3]])
   expect numbers(tracker.tracks) == [1, 3] and tracker.started == 4
 }
 
 test "a track that stops just short of an area carries on" {
-  var tracker = started_on(square(), mask: [area(42, 0, 64, 64)])
-  expect tracker.advance(square(13).frame()).is_empty()
+  var tracker = started_on(bright_square(), mask: [area(42, 0, 64, 64)])
+  expect tracker.advance(bright_square(13).frame()).is_empty()
   expect numbers(tracker.tracks) == [1, 2, 3, 4]
 }
 
@@ -131,15 +127,16 @@ test "the areas last through a stop and a change of size" {
   var tracker = started_on(picture_of(gravel), mask: [area(0, 0, 640, 480)])
   expect tracker.stop().is_empty()
   expect tracker.advance(picture_of(gravel).frame()).is_empty()
-  expect tracker.advance(square().frame()).is_empty() and tracker.started == 0
+  expect tracker.advance(bright_square().frame()).is_empty() and tracker.started == 0
   expect tracker.set_mask([]).is_empty() and tracker.started == 0
-  expect tracker.advance(square().frame()).is_empty() and tracker.tracks == new_tracks(all_four)
+  expect tracker.advance(bright_square().frame()).is_empty()
+    and tracker.tracks == new_tracks(all_four)
 }
 
 test "a list of areas replaces the last one" {
-  var tracker = started_on(square(), mask: [area(0, 0, 20, 64)])
+  var tracker = started_on(bright_square(), mask: [area(0, 0, 20, 64)])
   expect tracker.set_mask([area(20, 0, 64, 64)]) == as_masked(new_tracks([(38, 16), (38, 43)]))
-  expect tracker.advance(square().frame()).is_empty()
+  expect tracker.advance(bright_square().frame()).is_empty()
   expect tracker.tracks.map(track => (track.number, track.position.x)) == [(3, 11.0), (4, 11.0)]
 }
 
@@ -216,7 +213,7 @@ test "a track that's saved into an area is masked, and one that's lost there kee
 }
 
 // Two dots close in on each other. The left one is brighter, so its track is the older.
-fn dots(inward: Int) -> Picture {
+fn closing_dots(inward: Int) -> Picture {
   picture_of((x, y) => {
     if (y - 32).abs() > 1 { return 30 }
     if (x - 40 - inward).abs() <= 1 {
@@ -237,9 +234,12 @@ test "a track in an area is masked and not crowded, and crowds no other" {
     (area(57, 0, 70, 64), 1, Reason.masked),
   )
 
-  var tracker = started_on(dots(0), Options { min_spacing: 54 }, mask: [mask])
-  for inward in 3..=15 by 3 { expect tracker.advance(dots(inward).frame()).is_empty() }
-  endings = tracker.advance(dots(18).frame())
+  var tracker = started_on(closing_dots(0), Options { min_spacing: 54 }, mask: [mask])
+  for inward in 3..=15 by 3 {
+    expect tracker.advance(closing_dots(inward).frame()).is_empty()
+  }
+
+  endings = tracker.advance(closing_dots(18).frame())
   expect endings.map(ending => (ending.track.number, ending.reason)) == [(number, reason)]
   expect numbers(tracker.tracks) == [3 - number]
 }

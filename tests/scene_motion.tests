@@ -3,7 +3,7 @@
 import corners { Motion, Options, Tracker }
 import ../core/agreement
 import ./kit/patterns { cover, gravel }
-import ./kit/pictures { Picture, moved, overlaid, picture_of, shift }
+import ./kit/pictures { Picture, bright_square, moved, overlaid, picture_of, shift }
 import ./kit/runs { Step, is_within, started_on, step, step_between }
 import ./plain/tracker as plain
 
@@ -84,15 +84,13 @@ test "there's no motion after a cut, a new size or a stop" {
 }
 
 test "four tracks are too few to give a motion" {
-  square = picture_of((x, y) => if 10 <= x < 40 and 15 <= y < 45 { 200 } else { 30 }, (64, 64))
-  later = picture_of((x, y) => if 13 <= x < 43 and 15 <= y < 45 { 200 } else { 30 }, (64, 64))
-  next = step_between(square, later)
+  next = step_between(bright_square(), bright_square(13))
   expect next.motion is none
   expect next.after.map(track => (track.age, track.agreement)) == [(1, :unjudged); 4]
 }
 
 // A row of dots, each of which gets one track.
-fn dots(count: Int, left: Int) -> Picture {
+fn row_of_dots(count: Int, left: Int) -> Picture {
   picture_of(
     (x, y) => if (x - left).floor_mod(30) < 3 and left <= x < left + 30 * count and 19 <= y < 22 {
       200
@@ -105,7 +103,7 @@ fn dots(count: Int, left: Int) -> Picture {
 
 test "a motion takes 8 tracks, and a quarter of those in the frame before" {
   (before, after, is_given) = each((7, 7, false), (8, 8, true), (32, 8, true), (33, 8, false))
-  next = step_between(dots(before, 20), dots(after, 21))
+  next = step_between(row_of_dots(before, 20), row_of_dots(after, 21))
   expect next.before.size == before and next.after.count(track => track.age == 1) == after
   expect (next.motion is not none) == is_given
 }

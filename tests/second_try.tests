@@ -1,12 +1,11 @@
 // Checks that lost tracks are found again where the scene went, and only if they're really there.
 
-import corners { Options, Point, Reason, Tracker }
+import corners { Options, Reason, Tracker }
 import ../core/fate { Fate }
-import ../core/follow { Lead }
 import ../core/look { Look }
 import ./kit/patterns { bricks, cover, gravel }
 import ./kit/pictures { Picture, moved, overlaid, picture_of, pyramid_of, shift }
-import ./kit/runs { Step, is_within, step, step_between }
+import ./kit/runs { first_tries, is_within, step, step_between }
 
 test "tracks are saved after a jolt over gravel" {
   truth = shift(50.0, 0.0)
@@ -27,22 +26,6 @@ test "tracks are saved on bricks" {
   expect is_within(next.motion, 0.1, truth)
 }
 
-test "a pan that gathers speed behind a still logo is followed by the last frame's motion" {
-  set_time_limit(120s)
-  var tracker = Tracker.new()
-  logo = picture_of(cover)
-  for k in 0..16 {
-    scene = moved(gravel, shift(F64(-5 * k * (k + 1)), 0.0))
-    next = step(edit tracker, overlaid(scene, logo, (x, y) => x < 120 and y < 100))
-    if k == 0 { continue }
-
-    truth = shift(F64(-10 * k), 0.0)
-    due = next.due(truth, start => start.y >= 110.0)
-    expect is_within(next.motion, 0.25, truth)
-    expect due.size >= 150 and 100 * next.kept(truth, due).size >= 85 * due.size
-  }
-}
-
 test "a track that's hidden isn't put where it was expected, and ends for its first reason" {
   truth = shift(20.0, 0.0)
   second =
@@ -55,14 +38,6 @@ test "a track that's hidden isn't put where it was expected, and ends for its fi
   expect hidden.size == 53 and reasons.size == 53
   expect reasons.count(reason => reason == Reason.failed_return) == 49
   expect reasons.count(reason => reason == Reason.changed) == 4
-}
-
-// Where the first try finds each track that's live before a step, if anywhere.
-fn first_tries(next: Step, first: Picture, second: Picture, levels: Int = 5) -> List<Point?> {
-  leads = next.before.map(track => Lead { start: track.position })
-  outcomes =
-    follow.follow_all(pyramid_of(first, levels), pyramid_of(second, levels), leads, Options {})
-  outcomes.map(outcome => if outcome is :moved(end) { end } else { none })
 }
 
 test "a track that's found at the first try stays there, and new corners keep off saved ones" {
@@ -87,27 +62,6 @@ test "a handful of tracks show where all the others went" {
 
   due = next.due(truth, _ => true)
   expect next.kept(truth, due).size == due.size and is_within(next.motion, 0.1, truth)
-}
-
-test "a scene is followed through a jolt, though a logo kept more tracks at the first try" {
-  truth = shift(66.0, 7.0)
-  (logo, scene) = (picture_of(cover), moved(gravel, truth))
-  first = overlaid(picture_of(gravel), logo, (x, y) => x < 200 and y < 200)
-  second = overlaid(scene, logo, (x, y) => x < 200 and y < 200)
-  next = step_between(first, second)
-  places = first_tries(next, first, second)
-  on_logo = next.kept(shift(0.0, 0.0), next.before).size
-  expect 2 * on_logo > places.count(place => place is not none)
-  expect is_within(next.motion, 0.1, truth)
-}
-
-test "a scene is followed through a jolt, though a still part of the frame would give a motion" {
-  truth = shift(50.0, 0.0)
-  still = picture_of(cover)
-  first = overlaid(picture_of(gravel), still, (_, y) => y < 170)
-  next = step_between(first, overlaid(moved(gravel, truth), still, (_, y) => y < 170))
-  expect 4 * next.kept(shift(0.0, 0.0), next.before).size > next.before.size
-  expect is_within(next.motion, 0.1, truth)
 }
 
 // A frame of 300 by 100 in which each thing is a 20 by 20 piece of gravel, given by its number and
@@ -173,14 +127,14 @@ test "a saved track crowds out a newer one, and is crowded out by an older one" 
   })
 }
 
-fn square(left: Int) -> Picture {
+fn square_in_wide_frame(left: Int) -> Picture {
   picture_of((x, y) => if left <= x < left + 30 and 50 <= y < 80 { 200 } else { 30 }, (320, 128))
 }
 
 test "a lone find that's well away from where it was expected is taken for a look-alike" {
   (away, is_saved) = each((3, true), (11, false))
-  first = square(100)
-  (earlier, later) = (pyramid_of(first), pyramid_of(square(190 + away)))
+  first = square_in_wide_frame(100)
+  (earlier, later) = (pyramid_of(first), pyramid_of(square_in_wide_frame(190 + away)))
   start = corners.find(first.frame())[0].position
   looks = [Frozen.of(Look.new(earlier.levels[0], start))]
 
@@ -219,26 +173,4 @@ test "a hidden dot's track is never saved by moving it to the dot's twin" (gap: 
 
   expect hidden.size >= 3
   expect hidden.all(was => places[was.number - 1] is not none or next.now(was) is none)
-}
-
-// The gravel gains 10 pixels a frame, up to its top speed, behind a cover that stays put.
-fn expect_pan_followed(top_speed: Int, is_covered: fn(Int, Int) -> Bool) {
-  var tracker = Tracker.new(), left = 0
-  for k in 0..30 {
-    speed = min(10 * k, top_speed)
-    left += speed
-    picture = picture_of((x, y) => if is_covered(x, y) { cover(x, y) } else { gravel(x - left, y) })
-    next = step(edit tracker, picture)
-    expect k == 0 or is_within(next.motion, 0.1, shift(F64(speed), 0.0))
-  }
-}
-
-test "a fast pan is followed over a dashboard that fills a third of the frame" {
-  set_time_limit(120s)
-  expect_pan_followed(100, (_, y) => y >= 320)
-}
-
-test "a fast pan is followed behind a subject that fills a third of the frame" {
-  set_time_limit(120s)
-  expect_pan_followed(70, (x, y) => 160 <= x < 480 and 80 <= y < 400)
 }

@@ -29,7 +29,7 @@ test "a search settles on detail of any size" (grain: Grain, seed: u16, by: (Eig
   expect next.followed().size >= 10 and next.strays(truth, close).is_empty()
 }
 
-fn square(x: Int, y: Int, left: Int) -> Int {
+fn big_square(x: Int, y: Int, left: Int) -> Int {
   if left <= x < left + 100 and 150 <= y < 250 { 200 } else { 30 }
 }
 
@@ -75,13 +75,13 @@ test "on checks, just the points that reach the border have left" {
 }
 
 test "a square is followed through a long move" {
-  next = step_over(shift(40.0, 0.0), (x, y) => square(x, y, 200))
+  next = step_over(shift(40.0, 0.0), (x, y) => big_square(x, y, 200))
   next.expect_followed(4, shift(40.0, 0.0))
   expect next.endings.is_empty()
 }
 
 test "the side of a square that reaches the border has left" {
-  next = step_over(shift(-16.0, 0.0), (x, y) => square(x, y, 20))
+  next = step_over(shift(-16.0, 0.0), (x, y) => big_square(x, y, 20))
   next.expect_followed(2, shift(-16.0, 0.0))
   expect next.followed().map(track => track.number) == [2, 4]
   expect next.endings.map(ending => (ending.track.number, ending.track.position.x, ending.reason))

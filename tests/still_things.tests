@@ -2,8 +2,8 @@
 
 import corners { Options, Tracker }
 import ./kit/patterns { blended, clouds, cover, gravel, grit }
-import ./kit/pictures { picture_of, shift }
-import ./kit/runs { chained, is_within, step, steps_through }
+import ./kit/pictures { moved, overlaid, picture_of, shift }
+import ./kit/runs { chained, first_tries, is_within, step, step_between, steps_through }
 
 // How far right each of 20 motions takes the middle. The cover is over the lowest 100 rows, and
 // `scene` is given the frame's number and a pixel.
@@ -65,4 +65,65 @@ test "a logo adds no zoom or roll to a sparse scene" {
       expect is_within(next.motion, 0.2, shift(2.0, 0.0))
     }
   }
+}
+
+// In the tests from here on, the scene moves so fast that most of its tracks need a second try.
+
+test "a scene is followed through a jolt, though a logo kept more tracks at the first try" {
+  truth = shift(66.0, 7.0)
+  (logo, scene) = (picture_of(cover), moved(gravel, truth))
+  first = overlaid(picture_of(gravel), logo, (x, y) => x < 200 and y < 200)
+  second = overlaid(scene, logo, (x, y) => x < 200 and y < 200)
+  next = step_between(first, second)
+  places = first_tries(next, first, second)
+  on_logo = next.kept(shift(0.0, 0.0), next.before).size
+  expect 2 * on_logo > places.count(place => place is not none)
+  expect is_within(next.motion, 0.1, truth)
+}
+
+test "a scene is followed through a jolt, though a still part of the frame would give a motion" {
+  truth = shift(50.0, 0.0)
+  still = picture_of(cover)
+  first = overlaid(picture_of(gravel), still, (_, y) => y < 170)
+  next = step_between(first, overlaid(moved(gravel, truth), still, (_, y) => y < 170))
+  expect 4 * next.kept(shift(0.0, 0.0), next.before).size > next.before.size
+  expect is_within(next.motion, 0.1, truth)
+}
+
+test "a pan that gathers speed behind a still logo is followed by the last frame's motion" {
+  set_time_limit(120s)
+  var tracker = Tracker.new()
+  logo = picture_of(cover)
+  for k in 0..16 {
+    scene = moved(gravel, shift(F64(-5 * k * (k + 1)), 0.0))
+    next = step(edit tracker, overlaid(scene, logo, (x, y) => x < 120 and y < 100))
+    if k == 0 { continue }
+
+    truth = shift(F64(-10 * k), 0.0)
+    due = next.due(truth, start => start.y >= 110.0)
+    expect is_within(next.motion, 0.25, truth)
+    expect due.size >= 150 and 100 * next.kept(truth, due).size >= 85 * due.size
+  }
+}
+
+// The gravel gains 10 pixels a frame, up to its top speed, behind a cover that stays put.
+fn expect_pan_followed(top_speed: Int, is_covered: fn(Int, Int) -> Bool) {
+  var tracker = Tracker.new(), left = 0
+  for k in 0..30 {
+    speed = min(10 * k, top_speed)
+    left += speed
+    picture = picture_of((x, y) => if is_covered(x, y) { cover(x, y) } else { gravel(x - left, y) })
+    next = step(edit tracker, picture)
+    expect k == 0 or is_within(next.motion, 0.1, shift(F64(speed), 0.0))
+  }
+}
+
+test "a fast pan is followed over a dashboard that fills a third of the frame" {
+  set_time_limit(120s)
+  expect_pan_followed(100, (_, y) => y >= 320)
+}
+
+test "a fast pan is followed behind a subject that fills a third of the frame" {
+  set_time_limit(120s)
+  expect_pan_followed(70, (x, y) => 160 <= x < 480 and 80 <= y < 400)
 }

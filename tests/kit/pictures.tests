@@ -88,6 +88,11 @@ pub fn pyramid_of(picture: Picture, levels: Int = 5) -> Pyramid {
   pyramid
 }
 
+// It has four corners.
+pub fn bright_square(left: Int = 10) -> Picture {
+  picture_of((x, y) => if left <= x < left + 30 and 15 <= y < 45 { 200 } else { 30 }, (64, 64))
+}
+
 // A view of the terrain, which has moved right and down by so many pixels.
 pub fn moved_terrain(shift_x: F64, shift_y: F64) -> Picture {
   draw(160, 128, (x, y) => terrain(x - shift_x, y - shift_y))

@@ -1,7 +1,11 @@
 // Runs a tracker on pictures, and measures how it fared.
 
 import corners { Area, Ending, Motion, Options, Point, Reason, Track, Tracker }
-import ./pictures { Picture, shift }
+import ../../core/follow { Lead }
+import ./pictures { Picture, pyramid_of, shift }
+
+// A point is in plain view if it's this many pixels from every border.
+const plain_view = 10.0
 
 // Whether two motions take each corner pixel of a frame to about the same place.
 pub fn is_within(found: Motion?, limit: F64, truth: Motion, size: (Int, Int) = (640, 480)) -> Bool {
@@ -104,8 +108,13 @@ pub fn Step.falsely_gone(self, truth: Motion) -> List<Track> {
   in_view.filter(was => @reason_of(was) == Reason.left_frame)
 }
 
-// A point is in plain view if it's this many pixels from every border.
-const plain_view = 10.0
+// Where the first try finds each track that's live before a step, if anywhere.
+pub fn first_tries(next: Step, first: Picture, second: Picture, levels: Int = 5) -> List<Point?> {
+  leads = next.before.map(track => Lead { start: track.position })
+  outcomes =
+    follow.follow_all(pyramid_of(first, levels), pyramid_of(second, levels), leads, Options {})
+  outcomes.map(outcome => if outcome is :moved(end) { end } else { none })
+}
 
 // The motion from before the first step to after the last. Each has to have one.
 pub fn chained(steps: [Step]) -> Motion {
