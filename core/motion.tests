@@ -55,3 +55,8 @@ test "the inverse takes each point back" (numbers: Numbers, x: i16, y: i16) {
   (u, v) = numbers.motion().apply(F64(x), F64(y))
   expect is_near(numbers.motion().inverse().apply(u, v), (F64(x), F64(y)))
 }
+
+test "turns add up without wrapping, and an inverse turns back by as much" {
+  motion = Motion.new(1.0, 3.0, 0.0, 0.0)
+  expect motion.then(motion).turn == 6.0 and motion.inverse().turn == -3.0
+}

@@ -36,6 +36,11 @@ test "no track starts in an area" {
   expect started_on(bright_square(), mask: [area(38, 16, 11, 44)]).tracks == new_tracks(all_four)
 }
 
+test "no track starts beside an area that holds just a corner's pixel" {
+  expect started_on(bright_square(), mask: [area(11, 16, 12, 17)]).tracks
+    == new_tracks([(38, 16), (11, 43), (38, 43)])
+}
+
 test "areas may overlap, and reach any distance past the frame" {
   (least, most) = each((-1_000_000_000, 1_000_000_000), (Int.min_value(), Int.max_value()))
   mask = [area(least, least, 30, 30), area(5, 5, 20, most)]
@@ -179,6 +184,26 @@ test "a dashboard that's marked late loses its motion at once, and the next one 
   _ = tracker.set_mask([area(0, 110, 640, 480)])
   expect tracker.motion is none and 4 * tracker.tracks.size < tracker.started
   expect is_within(step(edit tracker, over_dashboard(2)).motion, 0.1, shift(3.0, 2.0))
+}
+
+// With one level, only the last frame's motion can lead tracks through a move of 12 pixels.
+test "lost tracks are sought by a motion that the areas left, and not by one that they withdrew" {
+  (bottom, count, keeps_motion) = each((380, 73, false), (240, 172, true))
+  var tracker = Tracker.new(Options { levels: 1 })
+  for left in [0.0, 3.0, 9.0, 18.0, 30.0] {
+    _ = step(edit tracker, moved(gravel, shift(left, 0.0)))
+  }
+
+  _ = tracker.set_mask([area(0, 0, 640, bottom)])
+  _ = tracker.set_mask([])
+  expect tracker.tracks.size == count and (tracker.motion is not none) == keeps_motion
+
+  next = step(edit tracker, moved(gravel, shift(42.0, 0.0)))
+  if keeps_motion {
+    expect next.followed().size >= 165 and is_within(next.motion, 0.1, shift(12.0, 0.0))
+  } else {
+    expect next.endings.size == 73 and next.motion is none
+  }
 }
 
 // The same two frames, first with no areas, and then with some that are given between them.

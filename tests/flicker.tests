@@ -2,9 +2,9 @@
 
 import corners { Options }
 import math { tau }
-import ./kit/patterns { Ground, clouds, slabs }
+import ./kit/patterns { Ground, clouds, gravel, slabs }
 import ./kit/pictures { Picture, in_light, picture_of, shift }
-import ./kit/runs { Journey, final_misses, journeys_of, steps_through }
+import ./kit/runs { Journey, chained, final_misses, is_within, journeys_of, steps_through }
 
 // Shows the pictures over and over, up to the frame with that number.
 fn cycled(cycle: [Picture], last: Int, options: Options = Options {}) -> List<Journey> {
@@ -20,6 +20,14 @@ test "tracks on a still scene stay put through ten seconds of flicker" {
   expect journeys.size == 259
   expect 100 * misses.count(miss => miss <= 1.0) >= 95 * journeys.size
   expect misses.all(miss => miss <= 2.0)
+}
+
+test "tracks and the motion follow a pan through a flicker" {
+  set_time_limit(120s)
+  steps = steps_through(60, k => picture_of((x, y) => gravel(x - k, y) * (10 - k % 3) / 10))
+  due = journeys_of(steps).filter(journey => journey.start.x <= 569.0)
+  expect due.size == 312 and final_misses(due, shift(60.0, 0.0)).count(miss => miss <= 0.5) == 312
+  expect is_within(chained(steps), 0.1, shift(60.0, 0.0))
 }
 
 const lit_grounds: [Ground; 3] = [:slabs, :gravel, :terrain]

@@ -4,7 +4,7 @@ import corners { Motion, Options, Tracker }
 import ../core/agreement
 import ./kit/patterns { cover, gravel }
 import ./kit/pictures { Picture, bright_square, moved, overlaid, picture_of, shift }
-import ./kit/runs { Step, is_within, started_on, step, step_between }
+import ./kit/runs { Step, is_within, started_on, step, step_between, steps_through }
 import ./plain/tracker as plain
 
 fn expect_no_motion(tracker: Tracker) {
@@ -49,6 +49,20 @@ test "the larger of two groups gives the motion, and the other's tracks disagree
   kept = next.kept(left, on_left)
   expect on_left.size == 113 and kept.size >= 109
   expect kept.all(track => track.agreement == :disagrees)
+}
+
+test "a news ticker's tracks disagree with a still scene, and don't move it" {
+  set_time_limit(120s)
+  steps = steps_through(10, k => {
+    picture_of((x, y) => if y < 400 { gravel(x, y) } else { cover(x + 2 * k, y) })
+  })
+
+  for next in steps {
+    expect is_within(next.motion, 0.01, shift(0.0, 0.0))
+    expect next.followed().all(track => track.position.y >= 390.0 or track.agreement == :agrees)
+    on_ticker = next.followed().filter(track => track.position.y >= 410.0)
+    expect on_ticker.size >= 50 and on_ticker.all(track => track.agreement == :disagrees)
+  }
 }
 
 test "both groups agree if the distance allows it" {

@@ -1,4 +1,4 @@
-// Checks that a small thing that stays put neither takes the scene's place nor pulls its motion.
+// Checks that a small thing that stays put neither takes the scene's place nor skews its motion.
 
 import corners { Options, Tracker }
 import ./kit/patterns { blended, clouds, cover, gravel, grit }

@@ -1,7 +1,7 @@
-import corners { Ending, Frame, Options, Track, Tracker }
-import ./kit/patterns { terrain }
-import ./kit/pictures { draw, moved_terrain, noise }
-import ./kit/runs { started_on }
+import corners { Ending, Frame, Options, Point, Track, Tracker }
+import ./kit/patterns { gravel, terrain }
+import ./kit/pictures { draw, moved_terrain, noise, picture_of, shift }
+import ./kit/runs { started_on, step_between, steps_through }
 
 test "the first frame's corners become tracks, numbered from 1" {
   picture = moved_terrain(0.0, 0.0)
@@ -19,6 +19,16 @@ test "nothing moves, starts or ends in a still scene" {
   for _ in 0..3 { expect tracker.advance(picture.frame()).is_empty() }
   expect tracker.tracks
     == first.map(track => Track { ..track, previous: track.position, age: 3, agreement: :agrees })
+}
+
+test "a still scene is followed exactly, even if no error at all is allowed" {
+  exact = Options { max_return_error: 0.0, max_motion_error: 0.0 }
+  for next in steps_through(4, _ => picture_of(gravel), exact) {
+    expect next.before.size == 347 and next.endings.is_empty() and next.motion == shift(0.0, 0.0)
+    expect next.after == next.before.map(was => {
+      Track { ..was, previous: was.position, age: was.age + 1, agreement: :agrees }
+    })
+  }
 }
 
 test "in a pan, tracks end only by leaving, and new ones fill the other side" {
@@ -43,6 +53,14 @@ test "a blank frame ends every track at once, and the next picture gets new numb
 
   expect tracker.advance(picture.frame()).is_empty()
   expect tracker.tracks == first.map(track => Track { ..track, number: track.number + first.size })
+}
+
+test "a speck that's too faint to follow ends as featureless, and a new track starts there at once" {
+  speck = picture_of((x, y) => if (x, y) == (32, 32) { 103 } else { 100 }, (64, 64))
+  next = step_between(speck, speck, Options { min_score: 0.001 })
+  first = Track { number: 1, position: Point { x: 31.0, y: 31.0 }, previous: none, age: 0 }
+  expect next.before == [first] and next.endings == [Ending { track: first, reason: :featureless }]
+  expect next.after == [Track { ..first, number: 2 }]
 }
 
 test "an area is filled in the frame in which it's uncovered" {
