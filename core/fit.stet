@@ -18,71 +18,179 @@ const close = 0.25
 // groups closely, but not as well as this.
 const exact = 0.03
 
-// If a quarter of the moves are in a group, no pair comes from it once in 15 million times.
-const pair_count = 256
-
-// How many moves each pair's motion is tried on.
-const sample_size = 128
-
 // A group that's large enough to give a motion is among the first few that are found.
 const max_groups = 8
 
-// If the likeliest group has fewer moves than this, the rest are scattered, and the next group has
-// to start with a longer reach.
+// If the likeliest group has fewer moves than this, the rest are scattered. The next group then
+// starts with `widening` times its reach, so that they're gathered before the groups run out.
 const few = 8
-
-// The best of many guesses fits a few moves by luck, so its group is taken to have one more move,
-// which misses by this many pixels.
-const luck = 0.1
-
-// A scattered group's reach about doubles each time that it's fitted.
-const max_refits = 12
+const widening = 4.0
 
 // No group reaches farther than `distance`. Any one move is a group.
 pub fn largest_group(moves: [Move], distance: Distance) -> Motion? {
   claim never panics
   claim terminates
 
-  var rest = copy moves, taken = List<Move>(), first_reach = exact
-  var best: Group? = none, best_count = 0
-  leeway = min(close, distance)
-  for round in 0..=max_groups {
-    if rest.size <= best_count { break }
+  var pool = Pool { left: copy moves, taken: [], leeway: min(close, distance) }
+  var best: Group? = none, first_reach = exact
 
-    // What stands still goes first, so that a logo is never fitted together with a slow pan.
-    found = if round == 0 {
-      standing_still.refitted(rest, exact, 0.0, distance)
-    } else {
-      next_group(rest, first_reach, distance)
-    }
+  // What stands still goes first, so that a logo is never fitted together with a slow pan.
+  if still_fit(moves, distance) is some(fit) { best = pool.take_out(fit) }
 
-    (guess, reach) = found else continue
-    var group = Group { guess, backers: taken.filter(move => guess.fits(move, leeway)) }
-    group.backers.reserve(rest.size)
-    taken.reserve(rest.size)
-    before = rest.size
-    rest.retain(move => {
-      if guess.fits(move, max(reach, leeway)) { group.backers.push(move) }
-      if guess.fits(move, reach) { taken.push(move) }
-      not guess.fits(move, reach)
-    })
+  for _ in 0..max_groups {
+    if pool.left.size <= (best?.size else 0) { break }
 
-    count = before - rest.size
-    if round > 0 and count < few { first_reach = min(4.0 * reach, distance) }
-    if best is not some(other) or group.votes_against(other) > other.votes_against(group) {
-      (best, best_count) = (group, count)
-    }
+    fit = likeliest_fit(pool.left, first_reach, distance) else break
+    group = pool.take_out(fit)
+    if group.size < few { first_reach = min(widening * fit.reach, distance) }
+    if best is not some(other) or group.outvotes(other) { best = group }
   }
 
   (try best).guess.motion()
 }
 
-// Its backers are its own moves, and any others that it fits closely. That's because one thing's
-// moves can fall into several groups, as when each kind of corner on it is off in its own way.
-type Group { guess: Guess, backers: List<Move> }
+// The moves that are in no group yet, and those that are. Any move backs a group that fits it to
+// within `leeway`.
+type Pool { left: List<Move>, taken: List<Move>, leeway: F64 }
 
+// Makes a group of the moves that are left within a fit's reach.
+fn Pool.take_out(edit self, fit: Fit) -> Group {
+  claim never panics
+
+  own = @left.filter(move => fit.holds(move))
+  @left.retain(move => not fit.holds(move))
+  others = (@left + @taken).filter(move => fit.guess.fits(move, @leeway))
+  @taken.extend(own)
+  Group { guess: fit.guess, size: own.size, backers: own + others }
+}
+
+// `size` counts its own moves. Its backers are those, and any others that it fits closely. That's
+// because one thing's moves can fall into several groups, as when each kind of corner on it is off
+// in its own way.
+type Group { guess: Guess, size: Size, backers: List<Move> }
+
+fn Group.outvotes(self, other: Group) -> Bool { @votes_against(other) > other.votes_against(self) }
+
+// A backer only votes for it if the other group doesn't fit that move better.
 fn Group.votes_against(self, other: Group) -> Int {
   @backers.count(move => @guess.squared_miss(move) <= other.guess.squared_miss(move))
+}
+
+// A guess, and the most that a move can miss it by and still be in its group.
+type Fit { guess: Guess, reach: F64 }
+
+inline fn Fit.holds(self, move: Move) -> Bool { @guess.fits(move, @reach) }
+
+// A group reaches this many times as far as its moves typically miss, which takes in nearly all.
+const reach_in_misses = 3.0
+
+// The best of many guesses fits a few moves by luck, so its group is taken to have one more move,
+// which misses by this many pixels.
+const luck = 0.1
+
+// Standing still is a single guess, so it owes nothing to luck.
+fn still_fit(moves: [Move], distance: Distance) -> Fit? {
+  claim never panics
+
+  Fit { guess: standing_still, reach: exact }.settled(moves, 0.0, distance)
+}
+
+fn likeliest_fit(moves: [Move], first_reach: F64, distance: Distance) -> Fit? {
+  proved require moves.size > 0
+  claim never panics
+
+  first = Fit { guess: likeliest_guess(moves, exact), reach: first_reach }
+  fit = try first.settled(moves, luck, distance)
+  if fit.reach <= close { return fit }
+
+  // Exact fits say little about moves that are so scattered, so the guess may have joined two
+  // groups. This starts again, and favors a guess that misses by half as much.
+  typical_miss = fit.reach / reach_in_misses
+  second = Fit { guess: likeliest_guess(moves, typical_miss / 2.0), reach: typical_miss }
+  second.settled(moves, luck, distance)
+}
+
+// A scattered group's reach about doubles each time that it's fitted.
+const max_refits = 12
+
+// A group has settled once its size changes by under one move in this many. Fitting it again would
+// take time, and change little.
+const settled_ratio = 50
+
+// Fits the guess to the moves that are within reach, and the reach to how far those miss, until
+// hardly any join or leave. The reach ends up at most `distance`. It's none if no move is within
+// reach at first.
+fn Fit.settled(self, moves: [Move], extra_miss: F64, distance: Distance) -> Fit? {
+  claim never panics
+
+  var fit = self, count = 0, held = List<Move>()
+  held.reserve(moves.size)
+  for _ in 0..max_refits {
+    held.clear()
+    for move in moves {
+      if fit.holds(move) { held.push(move) }
+    }
+
+    if held.is_empty() or held.size == count { break }
+    is_settled = (held.size - count).abs() < count / settled_ratio
+    guess = Guess.through(held)
+    reach = min(max(reach_in_misses * guess.typical_miss(held, extra_miss), exact), distance)
+    (fit, count) = (Fit { guess, reach }, held.size)
+    if is_settled { break }
+  }
+
+  if count == 0 { none } else { fit }
+}
+
+// If a quarter of the moves are in a group, no pair comes from it once in 15 million times.
+const pair_count = 256
+
+// It's about as safe to stop once this many of the pairs should have come from the best guess's
+// group, since a larger group would have given more.
+const enough_pairs = 16.0
+
+// How many moves each pair's motion is tried on.
+const sample_size = 128
+
+// Of the motions through some pairs of moves, the one that the most moves fit best. A move that
+// misses by `half_miss` counts for half.
+fn likeliest_guess(moves: [Move], half_miss: F64) -> Guess {
+  proved require moves.size > 0
+  claim never panics
+
+  // The seed is fixed, so that the answer is the same on every run.
+  var rng = random.new(1)
+  sample = if moves.size <= sample_size {
+    copy moves
+  } else {
+    List.filled_by(sample_size, _ => moves[rng.below(moves.size)])
+  }
+
+  var best = Guess.through(moves[..1]), best_score = 0.0
+  for tried in 0..pair_count {
+    share = best_score / F64(sample.size)
+    if F64(tried) * share * share > enough_pairs { break }
+
+    guess = Guess.through([moves[rng.below(moves.size)], moves[rng.below(moves.size)]])
+    var score = -guess.penalty()
+    for move in sample {
+      score += 1.0 / (1.0 + guess.squared_miss(move) / (half_miss * half_miss))
+    }
+
+    if score > best_score { (best, best_score) = (guess, score) }
+  }
+
+  best
+}
+
+// Any two moves fit some motion, so one with a strong turn or zoom needs a third to back it. A
+// camera seldom turns or zooms by a tenth in one frame, so that much costs a guess one move. At the
+// most, a pair counts for less than a lone shift does, and three moves still count for more.
+const penalty_rate = 10.0
+const max_penalty = 1.5
+
+fn Guess.penalty(self) -> F64 {
+  min(penalty_rate * ((@along - 1.0).abs() + @across.abs()), max_penalty)
 }
 
 // A motion in a form that needs no sines. `along` and `across` are its scale times the cosine and
@@ -102,6 +210,14 @@ inline fn Guess.squared_miss(self, move: Move) -> F64 {
 }
 
 inline fn Guess.fits(self, move: Move, reach: F64) -> Bool { @squared_miss(move) <= reach * reach }
+
+// The root mean square of the misses, and of one extra. Any two moves fit some motion, so two of
+// them don't count.
+fn Guess.typical_miss(self, moves: [Move], extra_miss: F64) -> F64 {
+  var squares = extra_miss * extra_miss
+  for move in moves { squares += @squared_miss(move) }
+  (squares / F64(max(moves.size - 1, 1))).sqrt()
+}
 
 // The least-squares fit. It's only a shift if the moves all start at one point.
 fn Guess.through(moves: [Move]) -> Guess {
@@ -128,85 +244,4 @@ fn Guess.through(moves: [Move]) -> Guess {
     shift_x: to_x - (along * from_x - across * from_y),
     shift_y: to_y - (across * from_x + along * from_y),
   }
-}
-
-// The likeliest group's guess, and its reach.
-fn next_group(moves: [Move], first_reach: F64, distance: Distance) -> (Guess, F64)? {
-  proved require moves.size > 0
-  claim never panics
-
-  (guess, reach) = try likeliest(moves, exact).refitted(moves, first_reach, luck, distance)
-  if reach <= close { return (guess, reach) }
-
-  // Exact fits say little about moves that are so scattered, so the guess may have joined two
-  // groups.
-  likeliest(moves, reach / 6.0).refitted(moves, reach / 3.0, luck, distance)
-}
-
-// Of the motions through some pairs of moves, the one that the most moves fit best. A move that
-// misses by `half_miss` counts for half.
-fn likeliest(moves: [Move], half_miss: F64) -> Guess {
-  proved require moves.size > 0
-  claim never panics
-
-  // The seed is fixed, so that the answer is the same on every run.
-  var rng = random.new(1)
-  sample = if moves.size <= sample_size {
-    copy moves
-  } else {
-    List.filled_by(sample_size, _ => moves[rng.below(moves.size)])
-  }
-
-  var best = Guess.through(moves[..1]), best_score = 0.0
-  for tried in 0..pair_count {
-    // The larger a group is, the sooner a pair comes from it.
-    share = best_score / F64(sample.size)
-    if F64(tried) * share * share > 16.0 { break }
-
-    guess = Guess.through([moves[rng.below(moves.size)], moves[rng.below(moves.size)]])
-
-    // Any two moves fit some motion, so one with a strong turn or zoom needs a third to back it.
-    var score = -min(10.0 * ((guess.along - 1.0).abs() + guess.across.abs()), 1.5)
-    for move in sample {
-      score += 1.0 / (1.0 + guess.squared_miss(move) / (half_miss * half_miss))
-    }
-
-    if score > best_score { (best, best_score) = (guess, score) }
-  }
-
-  best
-}
-
-// Fits a guess to the moves that are within its reach, until hardly any join or leave, and returns
-// it with that reach. The reach is three times their typical miss, and at most `distance`. It's
-// none if no move is within its first reach.
-fn Guess.refitted(
-  self,
-  moves: [Move],
-  first_reach: F64,
-  extra_miss: F64,
-  distance: Distance,
-) -> (Guess, F64)? {
-  claim never panics
-
-  var guess = self, reach = first_reach, count = 0, group = List<Move>()
-  group.reserve(moves.size)
-  for _ in 0..max_refits {
-    group.clear()
-    for move in moves {
-      if guess.fits(move, reach) { group.push(move) }
-    }
-
-    if group.is_empty() or group.size == count { break }
-    is_settled = (group.size - count).abs() < count / 50
-    (guess, count) = (Guess.through(group), group.size)
-
-    // Any two moves fit some motion, so only the others and the extra one count.
-    var squares = extra_miss * extra_miss
-    for move in group { squares += guess.squared_miss(move) }
-    reach = min(max(3.0 * (squares / F64(max(count - 1, 1))).sqrt(), exact), distance)
-    if is_settled { break }
-  }
-
-  if count == 0 { none } else { (guess, reach) }
 }

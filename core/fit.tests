@@ -55,7 +55,7 @@ type Percent = Int where 0 <= it <= 90
 type Count = Int where 40 <= it <= 600
 
 // Two groups that are as close as 1.1 pixels, the second with so many percent of the first's moves.
-test "a smaller group and strays have no pull" (
+test "a smaller group and strays have no effect on the motion" (
   seed: u16,
   count: Count,
   rival: Percent,
