@@ -2,15 +2,14 @@
 
 pub module
 
-import ./core/agreement
 import ./core/area
-import ./core/follow
 import ./core/frame
 import ./core/motion
 import ./core/options as settings
 import ./core/score
 import ./core/select
 import ./core/spacing { Grid }
+import ./core/track
 import ./core/tracker
 
 pub type Frame = frame.Frame
@@ -20,10 +19,10 @@ pub type Corner = select.Corner
 pub type Options = settings.Options
 
 pub type Tracker = tracker.Tracker
-pub type Track = tracker.Track
-pub type Ending = tracker.Ending
-pub type Reason = follow.Reason
-pub type Agreement = agreement.Agreement
+pub type Track = track.Track
+pub type Ending = track.Ending
+pub type Reason = track.Reason
+pub type Agreement = track.Agreement
 pub type Area = area.Area
 
 pub type Motion = motion.Motion

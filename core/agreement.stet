@@ -3,10 +3,7 @@
 import ./fit { Move }
 import ./motion { Motion }
 import ./options { Distance }
-import ./tracker { Track }
-
-// Whether a track moved with the scene. It's `unjudged` if it's new, or there's no motion.
-pub type Agreement = agrees | disagrees | unjudged
+import ./track { Agreement, Track }
 
 // The motion of the largest group of the live tracks, if at least 8 agree with it, and they're at
 // least a quarter of those that were live in the frame before.

@@ -3,14 +3,14 @@
 import parallel
 import ./fit { Move }
 import ./flow { are_alike, finest_of }
-import ./follow { Lead, Reason, is_in_frame }
+import ./follow { Lead, is_in_frame }
 import ./frame { Point }
 import ./lanes { Pair }
 import ./look { Likeness, Look, is_in_view }
 import ./motion { Motion }
 import ./options { Options }
 import ./pyramid { Pyramid }
-import ./tracker { Track }
+import ./track { Reason, Track }
 
 // A track that's found has passed every check but the one for crowding. If it's altered, it needs a
 // new look.

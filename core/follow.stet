@@ -7,18 +7,8 @@ import ./look { Pull }
 import ./options { Options }
 import ./planes { around, is_inside }
 import ./pyramid { Level, Pyramid }
+import ./track { Reason }
 import ./window { Windows }
-
-// Why a track ended.
-pub type Reason =
-  | left_frame     // It came within 7.5 pixels of the border, or went past it.
-  | featureless    // What's around it had become too flat, or just an edge.
-  | failed_return  // Tracking it backward didn't lead to near where it started.
-  | changed        // It doesn't look as it did, as when something covers it or the light jumps.
-  | crowded        // It came closer to an older track than half the minimum spacing.
-  | resized        // The frames changed size.
-  | stopped        // The caller ended it.
-  | masked         // It's in an area that the caller has marked.
 
 pub type Outcome = moved(Point) | lost(Reason)
 

@@ -1,10 +1,10 @@
 // Keeps numbered tracks from one frame to the next.
 
-import ./agreement { Agreement }
+import ./agreement
 import ./area { Area, is_in_any }
 import ./fate { Fate, Retry }
 import ./flow { are_alike, finest_of }
-import ./follow { Reason, is_in_frame }
+import ./follow { is_in_frame }
 import ./frame { Frame, Point, Side }
 import ./look { Look, is_in_view }
 import ./motion { Motion }
@@ -12,19 +12,7 @@ import ./options { Options }
 import ./pyramid { Pyramid }
 import ./select { Corner }
 import ./spacing { Grid }
-
-pub data Track {
-  number: Int,       // Tracks are numbered from 1, in the order that they start.
-  position: Point,   // Where it is in the latest frame.
-  previous: Point?,  // Where it was in the frame before, or none if it's new.
-  age: Int,          // How many frames it has been followed into, which is 0 if it's new.
-
-  // Whether the scene's motion takes `previous` to near `position`.
-  agreement: Agreement = :unjudged,
-}
-
-// `track` is as it was in the last frame in which it was live.
-pub data Ending { track: Track, reason: Reason }
+import ./track { Ending, Reason, Track }
 
 // It can't be copied, since a copy would hand out the same numbers again.
 pub unique type Tracker {
