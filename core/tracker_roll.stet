@@ -17,10 +17,7 @@ fn Tracker.roll_call(self, fates: [Fate], edit taken: Grid) -> Roll {
   proved require fates.size == @tracks.size, taken.max_distance == @options.min_spacing
   proved require are_found_in_view(@latest, fates)
   claim never panics except [count_is_full]
-  claim @has_called(fates, @tracks.size, result.live, result.sources, result.endings)
-  claim are_judged(result.live, result.motion, @tracks.size, @options.max_motion_error)
-  claim identical(taken.points, positions(result.live))
-    and taken.max_distance == old taken.max_distance
+  claim @is_roll_of(fates, result, taken)
 
   // Without this limit, a scene that keeps shrinking would pile up tracks without end. It's well
   // under the spacing, so that new neighbors don't end each other as soon as they move.

@@ -48,6 +48,14 @@ spec fn Tracker.has_tried(self, retries: [Retry], fates: [Fate]) -> Bool {
   }
 }
 
+// The roll is what the fates call for, and `taken` has just its live tracks' positions.
+spec fn Tracker.is_roll_of(self, fates: [Fate], roll: Roll, taken: Grid) -> Bool {
+  @has_called(fates, @tracks.size, roll.live, roll.sources, roll.endings)
+    and are_judged(roll.live, roll.motion, @tracks.size, @options.max_motion_error)
+    and identical(taken.points, positions(roll.live))
+    and taken.max_distance == @options.min_spacing
+}
+
 // Each of the first `count` tracks is live or has ended, as its fate and the older ones call for.
 spec fn Tracker.has_called(
   self,

@@ -1,4 +1,7 @@
 // Follows the live tracks into a new frame, and decides which second tries the lost ones get.
+//
+// A lost track is first sought by the motion of the tracks that were found. While the scene's
+// motion is then in doubt, it's sought by a rival group's, and lastly by the last frame's.
 
 part of tracker
 
@@ -26,19 +29,19 @@ fn Tracker.follow_tracks(edit self, edit taken: Grid) -> List<Ending> {
   leads = fate.first_leads(@earlier, @tracks, @looks, @options)
   var fates = fate.seek_all(@earlier, @latest, leads, @looks, @options), retries = List<Retry>()
   first = fate.first_hint(starts, fates)
-  if first is some(hint) { @try_again(hint, edit fates, edit retries) }
+  var roll = match first {
+    some(hint) => @try_again(hint, edit fates, edit retries, edit taken)
+    none => @roll_call(fates, edit taken)
+  }
 
-  var roll = @roll_call(fates, edit taken)
   if roll.is_in_doubt(@tracks.size)
       and first is some(hint)
       and fate.rival_hint(starts, fates, hint) is some(rival) {
-    @try_again(rival, edit fates, edit retries)
-    roll = @roll_call(fates, edit taken)
+    roll = @try_again(rival, edit fates, edit retries, edit taken)
   }
 
   if roll.is_in_doubt(@tracks.size) and @motion is some(last) {
-    @try_again(last, edit fates, edit retries)
-    roll = @roll_call(fates, edit taken)
+    roll = @try_again(last, edit fates, edit retries, edit taken)
   }
 
   Roll { live, sources, endings, motion } = take roll
@@ -49,14 +52,23 @@ fn Tracker.follow_tracks(edit self, edit taken: Grid) -> List<Ending> {
   endings
 }
 
-fn Tracker.try_again(self, hint: Motion, edit fates: [Fate], edit retries: List<Retry>) {
-  proved require are_alike(@earlier.levels, @latest.levels), fates.size == @tracks.size
-  claim never panics
-  claim if @has_tried(old retries, old fates) { @has_tried(retries, fates) }
+// Seeks the lost tracks where the hint takes them, and then calls the roll.
+fn Tracker.try_again(
+  self,
+  hint: Motion,
+  edit fates: [Fate],
+  edit retries: List<Retry>,
+  edit taken: Grid,
+) -> Roll {
+  proved require are_alike(@earlier.levels, @latest.levels), @has_tried(retries, fates)
+  proved require taken.max_distance == @options.min_spacing
+  claim never panics except [count_is_full]
+  claim @has_tried(retries, fates) and @is_roll_of(fates, result, taken)
   claim retries.size == (old retries).size + 1
     and identical(retries[..retries.size - 1], old retries)
   claim identical(retries[retries.size - 1].hint, hint)
 
   starts = @tracks.map(track => track.position)
   retries.push(fate.try_again(@earlier, @latest, starts, @looks, @options, hint, edit fates))
+  @roll_call(fates, edit taken)
 }
