@@ -1,4 +1,10 @@
 // Seeks each track in the next frame, and seeks a lost one again where a motion would take it.
+//
+// A try's result is built up in three stages, each of which adds checks to the one before:
+//
+// - A `flow.Search` is where one search of the pixels led, in either direction.
+// - A `follow.Outcome` also has the search back, and the comparison with the last frame.
+// - A `Fate` also has the comparison with the track's look.
 
 import parallel
 import ./fit { Move }
@@ -12,9 +18,12 @@ import ./options { Options }
 import ./pyramid { Pyramid }
 import ./track { Reason, Track }
 
-// A track that's found has passed every check but the one for crowding. If it's altered, it needs a
-// new look.
-pub type Fate = found(place: Point, is_altered: Bool) | lost(Reason)
+// A track that's found has passed every check of the pixels. The roll call can still end it, if
+// it's in a marked area or is crowded.
+pub type Fate = found(place: Point, next_look: NextLook) | lost(Reason)
+
+// A track gets a new look if what it's on has been `altered`.
+pub type NextLook = same_look | new_look
 
 // Moves that miss a motion by less than this are one group, whatever the caller counts as agreeing.
 const together = 1.0
@@ -93,8 +102,8 @@ pub fn seek_all(
   outcomes = follow.follow_all(earlier, later, leads, options)
   parallel.filled_by(outcomes.size, at => match outcomes[at] {
     :moved(end) => match looks[at].compare(later.levels[0], end, options.min_similarity) {
-      :same => Fate.found(end, false)
-      :altered => :found(end, true)
+      :same => Fate.found(end, :same_look)
+      :altered => :found(end, :new_look)
       :other => :lost(:changed)
     }
     :lost(reason) => :lost(reason)
@@ -249,9 +258,9 @@ pub spec fn of_tries(
     identical(result, of_try(earlier, later, lead_of(start, retry.hint), look, options))
   }
 
-  claim if result is :found(end, is_altered) {
+  claim if result is :found(end, next_look) {
     tracks_back_at_some_try(earlier, later, start, end, options.max_return_error, retries)
-      and has_passed(later, look, end, is_altered, options.min_similarity)
+      and has_passed(later, look, end, next_look, options.min_similarity)
   }
 
   claim if never_returns(earlier, later, lead, options.max_return_error, retries) {
@@ -290,10 +299,10 @@ pub spec fn of_try(
 ) -> Fate {
   opaque
 
-  claim if result is :found(end, is_altered) {
+  claim if result is :found(end, next_look) {
     follow.tracks_back(earlier, later, lead, end, options.max_return_error)
       and follow.returns_home(earlier, later, lead, options.max_return_error)
-      and has_passed(later, look, end, is_altered, options.min_similarity)
+      and has_passed(later, look, end, next_look, options.min_similarity)
   }
 
   claim (result is :lost(:failed_return))
@@ -301,8 +310,8 @@ pub spec fn of_try(
 
   match follow.outcome_of(earlier, later, lead, options) {
     :moved(end) => match likeness_in(later, look, end, options.min_similarity) {
-      :same => :found(end, false)
-      :altered => :found(end, true)
+      :same => :found(end, :same_look)
+      :altered => :found(end, :new_look)
       :other => :lost(:changed)
     }
     :lost(reason) => :lost(reason)
@@ -314,12 +323,13 @@ pub spec fn has_passed(
   later: Pyramid,
   look: Look,
   place: Point,
-  is_altered: Bool,
+  next_look: NextLook,
   min_similarity: F64,
 ) -> Bool {
   is_in_frame(later, place)
     and is_in_view(finest_of(later.levels), place)
-    and likeness_in(later, look, place, min_similarity) == if is_altered { :altered } else { :same }
+    and likeness_in(later, look, place, min_similarity)
+      == if next_look == :new_look { :altered } else { :same }
 }
 
 // The search back from `end` came to near `start`, with no hint or with that of some retry.

@@ -40,6 +40,7 @@ const max_near_mismatch = 2.0
 // A match is clearly better than one that has this many times its mismatch.
 const clear_lead = 8.0
 
+// Where a search led. follow.stet decides whether to believe it.
 pub type Search = found(Point) | left_frame | featureless
 
 pub type Searches { pub readonly ends: Pairs, pub readonly found: Lanes, featureless: Lanes }

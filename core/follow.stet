@@ -10,6 +10,8 @@ import ./pyramid { Level, Pyramid }
 import ./track { Reason }
 import ./window { Windows }
 
+// What the searches ahead and back come to. fate.stet then compares a track's look with where it
+// moved.
 pub type Outcome = moved(Point) | lost(Reason)
 
 // A point to follow, and how far it's expected to have moved. What's sought is the place that it's
@@ -139,12 +141,12 @@ pub fn follow_all(
 
   // The sort leaves no point out, so each gets an outcome.
   prove every at in 0..leads.size { order.has(at) }
-  var sorted = List.filled(leads.size, Outcome.lost(:stopped))
+  var sorted: List<Outcome?> = List.filled(leads.size, none)
 
   // A few points go in smaller batches, or one core would get them all.
   sorted.parallel_chunks((leads.size / 16).clamp(4, lanes.count), (first, edit batch) => {
     invariant every rank in 0..min(first, leads.size) {
-      identical(sorted[rank], outcome_of(earlier, later, leads[order[rank]], options))
+      identical(sorted[rank], some(outcome_of(earlier, later, leads[order[rank]], options)))
     }
 
     follow_batch(earlier, later, leads, order[first..][..batch.size], options, edit batch)
@@ -153,13 +155,13 @@ pub fn follow_all(
   var outcomes = copy sorted
   for rank, at in order {
     invariant every done in order[..rank] {
-      identical(outcomes[done], outcome_of(earlier, later, leads[done], options))
+      identical(outcomes[done], some(outcome_of(earlier, later, leads[done], options)))
     }
 
     outcomes[at] = sorted[rank]
   }
 
-  outcomes
+  outcomes.map(outcome => outcome else panic("every point is in a batch"))
 }
 
 simd fn follow_batch(
@@ -168,14 +170,14 @@ simd fn follow_batch(
   leads: [Lead],
   picks: [Int],
   options: Options,
-  edit outcomes: [Outcome],
+  edit outcomes: [Outcome?],
 ) {
   proved require picks.size == outcomes.size, picks.size <= lanes.count
   proved require every at in picks { 0 <= at < leads.size }
   proved require can_follow(earlier, later, leads)
   claim never panics
   claim every k, at in picks {
-    identical(outcomes[k], outcome_of(earlier, later, leads[at], options))
+    identical(outcomes[k], some(outcome_of(earlier, later, leads[at], options)))
   }
 
   var starts = Pairs {}
@@ -205,7 +207,7 @@ simd fn follow_batch(
   staying = flow.still_in_view(earlier, later, starts, leaving, edit windows)
   for k, at in picks {
     invariant every j in 0..k {
-      identical(outcomes[j], outcome_of(earlier, later, leads[picks[j]], options))
+      identical(outcomes[j], some(outcome_of(earlier, later, leads[picks[j]], options)))
     }
 
     prove has(staying, k)
@@ -217,7 +219,7 @@ simd fn follow_batch(
       judge(leads[at].start, ahead.at(k), back.at(k), similarities[k], options)
     }
 
-    prove identical(outcomes[k], outcome_of(earlier, later, leads[at], options)) by {
+    prove identical(outcomes[k], some(outcome_of(earlier, later, leads[at], options))) by {
       unfold outcome_of(earlier, later, leads[at], options)
     }
   }

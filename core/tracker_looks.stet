@@ -30,7 +30,7 @@ fn keep_looks(edit looks: List<Frozen<Look>>, sources: [Int], fates: [Fate], lat
     invariant every i in j..sources.size { identical(looks[sources[i]], (old looks)[sources[i]]) }
 
     looks.swap(j, at)
-    if fates[at] is :found(place, true) { looks[j] = look_at(latest, place) }
+    if fates[at] is :found(place, :new_look) { looks[j] = look_at(latest, place) }
   }
 
   looks.truncate(sources.size)

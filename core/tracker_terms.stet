@@ -89,13 +89,13 @@ spec fn are_rising(indexes: [Int], end: Int) -> Bool {
   }
 }
 
-spec fn is_where_found(was: Track, outcome: Fate, track: Track) -> Bool {
-  continues(was, track) and outcome is :found(end, _) and identical(end, track.position)
+spec fn is_where_found(was: Track, its_fate: Fate, track: Track) -> Bool {
+  continues(was, track) and its_fate is :found(end, _) and identical(end, track.position)
 }
 
 // A track only has a new look if it's altered.
-spec fn is_next_look(latest: Pyramid, old_look: Look, outcome: Fate, look: Look) -> Bool {
-  if outcome is :found(end, true) {
+spec fn is_next_look(latest: Pyramid, old_look: Look, its_fate: Fate, look: Look) -> Bool {
+  if its_fate is :found(end, :new_look) {
     is_look_at(latest, end, look)
   } else {
     identical(look, old_look)
@@ -103,8 +103,8 @@ spec fn is_next_look(latest: Pyramid, old_look: Look, outcome: Fate, look: Look)
 }
 
 spec fn are_found_in_view(latest: Pyramid, fates: [Fate]) -> Bool {
-  every outcome in fates {
-    if outcome is :found(end, _) {
+  every its_fate in fates {
+    if its_fate is :found(end, _) {
       is_in_frame(latest, end) and is_in_view(finest_of(latest.levels), end)
     }
   }
@@ -131,12 +131,12 @@ spec fn Tracker.explains(self, before: [Track], looks: [Frozen<Look>], ending: E
 // of an older, live track.
 spec fn is_explained(
   ending: Ending,
-  outcome: Fate,
+  its_fate: Fate,
   live: [Track],
   mask: [Area],
   spacing: Side,
 ) -> Bool {
-  match outcome {
+  match its_fate {
     :lost(reason) => ending.reason == reason
     :found(end, _) if is_in_any(mask, end) => ending.reason == :masked
     :found(end, _) => ending.reason == :crowded and any older in live {
