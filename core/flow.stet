@@ -665,10 +665,7 @@ simd fn refine(
     if moving == 0 or number == max_steps { break }
 
     // A change of light shifts a plain match a little. That only matters in the frame itself.
-    match pass {
-      :coarse => windows.compare(level, there, moving, :step)
-      :fine => windows.compare_in_own_light(level, there, moving)
-    }
+    windows.compare(level, there, moving, if pass is :fine { :step_in_own_light } else { :step })
   }
 
   Matches { shifts, found }

@@ -1,12 +1,12 @@
 // The 16 by 16 samples around a point, and the sums that compare them with another frame's.
 
-part patch_proof
+part patch_light, patch_proof
 
 import ./planes { Plane, Square, is_dot }
 import ./pyramid { Level }
 import ./rows {
-  Block, Pixels, Rows, Weights, add_products, are_sums, blend_across, depth, holds, minus, no_sums,
-  ones, small_total, totals, weights,
+  Block, Pixels, Rows, Sums, Weights, add_products, are_sums, blend_across, depth, holds, minus,
+  no_sums, ones, small_total, totals, weights,
 }
 
 // Where a patch's top left sample is, in 256ths of a pixel.
@@ -50,16 +50,27 @@ pub const blank = Patch {
   down: [[0; 32]; depth],
 }
 
-// Returns the sums of the slopes' products, and of each slope by itself.
-pub inline fn Patch.load(edit self, level: Level, spot: Spot) -> ([F64; 4], F64) {
+// A patch's slopes in brief: their means, and the sums of their products once the means are taken
+// away. That makes a match blind to a change in the overall brightness.
+pub data Moments { mean_across: F64, mean_down: F64, xx: F64, xy: F64, yy: F64 }
+
+pub spec fn Moments.are_of(self, square: Square) -> Bool {
+  identical(@mean_across, square.mean_across())
+    and identical(@mean_down, square.mean_down())
+    and identical(@xx, square.xx())
+    and identical(@xy, square.xy())
+    and identical(@yy, square.yy())
+}
+
+// Takes the samples at a spot.
+pub inline fn Patch.load(edit self, level: Level, spot: Spot) -> Moments {
   spec square = spot.in_level(level)
   spec x = Plane.across(square)
   spec y = Plane.down(square)
   require spot.is_near(level)
   claim never panics
   claim identical(@square, square)
-  claim is_dot(result.0[0], x, x) and is_dot(result.0[1], x, y) and is_dot(result.0[2], y, y)
-  claim is_dot(result.0[3], x, :one) and is_dot(result.1, y, :one)
+  claim result.are_of(square)
 
   block = Block<depth + 3>.new(level, (spot.left >> 8) - 1, (spot.top >> 8) - 1)
   var xx = no_sums, xy = no_sums, yy = no_sums, sum_x = no_sums, sum_y = no_sums
@@ -125,7 +136,15 @@ pub inline fn Patch.load(edit self, level: Level, spot: Spot) -> ([F64; 4], F64)
   })
 
   @square = proof_only(square)
-  (totals(xx, xy, yy, sum_x), F64(small_total(sum_y)))
+  [total_xx, total_xy, total_yy, total_x] = totals(xx, xy, yy, sum_x)
+  (mean_across, mean_down) = (total_x / rows.area, F64(small_total(sum_y)) / rows.area)
+  Moments {
+    mean_across,
+    mean_down,
+    xx: total_xx - rows.area * mean_across * mean_across,
+    xy: total_xy - rows.area * mean_across * mean_down,
+    yy: total_yy - rows.area * mean_down * mean_down,
+  }
 }
 
 // The columns that are one after those of `left`, and one before those of `right`.
@@ -142,34 +161,64 @@ inline fn between(left: Rows, right: Rows) -> Rows {
   middle
 }
 
-// The sums of a patch's errors against a level: times each slope, by themselves and squared.
-pub type Errors = [F64; 4]
+// The sums of a window's samples, or of its errors: times each of a patch's slopes, by themselves
+// and squared.
+pub data Totals { by_across: F64 = 0.0, by_down: F64 = 0.0, sum: F64 = 0.0, squares: F64 = 0.0 }
 
-// The sums that aren't wanted are left at 0.
-pub inline fn Patch.errors(
-  self,
-  level: Level,
-  spot: Spot,
-  wants_slopes: Bool,
-  wants_squares: Bool,
-) -> Errors {
+inline fn Totals.of(by_across: Sums, by_down: Sums, sum: Sums, squares: Sums) -> Totals {
+  proved require rows.can_pair(by_across), rows.can_pair(by_down)
+  proved require rows.can_pair(sum), rows.can_pair(squares)
+
+  [first, second, third, fourth] = totals(by_across, by_down, sum, squares)
+  Totals { by_across: first, by_down: second, sum: third, squares: fourth }
+}
+
+// The sum of the squares, once the mean is taken away.
+pub inline fn Totals.spread(self) -> F64 { @squares - @sum * @sum / rows.area }
+
+// What a comparison is for. Only the totals that it needs are worked out, and the rest are 0.
+pub type Purpose =
+  | step      // An estimate of the way to a better match.
+  | mismatch  // A measure of how bad this match is.
+  | both
+  | step_in_own_light  // A step that a change of light doesn't lead astray.
+
+// These are the totals that the purpose needs, of the errors between two windows.
+pub spec fn Totals.serve(self, purpose: Purpose, own: Square, seen: Square) -> Bool {
+  errors = Plane.error(own, seen)
+  if purpose is :step_in_own_light {
+    identical(@by_across, own.scaled_error(seen, :across(own)))
+      and identical(@by_down, own.scaled_error(seen, :down(own)))
+      and identical(@sum, own.scaled_error(seen, :one))
+  } else {
+    is_dot(@sum, errors, :one)
+      and (purpose is :step or is_dot(@squares, errors, errors))
+      and (purpose is :mismatch
+        or is_dot(@by_across, errors, :across(own)) and is_dot(@by_down, errors, :down(own)))
+  }
+}
+
+// Adds up the patch's errors against a level's samples.
+pub inline fn Patch.errors(self, level: Level, spot: Spot, purpose: Purpose) -> Totals {
   spec errors = Plane.error(@square, spot.in_level(level))
   require spot.is_near(level)
   claim never panics
-  claim if wants_slopes {
-    is_dot(result[0], errors, :across(@square)) and is_dot(result[1], errors, :down(@square))
-  }
+  claim result.serve(purpose, @square, spot.in_level(level))
 
-  claim is_dot(result[2], errors, :one)
-  claim if wants_squares { is_dot(result[3], errors, errors) }
+  if purpose is :step_in_own_light { return @errors_in_own_light(level, spot) }
 
   var by_across = no_sums, by_down = no_sums, sum = no_sums, squares = no_sums
   other = samples(level, spot)
   var few_errors = ones
   for v in 0..depth {
-    invariant are_sums(by_across, errors, :across(@square), if wants_slopes { v } else { 0 })
-    invariant are_sums(by_down, errors, :down(@square), if wants_slopes { v } else { 0 })
-    invariant are_sums(squares, errors, errors, if wants_squares { v } else { 0 })
+    invariant are_sums(
+      by_across,
+      errors,
+      :across(@square),
+      if purpose is :mismatch { 0 } else { v },
+    )
+    invariant are_sums(by_down, errors, :down(@square), if purpose is :mismatch { 0 } else { v })
+    invariant are_sums(squares, errors, errors, if purpose is :step { 0 } else { v })
     invariant are_sums(sum, errors, :one, v - v % 4)
     invariant if v % 4 != 0 {
       (every k in 0..32 { -8160 * (v % 4) <= few_errors[k] <= 8160 * (v % 4) })
@@ -180,8 +229,8 @@ pub inline fn Patch.errors(
 
     error = minus(@brightness[v], other[v])
     prove holds(error, errors, v)
-    if wants_squares { add_products(edit squares, error, error) }
-    if wants_slopes {
+    if purpose is not :step { add_products(edit squares, error, error) }
+    if purpose is not :mismatch {
       add_products(edit by_across, error, @across[v])
       add_products(edit by_down, error, @down[v])
     }
@@ -191,58 +240,7 @@ pub inline fn Patch.errors(
     if v % 4 == 3 { add_products(edit sum, few_errors, ones) }
   }
 
-  totals(by_across, by_down, sum, squares)
-}
-
-// The same sums but for the squares, once the level's samples are scaled to the patch's light.
-pub inline fn Patch.errors_in_own_light(self, level: Level, spot: Spot) -> Errors {
-  spec seen = spot.in_level(level)
-  require spot.is_near(level)
-  claim never panics
-  claim identical(result[0], @square.scaled_error(seen, :across(@square)))
-  claim identical(result[1], @square.scaled_error(seen, :down(@square)))
-  claim identical(result[2], @square.scaled_error(seen, :one))
-
-  own = @sums_of(@brightness, @square)
-  other = @sums_of(samples(level, spot), proof_only(seen))
-  contrast =
-    ((own[3] - own[2] * own[2] / rows.area) / (other[3] - other[2] * other[2] / rows.area)).sqrt()
-  gain = gain_for(contrast, (own[2] - black) / (other[2] - black))
-  [own[0] - gain * other[0], own[1] - gain * other[1], own[2] - gain * other[2], 0.0]
-}
-
-// The sum of a black window's samples.
-const black = -4096.0 * rows.area
-
-// These are the ratios of two windows' contrasts, and of their mean brightnesses. A change of light
-// scales both, though the second by less if black isn't 0. Making up for any other difference in
-// contrast would let more look-alikes track back.
-inline fn gain_for(contrast: F64, light: F64) -> F64 {
-  if not (light / 1.4 < contrast < light * 1.4) { return 1.0 }
-  min(max(contrast, min(light * light, 1.0)), max(light * light, 1.0))
-}
-
-// The sums of a window's samples: times each of the patch's slopes, by themselves and squared.
-inline fn Patch.sums_of(self, window: [Rows; depth], of: ProofOnly<Square>) -> [F64; 4] {
-  spec plane = Plane.brightness(of)
-  proved require every v in 0..depth { holds(window[v], plane, v) }
-  claim never panics
-  claim is_dot(result[0], plane, :across(@square)) and is_dot(result[1], plane, :down(@square))
-  claim is_dot(result[2], plane, :one) and is_dot(result[3], plane, plane)
-
-  var by_across = no_sums, by_down = no_sums, sum = no_sums, squares = no_sums
-  for v in 0..depth {
-    invariant are_sums(by_across, plane, :across(@square), v)
-    invariant are_sums(by_down, plane, :down(@square), v)
-    invariant are_sums(sum, plane, :one, v) and are_sums(squares, plane, plane, v)
-
-    add_products(edit by_across, window[v], @across[v])
-    add_products(edit by_down, window[v], @down[v])
-    add_products(edit sum, window[v], ones)
-    add_products(edit squares, window[v], window[v])
-  }
-
-  totals(by_across, by_down, sum, squares)
+  Totals.of(by_across, by_down, sum, squares)
 }
 
 // The correlation with a level's samples: 1 if they differ only in brightness and contrast, and 0

@@ -147,12 +147,12 @@ pub spec fn Square.step(self, other: Square) -> Pair {
   opaque
 
   errors = Plane.error(self, other)
-  pull_x = F64(dot(errors, :across(self))) - F64(dot(errors, :one)) * @mean_across()
-  pull_y = F64(dot(errors, :down(self))) - F64(dot(errors, :one)) * @mean_down()
+  error_x = F64(dot(errors, :across(self))) - F64(dot(errors, :one)) * @mean_across()
+  error_y = F64(dot(errors, :down(self))) - F64(dot(errors, :one)) * @mean_down()
   scale = 2.0 / (@xx() * @yy() - @xy() * @xy())
   Pair {
-    x: (@yy() * pull_x - @xy() * pull_y) * scale,
-    y: (@xx() * pull_y - @xy() * pull_x) * scale,
+    x: (@yy() * error_x - @xy() * error_y) * scale,
+    y: (@xx() * error_y - @xy() * error_x) * scale,
   }
 }
 
@@ -161,12 +161,12 @@ pub spec fn Square.step_in_own_light(self, other: Square) -> Pair {
   opaque
 
   total = @scaled_error(other, :one)
-  pull_x = @scaled_error(other, :across(self)) - total * @mean_across()
-  pull_y = @scaled_error(other, :down(self)) - total * @mean_down()
+  error_x = @scaled_error(other, :across(self)) - total * @mean_across()
+  error_y = @scaled_error(other, :down(self)) - total * @mean_down()
   scale = 2.0 / (@xx() * @yy() - @xy() * @xy())
   Pair {
-    x: (@yy() * pull_x - @xy() * pull_y) * scale,
-    y: (@xx() * pull_y - @xy() * pull_x) * scale,
+    x: (@yy() * error_x - @xy() * error_y) * scale,
+    y: (@xx() * error_y - @xy() * error_x) * scale,
   }
 }
 

@@ -6,8 +6,8 @@
 part window_proof
 
 import ./lanes { Lane, Lanes, Numbers, Pair, Pairs, has }
-import ./patch { Errors, Patch, Spot, Subpixels }
-import ./planes { Plane, Square, around, is_dot, is_near }
+import ./patch { Moments, Patch, Purpose, Spot, Subpixels, Totals }
+import ./planes { Square, around, is_near }
 import ./pyramid { Extent, Level }
 import ./rows { area }
 
@@ -21,10 +21,9 @@ pub type Windows {
   patches: [Patch; lanes.count],
 
   // What the last comparison found.
-  errors: [Errors; lanes.count] = [[0.0; 4]; lanes.count],
+  errors: [Totals; lanes.count] = [Totals {}; lanes.count],
 
-  // The slopes' means, and the sums of their products once the means are taken away. That makes a
-  // match blind to a change in the overall brightness.
+  // The patches' moments, which are kept this way so that all the lanes can be worked on at once.
   mean_across: Numbers = lanes.zeros,
   mean_down: Numbers = lanes.zeros,
   xx: Numbers = lanes.zeros,
@@ -55,16 +54,15 @@ pub simd fn Windows.load(edit self, level: Level, places: Pairs, chosen: Lanes) 
   lanes.visit(chosen, k => {
     invariant every j in 0..lanes.count {
       if has(chosen, j) and j < k {
-        identical(@square(j), around(level, places.at(j)))
-          and are_slope_sums(@errors[j], @square(j))
-          and identical(@mean_down[j], @square(j).mean_down())
+        identical(@square(j), around(level, places.at(j))) and @moments(j).are_of(@square(j))
       } else {
         identical(@square(j), (old self).square(j))
       }
     }
 
-    slopes = @patches[k].load(level, spots.at(k))
-    (@errors[k], @mean_down[k]) = (slopes.0, slopes.1 / area)
+    moments = @patches[k].load(level, spots.at(k))
+    (@mean_across[k], @mean_down[k]) = (moments.mean_across, moments.mean_down)
+    (@xx[k], @xy[k], @yy[k]) = (moments.xx, moments.xy, moments.yy)
   })
 
   for k in 0..lanes.count {
@@ -72,11 +70,7 @@ pub simd fn Windows.load(edit self, level: Level, places: Pairs, chosen: Lanes) 
       if has(chosen, j) { @is_ready(j, @square(j)) }
     }
 
-    (across, down) = (@errors[k][3] / area, @mean_down[k])
-    xx = @errors[k][0] - area * across * across
-    xy = @errors[k][1] - area * across * down
-    yy = @errors[k][2] - area * down * down
-    (@mean_across[k], @xx[k], @xy[k], @yy[k]) = (across, xx, xy, yy)
+    (xx, xy, yy) = (@xx[k], @xy[k], @yy[k])
 
     // The 2 is because the slopes are on twice the scale of the errors.
     @step_scale[k] = 2.0 / (xx * yy - xy * xy)
@@ -93,10 +87,8 @@ pub inline fn Windows.steepness(self, k: Lane) -> F64 {
   (@xx[k] + @yy[k]) / (area * slope_scale * slope_scale)
 }
 
-// Which of `step` and `mismatch` will be asked after a comparison.
-pub type Purpose = step | mismatch | both
-
-// Compares each window with a level, at its own place.
+// Compares each window with a level, at its own place. The purpose says which of `step` and
+// `mismatch` may be asked afterward.
 pub simd fn Windows.compare(
   edit self,
   level: Level,
@@ -107,78 +99,67 @@ pub simd fn Windows.compare(
   proved require are_near(level, places, chosen)
   claim never panics
   claim every k in 0..lanes.count {
-    if has(chosen, k) and purpose is not :step {
+    if has(chosen, k) and purpose is :mismatch | :both {
       identical(@mismatch(k), @square(k).mismatch(around(level, places.at(k))))
     }
   }
 
   claim every k in 0..lanes.count {
-    if has(chosen, k) and purpose is not :mismatch and @is_ready(k, @square(k)) {
+    if has(chosen, k) and purpose is :step | :both and @is_ready(k, @square(k)) {
       identical(@step(k), @square(k).step(around(level, places.at(k))))
+    }
+  }
+
+  claim every k in 0..lanes.count {
+    if has(chosen, k) and purpose is :step_in_own_light and @is_ready(k, @square(k)) {
+      identical(@step(k), @square(k).step_in_own_light(around(level, places.at(k))))
     }
   }
 
   claim every k in 0..lanes.count { has(chosen, k) or identical(@errors[k], (old @errors)[k]) }
 
-  spots = Spots.new(places)
-  proof spots_are_near(spots, level, places, chosen)
+  // Each purpose gets its own copy of the loop, with just the sums that it needs.
   match purpose {
-    :step => lanes.visit(chosen, k => {
-      invariant @has_compared(old self, level, places, chosen, purpose, k)
-
-      @errors[k] = @patches[k].errors(level, spots.at(k), true, false)
-    })
-    :mismatch => lanes.visit(chosen, k => {
-      invariant @has_compared(old self, level, places, chosen, purpose, k)
-
-      @errors[k] = @patches[k].errors(level, spots.at(k), false, true)
-    })
-    :both => lanes.visit(chosen, k => {
-      invariant @has_compared(old self, level, places, chosen, purpose, k)
-
-      @errors[k] = @patches[k].errors(level, spots.at(k), true, true)
-    })
+    :step => @add_up_errors(level, places, chosen, :step)
+    :mismatch => @add_up_errors(level, places, chosen, :mismatch)
+    :both => @add_up_errors(level, places, chosen, :both)
+    :step_in_own_light => @add_up_errors(level, places, chosen, :step_in_own_light)
   }
 }
 
-// Compares them for a `step` that a change of light doesn't lead astray.
-pub simd fn Windows.compare_in_own_light(edit self, level: Level, places: Pairs, chosen: Lanes) {
+inline fn Windows.add_up_errors(
+  edit self,
+  level: Level,
+  places: Pairs,
+  chosen: Lanes,
+  purpose: Purpose,
+) {
   proved require are_near(level, places, chosen)
   claim never panics
-  claim every k in 0..lanes.count {
-    if has(chosen, k) and @is_ready(k, @square(k)) {
-      identical(@step(k), @square(k).step_in_own_light(around(level, places.at(k))))
-    }
-  }
+  claim @has_compared(old self, level, places, chosen, purpose, lanes.count)
 
   spots = Spots.new(places)
   proof spots_are_near(spots, level, places, chosen)
   lanes.visit(chosen, k => {
-    invariant every j in 0..lanes.count {
-      if has(chosen, j) and j < k {
-        are_scaled_errors(@errors[j], @square(j), around(level, places.at(j)))
-      }
-    }
+    invariant @has_compared(old self, level, places, chosen, purpose, k)
 
-    @errors[k] = @patches[k].errors_in_own_light(level, spots.at(k))
+    @errors[k] = @patches[k].errors(level, spots.at(k), purpose)
   })
 }
 
 // Estimates the way from where a window was compared to where it matches best (Lucas and Kanade).
 // It has to have some texture.
 pub inline fn Windows.step(self, k: Lane) -> Pair {
-  pull_x = @errors[k][0] - @errors[k][2] * @mean_across[k]
-  pull_y = @errors[k][1] - @errors[k][2] * @mean_down[k]
-  Pair { x: @yy[k] * pull_x - @xy[k] * pull_y, y: @xx[k] * pull_y - @xy[k] * pull_x }.times(
+  error_x = @errors[k].by_across - @errors[k].sum * @mean_across[k]
+  error_y = @errors[k].by_down - @errors[k].sum * @mean_down[k]
+  Pair { x: @yy[k] * error_x - @xy[k] * error_y, y: @xx[k] * error_y - @xy[k] * error_x }.times(
     @step_scale[k]
   )
 }
 
 // How badly a window matched where it was compared: the variance of the difference, in gray levels
 // squared.
-pub inline fn Windows.mismatch(self, k: Lane) -> F64 {
-  (@errors[k][3] - @errors[k][2] * @errors[k][2] / area) / (area * 32.0 * 32.0)
-}
+pub inline fn Windows.mismatch(self, k: Lane) -> F64 { @errors[k].spread() / (area * 32.0 * 32.0) }
 
 pub simd fn Windows.mismatches(edit self, level: Level, places: Pairs, chosen: Lanes) -> Numbers {
   proved require are_near(level, places, chosen)
@@ -265,35 +246,19 @@ pub spec fn Windows.square(self, k: Lane) -> Square { @patches[k].square }
 // A lane has a window, and its measures. A load spoils those in the lanes that it isn't given.
 pub spec fn Windows.is_ready(self, k: Lane, square: Square) -> Bool {
   identical(@square(k), square)
-    and identical(@mean_across[k], square.mean_across())
-    and identical(@mean_down[k], square.mean_down())
-    and identical(@xx[k], square.xx())
-    and identical(@xy[k], square.xy())
-    and identical(@yy[k], square.yy())
+    and @moments(k).are_of(square)
     and identical(@step_scale[k], 2.0 / (square.xx() * square.yy() - square.xy() * square.xy()))
     and identical(@texture[k], square.texture())
 }
 
-spec fn are_slope_sums(sums: Errors, square: Square) -> Bool {
-  (x, y) = (Plane.across(square), Plane.down(square))
-  is_dot(sums[0], x, x)
-    and is_dot(sums[1], x, y)
-    and is_dot(sums[2], y, y)
-    and is_dot(sums[3], x, :one)
-}
-
-spec fn are_error_sums(sums: Errors, own: Square, seen: Square, purpose: Purpose) -> Bool {
-  errors = Plane.error(own, seen)
-  is_dot(sums[2], errors, :one)
-    and (purpose is :step or is_dot(sums[3], errors, errors))
-    and (purpose is :mismatch
-      or is_dot(sums[0], errors, :across(own)) and is_dot(sums[1], errors, :down(own)))
-}
-
-spec fn are_scaled_errors(sums: Errors, own: Square, seen: Square) -> Bool {
-  identical(sums[0], own.scaled_error(seen, :across(own)))
-    and identical(sums[1], own.scaled_error(seen, :down(own)))
-    and identical(sums[2], own.scaled_error(seen, :one))
+spec fn Windows.moments(self, k: Lane) -> Moments {
+  Moments {
+    mean_across: @mean_across[k],
+    mean_down: @mean_down[k],
+    xx: @xx[k],
+    xy: @xy[k],
+    yy: @yy[k],
+  }
 }
 
 // The chosen lanes before `end` have been compared, and the rest are as they were.
@@ -308,7 +273,7 @@ spec fn Windows.has_compared(
 ) -> Bool {
   every k in 0..lanes.count {
     if has(chosen, k) and k < end {
-      are_error_sums(@errors[k], @square(k), around(level, places.at(k)), purpose)
+      @errors[k].serve(purpose, @square(k), around(level, places.at(k)))
     } else {
       identical(@errors[k], before.errors[k])
     }

@@ -91,10 +91,10 @@ fn expect_plain_answers(first: Picture, second: Picture, x: F64, y: F64) {
   if weakest < 16.0 { return }
 
   (a, b) = (plain_window(first, x, y), plain_window(second, y, x))
-  (pull_x, pull_y) = (dot(across, minus_all(a, b)) / 2.0, dot(down, minus_all(a, b)) / 2.0)
+  (error_x, error_y) = (dot(across, minus_all(a, b)) / 2.0, dot(down, minus_all(a, b)) / 2.0)
   (step_x, step_y) = window.step(level_of(second), y, x)
-  expect (step_x - (yy * pull_x - xy * pull_y) / determinant).abs() < 1e-9
-  expect (step_y - (xx * pull_y - xy * pull_x) / determinant).abs() < 1e-9
+  expect (step_x - (yy * error_x - xy * error_y) / determinant).abs() < 1e-9
+  expect (step_y - (xx * error_y - xy * error_x) / determinant).abs() < 1e-9
 
   mismatch = dot(minus_all(a, b), minus_all(a, b)) / 256.0
   expect (window.mismatch(level_of(second), y, x) - mismatch).abs() < 1e-9

@@ -139,9 +139,9 @@ pub fn Window.way_to(self, other: Samples) -> (F64, F64) {
   )
 }
 
-fn Window.solve(self, pull_x: F64, pull_y: F64) -> (F64, F64) {
+fn Window.solve(self, error_x: F64, error_y: F64) -> (F64, F64) {
   scale = 2.0 / (@xx * @yy - @xy * @xy)
-  ((@yy * pull_x - @xy * pull_y) * scale, (@xx * pull_y - @xy * pull_x) * scale)
+  ((@yy * error_x - @xy * error_y) * scale, (@xx * error_y - @xy * error_x) * scale)
 }
 
 pub fn Window.mismatch(self, picture: Picture, x: F64, y: F64) -> F64 {
