@@ -15,6 +15,7 @@ import ./lanes { Pair }
 import ./look { Likeness, Look, is_in_view }
 import ./motion { Motion }
 import ./options { Options }
+import ./pull { Pull }
 import ./pyramid { Pyramid }
 import ./track { Reason, Track }
 
@@ -81,7 +82,7 @@ fn pulled_lead(earlier: Pyramid, track: Track, look: Look, options: Options) -> 
 
   start = track.position
   if track.age % pull_period != 0 { return Lead { start } }
-  Lead { start, pull: look.pull(earlier.levels[0], start, options) }
+  Lead { start, pull: Pull.toward(look, earlier.levels[0], start, options) }
 }
 
 // Follows each lead, and compares what it finds with the look at the same index.
@@ -227,7 +228,7 @@ pub spec fn first_lead(earlier: Pyramid, track: Track, look: Look, options: Opti
 
   (level, start) = (finest_of(earlier.levels), track.position)
   if track.age % 3 == 0 and level.width > 0 and is_in_frame(earlier, start) {
-    Lead { start, pull: look.pull(level, start, options) }
+    Lead { start, pull: Pull.toward(look, level, start, options) }
   } else {
     Lead { start }
   }

@@ -3,9 +3,9 @@
 import ./flow { Search, are_alike, finest_of, no_hint, search_alone }
 import ./frame { Point }
 import ./lanes { Lanes, Pair, Pairs, has }
-import ./look { Pull }
 import ./options { Options }
 import ./planes { around, is_inside }
+import ./pull { Pull }
 import ./pyramid { Level, Pyramid }
 import ./track { Reason }
 import ./window { Windows }
