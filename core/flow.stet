@@ -96,18 +96,6 @@ inline fn swings_back(step: Pair, before: Pair) -> Bool {
 // A hint is how far a point is expected to have moved.
 pub const no_hint = Pair { x: 0.0, y: 0.0 }
 
-// Searches for one point.
-pub fn search(from: Pyramid, to: Pyramid, start: Point, hint: Pair = no_hint) -> Search {
-  spec origin = Pair { x: start.x, y: start.y }
-  proved require are_alike(from.levels, to.levels), is_inside(finest_of(from.levels), origin, 0.0)
-  claim identical(result, search_alone(from.levels, to.levels, origin, origin.plus(hint)))
-
-  var origins = Pairs {}, aims = Pairs {}, windows = Windows.new()
-  origins.set(0, Pair { x: start.x, y: start.y })
-  aims.set(0, origins.at(0).plus(hint))
-  search_all(from, to, origins, aims, lanes.only(0), edit windows).at(0)
-}
-
 // Both frames have the same size and number of levels, and the origins are in them. A point whose
 // aim is out of view has left the frame. It leaves `windows` around the origins of the points that
 // it found, in the finest level.

@@ -1,6 +1,14 @@
 import ../tests/kit/patterns { in_square }
 import ../tests/kit/pictures { Picture, draw, moved_terrain, noise, pyramid_of }
 
+// Searches for one point.
+pub fn search(from: Pyramid, to: Pyramid, start: Point, hint: Pair = no_hint) -> Search {
+  var origins = Pairs {}, aims = Pairs {}, windows = Windows.new()
+  origins.set(0, Pair { x: start.x, y: start.y })
+  aims.set(0, origins.at(0).plus(hint))
+  search_all(from, to, origins, aims, lanes.only(0), edit windows).at(0)
+}
+
 fn is_found_at(outcome: Search, x: F64, y: F64) -> Bool {
   outcome is :found(end) and end.distance_to(Point { x, y }) < 0.1
 }

@@ -103,18 +103,6 @@ spec fn origin_of(lead: Lead) -> Pair {
 
 spec fn pair_of(point: Point) -> Pair { Pair { x: point.x, y: point.y } }
 
-pub fn follow(earlier: Pyramid, later: Pyramid, lead: Lead, options: Options) -> Outcome {
-  proved require are_alike(earlier.levels, later.levels), is_in_frame(earlier, lead.start)
-  claim if result is :moved(end) {
-    tracks_back(earlier, later, lead, end, options.max_return_error)
-  }
-
-  claim (result is :lost(:failed_return))
-    == fails_to_return(earlier, later, lead, options.max_return_error)
-
-  follow_all(earlier, later, [lead], options)[0]
-}
-
 // Follows many points, on all cores. None of them affects another.
 pub fn follow_all(
   earlier: Pyramid,

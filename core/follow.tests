@@ -1,5 +1,9 @@
 import ../tests/kit/pictures { draw, moved_terrain, pyramid_of }
 
+fn follow(earlier: Pyramid, later: Pyramid, lead: Lead, options: Options) -> Outcome {
+  follow_all(earlier, later, [lead], options)[0]
+}
+
 const middle = Point { x: 80.0, y: 64.0 }
 
 test "a point that tracks back to where it started carries on" {

@@ -56,8 +56,6 @@ pub inline fn Pair.is_shorter_than(self, length: F64) -> Bool { @dot(self) < len
 // A Pair for each lane.
 pub data Pairs { x: Numbers = [0.0; count], y: Numbers = [0.0; count] }
 
-pub inline fn Pairs.filled(pair: Pair) -> Pairs { Pairs { x: [pair.x; count], y: [pair.y; count] } }
-
 pub inline fn Pairs.at(self, lane: Lane) -> Pair { Pair { x: @x[lane], y: @y[lane] } }
 
 pub inline fn Pairs.set(edit self, lane: Lane, pair: Pair) {
