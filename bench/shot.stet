@@ -2,6 +2,7 @@
 // stretch is nearly still, one is a pan, and in another an object crosses the view by itself.
 
 import random
+import ../demo/collage { Collage }
 
 // The shot repeats its moves after this many frames, but never its noise.
 const period = 100
@@ -9,20 +10,10 @@ const period = 100
 // How far the collage goes on beyond each side of the first frame.
 const leeway = 640
 
-pub type Shot { width: Int, height: Int, collage: List<u8> }
+pub type Shot { width: Int, height: Int, collage: Collage }
 
 pub fn Shot.new(width: Int, height: Int) -> Shot {
-  (across, down) = (width + 2 * leeway, height + 2 * leeway)
-  var rng = random.new(1), collage = List.filled(across * down, u8(128))
-  for _ in 0..across * down / 250 {
-    (left, top, gray) = (rng.below(across), rng.below(down), u8(rng.between(20, 230)))
-    right = min(left + rng.between(4, 40), across)
-    for y in top..min(top + rng.between(4, 40), down) {
-      collage[y * across + left..y * across + right].fill(gray)
-    }
-  }
-
-  Shot { width, height, collage }
+  Shot { width, height, collage: Collage.new(width + 2 * leeway, height + 2 * leeway) }
 }
 
 data Camera { x: F64, y: F64, roll: F64 }
@@ -74,12 +65,6 @@ pub fn Shot.draw(self, number: Int, edit pixels: [u8]) {
 }
 
 inline fn Shot.gray_at(self, x: F64, y: F64) -> F64 {
-  stride = @width + 2 * leeway
   (column, row) = (x.to_int_clamped(), y.to_int_clamped())
-  at = row * stride + column
-  upper = blend(F64(@collage[at]), F64(@collage[at + 1]), x - F64(column))
-  lower = blend(F64(@collage[at + stride]), F64(@collage[at + stride + 1]), x - F64(column))
-  blend(upper, lower, y - F64(row))
+  @collage.gray_past(column, row, x - F64(column), y - F64(row))
 }
-
-fn blend(from: F64, to: F64, share: F64) -> F64 { from + (to - from) * share }

@@ -5,7 +5,7 @@ set -eu
 
 work=$(mktemp -d)
 trap 'rm -rf "$work"' EXIT
-stet build bench/answers.stet -o "$work/answers"
+stet build tests/built/answers.stet -o "$work/answers"
 
 STET_CORES=1 "$work/answers" > "$work/alone"
 cat "$work/alone"

@@ -4,5 +4,5 @@ set -eu
 
 work=$(mktemp -d)
 trap 'rm -rf "$work"' EXIT
-stet build bench/flicker.stet -o "$work/flicker"
+stet build tests/built/flicker.stet -o "$work/flicker"
 "$work/flicker"

@@ -3,8 +3,8 @@
 
 import corners { Frame, Options, Tracker }
 import random
-import ./checksum { after_frame, mix }
-import ./shot { Shot }
+import ../../bench/checksum { after_frame, mix }
+import ../../bench/shot { Shot }
 
 fn main() {
   is_plain = of_shot(1920, 1080, 49, 3) == checksum.of_plain_1080p

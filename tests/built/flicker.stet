@@ -4,7 +4,7 @@
 import corners { Frame, Tracker }
 
 fn main() -> u8 {
-  pictures = [blocks(10), blocks(9)]
+  pictures = [slabs(10), slabs(9)]
   var tracker = Tracker.new()
   _ = tracker.advance(Frame.new(pictures[0], 640, 480))
   starts = tracker.tracks.map(track => track.position)
@@ -20,8 +20,8 @@ fn main() -> u8 {
   if starts.size == 259 and 100 * near >= 95 * starts.size and far == 0 { 0 } else { 1 }
 }
 
-// Squares of random grays, in so many tenths of the full light.
-fn blocks(tenths: Int) -> List<u8> {
+// The kit's slabs, which a built program can't import, in so many tenths of the full light.
+fn slabs(tenths: Int) -> List<u8> {
   List.filled_by(640 * 480, i => {
     n = (1009 * (i % 640 / 20) + 9176 * (i / 640 / 20)) % 65_521
     u8(n * n * n % 65_521 % 256 * tenths / 10)
