@@ -9,7 +9,7 @@ import ./frame { Coordinate, Point }
 import ./lanes { Pair }
 import ./patch { Spot, Subpixels }
 import ./planes { is_inside }
-import ./pyramid { Level }
+import ./pyramid { Extent, Level }
 import ./rows { Samples, correlation }
 import ./view { View }
 import ./warp { best_warp, warped_view }
@@ -69,6 +69,9 @@ pub inline fn spot_of(level: Level, place: Point) -> Spot {
   claim if is_in_view(level, place) { result.is_within(level) }
   claim if level.width > 0 and is_inside(level, Pair { x: place.x, y: place.y }, 0.0) {
     result.is_near(level)
+  } by {
+    starts_near_axis(place.x, level.width)
+    starts_near_axis(place.y, level.height)
   }
 
   Spot { left: first_sample(place.x), top: first_sample(place.y) }
@@ -76,4 +79,9 @@ pub inline fn spot_of(level: Level, place: Point) -> Spot {
 
 inline fn first_sample(middle: Coordinate) -> Subpixels {
   (256.0 * (middle - radius)).round_half_even().to_int_clamped()
+}
+
+proof fn starts_near_axis(middle: Coordinate, size: Extent) {
+  require middle <= F64(size - 1)
+  claim -18 <= first_sample(middle) >> 8 <= size + 2
 }
