@@ -60,10 +60,11 @@ fn Tracker.try_again(
   edit retries: List<Retry>,
   edit taken: Grid,
 ) -> Roll {
-  proved require are_alike(@earlier.levels, @latest.levels), @has_tried(retries, fates)
-  proved require taken.max_distance == @options.min_spacing
+  proved require are_alike(@earlier.levels, @latest.levels), fates.size == @tracks.size
+  proved require are_found_in_view(@latest, fates), taken.max_distance == @options.min_spacing
   claim never panics except [count_is_full]
-  claim @has_tried(retries, fates) and @is_roll_of(fates, result, taken)
+  claim if @has_tried(old retries, old fates) { @has_tried(retries, fates) }
+  claim @is_roll_of(fates, result, taken)
   claim retries.size == (old retries).size + 1
     and identical(retries[..retries.size - 1], old retries)
   claim identical(retries[retries.size - 1].hint, hint)
