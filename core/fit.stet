@@ -38,48 +38,67 @@ pub fn largest_group(moves: [Move], distance: Distance) -> Motion? {
   if still_fit(moves, distance) is some(fit) { best = pool.take_out(fit) }
 
   for _ in 0..max_groups {
-    if pool.left.size <= (best?.size else 0) { break }
+    to_beat = if best is some(leader) { leader.own.size } else { 0 }
+    if pool.left.size <= to_beat { break }
 
     fit = likeliest_fit(pool.left, first_reach, distance) else break
     group = pool.take_out(fit)
-    if group.size < few { first_reach = min(widening * fit.reach, distance) }
+    if group.own.size < few { first_reach = min(widening * fit.reach, distance) }
     if best is not some(other) or group.outvotes(other) { best = group }
   }
 
   (try best).guess.motion()
 }
 
-// The moves that are in no group yet, and those that are. Any move backs a group that fits it to
-// within `leeway`.
+// The moves that are in no group yet, and those that are. Any move is the ally of a group that fits
+// it to within `leeway`.
 type Pool { left: List<Move>, taken: List<Move>, leeway: F64 }
 
 // Makes a group of the moves that are left within a fit's reach.
 fn Pool.take_out(edit self, fit: Fit) -> Group {
   claim never panics
 
-  own = @left.filter(move => fit.holds(move))
+  own = fit.moves_among(@left)
   @left.retain(move => not fit.holds(move))
-  others = (@left + @taken).filter(move => fit.guess.fits(move, @leeway))
+
+  backing = Fit { ..fit, reach: @leeway }
+  allies = backing.moves_among(@left) + backing.moves_among(@taken)
   @taken.extend(own)
-  Group { guess: fit.guess, size: own.size, backers: own + others }
+  Group { guess: fit.guess, own, allies }
 }
 
-// `size` counts its own moves. Its backers are those, and any others that it fits closely. That's
-// because one thing's moves can fall into several groups, as when each kind of corner on it is off
-// in its own way.
-type Group { guess: Guess, size: Size, backers: List<Move> }
+// Its allies are the moves outside it that it fits closely. They vote with its own, because one
+// thing's moves can fall into several groups, as when each kind of corner is off in its own way.
+type Group { guess: Guess, own: List<Move>, allies: List<Move> }
 
 fn Group.outvotes(self, other: Group) -> Bool { @votes_against(other) > other.votes_against(self) }
 
-// A backer only votes for it if the other group doesn't fit that move better.
+// A move only votes for it if the other group doesn't fit that move better.
 fn Group.votes_against(self, other: Group) -> Int {
-  @backers.count(move => @guess.squared_miss(move) <= other.guess.squared_miss(move))
+  @own.count(move => @wins(move, other)) + @allies.count(move => @wins(move, other))
+}
+
+inline fn Group.wins(self, move: Move, other: Group) -> Bool {
+  @guess.squared_miss(move) <= other.guess.squared_miss(move)
 }
 
 // A guess, and the most that a move can miss it by and still be in its group.
 type Fit { guess: Guess, reach: F64 }
 
 inline fn Fit.holds(self, move: Move) -> Bool { @guess.fits(move, @reach) }
+
+fn Fit.moves_among(self, moves: [Move]) -> List<Move> {
+  claim never panics
+
+  // A `filter` would keep growing its list, which shows in a frame's time.
+  var held = List<Move>()
+  held.reserve(moves.size)
+  for move in moves {
+    if @holds(move) { held.push(move) }
+  }
+
+  held
+}
 
 // A group reaches this many times as far as its moves typically miss, which takes in nearly all.
 const reach_in_misses = 3.0
@@ -123,14 +142,9 @@ const settled_ratio = 50
 fn Fit.settled(self, moves: [Move], extra_miss: F64, distance: Distance) -> Fit? {
   claim never panics
 
-  var fit = self, count = 0, held = List<Move>()
-  held.reserve(moves.size)
+  var fit = self, count = 0
   for _ in 0..max_refits {
-    held.clear()
-    for move in moves {
-      if fit.holds(move) { held.push(move) }
-    }
-
+    held = fit.moves_among(moves)
     if held.is_empty() or held.size == count { break }
     is_settled = (held.size - count).abs() < count / settled_ratio
     guess = Guess.through(held)

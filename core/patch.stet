@@ -5,8 +5,8 @@ part patch_light, patch_proof
 import ./planes { Plane, Square, is_dot }
 import ./pyramid { Level }
 import ./rows {
-  Block, Pixels, Rows, Sums, Weights, add_products, are_sums, blend_across, depth, holds, minus,
-  no_sums, ones, small_total, totals, weights,
+  Block, Pixels, Rows, Weights, add_products, are_sums, blend_across, depth, holds, minus, no_sums,
+  ones, small_total, totals, weights,
 }
 
 // Where a patch's top left sample is, in 256ths of a pixel.
@@ -50,20 +50,26 @@ pub const blank = Patch {
   down: [[0; 32]; depth],
 }
 
-// A patch's slopes in brief: their means, and the sums of their products once the means are taken
-// away. That makes a match blind to a change in the overall brightness.
-pub data Moments { mean_across: F64, mean_down: F64, xx: F64, xy: F64, yy: F64 }
+// The sums of a patch's slopes across (x) and down (y), and of their products.
+pub data SlopeSums { xx: F64 = 0.0, xy: F64 = 0.0, yy: F64 = 0.0, x: F64 = 0.0, y: F64 = 0.0 }
 
-pub spec fn Moments.are_of(self, square: Square) -> Bool {
-  identical(@mean_across, square.mean_across())
-    and identical(@mean_down, square.mean_down())
-    and identical(@xx, square.xx())
-    and identical(@xy, square.xy())
-    and identical(@yy, square.yy())
+pub spec fn SlopeSums.are_of(self, square: Square) -> Bool {
+  (x, y) = (Plane.across(square), Plane.down(square))
+  is_dot(@xx, x, x)
+    and is_dot(@xy, x, y)
+    and is_dot(@yy, y, y)
+    and is_dot(@x, x, :one)
+    and is_dot(@y, y, :one)
+}
+
+// The sums xx, xy and yy, once the slopes' means are taken away.
+pub inline fn SlopeSums.centered(self) -> (F64, F64, F64) {
+  (x, y) = (@x / rows.area, @y / rows.area)
+  (@xx - rows.area * x * x, @xy - rows.area * x * y, @yy - rows.area * y * y)
 }
 
 // Takes the samples at a spot.
-pub inline fn Patch.load(edit self, level: Level, spot: Spot) -> Moments {
+pub inline fn Patch.load(edit self, level: Level, spot: Spot) -> SlopeSums {
   spec square = spot.in_level(level)
   spec x = Plane.across(square)
   spec y = Plane.down(square)
@@ -137,14 +143,7 @@ pub inline fn Patch.load(edit self, level: Level, spot: Spot) -> Moments {
 
   @square = proof_only(square)
   [total_xx, total_xy, total_yy, total_x] = totals(xx, xy, yy, sum_x)
-  (mean_across, mean_down) = (total_x / rows.area, F64(small_total(sum_y)) / rows.area)
-  Moments {
-    mean_across,
-    mean_down,
-    xx: total_xx - rows.area * mean_across * mean_across,
-    xy: total_xy - rows.area * mean_across * mean_down,
-    yy: total_yy - rows.area * mean_down * mean_down,
-  }
+  SlopeSums { xx: total_xx, xy: total_xy, yy: total_yy, x: total_x, y: F64(small_total(sum_y)) }
 }
 
 // The columns that are one after those of `left`, and one before those of `right`.
@@ -162,19 +161,18 @@ inline fn between(left: Rows, right: Rows) -> Rows {
 }
 
 // The sums of a window's samples, or of its errors: times each of a patch's slopes, by themselves
-// and squared.
-pub data Totals { by_across: F64 = 0.0, by_down: F64 = 0.0, sum: F64 = 0.0, squares: F64 = 0.0 }
+// and squared. They stay in one vector, since storing them as four fields slows a search down.
+pub type Totals { vector: [F64; 4] }
 
-inline fn Totals.of(by_across: Sums, by_down: Sums, sum: Sums, squares: Sums) -> Totals {
-  proved require rows.can_pair(by_across), rows.can_pair(by_down)
-  proved require rows.can_pair(sum), rows.can_pair(squares)
+pub const no_totals = Totals { vector: [0.0; 4] }
 
-  [first, second, third, fourth] = totals(by_across, by_down, sum, squares)
-  Totals { by_across: first, by_down: second, sum: third, squares: fourth }
-}
+pub inline fn Totals.by_across(self) -> F64 { @vector[0] }
+pub inline fn Totals.by_down(self) -> F64 { @vector[1] }
+pub inline fn Totals.sum(self) -> F64 { @vector[2] }
+pub inline fn Totals.squares(self) -> F64 { @vector[3] }
 
 // The sum of the squares, once the mean is taken away.
-pub inline fn Totals.spread(self) -> F64 { @squares - @sum * @sum / rows.area }
+pub inline fn Totals.spread(self) -> F64 { @squares() - @sum() * @sum() / rows.area }
 
 // What a comparison is for. Only the totals that it needs are worked out, and the rest are 0.
 pub type Purpose =
@@ -187,14 +185,14 @@ pub type Purpose =
 pub spec fn Totals.serve(self, purpose: Purpose, own: Square, seen: Square) -> Bool {
   errors = Plane.error(own, seen)
   if purpose is :step_in_own_light {
-    identical(@by_across, own.scaled_error(seen, :across(own)))
-      and identical(@by_down, own.scaled_error(seen, :down(own)))
-      and identical(@sum, own.scaled_error(seen, :one))
+    identical(@by_across(), own.scaled_error(seen, :across(own)))
+      and identical(@by_down(), own.scaled_error(seen, :down(own)))
+      and identical(@sum(), own.scaled_error(seen, :one))
   } else {
-    is_dot(@sum, errors, :one)
-      and (purpose is :step or is_dot(@squares, errors, errors))
+    is_dot(@sum(), errors, :one)
+      and (purpose is :step or is_dot(@squares(), errors, errors))
       and (purpose is :mismatch
-        or is_dot(@by_across, errors, :across(own)) and is_dot(@by_down, errors, :down(own)))
+        or is_dot(@by_across(), errors, :across(own)) and is_dot(@by_down(), errors, :down(own)))
   }
 }
 
@@ -240,7 +238,7 @@ pub inline fn Patch.errors(self, level: Level, spot: Spot, purpose: Purpose) -> 
     if v % 4 == 3 { add_products(edit sum, few_errors, ones) }
   }
 
-  Totals.of(by_across, by_down, sum, squares)
+  Totals { vector: totals(by_across, by_down, sum, squares) }
 }
 
 // The correlation with a level's samples: 1 if they differ only in brightness and contrast, and 0

@@ -7,18 +7,21 @@ inline fn Patch.errors_in_own_light(self, level: Level, spot: Spot) -> Totals {
   spec seen = spot.in_level(level)
   require spot.is_near(level)
   claim never panics
-  claim identical(result.by_across, @square.scaled_error(seen, :across(@square)))
-  claim identical(result.by_down, @square.scaled_error(seen, :down(@square)))
-  claim identical(result.sum, @square.scaled_error(seen, :one))
+  claim identical(result.by_across(), @square.scaled_error(seen, :across(@square)))
+  claim identical(result.by_down(), @square.scaled_error(seen, :down(@square)))
+  claim identical(result.sum(), @square.scaled_error(seen, :one))
 
   own = @totals_of(@brightness, @square)
   other = @totals_of(samples(level, spot), proof_only(seen))
   contrast = (own.spread() / other.spread()).sqrt()
-  gain = gain_for(contrast, (own.sum - black) / (other.sum - black))
+  gain = gain_for(contrast, (own.sum() - black) / (other.sum() - black))
   Totals {
-    by_across: own.by_across - gain * other.by_across,
-    by_down: own.by_down - gain * other.by_down,
-    sum: own.sum - gain * other.sum,
+    vector: [
+      own.by_across() - gain * other.by_across(),
+      own.by_down() - gain * other.by_down(),
+      own.sum() - gain * other.sum(),
+      0.0,
+    ],
   }
 }
 
@@ -42,9 +45,9 @@ inline fn Patch.totals_of(self, window: [Rows; depth], of: ProofOnly<Square>) ->
   spec plane = Plane.brightness(of)
   proved require every v in 0..depth { holds(window[v], plane, v) }
   claim never panics
-  claim is_dot(result.by_across, plane, :across(@square))
-    and is_dot(result.by_down, plane, :down(@square))
-  claim is_dot(result.sum, plane, :one) and is_dot(result.squares, plane, plane)
+  claim is_dot(result.by_across(), plane, :across(@square))
+    and is_dot(result.by_down(), plane, :down(@square))
+  claim is_dot(result.sum(), plane, :one) and is_dot(result.squares(), plane, plane)
 
   var by_across = no_sums, by_down = no_sums, sum = no_sums, squares = no_sums
   for v in 0..depth {
@@ -58,5 +61,5 @@ inline fn Patch.totals_of(self, window: [Rows; depth], of: ProofOnly<Square>) ->
     add_products(edit squares, window[v], window[v])
   }
 
-  Totals.of(by_across, by_down, sum, squares)
+  Totals { vector: totals(by_across, by_down, sum, squares) }
 }

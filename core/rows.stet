@@ -238,7 +238,7 @@ pub inline fn covariance(a: Samples, b: Samples) -> F64 {
   dot(a, b) - dot(a, [ones; depth]) * dot(b, [ones; depth]) / area
 }
 
-inline fn dot(a: Samples, b: Samples) -> F64 {
+pub inline fn dot(a: Samples, b: Samples) -> F64 {
   var columns = no_sums
   for v in 0..depth { add_products(edit columns, a[v], b[v]) }
   F64(columns.sum(column => Int(column)))

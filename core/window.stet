@@ -6,7 +6,7 @@
 part window_proof
 
 import ./lanes { Lane, Lanes, Numbers, Pair, Pairs, has }
-import ./patch { Moments, Patch, Purpose, Spot, Subpixels, Totals }
+import ./patch { Patch, Purpose, SlopeSums, Spot, Subpixels, Totals }
 import ./planes { Square, around, is_near }
 import ./pyramid { Extent, Level }
 import ./rows { area }
@@ -20,10 +20,12 @@ const slope_scale: F64 = 64.0
 pub type Windows {
   patches: [Patch; lanes.count],
 
-  // What the last comparison found.
-  errors: [Totals; lanes.count] = [Totals {}; lanes.count],
+  // What the last load found, and the last comparison.
+  slopes: [SlopeSums; lanes.count] = [SlopeSums {}; lanes.count],
+  errors: [Totals; lanes.count] = [patch.no_totals; lanes.count],
 
-  // The patches' moments, which are kept this way so that all the lanes can be worked on at once.
+  // The slopes' means, and the sums of their products once the means are taken away. That makes a
+  // match blind to a change in the overall brightness.
   mean_across: Numbers = lanes.zeros,
   mean_down: Numbers = lanes.zeros,
   xx: Numbers = lanes.zeros,
@@ -54,15 +56,13 @@ pub simd fn Windows.load(edit self, level: Level, places: Pairs, chosen: Lanes) 
   lanes.visit(chosen, k => {
     invariant every j in 0..lanes.count {
       if has(chosen, j) and j < k {
-        identical(@square(j), around(level, places.at(j))) and @moments(j).are_of(@square(j))
+        identical(@square(j), around(level, places.at(j))) and @slopes[j].are_of(@square(j))
       } else {
         identical(@square(j), (old self).square(j))
       }
     }
 
-    moments = @patches[k].load(level, spots.at(k))
-    (@mean_across[k], @mean_down[k]) = (moments.mean_across, moments.mean_down)
-    (@xx[k], @xy[k], @yy[k]) = (moments.xx, moments.xy, moments.yy)
+    @slopes[k] = @patches[k].load(level, spots.at(k))
   })
 
   for k in 0..lanes.count {
@@ -70,7 +70,9 @@ pub simd fn Windows.load(edit self, level: Level, places: Pairs, chosen: Lanes) 
       if has(chosen, j) { @is_ready(j, @square(j)) }
     }
 
-    (xx, xy, yy) = (@xx[k], @xy[k], @yy[k])
+    (@mean_across[k], @mean_down[k]) = (@slopes[k].x / area, @slopes[k].y / area)
+    (xx, xy, yy) = @slopes[k].centered()
+    (@xx[k], @xy[k], @yy[k]) = (xx, xy, yy)
 
     // The 2 is because the slopes are on twice the scale of the errors.
     @step_scale[k] = 2.0 / (xx * yy - xy * xy)
@@ -150,8 +152,8 @@ inline fn Windows.add_up_errors(
 // Estimates the way from where a window was compared to where it matches best (Lucas and Kanade).
 // It has to have some texture.
 pub inline fn Windows.step(self, k: Lane) -> Pair {
-  error_x = @errors[k].by_across - @errors[k].sum * @mean_across[k]
-  error_y = @errors[k].by_down - @errors[k].sum * @mean_down[k]
+  error_x = @errors[k].by_across() - @errors[k].sum() * @mean_across[k]
+  error_y = @errors[k].by_down() - @errors[k].sum() * @mean_down[k]
   Pair { x: @yy[k] * error_x - @xy[k] * error_y, y: @xx[k] * error_y - @xy[k] * error_x }.times(
     @step_scale[k]
   )
@@ -246,19 +248,13 @@ pub spec fn Windows.square(self, k: Lane) -> Square { @patches[k].square }
 // A lane has a window, and its measures. A load spoils those in the lanes that it isn't given.
 pub spec fn Windows.is_ready(self, k: Lane, square: Square) -> Bool {
   identical(@square(k), square)
-    and @moments(k).are_of(square)
+    and identical(@mean_across[k], square.mean_across())
+    and identical(@mean_down[k], square.mean_down())
+    and identical(@xx[k], square.xx())
+    and identical(@xy[k], square.xy())
+    and identical(@yy[k], square.yy())
     and identical(@step_scale[k], 2.0 / (square.xx() * square.yy() - square.xy() * square.xy()))
     and identical(@texture[k], square.texture())
-}
-
-spec fn Windows.moments(self, k: Lane) -> Moments {
-  Moments {
-    mean_across: @mean_across[k],
-    mean_down: @mean_down[k],
-    xx: @xx[k],
-    xy: @xy[k],
-    yy: @yy[k],
-  }
 }
 
 // The chosen lanes before `end` have been compared, and the rest are as they were.
