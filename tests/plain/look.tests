@@ -1,5 +1,5 @@
-// The plain version of a track's look. core/look.stet and core/view.stet give the reasons for its
-// rules.
+// The plain version of a track's look. In core/, look.stet, warp.stet, view.stet and pull.stet give
+// the reasons for its rules.
 
 import corners { Options, Point }
 import ../kit/pictures { Picture }
